@@ -1,0 +1,56 @@
+// These tests run the real main on a simulated machine.
+import extra/tui
+import server/scenarios { HostProcess, becomes_true, read_file, run_command, start_command }
+
+const workbook = "work/workbook.json"
+const cream = `{"recipes":[{"name":"Cream","lines":[{"name":"Water","percent":99.5}]}]}`
+
+fn with_workbook(contents: Str, scene: fn()) {
+  scenarios.run(main, autostart: false, files: [(workbook, contents)], scene)
+}
+
+fn screen(form: HostProcess) -> Text {
+  var pane = tui.Pane.new(80, 24, 0)
+  _ = pane.push(form.terminal_output().bytes)
+  pane.frame(0).text()
+}
+
+// Types the keys, and waits for the screen to show the text.
+fn press(form: HostProcess, keys: Str, expected: Str) {
+  form.type_text(keys)
+  expect becomes_true(5s, () => screen(form).contains(expected))
+}
+
+test "it shows the saved recipes until q is pressed" with scenarios {
+  with_workbook(cream, () => {
+    form = start_command("work", has_terminal: true)
+    press(form, "", "99.5%")
+    form.type_text("q")
+    expect form.wait_for_exit(5s) == 0
+  })
+}
+
+test "Ctrl-C isn't a success" with scenarios {
+  with_workbook(cream, () => {
+    form = start_command("work", has_terminal: true)
+    press(form, "", "Cream")
+    form.type_text("\x03")
+    expect form.wait_for_exit(5s) == 130
+  })
+}
+
+test "a workbook that can't be read is left alone" with scenarios {
+  damaged = each("shopping list", `{"colors":[]}`, `{"recipes":[{"name":" "}]}`)
+  with_workbook(damaged, () => {
+    ended = run_command("work")
+    expect ended.exit_code == 1 and ended.stderr.contains("can't read the workbook")
+    expect read_file(workbook) == damaged
+  })
+}
+
+test "it says so if there's no terminal" with scenarios {
+  with_workbook(cream, () => {
+    ended = run_command("work")
+    expect ended.exit_code == 1 and ended.stderr.contains("can't use the terminal")
+  })
+}

@@ -1,0 +1,26 @@
+import ./fixtures { named }
+
+test "spelling that differs only in form is the same name" {
+  expect named("Butylene Glycol").matches(named("  butylene\u{a0} GLYCOL "))
+  expect named("부틸렌 글라이콜").matches(named("부틸렌글라이콜"))
+  expect named("물").matches(named("\u{1106}\u{116e}\u{11af}"))
+  expect named("PEG-40").matches(named("ＰＥＧ–４０"))
+  expect named("Glycerin").matches(named("Gly\u{ad}cerin\u{200b}"))
+}
+
+test "digits and punctuation tell names apart" {
+  expect not named("PEG-4").matches(named("PEG-40"))
+  expect not named("1,2-Hexanediol").matches(named("12-Hexanediol"))
+}
+
+test "a name keeps its spelling, without stray spaces" {
+  expect named(" Shea \t Butter\n").written == "Shea Butter"
+}
+
+test "a blank name or a control character is refused" {
+  expect Name.read(each("", "  ", "\u{200b}", "a\x1b[2Jb")) is none
+}
+
+test "a name reads back as it was written" (text: Text) {
+  if Name.read(text) is some(name) { expect Name.read(name.written) == name }
+}
