@@ -1,4 +1,4 @@
 // The state of the form.
-import ./books { Book }
+import ./catalogs { Catalog }
 
-pub data App { book: Book, selected: Size = 0 }
+pub data App { catalog: Catalog, selected: Size = 0 }

@@ -1,12 +1,42 @@
 // The workbook: all that the specialist has entered.
+//
+// A line refers to a material by name, as its supplier wrote it. So a workbook may be unfinished: a
+// name may be unknown, or a total may be off. That's only refused when a recipe is unpacked.
 import json { Json }
 import ./names { Name }
-import ./percents { Dose, Points }
+import ./percents { Dose, Points, Share }
 
-pub data Book { recipes: List<Recipe> = [] }
+pub data Book {
+  recipes: List<Recipe> = [],
+  blends: List<Blend> = [],
+  ingredients: List<Ingredient> = [],
+}
+
 pub Book is Json { is_saved = true }
 
 pub data Recipe { name: Name, lines: List<RecipeLine> = [] }
 pub data RecipeLine { name: Name, percent: Dose }
 
+pub data Blend { name: Name, supplier: Name? = none, lines: List<BlendLine> = [] }
+pub data BlendLine { name: Name, share: Share }
+
+pub data Ingredient { name: Name, other_names: List<Name> = [] }
+
 pub fn Recipe.total(self) -> Points { @lines.sum(line => Points(line.percent)) }
+
+pub fn Blend.lowest_total(self) -> Points { @lines.sum(line => Points(line.share.low)) }
+
+pub fn Blend.highest_total(self) -> Points { @lines.sum(line => Points(line.share.high)) }
+
+// A breakdown that can't come to 100% has a mistake in it, or leaves an ingredient out.
+pub fn Blend.is_complete(self) -> Bool { @lowest_total() <= 100 <= @highest_total() }
+
+pub fn Blend.title(self) -> Text {
+  if @supplier is some(supplier) { "{@name} ({supplier})" } else { "{@name}" }
+}
+
+pub fn Ingredient.all_names(self) -> List<Name> { [@name] + @other_names }
+
+pub fn Ingredient.is_called(self, name: Name) -> Bool {
+  @name.matches(name) or @other_names.any(other => other.matches(name))
+}

@@ -1,4 +1,64 @@
 // Short ways to write test data.
+import ./books { Blend, BlendLine, Book, Ingredient, Recipe, RecipeLine }
+import ./catalogs { Catalog }
 import ./names { Name }
+import ./percents { Dose, Share }
 
 pub fn named(text: Str) -> Name { Name.read(text) else panic("that isn't a name") }
+
+// Splits "Water 90; Glycerin 5-10" into names and figures.
+fn entries(lines: Str) -> List<(Name, Text)> {
+  var found = List<(Name, Text)>()
+  for line in lines.split(';') {
+    if line.cut_last(' ') is (name, some(figure)) { found.push((named(name), figure)) }
+  }
+
+  found
+}
+
+pub fn recipe_of(name: Str, lines: Str) -> Recipe {
+  var recipe = Recipe { name: named(name) }
+  for (material, figure) in entries(lines) {
+    percent = percents.read_percent(figure) else panic("that isn't a percentage")
+    recipe.lines.push(RecipeLine { name: material, percent: Dose(percent) })
+  }
+
+  recipe
+}
+
+pub fn blend_of(name: Str, lines: Str) -> Blend {
+  var blend = Blend { name: named(name) }
+  for (material, figure) in entries(lines) {
+    share = Share.read(figure) else panic("that isn't a share")
+    blend.lines.push(BlendLine { name: material, share })
+  }
+
+  blend
+}
+
+// Takes names such as "Water = Aqua".
+pub fn ingredient_of(all_names: Str) -> Ingredient {
+  list = all_names.split('=').map(name => named(name))
+  Ingredient { name: list[0], other_names: copy list[1..] }
+}
+
+pub fn catalog_of(take book: Book) -> Catalog {
+  Catalog(book) catch _ { panic("a name has two meanings") }
+}
+
+// The preservative comes by three routes, one of them under another name.
+pub fn cream_book() -> Book {
+  Book {
+    recipes: [recipe_of("Cream", "Water 80; Glycerin 9; Tea Base 10; Guard 1")],
+    blends: [
+      blend_of("Guard", "Phenoxyethanol 80-90; Glycerin 10-20"),
+      blend_of("Tea Base", "Aqua 90-95; Tea Extract 4; Guard 1-2; 페녹시에탄올 <0.5"),
+    ],
+    ingredients: [
+      ingredient_of("Water = Aqua"),
+      ingredient_of("Glycerin"),
+      ingredient_of("Phenoxyethanol = 페녹시에탄올"),
+      ingredient_of("Tea Extract"),
+    ],
+  }
+}

@@ -33,11 +33,11 @@ fn run_on_screen(edit app: App) -> ui.Ending {
 
 fn main() -> u8 {
   options = cli.read<Options>("labelform") catch e { return cli.report(e) }
-  book = store.load(options.folder.path()) catch e {
+  catalog = store.load(options.folder.path()) catch e {
     return io.report(1, "labelform: can't read the workbook: {e}")
   }
 
-  var app = App { book }
+  var app = App { catalog }
   ending = run_on_screen(edit app) catch e {
     return io.report(1, "labelform: can't use the terminal: {e}")
   }

@@ -6,8 +6,8 @@ import ./percents
 // This runs again after every key, so it changes the state only inside a handler.
 pub fn show(edit app: App) {
   ui.panel("Recipes", () => {
-    app.selected = ui.list("recipes", app.book.recipes.size, app.selected, at => {
-      recipe = app.book.recipes[at]
+    app.selected = ui.list("recipes", app.catalog.book.recipes.size, app.selected, at => {
+      recipe = app.catalog.book.recipes[at]
       ui.label("{recipe.name}: {percents.show(recipe.total())}%")
     })
   })

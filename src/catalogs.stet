@@ -1,0 +1,48 @@
+// A workbook in which no name has two meanings, with an index of what each one means.
+import ./books { Book }
+import ./names { Name }
+
+// A position in the book's ingredients or blends.
+pub type Material = ingredient(Size) | blend(Size)
+
+pub type Catalog { pub readonly book: Book, materials: Map<Text, Material> }
+
+pub type Clash = material(Name) | recipe(Name)
+
+pub Clash is Shown {
+  fn text(self) -> Text {
+    match self {
+      :material(name) => "{name} is already the name of an ingredient or a blend."
+      :recipe(name) => "There's already a recipe called {name}."
+    }
+  }
+}
+
+pub fn Catalog.new(take book: Book) -> Catalog {
+  var materials = Map<Text, Material>()
+  for at, ingredient in book.ingredients {
+    for name in ingredient.all_names() { define(edit materials, name, :ingredient(at)) }
+  }
+
+  for at, blend in book.blends { define(edit materials, blend.name, :blend(at)) }
+
+  if repeated(book.recipes.map(recipe => recipe.name)) is some(name) { fail Clash.recipe(name) }
+  Catalog { book, materials }
+}
+
+pub fn Catalog.find(self, name: Name) -> Material? { @materials.get(name.key) }
+
+fn define(edit materials: Map<Text, Material>, name: Name, material: Material) {
+  if materials.has(name.key) { fail Clash.material(name) }
+  materials[name.key] = material
+}
+
+// Returns the first name that matches an earlier one.
+pub fn repeated(list: [Name]) -> Name? {
+  var seen = Set<Text>()
+  for name in list {
+    if not seen.add(name.key) { return name }
+  }
+
+  none
+}

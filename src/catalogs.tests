@@ -1,0 +1,31 @@
+import ./fixtures { blend_of, cream_book, ingredient_of, named, recipe_of }
+
+test "every name of a material finds it" {
+  catalog = Catalog(cream_book())
+  expect catalog.find(named(each("Water", "AQUA"))) == :ingredient(0)
+  expect catalog.find(named("tea base")) == :blend(1)
+  expect catalog.find(named("Eau")) is none
+}
+
+test "a name can't mean two materials" {
+  var book = cream_book()
+  name = each("aqua", "Water", "Guard")
+  match each(0..3) {
+    0 => book.ingredients.push(ingredient_of(name))
+    1 => book.ingredients.push(ingredient_of("New = {name}"))
+    else => book.blends.push(blend_of(name, ""))
+  }
+
+  expect Catalog(book) fails :material(_)
+}
+
+test "two recipes can't share a name" {
+  var book = cream_book()
+  book.recipes.push(recipe_of("CREAM", ""))
+  expect Catalog(book) fails :recipe(_)
+}
+
+test "a breakdown is complete if its ranges allow 100%" {
+  expect blend_of("A", each("B 100", "B 50-60; C 30-40", "B 60-70; C 40-50")).is_complete()
+  expect not blend_of("A", each("", "B 99.9", "B 50-60; C 30-39", "B 61-70; C 40-50")).is_complete()
+}
