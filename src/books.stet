@@ -31,6 +31,11 @@ pub fn Blend.highest_total(self) -> Points { @lines.sum(line => Points(line.shar
 // A breakdown that can't come to 100% has a mistake in it, or leaves an ingredient out.
 pub fn Blend.is_complete(self) -> Bool { @lowest_total() <= 100 <= @highest_total() }
 
+pub fn Blend.total_text(self) -> Text {
+  (low, high) = (percents.show(@lowest_total()), percents.show(@highest_total()))
+  if low == high { low } else { "{low}-{high}" }
+}
+
 pub fn Blend.title(self) -> Text {
   if @supplier is some(supplier) { "{@name} ({supplier})" } else { "{@name}" }
 }
