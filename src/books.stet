@@ -3,6 +3,7 @@
 // A line refers to a material by name, as its supplier wrote it. So a workbook may be unfinished: a
 // name may be unknown, or a total may be off. That's only refused when a recipe is unpacked.
 import json { Json }
+import ./markets { Market }
 import ./names { Name }
 import ./percents { Dose, Points, Share }
 
@@ -10,6 +11,7 @@ pub data Book {
   recipes: List<Recipe> = [],
   blends: List<Blend> = [],
   ingredients: List<Ingredient> = [],
+  markets: List<Market> = [],
 }
 
 pub Book is Json { is_saved = true }

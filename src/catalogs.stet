@@ -7,13 +7,20 @@ pub type Material = ingredient(Size) | blend(Size)
 
 pub type Catalog { pub readonly book: Book, materials: Map<Text, Material> }
 
-pub type Clash = material(Name) | recipe(Name)
+pub type Clash =
+  | material(Name)
+  | recipe(Name)
+  | market(Name)
+  | limit_on_blend(blend: Name, market: Name)
 
 pub Clash is Shown {
   fn text(self) -> Text {
     match self {
       :material(name) => "{name} is already the name of an ingredient or a blend."
       :recipe(name) => "There's already a recipe called {name}."
+      :market(name) => "There's already a market called {name}."
+      :limit_on_blend(blend, market) =>
+        "{blend} can't be both a blend and a row for {market}. Limits are for ingredients."
     }
   }
 }
@@ -27,6 +34,17 @@ pub fn Catalog.new(take book: Book) -> Catalog {
   for at, blend in book.blends { define(edit materials, blend.name, :blend(at)) }
 
   if repeated(book.recipes.map(recipe => recipe.name)) is some(name) { fail Clash.recipe(name) }
+  if repeated(book.markets.map(market => market.name)) is some(name) { fail Clash.market(name) }
+
+  // Such a row would look like a limit, and never be checked.
+  for market in book.markets {
+    for rule in market.rules {
+      if materials.get(rule.name.key) is some(:blend(_)) {
+        fail Clash.limit_on_blend(rule.name, market.name)
+      }
+    }
+  }
+
   Catalog { book, materials }
 }
 

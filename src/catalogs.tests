@@ -1,4 +1,4 @@
-import ./fixtures { blend_of, cream_book, ingredient_of, named, recipe_of }
+import ./fixtures { blend_of, cream_book, ingredient_of, market_of, named, recipe_of }
 
 test "every name of a material finds it" {
   catalog = Catalog(cream_book())
@@ -23,6 +23,20 @@ test "two recipes can't share a name" {
   var book = cream_book()
   book.recipes.push(recipe_of("CREAM", ""))
   expect Catalog(book) fails :recipe(_)
+}
+
+test "two markets can't share a name" {
+  var book = cream_book()
+  book.markets.push(market_of("eu", ""))
+  expect Catalog(book) fails :market(_)
+}
+
+test "a market can limit a substance that isn't known yet, but not a blend" {
+  var book = cream_book()
+  book.markets = [market_of("EU", "Mercury: banned")]
+  _ = Catalog(book)
+  book.markets = [market_of("EU", "Guard: 1")]
+  expect Catalog(book) fails :limit_on_blend(_, _)
 }
 
 test "a breakdown is complete if its ranges allow 100%" {

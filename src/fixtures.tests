@@ -1,6 +1,7 @@
 // Short ways to write test data.
 import ./books { Blend, BlendLine, Book, Ingredient, Recipe, RecipeLine }
 import ./catalogs { Catalog }
+import ./markets { Limit, Market, Rule }
 import ./names { Name }
 import ./percents { Dose, Share }
 
@@ -42,6 +43,21 @@ pub fn ingredient_of(all_names: Str) -> Ingredient {
   Ingredient { name: list[0], other_names: copy list[1..] }
 }
 
+// Takes rows such as "Glycerin: 10; Water: free: Aqua", whose last part is a name for the label.
+pub fn market_of(name: Str, rows: Str) -> Market {
+  var market = Market { name: named(name) }
+  for row in rows.split(';').filter(row => not row.is_blank()) {
+    cells = row.split(':').list()
+    market.rules.push(Rule {
+      name: named(cells[0]),
+      limit: Limit.read(cells[1]),
+      label_name: Name.read(cells.get(2) else ""),
+    })
+  }
+
+  market
+}
+
 pub fn catalog_of(take book: Book) -> Catalog {
   Catalog(book) catch _ { panic("a name has two meanings") }
 }
@@ -59,6 +75,13 @@ pub fn cream_book() -> Book {
       ingredient_of("Glycerin"),
       ingredient_of("Phenoxyethanol = 페녹시에탄올"),
       ingredient_of("Tea Extract"),
+    ],
+    markets: [
+      market_of("EU", "Water: free: Aqua; Glycerin: free; Phenoxyethanol: 1"),
+      market_of(
+        "Korea",
+        "Aqua: free: 정제수; Glycerin: 10: 글리세린; 페녹시에탄올: 2; Tea Extract: free",
+      ),
     ],
   }
 }

@@ -1,0 +1,60 @@
+// A market's table, and what it says of an ingredient's total.
+import ./amounts { Amount }
+import ./books { Ingredient }
+import ./names { Name }
+import ./percents { Percent }
+
+// A ban is a limit of 0. `free` records that the market sets no limit, which isn't the same as not
+// knowing of one.
+pub type Limit = at_most(Percent) | free
+
+pub Limit is Shown {
+  fn text(self) -> Text {
+    match self {
+      :at_most(percent) => if percent == 0 { "banned" } else { percents.show(percent) }
+      :free => "free"
+    }
+  }
+}
+
+pub Limit is FromText {
+  misfit = "must be a percentage from 0 to 100, banned or free"
+
+  fn read(text: Str) -> Limit? {
+    word = names.key_of(text)
+    if word == "banned" { return :at_most(0) }
+    if word == "free" { return :free }
+    :at_most(try percents.read_percent(text))
+  }
+}
+
+// A row may name a substance that isn't an ingredient yet. It applies once an ingredient has that
+// name.
+pub data Rule { name: Name, limit: Limit? = none, label_name: Name? = none }
+
+pub data Market { name: Name, rules: List<Rule> = [] }
+
+// There can be several, when names that each had a row turn out to mean one ingredient.
+pub fn Market.rules_for(self, ingredient: Ingredient) -> List<Rule> {
+  @rules.filter(rule => ingredient.is_called(rule.name))
+}
+
+pub type Verdict = over(Percent) | within(Percent) | free | unchecked
+
+// Judges the top of an ingredient's total by the strictest of its rows.
+pub fn judge(rules: [Rule], top: Amount) -> Verdict {
+  if lowest_limit(rules) is some(limit) {
+    return if top.compare(Amount.of(limit)) > 0 { :over(limit) } else { :within(limit) }
+  }
+
+  if rules.any(rule => rule.limit is some(:free)) { :free } else { :unchecked }
+}
+
+fn lowest_limit(rules: [Rule]) -> Percent? {
+  var lowest: Percent? = none
+  for rule in rules {
+    if rule.limit is some(:at_most(limit)) { lowest = min(lowest else limit, limit) }
+  }
+
+  lowest
+}
