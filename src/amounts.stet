@@ -33,6 +33,10 @@ pub fn Amount.times(self, percent: Percent) -> Amount {
   Amount { units: @units.mul(Nat.from_u64(u64(percent.units))), places: @places + percent_places }
 }
 
+pub fn Amount.share_of(self, other: Amount) -> Amount {
+  Amount { units: @units.mul(other.units), places: @places + other.places }
+}
+
 pub fn Amount.plus(self, other: Amount) -> Amount {
   places = max(@places, other.places)
   Amount { units: @units_at(places).add(other.units_at(places)), places }
