@@ -1,0 +1,90 @@
+// A recipe's labels for all markets, and the sheet that's exported from them.
+import unicode
+import ./books { Recipe }
+import ./catalogs { Catalog }
+import ./formulas { Formula }
+import ./labels { Entry, Label, SharedName }
+import ./names { Name }
+import ./percents
+import ./traces
+
+pub type Outcome = label(Label) | refused(SharedName)
+
+pub data Section { market: Name, outcome: Outcome }
+
+// The sections are in the order of the book's markets.
+pub type Report {
+  pub readonly recipe: Name,
+  pub readonly formula: Formula,
+  pub readonly sections: List<Section>,
+}
+
+pub fn build(catalog: Catalog, recipe: Recipe) -> Report {
+  formula = formulas.unpack(catalog, recipe)
+  totals = formula.totals()
+  sections = catalog.book.markets.map(market => {
+    outcome = Outcome.label(labels.build(catalog.book, totals, market)) catch e { :refused(e) }
+    Section { market: market.name, outcome }
+  })
+
+  Report { recipe: recipe.name, formula, sections }
+}
+
+// A label's standing. One that's over a limit or unchecked never reads as passed.
+pub fn summary(label: Label) -> Text {
+  match (label.over_count(), label.unchecked_count()) {
+    (0, 0) => "All ingredients checked, and none is over its limit"
+    (0, unchecked) => "NOT FULLY CHECKED: {unchecked} unchecked"
+    (over, 0) => "DO NOT USE: {over} over the limit"
+    (over, unchecked) => "DO NOT USE: {over} over the limit, {unchecked} unchecked"
+  }
+}
+
+pub fn check_text(entry: Entry) -> Text {
+  match entry.verdict {
+    :over(limit) => if limit == 0 { "BANNED" } else { "OVER {percents.show(limit)}%" }
+    :within(limit) => "ok, max {percents.show(limit)}%"
+    :free => "ok, free"
+    :unchecked => "UNCHECKED"
+  }
+}
+
+// Says how much of the ingredient there may be, and by how much that's too much.
+pub fn finding(entry: Entry) -> Text {
+  reach = "{entry.name} reaches {entry.total.high.show(:up)}%"
+  :over(limit) = entry.verdict else return reach
+  if limit == 0 { return "{reach}, and is banned" }
+
+  excess = entry.excess() else panic("a total that's over its limit has an excess")
+  "{reach}, which is {excess.show(:up)} over its limit of {percents.show(limit)}%"
+}
+
+pub fn Report.sheet(self) -> Text {
+  var sheet = "Ingredient labels for {@recipe}\n"
+  for section in @sections {
+    sheet.add("\n== {section.market} ==\n")
+    sheet.add(match section.outcome {
+      :label(label) => @label_sheet(label)
+      :refused(reason) => "NO LABEL: {reason}\n"
+    })
+  }
+
+  sheet
+}
+
+fn Report.label_sheet(self, label: Label) -> Text {
+  var rows: List<List<Text>> = [["#", "Ingredient", "Total %", "Check"]]
+  for at, entry in label.entries {
+    rows.push(["{at + 1}", entry.name.written, entry.total.range_text(), check_text(entry)])
+  }
+
+  var sheet = "{summary(label)}\n\n{label.list_text()}\n\n"
+  sheet.add(unicode.format_table(rows, [:right, :left, :left, :left]))
+  for entry in label.entries {
+    if entry.verdict is not :over(_) { continue }
+    sheet.add("\n{finding(entry)}:\n")
+    for line in traces.describe(@formula, entry.total.node) { sheet.add("  {line}\n") }
+  }
+
+  sheet
+}

@@ -1,0 +1,58 @@
+import ./books { Book }
+import ./fixtures { catalog_of, cream_book, market_of }
+
+fn sheet_of(book: Book) -> Text { build(catalog_of(book), book.recipes[0]).sheet() }
+
+test "the sheet has each market's list, its checks and the sources of any excess" {
+  expect sheet_of(cream_book()) == """
+    Ingredient labels for Cream
+
+    == EU ==
+    DO NOT USE: 1 over the limit, 1 unchecked
+
+    Aqua, Glycerin, Phenoxyethanol, Tea Extract
+
+    #  Ingredient      Total %    Check
+    1  Aqua            89-89.5    ok, free
+    2  Glycerin        9.11-9.24  ok, free
+    3  Phenoxyethanol  0.88-1.13  OVER 1%
+    4  Tea Extract     0.4        UNCHECKED
+
+    Phenoxyethanol reaches 1.13%, which is 0.13 over its limit of 1%:
+      0.9%   Guard at 1%
+      0.9%     Phenoxyethanol at 80-90%
+      0.23%  Tea Base at 10%
+      0.18%    Guard at 1-2%, broken down above
+      0.05%    페녹시에탄올 at 0-0.5%
+
+    == Korea ==
+    All ingredients checked, and none is over its limit
+
+    정제수, 글리세린, Phenoxyethanol, Tea Extract
+
+    #  Ingredient      Total %    Check
+    1  정제수          89-89.5    ok, free
+    2  글리세린        9.11-9.24  ok, max 10%
+    3  Phenoxyethanol  0.88-1.13  ok, max 2%
+    4  Tea Extract     0.4        ok, free
+
+    """
+}
+
+test "an empty table passes nothing" {
+  book = Book { ..cream_book(), markets: [market_of("Japan", "")] }
+  expect sheet_of(book).contains("NOT FULLY CHECKED: 4 unchecked")
+}
+
+test "a ban is traced like any other excess" {
+  book = Book { ..cream_book(), markets: [market_of("Japan", "Tea Extract: banned")] }
+  expect sheet_of(book)
+    .contains("Tea Extract reaches 0.4%, and is banned:\n  0.4%  Tea Base at 10%")
+}
+
+test "one market's refusal leaves the others their labels" {
+  var book = cream_book()
+  book.markets[0] = market_of("EU", "Water:: Glycerin")
+  expect sheet_of(book).contains("== EU ==\nNO LABEL: Two ingredients")
+  expect sheet_of(book).contains("정제수, 글리세린")
+}
