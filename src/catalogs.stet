@@ -12,6 +12,7 @@ pub type Clash =
   | recipe(Name)
   | market(Name)
   | limit_on_blend(blend: Name, market: Name)
+  | second_row(existing: Name, market: Name)
 
 pub Clash is Shown {
   fn text(self) -> Text {
@@ -19,6 +20,7 @@ pub Clash is Shown {
       :material(name) => "{name} is already the name of an ingredient or a blend."
       :recipe(name) => "There's already a recipe called {name}."
       :market(name) => "There's already a market called {name}."
+      :second_row(existing, market) => "{market} already has a row for {existing}. Edit that one."
       :limit_on_blend(blend, market) =>
         "{blend} can't be both a blend and a row for {market}. Limits are for ingredients."
     }
@@ -49,6 +51,10 @@ pub fn Catalog.new(take book: Book) -> Catalog {
 }
 
 pub fn Catalog.find(self, name: Name) -> Material? { @materials.get(name.key) }
+
+pub fn Catalog.are_same(self, first: Name, second: Name) -> Bool {
+  first.matches(second) or (@find(first) is some(material) and @find(second) == material)
+}
 
 fn define(edit materials: Map<Text, Material>, name: Name, material: Material) {
   if materials.has(name.key) { fail Clash.material(name) }

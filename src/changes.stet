@@ -1,0 +1,138 @@
+// Each way in which the form changes the workbook.
+import ./books { Blend, BlendLine, Book, Ingredient, Recipe, RecipeLine }
+import ./catalogs { Catalog }
+import ./markets { Market, Rule }
+import ./names { Name }
+
+// One of the book's lists. Each of its records has rows: lines, other names or rules.
+pub table Shelf | title: Str    | noun: Str    | row_noun: Str {
+  recipes       | "Recipes"     | "recipe"     | "line"
+  blends        | "Blends"      | "blend"      | "line"
+  ingredients   | "Ingredients" | "ingredient" | "other name"
+  markets       | "Markets"     | "market"     | "row"
+}
+
+// A position of none adds to the end of the list.
+pub type Change =
+  | put_recipe(at: Size?, name: Name)
+  | put_blend(at: Size?, name: Name, supplier: Name?)
+  | put_ingredient(at: Size?, name: Name)
+  | put_market(at: Size?, name: Name)
+  | put_recipe_line(recipe: Size, at: Size?, line: RecipeLine)
+  | put_blend_line(blend: Size, at: Size?, line: BlendLine)
+  | put_other_name(ingredient: Size, at: Size?, name: Name)
+  | put_rule(market: Size, at: Size?, rule: Rule)
+  | remove_record(shelf: Shelf, at: Size)
+  | remove_row(shelf: Shelf, record: Size, at: Size)
+  | merge(from: Size, into: Size)
+
+// Returns the workbook after the change, or fails with why it's refused.
+pub fn apply(catalog: Catalog, change: Change) -> Catalog {
+  var book = copy catalog.book
+  match change {
+    :put_recipe(none, name) => book.recipes.push(Recipe { name })
+    :put_recipe(some(at), name) => book.recipes[at].name = name
+    :put_blend(none, name, supplier) => book.blends.push(Blend { name, supplier })
+    :put_blend(some(at), name, supplier) => {
+      respell(edit book, book.blends[at].name, name)
+      book.blends[at].name = name
+      book.blends[at].supplier = supplier
+    }
+    :put_ingredient(none, name) => book.ingredients.push(Ingredient { name })
+    :put_ingredient(some(at), name) => rename_ingredient(edit book, at, name)
+    :put_market(none, name) => book.markets.push(Market { name })
+    :put_market(some(at), name) => book.markets[at].name = name
+    :put_recipe_line(recipe, at, line) => put(edit book.recipes[recipe].lines, at, line)
+    :put_blend_line(blend, at, line) => put(edit book.blends[blend].lines, at, line)
+    :put_other_name(ingredient, at, name) => {
+      if at is some(row) {
+        respell(edit book, book.ingredients[ingredient].other_names[row], name)
+      }
+
+      put(edit book.ingredients[ingredient].other_names, at, name)
+    }
+    :put_rule(market, at, rule) => {
+      refuse_second_row(catalog, book.markets[market], at, rule.name)
+      put(edit book.markets[market].rules, at, rule)
+    }
+    :remove_record(shelf, at) => remove_record(edit book, shelf, at)
+    :remove_row(shelf, record, at) => remove_row(edit book, shelf, record, at)
+    :merge(from, into) => merge(edit book, from, into)
+  }
+
+  Catalog(book)
+}
+
+fn put<T: Owned>(edit items: List<T>, at: Size?, take item: T) {
+  if at is some(position) { items[position] = item } else { items.push(item) }
+}
+
+// Keeps every line and row pointing at a material whose name is changing.
+fn respell(edit book: Book, former: Name, name: Name) {
+  if former == name { return }
+
+  for edit recipe in book.recipes {
+    for edit line in recipe.lines {
+      if line.name.matches(former) { line.name = name }
+    }
+  }
+
+  for edit blend in book.blends {
+    for edit line in blend.lines {
+      if line.name.matches(former) { line.name = name }
+    }
+  }
+
+  for edit market in book.markets {
+    for edit rule in market.rules {
+      if rule.name.matches(former) { rule.name = name }
+    }
+  }
+}
+
+// If the new name is one of its other names, the two change places.
+fn rename_ingredient(edit book: Book, at: Size, name: Name) {
+  former = copy book.ingredients[at].name
+  if book.ingredients[at].other_names.find_where(other => other.matches(name)) is some(row) {
+    book.ingredients[at].other_names[row] = former
+  } else {
+    respell(edit book, former, name)
+  }
+
+  book.ingredients[at].name = name
+}
+
+// The strictest row wins, so a second one that was meant to raise a limit would do nothing.
+fn refuse_second_row(catalog: Catalog, market: Market, at: Size?, name: Name) {
+  if at is some(row) and catalog.are_same(market.rules[row].name, name) { return }
+  if market.rules.first_where(rule => catalog.are_same(rule.name, name)) is some(rule) {
+    fail catalogs.Clash.second_row(rule.name, market.name)
+  }
+}
+
+// Lines that used a removed material stay, and block their labels until they're identified again.
+fn remove_record(edit book: Book, shelf: Shelf, at: Size) {
+  match shelf {
+    :recipes => _ = book.recipes.remove(at)
+    :blends => _ = book.blends.remove(at)
+    :ingredients => _ = book.ingredients.remove(at)
+    :markets => _ = book.markets.remove(at)
+  }
+}
+
+fn remove_row(edit book: Book, shelf: Shelf, record: Size, at: Size) {
+  match shelf {
+    :recipes => _ = book.recipes[record].lines.remove(at)
+    :blends => _ = book.blends[record].lines.remove(at)
+    :ingredients => _ = book.ingredients[record].other_names.remove(at)
+    :markets => _ = book.markets[record].rules.remove(at)
+  }
+}
+
+fn merge(edit book: Book, from: Size, into: Size) {
+  require from != into
+
+  moved = book.ingredients[from].all_names()
+  book.ingredients[into].other_names.append(moved)
+  _ = book.ingredients.remove(from)
+}

@@ -1,0 +1,58 @@
+import ./fixtures { catalog_of, cream_book, ingredient_of, market_of, named }
+import ./reports
+
+fn after(changes: [Change]) -> Catalog {
+  var catalog = catalog_of(cream_book())
+  for change in changes { catalog = apply(catalog, change) }
+  catalog
+}
+
+fn sheet_of(catalog: Catalog) -> Text {
+  reports.build(catalog, catalog.book.recipes[0]).sheet() catch e { "{e}" }
+}
+
+test "a renamed material keeps its lines and its limits" {
+  before = sheet_of(after([]))
+  expect sheet_of(after([:put_blend(0, named("Shield"), none)]))
+    == before.replace("Guard", "Shield")
+  expect sheet_of(after([:put_ingredient(2, named("Phenoxyethanal"))]))
+    == before.replace("Phenoxyethanol", "Phenoxyethanal")
+  expect sheet_of(after([:put_other_name(2, 0, named("PE"))]))
+    == before.replace("페녹시에탄올", "PE")
+}
+
+test "an other name can become the main one" {
+  book = after([:put_ingredient(0, named("Aqua"))]).book
+  expect book.ingredients[0] == ingredient_of("Aqua = Water")
+  expect book.recipes == cream_book().recipes
+}
+
+test "a name that's taken is refused" {
+  expect after([:put_ingredient(1, named("aqua"))]) fails :material(_)
+  expect after([:put_other_name(1, none, named("Guard"))]) fails :material(_)
+  expect after([:put_recipe(none, named("cream"))]) fails :recipe(_)
+}
+
+test "a market takes one row for an ingredient, under any of its names" {
+  rule = Rule { name: named("Aqua"), limit: :at_most(5) }
+  expect after([:put_rule(0, each(none, some(1)), rule)]) fails :second_row(_, _)
+  expect after([:put_rule(0, 0, rule)]).book.markets[0].rules[0] == rule
+}
+
+test "merged ingredients are listed once, under the stricter of their limits" {
+  var book = cream_book()
+  book.markets = [market_of("EU", "Glycerin: 20; Tea Extract: 9.5")]
+  (from, into) = each((1, 3), (3, 1))
+  sheet = sheet_of(apply(catalog_of(book), :merge(from, into)))
+  expect sheet.contains("\nWater, {book.ingredients[into].name}, Phenoxyethanol\n")
+  expect sheet.contains("9.51-9.64  OVER 9.5%")
+}
+
+test "removing a material or a name that's in use blocks the label" {
+  expect sheet_of(after([:remove_record(:blends, 0)])).starts_with("Guard, in Tea Base, isn't")
+  expect sheet_of(after([:remove_row(:ingredients, 0, 0)])).starts_with("Aqua, in Tea Base, isn't")
+}
+
+test "removing a row leaves its ingredient unchecked" {
+  expect sheet_of(after([:remove_row(:markets, 0, 2)])).contains("0.88-1.13  UNCHECKED")
+}
