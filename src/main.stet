@@ -37,7 +37,7 @@ fn main() -> u8 {
     return io.report(1, "labelform: can't read the workbook: {e}")
   }
 
-  var app = App { catalog }
+  var app = App(catalog)
   ending = run_on_screen(edit app) catch e {
     return io.report(1, "labelform: can't use the terminal: {e}")
   }

@@ -1,17 +1,25 @@
-// What the screen shows, and what each key does.
+// What the whole screen shows, and the keys that work everywhere.
 import extra/term_ui as ui
 import ./app { App }
-import ./percents
+import ./changes { Shelf }
+import ./shelf_view
+import ./styles
 
 // This runs again after every key, so it changes the state only inside a handler.
 pub fn show(edit app: App) {
-  ui.panel("Recipes", () => {
-    app.selected = ui.list("recipes", app.catalog.book.recipes.size, app.selected, at => {
-      recipe = app.catalog.book.recipes[at]
-      ui.label("{recipe.name}: {percents.show(recipe.total())}%")
-    })
+  ui.row(gap: 1, () => {
+    for at, shelf in Shelf.all {
+      if tab(at + 1, shelf.title, is_current: app.shelf == shelf) { app.shelf = shelf }
+    }
   })
 
+  ui.component(app.shelf.name, () => shelf_view.show(edit app))
   if ui.is_pressed(:char('q'), help: "quit") { ui.quit() }
   ui.key_help()
+}
+
+// Returns true when the tab's number is pressed.
+fn tab(number: Int, title: Str, is_current: Bool) -> Bool {
+  ui.label(" {number} {title} ", style: if is_current { styles.current } else { styles.plain })
+  ui.is_pressed(:char(Char(u8('0' + number))))
 }

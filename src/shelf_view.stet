@@ -1,0 +1,77 @@
+// The screen for one of the workbook's lists: its records, beside the selected one's rows.
+import extra/term_ui as ui
+import ./app { App }
+import ./changes { Shelf }
+import ./shelves { Note }
+import ./styles
+
+pub fn show(edit app: App) {
+  ui.row(height: :fill, () => {
+    ui.panel(app.shelf.title, width: :percent(28), height: :fill, () => record_list(edit app))
+    ui.panel(record_title(app), width: :fill, height: :fill, () => row_table(edit app))
+  })
+
+  if ui.is_pressed(:left) { ui.focus("records") }
+  if ui.is_pressed(:right) { ui.focus("rows") }
+}
+
+fn record_list(edit app: App) {
+  selected = ui.list("records", app.record_count(), app.cursor().record, at => {
+    name = shelves.record_name(app.catalog.book, app.shelf, at)
+    if shelves.is_unfinished(app.catalog.value, app.shelf, at) {
+      ui.label("! {name}", style: styles.attention)
+    } else {
+      ui.label("  {name}")
+    }
+  })
+
+  app.select_record(selected)
+}
+
+fn record_title(app: App) -> Text {
+  if app.record_count() == 0 { return "" }
+  if app.shelf is :blends { return app.catalog.book.blends[app.cursor().record].title() }
+  shelves.record_name(app.catalog.book, app.shelf, app.cursor().record).written
+}
+
+// A row's values, and then its note.
+fn columns_of(shelf: Shelf) -> List<ui.TableColumn> {
+  note = ui.TableColumn { title: "", width: :weighted(2) }
+  match shelf {
+    :recipes | :blends => [
+      ui.TableColumn { title: "Ingredient or blend", width: :weighted(3) },
+      ui.TableColumn { title: "%", width: :fit },
+      note,
+    ]
+    :ingredients => [ui.TableColumn { title: "Other names" }]
+    :markets => [
+      ui.TableColumn { title: "Ingredient", width: :weighted(3) },
+      ui.TableColumn { title: "Max %", width: :fit },
+      ui.TableColumn { title: "Label name", width: :weighted(2) },
+      note,
+    ]
+  }
+}
+
+fn row_table(edit app: App) {
+  if app.record_count() == 0 { return ui.text("There are no {app.shelf.name} yet.") }
+
+  record = app.cursor().record
+  selected = ui.table_list(
+    "rows",
+    columns_of(app.shelf),
+    app.row_count(),
+    app.cursor().row,
+    (row, column) => {
+      values = shelves.row_values(app.catalog.book, app.shelf, record, row)
+      if values.get(column) is some(value) { return ui.label(value) }
+      note_label(shelves.row_note(app.catalog.value, app.shelf, record, row))
+    },
+  )
+  app.select_row(selected)
+  note_label(shelves.record_note(app.catalog.value, app.shelf, record))
+}
+
+fn note_label(note: Note) {
+  ui.label(note.text, style: if note.needs_attention { styles.attention } else { styles.muted })
+}

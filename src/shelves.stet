@@ -1,0 +1,127 @@
+// The workbook's four lists as text, in the one shape that the screen draws them all in.
+import ./books { Book }
+import ./catalogs { Catalog }
+import ./changes { Shelf }
+import ./markets { Market }
+import ./names { Name }
+import ./percents
+
+// A remark on a record or a row.
+pub data Note { text: Text = "", needs_attention: Bool = false }
+
+fn warning(text: Str) -> Note { Note { text, needs_attention: true } }
+
+pub fn record_count(book: Book, shelf: Shelf) -> Size {
+  match shelf {
+    :recipes => book.recipes.size
+    :blends => book.blends.size
+    :ingredients => book.ingredients.size
+    :markets => book.markets.size
+  }
+}
+
+pub fn record_name(book: Book, shelf: Shelf, at: Size) -> Name {
+  match shelf {
+    :recipes => book.recipes[at].name
+    :blends => book.blends[at].name
+    :ingredients => book.ingredients[at].name
+    :markets => book.markets[at].name
+  }
+}
+
+pub fn row_count(book: Book, shelf: Shelf, record: Size) -> Size {
+  match shelf {
+    :recipes => book.recipes[record].lines.size
+    :blends => book.blends[record].lines.size
+    :ingredients => book.ingredients[record].other_names.size
+    :markets => book.markets[record].rules.size
+  }
+}
+
+pub fn row_name(book: Book, shelf: Shelf, record: Size, at: Size) -> Name {
+  match shelf {
+    :recipes => book.recipes[record].lines[at].name
+    :blends => book.blends[record].lines[at].name
+    :ingredients => book.ingredients[record].other_names[at]
+    :markets => book.markets[record].rules[at].name
+  }
+}
+
+// A row's values, as they'd be typed.
+pub fn row_values(book: Book, shelf: Shelf, record: Size, at: Size) -> List<Text> {
+  name = row_name(book, shelf, record, at).written
+  match shelf {
+    :recipes => [name, percents.show(book.recipes[record].lines[at].percent)]
+    :blends => [name, "{book.blends[record].lines[at].share}"]
+    :ingredients => [name]
+    :markets => {
+      rule = book.markets[record].rules[at]
+      [name, rule.limit.map(limit => "{limit}") else "", rule.label_name?.written else ""]
+    }
+  }
+}
+
+pub fn row_note(catalog: Catalog, shelf: Shelf, record: Size, at: Size) -> Note {
+  name = row_name(catalog.book, shelf, record, at)
+  match shelf {
+    :recipes | :blends => material_note(catalog, name)
+    :ingredients => Note {}
+    :markets => rule_note(catalog, catalog.book.markets[record], at)
+  }
+}
+
+fn material_note(catalog: Catalog, name: Name) -> Note {
+  match catalog.find(name) {
+    none => warning("unknown name")
+    some(:blend(at)) => {
+      if catalog.book.blends[at].is_complete() {
+        Note { text: "blend" }
+      } else {
+        warning("blend, incomplete")
+      }
+    }
+    some(:ingredient(at)) => {
+      main_name = catalog.book.ingredients[at].name
+      Note { text: if main_name.matches(name) { "" } else { "= {main_name}" } }
+    }
+  }
+}
+
+fn rule_note(catalog: Catalog, market: Market, at: Size) -> Note {
+  rule = market.rules[at]
+  some(:ingredient(found)) = catalog.find(rule.name) else return Note { text: "unknown name" }
+  rows = market.rules_for(catalog.book.ingredients[found]).size
+  if rows > 1 { return warning("one of {rows} rows") }
+  if rule.limit is none { warning("unchecked") } else { material_note(catalog, rule.name) }
+}
+
+// The line below a record's rows.
+pub fn record_note(catalog: Catalog, shelf: Shelf, at: Size) -> Note {
+  match shelf {
+    :recipes => {
+      total = catalog.book.recipes[at].total()
+      gap = percents.show((total - 100).abs())
+      if total == 100 { return Note { text: "Total 100%" } }
+      warning(
+        "Total {percents.show(total)}%, which is {gap} {if total < 100 { "short of" } else { "over" }} 100%"
+      )
+    }
+    :blends => {
+      blend = catalog.book.blends[at]
+      if blend.is_complete() { return Note { text: "Total {blend.total_text()}%" } }
+      warning("Total {blend.total_text()}%, which can't be 100%")
+    }
+    :ingredients => Note { text: "All of these are counted and listed as one." }
+    :markets => Note { text: "An ingredient with no limit here is unchecked." }
+  }
+}
+
+// Whether a recipe or a blend has a fault of its own that would block a label.
+pub fn is_unfinished(catalog: Catalog, shelf: Shelf, at: Size) -> Bool {
+  if shelf is :ingredients | :markets { return false }
+  for row in 0..row_count(catalog.book, shelf, at) {
+    if row_note(catalog, shelf, at, row).needs_attention { return true }
+  }
+
+  record_note(catalog, shelf, at).needs_attention
+}

@@ -1,0 +1,63 @@
+// A Session runs the view with no terminal.
+import ./books { Book }
+import ./fixtures { blend_of, catalog_of, cream_book, market_of, recipe_of }
+
+const down = "\x1b[B"
+const left = "\x1b[D"
+const right = "\x1b[C"
+
+type Desk { app: App, session: ui.Session }
+
+fn Desk.new(take book: Book) -> Desk {
+  Desk { app: App(catalog_of(book)), session: ui.Session.new((80, 24)) }
+}
+
+// Types the keys, and returns the screen.
+fn Desk.press(edit self, keys: Str) -> Text {
+  @session.send_keys(keys)
+  @session.render((edit provider) => with ui.View = edit provider { show(edit @app) }).text()
+}
+
+// Whether the screen has this text, whatever the spacing.
+fn shows(screen: Str, text: Str) -> Bool { screen.words().list().join(" ").contains(text) }
+
+test "each list shows the selected record's rows" {
+  var desk = Desk(cream_book())
+  expect shows(desk.press("1"), "Tea Base 10 blend")
+  expect shows(desk.press("2{down}"), "Aqua 90-95 = Water")
+  expect shows(desk.press("3"), "Aqua")
+  expect shows(desk.press("4{down}"), "Glycerin 10 글리세린")
+}
+
+test "the arrows move between the records and the rows" {
+  var desk = Desk(cream_book())
+  _ = desk.press("2{right}{down}")
+  expect desk.app.cursor() == app.Cursor { record: 0, row: 1 }
+  _ = desk.press("{left}{down}")
+  expect desk.app.cursor() == app.Cursor { record: 1, row: 0 }
+}
+
+test "what's unfinished is marked" {
+  var desk = Desk(Book {
+    recipes: [recipe_of("Cream", "Mystery 60; Base 39.5")],
+    blends: [blend_of("Base", "Mystery 1-2")],
+  })
+
+  for text in ["! Cream", "Mystery 60 unknown name", "blend, incomplete", "0.5 short of 100%"] {
+    expect shows(desk.press(""), text)
+  }
+
+  expect shows(desk.press("2"), "Total 1-2%, which can't be 100%")
+}
+
+test "a market's table marks a blank limit, and rows for the same ingredient" {
+  markets = [market_of("EU", "Water: 1; Aqua: 2; Glycerin:")]
+  var desk = Desk(Book { ..cream_book(), markets })
+  expect shows(desk.press("4"), "Aqua 2 one of 2 rows")
+  expect shows(desk.press(""), "Glycerin unchecked")
+}
+
+test "an empty workbook says so" {
+  var desk = Desk(Book {})
+  expect shows(desk.press("2"), "There are no blends yet.")
+}
