@@ -1,0 +1,137 @@
+// The fields that each entry asks for, and the change that they stand for once they're filled in.
+import unicode
+import ./books { BlendLine, Book, Recipe, RecipeLine }
+import ./catalogs { Catalog }
+import ./changes { Change, Shelf }
+import ./markets { Limit, Rule }
+import ./names { Name }
+import ./percents { Dose, Points, Share }
+import ./shelves
+
+// A position of none means a new one.
+pub type Purpose = record(shelf: Shelf, at: Size?) | row(shelf: Shelf, record: Size, at: Size?)
+
+pub table Field | title: Str   | hint: Str {
+  own_name      | "Name"       | ""
+  supplier      | "Supplier"   | "optional"
+  material      | "Name"       | "an ingredient or a blend"
+  ingredient    | "Ingredient" | "any of its names"
+  dose          | "Percent"    | "2.5, or qs for what's left of 100"
+  share         | "Percent"    | "2.5, 1-5 or <0.1"
+  limit         | "Max %"      | "0.5, banned, free, or blank if it isn't known"
+  label_name    | "Label name" | "blank to use the ingredient's name"
+}
+
+pub data Input { field: Field, value: Text }
+
+pub data Form { purpose: Purpose, title: Text, inputs: List<Input>, error: Text = "" }
+
+// What was typed in a field can't be used.
+pub data Mistake { field: Field, message: Text }
+
+fn fields_of(purpose: Purpose) -> List<Field> {
+  match purpose {
+    :record(:blends, _) => [:own_name, :supplier]
+    :record(_, _) | :row(:ingredients, _, _) => [:own_name]
+    :row(:recipes, _, _) => [:material, :dose]
+    :row(:blends, _, _) => [:material, :share]
+    :row(:markets, _, _) => [:ingredient, :limit, :label_name]
+  }
+}
+
+// Returns the form's title, and the values that its first fields start with.
+fn opening(book: Book, purpose: Purpose) -> (Text, List<Text>) {
+  match purpose {
+    :record(shelf, none) => ("New {shelf.noun}", [])
+    :record(:blends, some(at)) => {
+      ("Edit the blend", [book.blends[at].name.written, book.blends[at].supplier?.written else ""])
+    }
+    :record(shelf, some(at)) =>
+      ("Rename the {shelf.noun}", [shelves.record_name(book, shelf, at).written])
+    :row(shelf, record, none) =>
+      ("New {shelf.row_noun} for {shelves.record_name(book, shelf, record)}", [])
+    :row(shelf, record, some(at)) =>
+      ("Edit the {shelf.row_noun}", shelves.row_values(book, shelf, record, at))
+  }
+}
+
+pub fn Form.new(book: Book, take purpose: Purpose) -> Form {
+  (title, values) = opening(book, purpose)
+  var inputs = List<Input>()
+  for at, field in fields_of(purpose) {
+    inputs.push(Input { field, value: values.get(at) else "" })
+  }
+
+  Form { purpose, title, inputs }
+}
+
+pub fn Form.change(self, catalog: Catalog) -> Change {
+  name = @name_in(@inputs[0].field)
+  match @purpose {
+    :record(:recipes, at) => :put_recipe(at, name)
+    :record(:blends, at) => :put_blend(at, name, @optional_name_in(:supplier))
+    :record(:ingredients, at) => :put_ingredient(at, name)
+    :record(:markets, at) => :put_market(at, name)
+    :row(:recipes, record, at) => {
+      :put_recipe_line(record, at, RecipeLine {
+        name,
+        percent: @dose(catalog.book.recipes[record], at),
+      })
+    }
+    :row(:blends, record, at) => :put_blend_line(record, at, BlendLine { name, share: @share() })
+    :row(:ingredients, record, at) => :put_other_name(record, at, name)
+    :row(:markets, record, at) => {
+      :put_rule(record, at, Rule {
+        name,
+        limit: @limit(),
+        label_name: @optional_name_in(:label_name),
+      })
+    }
+  }
+}
+
+fn Form.typed(self, field: Field) -> Str {
+  input = @inputs.first_where(each => each.field == field) else panic("the form has no such field")
+  unicode.trim(input.value)
+}
+
+fn Form.name_in(self, field: Field) -> Name {
+  Name.read(@typed(field))
+    else fail Mistake { field, message: "Type a name, with no control characters." }
+}
+
+fn Form.optional_name_in(self, field: Field) -> Name? {
+  if @typed(field).is_empty() { none } else { @name_in(field) }
+}
+
+// "qs" is the trade's word for as much as makes 100%. It's worked out once, as it's entered.
+fn Form.dose(self, recipe: Recipe, replacing: Size?) -> Dose {
+  if names.key_of(@typed(:dose)) is "qs" | "q.s." {
+    replaced: Points = if replacing is some(at) { recipe.lines[at].percent } else { 0 }
+    return Dose.of(100 - recipe.total() + replaced)
+      else fail Mistake { field: :dose, message: "The other lines already make 100% or more." }
+  }
+
+  if percents.read_percent(@typed(:dose)) is some(percent) and percent > 0 { return Dose(percent) }
+  fail Mistake {
+    field: :dose,
+    message: "A recipe takes one exact percentage, above 0 and up to 100, with up to 9 places.",
+  }
+}
+
+fn Form.share(self) -> Share {
+  Share.read(@typed(:share)) else fail Mistake {
+    field: :share,
+    message: "Type a percentage above 0 and up to 100, with up to 9 places, or a range such as 1-5 or <0.1.",
+  }
+}
+
+fn Form.limit(self) -> Limit? {
+  if @typed(:limit).is_empty() { return none }
+  limit = Limit.read(@typed(:limit)) else fail Mistake {
+    field: :limit,
+    message: "Type a percentage up to 100, banned or free, or leave it blank.",
+  }
+
+  limit
+}

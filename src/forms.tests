@@ -1,0 +1,61 @@
+import ./fixtures { catalog_of, cream_book, named, recipe_of }
+
+fn filled(take book: Book, take purpose: Purpose, values: [Str]) -> Change {
+  var form = Form(book, purpose)
+  for at, value in values { form.inputs[at].value = value }
+  form.change(catalog_of(book))
+}
+
+test "a blend's line takes a range, and a recipe's doesn't" {
+  expect filled(cream_book(), :row(:blends, 1, none), ["Water", "1~5"])
+    == :put_blend_line(1, none, BlendLine {
+      name: named("Water"),
+      share: Share { low: 1, high: 5 },
+    })
+
+  expect filled(cream_book(), :row(:recipes, 0, none), [
+    "Water",
+    each("1-5", "0", ""),
+  ]) fails Mistake { field: :dose, .. }
+}
+
+test "qs is what the other lines leave of 100%" {
+  book = Book { recipes: [recipe_of("Cream", "Water 50; Glycerin 0.25")] }
+  expect filled(book, :row(:recipes, 0, none), ["Oil", "QS"])
+    == :put_recipe_line(0, none, RecipeLine { name: named("Oil"), percent: 49.75 })
+  expect filled(book, :row(:recipes, 0, 0), ["Water", "q.s."])
+    == :put_recipe_line(0, 0, RecipeLine { name: named("Water"), percent: 99.75 })
+  expect filled(cream_book(), :row(:recipes, 0, none), ["Oil", "qs"]) fails Mistake {
+    field: :dose,
+    ..,
+  }
+}
+
+test "a limit may be left blank, but one that can't be read isn't taken as blank" {
+  expect filled(cream_book(), :row(:markets, 0, none), ["Oil", " "])
+    == :put_rule(0, none, Rule { name: named("Oil") })
+  expect filled(cream_book(), :row(:markets, 0, none), ["Oil", "0,5"]) fails Mistake {
+    field: :limit,
+    ..,
+  }
+}
+
+test "a name is needed" {
+  expect filled(cream_book(), :record(each(Shelf.all), none), [" "]) fails Mistake {
+    field: :own_name,
+    ..,
+  }
+}
+
+test "a form that's opened and accepted as it is changes nothing" {
+  (book, shelf) = (cream_book(), each(Shelf.all))
+  var purposes = List<Purpose>()
+  for record in 0..shelves.record_count(book, shelf) {
+    purposes.push(:record(shelf, record))
+    for row in 0..shelves.row_count(book, shelf, record) { purposes.push(:row(shelf, record, row)) }
+  }
+
+  for purpose in purposes {
+    expect changes.apply(catalog_of(book), filled(book, purpose, [])).book == book
+  }
+}
