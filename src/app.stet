@@ -1,19 +1,32 @@
 // The state of the form, and what the specialist can do to it.
+import ./books { Book }
 import ./catalogs { Catalog }
-import ./changes { Shelf }
-import ./shelves
+import ./changes { Change, Shelf }
+import ./forms { Field, Form, Purpose }
+import ./shelves { Note }
+import ./store
 
 // Each is a position in its list, or 0 if that's empty.
 pub data Cursor { record: Size = 0, row: Size = 0 }
 
+pub type Dialog = form(Form) | confirm(question: Text, change: Change)
+
 pub data App {
+  folder: Path,
   // The state is copied at each key, so whatever is large is frozen.
   catalog: Frozen<Catalog>,
   shelf: Shelf = :recipes,
   cursors: [Cursor; 4] = [Cursor {}; 4],
+  dialog: Dialog? = none,
+  // Shown until the next key.
+  notice: Note = Note {},
 }
 
-pub fn App.new(take catalog: Catalog) -> App { App { catalog: Frozen.of(catalog) } }
+type Refusal { message: Text }
+
+pub fn App.new(take folder: Path, take catalog: Catalog) -> App {
+  App { folder, catalog: Frozen.of(catalog) }
+}
 
 pub fn App.cursor(self) -> Cursor { @cursors[Int(@shelf)] }
 
@@ -28,3 +41,76 @@ pub fn App.select_record(edit self, record: Size) {
 }
 
 pub fn App.select_row(edit self, row: Size) { @cursors[Int(@shelf)].row = row }
+
+pub fn App.open_form(edit self, take purpose: Purpose) {
+  @dialog = :form(Form(@catalog.book, purpose))
+}
+
+// Makes the open form's change. If that's refused, the form stays open with what was typed, and
+// this returns the field to correct.
+pub fn App.submit(edit self) -> Field? {
+  some(:form(form)) = copy @dialog else panic("no form is open")
+  change = form.change(@catalog.value) catch mistake {
+    @dialog = :form(Form { ..form, error: mistake.message })
+    return mistake.field
+  }
+
+  @commit(change) catch refusal {
+    @dialog = :form(Form { ..form, error: refusal.message })
+    return form.inputs[0].field
+  }
+
+  @dialog = none
+  match form.purpose {
+    :record(_, none) => @select_record(@record_count() - 1)
+    :row(_, _, none) => @select_row(@row_count() - 1)
+    else => {}
+  }
+
+  none
+}
+
+pub fn App.ask_to_remove_record(edit self) {
+  name = shelves.record_name(@catalog.book, @shelf, @cursor().record)
+  rows = @row_count().with_noun(@shelf.row_noun, "{@shelf.row_noun}s")
+  @dialog = :confirm(
+    "Delete the {@shelf.noun} {name}, and its {rows}?",
+    :remove_record(@shelf, @cursor().record),
+  )
+}
+
+pub fn App.ask_to_remove_row(edit self) {
+  Cursor { record, row } = @cursor()
+  name = shelves.row_name(@catalog.book, @shelf, record, row)
+  @dialog = :confirm("Delete the {@shelf.row_noun} {name}?", :remove_row(@shelf, record, row))
+}
+
+// Closes the dialog, and makes a change that was chosen in it.
+pub fn App.accept(edit self, change: Change) {
+  @dialog = none
+  @commit(change) catch refusal { @notice = shelves.warning(refusal.message) }
+}
+
+fn App.commit(edit self, change: Change) {
+  catalog = changes.apply(@catalog.value, change) catch clash {
+    fail Refusal { message: "{clash}" }
+  }
+
+  @replace_catalog(Frozen.of(catalog))
+}
+
+// The save comes first, so that the screen never shows work that would be lost.
+fn App.replace_catalog(edit self, take catalog: Frozen<Catalog>) {
+  store.save(@folder, catalog.book) catch e { fail Refusal { message: "Not saved: {e}" } }
+  @catalog = catalog
+  for shelf in Shelf.all {
+    @cursors[Int(shelf)] = @cursors[Int(shelf)].within(@catalog.book, shelf)
+  }
+}
+
+// Moves a cursor back if its list has become too short for it.
+fn Cursor.within(self, book: Book, shelf: Shelf) -> Cursor {
+  records = shelves.record_count(book, shelf)
+  if @record >= records { return Cursor { record: max(records - 1, 0) } }
+  Cursor { record: @record, row: min(@row, max(shelves.row_count(book, shelf, @record) - 1, 0)) }
+}

@@ -33,11 +33,20 @@ fn run_on_screen(edit app: App) -> ui.Ending {
 
 fn main() -> u8 {
   options = cli.read<Options>("labelform") catch e { return cli.report(e) }
-  catalog = store.load(options.folder.path()) catch e {
+  folder = options.folder.path()
+  _lock = store.lock(folder) catch e {
+    if e.reason is :busy {
+      return io.report(1, "labelform: that workbook is open in another window")
+    }
+
+    return io.report(1, "labelform: can't open the folder: {e}")
+  }
+
+  catalog = store.load(folder) catch e {
     return io.report(1, "labelform: can't read the workbook: {e}")
   }
 
-  var app = App(catalog)
+  var app = App(folder, catalog)
   ending = run_on_screen(edit app) catch e {
     return io.report(1, "labelform: can't use the terminal: {e}")
   }

@@ -10,9 +10,6 @@ pub fn show(edit app: App) {
     ui.panel(app.shelf.title, width: :percent(28), height: :fill, () => record_list(edit app))
     ui.panel(record_title(app), width: :fill, height: :fill, () => row_table(edit app))
   })
-
-  if ui.is_pressed(:left) { ui.focus("records") }
-  if ui.is_pressed(:right) { ui.focus("rows") }
 }
 
 fn record_list(edit app: App) {
@@ -26,6 +23,15 @@ fn record_list(edit app: App) {
   })
 
   app.select_record(selected)
+
+  if ui.is_pressed(:char('a'), help: "add {app.shelf.noun}") {
+    app.open_form(:record(app.shelf, none))
+  }
+
+  if app.record_count() == 0 { return }
+  if ui.is_pressed(:right, help: "open") or ui.is_pressed(:enter) { ui.focus("rows") }
+  if ui.is_pressed(:char('e'), help: "edit") { app.open_form(:record(app.shelf, selected)) }
+  if is_delete_pressed() { app.ask_to_remove_record() }
 }
 
 fn record_title(app: App) -> Text {
@@ -54,7 +60,9 @@ fn columns_of(shelf: Shelf) -> List<ui.TableColumn> {
 }
 
 fn row_table(edit app: App) {
-  if app.record_count() == 0 { return ui.text("There are no {app.shelf.name} yet.") }
+  if app.record_count() == 0 {
+    return ui.text("There are no {app.shelf.name} yet. Press a to add one.")
+  }
 
   record = app.cursor().record
   selected = ui.table_list(
@@ -70,6 +78,22 @@ fn row_table(edit app: App) {
   )
   app.select_row(selected)
   note_label(shelves.record_note(app.catalog.value, app.shelf, record))
+
+  if ui.is_pressed(:char('a'), help: "add {app.shelf.row_noun}") {
+    app.open_form(:row(app.shelf, record, none))
+  }
+
+  if ui.is_pressed(:left, help: "back") or ui.is_pressed(:escape) { ui.focus("records") }
+  if app.row_count() == 0 { return }
+  if ui.is_pressed(:char('e'), help: "edit") or ui.is_pressed(:enter) {
+    app.open_form(:row(app.shelf, record, selected))
+  }
+
+  if is_delete_pressed() { app.ask_to_remove_row() }
+}
+
+fn is_delete_pressed() -> Bool {
+  ui.is_pressed(:char('d'), help: "delete") or ui.is_pressed(:delete)
 }
 
 fn note_label(note: Note) {

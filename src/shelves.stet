@@ -9,7 +9,7 @@ import ./percents
 // A remark on a record or a row.
 pub data Note { text: Text = "", needs_attention: Bool = false }
 
-fn warning(text: Str) -> Note { Note { text, needs_attention: true } }
+pub fn warning(text: Str) -> Note { Note { text, needs_attention: true } }
 
 pub fn record_count(book: Book, shelf: Shelf) -> Size {
   match shelf {

@@ -2,11 +2,18 @@
 import extra/term_ui as ui
 import ./app { App }
 import ./changes { Shelf }
+import ./dialogs
 import ./shelf_view
+import ./shelves { Note }
 import ./styles
 
 // This runs again after every key, so it changes the state only inside a handler.
 pub fn show(edit app: App) {
+  ui.intercept_keys(_ => {
+    app.notice = Note {}
+    false
+  })
+
   ui.row(gap: 1, () => {
     for at, shelf in Shelf.all {
       if tab(at + 1, shelf.title, is_current: app.shelf == shelf) { app.shelf = shelf }
@@ -14,8 +21,16 @@ pub fn show(edit app: App) {
   })
 
   ui.component(app.shelf.name, () => shelf_view.show(edit app))
+  if not app.notice.text.is_empty() {
+    ui.text(
+      app.notice.text,
+      style: if app.notice.needs_attention { styles.attention } else { styles.plain },
+    )
+  }
+
   if ui.is_pressed(:char('q'), help: "quit") { ui.quit() }
-  ui.key_help()
+  if app.dialog is none { ui.key_help() } else { ui.label("") }
+  dialogs.show(edit app)
 }
 
 // Returns true when the tab's number is pressed.

@@ -1,7 +1,13 @@
 // A Session runs the view with no terminal.
+import system { FakeDisk }
 import ./books { Book }
 import ./fixtures { blend_of, catalog_of, cream_book, market_of, recipe_of }
+import ./store
 
+with Fs, Disk, FileInfo, FileControl = FakeDisk.new()
+
+const backspace = "\x7f"
+const escape = "\x1b"
 const down = "\x1b[B"
 const left = "\x1b[D"
 const right = "\x1b[C"
@@ -9,7 +15,7 @@ const right = "\x1b[C"
 type Desk { app: App, session: ui.Session }
 
 fn Desk.new(take book: Book) -> Desk {
-  Desk { app: App(catalog_of(book)), session: ui.Session.new((80, 24)) }
+  Desk { app: App(".", catalog_of(book)), session: ui.Session.new((80, 24)) }
 }
 
 // Types the keys, and returns the screen.
@@ -60,4 +66,44 @@ test "a market's table marks a blank limit, and rows for the same ingredient" {
 test "an empty workbook says so" {
   var desk = Desk(Book {})
   expect shows(desk.press("2"), "There are no blends yet.")
+}
+
+test "a recipe is entered line by line, and saved at each step" {
+  var desk = Desk(cream_book())
+  expect shows(desk.press("aLotion\raGuard\r0.8\r"), "Total 0.8%, which is 99.2 short of 100%")
+  expect store.load(".").book.recipes[1] == recipe_of("Lotion", "Guard 0.8")
+  expect shows(desk.press("aAqua\rqs\r"), "Total 100%")
+  expect store.load(".").book.recipes[1] == recipe_of("Lotion", "Guard 0.8; Aqua 99.2")
+}
+
+test "a mistake keeps the form open, at the field to correct" {
+  var desk = Desk(cream_book())
+  expect shows(desk.press("2{right}aWater\r5-1\r"), "Type a percentage")
+  expect desk.app.catalog.book == cream_book()
+  expect shows(desk.press("{backspace}9\r"), "Water 5-9")
+  expect shows(desk.press("3aaqua\r"), "aqua is already the name")
+  _ = desk.press(escape)
+  expect desk.app.dialog is none and desk.app.catalog.book.ingredients == cream_book().ingredients
+}
+
+test "a row is deleted only after y" {
+  var desk = Desk(cream_book())
+  expect shows(desk.press("{right}{down}d"), "Delete the line Glycerin?")
+  expect shows(desk.press("n"), "Total 100%")
+  expect shows(desk.press("dy"), "Total 91%")
+}
+
+test "the last record can be deleted" {
+  var desk = Desk(cream_book())
+  expect shows(desk.press("4{down}dydy"), "There are no markets yet.")
+}
+
+test "a change that can't be saved isn't made, and can be tried again" {
+  var desk = Desk(cream_book())
+  Fs.free_bytes = 0
+  expect shows(desk.press("dy"), "Not saved")
+  expect shows(desk.press("aLotion\r"), "Not saved") and desk.app.catalog.book == cream_book()
+  Fs.free_bytes = 1 << 20
+  _ = desk.press("\r")
+  expect store.load(".").book.recipes.size == 2
 }
