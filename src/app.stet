@@ -3,13 +3,14 @@ import ./books { Book }
 import ./catalogs { Catalog }
 import ./changes { Change, Shelf }
 import ./forms { Field, Form, Purpose }
+import ./names { Name }
 import ./shelves { Note }
 import ./store
 
 // Each is a position in its list, or 0 if that's empty.
 pub data Cursor { record: Size = 0, row: Size = 0 }
 
-pub type Dialog = form(Form) | confirm(question: Text, change: Change)
+pub type Dialog = form(Form) | confirm(question: Text, change: Change) | identify(Name)
 
 pub data App {
   folder: Path,
@@ -67,7 +68,25 @@ pub fn App.submit(edit self) -> Field? {
     else => {}
   }
 
+  if form.purpose is :row(:recipes | :blends, _, _) and @unknown_name() is some(name) {
+    @dialog = :identify(name)
+  }
+
   none
+}
+
+// The selected row's name, if it isn't an ingredient or a blend yet.
+pub fn App.unknown_name(self) -> Name? {
+  name = shelves.row_name(@catalog.book, @shelf, @cursor().record, @cursor().row)
+  if @catalog.find(name) is none { name } else { none }
+}
+
+pub fn App.identify_as_blend(edit self, name: Name) {
+  @accept(:put_blend(none, name, none))
+  if @catalog.find(name) is some(:blend(at)) {
+    @notice = Note { text: "Enter the breakdown of {name} under 2 Blends." }
+    if @shelf is not :blends { @cursors[Int(Shelf.blends)] = Cursor { record: at } }
+  }
 }
 
 pub fn App.ask_to_remove_record(edit self) {

@@ -1,8 +1,10 @@
 // The boxes that open over the screen.
 import extra/term_ui as ui
 import ./app { App }
+import ./books { Book }
 import ./changes { Change }
-import ./forms { Form }
+import ./forms { Form, Input }
+import ./names { Name }
 import ./styles
 
 const width: ui.Length = :fixed(68)
@@ -12,12 +14,14 @@ pub fn show(edit app: App) {
     none => {}
     some(:form(form)) => form_dialog(edit app, form)
     some(:confirm(question, change)) => confirm_dialog(edit app, question, change)
+    some(:identify(name)) => identify_dialog(edit app, name)
   }
 }
 
 fn form_dialog(edit app: App, take form: Form) {
   ui.dialog("form", copy form.title, width: width, () => {
     is_submitted = inputs(edit form)
+    suggestions(edit form.inputs[0], app.catalog.book)
     if not form.error.is_empty() { ui.text(form.error, style: styles.attention) }
     ui.label("Enter next field, then save   Esc cancel", style: styles.muted)
 
@@ -47,6 +51,14 @@ fn inputs(edit form: Form) -> Bool {
   is_submitted
 }
 
+// A name that's picked from these can't be a new spelling of a known one.
+fn suggestions(edit input: Input, book: Book) {
+  found = if ui.has_focus(input.field.name) { input.suggestions(book) } else { [] }
+  closest = found.first() else return ui.label("")
+  ui.label("↓ {found.first_items(5).map(name => name.written).join("  |  ")}", style: styles.known)
+  if ui.is_pressed(:down) { input.value = closest.written }
+}
+
 fn submit(edit app: App, form: Form) {
   if app.submit() is some(field) { return ui.focus(field.name) }
 
@@ -61,4 +73,24 @@ fn confirm_dialog(edit app: App, question: Str, change: Change) {
     if ui.is_pressed(:char('n'), help: "no") or ui.is_pressed(:escape) { app.dialog = none }
     ui.key_help()
   })
+}
+
+fn identify_dialog(edit app: App, name: Name) {
+  ui.dialog("identify", "A new name", width: width, () => {
+    ui.text("What is {name}?\n")
+    if choice('o', "another name for an ingredient that's already here") {
+      app.open_form(:other_name(name))
+    }
+
+    if choice('n', "a new ingredient") { app.accept(:put_ingredient(none, name)) }
+    if choice('b', "a blend") { app.identify_as_blend(name) }
+    ui.label("")
+    ui.label("Esc decide later", style: styles.muted)
+    if ui.is_pressed(:escape) { app.dialog = none }
+  })
+}
+
+fn choice(key: Char, meaning: Str) -> Bool {
+  ui.label("  {key}  {meaning}")
+  ui.is_pressed(:char(key))
 }

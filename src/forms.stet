@@ -9,7 +9,11 @@ import ./percents { Dose, Points, Share }
 import ./shelves
 
 // A position of none means a new one.
-pub type Purpose = record(shelf: Shelf, at: Size?) | row(shelf: Shelf, record: Size, at: Size?)
+pub type Purpose =
+  | record(shelf: Shelf, at: Size?)
+  | row(shelf: Shelf, record: Size, at: Size?)
+  | other_name(Name)
+  | merge(from: Size)
 
 pub table Field | title: Str   | hint: Str {
   own_name      | "Name"       | ""
@@ -33,6 +37,7 @@ fn fields_of(purpose: Purpose) -> List<Field> {
   match purpose {
     :record(:blends, _) => [:own_name, :supplier]
     :record(_, _) | :row(:ingredients, _, _) => [:own_name]
+    :other_name(_) | :merge(_) => [:ingredient]
     :row(:recipes, _, _) => [:material, :dose]
     :row(:blends, _, _) => [:material, :share]
     :row(:markets, _, _) => [:ingredient, :limit, :label_name]
@@ -42,6 +47,8 @@ fn fields_of(purpose: Purpose) -> List<Field> {
 // Returns the form's title, and the values that its first fields start with.
 fn opening(book: Book, purpose: Purpose) -> (Text, List<Text>) {
   match purpose {
+    :other_name(name) => ("{name} is another name for", [])
+    :merge(from) => ("{book.ingredients[from].name} is the same ingredient as", [])
     :record(shelf, none) => ("New {shelf.noun}", [])
     :record(:blends, some(at)) => {
       ("Edit the blend", [book.blends[at].name.written, book.blends[at].supplier?.written else ""])
@@ -68,6 +75,15 @@ pub fn Form.new(book: Book, take purpose: Purpose) -> Form {
 pub fn Form.change(self, catalog: Catalog) -> Change {
   name = @name_in(@inputs[0].field)
   match @purpose {
+    :other_name(other) => :put_other_name(known_ingredient(catalog, name), none, other)
+    :merge(from) => {
+      into = known_ingredient(catalog, name)
+      if into == from {
+        fail Mistake { field: :ingredient, message: "That's this same ingredient." }
+      }
+
+      :merge(from, into)
+    }
     :record(:recipes, at) => :put_recipe(at, name)
     :record(:blends, at) => :put_blend(at, name, @optional_name_in(:supplier))
     :record(:ingredients, at) => :put_ingredient(at, name)
@@ -88,6 +104,33 @@ pub fn Form.change(self, catalog: Catalog) -> Change {
       })
     }
   }
+}
+
+fn known_ingredient(catalog: Catalog, name: Name) -> Size {
+  some(:ingredient(at)) = catalog.find(name)
+    else fail Mistake { field: :ingredient, message: "No ingredient is called {name}." }
+  at
+}
+
+// Returns the known names that have the typed text in them, the closest first.
+pub fn Input.suggestions(self, book: Book) -> List<Name> {
+  key = names.key_of(@value)
+  var found = List<Name>()
+  if key.is_empty() or @field is not (:material | :ingredient) { return found }
+
+  for ingredient in book.ingredients {
+    if ingredient.name.key.contains(key) { found.push(ingredient.name) }
+    for other in ingredient.other_names {
+      if other.key.contains(key) { found.push(other) }
+    }
+  }
+
+  for blend in book.blends {
+    if @field is :material and blend.name.key.contains(key) { found.push(blend.name) }
+  }
+
+  found.sort_by(name => (not name.key.starts_with(key), name.key.size))
+  found
 }
 
 fn Form.typed(self, field: Field) -> Str {

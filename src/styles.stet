@@ -5,3 +5,4 @@ pub const plain = Style {}
 pub const muted = Style { dim: true }
 pub const attention = Style { color: :yellow, bold: true }
 pub const current = Style { bold: true, reverse: true }
+pub const known = Style { color: :cyan }

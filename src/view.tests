@@ -1,7 +1,7 @@
 // A Session runs the view with no terminal.
 import system { FakeDisk }
 import ./books { Book }
-import ./fixtures { blend_of, catalog_of, cream_book, market_of, recipe_of }
+import ./fixtures { blend_of, catalog_of, cream_book, ingredient_of, market_of, recipe_of }
 import ./store
 
 with Fs, Disk, FileInfo, FileControl = FakeDisk.new()
@@ -106,4 +106,34 @@ test "a change that can't be saved isn't made, and can be tried again" {
   Fs.free_bytes = 1 << 20
   _ = desk.press("\r")
   expect store.load(".").book.recipes.size == 2
+}
+
+test "a new name is asked about as soon as it's entered" {
+  var desk = Desk(cream_book())
+  expect shows(desk.press("{right}aEau\r1\r"), "What is Eau?")
+  expect shows(desk.press("oGuard\r"), "No ingredient is called Guard.")
+  expect shows(desk.press("\x15aqua\r"), "Eau 1 = Water")
+  expect shows(desk.press("aOil Base\r2\rb"), "Oil Base 2 blend, incomplete")
+  _ = desk.press("aSqualane\r3\rn")
+  expect desk.app.catalog.book.ingredients.last() == ingredient_of("Squalane")
+  expect shows(desk.press("2"), "Total 0%")
+}
+
+test "a name that was left for later is identified with i" {
+  var desk = Desk(cream_book())
+  expect shows(desk.press("{right}aEau\r1\r{escape}"), "Eau 1 unknown name")
+  expect shows(desk.press("ioWater\r"), "Eau 1 = Water")
+}
+
+test "known names are suggested, and Down takes the first" {
+  var desk = Desk(cream_book())
+  expect shows(desk.press("{right}atea"), "↓ Tea Base | Tea Extract")
+  expect shows(desk.press("{down}\r7\r"), "Tea Base 7 blend")
+}
+
+test "two ingredients are merged, but not one with itself" {
+  var desk = Desk(cream_book())
+  expect shows(desk.press("3mAqua\r"), "That's this same ingredient.")
+  _ = desk.press("\x15Glycerin\r")
+  expect desk.app.catalog.book.ingredients[0] == ingredient_of("Glycerin = Water = Aqua")
 }
