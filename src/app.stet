@@ -3,7 +3,9 @@ import ./books { Book }
 import ./catalogs { Catalog }
 import ./changes { Change, Shelf }
 import ./forms { Field, Form, Purpose }
+import ./labels { Entry }
 import ./names { Name }
+import ./reports { Report }
 import ./shelves { Note }
 import ./store
 
@@ -12,12 +14,20 @@ pub data Cursor { record: Size = 0, row: Size = 0 }
 
 pub type Dialog = form(Form) | confirm(question: Text, change: Change) | identify(Name)
 
+// The labels of the recipe that's selected, or why there are none.
+pub type Labels = ready(Report) | blocked(Text)
+
 pub data App {
   folder: Path,
   // The state is copied at each key, so whatever is large is frozen.
   catalog: Frozen<Catalog>,
   shelf: Shelf = :recipes,
   cursors: [Cursor; 4] = [Cursor {}; 4],
+  // While this is set, it's shown in place of the shelf.
+  labels: Frozen<Labels>? = none,
+  market: Size = 0,
+  // None selects the first ingredient that's over its limit.
+  entry: Size? = none,
   dialog: Dialog? = none,
   // Shown until the next key.
   notice: Note = Note {},
@@ -43,6 +53,47 @@ pub fn App.select_record(edit self, record: Size) {
 
 pub fn App.select_row(edit self, row: Size) { @cursors[Int(@shelf)].row = row }
 
+pub fn App.open_shelf(edit self, shelf: Shelf) { (@shelf, @labels) = (shelf, none) }
+
+pub fn App.open_labels(edit self) {
+  @entry = none
+  @build_labels()
+}
+
+pub fn App.select_market(edit self, market: Size) {
+  if market != @market { (@market, @entry) = (market, none) }
+}
+
+fn App.build_labels(edit self) {
+  @labels = Frozen.of(labels_for(@catalog.value, @cursors[Int(Shelf.recipes)].record))
+  if @market >= @catalog.book.markets.size { @market = 0 }
+}
+
+fn labels_for(catalog: Catalog, recipe: Size) -> Labels {
+  if catalog.book.recipes.is_empty() { return :blocked("Enter a recipe under 1 Recipes.") }
+  report = reports.build(catalog, catalog.book.recipes[recipe]) catch problem {
+    return :blocked("No label for {catalog.book.recipes[recipe].name}. {problem}")
+  }
+
+  if report.sections.is_empty() {
+    :blocked("Add a market under 4 Markets.")
+  } else {
+    :ready(report)
+  }
+}
+
+// Opens the row of the selected market's table that decided this entry, or a new row for it.
+pub fn App.edit_rule(edit self, entry: Entry) {
+  chosen = @catalog.book.ingredients[entry.total.ingredient]
+  rules = @catalog.book.markets[@market].rules
+  row = rules.find_where(
+    rule => chosen.is_called(rule.name) and rule.limit == entry.verdict.limit()
+  )
+  var form = Form(@catalog.book, :row(:markets, @market, row))
+  if row is none { form.inputs[0].value = chosen.name.written }
+  @dialog = :form(form)
+}
+
 pub fn App.open_form(edit self, take purpose: Purpose) {
   @dialog = :form(Form(@catalog.book, purpose))
 }
@@ -64,7 +115,12 @@ pub fn App.submit(edit self) -> Field? {
   @dialog = none
   match form.purpose {
     :record(_, none) => @select_record(@record_count() - 1)
-    :row(_, _, none) => @select_row(@row_count() - 1)
+    :row(shelf, record, none) => {
+      @cursors[Int(shelf)] = Cursor {
+        record,
+        row: shelves.row_count(@catalog.book, shelf, record) - 1,
+      }
+    }
     else => {}
   }
 
@@ -125,6 +181,8 @@ fn App.replace_catalog(edit self, take catalog: Frozen<Catalog>) {
   for shelf in Shelf.all {
     @cursors[Int(shelf)] = @cursors[Int(shelf)].within(@catalog.book, shelf)
   }
+
+  if @labels is not none { @build_labels() }
 }
 
 // Moves a cursor back if its list has become too short for it.

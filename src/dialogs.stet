@@ -3,7 +3,7 @@ import extra/term_ui as ui
 import ./app { App }
 import ./books { Book }
 import ./changes { Change }
-import ./forms { Form, Input }
+import ./forms { Field, Form, Input }
 import ./names { Name }
 import ./styles
 
@@ -20,6 +20,8 @@ pub fn show(edit app: App) {
 
 fn form_dialog(edit app: App, take form: Form) {
   ui.dialog("form", copy form.title, width: width, () => {
+    // From a label, the ingredient is already chosen.
+    if app.labels is not none { ui.autofocus(Field.limit.name) }
     is_submitted = inputs(edit form)
     suggestions(edit form.inputs[0], app.catalog.book)
     if not form.error.is_empty() { ui.text(form.error, style: styles.attention) }

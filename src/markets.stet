@@ -41,6 +41,14 @@ pub fn Market.rules_for(self, ingredient: Ingredient) -> List<Rule> {
 
 pub type Verdict = over(Percent) | within(Percent) | free | unchecked
 
+pub fn Verdict.limit(self) -> Limit? {
+  match self {
+    :over(percent) | :within(percent) => :at_most(percent)
+    :free => :free
+    :unchecked => none
+  }
+}
+
 // Judges the top of an ingredient's total by the strictest of its rows.
 pub fn judge(rules: [Rule], top: Amount) -> Verdict {
   if lowest_limit(rules) is some(limit) {

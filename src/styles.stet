@@ -6,3 +6,5 @@ pub const muted = Style { dim: true }
 pub const attention = Style { color: :yellow, bold: true }
 pub const current = Style { bold: true, reverse: true }
 pub const known = Style { color: :cyan }
+pub const danger = Style { color: :red, bold: true }
+pub const passed = Style { color: :green }

@@ -3,6 +3,7 @@ import extra/term_ui as ui
 import ./app { App }
 import ./changes { Shelf }
 import ./dialogs
+import ./label_view
 import ./shelf_view
 import ./shelves { Note }
 import ./styles
@@ -16,11 +17,20 @@ pub fn show(edit app: App) {
 
   ui.row(gap: 1, () => {
     for at, shelf in Shelf.all {
-      if tab(at + 1, shelf.title, is_current: app.shelf == shelf) { app.shelf = shelf }
+      if tab(at + 1, shelf.title, is_current: app.labels is none and app.shelf == shelf) {
+        app.open_shelf(shelf)
+      }
     }
+
+    if tab(Shelf.all.size + 1, "Labels", is_current: app.labels is not none) { app.open_labels() }
   })
 
-  ui.component(app.shelf.name, () => shelf_view.show(edit app))
+  if copy app.labels is some(labels) {
+    ui.component("labels", () => label_view.show(edit app, labels.value))
+  } else {
+    ui.component(app.shelf.name, () => shelf_view.show(edit app))
+  }
+
   if not app.notice.text.is_empty() {
     ui.text(
       app.notice.text,

@@ -137,3 +137,47 @@ test "two ingredients are merged, but not one with itself" {
   _ = desk.press("\x15Glycerin\r")
   expect desk.app.catalog.book.ingredients[0] == ingredient_of("Glycerin = Water = Aqua")
 }
+
+test "the labels open at the first excess, with its sources" {
+  var desk = Desk(cream_book())
+  screen = desk.press("5")
+  for text in [
+    "DO NOT USE: 1 over the limit, 1 unchecked",
+    "Aqua, Glycerin, Phenoxyethanol, Tea Extract",
+    "Tea Extract 0.4 UNCHECKED",
+    "which is 0.13 over its limit of 1%",
+    "0.23% Tea Base at 10%",
+  ] {
+    expect shows(screen, text)
+  }
+
+  expect shows(desk.press(down), "Tea Extract reaches 0.4%")
+  expect shows(desk.press(right), "정제수, 글리세린, Phenoxyethanol, Tea Extract")
+}
+
+test "a limit is set from the label, which then follows it" {
+  var desk = Desk(cream_book())
+  expect shows(desk.press("5e\x151.13\r\r"), "NOT FULLY CHECKED: 1 unchecked")
+  expect shows(desk.press("{down}efree\rGreen Tea\r"), "All ingredients checked")
+  expect shows(desk.press(""), "Phenoxyethanol, Green Tea")
+}
+
+test "the labels go away as soon as the recipe is off 100%" {
+  var desk = Desk(cream_book())
+  screen = desk.press("51{right}dy5")
+  expect shows(screen, "No label for Cream. The recipe totals 20%")
+    and not shows(screen, "Glycerin")
+}
+
+test "the labels say what they're waiting for" {
+  var empty = Desk(Book {}), no_markets = Desk(Book { ..cream_book(), markets: [] })
+  var clashing = Desk(Book { ..cream_book(), markets: [market_of("EU", "Water:: Glycerin")] })
+  expect shows(empty.press("5"), "Enter a recipe")
+  expect shows(no_markets.press("5"), "Add a market")
+  expect shows(clashing.press("5"), "would both be printed as Glycerin")
+}
+
+test "of several rows for an ingredient, the label opens the one that decided" {
+  var desk = Desk(Book { ..cream_book(), markets: [market_of("EU", "Water: 95; Aqua: 85")] })
+  expect shows(desk.press("5e"), "Max % 85")
+}

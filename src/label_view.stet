@@ -1,0 +1,101 @@
+// The screen for a recipe's labels: one market's list, its checks, and an ingredient's sources.
+import extra/term_ui as ui
+import extra/tui { Style }
+import ./app { App, Labels }
+import ./labels { Entry, Label }
+import ./markets { Verdict }
+import ./reports { Report, Section }
+import ./styles
+import ./traces
+
+const columns = [
+  ui.TableColumn { title: "#", width: :fit, align: :right },
+  ui.TableColumn { title: "Ingredient", width: :weighted(2) },
+  ui.TableColumn { title: "Total %", width: :fit },
+  ui.TableColumn { title: "Check" },
+]
+
+pub fn show(edit app: App, shown: Labels) {
+  match shown {
+    :blocked(reason) => no_label(reason)
+    :ready(report) => {
+      var market = app.market
+      titles = report.sections.map(tab_title)
+      ui.row(gap: 1, () => {
+        ui.label("←→", style: styles.muted)
+        ui.tabs("markets", titles.map(title => title[..]), edit market, takes_focus: false)
+      })
+
+      app.select_market(market)
+      match report.sections[app.market].outcome {
+        :label(label) => label_panels(edit app, report, label)
+        :refused(reason) => no_label("{reason}")
+      }
+    }
+  }
+}
+
+fn no_label(reason: Str) {
+  ui.panel("Labels", height: :fill, () => ui.text(reason, style: styles.attention))
+}
+
+fn tab_title(section: Section) -> Text {
+  mark = match section.outcome {
+    :refused(_) => "✗"
+    :label(label) if label.over_count() > 0 => "✗"
+    :label(label) => if label.unchecked_count() > 0 { "?" } else { "✓" }
+  }
+
+  "{mark} {section.market}"
+}
+
+fn label_panels(edit app: App, report: Report, label: Label) {
+  ui.with_size((_, rows) => {
+    title = "{report.recipe}, for {report.sections[app.market].market}"
+    ui.panel(title, height: :at_most(max(rows / 3, 4)), () => {
+      ui.label(reports.summary(label), style: summary_style(label))
+      ui.text(label.list_text())
+    })
+
+    start = app.entry else label.entries.find_where(entry => entry.verdict is :over(_)) else 0
+    selected = ui.table_list("entries", columns, label.entries.size, start, (row, column) => {
+      cell(label.entries[row], row + 1, column)
+    })
+
+    app.entry = selected
+
+    entry = label.entries[selected]
+    ui.panel("Sources", height: :fixed(max(rows / 3 + 1, 4)), () => {
+      ui.text(reports.finding(entry), style: verdict_style(entry.verdict))
+      for line in traces.describe(report.formula, entry.total.node).first_items(rows) {
+        ui.label(line)
+      }
+    })
+
+    if ui.is_pressed(:char('e'), help: "edit limit or name") or ui.is_pressed(:enter) {
+      app.edit_rule(entry)
+    }
+  })
+}
+
+fn cell(entry: Entry, place: Int, column: Size) {
+  match column {
+    0 => ui.label("{place}", align: :right)
+    1 => ui.label(entry.name.written)
+    2 => ui.label(entry.total.range_text())
+    else => ui.label(reports.check_text(entry), style: verdict_style(entry.verdict))
+  }
+}
+
+fn summary_style(label: Label) -> Style {
+  if label.over_count() > 0 { return styles.danger }
+  if label.unchecked_count() > 0 { styles.attention } else { styles.passed }
+}
+
+fn verdict_style(verdict: Verdict) -> Style {
+  match verdict {
+    :over(_) => styles.danger
+    :unchecked => styles.attention
+    :within(_) | :free => styles.passed
+  }
+}
