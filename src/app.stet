@@ -12,7 +12,11 @@ import ./store
 // Each is a position in its list, or 0 if that's empty.
 pub data Cursor { record: Size = 0, row: Size = 0 }
 
-pub type Dialog = form(Form) | confirm(question: Text, change: Change) | identify(Name)
+pub type Dialog =
+  | form(Form)
+  | confirm(question: Text, change: Change)
+  | identify(Name)
+  | reader(title: Text, lines: Frozen<List<Text>>)
 
 // The labels of the recipe that's selected, or why there are none.
 pub type Labels = ready(Report) | blocked(Text)
@@ -92,6 +96,19 @@ pub fn App.edit_rule(edit self, entry: Entry) {
   var form = Form(@catalog.book, :row(:markets, @market, row))
   if row is none { form.inputs[0].value = chosen.name.written }
   @dialog = :form(form)
+}
+
+pub fn App.open_reader(edit self, title: Str, take lines: List<Text>) {
+  @dialog = :reader(title, Frozen.of(lines))
+}
+
+pub fn App.export(edit self, report: Report) {
+  name = store.export(@folder, report.recipe, report.sheet()) catch e {
+    @notice = shelves.warning("Not exported: {e}")
+    return
+  }
+
+  @notice = Note { text: "Exported to labels/{name}, beside the workbook." }
 }
 
 pub fn App.open_form(edit self, take purpose: Purpose) {

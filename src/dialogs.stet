@@ -15,6 +15,7 @@ pub fn show(edit app: App) {
     some(:form(form)) => form_dialog(edit app, form)
     some(:confirm(question, change)) => confirm_dialog(edit app, question, change)
     some(:identify(name)) => identify_dialog(edit app, name)
+    some(:reader(title, lines)) => reader_dialog(edit app, title, lines.value)
   }
 }
 
@@ -95,4 +96,13 @@ fn identify_dialog(edit app: App, name: Name) {
 fn choice(key: Char, meaning: Str) -> Bool {
   ui.label("  {key}  {meaning}")
   ui.is_pressed(:char(key))
+}
+
+// For what's too long to fit on the labels' screen.
+fn reader_dialog(edit app: App, title: Str, lines: [Text]) {
+  ui.dialog("reader", title, width: :percent(100), height: :percent(100), () => {
+    ui.scroll_list("lines", lines.size, at => ui.text(lines[at]))
+    ui.label("↑↓ scroll   Esc close", style: styles.muted)
+    if ui.is_pressed(:escape) or ui.is_pressed(:char('q')) { app.dialog = none }
+  })
 }

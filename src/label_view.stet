@@ -31,6 +31,13 @@ pub fn show(edit app: App, shown: Labels) {
         :label(label) => label_panels(edit app, report, label)
         :refused(reason) => no_label("{reason}")
       }
+
+      if ui.is_pressed(:char('v'), help: "view all") {
+        sheet = report.sheet()
+        app.open_reader("All markets", sheet.lines().map(line => Text(line)))
+      }
+
+      if ui.is_pressed(:char('x'), help: "export") { app.export(report) }
     }
   }
 }
@@ -72,7 +79,11 @@ fn label_panels(edit app: App, report: Report, label: Label) {
       }
     })
 
-    if ui.is_pressed(:char('e'), help: "edit limit or name") or ui.is_pressed(:enter) {
+    if ui.is_pressed(:char('s'), help: "sources") {
+      app.open_reader("Sources of {entry.name}", traces.describe(report.formula, entry.total.node))
+    }
+
+    if ui.is_pressed(:char('e'), help: "edit limit") or ui.is_pressed(:enter) {
       app.edit_rule(entry)
     }
   })

@@ -3,6 +3,7 @@ import io
 import json
 import ./books { Book }
 import ./catalogs { Catalog }
+import ./names { Name }
 
 fn book_file(folder: Path) -> Path { "{folder}/workbook.json" }
 
@@ -24,4 +25,23 @@ pub fn load(folder: Path) -> Catalog {
 
 pub fn save(folder: Path, book: Book) {
   io.save(book_file(folder), json.pretty(json.encode(book)) + "\n")
+}
+
+// Saves a recipe's sheet in labels/, and returns the file's name.
+pub fn export(folder: Path, recipe: Name, sheet: Str) -> Text {
+  name = file_name(recipe)
+  io.make_folders("{folder}/labels")
+  io.save("{folder}/labels/{name}", sheet)
+  name
+}
+
+// Escapes what a file's name can't hold, so that "O/W Cream" and "O_W Cream" get different files.
+fn file_name(recipe: Name) -> Text {
+  var name = ""
+  for char in recipe.written.chars {
+    is_reserved = char is '/' | '\\' | ':' | '*' | '?' | '"' | '<' | '>' | '|' | '%'
+    if is_reserved { name.add("%{Int(char).hex(2)}") } else { name.push_char(char) }
+  }
+
+  name + ".txt"
 }

@@ -1,7 +1,9 @@
 // A Session runs the view with no terminal.
+import io
 import system { FakeDisk }
 import ./books { Book }
 import ./fixtures { blend_of, catalog_of, cream_book, ingredient_of, market_of, recipe_of }
+import ./reports
 import ./store
 
 with Fs, Disk, FileInfo, FileControl = FakeDisk.new()
@@ -180,4 +182,26 @@ test "the labels say what they're waiting for" {
 test "of several rows for an ingredient, the label opens the one that decided" {
   var desk = Desk(Book { ..cream_book(), markets: [market_of("EU", "Water: 95; Aqua: 85")] })
   expect shows(desk.press("5e"), "Max % 85")
+}
+
+test "the whole sheet and all of an ingredient's sources can be read" {
+  var desk = Desk(cream_book())
+  expect shows(desk.press("5v"), "== EU ==")
+  expect shows(desk.press("\x1b[F"), "정제수, 글리세린")
+  expect shows(desk.press("qs"), "Sources of Phenoxyethanol")
+}
+
+test "x exports the sheet, whatever the recipe is called" {
+  var book = cream_book()
+  (name, file) = each(("수분 크림", "수분 크림.txt"), ("../O/W 5%", "..%2fO%2fW 5%25.txt"))
+  book.recipes[0].name = fixtures.named(name)
+  var desk = Desk(book)
+  expect shows(desk.press("5x"), "Exported to labels/{file}")
+  expect io.read_text("./labels/{file}") == reports.build(catalog_of(book), book.recipes[0]).sheet()
+}
+
+test "an export that fails says so" {
+  var desk = Desk(cream_book())
+  Fs.free_bytes = 0
+  expect shows(desk.press("5x"), "Not exported")
 }
