@@ -12,10 +12,14 @@ import ./store
 // Each is a position in its list, or 0 if that's empty.
 pub data Cursor { record: Size = 0, row: Size = 0 }
 
+// How many changes can be undone. Each keeps a copy of the workbook in memory.
+const undo_depth = 50
+
 pub type Dialog =
   | form(Form)
   | confirm(question: Text, change: Change)
   | identify(Name)
+  | find(in_rows: Bool)
   | reader(title: Text, lines: Frozen<List<Text>>)
 
 // The labels of the recipe that's selected, or why there are none.
@@ -25,6 +29,7 @@ pub data App {
   folder: Path,
   // The state is copied at each key, so whatever is large is frozen.
   catalog: Frozen<Catalog>,
+  earlier: List<Frozen<Catalog>> = [],
   shelf: Shelf = :recipes,
   cursors: [Cursor; 4] = [Cursor {}; 4],
   // While this is set, it's shown in place of the shelf.
@@ -33,6 +38,7 @@ pub data App {
   // None selects the first ingredient that's over its limit.
   entry: Size? = none,
   dialog: Dialog? = none,
+  query: Text = "",
   // Shown until the next key.
   notice: Note = Note {},
 }
@@ -56,6 +62,27 @@ pub fn App.select_record(edit self, record: Size) {
 }
 
 pub fn App.select_row(edit self, row: Size) { @cursors[Int(@shelf)].row = row }
+
+// Selects the next record or row that has the query in one of its names.
+pub fn App.find_next(edit self, in_rows: Bool) {
+  @dialog = none
+  (key, record) = (names.key_of(@query), @cursor().record)
+  (count, start) = if in_rows { (@row_count(), @cursor().row) } else { (@record_count(), record) }
+  for step in 1..=count {
+    at = (start + step) % count
+    name = if in_rows {
+      shelves.row_name(@catalog.book, @shelf, record, at)
+    } else {
+      shelves.record_name(@catalog.book, @shelf, at)
+    }
+
+    if @catalog.all_names(name).any(each => each.key.contains(key)) {
+      return if in_rows { @select_row(at) } else { @select_record(at) }
+    }
+  }
+
+  @notice = shelves.warning("Nothing here matches {@query}.")
+}
 
 pub fn App.open_shelf(edit self, shelf: Shelf) { (@shelf, @labels) = (shelf, none) }
 
@@ -188,7 +215,21 @@ fn App.commit(edit self, change: Change) {
     fail Refusal { message: "{clash}" }
   }
 
+  before = copy @catalog
   @replace_catalog(Frozen.of(catalog))
+  @earlier.push(before)
+  if @earlier.size > undo_depth { _ = @earlier.remove(0) }
+}
+
+pub fn App.undo(edit self) {
+  before = copy @earlier.last() else panic("there's nothing to undo")
+  @replace_catalog(before) catch refusal {
+    @notice = shelves.warning(refusal.message)
+    return
+  }
+
+  _ = @earlier.pop()
+  @notice = Note { text: "The last change was undone." }
 }
 
 // The save comes first, so that the screen never shows work that would be lost.

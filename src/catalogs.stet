@@ -52,6 +52,11 @@ pub fn Catalog.new(take book: Book) -> Catalog {
 
 pub fn Catalog.find(self, name: Name) -> Material? { @materials.get(name.key) }
 
+// Returns this name and any others that mean the same.
+pub fn Catalog.all_names(self, name: Name) -> List<Name> {
+  if @find(name) is some(:ingredient(at)) { @book.ingredients[at].all_names() } else { [name] }
+}
+
 pub fn Catalog.are_same(self, first: Name, second: Name) -> Bool {
   first.matches(second) or (@find(first) is some(material) and @find(second) == material)
 }

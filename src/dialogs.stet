@@ -15,6 +15,7 @@ pub fn show(edit app: App) {
     some(:form(form)) => form_dialog(edit app, form)
     some(:confirm(question, change)) => confirm_dialog(edit app, question, change)
     some(:identify(name)) => identify_dialog(edit app, name)
+    some(:find(in_rows)) => find_dialog(edit app, in_rows)
     some(:reader(title, lines)) => reader_dialog(edit app, title, lines.value)
   }
 }
@@ -104,5 +105,16 @@ fn reader_dialog(edit app: App, title: Str, lines: [Text]) {
     ui.scroll_list("lines", lines.size, at => ui.text(lines[at]))
     ui.label("↑↓ scroll   Esc close", style: styles.muted)
     if ui.is_pressed(:escape) or ui.is_pressed(:char('q')) { app.dialog = none }
+  })
+}
+
+fn find_dialog(edit app: App, in_rows: Bool) {
+  ui.dialog("find", "Find", width: width, () => {
+    if ui.text_input("query", edit app.query, placeholder: "part of a name") {
+      app.find_next(in_rows)
+    }
+
+    ui.label("Enter next match   Ctrl-U clear   Esc cancel", style: styles.muted)
+    if ui.is_pressed(:escape) { app.dialog = none }
   })
 }

@@ -32,6 +32,7 @@ fn record_list(edit app: App) {
   if ui.is_pressed(:right, help: "open") or ui.is_pressed(:enter) { ui.focus("rows") }
   if ui.is_pressed(:char('e'), help: "edit") { app.open_form(:record(app.shelf, selected)) }
   if is_delete_pressed() { app.ask_to_remove_record() }
+  if ui.is_pressed(:char('/'), help: "find") { app.dialog = :find(in_rows: false) }
   if app.shelf is :ingredients and ui.is_pressed(:char('m'), help: "merge") {
     app.open_form(:merge(selected))
   }
@@ -93,6 +94,10 @@ fn row_table(edit app: App) {
   }
 
   if is_delete_pressed() { app.ask_to_remove_row() }
+  if app.shelf is not :ingredients and ui.is_pressed(:char('/'), help: "find") {
+    app.dialog = :find(in_rows: true)
+  }
+
   if app.unknown_name() is some(name) and ui.is_pressed(:char('i'), help: "identify") {
     app.dialog = :identify(name)
   }

@@ -205,3 +205,31 @@ test "an export that fails says so" {
   Fs.free_bytes = 0
   expect shows(desk.press("5x"), "Not exported")
 }
+
+test "u undoes changes one by one, in the file too" {
+  var desk = Desk(cream_book())
+  _ = desk.press("3mGlycerin\r1dyu")
+  expect desk.app.catalog.book.recipes.size == 1 and desk.app.catalog.book.ingredients.size == 3
+  _ = desk.press("uu")
+  expect desk.app.catalog.book == cream_book() and store.load(".").book == cream_book()
+}
+
+test "an undo that can't be saved can be tried again" {
+  var desk = Desk(cream_book())
+  _ = desk.press("dy")
+  Fs.free_bytes = 0
+  expect shows(desk.press("u"), "Not saved")
+  Fs.free_bytes = 1 << 20
+  expect shows(desk.press("u"), "Total 100%")
+}
+
+test "/ finds the next match by any name, and goes round" {
+  var desk = Desk(cream_book())
+  _ = desk.press("3/페녹시\r")
+  expect desk.app.cursor().record == 2
+  _ = desk.press("4{right}/\r")
+  expect desk.app.cursor().row == 2
+  _ = desk.press("/\x15aqua\r")
+  expect desk.app.cursor().row == 0
+  expect shows(desk.press("/x\r"), "Nothing here matches aquax.")
+}
