@@ -79,3 +79,21 @@ test "a second form can't open the workbook while the first is working on it" wi
       and saved.contains("Lotion")
   })
 }
+
+test "SIGTERM puts the terminal back, and frees the workbook" with scenarios {
+  with_workbook(cream, () => {
+    first = start_command("work", has_terminal: true)
+    press(first, "", "Cream")
+    first.signal(:term)
+    expect first.wait_for_exit(10s) == 143 and first.terminal_output().contains("\x1b[?1049l")
+    press(start_command("work", has_terminal: true), "", "Cream")
+  })
+}
+
+test "it needs a folder" with scenarios {
+  with_workbook(cream, () => {
+    expect run_command("").exit_code == 2
+    ended = run_command(workbook)
+    expect ended.exit_code == 1 and ended.stderr.contains("can't open the folder")
+  })
+}

@@ -233,3 +233,48 @@ test "/ finds the next match by any name, and goes round" {
   expect desk.app.cursor().row == 0
   expect shows(desk.press("/x\r"), "Nothing here matches aquax.")
 }
+
+// Text for whichever field has the focus. There are few, so that names often meet.
+const answers: List<Text> = [
+  "Water", "Aqua", "Guard", "Tea Base", "New", "qs", "1", "100", "0-100", "free",
+]
+
+// Does something that the screen offers, or answers the field that's open.
+fn Desk.explore(edit self, choice: u8) {
+  if @app.dialog is some(:form(_)) and choice < 230 {
+    _ = @press("\x15{answers[choice % answers.size]}\r")
+    return
+  }
+
+  events = @session.active_events().filter(event => event is not :key(:char('q'), _))
+  @session.send_event(events[choice % events.size])
+  _ = @press("")
+}
+
+test "whatever is pressed, the file and the labels match the workbook" (choices: [u8; 60]) {
+  var desk = Desk(cream_book())
+  store.save(".", cream_book())
+  _ = desk.press("")
+  for choice in choices {
+    desk.explore(choice)
+    saved = store.load(".")
+    expect saved.book == desk.app.catalog.book
+    if desk.app.labels is some(labels) and labels.value is :ready(report) {
+      recipe = saved.book.recipes[desk.app.cursors[0].record]
+      expect recipe.total() == 100 and report.sheet() == reports.build(saved, recipe).sheet()
+    }
+  }
+}
+
+test "a screen of any size can be drawn" (columns: u8, rows: u8) {
+  var desk = Desk(cream_book())
+  desk.session.resize((Int(columns), Int(rows)))
+  for keys in ["{right}aw", escape, "4", "5", "v"] { _ = desk.press(keys) }
+}
+
+test "the last 50 changes can be undone" {
+  var desk = Desk(Book {})
+  for number in 0..52 { _ = desk.press("3aI{number}\r") }
+  _ = desk.press("u".repeat(52))
+  expect desk.app.catalog.book.ingredients.size == 2
+}
