@@ -1,0 +1,99 @@
+#!/usr/bin/env python3
+"""Types into the built program on a pseudo-terminal, and checks the sheets that it exports."""
+import fcntl, json, os, pathlib, pty, random, select, shutil, struct, subprocess, tempfile, termios, time
+from fractions import Fraction
+from functools import cache
+
+SAMPLE = pathlib.Path(__file__).resolve().parent.parent / "sample" / "workbook.json"
+
+
+def export(folder, keys, recipe):
+    """Starts the form, types the keys, exports the recipe's sheet and quits. Returns the sheet."""
+    ours, theirs = pty.openpty()
+    fcntl.ioctl(theirs, termios.TIOCSWINSZ, struct.pack("HHHH", 24, 80, 0, 0))
+    form = subprocess.Popen(
+        [os.environ["PROGRAM"], folder], stdin=theirs, stdout=theirs, start_new_session=True,
+        env={**os.environ, "TERM": "xterm-256color"},
+        preexec_fn=lambda: fcntl.ioctl(0, termios.TIOCSCTTY, 0))
+    try:
+        drawn, deadline, unsent = b"", time.monotonic() + 50, (keys + "5xq").encode()
+        while form.poll() is None:
+            assert time.monotonic() < deadline, f"it didn't end: {drawn[-2000:]}"
+            if select.select([ours], [], [], 0.05)[0]:
+                drawn += os.read(ours, 65536)
+            if unsent and b"Recipes" in drawn:
+                unsent = unsent[os.write(ours, unsent):]
+        assert form.returncode == 0 and b"panic" not in drawn, drawn[-2000:]
+    finally:
+        form.kill()
+    return (folder / "labels" / f"{recipe}.txt").read_text(encoding="utf-8")
+
+
+def from_nothing(folder):
+    sheet = export(folder / "new", (
+        "a수분 크림\r" "aGuard\r1.2\rb" "aWater\rqs\rn"
+        "2\r" "aPhenoxyethanol\r80~90\rn" "a정제수\r10-20\roWater\r"
+        "4aEU\r" "aPhenoxyethanol\r1\r\r"), "수분 크림")
+    assert "1 over the limit, 1 unchecked\n\nWater, Phenoxyethanol\n" in sheet, sheet
+    assert "1.08%  Guard at 1.2%" in sheet, sheet
+
+
+def the_sample(folder):
+    """Follows the README."""
+    shutil.copy(SAMPLE, folder)
+    sheet = export(folder, "", "Green Tea Cream")
+    assert "Phenoxyethanol reaches 1.0194%, which is 0.0194 over its limit of 1%" in sheet, sheet
+    right, end, home, clear = "\x1b[C", "\x1b[F", "\x1b[H", "\x15"
+    sheet = export(folder, f"{right}{end}e\r{clear}0.8\r{home}e\r{clear}qs\r", "Green Tea Cream")
+    assert "OVER" not in sheet and "All ingredients checked" in sheet, sheet
+
+
+def a_large_workbook(folder):
+    """10,000 ingredients, 2,000 blends nested 10 deep and 20 markets of 3,000 rows each."""
+    rng, blends = random.Random(1), {}
+    for number in range(2000):
+        lines = [f"Other {rng.randrange(10000)}" for _ in range(5)]
+        if number >= 200:
+            level = number // 200 - 1
+            lines[:2] = [f"Blend {level * 200 + rng.randrange(200)}" for _ in range(2)]
+        blends[f"Blend {number}"] = lines
+    used = [f"Blend {1999 - number}" for number in range(4)]
+    limits = {f"Ingredient {number}": "0.001" for number in rng.sample(range(10000), 3000)}
+    (folder / "workbook.json").write_text(json.dumps({
+        "recipes": [{"name": f"Cream {number}", "lines": [{"name": name, "percent": 25} for name in used]}
+                    for number in range(500)],
+        "blends": [{"name": name, "lines": [{"name": line, "share": "19.5-20.123456789"} for line in lines]}
+                   for name, lines in blends.items()],
+        "ingredients": [{"name": f"Ingredient {number}", "other_names": [f"Other {number}"]}
+                        for number in range(10000)],
+        "markets": [{"name": f"Market {number}", "rules": [{"name": name, "limit": limit} for name, limit in limits.items()]}
+                    for number in range(20)],
+    }))
+
+    @cache
+    def tops(name):
+        if name not in blends:
+            return {name.replace("Other", "Ingredient"): Fraction(1)}
+        return mixed(blends[name], Fraction("0.20123456789"))
+
+    def mixed(lines, share):
+        found = {}
+        for line in lines:
+            for ingredient, top in tops(line).items():
+                found[ingredient] = found.get(ingredient, 0) + top * share
+        return found
+
+    expected = mixed(used, Fraction(25))
+    over = sum(name in limits and top > Fraction(limits[name]) for name, top in expected.items())
+    unchecked = sum(name not in limits for name in expected)
+    sheet = export(folder, "3aOne more\r", "Cream 0")
+    assert sheet.count(f"DO NOT USE: {over} over the limit, {unchecked} unchecked\n") == 20
+    assert sorted(sheet.splitlines()[5].split(", ")) == sorted(expected)
+    print(f"{len(expected)} ingredients on each label, {over} of them over")
+
+
+for case in from_nothing, the_sample, a_large_workbook:
+    with tempfile.TemporaryDirectory() as temporary:
+        started = time.monotonic()
+        case(pathlib.Path(temporary))
+        print(f"{case.__name__}: {time.monotonic() - started:.1f} s")
