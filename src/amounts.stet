@@ -9,10 +9,11 @@ pub const percent_places = 11
 // The fraction `units` / 10^`places` of the whole.
 pub type Amount { pub readonly units: Nat, pub readonly places: Size }
 
-// The amount in units of 10^-places. Claims use it with at least the amount's own places.
-pub spec fn Amount.scaled(self, places: Int) -> Int {
-  @units.value() * big.power(10, max(places - @places, 0))
-}
+// Whether the amount is a whole number of units of 10^-places.
+pub spec fn Amount.fits(self, places: Int) -> Bool { places >= @places or @units.value() == 0 }
+
+// The amount in units of 10^-places, if it fits them.
+pub spec fn Amount.scaled(self, places: Int) -> Int { @units.value() * pow10(places - @places) }
 
 pub fn Amount.zero() -> Amount { Amount { units: Nat.zero(), places: 0 } }
 
@@ -20,16 +21,40 @@ pub fn Amount.whole() -> Amount { Amount { units: Nat.from_u64(1), places: 0 } }
 
 pub fn Amount.of(percent: Percent) -> Amount { Amount.whole().times(percent) }
 
-pub fn Amount.is_zero(self) -> Bool { @units.is_zero() }
+pub fn Amount.is_zero(self) -> Bool {
+  claim result == (@units.value() == 0)
+
+  @units.is_zero()
+}
+
+fn power_of_ten(exponent: Size) -> Nat {
+  claim result.value() == pow10(exponent)
+
+  proof powers_agree(exponent)
+  Nat.from_u64(10).pow(exponent)
+}
+
+proof fn powers_agree(exponent: Int) { claim big.power(10, exponent) == pow10(exponent) }
+
+// Counting in finer units multiplies every amount by the same factor.
+proof fn rescaled(amount: Amount, coarse: Int, fine: Int) {
+  require amount.places <= coarse <= fine
+  claim amount.scaled(fine) == amount.scaled(coarse) * pow10(fine - coarse)
+
+  pow10_of_sum(coarse - amount.places, fine - coarse)
+}
 
 fn Amount.units_at(self, places: Size) -> Nat {
   require places >= @places
   claim result.value() == @scaled(places)
 
-  @units.mul(Nat.from_u64(10).pow(places - @places))
+  @units.mul(power_of_ten(places - @places))
 }
 
 pub fn Amount.times(self, percent: Percent) -> Amount {
+  claim result.places == @places + percent_places
+  claim result.units.value() == @units.value() * percent.units
+
   Amount { units: @units.mul(Nat.from_u64(u64(percent.units))), places: @places + percent_places }
 }
 
@@ -38,22 +63,48 @@ pub fn Amount.share_of(self, other: Amount) -> Amount {
 }
 
 pub fn Amount.plus(self, other: Amount) -> Amount {
+  claim result.places == max(@places, other.places)
+  claim every fine: Int {
+    if fine >= result.places { result.scaled(fine) == @scaled(fine) + other.scaled(fine) }
+  }
+
   places = max(@places, other.places)
-  Amount { units: @units_at(places).add(other.units_at(places)), places }
+  sum = Amount { units: @units_at(places).add(other.units_at(places)), places }
+  prove every fine: Int {
+    if fine >= places { sum.scaled(fine) == @scaled(fine) + other.scaled(fine) }
+  } by {
+    rescaled(self, places, fine)
+    rescaled(other, places, fine)
+  }
+
+  sum
+}
+
+pub spec fn Amount.exceeds(self, other: Amount) -> Bool {
+  @scaled(max(@places, other.places)) > other.scaled(max(@places, other.places))
+}
+
+// Whether the amount, as a percentage, is more than the limit.
+pub spec fn Amount.is_above(self, limit: Percent) -> Bool {
+  @units.value() * pow10(percent_places) > limit.units * pow10(@places)
 }
 
 // Returns -1, 0 or 1, as this amount is less than, equal to or greater than the other.
 pub fn Amount.compare(self, other: Amount) -> Int {
+  claim (result > 0) == @exceeds(other)
+  claim (result < 0) == other.exceeds(self)
+
   places = max(@places, other.places)
   @units_at(places).compare(other.units_at(places))
 }
 
 // Returns how far this amount is above the limit, or none if it isn't above it.
 pub fn Amount.excess_over(self, limit: Percent) -> Amount? {
-  allowed = Amount.of(limit)
-  places = max(@places, allowed.places)
-  units = try @units_at(places).checked_sub(allowed.units_at(places))
-  if units.is_zero() { none } else { Amount { units, places } }
+  claim (result is not none) == @is_above(limit)
+
+  allowed = Nat.from_u64(u64(limit.units)).mul(power_of_ten(@places))
+  units = try @units.mul(power_of_ten(percent_places)).checked_sub(allowed)
+  if units.is_zero() { none } else { Amount { units, places: @places + percent_places } }
 }
 
 pub type Direction = down | up
@@ -62,7 +113,7 @@ pub type Direction = down | up
 // rounded up, so it's shown as over a limit exactly when it is.
 pub fn Amount.show(self, rounding: Direction) -> Text {
   places = max(@places, percent_places)
-  division = @units_at(places).div_rem(Nat.from_u64(10).pow(places - percent_places))
+  division = @units_at(places).div_rem(power_of_ten(places - percent_places))
     else panic("a power of ten isn't zero")
   carry: u64 = if rounding is :up and not division.remainder.is_zero() { 1 } else { 0 }
   digits = division.quotient.add(Nat.from_u64(carry)).decimal().pad_start(Points.places + 1, '0')

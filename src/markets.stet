@@ -49,16 +49,34 @@ pub fn Verdict.limit(self) -> Limit? {
   }
 }
 
+// An ingredient is over exactly when a row's limit is passed, and is unchecked exactly when no row
+// says anything of its limit.
+pub spec fn is_fair(verdict: Verdict, rules: [Rule], top: Amount) -> Bool {
+  (verdict is :over(_))
+      == (any rule in rules { rule.limit is some(:at_most(limit)) and top.is_above(limit) })
+    and (verdict is :unchecked) == (every rule in rules { rule.limit is none })
+}
+
 // Judges the top of an ingredient's total by the strictest of its rows.
 pub fn judge(rules: [Rule], top: Amount) -> Verdict {
+  claim is_fair(result, rules, top)
+
   if lowest_limit(rules) is some(limit) {
-    return if top.compare(Amount.of(limit)) > 0 { :over(limit) } else { :within(limit) }
+    return if top.excess_over(limit) is not none { :over(limit) } else { :within(limit) }
   }
 
   if rules.any(rule => rule.limit is some(:free)) { :free } else { :unchecked }
 }
 
 fn lowest_limit(rules: [Rule]) -> Percent? {
+  claim if result is some(found) {
+    any rule in rules { rule.limit == :at_most(found) }
+  }
+
+  claim every rule in rules {
+    if rule.limit is some(:at_most(limit)) { result is some(found) and found <= limit }
+  }
+
   var lowest: Percent? = none
   for rule in rules {
     if rule.limit is some(:at_most(limit)) { lowest = min(lowest else limit, limit) }
