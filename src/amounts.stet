@@ -9,10 +9,7 @@ pub const percent_places = 11
 // The fraction `units` / 10^`places` of the whole.
 pub type Amount { pub readonly units: Nat, pub readonly places: Size }
 
-// Whether the amount is a whole number of units of 10^-places.
-pub spec fn Amount.fits(self, places: Int) -> Bool { places >= @places or @units.value() == 0 }
-
-// The amount in units of 10^-places, if it fits them.
+// The amount in units of 10^-places. Claims use it with at least the amount's own places.
 pub spec fn Amount.scaled(self, places: Int) -> Int { @units.value() * pow10(places - @places) }
 
 pub fn Amount.zero() -> Amount { Amount { units: Nat.zero(), places: 0 } }
@@ -53,7 +50,9 @@ fn Amount.units_at(self, places: Size) -> Nat {
 
 pub fn Amount.times(self, percent: Percent) -> Amount {
   claim result.places == @places + percent_places
-  claim result.units.value() == @units.value() * percent.units
+  claim every fine: Int {
+    result.scaled(fine) == percent.units * @scaled(fine - percent_places)
+  }
 
   Amount { units: @units.mul(Nat.from_u64(u64(percent.units))), places: @places + percent_places }
 }

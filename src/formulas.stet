@@ -46,6 +46,10 @@ type Unpacking {
 }
 
 pub fn unpack(catalog: Catalog, recipe: Recipe) -> Formula {
+  claim if succeeds {
+    recipe.lines.sum(line => line.percent.units) == 100_000_000_000
+  }
+
   if recipe.total() != 100 { fail Problem.wrong_total(recipe.total()) }
 
   var unpacking = Unpacking {}, parts = List<Part>()
@@ -96,22 +100,82 @@ fn Part.percent(self, end: End) -> Percent {
   if end is :top { @share.high } else { @share.low }
 }
 
+// How much of a node is the target, in units of 10^-places: the sum, over every route down to the
+// target, of the percentages on that route multiplied together. A percentage has 11 places as a
+// fraction.
+spec fn content(nodes: [Node], at: Int, target: Int, end: End, places: Int) -> Int {
+  decreases (max(at, 0), 1)
+
+  if at == target { return pow10(places) }
+  if not 0 <= at < nodes.size { return 0 }
+  nodes[at].parts.sum(part => brought(nodes, at, part, target, end, places))
+}
+
+spec fn brought(nodes: [Node], holder: Int, part: Part, target: Int, end: End, places: Int) -> Int {
+  decreases (max(holder, 0), 0)
+
+  if part.node >= holder { return 0 }
+  share = match end {
+    :top => part.share.high.units
+    :bottom => part.share.low.units
+  }
+
+  share * content(nodes, part.node, target, end, places - 11)
+}
+
+// The amount is that content exactly. No route from a node has more steps than its position.
+spec fn is_content(amount: Amount, nodes: [Node], at: Int, target: Int, end: End) -> Bool {
+  amount.places <= 11 * at and every places: Int {
+    if places >= 11 * at {
+      amount.scaled(places) == content(nodes, at, target, end, places)
+    }
+  }
+}
+
 // Returns how much of each node is the target node. Going from the inside out, a blend is added up
 // once, though there may be millions of routes to it.
 pub fn Formula.contents(self, target: Size, end: End) -> List<Amount> {
+  claim result.size == @nodes.size
+  claim every at in 0..result.size { is_content(result[at], @nodes, at, target, end) }
+
   var contents = List<Amount>()
-  for at, node in @nodes {
-    contents.push(if at == target { Amount.whole() } else { mixed(node.parts, contents, end) })
+  for at in 0..@nodes.size {
+    invariant contents.size == at
+    invariant every done in 0..at { is_content(contents[done], @nodes, done, target, end) }
+
+    contents.push(if at == target { Amount.whole() } else { @mixed(at, target, end, contents) })
   }
 
   contents
 }
 
-fn mixed(parts: [Part], contents: [Amount], end: End) -> Amount {
+// Adds up what a node's parts bring, given the contents of the nodes before it.
+fn Formula.mixed(self, at: Size, target: Size, end: End, contents: [Amount]) -> Amount {
+  proved require at < @nodes.size and at != target and contents.size == at
+  proved require every done in 0..at { is_content(contents[done], @nodes, done, target, end) }
+  claim is_content(result, @nodes, at, target, end)
+
+  parts = @nodes[at].parts
   var sum = Amount.zero()
-  for part in parts {
-    content = contents[part.node]
-    if not content.is_zero() { sum = sum.plus(content.times(part.percent(end))) }
+  for done, part in parts {
+    invariant sum.places <= 11 * at
+    invariant every places: Int {
+      if places >= 11 * at {
+        sum.scaled(places)
+          == parts[..done].sum(each => brought(@nodes, at, each, target, end, places))
+      }
+    }
+
+    inner = contents[part.node]
+    prove is_content(inner, @nodes, part.node, target, end)
+    prove every places: Int {
+      if places >= 11 * at {
+        brought(@nodes, at, part, target, end, places)
+          == part.percent(end).units * inner.scaled(places - 11)
+      }
+    }
+
+    if not inner.is_zero() { sum = sum.plus(inner.times(part.percent(end))) }
   }
 
   sum
@@ -120,7 +184,21 @@ fn mixed(parts: [Part], contents: [Amount], end: End) -> Amount {
 // How much of the finished product one ingredient is, from all of its sources.
 pub data Total { node: Size, ingredient: Size, low: Amount, high: Amount }
 
+pub spec fn Formula.is_total(self, total: Total) -> Bool {
+  total.node < @nodes.size
+    and @nodes[total.node].ingredient == total.ingredient
+    and is_content(total.low, @nodes, @nodes.size - 1, total.node, :bottom)
+    and is_content(total.high, @nodes, @nodes.size - 1, total.node, :top)
+}
+
 pub fn Formula.totals(self) -> List<Total> {
+  claim every total in result { @is_total(total) }
+  claim every at in 0..@nodes.size {
+    if @nodes[at].ingredient is not none {
+      any total in result { total.node == at }
+    }
+  }
+
   recipe = @nodes.size - 1
   var totals = List<Total>()
   for at, node in @nodes {
