@@ -34,14 +34,14 @@ fn power_of_ten(exponent: Size) -> Nat {
 proof fn powers_agree(exponent: Int) { claim big.power(10, exponent) == pow10(exponent) }
 
 // Counting in finer units multiplies every amount by the same factor.
-proof fn rescaled(amount: Amount, coarse: Int, fine: Int) {
+pub proof fn rescaled(amount: Amount, coarse: Int, fine: Int) {
   require amount.places <= coarse <= fine
   claim amount.scaled(fine) == amount.scaled(coarse) * pow10(fine - coarse)
 
   pow10_of_sum(coarse - amount.places, fine - coarse)
 }
 
-fn Amount.units_at(self, places: Size) -> Nat {
+pub fn Amount.units_at(self, places: Size) -> Nat {
   require places >= @places
   claim result.value() == @scaled(places)
 
@@ -79,10 +79,6 @@ pub fn Amount.plus(self, other: Amount) -> Amount {
   sum
 }
 
-pub spec fn Amount.exceeds(self, other: Amount) -> Bool {
-  @scaled(max(@places, other.places)) > other.scaled(max(@places, other.places))
-}
-
 // Whether the amount, as a percentage, is more than the limit.
 pub spec fn Amount.is_above(self, limit: Percent) -> Bool {
   @units.value() * pow10(percent_places) > limit.units * pow10(@places)
@@ -90,10 +86,20 @@ pub spec fn Amount.is_above(self, limit: Percent) -> Bool {
 
 // Returns -1, 0 or 1, as this amount is less than, equal to or greater than the other.
 pub fn Amount.compare(self, other: Amount) -> Int {
-  claim (result > 0) == @exceeds(other)
-  claim (result < 0) == other.exceeds(self)
+  claim every fine: Int {
+    if fine >= max(@places, other.places) { result == (@scaled(fine) - other.scaled(fine)).sign() }
+  }
 
   places = max(@places, other.places)
+  prove every fine: Int {
+    if fine >= places {
+      (@scaled(fine) - other.scaled(fine)).sign() == (@scaled(places) - other.scaled(places)).sign()
+    }
+  } by {
+    rescaled(self, places, fine)
+    rescaled(other, places, fine)
+  }
+
   @units_at(places).compare(other.units_at(places))
 }
 

@@ -68,6 +68,10 @@ fn define(edit materials: Map<Text, Material>, name: Name, material: Material) {
 
 // Returns the first name that matches an earlier one.
 pub fn repeated(list: [Name]) -> Name? {
+  claim (result is none) == every later in 0..list.size {
+    every earlier in 0..later { list[earlier].key != list[later].key }
+  }
+
   var seen = Set<Text>()
   for name in list {
     if not seen.add(name.key) { return name }

@@ -1,15 +1,24 @@
 // One market's ingredient list.
+import big { Nat }
 import ./amounts { Amount }
 import ./books { Book, Ingredient }
 import ./catalogs
 import ./formulas { Total }
-import ./markets { Market, Verdict }
+import ./markets { Market, Rule, Verdict }
 import ./names { Name }
 
 // `name` is what's printed in this market.
 pub data Entry { name: Name, total: Total, verdict: Verdict }
 
 pub type Label { pub readonly entries: List<Entry> }
+  // No name is printed twice.
+  claim every later in 0..@entries.size {
+    every earlier in 0..later { @entries[earlier].name.key != @entries[later].name.key }
+  }
+  // No ingredient comes after one whose range has a lower middle.
+  claim every at in 1..@entries.size {
+    not has_higher_middle(@entries[at].total, @entries[at - 1].total)
+  }
 
 // The market's table would print two ingredients under one name.
 pub data SharedName { name: Name }
@@ -21,21 +30,114 @@ pub SharedName is Shown {
 }
 
 pub fn build(book: Book, totals: [Total], market: Market) -> Label {
-  var entries = totals.map(total => entry_for(book.ingredients[total.ingredient], total, market))
-  entries.sort_with((first, second) => is_larger(first.total, second.total))
+  // Nothing is dropped or added.
+  claim if succeeds { result.entries.size == totals.size }
+  claim if succeeds {
+    every total in totals {
+      any entry in result.entries { entry.total == total }
+    }
+  }
+
+  claim if succeeds {
+    every entry in result.entries { totals.has(entry.total) }
+  }
+
+  claim if succeeds {
+    every entry in result.entries {
+      is_judged(entry, book.ingredients[entry.total.ingredient], market)
+    }
+  }
+
+  entries =
+    ranked(totals).map(total => entry_for(book.ingredients[total.ingredient], total, market))
   if catalogs.repeated(entries.map(entry => entry.name)) is some(name) { fail SharedName { name } }
   Label { entries }
 }
 
+spec fn names_it(rule: Rule, ingredient: Ingredient) -> Bool {
+  rule.name.key == ingredient.name.key
+    or any other in ingredient.other_names { rule.name.key == other.key }
+}
+
+// The entry is over exactly when the top of its range passes a limit that the market has under any
+// of its names, and is unchecked exactly when the market has none.
+pub spec fn is_judged(entry: Entry, ingredient: Ingredient, market: Market) -> Bool {
+  (entry.verdict is :over(_)) == (any rule in market.rules {
+    names_it(rule, ingredient)
+      and rule.limit is some(:at_most(limit))
+      and entry.total.high.is_above(limit)
+  })
+    and (entry.verdict is :unchecked) == (every rule in market.rules {
+      if names_it(rule, ingredient) { rule.limit is none }
+    })
+}
+
 fn entry_for(ingredient: Ingredient, total: Total, market: Market) -> Entry {
+  claim result.total == total and is_judged(result, ingredient, market)
+
   rules = market.rules_for(ingredient)
   name = rules.filter_map(rule => rule.label_name).first() else ingredient.name
   Entry { name, total, verdict: markets.judge(rules, total.high) }
 }
 
-// Compares the middles of two ranges.
-fn is_larger(first: Total, second: Total) -> Bool {
-  first.low.plus(first.high).compare(second.low.plus(second.high)) > 0
+// Both ends of a total are whole numbers of units of 10^-places, with this many places or more.
+spec fn places_of(total: Total) -> Int { max(total.low.places, total.high.places) }
+
+spec fn twice_middle(total: Total, places: Int) -> Int {
+  total.low.scaled(places) + total.high.scaled(places)
+}
+
+pub spec fn has_higher_middle(first: Total, second: Total) -> Bool {
+  places = max(places_of(first), places_of(second))
+  twice_middle(first, places) > twice_middle(second, places)
+}
+
+proof fn compares_at(first: Total, second: Total, fine: Int) {
+  require fine >= max(places_of(first), places_of(second))
+  claim has_higher_middle(first, second) == (twice_middle(first, fine) > twice_middle(second, fine))
+
+  coarse = max(places_of(first), places_of(second))
+  amounts.rescaled(first.low, coarse, fine)
+  amounts.rescaled(first.high, coarse, fine)
+  amounts.rescaled(second.low, coarse, fine)
+  amounts.rescaled(second.high, coarse, fine)
+}
+
+data Ranked { total: Total, twice_middle: Nat }
+
+// Orders totals by the middles of their ranges, the largest first.
+fn ranked(totals: [Total]) -> List<Total> {
+  claim result.size == totals.size and every total in totals { result.has(total) }
+  claim every total in result { totals.has(total) }
+  claim every at in 1..result.size { not has_higher_middle(result[at], result[at - 1]) }
+
+  // In units that suit every total, the middles are whole numbers.
+  var places: Size = 0
+  for at, total in totals {
+    invariant every done in totals[..at] { places_of(done) <= places }
+
+    places = max(places, max(total.low.places, total.high.places))
+  }
+
+  var list = totals.map(total => {
+    Ranked { total, twice_middle: total.low.units_at(places).add(total.high.units_at(places)) }
+  })
+
+  list.sort_with((first, second) => first.twice_middle.compare(second.twice_middle) > 0)
+  prove every item in list {
+    places_of(item.total) <= places
+      and item.twice_middle.value() == twice_middle(item.total, places)
+  }
+
+  prove every at in 1..list.size {
+    list[at].twice_middle.value() <= list[at - 1].twice_middle.value()
+  }
+
+  prove every at in 1..list.size { not has_higher_middle(list[at].total, list[at - 1].total) } by {
+    compares_at(list[at].total, list[at - 1].total, places)
+  }
+
+  list.map(item => item.total)
 }
 
 // The list as it's printed on the package.

@@ -1,9 +1,10 @@
 // A recipe's labels for all markets, and the sheet that's exported from them.
 import unicode
-import ./books { Recipe }
+import ./books { Book, Recipe }
 import ./catalogs { Catalog }
-import ./formulas { Formula }
+import ./formulas { Formula, Total }
 import ./labels { Entry, Label, SharedName }
+import ./markets { Market }
 import ./names { Name }
 import ./percents
 import ./traces
@@ -19,15 +20,42 @@ pub type Report {
   pub readonly sections: List<Section>,
 }
 
+// If the section has a label, that lists every ingredient of the formula, with its exact total, as
+// judged by this market's table.
+spec fn is_sound(section: Section, formula: Formula, book: Book, market: Market) -> Bool {
+  :label(label) = section.outcome else return true
+  section.market == market.name
+    and (every entry in label.entries {
+      formula.is_total(entry.total)
+        and entry.total.ingredient < book.ingredients.size
+        and labels.is_judged(entry, book.ingredients[entry.total.ingredient], market)
+    })
+    and every at in 0..formula.nodes.size {
+      formula.nodes[at].ingredient is none or any entry in label.entries { entry.total.node == at }
+    }
+}
+
 pub fn build(catalog: Catalog, recipe: Recipe) -> Report {
+  claim if succeeds {
+    recipe.lines.sum(line => line.percent.units) == 100_000_000_000
+  }
+
+  claim if succeeds { result.sections.size == catalog.book.markets.size }
+  claim if succeeds {
+    every at in 0..result.sections.size {
+      is_sound(result.sections[at], result.formula, catalog.book, catalog.book.markets[at])
+    }
+  }
+
   formula = formulas.unpack(catalog, recipe)
   totals = formula.totals()
-  sections = catalog.book.markets.map(market => {
-    outcome = Outcome.label(labels.build(catalog.book, totals, market)) catch e { :refused(e) }
-    Section { market: market.name, outcome }
-  })
-
+  sections = catalog.book.markets.map(market => section_for(catalog.book, totals, market))
   Report { recipe: recipe.name, formula, sections }
+}
+
+fn section_for(book: Book, totals: [Total], market: Market) -> Section {
+  outcome = Outcome.label(labels.build(book, totals, market)) catch e { :refused(e) }
+  Section { market: market.name, outcome }
 }
 
 // A label's standing. One that's over a limit or unchecked never reads as passed.
