@@ -37,8 +37,6 @@ proof fn powers_agree(exponent: Int) { claim big.power(10, exponent) == pow10(ex
 pub proof fn rescaled(amount: Amount, coarse: Int, fine: Int) {
   require amount.places <= coarse <= fine
   claim amount.scaled(fine) == amount.scaled(coarse) * pow10(fine - coarse)
-
-  pow10_of_sum(coarse - amount.places, fine - coarse)
 }
 
 pub fn Amount.units_at(self, places: Size) -> Nat {

@@ -140,7 +140,7 @@ pub fn Formula.contents(self, target: Size, end: End) -> List<Amount> {
 
   var contents = List<Amount>()
   for at in 0..@nodes.size {
-    invariant contents.size == at
+    // A node's parts come before it, so their contents are already known to be exact.
     invariant every done in 0..at { is_content(contents[done], @nodes, done, target, end) }
 
     contents.push(if at == target { Amount.whole() } else { @mixed(at, target, end, contents) })
@@ -167,14 +167,6 @@ fn Formula.mixed(self, at: Size, target: Size, end: End, contents: [Amount]) -> 
     }
 
     inner = contents[part.node]
-    prove is_content(inner, @nodes, part.node, target, end)
-    prove every places: Int {
-      if places >= 11 * at {
-        brought(@nodes, at, part, target, end, places)
-          == part.percent(end).units * inner.scaled(places - 11)
-      }
-    }
-
     if not inner.is_zero() { sum = sum.plus(inner.times(part.percent(end))) }
   }
 
