@@ -13,3 +13,24 @@
 5. An ingredient that has no limit in my table is reported as unchecked, and never as passed.
 6. An excess is traced to every blend that brings the ingredient in, and to no other.
 7. What the form has accepted is saved, and a file that it can't read is left alone.
+
+## Other rules
+- A percentage has up to nine places. More, or a comma, is refused and not rounded.
+- `qs` is worked out once, when it's entered, and doesn't follow later changes.
+- `<0.1` is the range from 0 to 0.1.
+- A total that equals its limit passes, and `banned` is a limit of 0.
+- The top of a total takes the top of every range on the way, even where those come to more than 100%.
+- A total is shown to nine places, with its top rounded up and its bottom down.
+- Ingredients whose middles tie keep the order in which the recipe reaches them. Those under 1% are ordered like the rest.
+- Names match whatever their case, spaces, kind of dash or full-width forms. No name can mean two ingredients or blends.
+- A recipe or a blend may have one material on several lines, and they add up.
+- A recipe gets no labels while it reaches an unknown name, a blend that contains itself, or a breakdown that can't come to 100%. Faults in blends that it doesn't use are no obstacle.
+- A trace breaks a blend down the first time it appears. Later routes to it show only their amount.
+- Renaming a material renames it in every line and market row. Deleting one leaves its lines as unknown names.
+- A market's row may name a substance that isn't an ingredient yet, but not a blend.
+- A market refuses a second row for one ingredient. If a merge or a new other name leaves it several, the strictest limit and the first label name apply.
+- If a market's table would print two ingredients under one name, that market alone gets no label.
+- The last 50 changes can be undone, until the form is closed.
+- A change that can't be saved isn't made.
+- An exported sheet replaces the recipe's last one, and doesn't follow later changes. A character that a file's name can't hold is written as `%` and its code.
+- A workbook can be open in only one window. Edit its file by hand only while the form is closed.
