@@ -1,144 +1,268 @@
-// Compares whole reports with a slow model, which follows every route from the recipe to an
-// ingredient, in whole numbers. It's written from the spec, and calls none of the code's
-// arithmetic.
-import ./books { Book }
-import ./fixtures { blend_of, catalog_of, ingredient_of, market_of, recipe_of }
+// Compares whole sheets with a slow model, which follows every route from a recipe to an
+// ingredient, in whole numbers. It's written from the spec and the notes, and calls none of the
+// code's arithmetic, rounding or matching of names.
+import big { Nat }
+import random { Rng }
+import unicode
+import ./books { BlendLine, Book, Ingredient, Recipe }
+import ./fixtures { catalog_of }
+import ./markets { Market }
+import ./names { Name }
+import ./percents { Percent, Share }
+import ./random_books { blend_count, hundred, percent_of, random_book }
 import ./reports
 import ./traces
 
-const ingredient_count = 4
-const blend_count = 4
+// Amounts are counted in units so small that no route leaves a fraction of one. This is how many
+// make the smallest percentage that can be shown.
+fn tick() -> Nat { nat(hundred).pow(blend_count) }
 
-// 100^5, since a route has at most five percentages to multiply.
-const whole = 10_000_000_000
+fn whole() -> Nat { tick().mul(nat(hundred)) }
 
-// Materials are numbered: the ingredients, then the blends, and then the recipe. Each may use only
-// those before it.
-data Line { material: Int, low: Int, high: Int, is_other_name: Bool }
+fn nat(number: Int) -> Nat { Nat.from_u64(u64(number)) }
 
-data Draw { material: u8, size: u8, below: u8, above: u8, is_other_name: Bool }
-
-// Shares 100% out among the lines, and puts a range around each share if that's allowed.
-fn lines_from(draws: [Draw], holder: Int, has_ranges: Bool) -> List<Line> {
-  var lines = List<Line>(), left = 100
-  for at, draw in draws {
-    if left == 0 { break }
-    share = if at == draws.size - 1 { left } else { 1 + draw.size % left }
-    left -= share
-    lines.push(Line {
-      material: holder - 1 - draw.material % holder,
-      low: if has_ranges { share - draw.below % (share + 1) } else { share },
-      high: if has_ranges { share + draw.above % (101 - share) } else { share },
-      is_other_name: draw.is_other_name,
-    })
-  }
-
-  lines
+fn divided(amount: Nat, divisor: Nat) -> big.NatDivision {
+  amount.div_rem(divisor) else panic("the divisor isn't zero")
 }
 
-fn name_of(material: Int, is_other_name: Bool) -> Text {
-  if material < ingredient_count and is_other_name { "Other {material}" } else { "M{material}" }
+fn share_of(amount: Nat, percent: Percent) -> Nat {
+  division = divided(amount.mul(nat(percent.units)), nat(hundred))
+  if not division.remainder.is_zero() { panic("a route is longer than the model can count") }
+  division.quotient
 }
 
-fn lines_text(lines: [Line]) -> Text {
-  lines
-    .map(line => {
-      figure = if line.low == line.high { "{line.low}" } else { "{line.low}-{line.high}" }
-      "{name_of(line.material, line.is_other_name)} {figure}"
-    })
-    .join("; ")
+fn ticks_down(amount: Nat) -> Int {
+  Int(divided(amount, tick()).quotient.to_u64() else panic("a total is a few times 100% at most"))
 }
 
-// Returns the least and the most that this line adds of the ingredient, out of `whole`.
-fn brought(lines_of: [List<Line>], line: Line, ingredient: Int, weight: (Int, Int)) -> (Int, Int) {
-  share = (weight.0 * line.low / 100, weight.1 * line.high / 100)
-  if line.material == ingredient { return share }
-
-  inner = lines_of[line.material].map(each => brought(lines_of, each, ingredient, share))
-  (inner.sum(pair => pair.0), inner.sum(pair => pair.1))
+fn ticks_up(amount: Nat) -> Int {
+  ticks_down(amount) + if divided(amount, tick()).remainder.is_zero() { 0 } else { 1 }
 }
 
-fn percent_text(part: Int) -> Text {
-  "{part / 100_000_000}.{(part % 100_000_000).zero_pad(8)}".without_trailing_zeros()
+fn figure(ticks: Int) -> Text {
+  "{ticks / 1_000_000_000}.{(ticks % 1_000_000_000).zero_pad(9)}".without_trailing_zeros()
 }
 
-test "a report agrees with following every route" (
-  draws: [[Draw; 4]; blend_count + 1],
-  limits: [u8?; ingredient_count],
-) {
-  var lines_of = List.filled(ingredient_count, List<Line>()), book = Book {}, rows = List<Text>()
-  for at, limit in limits {
-    book.ingredients.push(ingredient_of("M{at} = Other {at}"))
-    if limit is some(number) { rows.push("{name_of(at, number % 2 == 0)}: {number % 101}") }
-  }
+fn is_same(first: Name, second: Name) -> Bool {
+  first.written.lower_ascii().replace(" ", "") == second.written.lower_ascii().replace(" ", "")
+}
 
-  for at, drawn in draws {
-    lines = lines_from(drawn, lines_of.size, has_ranges: at < blend_count)
-    if at < blend_count {
-      book.blends.push(blend_of("M{lines_of.size}", lines_text(lines)))
+fn means(name: Name, ingredient: Ingredient) -> Bool {
+  is_same(name, ingredient.name) or ingredient.other_names.any(other => is_same(name, other))
+}
+
+fn lines_of(recipe: Recipe) -> List<BlendLine> {
+  recipe.lines.map(line => {
+    BlendLine { name: line.name, share: Share { low: line.percent, high: line.percent } }
+  })
+}
+
+// It's empty for a name that isn't a blend's.
+fn breakdown(book: Book, name: Name) -> List<BlendLine> {
+  book.blends.first_where(blend => is_same(blend.name, name))?.lines else []
+}
+
+data Span { low: Nat, high: Nat }
+
+// Returns the least and the most of the ingredient that these lines add, if they make up `weight`.
+fn brought(book: Book, lines: [BlendLine], ingredient: Ingredient, weight: Span) -> Span {
+  var sum = Span { low: nat(0), high: nat(0) }
+  for line in lines {
+    var added = Span {
+      low: share_of(weight.low, line.share.low),
+      high: share_of(weight.high, line.share.high),
     }
 
-    lines_of.push(lines)
+    if not means(line.name, ingredient) {
+      added = brought(book, breakdown(book, line.name), ingredient, added)
+    }
+
+    sum = Span { low: sum.low.add(added.low), high: sum.high.add(added.high) }
   }
 
-  recipe = lines_of[lines_of.size - 1]
-  book.markets.push(market_of("EU", rows.join(";")))
-  report = reports.build(catalog_of(book), recipe_of("Cream", lines_text(recipe)))
-  :label(label) = report.sections[0].outcome else panic("no two ingredients share a name")
+  sum
+}
 
-  var middles = List.filled(label.entries.size, 0)
-  for ingredient, limit in limits {
-    by_line = recipe.map(line => brought(lines_of, line, ingredient, (whole, whole)))
-    (low, high) = (by_line.sum(pair => pair.0), by_line.sum(pair => pair.1))
-    expect label.entries.count(entry => entry.name.written == "M{ingredient}") == min(high, 1)
-    place = label.entries.find_where(entry => entry.name.written == "M{ingredient}") else continue
-    entry = label.entries[place]
-    middles[place] = low + high
+fn total_of(book: Book, recipe: Recipe, ingredient: Ingredient) -> Span {
+  brought(book, lines_of(recipe), ingredient, Span { low: whole(), high: whole() })
+}
 
-    expect entry.total.low.show(:down) == percent_text(low)
-    expect entry.total.high.show(:up) == percent_text(high)
-    expect (entry.verdict is :unchecked) == (limit is none)
-    expect (entry.verdict is :over(_))
-      == (limit is some(number) and high * 100 > whole * Int(number % 101))
+// Returns the ingredient at the end of each route, in the order of the lines.
+fn reached(book: Book, lines: [BlendLine]) -> List<Ingredient> {
+  lines.flat_map(line => {
+    book.ingredients.filter(ingredient => means(line.name, ingredient))
+      + reached(book, breakdown(book, line.name))
+  })
+}
 
-    // The recipe's lines that are blamed are those that bring it in, each for its own amount.
-    var blamed = List<Text>(), responsible = List<Text>()
-    for source in traces.sources_of(report.formula, entry.total.node) {
-      if source.depth == 0 {
-        blamed.push("{source.part.written_as} {source.amount.show(:up)}")
+// A trace's rows so far, each a figure and its wording, and the blends that it has broken down.
+data Trace { ingredient: Ingredient, rows: List<(Text, Text)> = [], opened: Set<Text> = Set() }
+
+fn Trace.follow(edit self, book: Book, lines: [BlendLine], weight: Nat, indent: Str) {
+  span = Span { low: weight, high: weight }
+  var sources = lines.map(line => (line, brought(book, [line], @ingredient, span).high))
+  sources.retain(source => not source.1.is_zero())
+  sources.sort_with((first, second) => first.1.compare(second.1) > 0)
+  for (line, amount) in sources {
+    shown = "{figure(ticks_up(amount))}%"
+    blend = book.blends.first_where(each => is_same(each.name, line.name)) else {
+      how = if indent.is_empty() { ", added directly" } else { " at {line.share}%" }
+      @rows.push((shown, "{indent}{line.name}{how}"))
+      continue
+    }
+
+    wording = "{indent}{blend.name} at {line.share}%"
+    if @opened.add(blend.name.written) {
+      @rows.push((shown, wording))
+      @follow(book, blend.lines, share_of(weight, line.share.high), "{indent}  ")
+    } else {
+      @rows.push((shown, "{wording}, broken down above"))
+    }
+  }
+}
+
+fn trace_of(book: Book, recipe: Recipe, ingredient: Ingredient) -> List<Text> {
+  var found = Trace { ingredient }
+  found.follow(book, lines_of(recipe), whole(), "")
+  width = found.rows.map(row => row.0.size).max() else 0
+  found.rows.map(((shown, wording)) => "{shown.pad_end(width)}  {wording}")
+}
+
+data Item { ingredient: Ingredient, total: Span, sources: List<Text> }
+
+// What's in the recipe, in the label's order.
+fn items_of(book: Book, recipe: Recipe) -> List<Item> {
+  var ingredients = List<Ingredient>()
+  for ingredient in reached(book, lines_of(recipe)) { _ = ingredients.push_unique(ingredient) }
+
+  var items = ingredients.map(ingredient => Item {
+    ingredient,
+    total: total_of(book, recipe, ingredient),
+    sources: trace_of(book, recipe, ingredient),
+  })
+
+  items.sort_with((first, second) => {
+    first.total.low.add(first.total.high).compare(second.total.low.add(second.total.high)) > 0
+  })
+
+  items
+}
+
+// What one market's sheet says of an item. `finding` is empty unless it's over.
+data Row { name: Name, range: Text, check: Text, finding: Text = "" }
+
+fn row_of(item: Item, market: Market) -> Row {
+  rules = market.rules.filter(rule => means(rule.name, item.ingredient))
+  var name = copy item.ingredient.name, limits = List<Int>()
+  for rule in reverse rules {
+    if rule.label_name is some(given) { name = given }
+    if rule.limit is some(:at_most(percent)) { limits.push(percent.units) }
+  }
+
+  top = ticks_up(item.total.high)
+  is_exact = item.total.low == item.total.high
+  range = if is_exact { figure(top) } else { "{figure(ticks_down(item.total.low))}-{figure(top)}" }
+  limit = limits.min() else {
+    is_free = rules.any(rule => rule.limit is some(:free))
+    return Row { name, range, check: if is_free { "ok, free" } else { "UNCHECKED" } }
+  }
+
+  if item.total.high.compare(tick().mul(nat(limit))) <= 0 {
+    return Row { name, range, check: "ok, max {figure(limit)}%" }
+  }
+
+  reach = "{name} reaches {figure(top)}%"
+  if limit == 0 {
+    return Row { name, range, check: "BANNED", finding: "{reach}, and is banned" }
+  }
+
+  finding = "{reach}, which is {figure(top - limit)} over its limit of {figure(limit)}%"
+  Row { name, range, check: "OVER {figure(limit)}%", finding }
+}
+
+fn standing(rows: [Row]) -> Text {
+  over = rows.count(row => not row.finding.is_empty())
+  unchecked = rows.count(row => row.check == "UNCHECKED")
+  if over > 0 and unchecked > 0 {
+    return "DO NOT USE: {over} over the limit, {unchecked} unchecked"
+  }
+
+  if over > 0 { return "DO NOT USE: {over} over the limit" }
+  if unchecked > 0 { return "NOT FULLY CHECKED: {unchecked} unchecked" }
+  "All ingredients checked, and none is over its limit"
+}
+
+fn section_of(items: [Item], market: Market) -> Text {
+  rows = items.map(item => row_of(item, market))
+  var cells: List<List<Text>> = [["#", "Ingredient", "Total %", "Check"]], findings = ""
+  for at, row in rows {
+    if rows[..at].any(earlier => is_same(earlier.name, row.name)) {
+      return "NO LABEL: Two ingredients would both be printed as {row.name}. "
+        + "Merge them, or change a label name.\n"
+    }
+
+    cells.push(["{at + 1}", row.name.written, row.range, row.check])
+    if row.finding.is_empty() { continue }
+    findings.add("\n{row.finding}:\n")
+    for line in items[at].sources { findings.add("  {line}\n") }
+  }
+
+  list = rows.map(row => row.name.written).join(", ")
+  checks = unicode.format_table(cells, [:right, :left, :left, :left])
+  "{standing(rows)}\n\n{list}\n\n{checks}{findings}"
+}
+
+// Moves some limits to the figure just above or just below a total's top, where a random limit
+// would never be.
+fn tighten_limits(edit book: Book, edit rng: Rng) {
+  for ingredient in copy book.ingredients {
+    top = total_of(book, book.recipes[0], ingredient).high
+    for edit rule in book.markets[0].rules {
+      ticks = if rng.below(2) == 0 { ticks_down(top) } else { ticks_up(top) }
+      if means(rule.name, ingredient) and ticks <= hundred {
+        rule.limit = :at_most(percent_of(ticks))
       }
     }
+  }
+}
 
-    for at, line in recipe {
-      name = name_of(line.material, line.is_other_name)
-      if by_line[at].1 > 0 { responsible.push("{name} {percent_text(by_line[at].1)}") }
-    }
+// Returns the sheet of a random workbook, once it has been compared with the model's.
+fn checked_sheet(seed: u64) -> Text {
+  var rng = random.new(seed), book = random_book(edit rng)
+  tighten_limits(edit book, edit rng)
+  report = reports.build(catalog_of(book), book.recipes[0])
+  items = items_of(book, book.recipes[0])
+  sections = book.markets.map(market => "\n== {market.name} ==\n{section_of(items, market)}")
+  sheet = report.sheet()
+  expect sheet == "Ingredient labels for Cream\n{sections.join("")}"
 
-    expect blamed.sorted() == responsible.sorted()
-    expect blends_named(report, entry.total.node) == blends_responsible(lines_of, ingredient)
+  // The screen also traces the ingredients that aren't over.
+  for item in items {
+    node = report.formula.nodes.find_where(each => each.title == item.ingredient.name.written)
+    expect node is some(target) and traces.describe(report.formula, target) == item.sources
   }
 
-  expect middles.reversed().is_sorted() and not middles.has(0)
+  sheet
 }
 
-fn blends_named(report: reports.Report, target: Size) -> Set<Text> {
-  sources = traces.sources_of(report.formula, target).filter(source => source.part.node != target)
-  Set.of(sources.map(source => source.part.written_as.written))
-}
+test "a report agrees with following every route" (seed: u64) { _ = checked_sheet(seed) }
 
-fn holds(lines_of: [List<Line>], holder: Int, material: Int) -> Bool {
-  lines_of[holder].any(
-    line => line.material == material or holds(lines_of, line.material, material)
-  )
-}
-
-fn blends_responsible(lines_of: [List<Line>], ingredient: Int) -> Set<Text> {
-  var found = Set<Text>()
-  for blend in ingredient_count..ingredient_count + blend_count {
-    if holds(lines_of, lines_of.size - 1, blend) and holds(lines_of, blend, ingredient) {
-      _ = found.add("M{blend}")
-    }
+test "a few random workbooks reach every kind of line that a sheet has" {
+  sheets = List.filled_by(40, seed => checked_sheet(u64(seed))).join("")
+  for text in [
+    "All ingredients checked",
+    "NOT FULLY CHECKED",
+    "over the limit\n",
+    "over the limit, ",
+    "NO LABEL",
+    "BANNED",
+    "ok, max",
+    "ok, free",
+    ", Label ",
+    "which is 0.000000001 over",
+    "added directly",
+    "broken down above",
+  ] {
+    expect sheets.contains(text)
   }
-
-  found
 }

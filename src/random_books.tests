@@ -1,0 +1,101 @@
+// Small random workbooks, in which names, routes and rows often meet.
+import random { Rng }
+import ./books { Blend, BlendLine, Book, Recipe, RecipeLine }
+import ./fixtures { ingredient_of, named }
+import ./markets { Limit, Market, Rule }
+import ./names { Name }
+import ./percents { Dose, Percent, Points, Share }
+
+const ingredient_count = 4
+pub const blend_count = 4
+
+// 100%, in a percentage's smallest units.
+pub const hundred = 100_000_000_000
+
+pub fn percent_of(units: Int) -> Percent { Percent(Points.units(units)) }
+
+// Returns a workbook whose recipes can all be unpacked.
+//
+// Materials are numbered: the ingredients, and then the blends. Each uses only those before it.
+pub fn random_book(edit rng: Rng) -> Book {
+  // Coarse figures make ties, and fine ones make totals that have to be rounded.
+  step = [hundred / 4, hundred / 100, 1][rng.below(3)]
+  material_count = ingredient_count + blend_count
+
+  var book = Book {}
+  for at in 0..ingredient_count {
+    book.ingredients.push(ingredient_of("M {at} = Other {at} = Third {at}"))
+  }
+
+  for at in ingredient_count..material_count {
+    book.blends.push(Blend { name: named("M {at}"), lines: random_lines(edit rng, at, step) })
+  }
+
+  for edit blend in book.blends {
+    for edit line in blend.lines {
+      if rng.below(4) > 0 { line.share = range_around(edit rng, line.share.low, step) }
+    }
+  }
+
+  for name in ["Cream", "Lotion"] {
+    lines = random_lines(edit rng, material_count, step)
+      .map(line => RecipeLine { name: line.name, percent: Dose(line.share.low) })
+    book.recipes.push(Recipe { name: named(name), lines })
+  }
+
+  for name in ["EU", "Korea", "Japan"] {
+    rules = List.filled_by(rng.below(10), _ => random_rule(edit rng, step))
+    book.markets.push(Market { name: named(name), rules })
+  }
+
+  rng.shuffle(edit book.ingredients)
+  rng.shuffle(edit book.blends)
+  book
+}
+
+// Shares 100% out exactly, among up to four of the first materials.
+fn random_lines(edit rng: Rng, material_count: Int, step: Int) -> List<BlendLine> {
+  var lines = List<BlendLine>(), left = hundred / step
+  while left > 0 {
+    steps = if lines.size == 3 { left } else { 1 + rng.below(left) }
+    left -= steps
+
+    // The latest material is favored, so that blends nest deeply.
+    material = if rng.below(3) == 0 { material_count - 1 } else { rng.below(material_count) }
+    percent = percent_of(steps * step)
+    name = random_name(edit rng, material)
+    lines.push(BlendLine { name, share: Share { low: percent, high: percent } })
+  }
+
+  lines
+}
+
+fn range_around(edit rng: Rng, percent: Percent, step: Int) -> Share {
+  below = rng.below(percent.units / step + 1) * step
+  above = rng.below((hundred - percent.units) / step + 1) * step
+  Share { low: percent_of(percent.units - below), high: percent_of(percent.units + above) }
+}
+
+fn random_name(edit rng: Rng, material: Int) -> Name {
+  word = if material < ingredient_count { ["M", "Other", "Third"][rng.below(3)] } else { "M" }
+  named(if rng.below(4) == 0 { "{word.lower_ascii()}{material}" } else { "{word} {material}" })
+}
+
+fn random_rule(edit rng: Rng, step: Int) -> Rule {
+  ingredient = rng.below(ingredient_count)
+  name = if rng.below(10) == 0 { named("Mercury") } else { random_name(edit rng, ingredient) }
+  limit: Limit? = match rng.below(8) {
+    0 => none
+    1 | 2 => :free
+    3 => :at_most(0)
+    else => :at_most(percent_of(rng.below(hundred / step + 1) * step))
+  }
+
+  label_name: Name? = match rng.below(16) {
+    0 => named("m{rng.below(ingredient_count)}")
+    1..=7 => named("Label {rng.below(30)}")
+    else => none
+  }
+
+  Rule { name, limit, label_name }
+}
