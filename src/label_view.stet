@@ -47,6 +47,10 @@ fn no_label(reason: Str) {
 }
 
 fn tab_title(section: Section) -> Text {
+  // A market is ticked exactly when it has a label on which every ingredient passed.
+  claim result.starts_with("✓") == (section.outcome is :label(label) and label.is_passed())
+  claim result.starts_with("✗") == not (section.outcome is :label(label) and not label.has_excess())
+
   mark = match section.outcome {
     :refused(_) => "✗"
     :label(label) if label.over_count() > 0 => "✗"
@@ -99,6 +103,8 @@ fn cell(entry: Entry, place: Int, column: Size) {
 }
 
 fn summary_style(label: Label) -> Style {
+  claim (result == styles.passed) == label.is_passed()
+
   if label.over_count() > 0 { return styles.danger }
   if label.unchecked_count() > 0 { styles.attention } else { styles.passed }
 }

@@ -143,6 +143,14 @@ fn ranked(totals: [Total]) -> List<Total> {
 // The list as it's printed on the package.
 pub fn Label.list_text(self) -> Text { @entries.map(entry => entry.name.written).join(", ") }
 
+pub spec fn Label.has_excess(self) -> Bool {
+  any entry in @entries { entry.verdict is :over(_) }
+}
+
+pub spec fn Label.is_passed(self) -> Bool {
+  every entry in @entries { entry.verdict is :within(_) | :free }
+}
+
 pub fn Label.over_count(self) -> Int { @entries.count(entry => entry.verdict is :over(_)) }
 
 pub fn Label.unchecked_count(self) -> Int { @entries.count(entry => entry.verdict is :unchecked) }

@@ -60,6 +60,9 @@ fn section_for(book: Book, totals: [Total], market: Market) -> Section {
 
 // A label's standing. One that's over a limit or unchecked never reads as passed.
 pub fn summary(label: Label) -> Text {
+  claim result.starts_with("All ingredients checked") == label.is_passed()
+  claim result.starts_with("DO NOT USE") == label.has_excess()
+
   match (label.over_count(), label.unchecked_count()) {
     (0, 0) => "All ingredients checked, and none is over its limit"
     (0, unchecked) => "NOT FULLY CHECKED: {unchecked} unchecked"
@@ -69,6 +72,9 @@ pub fn summary(label: Label) -> Text {
 }
 
 pub fn check_text(entry: Entry) -> Text {
+  claim result.starts_with("ok") == (entry.verdict is :within(_) | :free)
+  claim (result == "UNCHECKED") == (entry.verdict is :unchecked)
+
   match entry.verdict {
     :over(limit) => if limit == 0 { "BANNED" } else { "OVER {percents.show(limit)}%" }
     :within(limit) => "ok, max {percents.show(limit)}%"

@@ -1,16 +1,19 @@
 // A Session runs the view with no terminal.
 import io
 import system { FakeDisk }
+import extra/tui { Style }
 import ./books { Book }
 import ./fixtures { blend_of, catalog_of, cream_book, ingredient_of, market_of, recipe_of }
 import ./reports
 import ./store
+import ./styles
 
 with Fs, Disk, FileInfo, FileControl = FakeDisk.new()
 
 const backspace = "\x7f"
 const escape = "\x1b"
 const down = "\x1b[B"
+const home = "\x1b[H"
 const left = "\x1b[D"
 const right = "\x1b[C"
 
@@ -20,10 +23,18 @@ fn Desk.new(take book: Book) -> Desk {
   Desk { app: App(".", catalog_of(book)), session: ui.Session.new((80, 24)) }
 }
 
+fn Desk.frame(edit self) -> tui.Frame {
+  @session.render((edit provider) => with ui.View = edit provider { show(edit @app) })
+}
+
 // Types the keys, and returns the screen.
 fn Desk.press(edit self, keys: Str) -> Text {
   @session.send_keys(keys)
-  @session.render((edit provider) => with ui.View = edit provider { show(edit @app) }).text()
+  @frame().text()
+}
+
+fn Desk.style_of(edit self, text: Str) -> Style? {
+  @frame().runs().flat_map(row => row).first_where(run => run.text.contains(text))?.style
 }
 
 // Whether the screen has this text, whatever the spacing.
@@ -155,6 +166,60 @@ test "the labels open at the first excess, with its sources" {
 
   expect shows(desk.press(down), "Tea Extract reaches 0.4%")
   expect shows(desk.press(right), "정제수, 글리세린, Phenoxyethanol, Tea Extract")
+}
+
+test "only a market in which everything was checked and passed is ticked" {
+  others = "Water: free; Glycerin: 10; Tea Extract: free"
+  var desk = Desk(Book {
+    ..cream_book(),
+    markets: [
+      market_of("Within", "{others}; Phenoxyethanol: 1.13"),
+      market_of("Missing", others),
+      market_of("Blank", "{others}; Phenoxyethanol:"),
+      market_of("Over", "{others}; Phenoxyethanol: 1.12"),
+      market_of("Both", "Phenoxyethanol: 1"),
+      market_of("Clash", "Water:: Glycerin"),
+    ],
+  })
+
+  screen = desk.press("5")
+  for title in ["✓ Within", "? Missing", "? Blank", "✗ Over", "✗ Both", "✗ Clash"] {
+    expect shows(screen, title)
+  }
+}
+
+test "only what passed has the color of a pass" {
+  var desk = Desk(cream_book())
+  _ = desk.press("5{home}")
+  expect desk.style_of("DO NOT USE") == styles.danger and desk.style_of("OVER") == styles.danger
+  expect desk.style_of("UNCHECKED") == styles.attention
+  expect desk.style_of("Aqua reaches") == styles.passed
+  _ = desk.press("{down}{down}e\x152\r\r")
+  expect desk.style_of("NOT FULLY CHECKED") == styles.attention
+  _ = desk.press(right)
+  expect desk.style_of("All ingredients checked") == styles.passed
+}
+
+test "a total that's over by less than can be shown never reads as equal to its limit" {
+  (share, shown) = each(("0.000000001", "1.000000001"), ("<0.000000001", "1-1.000000001"))
+  var desk = Desk(Book {
+    ..cream_book(),
+    recipes: [recipe_of("Cream", "Water 98; Phenoxyethanol 1; Guard 1")],
+    blends: [blend_of("Guard", "Water 99-100; Phenoxyethanol {share}")],
+  })
+
+  screen = desk.press("5")
+  expect shows(screen, "Phenoxyethanol {shown} OVER 1%")
+  expect shows(screen, "reaches 1.000000001%, which is 0.000000001 over its limit of 1%")
+  expect shows(screen, "0.000000001% Guard at 1%")
+}
+
+test "a blank limit is filled in from the label, in the selected market's own row" {
+  markets = [market_of("EU", "Water:"), market_of("Korea", "Glycerin:; Aqua:: 물")]
+  var desk = Desk(Book { ..cream_book(), markets })
+  _ = desk.press("5{right}e90\r\r")
+  expect store.load(".").book.markets
+    == [market_of("EU", "Water:"), market_of("Korea", "Glycerin:; Aqua: 90: 물")]
 }
 
 test "a limit is set from the label, which then follows it" {
