@@ -44,6 +44,10 @@ pub fn Blend.title(self) -> Text {
 
 pub fn Ingredient.all_names(self) -> List<Name> { [@name] + @other_names }
 
+pub spec fn Ingredient.has_key(self, key: Str) -> Bool {
+  @name.key == key or any other in @other_names { other.key == key }
+}
+
 pub fn Ingredient.is_called(self, name: Name) -> Bool {
   @name.matches(name) or @other_names.any(other => other.matches(name))
 }

@@ -1,11 +1,28 @@
 // A workbook in which no name has two meanings, with an index of what each one means.
-import ./books { Book }
+import ./books { Book, Ingredient }
 import ./names { Name }
 
 // A position in the book's ingredients or blends.
 pub type Material = ingredient(Size) | blend(Size)
 
+// Whether the book gives the material a name that has this key.
+pub spec fn has_name(book: Book, material: Material, key: Str) -> Bool {
+  match material {
+    :ingredient(at) => at < book.ingredients.size and book.ingredients[at].has_key(key)
+    :blend(at) => at < book.blends.size and book.blends[at].name.key == key
+  }
+}
+
 pub type Catalog { pub readonly book: Book, materials: Map<Text, Material> }
+  // The index has the book's names, and no others.
+  claim every key, material in @materials { has_name(@book, material, key) }
+  claim every at in 0..@book.ingredients.size { is_indexed(@materials, @book.ingredients[at], at) }
+  claim every at in 0..@book.blends.size { @materials.get(@book.blends[at].name.key) == :blend(at) }
+
+spec fn is_indexed(materials: Map<Text, Material>, ingredient: Ingredient, at: Size) -> Bool {
+  materials.get(ingredient.name.key) == :ingredient(at)
+    and every other in ingredient.other_names { materials.get(other.key) == :ingredient(at) }
+}
 
 pub type Clash =
   | material(Name)
@@ -28,9 +45,24 @@ pub Clash is Shown {
 }
 
 pub fn Catalog.new(take book: Book) -> Catalog {
+  claim if succeeds { result.book == book }
+
   var materials = Map<Text, Material>()
   for at, ingredient in book.ingredients {
-    for name in ingredient.all_names() { define(edit materials, name, :ingredient(at)) }
+    invariant every key, material in materials { has_name(book, material, key) }
+    invariant every done in 0..at { is_indexed(materials, book.ingredients[done], done) }
+
+    define(edit materials, ingredient.name, :ingredient(at))
+    for row, name in ingredient.other_names {
+      invariant every key, material in materials { has_name(book, material, key) }
+      invariant every done in 0..at { is_indexed(materials, book.ingredients[done], done) }
+      invariant materials.get(ingredient.name.key) == :ingredient(at)
+      invariant every done in ingredient.other_names[..row] {
+        materials.get(done.key) == :ingredient(at)
+      }
+
+      define(edit materials, name, :ingredient(at))
+    }
   }
 
   for at, blend in book.blends { define(edit materials, blend.name, :blend(at)) }
@@ -50,7 +82,12 @@ pub fn Catalog.new(take book: Book) -> Catalog {
   Catalog { book, materials }
 }
 
-pub fn Catalog.find(self, name: Name) -> Material? { @materials.get(name.key) }
+pub fn Catalog.find(self, name: Name) -> Material? {
+  // It finds the material that has this name, and so no second material has it.
+  claim every material: Material { (result == material) == has_name(@book, material, name.key) }
+
+  @materials.get(name.key)
+}
 
 // Returns this name and any others that mean the same.
 pub fn Catalog.all_names(self, name: Name) -> List<Name> {
