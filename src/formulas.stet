@@ -1,4 +1,6 @@
 // A recipe with its blends unpacked, and how much of each ingredient it holds.
+part unpacking
+
 import ./amounts { Amount }
 import ./books { Blend, Recipe }
 import ./catalogs { Catalog, Material }
@@ -8,89 +10,14 @@ import ./percents { Percent, Points, Share }
 // One line of a recipe or a blend, which refers to a node of the formula.
 pub data Part { node: Size, written_as: Name, share: Share }
 
-// A material or the recipe itself. `ingredient` is a position in the book, and has no parts.
-pub data Node { title: Text, ingredient: Size? = none, parts: List<Part> = [] }
+// A material, or with none the recipe itself. An ingredient has no parts.
+pub data Node { title: Text, material: Material? = none, parts: List<Part> = [] }
 
 // Each material is here once, however many blends use it, and the recipe comes last.
 pub type Formula { pub readonly nodes: List<Node> } where nodes.size > 0, has_parts_first(nodes)
 
 fn has_parts_first(nodes: [Node]) -> Bool {
   every at in 0..nodes.size { nodes[at].parts.all(part => part.node < at) }
-}
-
-// Why a recipe can't be unpacked.
-pub type Problem =
-  | wrong_total(Points)
-  | unknown_name(name: Name, holder: Name)
-  | incomplete_blend(Blend)
-  | cycle(List<Name>)
-
-pub Problem is Shown {
-  fn text(self) -> Text {
-    match self {
-      :wrong_total(total) =>
-        "The recipe totals {percents.show(total)}%, and must total exactly 100%."
-      :unknown_name(name, holder) => "{name}, in {holder}, isn't a known ingredient or blend."
-      :incomplete_blend(blend) =>
-        "The breakdown of {blend.name} totals {blend.total_text()}%, so it can't be 100%."
-      :cycle(path) => "A blend contains itself: {path.map(name => name.written).join(" > ")}."
-    }
-  }
-}
-
-// `open` has the blends that are being unpacked, from the outside in.
-type Unpacking {
-  nodes: List<Node> = [],
-  placed: Map<Material, Size> = Map(),
-  open: List<Name> = [],
-}
-
-pub fn unpack(catalog: Catalog, recipe: Recipe) -> Formula {
-  claim if succeeds {
-    recipe.lines.sum(line => line.percent.units) == 100_000_000_000
-  }
-
-  if recipe.total() != 100 { fail Problem.wrong_total(recipe.total()) }
-
-  var unpacking = Unpacking {}, parts = List<Part>()
-  for line in recipe.lines {
-    node = unpacking.place(catalog, line.name, recipe.name)
-    share = Share { low: line.percent, high: line.percent }
-    parts.push(Part { node, written_as: line.name, share })
-  }
-
-  unpacking.nodes.push(Node { title: recipe.name.written, parts })
-  Formula { nodes: unpacking.nodes }
-}
-
-// Returns the node of the material that has this name, and adds it if it's new.
-fn Unpacking.place(edit self, catalog: Catalog, name: Name, holder: Name) -> Size {
-  material = catalog.find(name) else fail Problem.unknown_name(name, holder)
-  if @placed.get(material) is some(known) { return known }
-
-  node = match material {
-    :ingredient(at) => Node { title: catalog.book.ingredients[at].name.written, ingredient: at }
-    :blend(at) => @unpack_blend(catalog, catalog.book.blends[at])
-  }
-
-  @placed[material] = @nodes.size
-  @nodes.push(node)
-  @nodes.size - 1
-}
-
-fn Unpacking.unpack_blend(edit self, catalog: Catalog, blend: Blend) -> Node {
-  if @open.find(blend.name) is some(start) { fail Problem.cycle(@open[start..] + [blend.name]) }
-  if not blend.is_complete() { fail Problem.incomplete_blend(blend) }
-
-  @open.push(blend.name)
-  var parts = List<Part>()
-  for line in blend.lines {
-    node = @place(catalog, line.name, blend.name)
-    parts.push(Part { node, written_as: line.name, share: line.share })
-  }
-
-  _ = @open.pop()
-  Node { title: blend.title(), parts }
 }
 
 // Which end of every range to take.
@@ -178,7 +105,7 @@ pub data Total { node: Size, ingredient: Size, low: Amount, high: Amount }
 
 pub spec fn Formula.is_total(self, total: Total) -> Bool {
   total.node < @nodes.size
-    and @nodes[total.node].ingredient == total.ingredient
+    and @nodes[total.node].material == :ingredient(total.ingredient)
     and is_content(total.low, @nodes, @nodes.size - 1, total.node, :bottom)
     and is_content(total.high, @nodes, @nodes.size - 1, total.node, :top)
 }
@@ -186,7 +113,7 @@ pub spec fn Formula.is_total(self, total: Total) -> Bool {
 pub fn Formula.totals(self) -> List<Total> {
   claim every total in result { @is_total(total) }
   claim every at in 0..@nodes.size {
-    if @nodes[at].ingredient is not none {
+    if @nodes[at].material is some(:ingredient(_)) {
       any total in result { total.node == at }
     }
   }
@@ -194,7 +121,7 @@ pub fn Formula.totals(self) -> List<Total> {
   recipe = @nodes.size - 1
   var totals = List<Total>()
   for at, node in @nodes {
-    ingredient = node.ingredient else continue
+    some(:ingredient(ingredient)) = node.material else continue
     low = @contents(at, :bottom)[recipe]
     high = @contents(at, :top)[recipe]
     totals.push(Total { node: at, ingredient, low, high })

@@ -31,7 +31,8 @@ spec fn is_sound(section: Section, formula: Formula, book: Book, market: Market)
         and labels.is_judged(entry, book.ingredients[entry.total.ingredient], market)
     })
     and every at in 0..formula.nodes.size {
-      formula.nodes[at].ingredient is none or any entry in label.entries { entry.total.node == at }
+      formula.nodes[at].material is not some(:ingredient(_))
+        or any entry in label.entries { entry.total.node == at }
     }
 }
 

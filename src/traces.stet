@@ -26,7 +26,7 @@ fn Walk.visit(edit self, formula: Formula, node: Size, weight: Amount, depth: Si
   var parts = formula.nodes[node].parts.filter(part => not @contents[part.node].is_zero())
   parts.sort_with((first, second) => @brought_by(first).compare(@brought_by(second)) > 0)
   for part in parts {
-    is_blend = formula.nodes[part.node].ingredient is none
+    is_blend = formula.nodes[part.node].material is some(:blend(_))
     is_repeat = is_blend and not @opened.add(part.node)
     @sources.push(Source { depth, part, amount: @brought_by(part).share_of(weight), is_repeat })
     if is_blend and not is_repeat {
@@ -49,7 +49,7 @@ pub fn describe(formula: Formula, target: Size) -> List<Text> {
 
 fn Source.wording(self, formula: Formula) -> Text {
   node = formula.nodes[@part.node]
-  if node.ingredient is none {
+  if node.material is some(:blend(_)) {
     "{node.title} at {@part.share}%{if @is_repeat { ", broken down above" } else { "" }}"
   } else if @depth == 0 {
     "{@part.written_as}, added directly"
