@@ -2,7 +2,7 @@
 part unpacking
 
 import ./amounts { Amount }
-import ./books { Blend, Recipe }
+import ./books { Blend, Book, Recipe }
 import ./catalogs { Catalog, Material }
 import ./names { Name }
 import ./percents { Percent, Points, Share }

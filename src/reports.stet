@@ -41,6 +41,7 @@ pub fn build(catalog: Catalog, recipe: Recipe) -> Report {
     recipe.lines.sum(line => line.percent.units) == 100_000_000_000
   }
 
+  claim if succeeds { result.formula.is_unpacking_of(catalog.book, recipe) }
   claim if succeeds { result.sections.size == catalog.book.markets.size }
   claim if succeeds {
     every at in 0..result.sections.size {
