@@ -1,8 +1,8 @@
 // A recipe with its blends unpacked, and how much of each ingredient it holds.
-part unpacking
+part unpacking, routes
 
 import ./amounts { Amount }
-import ./books { Blend, Book, Recipe }
+import ./books { Blend, BlendLine, Book, Recipe, RecipeLine }
 import ./catalogs { Catalog, Material }
 import ./names { Name }
 import ./percents { Percent, Points, Share }
@@ -116,6 +116,10 @@ pub fn Formula.totals(self) -> List<Total> {
     if @nodes[at].material is some(:ingredient(_)) {
       any total in result { total.node == at }
     }
+  }
+
+  claim every later in 0..result.size {
+    every earlier in 0..later { result[earlier].node < result[later].node }
   }
 
   recipe = @nodes.size - 1

@@ -30,7 +30,11 @@ pub SharedName is Shown {
 }
 
 pub fn build(book: Book, totals: [Total], market: Market) -> Label {
-  // Nothing is dropped or added.
+  // Nothing is dropped, added or repeated.
+  claim if succeeds and are_distinct(totals) {
+    are_distinct(result.entries.map(entry => entry.total))
+  }
+
   claim if succeeds { result.entries.size == totals.size }
   claim if succeeds {
     every total in totals {
@@ -52,6 +56,13 @@ pub fn build(book: Book, totals: [Total], market: Market) -> Label {
     ranked(totals).map(total => entry_for(book.ingredients[total.ingredient], total, market))
   if catalogs.repeated(entries.map(entry => entry.name)) is some(name) { fail SharedName { name } }
   Label { entries }
+}
+
+// No two of the totals are of one ingredient.
+pub spec fn are_distinct(totals: [Total]) -> Bool {
+  every later in 0..totals.size {
+    every earlier in 0..later { totals[earlier].ingredient != totals[later].ingredient }
+  }
 }
 
 spec fn names_it(rule: Rule, ingredient: Ingredient) -> Bool {
@@ -109,6 +120,7 @@ data Ranked { total: Total, twice_middle: Nat }
 fn ranked(totals: [Total]) -> List<Total> {
   claim result.size == totals.size and every total in totals { result.has(total) }
   claim every total in result { totals.has(total) }
+  claim if are_distinct(totals) { are_distinct(result) }
   claim every at in 1..result.size { not has_higher_middle(result[at], result[at - 1]) }
 
   // In units that suit every total, the middles are whole numbers.

@@ -36,6 +36,17 @@ spec fn is_sound(section: Section, formula: Formula, book: Book, market: Market)
     }
 }
 
+// The label has just the ingredients that the recipe may hold, each once and with its exact total.
+// This is in the workbook's own terms, with amounts in units of 10^-places.
+spec fn is_true_to(label: Label, catalog: Catalog, recipe: Recipe, places: Int) -> Bool {
+  labels.are_distinct(label.entries.map(entry => entry.total))
+    and (every entry in label.entries { entry.total.is_exact(catalog, recipe, places) })
+    and every ingredient in 0..catalog.book.ingredients.size {
+      (any entry in label.entries { entry.total.ingredient == ingredient })
+        == (formulas.in_recipe(catalog, recipe, ingredient, :top, places) > 0)
+    }
+}
+
 pub fn build(catalog: Catalog, recipe: Recipe) -> Report {
   claim if succeeds {
     recipe.lines.sum(line => line.percent.units) == 100_000_000_000
@@ -49,8 +60,29 @@ pub fn build(catalog: Catalog, recipe: Recipe) -> Report {
     }
   }
 
+  claim if succeeds {
+    every section in result.sections {
+      if section.outcome is :label(label) {
+        is_true_to(label, catalog, recipe, 11 * result.formula.nodes.size)
+      }
+    }
+  }
+
   formula = formulas.unpack(catalog, recipe)
   totals = formula.totals()
+  spec places = 11 * formula.nodes.size
+  prove labels.are_distinct(totals)
+  prove every total in totals { total.is_exact(catalog, recipe, places) } by {
+    formulas.total_is_exact(formula, catalog, recipe, total)
+  }
+
+  prove every ingredient in 0..catalog.book.ingredients.size {
+    (any total in totals { total.ingredient == ingredient })
+      == (formulas.in_recipe(catalog, recipe, ingredient, :top, places) > 0)
+  } by {
+    formulas.has_node_if_present(formula, catalog, recipe, ingredient)
+  }
+
   sections = catalog.book.markets.map(market => section_for(catalog.book, totals, market))
   Report { recipe: recipe.name, formula, sections }
 }

@@ -1,0 +1,226 @@
+// What a total means in the workbook's own terms, and the proof that a formula's totals are that.
+// None of this runs.
+part of formulas
+
+// How much of a material is the ingredient, in units of 10^-places: the sum, over every route
+// through the suppliers' breakdowns, of the percentages on that route multiplied together.
+pub spec fn in_material(
+  catalog: Catalog,
+  material: Material?,
+  ingredient: Int,
+  end: End,
+  places: Int,
+) -> Int {
+  decreases (max(places, 0), 1)
+
+  if material is some(:ingredient(at)) and at == ingredient { return pow10(places) }
+  some(:blend(at)) = material else return 0
+  blend = catalog.book.blends.get(at) else return 0
+  blend.lines.sum(line => in_line(catalog, line, ingredient, end, places))
+}
+
+// Each step of a route uses up 11 places, so claims ask for enough of them to count every route.
+pub spec fn in_line(
+  catalog: Catalog,
+  line: BlendLine,
+  ingredient: Int,
+  end: End,
+  places: Int,
+) -> Int {
+  decreases (max(places, 0), 0)
+
+  if places < 11 { return 0 }
+  share = if end is :top { line.share.high.units } else { line.share.low.units }
+  share * in_material(catalog, catalog.find(line.name), ingredient, end, places - 11)
+}
+
+pub spec fn in_dose(
+  catalog: Catalog,
+  line: RecipeLine,
+  ingredient: Int,
+  end: End,
+  places: Int,
+) -> Int {
+  line.percent.units * in_material(catalog, catalog.find(line.name), ingredient, end, places - 11)
+}
+
+pub spec fn in_recipe(
+  catalog: Catalog,
+  recipe: Recipe,
+  ingredient: Int,
+  end: End,
+  places: Int,
+) -> Int {
+  recipe.lines.sum(line => in_dose(catalog, line, ingredient, end, places))
+}
+
+// Both ends of the total are exact, in units of 10^-coarsest and in all finer ones.
+pub spec fn Total.is_exact(self, catalog: Catalog, recipe: Recipe, coarsest: Int) -> Bool {
+  max(@low.places, @high.places) <= coarsest and every places: Int {
+    if places >= coarsest {
+      @low.scaled(places) == in_recipe(catalog, recipe, @ingredient, :bottom, places)
+        and @high.scaled(places) == in_recipe(catalog, recipe, @ingredient, :top, places)
+    }
+  }
+}
+
+pub proof fn total_is_exact(formula: Formula, catalog: Catalog, recipe: Recipe, total: Total) {
+  require formula.is_unpacking_of(catalog.book, recipe), formula.is_total(total)
+  claim total.is_exact(catalog, recipe, 11 * formula.nodes.size)
+
+  prove every places: Int {
+    if places >= 11 * formula.nodes.size {
+      total.low.scaled(places) == in_recipe(catalog, recipe, total.ingredient, :bottom, places)
+        and total.high.scaled(places) == in_recipe(catalog, recipe, total.ingredient, :top, places)
+    }
+  } by {
+    recipe_agrees(formula, catalog, recipe, total.node, total.ingredient, :bottom, places)
+    recipe_agrees(formula, catalog, recipe, total.node, total.ingredient, :top, places)
+  }
+}
+
+// The target is the ingredient's one node, or isn't a node if the ingredient has none.
+spec fn is_node_of(nodes: [Node], target: Int, ingredient: Size) -> Bool {
+  every at in 0..nodes.size {
+    (nodes[at].material == :ingredient(ingredient)) == (at == target)
+  }
+}
+
+proof fn recipe_agrees(
+  formula: Formula,
+  catalog: Catalog,
+  recipe: Recipe,
+  target: Int,
+  ingredient: Size,
+  end: End,
+  places: Int,
+) {
+  require formula.is_unpacking_of(catalog.book, recipe),
+    is_node_of(formula.nodes, target, ingredient)
+  require places >= 11 * formula.nodes.size
+  claim content(formula.nodes, formula.nodes.size - 1, target, end, places)
+    == in_recipe(catalog, recipe, ingredient, end, places)
+
+  last = formula.nodes.size - 1
+  parts = formula.nodes[last].parts
+  prove every row in 0..parts.size {
+    brought(formula.nodes, last, parts[row], target, end, places)
+      == in_dose(catalog, recipe.lines[row], ingredient, end, places)
+  } by {
+    prove catalog.find(recipe.lines[row].name) == formula.nodes[parts[row].node].material
+    node_agrees(formula, catalog, recipe, parts[row].node, target, ingredient, end, places - 11)
+  }
+
+  same_sums(
+    parts,
+    recipe.lines,
+    part => brought(formula.nodes, last, part, target, end, places),
+    line => in_dose(catalog, line, ingredient, end, places),
+  )
+}
+
+proof fn node_agrees(
+  formula: Formula,
+  catalog: Catalog,
+  recipe: Recipe,
+  at: Size,
+  target: Int,
+  ingredient: Size,
+  end: End,
+  places: Int,
+) {
+  require formula.is_unpacking_of(catalog.book, recipe),
+    is_node_of(formula.nodes, target, ingredient)
+  require at < formula.nodes.size - 1, places >= 11 * at
+  claim content(formula.nodes, at, target, end, places)
+    == in_material(catalog, formula.nodes[at].material, ingredient, end, places)
+  decreases at
+
+  if formula.nodes[at].material is some(:blend(blend)) {
+    (parts, lines) = (formula.nodes[at].parts, catalog.book.blends[blend].lines)
+    prove every row in 0..parts.size {
+      brought(formula.nodes, at, parts[row], target, end, places)
+        == in_line(catalog, lines[row], ingredient, end, places)
+    } by {
+      prove catalog.find(lines[row].name) == formula.nodes[parts[row].node].material
+      node_agrees(formula, catalog, recipe, parts[row].node, target, ingredient, end, places - 11)
+    }
+
+    same_sums(
+      parts,
+      lines,
+      part => brought(formula.nodes, at, part, target, end, places),
+      line => in_line(catalog, line, ingredient, end, places),
+    )
+  }
+}
+
+pub proof fn same_sums<A: Exact, B: Exact>(
+  firsts: [A],
+  seconds: [B],
+  of_first: fn(A) -> Int,
+  of_second: fn(B) -> Int,
+) {
+  require firsts.size == seconds.size
+  require every at in 0..firsts.size { of_first(firsts[at]) == of_second(seconds[at]) }
+  claim firsts.sum(of_first) == seconds.sum(of_second)
+}
+
+// An ingredient has a node exactly when the recipe may hold some of it.
+pub proof fn has_node_if_present(
+  formula: Formula,
+  catalog: Catalog,
+  recipe: Recipe,
+  ingredient: Size,
+) {
+  require formula.is_unpacking_of(catalog.book, recipe)
+  claim (any node in formula.nodes { node.material == :ingredient(ingredient) })
+    == (in_recipe(catalog, recipe, ingredient, :top, 11 * formula.nodes.size) > 0)
+
+  places = 11 * formula.nodes.size
+  if formula.nodes.find_where(node => node.material == :ingredient(ingredient)) is some(target) {
+    recipe_agrees(formula, catalog, recipe, target, ingredient, :top, places)
+    recipe_holds(formula, target, target)
+    content_is_positive(formula.nodes, formula.nodes.size - 1, target, places)
+  } else {
+    recipe_agrees(formula, catalog, recipe, -1, ingredient, :top, places)
+    content_is_positive(formula.nodes, formula.nodes.size - 1, -1, places)
+  }
+}
+
+// Whether any route leads from the node down to the target.
+pub spec fn holds(nodes: [Node], at: Int, target: Int) -> Bool {
+  claim if result { 0 <= target <= at }
+  decreases max(at, 0)
+
+  0 <= at < nodes.size
+    and (at == target
+      or any part in nodes[at].parts { part.node < at and holds(nodes, part.node, target) })
+}
+
+// Every node is used by a later one, so the recipe holds whatever any node holds.
+proof fn recipe_holds(formula: Formula, at: Int, target: Int) {
+  require every each in 0..formula.nodes.size - 1 { is_used(formula.nodes, each) }
+  require holds(formula.nodes, at, target)
+  claim holds(formula.nodes, formula.nodes.size - 1, target)
+  decreases formula.nodes.size - at
+
+  if formula.nodes.find_where(node => refers_to(node.parts, at)) is some(holder) {
+    recipe_holds(formula, holder, target)
+  }
+}
+
+proof fn content_is_positive(nodes: [Node], at: Int, target: Int, places: Int) {
+  require 0 <= at < nodes.size, places >= 11 * at
+  claim content(nodes, at, target, :top, places) >= 0
+  claim (content(nodes, at, target, :top, places) > 0) == holds(nodes, at, target)
+  decreases at
+
+  prove every part in nodes[at].parts {
+    brought(nodes, at, part, target, :top, places) >= 0
+      and (brought(nodes, at, part, target, :top, places) > 0)
+        == (part.node < at and holds(nodes, part.node, target))
+  } by {
+    if part.node < at { content_is_positive(nodes, part.node, target, places - 11) }
+  }
+}
