@@ -4,7 +4,7 @@ import ./amounts { Amount }
 import ./books { Book, Ingredient }
 import ./catalogs
 import ./formulas { Total }
-import ./markets { Market, Rule, Verdict }
+import ./markets { Limit, Market, Rule, Verdict }
 import ./names { Name }
 
 // `name` is what's printed in this market.
@@ -52,6 +52,23 @@ pub fn build(book: Book, totals: [Total], market: Market) -> Label {
     }
   }
 
+  claim if succeeds {
+    every entry in result.entries {
+      entry.name == printed_name(book.ingredients[entry.total.ingredient], market)
+    }
+  }
+
+  // It's refused only if two of the totals would be printed under one name.
+  claim if fails and are_distinct(totals) {
+    any first in totals {
+      any second in totals {
+        first.ingredient != second.ingredient
+          and printed_name(book.ingredients[first.ingredient], market).key
+            == printed_name(book.ingredients[second.ingredient], market).key
+      }
+    }
+  }
+
   entries =
     ranked(totals).map(total => entry_for(book.ingredients[total.ingredient], total, market))
   if catalogs.repeated(entries.map(entry => entry.name)) is some(name) { fail SharedName { name } }
@@ -70,6 +87,26 @@ spec fn names_it(rule: Rule, ingredient: Ingredient) -> Bool {
     or any other in ingredient.other_names { rule.name.key == other.key }
 }
 
+// The first label name that the market has under any of the ingredient's names, or else its own.
+pub spec fn printed_name(ingredient: Ingredient, market: Market) -> Name {
+  row = market.rules.first_where(rule => names_it(rule, ingredient) and rule.label_name is not none)
+  if row is some(rule) and rule.label_name is some(name) { name } else { ingredient.name }
+}
+
+spec fn has_limit(market: Market, ingredient: Ingredient, limit: Limit) -> Bool {
+  any rule in market.rules { names_it(rule, ingredient) and rule.limit == limit }
+}
+
+// The limit that's shown is the strictest that the market has for the ingredient.
+spec fn cites_strictest(verdict: Verdict, ingredient: Ingredient, market: Market) -> Bool {
+  (if verdict is :over(cited) | :within(cited) { has_limit(market, ingredient, :at_most(cited)) })
+    and every rule in market.rules {
+      if names_it(rule, ingredient) and rule.limit is some(:at_most(limit)) {
+        verdict is :over(cited) | :within(cited) and cited <= limit
+      }
+    }
+}
+
 // The entry is over exactly when the top of its range passes a limit that the market has under any
 // of its names, and is unchecked exactly when the market has none.
 pub spec fn is_judged(entry: Entry, ingredient: Ingredient, market: Market) -> Bool {
@@ -81,10 +118,12 @@ pub spec fn is_judged(entry: Entry, ingredient: Ingredient, market: Market) -> B
     and (entry.verdict is :unchecked) == (every rule in market.rules {
       if names_it(rule, ingredient) { rule.limit is none }
     })
+    and cites_strictest(entry.verdict, ingredient, market)
 }
 
 fn entry_for(ingredient: Ingredient, total: Total, market: Market) -> Entry {
   claim result.total == total and is_judged(result, ingredient, market)
+  claim result.name == printed_name(ingredient, market)
 
   rules = market.rules_for(ingredient)
   name = rules.filter_map(rule => rule.label_name).first() else ingredient.name

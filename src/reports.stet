@@ -21,7 +21,7 @@ pub type Report {
 }
 
 // If the section has a label, that lists every ingredient of the formula, with its exact total, as
-// judged by this market's table.
+// named and judged by this market's table.
 spec fn is_sound(section: Section, formula: Formula, book: Book, market: Market) -> Bool {
   :label(label) = section.outcome else return true
   section.market == market.name
@@ -29,6 +29,7 @@ spec fn is_sound(section: Section, formula: Formula, book: Book, market: Market)
       formula.is_total(entry.total)
         and entry.total.ingredient < book.ingredients.size
         and labels.is_judged(entry, book.ingredients[entry.total.ingredient], market)
+        and entry.name == labels.printed_name(book.ingredients[entry.total.ingredient], market)
     })
     and every at in 0..formula.nodes.size {
       formula.nodes[at].material is not some(:ingredient(_))
