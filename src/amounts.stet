@@ -112,14 +112,30 @@ pub fn Amount.excess_over(self, limit: Percent) -> Amount? {
 
 pub type Direction = down | up
 
+// Returns the amount as a whole number of a Percent's units.
+fn Amount.rounded(self, rounding: Direction) -> Nat {
+  spec exact = @units.value() * pow10(percent_places)
+  spec unit = pow10(@places)
+  claim match rounding {
+    :down => exact - unit < result.value() * unit <= exact
+    :up => exact <= result.value() * unit < exact + unit
+  }
+
+  // Rounding up never hides an excess, and never makes one up.
+  claim every limit: Percent {
+    if rounding is :up { (result.value() > limit.units) == @is_above(limit) }
+  }
+
+  division = @units.mul(power_of_ten(percent_places)).div_rem(power_of_ten(@places))
+    else panic("a power of ten isn't zero")
+  carry: u64 = if rounding is :up and not division.remainder.is_zero() { 1 } else { 0 }
+  division.quotient.add(Nat.from_u64(carry))
+}
+
 // Writes the amount as a percentage, with the places that a limit can have. The top of a range is
 // rounded up, so it's shown as over a limit exactly when it is.
 pub fn Amount.show(self, rounding: Direction) -> Text {
-  places = max(@places, percent_places)
-  division = @units_at(places).div_rem(power_of_ten(places - percent_places))
-    else panic("a power of ten isn't zero")
-  carry: u64 = if rounding is :up and not division.remainder.is_zero() { 1 } else { 0 }
-  digits = division.quotient.add(Nat.from_u64(carry)).decimal().pad_start(Points.places + 1, '0')
+  digits = @rounded(rounding).decimal().pad_start(Points.places + 1, '0')
   point = digits.size - Points.places
   "{digits[..point]}.{digits[point..]}".without_trailing_zeros()
 }

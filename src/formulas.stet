@@ -135,5 +135,7 @@ pub fn Formula.totals(self) -> List<Total> {
 }
 
 pub fn Total.range_text(self) -> Text {
+  claim result.ends_with(@high.show(:up))
+
   if @low.compare(@high) == 0 { @high.show(:up) } else { "{@low.show(:down)}-{@high.show(:up)}" }
 }

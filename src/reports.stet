@@ -120,6 +120,8 @@ pub fn check_text(entry: Entry) -> Text {
 
 // Says how much of the ingredient there may be, and by how much that's too much.
 pub fn finding(entry: Entry) -> Text {
+  claim result.starts_with("{entry.name} reaches {entry.total.high.show(:up)}%")
+
   reach = "{entry.name} reaches {entry.total.high.show(:up)}%"
   :over(limit) = entry.verdict else return reach
   if limit == 0 { return "{reach}, and is banned" }
