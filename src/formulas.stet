@@ -15,6 +15,10 @@ pub data Node { title: Text, material: Material? = none, parts: List<Part> = [] 
 
 // Each material is here once, however many blends use it, and the recipe comes last.
 pub type Formula { pub readonly nodes: List<Node> } where nodes.size > 0, has_parts_first(nodes)
+  claim every at in 0..@nodes.size - 1 { is_used(@nodes, at) }
+  claim every at in 0..@nodes.size - 1 {
+    @nodes[at].material is some(:blend(_)) or @nodes[at].parts.is_empty()
+  }
 
 fn has_parts_first(nodes: [Node]) -> Bool {
   every at in 0..nodes.size { nodes[at].parts.all(part => part.node < at) }
@@ -64,6 +68,9 @@ spec fn is_content(amount: Amount, nodes: [Node], at: Int, target: Int, end: End
 pub fn Formula.contents(self, target: Size, end: End) -> List<Amount> {
   claim result.size == @nodes.size
   claim every at in 0..result.size { is_content(result[at], @nodes, at, target, end) }
+  claim every at in 0..result.size {
+    if end is :top { (result[at].units.value() != 0) == holds(@nodes, at, target) }
+  }
 
   var contents = List<Amount>()
   for at in 0..@nodes.size {
@@ -71,6 +78,15 @@ pub fn Formula.contents(self, target: Size, end: End) -> List<Amount> {
     invariant every done in 0..at { is_content(contents[done], @nodes, done, target, end) }
 
     contents.push(if at == target { Amount.whole() } else { @mixed(at, target, end, contents) })
+  }
+
+  prove every at in 0..contents.size {
+    if end is :top {
+      (contents[at].units.value() != 0) == holds(@nodes, at, target)
+    }
+  } by {
+    content_is_positive(@nodes, at, target, 11 * at)
+    prove contents[at].scaled(11 * at) == content(@nodes, at, target, :top, 11 * at)
   }
 
   contents

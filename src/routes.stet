@@ -200,7 +200,6 @@ pub spec fn holds(nodes: [Node], at: Int, target: Int) -> Bool {
 
 // Every node is used by a later one, so the recipe holds whatever any node holds.
 proof fn recipe_holds(formula: Formula, at: Int, target: Int) {
-  require every each in 0..formula.nodes.size - 1 { is_used(formula.nodes, each) }
   require holds(formula.nodes, at, target)
   claim holds(formula.nodes, formula.nodes.size - 1, target)
   decreases formula.nodes.size - at

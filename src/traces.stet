@@ -1,6 +1,6 @@
 // Where in a recipe an ingredient comes from.
 import ./amounts { Amount }
-import ./formulas { Formula, Part }
+import ./formulas { Formula, Node, Part, holds }
 
 // A line that brings the ingredient in. Those of depth 0 are the recipe's, and each is followed by
 // the lines of its blend that are responsible.
@@ -13,19 +13,99 @@ pub data Source {
   is_repeat: Bool,
 }
 
-type Walk { contents: List<Amount>, opened: Set<Size> = Set(), sources: List<Source> = [] }
+type Walk {
+  target: Size,
+  contents: List<Amount>,
+  opened: Set<Size> = Set(),
+  sources: List<Source> = [],
+}
+
+spec fn is_listed(part: Part, sources: [Source]) -> Bool {
+  any source in sources { source.part == part }
+}
+
+// Each of the node's lines that leads to the target is a source.
+spec fn is_broken_down(nodes: [Node], at: Int, target: Int, sources: [Source]) -> Bool {
+  0 <= at < nodes.size and every part in nodes[at].parts {
+    if holds(nodes, part.node, target) { is_listed(part, sources) }
+  }
+}
 
 pub fn sources_of(formula: Formula, target: Size) -> List<Source> {
-  var walk = Walk { contents: formula.contents(target, :top) }
+  // Every line that brings the ingredient in is blamed, at any depth, and nothing that doesn't.
+  claim every at in 0..formula.nodes.size { is_broken_down(formula.nodes, at, target, result) }
+  claim every source in result { holds(formula.nodes, source.part.node, target) }
+
+  var walk = Walk { target, contents: formula.contents(target, :top) }
   walk.visit(formula, formula.nodes.size - 1, Amount.whole(), 0)
+  prove every at in 0..formula.nodes.size {
+    is_broken_down(formula.nodes, at, target, walk.sources)
+  } by {
+    misses_nothing(walk, formula, at)
+  }
+
   walk.sources
+}
+
+// The walk knows which nodes hold the target, has blamed no others, and has opened each blend that
+// it has blamed.
+spec fn Walk.is_sound(self, nodes: [Node]) -> Bool {
+  @contents.size == nodes.size
+    and (every at in 0..nodes.size {
+      (@contents[at].units.value() != 0) == holds(nodes, at, @target)
+    })
+    and every source in @sources {
+      source.part.node < nodes.size
+        and holds(nodes, source.part.node, @target)
+        and (nodes[source.part.node].material is not some(:blend(_))
+          or @opened.has(source.part.node))
+    }
+}
+
+// A node that holds the target is a line of a later one that does, and so was blamed and opened.
+proof fn misses_nothing(walk: Walk, formula: Formula, at: Size) {
+  require walk.is_sound(formula.nodes), at < formula.nodes.size
+  require is_broken_down(formula.nodes, formula.nodes.size - 1, walk.target, walk.sources)
+  require every blend in walk.opened {
+    is_broken_down(formula.nodes, blend, walk.target, walk.sources)
+  }
+
+  claim is_broken_down(formula.nodes, at, walk.target, walk.sources)
+  decreases formula.nodes.size - at
+
+  if formula.nodes.find_where(node => node.parts.any(part => part.node == at)) is some(holder) {
+    misses_nothing(walk, formula, holder)
+  }
 }
 
 // `weight` is how much of the product this node is, by the route that led here.
 fn Walk.visit(edit self, formula: Formula, node: Size, weight: Amount, depth: Size) {
+  proved require @is_sound(formula.nodes)
+  claim @is_sound(formula.nodes) and @target == old @target and @contents == old @contents
+  claim (old @sources).is_prefix_of(@sources)
+  claim is_broken_down(formula.nodes, node, @target, @sources)
+  claim every blend in @opened {
+    (old @opened).has(blend) or is_broken_down(formula.nodes, blend, @target, @sources)
+  }
+
   var parts = formula.nodes[node].parts.filter(part => not @contents[part.node].is_zero())
   parts.sort_with((first, second) => @brought_by(first).compare(@brought_by(second)) > 0)
-  for part in parts {
+  prove every part in parts {
+    part.node < node and holds(formula.nodes, part.node, @target)
+  }
+
+  prove every part in formula.nodes[node].parts {
+    if holds(formula.nodes, part.node, @target) { parts.has(part) }
+  }
+
+  for at, part in parts {
+    invariant @is_sound(formula.nodes) and @target == old @target and @contents == old @contents
+    invariant (old @sources).is_prefix_of(@sources)
+    invariant every done in parts[..at] { is_listed(done, @sources) }
+    invariant every blend in @opened {
+      (old @opened).has(blend) or is_broken_down(formula.nodes, blend, @target, @sources)
+    }
+
     is_blend = formula.nodes[part.node].material is some(:blend(_))
     is_repeat = is_blend and not @opened.add(part.node)
     @sources.push(Source { depth, part, amount: @brought_by(part).share_of(weight), is_repeat })
