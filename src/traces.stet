@@ -11,6 +11,8 @@ pub data Source {
   amount: Amount,
   // A blend is broken down only the first time, since the routes to it can multiply without end.
   is_repeat: Bool,
+  // The lines that it's indented under, from the recipe's inward.
+  outer: ProofOnly<List<Part>>,
 }
 
 type Walk {
@@ -31,13 +33,49 @@ spec fn is_broken_down(nodes: [Node], at: Int, target: Int, sources: [Source]) -
   }
 }
 
+// A source that comes next would be shown under these lines.
+spec fn may_follow(sources: [Source], outer: [Part]) -> Bool {
+  last = sources.last() else return outer.is_empty()
+  outer.is_prefix_of(last.outer + [last.part])
+}
+
+spec fn is_nested(sources: [Source]) -> Bool {
+  every at in 0..sources.size { may_follow(sources[..at], sources[at].outer) }
+}
+
+// The node that these lines lead to from the recipe.
+spec fn holder_of(nodes: [Node], outer: [Part]) -> Int {
+  if outer.last() is some(part) { part.node } else { nodes.size - 1 }
+}
+
+spec fn tops_multiplied(route: [Part]) -> Int {
+  last = route.last() else return 1
+  tops_multiplied(route[..route.size - 1]) * last.share.high.units
+}
+
+// The source is a line of the blend that it's shown under. Its amount is what its material holds,
+// times the top of its own range and of every range further out.
+spec fn Source.is_exact(self, nodes: [Node], contents: [Amount]) -> Bool {
+  inner = contents.get(@part.node) else return false
+  holder = nodes.get(holder_of(nodes, @outer)) else return false
+  holder.parts.has(@part)
+    and @depth == @outer.size
+    and @amount.units.value()
+      == inner.units.value() * @part.share.high.units * tops_multiplied(@outer)
+    and @amount.places == inner.places + 11 * (@depth + 1)
+}
+
 pub fn sources_of(formula: Formula, target: Size) -> List<Source> {
   // Every line that brings the ingredient in is blamed, at any depth, and nothing that doesn't.
   claim every at in 0..formula.nodes.size { is_broken_down(formula.nodes, at, target, result) }
   claim every source in result { holds(formula.nodes, source.part.node, target) }
+  claim is_nested(result)
+  claim every source in result {
+    source.is_exact(formula.nodes, formula.contents(target, :top))
+  }
 
   var walk = Walk { target, contents: formula.contents(target, :top) }
-  walk.visit(formula, formula.nodes.size - 1, Amount.whole(), 0)
+  walk.visit(formula, formula.nodes.size - 1, Amount.whole(), 0, proof_only([]))
   prove every at in 0..formula.nodes.size {
     is_broken_down(formula.nodes, at, target, walk.sources)
   } by {
@@ -62,6 +100,13 @@ spec fn Walk.is_sound(self, nodes: [Node]) -> Bool {
     }
 }
 
+// The sources so far are exact, and the next would be shown under these lines.
+spec fn Walk.is_at(self, nodes: [Node], outer: [Part]) -> Bool {
+  is_nested(@sources)
+    and may_follow(@sources, outer)
+    and every source in @sources { source.is_exact(nodes, @contents) }
+}
+
 // A node that holds the target is a line of a later one that does, and so was blamed and opened.
 proof fn misses_nothing(walk: Walk, formula: Formula, at: Size) {
   require walk.is_sound(formula.nodes), at < formula.nodes.size
@@ -79,10 +124,20 @@ proof fn misses_nothing(walk: Walk, formula: Formula, at: Size) {
 }
 
 // `weight` is how much of the product this node is, by the route that led here.
-fn Walk.visit(edit self, formula: Formula, node: Size, weight: Amount, depth: Size) {
+fn Walk.visit(
+  edit self,
+  formula: Formula,
+  node: Size,
+  weight: Amount,
+  depth: Size,
+  outer: ProofOnly<List<Part>>,
+) {
+  proved require node == holder_of(formula.nodes, outer) and depth == outer.size
+  proved require weight.units.value() == tops_multiplied(outer) and weight.places == 11 * depth
+  proved require @is_at(formula.nodes, outer)
   proved require @is_sound(formula.nodes)
   claim @is_sound(formula.nodes) and @target == old @target and @contents == old @contents
-  claim (old @sources).is_prefix_of(@sources)
+  claim (old @sources).is_prefix_of(@sources) and @is_at(formula.nodes, outer)
   claim is_broken_down(formula.nodes, node, @target, @sources)
   claim every blend in @opened {
     (old @opened).has(blend) or is_broken_down(formula.nodes, blend, @target, @sources)
@@ -100,7 +155,7 @@ fn Walk.visit(edit self, formula: Formula, node: Size, weight: Amount, depth: Si
 
   for at, part in parts {
     invariant @is_sound(formula.nodes) and @target == old @target and @contents == old @contents
-    invariant (old @sources).is_prefix_of(@sources)
+    invariant (old @sources).is_prefix_of(@sources) and @is_at(formula.nodes, outer)
     invariant every done in parts[..at] { is_listed(done, @sources) }
     invariant every blend in @opened {
       (old @opened).has(blend) or is_broken_down(formula.nodes, blend, @target, @sources)
@@ -108,9 +163,22 @@ fn Walk.visit(edit self, formula: Formula, node: Size, weight: Amount, depth: Si
 
     is_blend = formula.nodes[part.node].material is some(:blend(_))
     is_repeat = is_blend and not @opened.add(part.node)
-    @sources.push(Source { depth, part, amount: @brought_by(part).share_of(weight), is_repeat })
+    @sources.push(Source {
+      depth,
+      part,
+      amount: @brought_by(part).share_of(weight),
+      is_repeat,
+      outer,
+    })
+
     if is_blend and not is_repeat {
-      @visit(formula, part.node, weight.times(part.share.high), depth + 1)
+      @visit(
+        formula,
+        part.node,
+        weight.times(part.share.high),
+        depth + 1,
+        proof_only(outer + [part]),
+      )
     }
   }
 }
