@@ -1,6 +1,8 @@
 // Each way in which the form changes the workbook.
+part kept_rows
+
 import ./books { Blend, BlendLine, Book, Ingredient, Recipe, RecipeLine }
-import ./catalogs { Catalog }
+import ./catalogs { Catalog, Material, has_name }
 import ./markets { Market, Rule }
 import ./names { Name }
 
@@ -28,6 +30,15 @@ pub type Change =
 
 // Returns the workbook after the change, or fails with why it's refused.
 pub fn apply(catalog: Catalog, change: Change) -> Catalog {
+  // No rename or merge takes a line or a limit from its material, or changes a figure.
+  claim if succeeds and is_rename_or_merge(change) {
+    keeps_rows(
+      catalog.book,
+      result.book,
+      (was, now) => means_the_same(catalog.book, result.book, change, was, now),
+    )
+  }
+
   var book = copy catalog.book
   match change {
     :put_recipe(none, name) => book.recipes.push(Recipe { name })
@@ -67,26 +78,43 @@ fn put<T: Owned>(edit items: List<T>, at: Size?, take item: T) {
   if at is some(position) { items[position] = item } else { items.push(item) }
 }
 
+spec fn is_respelled(was: Name, now: Name, former: Name, name: Name) -> Bool {
+  now.key == if was.key == former.key { name.key } else { was.key }
+}
+
 // Keeps every line and row pointing at a material whose name is changing.
 fn respell(edit book: Book, former: Name, name: Name) {
+  claim keeps_rows(old book, book, (was, now) => is_respelled(was, now, former, name))
+  claim book.ingredients == old book.ingredients
+  claim pairs_up(old book.blends, book.blends, (was, now) => was.name == now.name)
+
   if former == name { return }
+  for edit recipe in book.recipes { respell_recipe(edit recipe, former, name) }
+  for edit blend in book.blends { respell_blend(edit blend, former, name) }
+  for edit market in book.markets { respell_market(edit market, former, name) }
+}
 
-  for edit recipe in book.recipes {
-    for edit line in recipe.lines {
-      if line.name.matches(former) { line.name = name }
-    }
+fn respell_recipe(edit recipe: Recipe, former: Name, name: Name) {
+  claim keeps_doses(old recipe, recipe, (was, now) => is_respelled(was, now, former, name))
+
+  for edit line in recipe.lines {
+    if line.name.matches(former) { line.name = name }
   }
+}
 
-  for edit blend in book.blends {
-    for edit line in blend.lines {
-      if line.name.matches(former) { line.name = name }
-    }
+fn respell_blend(edit blend: Blend, former: Name, name: Name) {
+  claim keeps_shares(old blend, blend, (was, now) => is_respelled(was, now, former, name))
+
+  for edit line in blend.lines {
+    if line.name.matches(former) { line.name = name }
   }
+}
 
-  for edit market in book.markets {
-    for edit rule in market.rules {
-      if rule.name.matches(former) { rule.name = name }
-    }
+fn respell_market(edit market: Market, former: Name, name: Name) {
+  claim keeps_rules(old market, market, (was, now) => is_respelled(was, now, former, name))
+
+  for edit rule in market.rules {
+    if rule.name.matches(former) { rule.name = name }
   }
 }
 
