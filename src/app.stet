@@ -234,6 +234,12 @@ pub fn App.undo(edit self) {
 
 // The save comes first, so that the screen never shows work that would be lost.
 fn App.replace_catalog(edit self, take catalog: Frozen<Catalog>) {
+  claim if fails { @catalog.book == old @catalog.book }
+  claim if succeeds {
+    @catalog.book == old catalog.book
+      and any store.save(folder, saved) returned _ { folder == @folder and saved == @catalog.book }
+  }
+
   store.save(@folder, catalog.book) catch e { fail Refusal { message: "Not saved: {e}" } }
   @catalog = catalog
   for shelf in Shelf.all {

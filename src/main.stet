@@ -10,6 +10,10 @@ import ./app { App }
 import ./store
 import ./view
 
+// Nothing is saved unless the folder was locked, and its workbook was read.
+claim before store.save(_, _) { store.lock returned _ and store.load returned _ }
+claim never uses files except [store.lock, store.load, store.save, store.export]
+
 // Builds cosmetic ingredient labels. The workbook is kept in FOLDER.
 data Options { folder: cli.File }
 

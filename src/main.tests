@@ -40,7 +40,19 @@ test "Ctrl-C isn't a success" with scenarios {
 }
 
 test "a workbook that can't be read is left alone" with scenarios {
-  damaged = each("shopping list", `{"colors":[]}`, `{"recipes":[{"name":" "}]}`)
+  damaged = each(
+    "shopping list",
+    "",
+    cream[..cream.size - 1],
+    `{"colors":[]}`,
+    `{"recipes":[{"name":" "}]}`,
+    `{"recipes":[{"name":"Cream"}],"recipes":[]}`,
+    `{"recipes":[{"name":"Cream","lines":[{"name":"Water","percent":99.9999999999}]}]}`,
+    `{"blends":[{"name":"Guard","lines":[{"name":"Water","share":"5-1"}]}]}`,
+    `{"ingredients":[{"name":"Water"},{"name":"Aqua","other_names":["water"]}]}`,
+    `{"markets":[{"name":"EU","rules":[{"name":"Water","limt":"1"}]}]}`,
+    `{"markets":[{"name":"EU","rules":[{"name":"Water","limit":"0,5"}]}]}`,
+  )
   with_workbook(damaged, () => {
     ended = run_command("work")
     expect ended.exit_code == 1 and ended.stderr.contains("can't read the workbook")

@@ -16,6 +16,11 @@ pub fn lock(folder: Path) -> io.Lock {
 
 // A folder with no workbook starts an empty one.
 pub fn load(folder: Path) -> Catalog {
+  claim never uses files except [files.read]
+  claim if succeeds {
+    io.read returned _ or io.read failed io.Error { reason: :missing, .. }
+  }
+
   saved = io.read(book_file(folder)) catch io.Error { reason: :missing, .. } {
     return Catalog(Book {})
   }

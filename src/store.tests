@@ -1,6 +1,8 @@
+import random
 import sim
 import system { FakeDisk }
-import ./fixtures { cream_book }
+import ./fixtures { cream_book, named }
+import ./random_books { random_book }
 
 with Fs, Disk, FileInfo, FileControl = FakeDisk.new()
 
@@ -15,4 +17,19 @@ test "a crash or a failing disk leaves the old workbook or the new one" {
   Disk.restart(Sim.below(9))
   found = load(".").book
   expect found == after or (found == before and not is_accepted)
+}
+
+test "a disk that fails during a read never passes for an empty workbook" {
+  save(".", cream_book())
+  simulate(() => {
+    found = load(".") catch _ { return }
+    expect found.book == cream_book()
+  })
+}
+
+test "any workbook reads back as it was saved" (seed: u64) {
+  var rng = random.new(seed), book = random_book(edit rng)
+  book.blends[0].supplier = named(`한빛 "Labs"`)
+  save(".", book)
+  expect load(".").book == book
 }
