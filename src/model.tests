@@ -4,8 +4,8 @@
 import big { Nat }
 import random { Rng }
 import unicode
-import ./books { BlendLine, Book, Ingredient, Recipe }
-import ./fixtures { catalog_of }
+import ./books { BlendLine, Book, Ingredient, Recipe, RecipeLine }
+import ./fixtures { catalog_of, named }
 import ./markets { Market }
 import ./names { Name }
 import ./percents { Percent, Share }
@@ -226,10 +226,14 @@ fn tighten_limits(edit book: Book, edit rng: Rng) {
   }
 }
 
-// Returns the sheet of a random workbook, once it has been compared with the model's.
-fn checked_sheet(seed: u64) -> Text {
+fn sound_book(seed: u64) -> Book {
   var rng = random.new(seed), book = random_book(edit rng)
   tighten_limits(edit book, edit rng)
+  book
+}
+
+// Returns the first recipe's sheet, once it has been compared with the model's.
+fn checked_sheet(book: Book) -> Text {
   report = reports.build(catalog_of(book), book.recipes[0])
   items = items_of(book, book.recipes[0])
   sections = book.markets.map(market => "\n== {market.name} ==\n{section_of(items, market)}")
@@ -245,10 +249,12 @@ fn checked_sheet(seed: u64) -> Text {
   sheet
 }
 
-test "a report agrees with following every route" (seed: u64) { _ = checked_sheet(seed) }
+test "a report agrees with following every route" (seed: u64) {
+  _ = checked_sheet(sound_book(seed))
+}
 
 test "a few random workbooks reach every kind of line that a sheet has" {
-  sheets = List.filled_by(40, seed => checked_sheet(u64(seed))).join("")
+  sheets = List.filled_by(40, seed => checked_sheet(sound_book(u64(seed)))).join("")
   for text in [
     "All ingredients checked",
     "NOT FULLY CHECKED",
@@ -264,5 +270,46 @@ test "a few random workbooks reach every kind of line that a sheet has" {
     "broken down above",
   ] {
     expect sheets.contains(text)
+  }
+}
+
+// Whether the lines can come to 100%, and lead only to known names and to breakdowns that can too.
+// A route through more blends than there are has gone in a circle.
+fn can_unpack(book: Book, lines: [BlendLine], depth: Int) -> Bool {
+  depth <= book.blends.size
+    and lines.sum(line => line.share.low.units) <= hundred
+    and lines.sum(line => line.share.high.units) >= hundred
+    and lines.all(line => {
+      book.ingredients.any(ingredient => means(line.name, ingredient))
+        or can_unpack(book, breakdown(book, line.name), depth + 1)
+    })
+}
+
+type Slip = unknown_name | other_blend | lost_line | extra_line | lost_dose | extra_dose
+
+// Makes a slip that may or may not matter to the first recipe.
+fn make_slip(edit book: Book, slip: Slip, blend: Size, other: Size) {
+  line = copy book.blends[blend].lines[0]
+  match slip {
+    :unknown_name => book.blends[blend].lines[0].name = named("Mystery")
+    :other_blend => book.blends[blend].lines[0].name = book.blends[other].name
+    :lost_line => _ = book.blends[blend].lines.pop()
+    :extra_line => book.blends[blend].lines.push(line)
+    :lost_dose => _ = book.recipes[0].lines.pop()
+    :extra_dose => book.recipes[0].lines.push(RecipeLine { name: line.name, percent: 0.000000001 })
+  }
+}
+
+test "a recipe gets its labels exactly when no fault is on its routes" (
+  seed: u64,
+  blend: u8,
+  other: u8,
+) {
+  var book = sound_book(seed)
+  make_slip(edit book, each(Slip.all), blend % blend_count, other % blend_count)
+  if can_unpack(book, lines_of(book.recipes[0]), 0) {
+    _ = checked_sheet(book)
+  } else {
+    expect reports.build(catalog_of(book), book.recipes[0]) fails _
   }
 }
