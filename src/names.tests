@@ -8,6 +8,11 @@ test "spelling that differs only in form is the same name" {
   expect named("Glycerin").matches(named("Gly\u{ad}cerin\u{200b}"))
 }
 
+test "every kind of dash is the same" {
+  dash = each("\u{2010}", "\u{2011}", "\u{2012}", "\u{2013}", "\u{2014}", "\u{2015}", "\u{2212}")
+  expect named("PEG{dash}40").matches(named("PEG-40"))
+}
+
 test "digits and punctuation tell names apart" {
   expect not named("PEG-4").matches(named("PEG-40"))
   expect not named("1,2-Hexanediol").matches(named("12-Hexanediol"))

@@ -3,6 +3,7 @@ import io
 import system { FakeDisk }
 import extra/tui { Style }
 import ./books { Book }
+import ./changes { Shelf }
 import ./fixtures { blend_of, catalog_of, cream_book, ingredient_of, market_of, recipe_of }
 import ./reports
 import ./store
@@ -104,6 +105,47 @@ test "a row is deleted only after y" {
   expect shows(desk.press("{right}{down}d"), "Delete the line Glycerin?")
   expect shows(desk.press("n"), "Total 100%")
   expect shows(desk.press("dy"), "Total 91%")
+}
+
+// Each list has a second record, which has a second row.
+fn full_book() -> Book {
+  var book = cream_book()
+  book.recipes.push(recipe_of("Lotion", "Water 99; Guard 1"))
+  book.ingredients[1] = ingredient_of("Glycerin = Glycerol = E422")
+  book
+}
+
+test "d deletes the selected record or row, and nothing else" {
+  var desk = Desk(full_book()), less_row = full_book(), less_record = full_book()
+  shelf = each(Shelf.all)
+  match shelf {
+    :recipes => _ = (less_row.recipes[1].lines.remove(1), less_record.recipes.remove(1))
+    :blends => _ = (less_row.blends[1].lines.remove(1), less_record.blends.remove(1))
+    :ingredients =>
+      _ = (less_row.ingredients[1].other_names.remove(1), less_record.ingredients.remove(1))
+    :markets => _ = (less_row.markets[1].rules.remove(1), less_record.markets.remove(1))
+  }
+
+  _ = desk.press("{Int(shelf) + 1}{down}{right}{down}dy")
+  expect store.load(".").book == less_row
+  _ = desk.press("{left}dy")
+  expect store.load(".").book == less_record
+}
+
+test "e and m change the selected record or row, and nothing else" {
+  var desk = Desk(full_book()), expected = full_book()
+  _ = desk.press("1{down}e\x15Milk\r{right}{down}e\r\x152\r")
+  expected.recipes[1] = recipe_of("Milk", "Water 99; Guard 2")
+  _ = desk.press("2{down}e\rHanbit\r{right}{down}e\r-6\r")
+  expected.blends[1].supplier = fixtures.named("Hanbit")
+  expected.blends[1].lines[1] = blend_of("Any", "Tea Extract 4-6").lines[0]
+  _ = desk.press("3{down}{right}{down}e\x15글리세린\r{left}mAqua\r")
+  expected.ingredients[0] = ingredient_of("Water = Aqua = Glycerin = Glycerol = 글리세린")
+  _ = expected.ingredients.remove(1)
+  _ = desk.press("4{down}e\x15한국\r{right}{down}e\r\x15banned\r\r")
+  expected.markets[1].name = fixtures.named("한국")
+  expected.markets[1].rules[1].limit = :at_most(0)
+  expect store.load(".").book == expected
 }
 
 test "the last record can be deleted" {
@@ -227,6 +269,21 @@ test "a limit is set from the label, which then follows it" {
   expect shows(desk.press("5e\x151.13\r\r"), "NOT FULLY CHECKED: 1 unchecked")
   expect shows(desk.press("{down}efree\rGreen Tea\r"), "All ingredients checked")
   expect shows(desk.press(""), "Phenoxyethanol, Green Tea")
+}
+
+test "the labels name the market that's shown, even after another is deleted" {
+  var desk = Desk(cream_book())
+  expect shows(desk.press("5{right}"), "Cream, for Korea")
+  expect shows(desk.press(""), "2 글리세린 9.11-9.24 ok, max 10%")
+  expect shows(desk.press("4{down}dy5"), "Cream, for EU")
+}
+
+test "s lists the selected ingredient's sources, with their suppliers" {
+  var book = cream_book()
+  book.blends[1].supplier = fixtures.named("Hanbit")
+  var desk = Desk(book)
+  screen = desk.press("5{down}s")
+  expect shows(screen, "0.4% Tea Base (Hanbit) at 10%") and shows(screen, "0.4% Tea Extract at 4%")
 }
 
 test "the labels go away as soon as the recipe is off 100%" {
