@@ -86,7 +86,6 @@ pub fn Formula.contents(self, target: Size, end: End) -> List<Amount> {
     }
   } by {
     content_is_positive(@nodes, at, target, 11 * at)
-    prove contents[at].scaled(11 * at) == content(@nodes, at, target, :top, 11 * at)
   }
 
   contents

@@ -107,16 +107,8 @@ proof fn recipe_agrees(
     brought(formula.nodes, last, parts[row], target, end, places)
       == in_dose(catalog, recipe.lines[row], ingredient, end, places)
   } by {
-    prove catalog.find(recipe.lines[row].name) == formula.nodes[parts[row].node].material
     node_agrees(formula, catalog, recipe, parts[row].node, target, ingredient, end, places - 11)
   }
-
-  same_sums(
-    parts,
-    recipe.lines,
-    part => brought(formula.nodes, last, part, target, end, places),
-    line => in_dose(catalog, line, ingredient, end, places),
-  )
 }
 
 proof fn node_agrees(
@@ -142,28 +134,9 @@ proof fn node_agrees(
       brought(formula.nodes, at, parts[row], target, end, places)
         == in_line(catalog, lines[row], ingredient, end, places)
     } by {
-      prove catalog.find(lines[row].name) == formula.nodes[parts[row].node].material
       node_agrees(formula, catalog, recipe, parts[row].node, target, ingredient, end, places - 11)
     }
-
-    same_sums(
-      parts,
-      lines,
-      part => brought(formula.nodes, at, part, target, end, places),
-      line => in_line(catalog, line, ingredient, end, places),
-    )
   }
-}
-
-pub proof fn same_sums<A: Exact, B: Exact>(
-  firsts: [A],
-  seconds: [B],
-  of_first: fn(A) -> Int,
-  of_second: fn(B) -> Int,
-) {
-  require firsts.size == seconds.size
-  require every at in 0..firsts.size { of_first(firsts[at]) == of_second(seconds[at]) }
-  claim firsts.sum(of_first) == seconds.sum(of_second)
 }
 
 // An ingredient has a node exactly when the recipe may hold some of it.

@@ -195,18 +195,6 @@ fn Unpacking.unpack_blend(edit self, catalog: Catalog, blend: Blend) -> List<Par
   for row, line in blend.lines {
     invariant parts.size == row and are_unpacked(@nodes, catalog.book)
     invariant (old @nodes).is_prefix_of(@nodes) and @open == old @open + [blend.name]
-    invariant every part in parts { is_resolved(part, @nodes, catalog.book) }
-    invariant every at, done in blend.lines[..row] {
-      is_line(parts[at], done.name, done.share.low, done.share.high)
-    }
-
-    invariant every at in old @nodes.size..@nodes.size {
-      is_closed(@nodes[at], @open, catalog.book)
-    }
-
-    invariant every at in old @nodes.size..@nodes.size {
-      refers_to(parts, at) or is_used(@nodes, at)
-    }
 
     node = @place(catalog, line.name, blend.name)
     parts.push(Part { node, written_as: line.name, share: line.share })
