@@ -26,7 +26,7 @@
 - A recipe or a blend may have one material on several lines, and they add up.
 - A recipe gets no labels while it reaches an unknown name, a blend that contains itself, or a breakdown that can't come to 100%. Faults in blends that it doesn't use are no obstacle.
 - A trace breaks a blend down the first time it appears. Later routes to it show only their amount.
-- Renaming a material renames it in every line and market row. Deleting one leaves its lines as unknown names.
+- Renaming a material renames it in every line and market row. Lines and rows that already had the new name then mean it too. Deleting one leaves its lines as unknown names.
 - A market's row may name a substance that isn't an ingredient yet, but not a blend.
 - A market refuses a second row for one ingredient. If a merge or a new other name leaves it several, the strictest limit and the first label name apply.
 - If a market's table would print two ingredients under one name, that market alone gets no label.

@@ -32,17 +32,30 @@ The bottom line shows the keys that work where you are.
 - **A new name:** the form asks whether it's another name for an ingredient, a new ingredient or a blend. It never guesses.
 
 ## What's proved
-- A recipe that doesn't total exactly 100% gets no label.
-- Once the blends are unpacked, both ends of each total are the exact sum over every route to that ingredient, with no rounding. Each ingredient that was found is on the label.
-- A label is in descending order, by the middle of each total's range.
-- An ingredient is judged over exactly when the top of its range passes a limit that the market's table has under any of its names. It's judged unchecked exactly when no such row gives a limit or says `free`.
+Each proof is about the calls that finish, and none rules out a panic. They take two names to be the same if they have the same key, which is the name without its case, spaces and so on. Working out that key is only tested.
+
+| Proved | Where the proof stops, and tests take over |
+|---|---|
+| A recipe that doesn't total exactly 100% gets no label. Nor does one that reaches an unknown name, or a breakdown that can't come to 100%. | That a sound recipe does get its labels. |
+| A name finds the one ingredient or blend that has it. | That a workbook with no clash is accepted. |
+| A label lists just the ingredients that the recipe may hold, each once. Both ends of each total are the exact sum over every route through the workbook's blends. | Writing the list out as text. |
+| A label is in descending order, by the middle of each total's range. | The order of a tie. |
+| An ingredient goes by its market's first label name for it, or else by its own name. | |
+| An ingredient is judged over exactly when the top of its range passes a limit that the market has under any of its names, and the limit cited is the strictest. It's judged unchecked exactly when no such row gives a limit or says `free`. | The size of the excess. |
+| A market's tab has `✓`, and its summary says that all were checked, exactly when every ingredient passed. A check says `ok` exactly when its ingredient passed. | Putting those on the screen and the sheet. |
+| The top of a total is rounded up to be shown, to a number that's over a limit exactly when the total is. | Writing that number's digits, and which way other figures are rounded. |
+| A trace has every blend that brings the ingredient in, and no other. Each of its lines is under the blend that has it, with the exact amount that this route adds. | Which ingredient is traced, the lines' order and wording, and how often a repeated line or blend is listed. |
+| After a rename or a merge, every line and market row has the same figures. If it meant a material, it still means that one, or the one that it was merged into. | That the totals then stay the same, or add up, and that a fair change is accepted. |
+| The workbook isn't saved unless its folder was locked, and its file was read or was missing. The function that changes the open workbook does so only if the save succeeded. | That every change goes through that function, and what's in the file. |
 
 That no name is printed twice is checked each time a label is built, and the label is refused otherwise.
 
 ## What's only tested
-- Matching suppliers' names, unpacking the blends, tracing an excess, and that a sound recipe does get its labels. Random workbooks are compared with a slow model that follows every route.
-- Reading what's typed, editing and undo, and the names, figures and wording on the screen and the sheet.
-- Saving, under simulated crashes and disk faults, and keeping a second window out.
+Tests cover the right-hand column above, and these:
+- Whole sheets and traces of random workbooks, sound and faulty, against a slow model that follows every route (`model.tests`).
+- Runs of renames and merges on random workbooks, with every total and limit compared after each (`renames.tests`).
+- Reading what's typed, the other edits, undo, and the marks, colors and wording on the screen.
+- Saving and loading, under simulated crashes and disk faults, and keeping a second window out.
 - Size: `test/run.py` starts the program on 10,000 ingredients, 2,000 blends nested 10 deep and 20 markets, makes a change and exports the labels, in about two seconds.
 
 ## The files in src/
@@ -50,6 +63,7 @@ That no name is printed twice is checked each time a label is built, and the lab
 |---|---|
 | Values | `names`, `percents`, `amounts` |
 | The workbook | `books`, `markets`, `catalogs` (what each name means), `changes`, `store` |
-| From recipe to label | `formulas` (unpacking and totals), `labels`, `traces`, `reports` |
+| From recipe to label | `formulas` (totals), `unpacking`, `labels`, `traces`, `reports` |
+| Only for proofs | `routes` (a total, in the workbook's terms), `trace_terms`, `kept_rows` (renames and merges) |
 | The form's state | `app`, `forms`, `shelves` |
 | The screen | `main`, `view`, `shelf_view`, `label_view`, `dialogs`, `styles` |
