@@ -18,6 +18,10 @@ test "digits and punctuation tell names apart" {
   expect not named("1,2-Hexanediol").matches(named("12-Hexanediol"))
 }
 
+test "a footnote mark doesn't make one ingredient's name into another's" {
+  expect not named("Laureth-2³").matches(named("Laureth-23"))
+}
+
 test "a name keeps its spelling, without stray spaces" {
   expect named(" Shea \t Butter\n").written == "Shea Butter"
 }

@@ -271,6 +271,13 @@ test "a limit is set from the label, which then follows it" {
   expect shows(desk.press(""), "Phenoxyethanol, Green Tea")
 }
 
+test "a limit that's pasted with its footnote mark is refused" {
+  var desk = Desk(cream_book())
+  screen = desk.press("5e\x151²\r\r")
+  expect desk.app.catalog.book.markets[0].rules[2].limit == :at_most(1)
+  expect shows(screen, "Type a percentage")
+}
+
 test "the labels name the market that's shown, even after another is deleted" {
   var desk = Desk(cream_book())
   expect shows(desk.press("5{right}"), "Cream, for Korea")
