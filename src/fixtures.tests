@@ -1,4 +1,5 @@
 // Short ways to write test data.
+import unicode
 import ./books { Blend, BlendLine, Book, Ingredient, Recipe, RecipeLine }
 import ./catalogs { Catalog }
 import ./markets { Limit, Market, Rule }
@@ -6,6 +7,18 @@ import ./names { Name }
 import ./percents { Dose, Share }
 
 pub fn named(text: Str) -> Name { Name.read(text) else panic("that isn't a name") }
+
+// Every character that isn't a digit, but that Unicode's normal forms can turn into one.
+pub fn digit_lookalikes() -> List<Char> {
+  var found = List<Char>()
+  for code in 0x80..0x20000 {
+    char = Char.of(u32(code)) else continue
+    if unicode.is_digit(char) { continue }
+    if unicode.nfkd("{char}").bytes.any(byte => byte.is_digit()) { found.push(char) }
+  }
+
+  found
+}
 
 // Splits "Water 90; Glycerin 5-10" into names and figures.
 fn entries(lines: Str) -> List<(Name, Text)> {

@@ -40,6 +40,18 @@ test "a limit may be left blank, but one that can't be read isn't taken as blank
   }
 }
 
+test "no field takes anything but a digit for a digit of its figure" {
+  shelf = each(Shelf.recipes, Shelf.blends, Shelf.markets)
+  catalog = catalog_of(cream_book())
+  var form = Form(catalog.book, :row(shelf, 0, 0))
+  for char in fixtures.digit_lookalikes() {
+    for figure in ["{char}", "1{char}", "{char}1", "0.5{char}%", "<1{char}", "1{char}-99"] {
+      form.inputs[1].value = figure
+      expect form.change(catalog) fails Mistake { field: :dose | :share | :limit, .. }
+    }
+  }
+}
+
 test "a name is needed" {
   expect filled(cream_book(), :record(each(Shelf.all), none), [" "]) fails Mistake {
     field: :own_name,

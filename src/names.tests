@@ -22,6 +22,14 @@ test "a footnote mark doesn't make one ingredient's name into another's" {
   expect not named("Laureth-2³").matches(named("Laureth-23"))
 }
 
+test "only a digit or a subscript counts as a digit of a name" {
+  for char in fixtures.digit_lookalikes() {
+    for name in ["PEG-1{char}", "Ceramide{char}"] {
+      expect named(name).matches(named(unicode.nfkd(name))) == (char is '₀'..='₉')
+    }
+  }
+}
+
 test "a name keeps its spelling, without stray spaces" {
   expect named(" Shea \t Butter\n").written == "Shea Butter"
 }
