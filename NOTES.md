@@ -15,14 +15,14 @@
 7. What the form has accepted is saved, and a file that it can't read is left alone.
 
 ## Other rules
-- A percentage has up to nine places. More, or a comma, is refused and not rounded.
+- A percentage has up to nine places. More is refused and not rounded, and so is a comma or a footnote's mark, as in `1²`.
 - `qs` is worked out once, when it's entered, and doesn't follow later changes.
 - `<0.1` is the range from 0 to 0.1.
 - A total that equals its limit passes, and `banned` is a limit of 0.
 - The top of a total takes the top of every range on the way, even where those come to more than 100%.
 - A total is shown to nine places, with its top rounded up and its bottom down.
 - Ingredients whose middles tie keep the order in which the recipe reaches them. Those under 1% are ordered like the rest.
-- Names match whatever their case, spaces, kind of dash or full-width forms. No name can mean two ingredients or blends.
+- Names match whatever their case, spaces, kind of dash or full-width forms. `TiO₂` is `TiO2`, but a mark such as `²` or `①` is never a digit. No name can mean two ingredients or blends.
 - A recipe or a blend may have one material on several lines, and they add up.
 - A recipe gets no labels while it reaches an unknown name, a blend that contains itself, or a breakdown that can't come to 100%. Faults in blends that it doesn't use are no obstacle.
 - A trace breaks a blend down the first time it appears. Later routes to it show only their amount.

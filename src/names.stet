@@ -33,13 +33,29 @@ fn tidied(text: Str) -> Text {
   unicode.words(visible).join(" ")
 }
 
+// Writes full-width characters and the like as plain ones. A footnote's mark, such as ² or ①, stays
+// as it is, since it would change the number that it follows.
+pub fn plain_form(text: Str) -> Text {
+  if text.is_ascii() { return text }
+
+  var plain = ""
+  for char in text.chars {
+    folded = unicode.nfkc("{char}")
+    is_mark = not unicode.is_digit(char) and folded.bytes.any(byte => byte.is_digit())
+    if is_mark { plain.push_char(char) } else { plain.add(folded) }
+  }
+
+  plain
+}
+
 // Ignores case, spaces, the kind of dash, full-width forms and how Hangul or an accent is composed.
 pub fn key_of(text: Str) -> Text {
   var key = ""
-  for char in unicode.name_key(unicode.nfkc(tidied(text))).chars {
+  for char in unicode.name_key(plain_form(tidied(text))).chars {
     match char {
       ' ' => {}
       '\u{2010}'..='\u{2015}' | '\u{2212}' => key.push('-')
+      '₀'..='₉' => key.add(unicode.nfkc("{char}"))  // as in TiO₂
       else => key.push_char(char)
     }
   }

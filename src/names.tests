@@ -30,6 +30,11 @@ test "only a digit or a subscript counts as a digit of a name" {
   }
 }
 
+test "letters that are typed in pieces, or in narrow forms, are put together" {
+  (typed, whole) = each(("ㄱㅏ", "가"), ("ｶﾞﾑ", "ガム"), ("Ｅ\u{301}", "é"), ("B₁₂", "B12"))
+  expect named(typed).matches(named(whole))
+}
+
 test "a name keeps its spelling, without stray spaces" {
   expect named(" Shea \t Butter\n").written == "Shea Butter"
 }

@@ -1,5 +1,5 @@
 // Percentages as they're entered.
-import unicode
+import ./names
 
 // Nine places reach a hundredth of one part per billion.
 pub type Points = Decimal(9)
@@ -10,7 +10,7 @@ pub type Dose = Points where 0 < it <= 100
 
 // Reads a number such as "2.5" or "2.5 %". A comma is refused, since "1,500" has two meanings.
 pub fn read_percent(typed: Str) -> Percent? {
-  plain = unicode.nfkc(typed)
+  plain = names.plain_form(typed)
   digits = plain.trim().trim_suffix("%").trim()
   if not digits.bytes.all(byte => byte.is_digit() or byte == '.') { return none }
   Percent.of(try Points.read(digits))
@@ -32,7 +32,7 @@ pub Share is FromText {
 
   // "<0.1" is read as 0 to 0.1. Korean sheets write a range with a tilde.
   fn read(text: Str) -> Share? {
-    var plain = copy unicode.nfkc(text).trim()
+    var plain = copy names.plain_form(text).trim()
     for sign in ["<=", "<", "≤"] {
       if plain.starts_with(sign) { plain = "0-{plain.trim_prefix(sign)}" }
     }
