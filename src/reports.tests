@@ -56,3 +56,8 @@ test "one market's refusal leaves the others their labels" {
   expect sheet_of(book).contains("== EU ==\nNO LABEL: Two ingredients")
   expect sheet_of(book).contains("정제수, 글리세린")
 }
+
+test "a label name can't put an ingredient on the label again, under another of its names" {
+  book = Book { ..cream_book(), markets: [market_of("EU", "Tea Extract:: Aqua")] }
+  expect not sheet_of(book).contains("Water, Glycerin, Phenoxyethanol, Aqua")
+}
