@@ -51,3 +51,9 @@ pub spec fn Ingredient.has_key(self, key: Str) -> Bool {
 pub fn Ingredient.is_called(self, name: Name) -> Bool {
   @name.matches(name) or @other_names.any(other => other.matches(name))
 }
+
+pub spec fn Book.are_synonyms(self, first: Name, second: Name) -> Bool {
+  any ingredient in @ingredients {
+    ingredient.has_key(first.key) and ingredient.has_key(second.key)
+  }
+}

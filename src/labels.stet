@@ -194,6 +194,15 @@ fn ranked(totals: [Total]) -> List<Total> {
 // The list as it's printed on the package.
 pub fn Label.list_text(self) -> Text { @entries.map(entry => entry.name.written).join(", ") }
 
+// No ingredient of the workbook is named twice, by any of its names.
+pub spec fn Label.names_each_once(self, book: Book) -> Bool {
+  every later in 0..@entries.size {
+    every earlier in 0..later {
+      not book.are_synonyms(@entries[earlier].name, @entries[later].name)
+    }
+  }
+}
+
 pub spec fn Label.has_excess(self) -> Bool {
   any entry in @entries { entry.verdict is :over(_) }
 }

@@ -25,6 +25,7 @@ pub type Report {
 spec fn is_sound(section: Section, formula: Formula, book: Book, market: Market) -> Bool {
   :label(label) = section.outcome else return true
   section.market == market.name
+    and label.names_each_once(book)
     and (every entry in label.entries {
       formula.is_total(entry.total)
         and entry.total.ingredient < book.ingredients.size
