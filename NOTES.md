@@ -29,7 +29,7 @@
 - Renaming a material renames it in every line and market row. Lines and rows that already had the new name then mean it too. Deleting one leaves its lines as unknown names.
 - A market's row may name a substance that isn't an ingredient yet, but not a blend.
 - A market refuses a second row for one ingredient. If a merge or a new other name leaves it several, the strictest limit and the first label name apply.
-- If a market's table would print two ingredients under one name, that market alone gets no label.
+- If a market's table would print two ingredients under one name, or under two names of one ingredient, that market alone gets no label.
 - The last 50 changes can be undone, until the form is closed.
 - A change that can't be saved isn't made.
 - An exported sheet replaces the recipe's last one, and doesn't follow later changes. A character that a file's name can't hold is written as `%` and its code.

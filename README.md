@@ -48,7 +48,7 @@ Each proof is about the calls that finish, and none rules out a panic. They take
 | After a rename or a merge, every line and market row has the same figures. If it meant a material, it still means that one, or the one that it was merged into. | That the totals then stay the same, or add up, and that a fair change is accepted. |
 | No workbook is saved unless the read at the start succeeded, or found no file. The function that changes the open workbook does so only if the save succeeded. | That a damaged file fails that read, that every change goes through that function, the lock, and what's written where. |
 
-That no name is printed twice is checked each time a label is built, and the label is refused otherwise.
+That no name is printed twice, and no two names of one ingredient, is checked each time a label is built, and the label is refused otherwise.
 
 ## What's only tested
 Tests cover the right-hand column above, and these:

@@ -98,6 +98,34 @@ pub fn Catalog.are_same(self, first: Name, second: Name) -> Bool {
   first.matches(second) or (@find(first) is some(material) and @find(second) == material)
 }
 
+// Returns the first two of these names that mean one material.
+pub fn Catalog.synonyms_in(self, list: [Name]) -> (Name, Name)? {
+  claim (result is none) == every later in 0..list.size {
+    every earlier in 0..later {
+      @find(list[later]) is none or @find(list[earlier]) != @find(list[later])
+    }
+  }
+
+  var seen = Map<Material, Name>()
+  for at, name in list {
+    invariant every material: Material {
+      seen.has(material) == any done in 0..at { @find(list[done]) == material }
+    }
+
+    invariant every later in 0..at {
+      every earlier in 0..later {
+        @find(list[later]) is none or @find(list[earlier]) != @find(list[later])
+      }
+    }
+
+    material = @find(name) else continue
+    if seen.get(material) is some(first) { return (first, name) }
+    seen[material] = name
+  }
+
+  none
+}
+
 fn define(edit materials: Map<Text, Material>, name: Name, material: Material) {
   if materials.has(name.key) { fail Clash.material(name) }
   materials[name.key] = material

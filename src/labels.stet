@@ -2,7 +2,7 @@
 import big { Nat }
 import ./amounts { Amount }
 import ./books { Book, Ingredient }
-import ./catalogs
+import ./catalogs { Catalog }
 import ./formulas { Total }
 import ./markets { Limit, Market, Rule, Verdict }
 import ./names { Name }
@@ -20,21 +20,26 @@ pub type Label { pub readonly entries: List<Entry> }
     not has_higher_middle(@entries[at].total, @entries[at - 1].total)
   }
 
-// The market's table would print two ingredients under one name.
-pub data SharedName { name: Name }
+// The market's table would print two ingredients under one name, or under two names that the
+// workbook has for one ingredient.
+pub data SharedName { name: Name, synonym: Name? = none }
 
 pub SharedName is Shown {
   fn text(self) -> Text {
-    "Two ingredients would both be printed as {@name}. Merge them, or change a label name."
+    also = if @synonym is some(other) { ", also called {other}" } else { "" }
+    "Two ingredients would both be printed as {@name}{also}. Merge them, or change a label name."
   }
 }
 
-pub fn build(book: Book, totals: [Total], market: Market) -> Label {
+pub fn build(catalog: Catalog, totals: [Total], market: Market) -> Label {
+  spec book = catalog.book
+
   // Nothing is dropped, added or repeated.
   claim if succeeds and are_distinct(totals) {
     are_distinct(result.entries.map(entry => entry.total))
   }
 
+  claim if succeeds { result.names_each_once(book) }
   claim if succeeds { result.entries.size == totals.size }
   claim if succeeds {
     every total in totals {
@@ -58,20 +63,24 @@ pub fn build(book: Book, totals: [Total], market: Market) -> Label {
     }
   }
 
-  // It's refused only if two of the totals would be printed under one name.
+  // It's refused only if two of the totals would be printed under names that mean the same.
   claim if fails and are_distinct(totals) {
     any first in totals {
       any second in totals {
         first.ingredient != second.ingredient
-          and printed_name(book.ingredients[first.ingredient], market).key
-            == printed_name(book.ingredients[second.ingredient], market).key
+          and catalog.are_same(
+            printed_name(book.ingredients[first.ingredient], market),
+            printed_name(book.ingredients[second.ingredient], market),
+          )
       }
     }
   }
 
-  entries =
-    ranked(totals).map(total => entry_for(book.ingredients[total.ingredient], total, market))
-  if catalogs.repeated(entries.map(entry => entry.name)) is some(name) { fail SharedName { name } }
+  entries = ranked(totals)
+    .map(total => entry_for(catalog.book.ingredients[total.ingredient], total, market))
+  printed = entries.map(entry => entry.name)
+  if catalogs.repeated(printed) is some(name) { fail SharedName { name } }
+  if catalog.synonyms_in(printed) is some((name, synonym)) { fail SharedName { name, synonym } }
   Label { entries }
 }
 

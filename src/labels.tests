@@ -1,7 +1,8 @@
 import ./fixtures { blend_of, catalog_of, cream_book, market_of, named, recipe_of }
 
 fn label_of(book: Book, market: Size) -> Label {
-  build(book, formulas.unpack(catalog_of(book), book.recipes[0]).totals(), book.markets[market])
+  catalog = catalog_of(book)
+  build(catalog, formulas.unpack(catalog, book.recipes[0]).totals(), book.markets[market])
 }
 
 test "each market has its own names and verdicts" {
@@ -25,5 +26,5 @@ test "a market's names can't put one name on the label twice" {
   book.markets = [
     market_of("EU", each("Water:: glycerin", "Water:: Glycerin; Glycerin:: Glycerin")),
   ]
-  expect label_of(book, 0) fails SharedName { name: named("Glycerin") }
+  expect label_of(book, 0) fails SharedName { name: named("Glycerin"), synonym: none }
 }

@@ -192,7 +192,7 @@ fn standing(rows: [Row]) -> Text {
   "All ingredients checked, and none is over its limit"
 }
 
-fn section_of(items: [Item], market: Market) -> Text {
+fn section_of(book: Book, items: [Item], market: Market) -> Text {
   rows = items.map(item => row_of(item, market))
   var cells: List<List<Text>> = [["#", "Ingredient", "Total %", "Check"]], findings = ""
   for at, row in rows {
@@ -205,6 +205,14 @@ fn section_of(items: [Item], market: Market) -> Text {
     if row.finding.is_empty() { continue }
     findings.add("\n{row.finding}:\n")
     for line in items[at].sources { findings.add("  {line}\n") }
+  }
+
+  for at, row in rows {
+    meant = book.ingredients.first_where(each => means(row.name, each)) else continue
+    if rows[..at].first_where(each => means(each.name, meant)) is some(earlier) {
+      return "NO LABEL: Two ingredients would both be printed as {earlier.name}, "
+        + "also called {row.name}. Merge them, or change a label name.\n"
+    }
   }
 
   list = rows.map(row => row.name.written).join(", ")
@@ -236,7 +244,7 @@ fn sound_book(seed: u64) -> Book {
 fn checked_sheet(book: Book) -> Text {
   report = reports.build(catalog_of(book), book.recipes[0])
   items = items_of(book, book.recipes[0])
-  sections = book.markets.map(market => "\n== {market.name} ==\n{section_of(items, market)}")
+  sections = book.markets.map(market => "\n== {market.name} ==\n{section_of(book, items, market)}")
   sheet = report.sheet()
   expect sheet == "Ingredient labels for Cream\n{sections.join("")}"
 
@@ -261,6 +269,7 @@ test "a few random workbooks reach every kind of line that a sheet has" {
     "over the limit\n",
     "over the limit, ",
     "NO LABEL",
+    ", also called ",
     "BANNED",
     "ok, max",
     "ok, free",

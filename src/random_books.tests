@@ -93,7 +93,8 @@ fn random_rule(edit rng: Rng, step: Int) -> Rule {
 
   label_name: Name? = match rng.below(16) {
     0 => named("m{rng.below(ingredient_count)}")
-    1..=7 => named("Label {rng.below(30)}")
+    1 => named("Other {rng.below(ingredient_count)}")
+    2..=8 => named("Label {rng.below(30)}")
     else => none
   }
 

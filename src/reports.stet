@@ -85,12 +85,12 @@ pub fn build(catalog: Catalog, recipe: Recipe) -> Report {
     formulas.has_node_if_present(formula, catalog, recipe, ingredient)
   }
 
-  sections = catalog.book.markets.map(market => section_for(catalog.book, totals, market))
+  sections = catalog.book.markets.map(market => section_for(catalog, totals, market))
   Report { recipe: recipe.name, formula, sections }
 }
 
-fn section_for(book: Book, totals: [Total], market: Market) -> Section {
-  outcome = Outcome.label(labels.build(book, totals, market)) catch e { :refused(e) }
+fn section_for(catalog: Catalog, totals: [Total], market: Market) -> Section {
+  outcome = Outcome.label(labels.build(catalog, totals, market)) catch e { :refused(e) }
   Section { market: market.name, outcome }
 }
 

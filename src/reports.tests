@@ -60,4 +60,11 @@ test "one market's refusal leaves the others their labels" {
 test "a label name can't put an ingredient on the label again, under another of its names" {
   book = Book { ..cream_book(), markets: [market_of("EU", "Tea Extract:: Aqua")] }
   expect not sheet_of(book).contains("Water, Glycerin, Phenoxyethanol, Aqua")
+  expect sheet_of(book).contains("would both be printed as Water, also called Aqua. Merge them")
+}
+
+test "a label name may be that of an ingredient that the recipe doesn't have" {
+  var book = Book { ..cream_book(), markets: [market_of("EU", "Tea Extract:: Parfum")] }
+  book.ingredients.push(fixtures.ingredient_of("Fragrance = Parfum"))
+  expect sheet_of(book).contains("Water, Glycerin, Phenoxyethanol, Parfum")
 }
