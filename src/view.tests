@@ -163,6 +163,14 @@ test "a change that can't be saved isn't made, and can be tried again" {
   expect store.load(".").book.recipes.size == 2
 }
 
+test "a deletion that's shown as not saved isn't there at the next start" {
+  var desk = Desk(cream_book())
+  store.save(".", cream_book())
+  Fs.failing_changes = [each(0..8)]
+  is_refused = shows(desk.press("4{right}{down}{down}dy"), "Not saved")
+  expect store.load(".").book.markets[0].rules.size == if is_refused { 3 } else { 2 }
+}
+
 test "a new name is asked about as soon as it's entered" {
   var desk = Desk(cream_book())
   expect shows(desk.press("{right}aEau\r1\r"), "What is Eau?")
