@@ -171,6 +171,23 @@ test "a deletion that's shown as not saved isn't there at the next start" {
   expect store.load(".").book.markets[0].rules.size == if is_refused { 3 } else { 2 }
 }
 
+test "wherever the disk fails, the next start has what's shown, or the form says that it may not" {
+  var desk = Desk(cream_book())
+  _ = desk.press("3aOil\r")
+  (first, second) = (each(0..8), each(0..8))
+  faults = each(0..3)
+  match faults {
+    0 => Fs.failing_changes = [first]
+    1 => Fs.failing_changes = [first, second]
+    else => Fs.syncs_before_failure = first
+  }
+
+  screen = desk.press(each("aWax\r", "dy", "u"))
+  Disk.restart(second)
+  expect store.load(".").book == desk.app.catalog.book
+    or (faults > 0 and shows(screen, "may be in the file"))
+}
+
 test "a new name is asked about as soon as it's entered" {
   var desk = Desk(cream_book())
   expect shows(desk.press("{right}aEau\r1\r"), "What is Eau?")
