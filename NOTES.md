@@ -31,6 +31,6 @@
 - A market refuses a second row for one ingredient. If a merge or a new other name leaves it several, the strictest limit and the first label name apply.
 - If a market's table would print two ingredients under one name, or under two names of one ingredient, that market alone gets no label.
 - The last 50 changes can be undone, until the form is closed.
-- A change that can't be saved isn't made.
+- A change that can't be saved isn't made, and is taken out of the file if it got that far. If that fails too, the form says that it may be there.
 - An exported sheet replaces the recipe's last one, and doesn't follow later changes. A character that a file's name can't hold is written as `%` and its code.
 - A workbook can be open in only one window. Edit its file by hand only while the form is closed.

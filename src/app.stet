@@ -240,7 +240,14 @@ fn App.replace_catalog(edit self, take catalog: Frozen<Catalog>) {
       and any store.save(folder, saved) returned _ { folder == @folder and saved == @catalog.book }
   }
 
-  store.save(@folder, catalog.book) catch e { fail Refusal { message: "Not saved: {e}" } }
+  store.save(@folder, catalog.book) catch e {
+    store.put_back(@folder, @catalog.book) catch _ {
+      fail Refusal { message: "Not saved, but it may be in the file until a save succeeds: {e}" }
+    }
+
+    fail Refusal { message: "Not saved: {e}" }
+  }
+
   @catalog = catalog
   for shelf in Shelf.all {
     @cursors[Int(shelf)] = @cursors[Int(shelf)].within(@catalog.book, shelf)

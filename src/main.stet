@@ -12,7 +12,7 @@ import ./view
 
 // Nothing is saved unless the folder was locked, and its workbook was read.
 claim before store.save(_, _) { store.lock returned _ and store.load returned _ }
-claim never uses files except [store.lock, store.load, store.save, store.export]
+claim never uses files except [store.lock, store.read_book, store.save, store.export]
 
 // Builds cosmetic ingredient labels. The workbook is kept in FOLDER.
 data Options { folder: cli.File }

@@ -21,15 +21,21 @@ pub fn load(folder: Path) -> Catalog {
     io.read returned _ or io.read failed io.Error { reason: :missing, .. }
   }
 
-  saved = io.read(book_file(folder)) catch io.Error { reason: :missing, .. } {
-    return Catalog(Book {})
-  }
+  Catalog(read_book(folder))
+}
 
-  Catalog(json.decode_saved<Book>(saved))
+fn read_book(folder: Path) -> Book {
+  saved = io.read(book_file(folder)) catch io.Error { reason: :missing, .. } { return Book {} }
+  json.decode_saved<Book>(saved)
 }
 
 pub fn save(folder: Path, book: Book) {
   io.save(book_file(folder), json.pretty(json.encode(book)) + "\n")
+}
+
+// A save can fail after it has replaced the file. This makes it hold the earlier workbook again.
+pub fn put_back(folder: Path, book: Book) {
+  if read_book(folder) != book { save(folder, book) }
 }
 
 // Saves a recipe's sheet in labels/, and returns the file's name.

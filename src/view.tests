@@ -155,8 +155,9 @@ test "the last record can be deleted" {
 
 test "a change that can't be saved isn't made, and can be tried again" {
   var desk = Desk(cream_book())
+  store.save(".", cream_book())
   Fs.free_bytes = 0
-  expect shows(desk.press("dy"), "Not saved")
+  expect shows(desk.press("dy"), "Not saved:")
   expect shows(desk.press("aLotion\r"), "Not saved") and desk.app.catalog.book == cream_book()
   Fs.free_bytes = 1 << 20
   _ = desk.press("\r")
