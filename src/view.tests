@@ -339,6 +339,14 @@ test "of several rows for an ingredient, the label opens the one that decided" {
   expect shows(desk.press("5e"), "Max % 85")
 }
 
+test "a label name that an earlier row would override is refused, and that row is named" {
+  book = Book { ..cream_book(), markets: [market_of("EU", "Water: free: Aqua; Aqua: 85")] }
+  var desk = Desk(book)
+  screen = desk.press("5e\rEau\r")
+  expect desk.app.catalog.book == book
+  expect shows(screen, "EU prints Aqua, from its earlier row for Water.")
+}
+
 test "the whole sheet and all of an ingredient's sources can be read" {
   var desk = Desk(cream_book())
   expect shows(desk.press("5v"), "== EU ==")
