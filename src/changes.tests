@@ -1,4 +1,6 @@
-import ./fixtures { catalog_of, cream_book, ingredient_of, market_of, named }
+import random
+import ./fixtures { catalog_of, cream_book, ingredient_of, market_of, named, recipe_of }
+import ./random_books { random_book }
 import ./reports
 
 fn after(changes: [Change]) -> Catalog {
@@ -37,6 +39,25 @@ test "a market takes one row for an ingredient, under any of its names" {
   rule = Rule { name: named("Aqua"), limit: :at_most(5) }
   expect after([:put_rule(0, each(none, some(1)), rule)]) fails :second_row(_, _)
   expect after([:put_rule(0, 0, rule)]).book.markets[0].rules[0] == rule
+}
+
+test "a row's new label name is accepted exactly when it would be printed" (seed: u64) {
+  var rng = random.new(seed)
+  catalog = catalog_of(random_book(edit rng))
+  for at, rule in catalog.book.markets[0].rules {
+    var edited = copy catalog.book
+    edited.markets[0].rules[at].label_name = named("Fresh")
+    edited.recipes = [recipe_of("Cream", "{rule.name} 100")]
+    change = Change.put_rule(0, at, edited.markets[0].rules[at])
+    if sheet_of(catalog_of(edited)).contains("Fresh") {
+      expect apply(catalog, change).book.markets == edited.markets
+    } else if catalog.find(rule.name) is not none {
+      expect apply(catalog, change) fails _
+    }
+
+    // Its limit can always be changed.
+    _ = apply(catalog, :put_rule(0, at, Rule { ..rule, limit: :at_most(1) }))
+  }
 }
 
 test "merged ingredients are listed once, under the stricter of their limits" {
