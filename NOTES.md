@@ -28,7 +28,7 @@
 - A trace breaks a blend down the first time it appears. Later routes to it show only their amount.
 - Renaming a material renames it in every line and market row. Lines and rows that already had the new name then mean it too. Deleting one leaves its lines as unknown names.
 - A market's row may name a substance that isn't an ingredient yet, but not a blend.
-- A market refuses a second row for one ingredient. If a merge or a new other name leaves it several, the strictest limit and the first label name apply.
+- A market refuses a second row for one ingredient. If a merge or a new other name leaves it several, the strictest limit and the first label name apply. A new label name that an earlier row would override is refused.
 - If a market's table would print two ingredients under one name, or under two names of one ingredient, that market alone gets no label.
 - The last 50 changes can be undone, until the form is closed.
 - A change that can't be saved isn't made, and is taken out of the file if it got that far. If that fails too, the form says that it may be there.

@@ -30,6 +30,7 @@ pub type Clash =
   | market(Name)
   | limit_on_blend(blend: Name, market: Name)
   | second_row(existing: Name, market: Name)
+  | second_label_name(printed: Name, row: Name, market: Name)
 
 pub Clash is Shown {
   fn text(self) -> Text {
@@ -38,6 +39,8 @@ pub Clash is Shown {
       :recipe(name) => "There's already a recipe called {name}."
       :market(name) => "There's already a market called {name}."
       :second_row(existing, market) => "{market} already has a row for {existing}. Edit that one."
+      :second_label_name(printed, row, market) =>
+        "{market} prints {printed}, from its earlier row for {row}. Edit that one under 4 Markets."
       :limit_on_blend(blend, market) =>
         "{blend} can't be both a blend and a row for {market}. Limits are for ingredients."
     }

@@ -64,6 +64,10 @@ pub fn apply(catalog: Catalog, change: Change) -> Catalog {
     }
     :put_rule(market, at, rule) => {
       refuse_second_row(catalog, book.markets[market], at, rule.name)
+      if at is some(row) {
+        refuse_second_label_name(catalog, book.markets[market], row, rule)
+      }
+
       put(edit book.markets[market].rules, at, rule)
     }
     :remove_record(shelf, at) => remove_record(edit book, shelf, at)
@@ -135,6 +139,16 @@ fn refuse_second_row(catalog: Catalog, market: Market, at: Size?, name: Name) {
   if at is some(row) and catalog.are_same(market.rules[row].name, name) { return }
   if market.rules.first_where(rule => catalog.are_same(rule.name, name)) is some(rule) {
     fail catalogs.Clash.second_row(rule.name, market.name)
+  }
+}
+
+// The first label name wins, so a new one in a later row would never be printed.
+fn refuse_second_label_name(catalog: Catalog, market: Market, at: Size, rule: Rule) {
+  if rule.label_name is none or rule.label_name == market.rules[at].label_name { return }
+  for earlier in market.rules[..at] {
+    if earlier.label_name is some(printed) and catalog.are_same(earlier.name, rule.name) {
+      fail catalogs.Clash.second_label_name(printed, earlier.name, market.name)
+    }
   }
 }
 
