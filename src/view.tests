@@ -311,6 +311,19 @@ test "the labels name the market that's shown, even after another is deleted" {
   expect shows(desk.press("4{down}dy5"), "Cream, for EU")
 }
 
+fn book_with_markets(count: Size, recipe: Str) -> Book {
+  var book = cream_book()
+  book.recipes[0].name = fixtures.named(recipe)
+  book.markets = List.filled_by(count, at => market_of("Country {at.zero_pad(2)}", ""))
+  book
+}
+
+test "a label says which market it's for, among many and under a long recipe's name" {
+  name = "Jeju Green Tea Intensive Moisture Barrier Repair Night Cream 50 ml (rev. B)"
+  var desk = Desk(book_with_markets(12, name))
+  expect shows(desk.press("5{right}"), "Country 01")
+}
+
 test "s lists the selected ingredient's sources, with their suppliers" {
   var book = cream_book()
   book.blends[1].supplier = fixtures.named("Hanbit")
