@@ -324,6 +324,14 @@ test "a label says which market it's for, among many and under a long recipe's n
   expect shows(desk.press("5{right}"), "Country 01")
 }
 
+test "the selected market is named, with or without a label, whatever else wants the room" {
+  var book = book_with_markets(each(2, 20), each("Cream ", "크림").repeat(each(1, 8, 40)))
+  book.markets[1].rules = market_of("Any", each("", "Water:: Glycerin")).rules
+  var desk = Desk(book)
+  desk.session.resize((each(40, 80, 200), 24))
+  expect shows(desk.press("5{right}"), "Country 01")
+}
+
 test "s lists the selected ingredient's sources, with their suppliers" {
   var book = cream_book()
   book.blends[1].supplier = fixtures.named("Hanbit")
