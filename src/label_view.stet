@@ -17,7 +17,7 @@ const columns = [
 
 pub fn show(edit app: App, shown: Labels) {
   match shown {
-    :blocked(reason) => no_label(reason)
+    :blocked(reason) => no_label("Labels", reason)
     :ready(report) => {
       var market = app.market
       titles = report.sections.map(tab_title)
@@ -29,7 +29,7 @@ pub fn show(edit app: App, shown: Labels) {
       app.select_market(market)
       match report.sections[app.market].outcome {
         :label(label) => label_panels(edit app, report, label)
-        :refused(reason) => no_label("{reason}")
+        :refused(reason) => no_label(panel_title(report, app.market), "{reason}")
       }
 
       if ui.is_pressed(:char('v'), help: "view all") {
@@ -42,8 +42,13 @@ pub fn show(edit app: App, shown: Labels) {
   }
 }
 
-fn no_label(reason: Str) {
-  ui.panel("Labels", height: :fill, () => ui.text(reason, style: styles.attention))
+// The market comes first, since a long title loses its end, and crowded tabs lose their names.
+fn panel_title(report: Report, market: Size) -> Text {
+  "{report.sections[market].market}: {report.recipe}"
+}
+
+fn no_label(title: Str, reason: Str) {
+  ui.panel(title, height: :fill, () => ui.text(reason, style: styles.attention))
 }
 
 fn tab_title(section: Section) -> Text {
@@ -62,8 +67,7 @@ fn tab_title(section: Section) -> Text {
 
 fn label_panels(edit app: App, report: Report, label: Label) {
   ui.with_size((_, rows) => {
-    title = "{report.recipe}, for {report.sections[app.market].market}"
-    ui.panel(title, height: :at_most(max(rows / 3, 4)), () => {
+    ui.panel(panel_title(report, app.market), height: :at_most(max(rows / 3, 4)), () => {
       ui.label(reports.summary(label), style: summary_style(label))
       ui.text(label.list_text())
     })

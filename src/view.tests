@@ -306,9 +306,9 @@ test "a limit that's pasted with its footnote mark is refused" {
 
 test "the labels name the market that's shown, even after another is deleted" {
   var desk = Desk(cream_book())
-  expect shows(desk.press("5{right}"), "Cream, for Korea")
+  expect shows(desk.press("5{right}"), "Korea: Cream")
   expect shows(desk.press(""), "2 글리세린 9.11-9.24 ok, max 10%")
-  expect shows(desk.press("4{down}dy5"), "Cream, for EU")
+  expect shows(desk.press("4{down}dy5"), "EU: Cream")
 }
 
 fn book_with_markets(count: Size, recipe: Str) -> Book {
