@@ -2,14 +2,17 @@
 // runs.
 part of traces
 
-spec fn is_listed(part: Part, sources: [Source]) -> Bool {
-  any source in sources { source.part == part }
+// The line is shown under this holder, and not just under another that has an identical one.
+spec fn is_listed(nodes: [Node], holder: Int, part: Part, sources: [Source]) -> Bool {
+  any source in sources {
+    source.part == part and holder_of(nodes, source.outer) == holder
+  }
 }
 
 // Each of the node's lines that leads to the target is a source.
 spec fn is_broken_down(nodes: [Node], at: Int, target: Int, sources: [Source]) -> Bool {
   0 <= at < nodes.size and every part in nodes[at].parts {
-    if holds(nodes, part.node, target) { is_listed(part, sources) }
+    if holds(nodes, part.node, target) { is_listed(nodes, at, part, sources) }
   }
 }
 

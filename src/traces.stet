@@ -26,7 +26,7 @@ type Walk {
 
 pub fn sources_of(formula: Formula, target: Size) -> List<Source> {
   // Every line that brings the ingredient in is blamed, at any depth, and nothing that doesn't.
-  // That two identical lines are both listed is only tested.
+  // That two identical lines of one blend are both listed is only tested.
   claim every at in 0..formula.nodes.size { is_broken_down(formula.nodes, at, target, result) }
   claim every source in result { holds(formula.nodes, source.part.node, target) }
 
@@ -80,7 +80,7 @@ fn Walk.visit(
   for at, part in parts {
     invariant @is_sound(formula.nodes) and @target == old @target and @contents == old @contents
     invariant (old @sources).is_prefix_of(@sources) and @is_at(formula.nodes, outer)
-    invariant every done in parts[..at] { is_listed(done, @sources) }
+    invariant every done in parts[..at] { is_listed(formula.nodes, node, done, @sources) }
     invariant every blend in @opened {
       (old @opened).has(blend) or is_broken_down(formula.nodes, blend, @target, @sources)
     }
