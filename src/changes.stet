@@ -39,6 +39,13 @@ pub fn apply(catalog: Catalog, change: Change) -> Catalog {
     )
   }
 
+  // Nor does it touch an unknown name, such as a ban on what isn't an ingredient yet.
+  claim if succeeds and is_rename_or_merge(change) {
+    keeps_rows(catalog.book, result.book, (was, now) => {
+      now.key == was.key or catalog.find(was) is not none
+    })
+  }
+
   var book = copy catalog.book
   match change {
     :put_recipe(none, name) => book.recipes.push(Recipe { name })
