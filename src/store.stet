@@ -30,6 +30,8 @@ fn read_book(folder: Path) -> Book {
 }
 
 pub fn save(folder: Path, book: Book) {
+  claim if succeeds { io.save(durable: true) returned _ }
+
   io.save(book_file(folder), json.pretty(json.encode(book)) + "\n")
 }
 
