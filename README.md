@@ -36,7 +36,7 @@ Each proof is about the calls that finish, and none rules out a panic. They take
 
 | Proved | Where the proof stops, and tests take over |
 |---|---|
-| A recipe that doesn't total exactly 100% gets no label. Nor does one that reaches an unknown name, or a breakdown that can't come to 100%. | That a sound recipe does get its labels. |
+| A recipe that doesn't total exactly 100% gets no label. Nor does one that reaches an unknown name, or a breakdown that can't come to 100%. Once a recipe is unpacked, a market goes without its label only if two ingredients would share a name there. | That a sound recipe is unpacked. |
 | A name finds the one ingredient or blend that has it. | That a workbook with no clash is accepted. |
 | A label lists just the ingredients that the recipe may hold, each once. Both ends of each total are the exact sum over every route through the workbook's blends. | Writing the list out as text. |
 | A label is in descending order, by the middle of each total's range. | The order of a tie. |

@@ -64,17 +64,7 @@ pub fn build(catalog: Catalog, totals: [Total], market: Market) -> Label {
   }
 
   // It's refused only if two of the totals would be printed under names that mean the same.
-  claim if fails and are_distinct(totals) {
-    any first in totals {
-      any second in totals {
-        first.ingredient != second.ingredient
-          and catalog.are_same(
-            printed_name(book.ingredients[first.ingredient], market),
-            printed_name(book.ingredients[second.ingredient], market),
-          )
-      }
-    }
-  }
+  claim if fails and are_distinct(totals) { has_shared_name(catalog, totals, market) }
 
   entries = ranked(totals)
     .map(total => entry_for(catalog.book.ingredients[total.ingredient], total, market))
@@ -88,6 +78,18 @@ pub fn build(catalog: Catalog, totals: [Total], market: Market) -> Label {
 pub spec fn are_distinct(totals: [Total]) -> Bool {
   every later in 0..totals.size {
     every earlier in 0..later { totals[earlier].ingredient != totals[later].ingredient }
+  }
+}
+
+pub spec fn has_shared_name(catalog: Catalog, totals: [Total], market: Market) -> Bool {
+  any first in totals {
+    any second in totals {
+      first.ingredient != second.ingredient
+        and catalog.are_same(
+          printed_name(catalog.book.ingredients[first.ingredient], market),
+          printed_name(catalog.book.ingredients[second.ingredient], market),
+        )
+    }
   }
 }
 

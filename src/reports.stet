@@ -70,6 +70,15 @@ pub fn build(catalog: Catalog, recipe: Recipe) -> Report {
     }
   }
 
+  // A market goes without its label only if two ingredients would share a name there.
+  claim if succeeds {
+    every at, section in result.sections {
+      if section.outcome is :refused(_) {
+        labels.has_shared_name(catalog, result.formula.totals(), catalog.book.markets[at])
+      }
+    }
+  }
+
   formula = formulas.unpack(catalog, recipe)
   totals = formula.totals()
   spec places = 11 * formula.nodes.size
