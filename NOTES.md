@@ -1,9 +1,13 @@
 # Notes
 
 ## Open questions
-1. **Which point of a range orders the label?** The spec only says that limits go by the top. The label goes by the middle of each ingredient's total range, as the best guess at what's in the jar.
-2. **Do any limits cover a group, or one kind of product?** A row limits one ingredient, so a limit on all parabens together isn't checked. For leave-on and rinse-off products, keep a market table for each.
+1. **Which point of a range orders the label?** The spec only says that limits go by the top. The label goes by the middle of each ingredient's total range, as the best guess at what's in the jar. A wide range can make that certainly wrong: 45% glycerin comes before the water of 55% of a blend that's `Water 50-100, Tea 0.1-1`, though that water must be at least 54.45%. The alternative is to order by what each range can be, given the blend's other lines.
+2. **Do any limits cover a group, or one kind of product?** A row limits one ingredient, so a limit on all parabens together isn't checked, and a label can pass beside a row for `Parabens` that it exceeds. The alternative is a row that lists its ingredients. For leave-on and rinse-off products, keep a market table for each.
 3. **Should a label be withheld when an ingredient is over its limit or unchecked?** It's still shown, under a line that says so, since the specialist needs it to mend the formula.
+4. **Should a rename ask first, if lines or rows already have the new name?** It takes them over silently, which suits mending a typo. But renaming Squalane to Squalene and back also renames a supplier's line for Squalene, and a ban on it. Only `u` parts them again.
+5. **Should an exported sheet be withdrawn once it's out of date?** It stays as it was, with no date, even if the recipe is now over a limit or has no label. It could be dated, rewritten or removed.
+6. **Does anything else edit the workbook's file, such as a colleague through a synced folder?** An edit that's made while the form is open is lost at its next change, with no warning. The form could refuse to save instead.
+7. **Should the letter keys work while the keyboard is set to Hangul?** They don't, so `ㅁ` isn't taken for `a`, and she has to switch back after each Korean name.
 
 ## Rules that must always hold
 1. I never get a label for a recipe that doesn't total exactly 100%.

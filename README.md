@@ -46,7 +46,7 @@ Each proof is about the calls that finish, and none rules out a panic. They take
 | The top of a total is rounded up to be shown, to a number that's over a limit exactly when the total is. | Writing that number's digits, and which way other figures are rounded. |
 | A trace has every blend that brings the ingredient in, and no other. Each of its lines is under the blend that has it, with the exact amount that this route adds. | Which ingredient is traced, the lines' order and wording, and how often a repeated line or blend is listed. |
 | After a rename or a merge, every line and market row has the same figures. If it meant a material, it still means that one, or the one that it was merged into. If it meant none, it keeps its name. | That the totals then stay the same, or add up, and that a fair change is accepted. |
-| No workbook is saved unless the read at the start succeeded, or found no file. The function that changes the open workbook does so only if the save succeeded. | That a damaged file fails that read, that every change goes through that function, the lock, and what's written where. |
+| No workbook is saved unless the read at the start succeeded, or found no file. The function that changes the open workbook does so only if the save succeeded. | That a damaged file fails that read, that every change goes through that function, the lock, what's written where, and putting the file back after a failed save. |
 
 That no name is printed twice, and no two names of one ingredient, is checked each time a label is built, and the label is refused otherwise.
 
