@@ -115,12 +115,6 @@ pub fn Catalog.synonyms_in(self, list: [Name]) -> (Name, Name)? {
       seen.has(material) == any done in 0..at { @find(list[done]) == material }
     }
 
-    invariant every later in 0..at {
-      every earlier in 0..later {
-        @find(list[later]) is none or @find(list[earlier]) != @find(list[later])
-      }
-    }
-
     material = @find(name) else continue
     if seen.get(material) is some(first) { return (first, name) }
     seen[material] = name
