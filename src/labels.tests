@@ -1,4 +1,4 @@
-import ./fixtures { blend_of, catalog_of, cream_book, market_of, named, recipe_of }
+import ./fixtures { blend_of, catalog_of, cream_book, ingredient_of, market_of, named, recipe_of }
 
 fn label_of(book: Book, market: Size) -> Label {
   catalog = catalog_of(book)
@@ -19,6 +19,26 @@ test "the middle of a range sets the order, and a tie keeps the recipe's order" 
   book.recipes = [recipe_of("Cream", "Mix 100")]
   book.blends = [blend_of("Mix", "Tea Extract <45; Water 25; Phenoxyethanol 20-30; Glycerin 24-28")]
   expect label_of(book, 0).list_text() == "Glycerin, Aqua, Phenoxyethanol, Tea Extract"
+}
+
+// A workbook with one recipe, and one market whose table is empty.
+fn book_of(ingredients: Str, recipe: Str, blends: List<books.Blend>) -> Book {
+  Book {
+    recipes: [recipe_of("Cream", recipe)],
+    blends,
+    ingredients: ingredients.split(';').map(name => ingredient_of(name)),
+    markets: [market_of("EU", "")],
+  }
+}
+
+test "water that must be most of the jar comes first, however wide its range" {
+  blends = [blend_of("Tonic", "Water 50-100; Tea 0.1-1")]
+  var book = book_of("Glycerin; Water; Tea", "Glycerin 45; Tonic 55", blends)
+  book.markets = [market_of("EU", "Water: 54.95")]
+  label = label_of(book, 0)
+  expect label.list_text() == "Water, Glycerin, Tea"
+  expect label.entries.map(entry => entry.total.range_text()) == ["27.5-55", "45", "0.055-0.55"]
+  expect label.entries[0].excess() is some(excess) and excess.show(:up) == "0.05"
 }
 
 test "a market's names can't put one name on the label twice" {
