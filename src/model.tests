@@ -282,6 +282,44 @@ test "a few random workbooks reach every kind of line that a sheet has" {
   }
 }
 
+// Returns the least that 100% plus the first ingredient, less the second, can be in any batch of
+// these lines. That batch gives all that it can to the lines that favor the second.
+fn least_lead(book: Book, lines: [BlendLine], first: Ingredient, second: Ingredient) -> Nat {
+  var leads = lines.map(line => {
+    if means(line.name, first) { return (line.share, whole().add(whole())) }
+    if means(line.name, second) { return (line.share, nat(0)) }
+    inner = breakdown(book, line.name)
+    (line.share, if inner.is_empty() { whole() } else { least_lead(book, inner, first, second) })
+  })
+
+  leads.sort_with((one, other) => one.1.compare(other.1) < 0)
+  var left = hundred - lines.sum(line => line.share.low.units), sum = nat(0)
+  for (share, lead) in leads {
+    extra = min(left, share.high.units - share.low.units)
+    left -= extra
+    sum = sum.add(share_of(lead, percent_of(share.low.units + extra)))
+  }
+
+  sum
+}
+
+// This knows nothing of how the order is chosen. Few workbooks tempt a wrong one, so it draws many.
+test "no ingredient comes after one that it exceeds in every batch" (seed: u64) {
+  var rng = random.new(seed)
+  for _ in 0..10 {
+    book = Book { ..random_book(edit rng), markets: [fixtures.market_of("EU", "")] }
+    recipe = book.recipes[0]
+    :label(label) = reports.build(catalog_of(book), recipe).sections[0].outcome
+      else panic("an empty table refuses no label")
+    listed = label.entries.map(entry => book.ingredients[entry.total.ingredient])
+    for at, later in listed {
+      for earlier in listed[..at] {
+        expect least_lead(book, lines_of(recipe), later, earlier).compare(whole()) <= 0
+      }
+    }
+  }
+}
+
 // Whether the lines can come to 100%, and lead only to known names and to breakdowns that can too.
 // A route through more blends than there are has gone in a circle.
 fn can_unpack(book: Book, lines: [BlendLine], depth: Int) -> Bool {
