@@ -1,18 +1,17 @@
 # Notes
 
 ## Open questions
-1. **Which point of a range orders the label?** The spec only says that limits go by the top. The label goes by the middle of each ingredient's total range, as the best guess at what's in the jar. A wide range can make that certainly wrong: 45% glycerin comes before the water of 55% of a blend that's `Water 50-100, Tea 0.1-1`, though that water must be at least 54.45%. The alternative is to order by what each range can be, given the blend's other lines.
-2. **Do any limits cover a group, or one kind of product?** A row limits one ingredient, so a limit on all parabens together isn't checked, and a label can pass beside a row for `Parabens` that it exceeds. The alternative is a row that lists its ingredients. For leave-on and rinse-off products, keep a market table for each.
-3. **Should a label be withheld when an ingredient is over its limit or unchecked?** It's still shown, under a line that says so, since the specialist needs it to mend the formula.
-4. **Should a rename ask first, if lines or rows already have the new name?** It takes them over silently, which suits mending a typo. But renaming Squalane to Squalene and back also renames a supplier's line for Squalene, and a ban on it. Only `u` parts them again.
-5. **Should an exported sheet be withdrawn once it's out of date?** It stays as it was, with no date, even if the recipe is now over a limit or has no label. It could be dated, rewritten or removed.
-6. **Does anything else edit the workbook's file, such as a colleague through a synced folder?** An edit that's made while the form is open is lost at its next change, with no warning. The form could refuse to save instead.
-7. **Should the letter keys work while the keyboard is set to Hangul?** They don't, so `ㅁ` isn't taken for `a`, and she has to switch back after each Korean name.
+1. **Do any limits cover a group, or one kind of product?** A row limits one ingredient, so a limit on all parabens together isn't checked, and a label can pass beside a row for `Parabens` that it exceeds. The alternative is a row that lists its ingredients. For leave-on and rinse-off products, keep a market table for each.
+2. **Should a label be withheld when an ingredient is over its limit or unchecked?** It's still shown, under a line that says so, since the specialist needs it to mend the formula.
+3. **Should a rename ask first, if lines or rows already have the new name?** It takes them over silently, which suits mending a typo. But renaming Squalane to Squalene and back also renames a supplier's line for Squalene, and a ban on it. Only `u` parts them again.
+4. **Should an exported sheet be withdrawn once it's out of date?** It stays as it was, with no date, even if the recipe is now over a limit or has no label. It could be dated, rewritten or removed.
+5. **Does anything else edit the workbook's file, such as a colleague through a synced folder?** An edit that's made while the form is open is lost at its next change, with no warning. The form could refuse to save instead.
+6. **Should the letter keys work while the keyboard is set to Hangul?** They don't, so `ㅁ` isn't taken for `a`, and she has to switch back after each Korean name.
 
 ## Rules that must always hold
 1. I never get a label for a recipe that doesn't total exactly 100%.
 2. An ingredient's total counts every source of it, however deep in a blend, and nothing is rounded away.
-3. Each ingredient is on the label once, whatever my suppliers call it, and the largest comes first.
+3. Each ingredient is on the label once, whatever my suppliers call it. It never comes after one that it exceeds in every batch that the breakdowns allow.
 4. An ingredient never passes if the top of its range is over the market's limit.
 5. An ingredient that has no limit in my table is reported as unchecked, and never as passed.
 6. An excess is traced to every blend that brings the ingredient in, and to no other.
@@ -25,7 +24,8 @@
 - A total that equals its limit passes, and `banned` is a limit of 0.
 - The top of a total takes the top of every range on the way, even where those come to more than 100%.
 - A total is shown to nine places, with its top rounded up and its bottom down.
-- Ingredients whose middles tie keep the order in which the recipe reaches them. Those under 1% are ordered like the rest.
+- A label is ordered by estimates, the largest first. In each blend, every line starts at the bottom of its range, and what's left of 100% is shared in proportion to the ranges' widths. Each result is rounded down to nine places, and any billionths left go one each to the first lines that were rounded. An ingredient's estimate is the exact sum over its routes with those figures, and decides nothing but the order.
+- Ingredients whose estimates tie keep the order in which the recipe reaches them. Those under 1% are ordered like the rest.
 - Names match whatever their case, spaces, kind of dash or full-width forms. `TiO₂` is `TiO2`, but a mark such as `²` or `①` is never a digit. No name can mean two ingredients or blends.
 - A recipe or a blend may have one material on several lines, and they add up.
 - A recipe gets no labels while it reaches an unknown name, a blend that contains itself, or a breakdown that can't come to 100%. Faults in blends that it doesn't use are no obstacle.

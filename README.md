@@ -31,6 +31,9 @@ The bottom line shows the keys that work where you are.
 - **A limit:** a percentage, `banned`, or `free` if you know that the market sets none. A blank is unchecked.
 - **A new name:** the form asks whether it's another name for an ingredient, a new ingredient or a blend. It never guesses.
 
+## Reading a label
+- Within the suppliers' ranges, the order is an estimate. It's that of one batch that the breakdowns allow, and a real batch may differ. Limits are checked against the top of each range, and never against the estimate.
+
 ## What's proved
 Each proof is about the calls that finish, and none rules out a panic. They take two names to be the same if they have the same key, which is the name without its case, spaces and so on. Working out that key is only tested.
 
@@ -39,7 +42,7 @@ Each proof is about the calls that finish, and none rules out a panic. They take
 | A recipe that doesn't total exactly 100% gets no label. Nor does one that reaches an unknown name, or a breakdown that can't come to 100%. Once a recipe is unpacked, a market goes without its label only if two ingredients would share a name there. | That a sound recipe is unpacked. |
 | A name finds the one ingredient or blend that has it. | That a workbook with no clash is accepted. |
 | A label lists just the ingredients that the recipe may hold, each once. Both ends of each total are the exact sum over every route through the workbook's blends. | Writing the list out as text. |
-| A label is in descending order, by the middle of each total's range. | The order of a tie. |
+| A label is in descending order for one batch that the breakdowns allow: each line is within its range, and each blend makes exactly 100%. So no ingredient comes after one that it exceeds in every batch. | Which batch that is: the sharing by widths, and who gets the last billionths. The order of a tie. |
 | An ingredient goes by its market's first label name for it, or else by its own name. | |
 | An ingredient is judged over exactly when the top of its range passes a limit that the market has under any of its names, and the limit cited is the strictest. It's judged unchecked exactly when no such row gives a limit or says `free`. | The size of the excess. |
 | A market's tab has `✓`, and its summary says that all were checked, exactly when every ingredient passed. A check says `ok` exactly when its ingredient passed. | Putting those on the screen and the sheet. |
@@ -63,7 +66,7 @@ Tests cover the right-hand column above, and these:
 |---|---|
 | Values | `names`, `percents`, `amounts` |
 | The workbook | `books`, `markets`, `catalogs` (what each name means), `changes`, `store` |
-| From recipe to label | `formulas` (totals), `unpacking`, `labels`, `traces`, `reports` |
+| From recipe to label | `estimates`, `formulas` (totals), `unpacking`, `labels`, `traces`, `reports` |
 | Only for proofs | `routes` (a total, in the workbook's terms), `trace_terms`, `kept_rows` (renames and merges) |
 | The form's state | `app`, `forms`, `shelves` |
 | The screen | `main`, `view`, `shelf_view`, `label_view`, `dialogs`, `styles` |

@@ -4,11 +4,12 @@ part unpacking, routes
 import ./amounts { Amount }
 import ./books { Blend, BlendLine, Book, Recipe, RecipeLine }
 import ./catalogs { Catalog, Material }
+import ./estimates
 import ./names { Name }
 import ./percents { Percent, Points, Share }
 
 // One line of a recipe or a blend, which refers to a node of the formula.
-pub data Part { node: Size, written_as: Name, share: Share }
+pub data Part { node: Size, written_as: Name, share: Share, estimate: Percent }
 
 // A material, or with none the recipe itself. An ingredient has no parts.
 pub data Node { title: Text, material: Material? = none, parts: List<Part> = [] }
@@ -24,64 +25,77 @@ fn has_parts_first(nodes: [Node]) -> Bool {
   every at in 0..nodes.size { nodes[at].parts.all(part => part.node < at) }
 }
 
-// Which end of every range to take.
-pub type End = bottom | top
+// Which point of every range to take.
+pub type Point = bottom | estimate | top
+pub type End = Point where it is not :estimate
 
-fn Part.percent(self, end: End) -> Percent {
-  if end is :top { @share.high } else { @share.low }
+fn Part.percent(self, point: Point) -> Percent {
+  match point {
+    :bottom => @share.low
+    :estimate => @estimate
+    :top => @share.high
+  }
 }
 
 // How much of a node is the target, in units of 10^-places: the sum, over every route down to the
 // target, of the percentages on that route multiplied together. A percentage has 11 places as a
 // fraction.
-spec fn content(nodes: [Node], at: Int, target: Int, end: End, places: Int) -> Int {
+spec fn content(nodes: [Node], at: Int, target: Int, point: Point, places: Int) -> Int {
   decreases (max(at, 0), 1)
 
   if at == target { return pow10(places) }
   if not 0 <= at < nodes.size { return 0 }
-  nodes[at].parts.sum(part => brought(nodes, at, part, target, end, places))
+  nodes[at].parts.sum(part => brought(nodes, at, part, target, point, places))
 }
 
-spec fn brought(nodes: [Node], holder: Int, part: Part, target: Int, end: End, places: Int) -> Int {
+spec fn brought(
+  nodes: [Node],
+  holder: Int,
+  part: Part,
+  target: Int,
+  point: Point,
+  places: Int,
+) -> Int {
   decreases (max(holder, 0), 0)
 
   if part.node >= holder { return 0 }
-  share = match end {
+  share = match point {
     :top => part.share.high.units
+    :estimate => part.estimate.units
     :bottom => part.share.low.units
   }
 
-  share * content(nodes, part.node, target, end, places - 11)
+  share * content(nodes, part.node, target, point, places - 11)
 }
 
 // The amount is that content exactly. No route from a node has more steps than its position.
-spec fn is_content(amount: Amount, nodes: [Node], at: Int, target: Int, end: End) -> Bool {
+spec fn is_content(amount: Amount, nodes: [Node], at: Int, target: Int, point: Point) -> Bool {
   amount.places <= 11 * at and every places: Int {
     if places >= 11 * at {
-      amount.scaled(places) == content(nodes, at, target, end, places)
+      amount.scaled(places) == content(nodes, at, target, point, places)
     }
   }
 }
 
 // Returns how much of each node is the target node. Going from the inside out, a blend is added up
 // once, though there may be millions of routes to it.
-pub fn Formula.contents(self, target: Size, end: End) -> List<Amount> {
+pub fn Formula.contents(self, target: Size, point: Point) -> List<Amount> {
   claim result.size == @nodes.size
-  claim every at in 0..result.size { is_content(result[at], @nodes, at, target, end) }
+  claim every at in 0..result.size { is_content(result[at], @nodes, at, target, point) }
   claim every at in 0..result.size {
-    if end is :top { (result[at].units.value() != 0) == holds(@nodes, at, target) }
+    if point is :top { (result[at].units.value() != 0) == holds(@nodes, at, target) }
   }
 
   var contents = List<Amount>()
   for at in 0..@nodes.size {
     // A node's parts come before it, so their contents are already known to be exact.
-    invariant every done in 0..at { is_content(contents[done], @nodes, done, target, end) }
+    invariant every done in 0..at { is_content(contents[done], @nodes, done, target, point) }
 
-    contents.push(if at == target { Amount.whole() } else { @mixed(at, target, end, contents) })
+    contents.push(if at == target { Amount.whole() } else { @mixed(at, target, point, contents) })
   }
 
   prove every at in 0..contents.size {
-    if end is :top {
+    if point is :top {
       (contents[at].units.value() != 0) == holds(@nodes, at, target)
     }
   } by {
@@ -92,10 +106,10 @@ pub fn Formula.contents(self, target: Size, end: End) -> List<Amount> {
 }
 
 // Adds up what a node's parts bring, given the contents of the nodes before it.
-fn Formula.mixed(self, at: Size, target: Size, end: End, contents: [Amount]) -> Amount {
+fn Formula.mixed(self, at: Size, target: Size, point: Point, contents: [Amount]) -> Amount {
   proved require at < @nodes.size and at != target and contents.size == at
-  proved require every done in 0..at { is_content(contents[done], @nodes, done, target, end) }
-  claim is_content(result, @nodes, at, target, end)
+  proved require every done in 0..at { is_content(contents[done], @nodes, done, target, point) }
+  claim is_content(result, @nodes, at, target, point)
 
   parts = @nodes[at].parts
   var sum = Amount.zero()
@@ -104,25 +118,27 @@ fn Formula.mixed(self, at: Size, target: Size, end: End, contents: [Amount]) -> 
     invariant every places: Int {
       if places >= 11 * at {
         sum.scaled(places)
-          == parts[..done].sum(each => brought(@nodes, at, each, target, end, places))
+          == parts[..done].sum(each => brought(@nodes, at, each, target, point, places))
       }
     }
 
     inner = contents[part.node]
-    if not inner.is_zero() { sum = sum.plus(inner.times(part.percent(end))) }
+    if not inner.is_zero() { sum = sum.plus(inner.times(part.percent(point))) }
   }
 
   sum
 }
 
-// How much of the finished product one ingredient is, from all of its sources.
-pub data Total { node: Size, ingredient: Size, low: Amount, high: Amount }
+// How much of the finished product one ingredient is, from all of its sources. The estimate only
+// orders the label.
+pub data Total { node: Size, ingredient: Size, low: Amount, high: Amount, estimate: Amount }
 
 pub spec fn Formula.is_total(self, total: Total) -> Bool {
   total.node < @nodes.size
     and @nodes[total.node].material == :ingredient(total.ingredient)
     and is_content(total.low, @nodes, @nodes.size - 1, total.node, :bottom)
     and is_content(total.high, @nodes, @nodes.size - 1, total.node, :top)
+    and is_content(total.estimate, @nodes, @nodes.size - 1, total.node, :estimate)
 }
 
 pub fn Formula.totals(self) -> List<Total> {
@@ -143,7 +159,8 @@ pub fn Formula.totals(self) -> List<Total> {
     some(:ingredient(ingredient)) = node.material else continue
     low = @contents(at, :bottom)[recipe]
     high = @contents(at, :top)[recipe]
-    totals.push(Total { node: at, ingredient, low, high })
+    estimate = @contents(at, :estimate)[recipe]
+    totals.push(Total { node: at, ingredient, low, high, estimate })
   }
 
   totals

@@ -15,9 +15,9 @@ pub type Label { pub readonly entries: List<Entry> }
   claim every later in 0..@entries.size {
     every earlier in 0..later { @entries[earlier].name.key != @entries[later].name.key }
   }
-  // No ingredient comes after one whose range has a lower middle.
+  // No ingredient comes after one whose estimate is lower.
   claim every at in 1..@entries.size {
-    not has_higher_middle(@entries[at].total, @entries[at - 1].total)
+    not has_higher_estimate(@entries[at].total, @entries[at - 1].total)
   }
 
 // The market's table would print two ingredients under one name, or under two names that the
@@ -141,61 +141,49 @@ fn entry_for(ingredient: Ingredient, total: Total, market: Market) -> Entry {
   Entry { name, total, verdict: markets.judge(rules, total.high) }
 }
 
-// Both ends of a total are whole numbers of units of 10^-places, with this many places or more.
-spec fn places_of(total: Total) -> Int { max(total.low.places, total.high.places) }
-
-spec fn twice_middle(total: Total, places: Int) -> Int {
-  total.low.scaled(places) + total.high.scaled(places)
-}
-
-pub spec fn has_higher_middle(first: Total, second: Total) -> Bool {
-  places = max(places_of(first), places_of(second))
-  twice_middle(first, places) > twice_middle(second, places)
+pub spec fn has_higher_estimate(first: Total, second: Total) -> Bool {
+  places = max(first.estimate.places, second.estimate.places)
+  first.estimate.scaled(places) > second.estimate.scaled(places)
 }
 
 proof fn compares_at(first: Total, second: Total, fine: Int) {
-  require fine >= max(places_of(first), places_of(second))
-  claim has_higher_middle(first, second) == (twice_middle(first, fine) > twice_middle(second, fine))
+  require fine >= max(first.estimate.places, second.estimate.places)
+  claim has_higher_estimate(first, second)
+    == (first.estimate.scaled(fine) > second.estimate.scaled(fine))
 
-  coarse = max(places_of(first), places_of(second))
-  amounts.rescaled(first.low, coarse, fine)
-  amounts.rescaled(first.high, coarse, fine)
-  amounts.rescaled(second.low, coarse, fine)
-  amounts.rescaled(second.high, coarse, fine)
+  coarse = max(first.estimate.places, second.estimate.places)
+  amounts.rescaled(first.estimate, coarse, fine)
+  amounts.rescaled(second.estimate, coarse, fine)
 }
 
-data Ranked { total: Total, twice_middle: Nat }
+data Ranked { total: Total, units: Nat }
 
-// Orders totals by the middles of their ranges, the largest first.
+// Orders totals by their estimates, the largest first.
 fn ranked(totals: [Total]) -> List<Total> {
   claim result.size == totals.size and every total in totals { result.has(total) }
   claim every total in result { totals.has(total) }
   claim if are_distinct(totals) { are_distinct(result) }
-  claim every at in 1..result.size { not has_higher_middle(result[at], result[at - 1]) }
+  claim every at in 1..result.size { not has_higher_estimate(result[at], result[at - 1]) }
 
-  // In units that suit every total, the middles are whole numbers.
+  // In units that suit every total, the estimates are whole numbers.
   var places: Size = 0
   for at, total in totals {
-    invariant every done in totals[..at] { places_of(done) <= places }
+    invariant every done in totals[..at] { done.estimate.places <= places }
 
-    places = max(places, max(total.low.places, total.high.places))
+    places = max(places, total.estimate.places)
   }
 
-  var list = totals.map(total => {
-    Ranked { total, twice_middle: total.low.units_at(places).add(total.high.units_at(places)) }
-  })
-
-  list.sort_with((first, second) => first.twice_middle.compare(second.twice_middle) > 0)
+  var list = totals.map(total => Ranked { total, units: total.estimate.units_at(places) })
+  list.sort_with((first, second) => first.units.compare(second.units) > 0)
   prove every item in list {
-    places_of(item.total) <= places
-      and item.twice_middle.value() == twice_middle(item.total, places)
+    item.total.estimate.places <= places
+      and item.units.value() == item.total.estimate.scaled(places)
   }
 
+  prove every at in 1..list.size { list[at].units.value() <= list[at - 1].units.value() }
   prove every at in 1..list.size {
-    list[at].twice_middle.value() <= list[at - 1].twice_middle.value()
-  }
-
-  prove every at in 1..list.size { not has_higher_middle(list[at].total, list[at - 1].total) } by {
+    not has_higher_estimate(list[at].total, list[at - 1].total)
+  } by {
     compares_at(list[at].total, list[at - 1].total, places)
   }
 

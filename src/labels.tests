@@ -14,11 +14,11 @@ test "each market has its own names and verdicts" {
   expect korea.entries.map(entry => entry.verdict) == [:free, :within(10), :within(2), :free]
 }
 
-test "the middle of a range sets the order, and a tie keeps the recipe's order" {
+test "the estimate sets the order, and not the middle or the top of a range" {
   var book = cream_book()
   book.recipes = [recipe_of("Cream", "Mix 100")]
   book.blends = [blend_of("Mix", "Tea Extract <45; Water 25; Phenoxyethanol 20-30; Glycerin 24-28")]
-  expect label_of(book, 0).list_text() == "Glycerin, Aqua, Phenoxyethanol, Tea Extract"
+  expect label_of(book, 0).list_text() == "Glycerin, Phenoxyethanol, Aqua, Tea Extract"
 }
 
 // A workbook with one recipe, and one market whose table is empty.
@@ -39,6 +39,35 @@ test "water that must be most of the jar comes first, however wide its range" {
   expect label.list_text() == "Water, Glycerin, Tea"
   expect label.entries.map(entry => entry.total.range_text()) == ["27.5-55", "45", "0.055-0.55"]
   expect label.entries[0].excess() is some(excess) and excess.show(:up) == "0.05"
+}
+
+test "a range is estimated at every depth, and its total is left alone" {
+  blends = [
+    blend_of("Actives", "Glycerin 90; Peptide 5-25"),
+    blend_of("Base", "Actives 40-80; Water 50"),
+  ]
+  recipe = "Base 20; Niacinamide 1.2; Water 78.8"
+  label = label_of(book_of("Glycerin; Niacinamide; Peptide; Water", recipe, blends), 0)
+  expect label.list_text() == "Water, Glycerin, Niacinamide, Peptide"
+  expect label.entries[3].total.estimate.compare(Amount.of(1)) == 0
+  expect label.entries[3].total.range_text() == "0.4-4"
+}
+
+test "estimates that tie keep the breakdown's order" {
+  blends = [blend_of("Silk", "Squalane 20-40; Dimethicone 10-70; Water 50")]
+  label = label_of(book_of("Dimethicone; Squalane; Water", "Silk 100", blends), 0)
+  expect label.list_text() == "Water, Squalane, Dimethicone"
+}
+
+test "a blend's last billionth decides the order" {
+  blends = [blend_of("Trio", "A 30-40; B 30-40; C 30-40")]
+  label = label_of(book_of("A; B; C; Glycerin", "Glycerin 25; Trio 75", blends), 0)
+  expect label.list_text() == "A, Glycerin, B, C"
+}
+
+test "an ingredient that's estimated at nothing is still on the label" {
+  blends = [blend_of("Pure", "Tea <0.1; Water 100")]
+  expect label_of(book_of("Tea; Water", "Pure 100", blends), 0).list_text() == "Water, Tea"
 }
 
 test "a market's names can't put one name on the label twice" {

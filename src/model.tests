@@ -128,7 +128,43 @@ fn trace_of(book: Book, recipe: Recipe, ingredient: Ingredient) -> List<Text> {
   found.rows.map(((shown, wording)) => "{shown.pad_end(width)}  {wording}")
 }
 
-data Item { ingredient: Ingredient, total: Span, sources: List<Text> }
+// Returns the lines, with each range narrowed to its estimate.
+fn estimated(lines: [BlendLine]) -> List<BlendLine> {
+  left = nat(hundred - lines.sum(line => line.share.low.units))
+  widths = lines.map(line => line.share.high.units - line.share.low.units)
+  var figures = lines.map(line => line.share.low.units), rounded = List<Size>()
+  for at, width in widths {
+    if width == 0 { continue }
+    division = divided(left.mul(nat(width)), nat(widths.sum()))
+    figures[at] += Int(division.quotient.to_u64() else panic("it's 100% at most"))
+    if not division.remainder.is_zero() { rounded.push(at) }
+  }
+
+  for at in rounded[..hundred - figures.sum()] { figures[at] += 1 }
+
+  var narrowed = List<BlendLine>()
+  for at, line in lines {
+    figure = percent_of(figures[at])
+    if figure > 0 {
+      narrowed.push(BlendLine { ..line, share: Share { low: figure, high: figure } })
+    }
+  }
+
+  narrowed
+}
+
+fn estimate_of(book: Book, lines: [BlendLine], ingredient: Ingredient, weight: Nat) -> Nat {
+  var sum = nat(0)
+  for line in estimated(lines) {
+    (added, inner) = (share_of(weight, line.share.low), breakdown(book, line.name))
+    if means(line.name, ingredient) { sum = sum.add(added) }
+    if not inner.is_empty() { sum = sum.add(estimate_of(book, inner, ingredient, added)) }
+  }
+
+  sum
+}
+
+data Item { ingredient: Ingredient, total: Span, estimate: Nat, sources: List<Text> }
 
 // What's in the recipe, in the label's order.
 fn items_of(book: Book, recipe: Recipe) -> List<Item> {
@@ -138,13 +174,11 @@ fn items_of(book: Book, recipe: Recipe) -> List<Item> {
   var items = ingredients.map(ingredient => Item {
     ingredient,
     total: total_of(book, recipe, ingredient),
+    estimate: estimate_of(book, lines_of(recipe), ingredient, whole()),
     sources: trace_of(book, recipe, ingredient),
   })
 
-  items.sort_with((first, second) => {
-    first.total.low.add(first.total.high).compare(second.total.low.add(second.total.high)) > 0
-  })
-
+  items.sort_with((first, second) => first.estimate.compare(second.estimate) > 0)
   items
 }
 

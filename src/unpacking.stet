@@ -29,7 +29,10 @@ spec fn is_resolved(part: Part, nodes: [Node], book: Book) -> Bool {
 }
 
 spec fn is_line(part: Part, name: Name, low: Percent, high: Percent) -> Bool {
-  part.written_as == name and part.share.low == low and part.share.high == high
+  part.written_as == name
+    and part.share.low == low
+    and part.share.high == high
+    and low <= part.estimate <= high
 }
 
 spec fn can_be_whole(blend: Blend) -> Bool {
@@ -37,12 +40,14 @@ spec fn can_be_whole(blend: Blend) -> Bool {
     and blend.lines.sum(line => line.share.high.units) >= 100_000_000_000
 }
 
-// A blend's node has a part for each line of its breakdown, which can come to 100%.
+// A blend's node has a part for each line of its breakdown, which can come to 100%, and their
+// estimates are a batch of it.
 spec fn has_its_lines(node: Node, book: Book) -> Bool {
   some(:blend(at)) = node.material else return node.material is not none and node.parts.is_empty()
   at < book.blends.size
     and can_be_whole(book.blends[at])
     and node.parts.size == book.blends[at].lines.size
+    and estimates.is_batch(node.parts.map(part => part.estimate), book.blends[at])
     and every row, line in book.blends[at].lines {
       is_line(node.parts[row], line.name, line.share.low, line.share.high)
     }
@@ -121,7 +126,7 @@ pub fn unpack(catalog: Catalog, recipe: Recipe) -> Formula {
 
     node = unpacking.place(catalog, line.name, recipe.name)
     share = Share { low: line.percent, high: line.percent }
-    parts.push(Part { node, written_as: line.name, share })
+    parts.push(Part { node, written_as: line.name, share, estimate: line.percent })
   }
 
   Formula { nodes: unpacking.nodes + [Node { title: recipe.name.written, parts }] }
@@ -171,6 +176,7 @@ fn Unpacking.unpack_blend(edit self, catalog: Catalog, blend: Blend) -> List<Par
     every part in result { is_resolved(part, @nodes, catalog.book) }
   }
 
+  claim if succeeds { estimates.is_batch(result.map(part => part.estimate), blend) }
   claim if succeeds {
     result.size == blend.lines.size and every row, line in blend.lines {
       is_line(result[row], line.name, line.share.low, line.share.high)
@@ -190,6 +196,7 @@ fn Unpacking.unpack_blend(edit self, catalog: Catalog, blend: Blend) -> List<Par
   if @open.find(blend.name) is some(start) { fail Problem.cycle(@open[start..] + [blend.name]) }
   if not blend.is_complete() { fail Problem.incomplete_blend(blend) }
 
+  figures = estimates.of(blend)
   @open.push(blend.name)
   var parts = List<Part>()
   for row, line in blend.lines {
@@ -197,7 +204,7 @@ fn Unpacking.unpack_blend(edit self, catalog: Catalog, blend: Blend) -> List<Par
     invariant (old @nodes).is_prefix_of(@nodes) and @open == old @open + [blend.name]
 
     node = @place(catalog, line.name, blend.name)
-    parts.push(Part { node, written_as: line.name, share: line.share })
+    parts.push(Part { node, written_as: line.name, share: line.share, estimate: figures[row] })
   }
 
   _ = @open.pop()
