@@ -1,4 +1,5 @@
 // Short ways to write test data.
+import json
 import unicode
 import ./books { Blend, BlendLine, Book, Ingredient, Recipe, RecipeLine }
 import ./catalogs { Catalog }
@@ -97,4 +98,10 @@ pub fn cream_book() -> Book {
       ),
     ],
   }
+}
+
+const sample: [u8] = embed "../sample/workbook.json"
+
+pub fn sample_book() -> Book {
+  json.decode_saved<Book>(sample) catch _ { panic("the sample is a workbook") }
 }

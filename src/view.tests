@@ -1,10 +1,13 @@
 // A Session runs the view with no terminal.
 import io
+import json
 import system { FakeDisk }
 import extra/tui { Style }
 import ./books { Book }
 import ./changes { Shelf }
-import ./fixtures { blend_of, catalog_of, cream_book, ingredient_of, market_of, recipe_of }
+import ./fixtures {
+  blend_of, catalog_of, cream_book, ingredient_of, market_of, recipe_of, sample_book,
+}
 import ./reports
 import ./store
 import ./styles
@@ -40,6 +43,17 @@ fn Desk.style_of(edit self, text: Str) -> Style? {
 
 // Whether the screen has this text, whatever the spacing.
 fn shows(screen: Str, text: Str) -> Bool { screen.words().list().join(" ").contains(text) }
+
+// Saves the workbook, and starts the form on it.
+fn Desk.on_file(take book: Book) -> Desk {
+  store.save(".", book)
+  Desk(book)
+}
+
+// What the form says of the last change or undo, in its box or below the lists.
+fn Desk.message(self) -> Str {
+  if @app.dialog is some(:form(form)) { form.error } else { @app.notice.text }
+}
 
 test "each list shows the selected record's rows" {
   var desk = Desk(cream_book())
@@ -187,6 +201,43 @@ test "wherever the disk fails, the next start has what's shown, or the form says
   Disk.restart(second)
   expect store.load(".").book == desk.app.catalog.book
     or (faults > 0 and shows(screen, "may be in the file"))
+}
+
+const workbook: Path = "./workbook.json"
+
+const changed_outside =
+  "Not saved: workbook.json was changed outside the form. Quit and start again."
+
+test "a ban that's added in an editor isn't wiped by the next change" {
+  var desk = Desk.on_file(sample_book()), edited = sample_book()
+  edited.markets[2].rules += market_of("US", "Niacinamide: banned").rules
+  io.save(workbook, json.encode(edited))
+  screen = desk.press("3aUrea\r")
+  expect io.read_text(workbook) == json.encode(edited)
+  expect desk.message() == changed_outside and shows(screen, "was changed outside the form.")
+  expect desk.app.catalog.book == sample_book()
+
+  desk = Desk(store.load(".").book)
+  expect shows(desk.press("5{right}{right}"), "Niacinamide 2 BANNED")
+  _ = desk.press("3aUrea\r")
+  edited.ingredients.push(ingredient_of("Urea"))
+  expect store.load(".").book == edited
+}
+
+test "a damaged file stops changes and undo, until the workbook is put back in any layout" {
+  var desk = Desk.on_file(sample_book())
+  _ = desk.press("3aUrea\r")
+  (kept, damaged) = (io.read_text(workbook), `{"recipes": [`)
+  io.save(workbook, damaged)
+  screen = desk.press("u")
+  expect io.read_text(workbook) == damaged and shows(screen, changed_outside)
+  _ = desk.press("aTalc\r")
+  expect io.read_text(workbook) == damaged and desk.message() == changed_outside
+
+  _ = desk.press(escape)
+  io.save(workbook, kept.lines().map(line => line.trim()).join("\n"))
+  _ = desk.press("u")
+  expect store.load(".").book == sample_book()
 }
 
 test "a new name is asked about as soon as it's entered" {
