@@ -5,8 +5,7 @@
 2. **Should a label be withheld when an ingredient is over its limit or unchecked?** It's still shown, under a line that says so, since the specialist needs it to mend the formula.
 3. **Should a rename ask first, if lines or rows already have the new name?** It takes them over silently, which suits mending a typo. But renaming Squalane to Squalene and back also renames a supplier's line for Squalene, and a ban on it. Only `u` parts them again.
 4. **Should an exported sheet be withdrawn once it's out of date?** It stays as it was, with no date, even if the recipe is now over a limit or has no label. It could be dated, rewritten or removed.
-5. **Does anything else edit the workbook's file, such as a colleague through a synced folder?** An edit that's made while the form is open is lost at its next change, with no warning. The form could refuse to save instead.
-6. **Should the letter keys work while the keyboard is set to Hangul?** They don't, so `ㅁ` isn't taken for `a`, and she has to switch back after each Korean name.
+5. **Should the letter keys work while the keyboard is set to Hangul?** They don't, so `ㅁ` isn't taken for `a`, and she has to switch back after each Korean name.
 
 ## Rules that must always hold
 1. I never get a label for a recipe that doesn't total exactly 100%.
@@ -16,6 +15,7 @@
 5. An ingredient that has no limit in my table is reported as unchecked, and never as passed.
 6. An excess is traced to every blend that brings the ingredient in, and to no other.
 7. What the form has accepted is saved, and a file that it can't read is left alone.
+8. The form never saves over an edit that was already in the file.
 
 ## Other rules
 - A percentage has up to nine places. More is refused and not rounded, and so is a comma or a footnote's mark, as in `1²`.
@@ -37,4 +37,5 @@
 - The last 50 changes can be undone, until the form is closed.
 - A change that can't be saved isn't made, and is taken out of the file if it got that far. If that fails too, the form says that it may be there.
 - An exported sheet replaces the recipe's last one, and doesn't follow later changes. A character that a file's name can't hold is written as `%` and its code.
-- A workbook can be open in only one window. Edit its file by hand only while the form is closed.
+- A workbook can be open in only one window.
+- Each change and undo is refused while the file can't be read, is damaged, or holds a different workbook from the one that the form last read or saved. Viewing and exporting still work, from the workbook that's shown. Another layout, a missing file and what the form's own failed save left are no obstacle.

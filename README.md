@@ -15,6 +15,8 @@ tmp/main tmp/workbook
 
 The sample's limits are only examples, and aren't the law anywhere. To start from nothing, name a new folder. Each change is saved at once in its `workbook.json`.
 
+If you edit that file while the form is open, the form refuses every change until you quit and start again. An edit at the very moment of a save can still be missed.
+
 ## Keys
 The bottom line shows the keys that work where you are.
 
@@ -50,6 +52,7 @@ Each proof is about the calls that finish, and none rules out a panic. They take
 | A trace has every blend that brings the ingredient in, and no other. Each of its lines is under the blend that has it, with the exact amount that this route adds. | Which ingredient is traced, the lines' order and wording, and how often a repeated line or blend is listed. |
 | After a rename or a merge, every line and market row has the same figures. If it meant a material, it still means that one, or the one that it was merged into. If it meant none, it keeps its name. | That the totals then stay the same, or add up, and that a fair change is accepted. |
 | No workbook is saved unless the read at the start succeeded, or found no file. The function that changes the open workbook does so only if the save succeeded. | That a damaged file fails that read, that every change goes through that function, the lock, what's written where, and putting the file back after a failed save. |
+| Before each save, as part of the same change, the file was read and was missing, or held the open workbook or one on the list of what failed saves left. | Keeping that list, that a fair change is accepted, and the message. |
 
 That no name is printed twice, and no two names of one ingredient, is checked each time a label is built, and the label is refused otherwise.
 
@@ -58,6 +61,7 @@ Tests cover the right-hand column above, and these:
 - Whole sheets and traces of random workbooks, sound and faulty, against a slow model that follows every route (`model.tests`).
 - Runs of renames and merges on random workbooks, with every total and limit compared after each (`renames.tests`).
 - Reading what's typed, the other edits, undo, and the marks, colors and wording on the screen.
+- Runs of changes, undo, disk faults and outside edits to the file (`outside_edits.tests`).
 - Saving and loading, under simulated crashes and disk faults, and keeping a second window out.
 - Size: `test/run.py` starts the program on 10,000 ingredients, 2,000 blends nested 10 deep and 20 markets, makes a change and exports the labels, in about two seconds.
 

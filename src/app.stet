@@ -1,4 +1,5 @@
 // The state of the form, and what the specialist can do to it.
+import io
 import ./books { Book }
 import ./catalogs { Catalog }
 import ./changes { Change, Shelf }
@@ -30,6 +31,7 @@ pub data App {
   // The state is copied at each key, so whatever is large is frozen.
   catalog: Frozen<Catalog>,
   earlier: List<Frozen<Catalog>> = [],
+  leftovers: store.Leftovers = [],
   shelf: Shelf = :recipes,
   cursors: [Cursor; 4] = [Cursor {}; 4],
   // While this is set, it's shown in place of the shelf.
@@ -234,14 +236,25 @@ pub fn App.undo(edit self) {
 
 // The save comes first, so that the screen never shows work that would be lost.
 fn App.replace_catalog(edit self, take catalog: Frozen<Catalog>) {
+  claim before store.check_unedited(_, shown, _) { shown == old @catalog.book }
   claim if fails { @catalog.book == old @catalog.book }
   claim if succeeds {
     @catalog.book == old catalog.book
       and any store.save(folder, saved) returned _ { folder == @folder and saved == @catalog.book }
   }
 
+  _ = store.check_unedited(@folder, @catalog.book, edit @leftovers) catch e {
+    reason = match e {
+      store.OutsideEdit(_) => "workbook.json was changed outside the form. Quit and start again."
+      io.Error(error) => "{error}"
+    }
+
+    fail Refusal { message: "Not saved: {reason}" }
+  }
+
   store.save(@folder, catalog.book) catch e {
-    store.put_back(@folder, @catalog.book) catch _ {
+    @leftovers.push(Frozen.of(catalog.book))
+    store.put_back(@folder, @catalog.book, edit @leftovers) catch _ {
       fail Refusal { message: "Not saved, but it may be in the file until a save succeeds: {e}" }
     }
 
@@ -249,6 +262,7 @@ fn App.replace_catalog(edit self, take catalog: Frozen<Catalog>) {
   }
 
   @catalog = catalog
+  @leftovers.clear()
   for shelf in Shelf.all {
     @cursors[Int(shelf)] = @cursors[Int(shelf)].within(@catalog.book, shelf)
   }

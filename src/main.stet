@@ -12,6 +12,12 @@ import ./view
 
 // Nothing is saved unless the folder was locked, and its workbook was read.
 claim before store.save(_, _) { store.lock returned _ and store.load returned _ }
+
+// Nor unless the file was checked for outside edits, as part of this very change.
+claim before store.save(folder, _) inside App.replace_catalog {
+  last store.check_unedited(checked, _, _) returned _ and checked == folder
+}
+
 claim never uses files except [store.lock, store.read_book, store.save, store.export]
 
 // Builds cosmetic ingredient labels. The workbook is kept in FOLDER.

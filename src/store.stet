@@ -21,12 +21,35 @@ pub fn load(folder: Path) -> Catalog {
     io.read returned _ or io.read failed io.Error { reason: :missing, .. }
   }
 
-  Catalog(read_book(folder))
+  Catalog(read_book(folder) else Book {})
 }
 
-fn read_book(folder: Path) -> Book {
-  saved = io.read(book_file(folder)) catch io.Error { reason: :missing, .. } { return Book {} }
+fn read_book(folder: Path) -> Book? {
+  saved = io.read(book_file(folder)) catch io.Error { reason: :missing, .. } { return none }
   json.decode_saved<Book>(saved)
+}
+
+// The file is damaged, or holds a workbook that the form didn't put there.
+pub data OutsideEdit {}
+
+// The workbooks that the form's own failed saves may have left in the file.
+pub type Leftovers = List<Frozen<Book>>
+
+// Returns what the file holds, and fails unless the form may save over that. Leftovers that aren't
+// there are forgotten, since only an edit could bring them back.
+pub fn check_unedited(folder: Path, shown: Book, edit leftovers: Leftovers) -> Book? {
+  claim if succeeds {
+    any read_book(from) returned found { from == folder and found == result }
+  }
+
+  claim if succeeds and result is some(book) {
+    book == shown or any leftover in old leftovers { leftover.value == book }
+  }
+
+  found = read_book(folder) catch json.Error(_) { fail OutsideEdit {} }
+  leftovers.retain(leftover => found == leftover.value)
+  if found is some(book) and book != shown and leftovers.is_empty() { fail OutsideEdit {} }
+  found
 }
 
 pub fn save(folder: Path, book: Book) {
@@ -36,8 +59,15 @@ pub fn save(folder: Path, book: Book) {
 }
 
 // A save can fail after it has replaced the file. This makes it hold the earlier workbook again.
-pub fn put_back(folder: Path, book: Book) {
-  if read_book(folder) != book { save(folder, book) }
+pub fn put_back(folder: Path, book: Book, edit leftovers: Leftovers) {
+  if (check_unedited(folder, book, edit leftovers) else Book {}) == book { return }
+  save(folder, book) catch e {
+    // This save may have replaced the file too, and then the leftover is gone.
+    _ = check_unedited(folder, book, edit leftovers) catch _ {}
+    fail e
+  }
+
+  leftovers.clear()
 }
 
 // Saves a recipe's sheet in labels/, and returns the file's name.

@@ -33,3 +33,18 @@ test "any workbook reads back as it was saved" (seed: u64) {
   save(".", book)
   expect load(".").book == book
 }
+
+test "whatever was typed, the form's own save isn't taken for an edit" (text: Text, seed: u64) {
+  var rng = random.new(seed), typed = random_book(edit rng), leftovers: Leftovers = []
+  if Name.read(text) is some(name) { typed.recipes.push(books.Recipe { name }) }
+  save(".", typed)
+  expect check_unedited(".", typed, edit leftovers) == typed
+}
+
+test "an edit that's made while a save fails isn't put back" {
+  edited = Book { ..cream_book(), markets: [] }
+  save(".", edited)
+  var leftovers: Leftovers = [Frozen.of(Book { ..cream_book(), recipes: [] })]
+  expect put_back(".", cream_book(), edit leftovers) fails OutsideEdit {}
+  expect load(".").book == edited
+}

@@ -240,6 +240,35 @@ test "a damaged file stops changes and undo, until the workbook is put back in a
   expect store.load(".").book == sample_book()
 }
 
+test "a file that can't be read isn't saved over" {
+  var desk = Desk.on_file(cream_book())
+  _ = desk.press("3aOil\r")
+  (before, book) = (io.read_text(workbook), copy desk.app.catalog.book)
+  Fs.failing_calls = [0]
+  _ = desk.press(each("aWax\r", "dy", "u"))
+  expect desk.message().starts_with("Not saved: ") and desk.message() != changed_outside
+  expect io.read_text(workbook) == before and desk.app.catalog.book == book
+}
+
+test "the labels can be viewed and exported after an outside edit" {
+  var desk = Desk.on_file(cream_book())
+  io.save(workbook, "\{}")
+  expect shows(desk.press("dy"), changed_outside)
+  expect shows(desk.press("5v"), "== EU ==")
+  expect shows(desk.press("qx"), "Exported to labels/Cream.txt")
+  expect io.read_text(workbook) == "\{}"
+}
+
+test "what a failed save left in the file is no obstacle to the next" {
+  var desk = Desk.on_file(cream_book())
+  Fs.syncs_before_failure = 1
+  expect shows(desk.press("dy"), "may be in the file") and store.load(".").book.recipes.is_empty()
+  expect shows(desk.press("4dy"), "may be in the file")
+  Fs.syncs_before_failure = none
+  _ = desk.press("3aOil\r")
+  expect desk.app.dialog is none and store.load(".").book == desk.app.catalog.book
+}
+
 test "a new name is asked about as soon as it's entered" {
   var desk = Desk(cream_book())
   expect shows(desk.press("{right}aEau\r1\r"), "What is Eau?")
