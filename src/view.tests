@@ -8,6 +8,7 @@ import ./changes { Shelf }
 import ./fixtures {
   blend_of, catalog_of, cream_book, ingredient_of, market_of, recipe_of, sample_book,
 }
+import ./markets { Market }
 import ./reports
 import ./store
 import ./styles
@@ -541,4 +542,34 @@ test "the last 50 changes can be undone" {
   for number in 0..52 { _ = desk.press("3aI{number}\r") }
   _ = desk.press("u".repeat(52))
   expect desk.app.catalog.book.ingredients.size == 2
+}
+
+// A market in which the cream's tab has this mark.
+fn market_marked(mark: Str, name: Str) -> Market {
+  others = "Water: free; Glycerin: free; Tea Extract: free"
+  market_of(name, match mark {
+    "✓" => "{others}; Phenoxyethanol: 2"
+    "✗" => "{others}; Phenoxyethanol: 1"
+    else => others
+  })
+}
+
+test "the one failing market of 20 is counted, and is named once it's selected" {
+  passing =
+    "Korea Japan China Taiwan Vietnam Thailand Malaysia Singapore Indonesia India Australia "
+      + "Canada Mexico Brazil Chile EU UK US Norway"
+  var book = Book { ..cream_book(), markets: passing.words().map(name => market_marked("✓", name)) }
+  book.markets.push(market_marked("✗", "Turkey"))
+  var desk = Desk(book)
+  first = desk.press("5")
+  expect first.contains("✓ Korea") and first.contains("1 ✗  0 ?  19 ✓")
+  last = desk.press(right.repeat(19))
+  expect last.contains("✗ Turkey") and last.contains("1 ✗  0 ?  19 ✓")
+}
+
+test "tabs that all fit have no signs and no count" {
+  var desk = Desk(sample_book())
+  lines = desk.press("5").lines().map(line => Text(line))
+  expect lines[1] == "←→  ✗ EU (example)   ✗ Korea (example)   ? US (example)"
+  expect lines[2].starts_with("╭ EU (example): Green Tea Cream")
 }
