@@ -1,7 +1,9 @@
 // A Session runs the view with no terminal.
 import io
 import json
+import random
 import system { FakeDisk }
+import unicode
 import extra/tui { Style }
 import ./books { Book }
 import ./changes { Shelf }
@@ -572,4 +574,40 @@ test "tabs that all fit have no signs and no count" {
   lines = desk.press("5").lines().map(line => Text(line))
   expect lines[1] == "←→  ✗ EU (example)   ✗ Korea (example)   ? US (example)"
   expect lines[2].starts_with("╭ EU (example): Green Tea Cream")
+}
+
+test "every market's standing is on the screen, whichever is selected" (seed: u64) {
+  var rng = random.new(seed), book = cream_book(), titles = List<Text>()
+  book.markets.clear()
+  for at in 0..1 + rng.below(24) {
+    mark = ["✓", "✓", "✓", "?", "✗"][rng.below(5)]
+    name = "M{at}{["a", "국"][rng.below(2)].repeat(rng.below([4, 12, 60][rng.below(3)]))}."
+    book.markets.push(market_marked(mark, name))
+    titles.push("{mark} {name}")
+  }
+
+  count = ["✗", "?", "✓"].map(mark => "{titles.count(title => title.starts_with(mark))} {mark}")
+  columns = 20 + rng.below(140)
+  var desk = Desk(book)
+  desk.session.resize((columns, 24))
+  _ = desk.press("5")
+  for selected, title in titles {
+    screen = desk.press(if selected == 0 { "" } else { right })
+    expect desk.app.market == selected
+
+    tabs = screen.lines()[1]
+    expect titles.all(each => tabs.contains(each)) or screen.contains(count.join("  "))
+
+    // The selected tab is whole, unless it fills the row alone. No other tab is cut.
+    whole = titles.count(each => tabs.contains(each))
+    expect tabs.count("✓") + tabs.count("?") + tabs.count("✗") == max(whole, 1)
+    if not tabs.contains(title) {
+      expect whole == 0 and tabs.contains(unicode.first_graphemes(title, 3))
+      expect tui.display_width(title) + 2 + tui.display_width("‹  ›") > columns
+    }
+
+    first = titles.find_where(each => tabs.contains(each)) else selected
+    expect tabs.contains("‹") == (first > 0)
+    expect tabs.contains("›") == (first + max(whole, 1) < titles.size)
+  }
 }
