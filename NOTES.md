@@ -16,6 +16,7 @@
 6. An excess is traced to every blend that brings the ingredient in, and to no other.
 7. What the form has accepted is saved, and a file that it can't read is left alone.
 8. The form never saves over an edit that was already in the file.
+9. If any market fails, the Labels screen shows it, whichever market is selected.
 
 ## Other rules
 - A percentage has up to nine places. More is refused and not rounded, and so is a comma or a footnote's mark, as in `1²`.
@@ -34,6 +35,7 @@
 - A market's row may name a substance that isn't an ingredient yet, but not a blend.
 - A market refuses a second row for one ingredient. If a merge or a new other name leaves it several, the strictest limit and the first label name apply. A new label name that an earlier row would override is refused.
 - If a market's table would print two ingredients under one name, or under two names of one ingredient, that market alone gets no label.
+- When the markets' tabs don't all fit, as many whole ones are shown as do, always with the selected one, and `‹` or `›` on each side that has more. A line below then counts all markets, as in `1 ✗  0 ?  19 ✓`. A name is cut only if it can't fit alone, and a mark or the count never is.
 - The last 50 changes can be undone, until the form is closed.
 - A change that can't be saved isn't made, and is taken out of the file if it got that far. If that fails too, the form says that it may be there.
 - An exported sheet replaces the recipe's last one, and doesn't follow later changes. A character that a file's name can't hold is written as `%` and its code.

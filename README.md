@@ -35,6 +35,7 @@ The bottom line shows the keys that work where you are.
 
 ## Reading a label
 - Within the suppliers' ranges, the order is an estimate. It's that of one batch that the breakdowns allow, and a real batch may differ. Limits are checked against the top of each range, and never against the estimate.
+- A market's tab has `✗` if an ingredient is over or there's no label, `?` if one is unchecked, and `✓` if all passed. When the tabs don't all fit, a line below them counts every market's mark.
 
 ## What's proved
 Each proof is about the calls that finish, and none rules out a panic. They take two names to be the same if they have the same key, which is the name without its case, spaces and so on. Working out that key is only tested.
@@ -47,7 +48,7 @@ Each proof is about the calls that finish, and none rules out a panic. They take
 | A label is in descending order for one batch that the breakdowns allow: each line is within its range, and each blend makes exactly 100%. So no ingredient comes after one that it exceeds in every batch. | Which batch that is: the sharing by widths, and who gets the last billionths. The order of a tie. |
 | An ingredient goes by its market's first label name for it, or else by its own name. | |
 | An ingredient is judged over exactly when the top of its range passes a limit that the market has under any of its names, and the limit cited is the strictest. It's judged unchecked exactly when no such row gives a limit or says `free`. | The size of the excess. |
-| A market's tab has `✓`, and its summary says that all were checked, exactly when every ingredient passed. A check says `ok` exactly when its ingredient passed. | Putting those on the screen and the sheet. |
+| A market's tab has `✓`, and its summary says that all were checked, exactly when every ingredient passed. A check says `ok` exactly when its ingredient passed. | Putting those on the screen and the sheet, and the count under crowded tabs. |
 | The top of a total is rounded up to be shown, to a number that's over a limit exactly when the total is. | Writing that number's digits, and which way other figures are rounded. |
 | A trace has every blend that brings the ingredient in, and no other. Each of its lines is under the blend that has it, with the exact amount that this route adds. | Which ingredient is traced, the lines' order and wording, and how often a repeated line or blend is listed. |
 | After a rename or a merge, every line and market row has the same figures. If it meant a material, it still means that one, or the one that it was merged into. If it meant none, it keeps its name. | That the totals then stay the same, or add up, and that a fair change is accepted. |
@@ -73,4 +74,4 @@ Tests cover the right-hand column above, and these:
 | From recipe to label | `estimates`, `formulas` (totals), `unpacking`, `labels`, `traces`, `reports` |
 | Only for proofs | `routes` (a total, in the workbook's terms), `trace_terms`, `kept_rows` (renames and merges) |
 | The form's state | `app`, `forms`, `shelves` |
-| The screen | `main`, `view`, `shelf_view`, `label_view`, `dialogs`, `styles` |
+| The screen | `main`, `view`, `shelf_view`, `label_view`, `market_tabs`, `dialogs`, `styles` |

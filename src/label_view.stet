@@ -3,8 +3,9 @@ import extra/term_ui as ui
 import extra/tui { Style }
 import ./app { App, Labels }
 import ./labels { Entry, Label }
+import ./market_tabs
 import ./markets { Verdict }
-import ./reports { Report, Section }
+import ./reports { Report }
 import ./styles
 import ./traces
 
@@ -20,12 +21,7 @@ pub fn show(edit app: App, shown: Labels) {
     :blocked(reason) => no_label("Labels", reason)
     :ready(report) => {
       var market = app.market
-      titles = report.sections.map(tab_title)
-      ui.row(gap: 1, () => {
-        ui.label("←→", style: styles.muted)
-        ui.tabs("markets", titles.map(title => title[..]), edit market, takes_focus: false)
-      })
-
+      market_tabs.show(report.sections, edit market)
       app.select_market(market)
       match report.sections[app.market].outcome {
         :label(label) => label_panels(edit app, report, label)
@@ -42,27 +38,13 @@ pub fn show(edit app: App, shown: Labels) {
   }
 }
 
-// The market comes first, since a long title loses its end, and crowded tabs lose their names.
+// The market comes first, since a long title loses its end.
 fn panel_title(report: Report, market: Size) -> Text {
   "{report.sections[market].market}: {report.recipe}"
 }
 
 fn no_label(title: Str, reason: Str) {
   ui.panel(title, height: :fill, () => ui.text(reason, style: styles.attention))
-}
-
-fn tab_title(section: Section) -> Text {
-  // A market is ticked exactly when it has a label on which every ingredient passed.
-  claim result.starts_with("✓") == (section.outcome is :label(label) and label.is_passed())
-  claim result.starts_with("✗") == not (section.outcome is :label(label) and not label.has_excess())
-
-  mark = match section.outcome {
-    :refused(_) => "✗"
-    :label(label) if label.over_count() > 0 => "✗"
-    :label(label) => if label.unchecked_count() > 0 { "?" } else { "✓" }
-  }
-
-  "{mark} {section.market}"
 }
 
 fn label_panels(edit app: App, report: Report, label: Label) {

@@ -569,6 +569,16 @@ test "the one failing market of 20 is counted, and is named once it's selected" 
   expect last.contains("✗ Turkey") and last.contains("1 ✗  0 ?  19 ✓")
 }
 
+test "crowded tabs are stepped through one by one, and can be clicked" {
+  var desk = Desk(book_with_markets(12, "Cream"))
+  expect desk.press("5{left}").lines()[1]
+    == "←→  ? Country 00   ? Country 01   ? Country 02   ? Country 03   ? Country 04  ›"
+  expect desk.press(right.repeat(6)).lines()[1]
+    == "←→ ‹  ? Country 03   ? Country 04   ? Country 05   ? Country 06  ›"
+  expect shows(desk.press("\x1b[<0;10;2M"), "Country 03: Cream")
+  expect shows(desk.press("{right.repeat(20)}{left}"), "Country 10: Cream")
+}
+
 test "tabs that all fit have no signs and no count" {
   var desk = Desk(sample_book())
   lines = desk.press("5").lines().map(line => Text(line))
