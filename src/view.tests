@@ -458,6 +458,51 @@ test "the whole sheet and all of an ingredient's sources can be read" {
   expect shows(desk.press("qs"), "Sources of Phenoxyethanol")
 }
 
+// The text in these columns of a line of the screen.
+fn columns_of(line: Str, from: Int, to: Int) -> Text {
+  var found = "", column = 0
+  for grapheme in unicode.graphemes(line) {
+    if from <= column < to { found.add(grapheme) }
+    column += tui.display_width(grapheme)
+  }
+
+  copy found.trim()
+}
+
+// Reads the first table under v as a person would, by what's below each heading. A line with no
+// number continues the name above it. Names lose their spaces, since a line may end anywhere.
+fn first_table(screen: Str) -> List<List<Text>> {
+  lines = screen.lines().map(line => line.replace("│", " ").replace("┃", " "))
+  top = lines.find_where(line => line.contains("#")) else return []
+  starts = ["Ingredient", "Total %", "Check"].filter_map(title => lines[top].find_bytes(title))
+  [name, total, check] = starts else return []
+
+  var rows = List<List<Text>>()
+  for line in lines[top + 1..] {
+    if line.is_blank() or line.contains("↑↓") { break }
+    if not columns_of(line, 0, name).is_empty() or rows.is_empty() {
+      rows.push(["", columns_of(line, total, check), columns_of(line, check, line.size)])
+    } else if not columns_of(line, total, line.size).is_empty() {
+      return []
+    }
+
+    rows[rows.size - 1][0].add(columns_of(line, name, total).replace(" ", ""))
+  }
+
+  rows
+}
+
+test "under v, a long name continues in its own column" {
+  long = "Hydroxyethyl Acrylate/Sodium Acryloyldimethyl Taurate Copolymer"
+  var desk = Desk(sample_book())
+  rows = first_table(desk.press("3/Squalane\re\x15{long}\r5v"))
+  expect rows.first() == ["Aqua", "73.84-75.1", "ok, free"]
+  expect rows[3] == [long.replace(" ", ""), "4", "ok, free"]
+
+  _ = desk.press("qx")
+  expect io.read_text("./labels/Green Tea Cream.txt").contains("\n 4  {long}  4  ")
+}
+
 test "x exports the sheet, whatever the recipe is called" {
   var book = cream_book()
   (name, file) = each(("수분 크림", "수분 크림.txt"), ("../O/W 5%", "..%2fO%2fW 5%25.txt"))
