@@ -11,6 +11,7 @@ import ./fixtures {
   blend_of, catalog_of, cream_book, ingredient_of, market_of, recipe_of, sample_book,
 }
 import ./markets { Market }
+import ./random_books
 import ./reports
 import ./store
 import ./styles
@@ -501,6 +502,32 @@ test "under v, a long name continues in its own column" {
 
   _ = desk.press("qx")
   expect io.read_text("./labels/Green Tea Cream.txt").contains("\n 4  {long}  4  ")
+}
+
+test "under v, every name, total and check is whole and under its heading" (seed: u64) {
+  var rng = random.new(seed), book = random_books.random_book(edit rng)
+  book.markets.truncate(1)
+  for edit rule in book.markets[0].rules { rule.label_name = none }
+  for at, edit ingredient in book.ingredients {
+    pieces = ["Acrylate", "/", " ", "-", "폴리머", "e\u{301}"]
+    long = List.filled_by(rng.below(40), _ => pieces[rng.below(pieces.size)]).join("")
+    ingredient.other_names.push(ingredient.name)
+    ingredient.name = fixtures.named("N{at}{long}")
+  }
+
+  :label(label) = reports.build(catalog_of(book), book.recipes[0]).sections[0].outcome
+    else panic("a table with no label names refuses no label")
+  expected: List<List<Text>> = label.entries.map(entry => {
+    [entry.name.written.replace(" ", ""), entry.total.range_text(), reports.check_text(entry)]
+  })
+
+  // The window changes size while the sheet is open.
+  var desk = Desk(book)
+  _ = desk.press("5v")
+  for columns in [80, 72 + rng.below(20), 92 + rng.below(200)] {
+    desk.session.resize((columns, 200))
+    expect first_table(desk.press("")) == expected
+  }
 }
 
 test "x exports the sheet, whatever the recipe is called" {
