@@ -36,6 +36,7 @@
 - A market refuses a second row for one ingredient. If a merge or a new other name leaves it several, the strictest limit and the first label name apply. A new label name that an earlier row would override is refused.
 - If a market's table would print two ingredients under one name, or under two names of one ingredient, that market alone gets no label.
 - When the markets' tabs don't all fit, as many whole ones are shown as do, always with the selected one, and `‹` or `›` on each side that has more. A line below then counts all markets, as in `1 ✗  0 ?  19 ✓`. A name is cut only if it can't fit alone, and a mark or the count never is.
+- Under `v`, a long name continues within its own column, and its total and check stay under their headings, on its first line. On a screen too narrow for even one letter of a name, a row wraps as plain text. The exported sheet never wraps.
 - The last 50 changes can be undone, until the form is closed.
 - A change that can't be saved isn't made, and is taken out of the file if it got that far. If that fails too, the form says that it may be there.
 - An exported sheet replaces the recipe's last one, and doesn't follow later changes. A character that a file's name can't hold is written as `%` and its code.

@@ -64,7 +64,7 @@ Tests cover the right-hand column above, and these:
 - Reading what's typed, the other edits, undo, and the marks, colors and wording on the screen.
 - Runs of changes, undo, disk faults and outside edits to the file (`outside_edits.tests`).
 - Saving and loading, under simulated crashes and disk faults, and keeping a second window out.
-- Size: `test/run.py` starts the program on 10,000 ingredients, 2,000 blends nested 10 deep and 20 markets, makes a change and exports the labels, in about two seconds.
+- Size: `test/run.py` starts the program on 10,000 ingredients, 2,000 blends nested 10 deep and 20 markets, makes a change, and views and exports the labels, in about two seconds.
 
 ## The files in src/
 | Job | Modules |
@@ -74,4 +74,4 @@ Tests cover the right-hand column above, and these:
 | From recipe to label | `estimates`, `formulas` (totals), `unpacking`, `labels`, `traces`, `reports` |
 | Only for proofs | `routes` (a total, in the workbook's terms), `trace_terms`, `kept_rows` (renames and merges) |
 | The form's state | `app`, `forms`, `shelves` |
-| The screen | `main`, `view`, `shelf_view`, `label_view`, `market_tabs`, `dialogs`, `styles` |
+| The screen | `main`, `view`, `shelf_view`, `label_view`, `market_tabs`, `dialogs`, `reader`, `styles` |

@@ -6,6 +6,7 @@ import ./changes { Change, Shelf }
 import ./forms { Field, Form, Purpose }
 import ./labels { Entry }
 import ./names { Name }
+import ./reader
 import ./reports { Report }
 import ./shelves { Note }
 import ./store
@@ -21,7 +22,7 @@ pub type Dialog =
   | confirm(question: Text, change: Change)
   | identify(Name)
   | find(in_rows: Bool)
-  | reader(title: Text, lines: Frozen<List<Text>>)
+  | reader(title: Text, lines: Frozen<List<reader.Line>>)
 
 // The labels of the recipe that's selected, or why there are none.
 pub type Labels = ready(Report) | blocked(Text)
@@ -127,7 +128,7 @@ pub fn App.edit_rule(edit self, entry: Entry) {
   @dialog = :form(form)
 }
 
-pub fn App.open_reader(edit self, title: Str, take lines: List<Text>) {
+pub fn App.open_reader(edit self, title: Str, take lines: List<reader.Line>) {
   @dialog = :reader(title, Frozen.of(lines))
 }
 

@@ -5,6 +5,7 @@ import ./books { Book }
 import ./changes { Change }
 import ./forms { Field, Form, Input }
 import ./names { Name }
+import ./reader
 import ./styles
 
 const width: ui.Length = :fixed(68)
@@ -100,9 +101,9 @@ fn choice(key: Char, meaning: Str) -> Bool {
 }
 
 // For what's too long to fit on the labels' screen.
-fn reader_dialog(edit app: App, title: Str, lines: [Text]) {
+fn reader_dialog(edit app: App, title: Str, lines: [reader.Line]) {
   ui.dialog("reader", title, width: :percent(100), height: :percent(100), () => {
-    ui.scroll_list("lines", lines.size, at => ui.text(lines[at]))
+    reader.show(lines)
     ui.label("↑↓ scroll   Esc close", style: styles.muted)
     if ui.is_pressed(:escape) or ui.is_pressed(:char('q')) { app.dialog = none }
   })

@@ -5,6 +5,7 @@ import ./app { App, Labels }
 import ./labels { Entry, Label }
 import ./market_tabs
 import ./markets { Verdict }
+import ./reader
 import ./reports { Report }
 import ./styles
 import ./traces
@@ -29,8 +30,7 @@ pub fn show(edit app: App, shown: Labels) {
       }
 
       if ui.is_pressed(:char('v'), help: "view all") {
-        sheet = report.sheet()
-        app.open_reader("All markets", sheet.lines().map(line => Text(line)))
+        app.open_reader("All markets", reader.lines_of(report.blocks()))
       }
 
       if ui.is_pressed(:char('x'), help: "export") { app.export(report) }
@@ -70,7 +70,8 @@ fn label_panels(edit app: App, report: Report, label: Label) {
     })
 
     if ui.is_pressed(:char('s'), help: "sources") {
-      app.open_reader("Sources of {entry.name}", traces.describe(report.formula, entry.total.node))
+      lines = traces.describe(report.formula, entry.total.node)
+      app.open_reader("Sources of {entry.name}", lines.map(line => reader.Line.text(line)))
     }
 
     if ui.is_pressed(:char('e'), help: "edit limit") or ui.is_pressed(:enter) {

@@ -140,32 +140,48 @@ pub fn finding(entry: Entry) -> Text {
   "{reach}, which is {excess.show(:up)} over its limit of {percents.show(limit)}%"
 }
 
-pub fn Report.sheet(self) -> Text {
-  var sheet = "Ingredient labels for {@recipe}\n"
-  for section in @sections {
-    sheet.add("\n== {section.market} ==\n")
-    sheet.add(match section.outcome {
-      :label(label) => @label_sheet(label)
-      :refused(reason) => "NO LABEL: {reason}\n"
-    })
-  }
+// An ingredient's place, name, total and check, or the headings of those.
+pub type Row = [Text; 4]
 
-  sheet
+// A piece of a sheet. A table is kept as cells, since the file and the screen each lay it out.
+pub type Block = text(Text) | table(List<Row>)
+
+pub fn Report.sheet(self) -> Text {
+  @blocks()
+    .map(block => match block {
+      :text(text) => copy text
+      :table(rows) => {
+        unicode.format_table(rows.map(row => copy row[..]), [:right, :left, :left, :left])
+      }
+    })
+    .join("")
 }
 
-fn Report.label_sheet(self, label: Label) -> Text {
-  var rows: List<List<Text>> = [["#", "Ingredient", "Total %", "Check"]]
+pub fn Report.blocks(self) -> List<Block> {
+  var blocks: List<Block> = [:text("Ingredient labels for {@recipe}\n")]
+  for section in @sections {
+    blocks.push(:text("\n== {section.market} ==\n"))
+    match section.outcome {
+      :label(label) => blocks.append(@label_blocks(label))
+      :refused(reason) => blocks.push(:text("NO LABEL: {reason}\n"))
+    }
+  }
+
+  blocks
+}
+
+fn Report.label_blocks(self, label: Label) -> List<Block> {
+  var rows: List<Row> = [["#", "Ingredient", "Total %", "Check"]]
   for at, entry in label.entries {
     rows.push(["{at + 1}", entry.name.written, entry.total.range_text(), check_text(entry)])
   }
 
-  var sheet = "{summary(label)}\n\n{label.list_text()}\n\n"
-  sheet.add(unicode.format_table(rows, [:right, :left, :left, :left]))
+  var findings = ""
   for entry in label.entries {
     if entry.verdict is not :over(_) { continue }
-    sheet.add("\n{finding(entry)}:\n")
-    for line in traces.describe(@formula, entry.total.node) { sheet.add("  {line}\n") }
+    findings.add("\n{finding(entry)}:\n")
+    for line in traces.describe(@formula, entry.total.node) { findings.add("  {line}\n") }
   }
 
-  sheet
+  [:text("{summary(label)}\n\n{label.list_text()}\n\n"), :table(rows), :text(findings)]
 }

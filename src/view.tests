@@ -530,6 +530,23 @@ test "under v, every name, total and check is whole and under its heading" (seed
   }
 }
 
+test "under v, a sheet that fits is laid out as it's exported" {
+  var desk = Desk(cream_book())
+  desk.session.resize((120, 60))
+  shown = desk.press("5v").lines()[1..].map(line => columns_of(line, 2, 118))
+  report = reports.build(catalog_of(cream_book()), cream_book().recipes[0])
+  expect shown.starts_with(report.sheet().lines().map(line => Text(line.trim())))
+}
+
+test "under v, a screen that's too narrow for a table still has each total and check" {
+  var desk = Desk(cream_book())
+  desk.session.resize((26, 60))
+  expect shows(
+    desk.press("5v").replace("│", " ").replace("┃", " "),
+    "3 Phenoxyethanol 0.88-1.13 OVER 1%",
+  )
+}
+
 test "x exports the sheet, whatever the recipe is called" {
   var book = cream_book()
   (name, file) = each(("수분 크림", "수분 크림.txt"), ("../O/W 5%", "..%2fO%2fW 5%25.txt"))

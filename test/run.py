@@ -86,7 +86,7 @@ def a_large_workbook(folder):
     expected = mixed(used, Fraction(25))
     over = sum(name in limits and top > Fraction(limits[name]) for name, top in expected.items())
     unchecked = sum(name not in limits for name in expected)
-    sheet = export(folder, "3aOne more\r", "Cream 0")
+    sheet = export(folder, "3aOne more\r5vq", "Cream 0")
     assert sheet.count(f"DO NOT USE: {over} over the limit, {unchecked} unchecked\n") == 20
     assert sorted(sheet.splitlines()[5].split(", ")) == sorted(expected)
     print(f"{len(expected)} ingredients on each label, {over} of them over")
