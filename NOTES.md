@@ -1,11 +1,7 @@
 # Notes
 
 ## Open questions
-1. **Do any limits cover a group, or one kind of product?** A row limits one ingredient, so a limit on all parabens together isn't checked, and a label can pass beside a row for `Parabens` that it exceeds. The alternative is a row that lists its ingredients. For leave-on and rinse-off products, keep a market table for each.
-2. **Should a label be withheld when an ingredient is over its limit or unchecked?** It's still shown, under a line that says so, since the specialist needs it to mend the formula.
-3. **Should a rename ask first, if lines or rows already have the new name?** It takes them over silently, which suits mending a typo. But renaming Squalane to Squalene and back also renames a supplier's line for Squalene, and a ban on it. Only `u` parts them again.
-4. **Should an exported sheet be withdrawn once it's out of date?** It stays as it was, with no date, even if the recipe is now over a limit or has no label. It could be dated, rewritten or removed.
-5. **Should the letter keys work while the keyboard is set to Hangul?** They don't, so `ㅁ` isn't taken for `a`, and she has to switch back after each Korean name.
+None.
 
 ## Rules that must always hold
 1. I never get a label for a recipe that doesn't total exactly 100%.
@@ -31,14 +27,15 @@
 - A recipe or a blend may have one material on several lines, and they add up.
 - A recipe gets no labels while it reaches an unknown name, a blend that contains itself, or a breakdown that can't come to 100%. Faults in blends that it doesn't use are no obstacle.
 - A trace breaks a blend down the first time it appears. Later routes to it show only their amount.
-- Renaming a material renames it in every line and market row. Lines and rows that already had the new name then mean it too. Deleting one leaves its lines as unknown names.
+- Renaming a material renames it in every line and market row. Lines and rows that already had the new name then mean it too, and it doesn't ask first. Deleting one leaves its lines as unknown names.
 - A market's row may name a substance that isn't an ingredient yet, but not a blend.
 - A market refuses a second row for one ingredient. If a merge or a new other name leaves it several, the strictest limit and the first label name apply. A new label name that an earlier row would override is refused.
+- A label that's over a limit or unchecked is still shown, under its warning.
 - If a market's table would print two ingredients under one name, or under two names of one ingredient, that market alone gets no label.
 - When the markets' tabs don't all fit, as many whole ones are shown as do, always with the selected one, and `‹` or `›` on each side that has more. A line below then counts all markets, as in `1 ✗  0 ?  19 ✓`. A name is cut only if it can't fit alone, and a mark or the count never is.
 - Under `v`, a long name continues within its own column, and its total and check stay under their headings, on its first line. On a screen too narrow for even one letter of a name, a row wraps as plain text. The exported sheet never wraps.
 - The last 50 changes can be undone, until the form is closed.
 - A change that can't be saved isn't made, and is taken out of the file if it got that far. If that fails too, the form says that it may be there.
-- An exported sheet replaces the recipe's last one, and doesn't follow later changes. A character that a file's name can't hold is written as `%` and its code.
+- An exported sheet replaces the recipe's last one, and is a record: it stays as it is until the next export. A character that a file's name can't hold is written as `%` and its code.
 - A workbook can be open in only one window.
 - Each change and undo is refused while the file can't be read, is damaged, or holds a different workbook from the one that the form last read or saved. Viewing and exporting still work, from the workbook that's shown. Another layout, a missing file and what the form's own failed save left are no obstacle.

@@ -18,7 +18,7 @@ The sample's limits are only examples, and aren't the law anywhere. To start fro
 If you edit that file while the form is open, the form refuses every change until you quit and start again. An edit at the very moment of a save can still be missed.
 
 ## Keys
-The bottom line shows the keys that work where you are.
+The bottom line shows the keys that work where you are. The letter keys need the Latin keyboard, so switch back after typing a name in Hangul.
 
 | Where | Keys |
 |---|---|
@@ -30,7 +30,7 @@ The bottom line shows the keys that work where you are.
 ## What to type
 - **A recipe's line:** `2.5`, or `qs` for what the other lines leave of 100%.
 - **A blend's line:** `2.5`, `1-5`, `1~5` or `<0.1`.
-- **A limit:** a percentage, `banned`, or `free` if you know that the market sets none. A blank is unchecked.
+- **A limit:** a percentage, `banned`, or `free` if you know that the market sets none. A blank is unchecked. A row limits one ingredient, so a limit on a group, such as all parabens together, isn't checked.
 - **A new name:** the form asks whether it's another name for an ingredient, a new ingredient or a blend. It never guesses.
 
 ## Reading a label
