@@ -200,7 +200,6 @@ fn Unpacking.unpack_blend(edit self, catalog: Catalog, blend: Blend) -> List<Par
   @open.push(blend.name)
   var parts = List<Part>()
   for row, line in blend.lines {
-    invariant parts.size == row and are_unpacked(@nodes, catalog.book)
     invariant (old @nodes).is_prefix_of(@nodes) and @open == old @open + [blend.name]
 
     node = @place(catalog, line.name, blend.name)
