@@ -35,8 +35,8 @@ pub data OutsideEdit {}
 // The workbooks that the form's own failed saves may have left in the file.
 pub type Leftovers = List<Frozen<Book>>
 
-// Returns what the file holds, and fails unless the form may save over that. Leftovers that aren't
-// there are forgotten, since only an edit could bring them back.
+// Returns what the file holds, and fails unless the form may save over that. If it may, leftovers
+// that aren't there are forgotten, since only an edit could bring them back.
 pub fn check_unedited(folder: Path, shown: Book, edit leftovers: Leftovers) -> Book? {
   claim if succeeds {
     any read_book(from) returned found { from == folder and found == result }
@@ -47,8 +47,11 @@ pub fn check_unedited(folder: Path, shown: Book, edit leftovers: Leftovers) -> B
   }
 
   found = read_book(folder) catch json.Error(_) { fail OutsideEdit {} }
+  if found is some(book) and book != shown and not leftovers.any(each => each.value == book) {
+    fail OutsideEdit {}
+  }
+
   leftovers.retain(leftover => found == leftover.value)
-  if found is some(book) and book != shown and leftovers.is_empty() { fail OutsideEdit {} }
   found
 }
 

@@ -273,6 +273,19 @@ test "what a failed save left in the file is no obstacle to the next" {
   expect desk.app.dialog is none and store.load(".").book == desk.app.catalog.book
 }
 
+test "a copy of what a failed save left can be put back after an edit" {
+  var desk = Desk.on_file(cream_book())
+  Fs.syncs_before_failure = 1
+  expect shows(desk.press("dy"), "may be in the file")
+  Fs.syncs_before_failure = none
+  kept = io.read_text(workbook)
+  io.save(workbook, each("\{}", "damaged"))
+  expect shows(desk.press("4dy"), changed_outside)
+  io.save(workbook, kept)
+  _ = desk.press("dy")
+  expect store.load(".").book == Book { ..cream_book(), markets: copy cream_book().markets[1..] }
+}
+
 test "a new name is asked about as soon as it's entered" {
   var desk = Desk(cream_book())
   expect shows(desk.press("{right}aEau\r1\r"), "What is Eau?")
