@@ -1,7 +1,7 @@
 # Notes
 
 ## Open questions
-None.
+1. Should deleting an ingredient's other name be refused while a group's member goes by it? Today it's allowed, as deleting the ingredient is. The member stays as an unknown name, so the ingredient stops counting toward the group, and only the Groups screen shows that.
 
 ## Rules that must always hold
 1. I never get a label for a recipe that doesn't total exactly 100%.
@@ -13,6 +13,9 @@ None.
 7. What the form has accepted is saved, and a file that it can't read is left alone.
 8. The form never saves over an edit that was already in the file.
 9. If any market fails, the Labels screen shows it, whichever market is selected.
+10. A market never passes a recipe while the top of a group's total is over a limit that applies, counting every source of every member exactly once.
+11. A row for the other kind never changes a check.
+12. Groups and kinds never change a printed list or an ingredient's total.
 
 ## Other rules
 - A percentage has up to nine places. More is refused and not rounded, and so is a comma or a footnote's mark, as in `1²`.
@@ -23,13 +26,27 @@ None.
 - A total is shown to nine places, with its top rounded up and its bottom down.
 - A label is ordered by estimates, the largest first. In each blend, every line starts at the bottom of its range, and what's left of 100% is shared in proportion to the ranges' widths. Each result is rounded down to nine places, and any billionths left go one each to the first lines that were rounded. An ingredient's estimate is the exact sum over its routes with those figures, and decides nothing but the order.
 - Ingredients whose estimates tie keep the order in which the recipe reaches them. Those under 1% are ordered like the rest.
-- Names match whatever their case, spaces, kind of dash or full-width forms. `TiO₂` is `TiO2`, but a mark such as `²` or `①` is never a digit. No name can mean two ingredients or blends.
+- Names match whatever their case, spaces, kind of dash or full-width forms. `TiO₂` is `TiO2`, but a mark such as `²` or `①` is never a digit. No name can mean two ingredients, blends or groups.
 - A recipe or a blend may have one material on several lines, and they add up.
-- A recipe gets no labels while it reaches an unknown name, a blend that contains itself, or a breakdown that can't come to 100%. Faults in blends that it doesn't use are no obstacle.
+- A recipe gets no labels while it reaches an unknown name, a group's name, a blend that contains itself, or a breakdown that can't come to 100%. Faults in blends that it doesn't use are no obstacle.
 - A trace breaks a blend down the first time it appears. Later routes to it show only their amount.
-- Renaming a material renames it in every line and market row. Lines and rows that already had the new name then mean it too, and it doesn't ask first. Deleting one leaves its lines as unknown names.
-- A market's row may name a substance that isn't an ingredient yet, but not a blend.
-- A market refuses a second row for one ingredient. If a merge or a new other name leaves it several, the strictest limit and the first label name apply. A new label name that an earlier row would override is refused.
+- Renaming a material renames it in every line, member and market row. Those that already had the new name then mean it too, and it doesn't ask first. Deleting one leaves its lines and members as unknown names.
+- A market's row may name a group, or a substance that isn't an ingredient yet, but not a blend.
+- A market takes one row for each "Only for" of an ingredient or a group, and refuses a second. A merge, a rename or a new other name can still leave it several.
+- The first label name wins, whatever kind its row is for. A new label name that an earlier row would override is refused.
+- A recipe's "Kind" and a row's "Only for" are `leave-on`, `rinse-off` or blank, matched as names are. Anything else is refused.
+- A row applies if it's for the recipe's kind or for no particular kind. The strictest limit that applies wins. If none gives a limit or `free`, the check is unchecked.
+- A recipe with no kind is over if it's over as either kind, and otherwise unchecked if it's unchecked as either. The strictest limit is cited.
+- Under Labels, `e` opens the row that decided the check. If that's unchecked, it opens a row with no limit that applies to a kind that's unchecked, or else a new one, with "Only for" blank.
+- A recipe's kind follows its name under Recipes, under Labels and on the sheet's first line, but isn't in the name of the sheet's file.
+- A group serves all markets. A member is an ingredient by any of its names, or a substance that isn't an ingredient yet, but never a blend or a group. So a blend or a group can't take a member's name. An ingredient may be in several groups.
+- "Counts as %" is above 0 and up to 100. A blank is saved and shown as 100.
+- A group refuses a second member for one ingredient. If it comes to have several, the ingredient counts once, at the largest percentage.
+- Renaming a group renames it in every market row, but not in a recipe's or a blend's line. Deleting a group is refused while a market's row names it.
+- A group's row can't be given a label name. One that it already had is ignored, and doesn't stop the row from being edited.
+- Each end of a group's total is the exact sum of that end of its members' totals, each at its percentage. It's shown and judged like an ingredient's. A member's own check comes only from its own rows.
+- Each group with a member in the recipe gets an unnumbered line after the ingredients, in the groups' order. It counts like an ingredient in the summary and the market's mark, and is never in the printed list.
+- One trace covers all of a group's members, with each amount as it counts toward the group.
 - A label that's over a limit or unchecked is still shown, under its warning.
 - If a market's table would print two ingredients under one name, or under two names of one ingredient, that market alone gets no label.
 - When the markets' tabs don't all fit, as many whole ones are shown as do, always with the selected one, and `‹` or `›` on each side that has more. A line below then counts all markets, as in `1 ✗  0 ?  19 ✓`. A name is cut only if it can't fit alone, and a mark or the count never is.
