@@ -106,7 +106,7 @@ fn App.build_labels(edit self) {
 fn labels_for(catalog: Catalog, recipe: Size) -> Labels {
   if catalog.book.recipes.is_empty() { return :blocked("Enter a recipe under 1 Recipes.") }
   report = reports.build(catalog, catalog.book.recipes[recipe]) catch problem {
-    return :blocked("No label for {catalog.book.recipes[recipe].name}. {problem}")
+    return :blocked("No label for {catalog.book.recipes[recipe].title()}. {problem}")
   }
 
   if report.sections.is_empty() {

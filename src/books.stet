@@ -3,6 +3,7 @@
 // A line refers to a material by name, as its supplier wrote it. So a workbook may be unfinished: a
 // name may be unknown, or a total may be off. That's only refused when a recipe is unpacked.
 import json { Json }
+import ./kinds { Kind }
 import ./markets { Market }
 import ./names { Name }
 import ./percents { Dose, Points, Share }
@@ -16,7 +17,7 @@ pub data Book {
 
 pub Book is Json { is_saved = true }
 
-pub data Recipe { name: Name, lines: List<RecipeLine> = [] }
+pub data Recipe { name: Name, kind: Kind? = none, lines: List<RecipeLine> = [] }
 pub data RecipeLine { name: Name, percent: Dose }
 
 pub data Blend { name: Name, supplier: Name? = none, lines: List<BlendLine> = [] }
@@ -25,6 +26,8 @@ pub data BlendLine { name: Name, share: Share }
 pub data Ingredient { name: Name, other_names: List<Name> = [] }
 
 pub fn Recipe.total(self) -> Points { @lines.sum(line => Points(line.percent)) }
+
+pub fn Recipe.title(self) -> Text { "{@name}{kinds.suffix(@kind)}" }
 
 pub fn Blend.lowest_total(self) -> Points { @lines.sum(line => Points(line.share.low)) }
 

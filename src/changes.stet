@@ -3,6 +3,7 @@ part kept_rows
 
 import ./books { Blend, BlendLine, Book, Ingredient, Recipe, RecipeLine }
 import ./catalogs { Catalog, Material, has_name }
+import ./kinds { Kind }
 import ./markets { Market, Rule }
 import ./names { Name }
 
@@ -16,7 +17,7 @@ pub table Shelf | title: Str    | noun: Str    | row_noun: Str {
 
 // A position of none adds to the end of the list.
 pub type Change =
-  | put_recipe(at: Size?, name: Name)
+  | put_recipe(at: Size?, name: Name, kind: Kind?)
   | put_blend(at: Size?, name: Name, supplier: Name?)
   | put_ingredient(at: Size?, name: Name)
   | put_market(at: Size?, name: Name)
@@ -48,8 +49,11 @@ pub fn apply(catalog: Catalog, change: Change) -> Catalog {
 
   var book = copy catalog.book
   match change {
-    :put_recipe(none, name) => book.recipes.push(Recipe { name })
-    :put_recipe(some(at), name) => book.recipes[at].name = name
+    :put_recipe(none, name, kind) => book.recipes.push(Recipe { name, kind })
+    :put_recipe(some(at), name, kind) => {
+      book.recipes[at].name = name
+      book.recipes[at].kind = kind
+    }
     :put_blend(none, name, supplier) => book.blends.push(Blend { name, supplier })
     :put_blend(some(at), name, supplier) => {
       respell(edit book, book.blends[at].name, name)

@@ -32,7 +32,7 @@ test "an other name can become the main one" {
 test "a name that's taken is refused" {
   expect after([:put_ingredient(1, named("aqua"))]) fails :material(_)
   expect after([:put_other_name(1, none, named("Guard"))]) fails :material(_)
-  expect after([:put_recipe(none, named("cream"))]) fails :recipe(_)
+  expect after([:put_recipe(none, named("cream"), none)]) fails :recipe(_)
 }
 
 test "a market takes one row for an ingredient, under any of its names" {

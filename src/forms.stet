@@ -3,6 +3,7 @@ import unicode
 import ./books { BlendLine, Book, Recipe, RecipeLine }
 import ./catalogs { Catalog }
 import ./changes { Change, Shelf }
+import ./kinds { Kind }
 import ./markets { Limit, Rule }
 import ./names { Name }
 import ./percents { Dose, Points, Share }
@@ -18,6 +19,7 @@ pub type Purpose =
 pub table Field | title: Str   | hint: Str {
   own_name      | "Name"       | ""
   supplier      | "Supplier"   | "optional"
+  kind          | "Kind"       | "leave-on, rinse-off, or blank to check as both"
   material      | "Name"       | "an ingredient or a blend"
   ingredient    | "Ingredient" | "any of its names"
   dose          | "Percent"    | "2.5, or qs for what's left of 100"
@@ -35,6 +37,7 @@ pub data Mistake { field: Field, message: Text }
 
 fn fields_of(purpose: Purpose) -> List<Field> {
   match purpose {
+    :record(:recipes, _) => [:own_name, :kind]
     :record(:blends, _) => [:own_name, :supplier]
     :record(_, _) | :row(:ingredients, _, _) => [:own_name]
     :other_name(_) | :merge(_) => [:ingredient]
@@ -50,6 +53,9 @@ fn opening(book: Book, purpose: Purpose) -> (Text, List<Text>) {
     :other_name(name) => ("{name} is another name for", [])
     :merge(from) => ("{book.ingredients[from].name} is the same ingredient as", [])
     :record(shelf, none) => ("New {shelf.noun}", [])
+    :record(:recipes, some(at)) => {
+      ("Edit the recipe", [book.recipes[at].name.written, book.recipes[at].kind?.word else ""])
+    }
     :record(:blends, some(at)) => {
       ("Edit the blend", [book.blends[at].name.written, book.blends[at].supplier?.written else ""])
     }
@@ -84,7 +90,7 @@ pub fn Form.change(self, catalog: Catalog) -> Change {
 
       :merge(from, into)
     }
-    :record(:recipes, at) => :put_recipe(at, name)
+    :record(:recipes, at) => :put_recipe(at, name, @kind_in(:kind))
     :record(:blends, at) => :put_blend(at, name, @optional_name_in(:supplier))
     :record(:ingredients, at) => :put_ingredient(at, name)
     :record(:markets, at) => :put_market(at, name)
@@ -145,6 +151,13 @@ fn Form.name_in(self, field: Field) -> Name {
 
 fn Form.optional_name_in(self, field: Field) -> Name? {
   if @typed(field).is_empty() { none } else { @name_in(field) }
+}
+
+fn Form.kind_in(self, field: Field) -> Kind? {
+  if @typed(field).is_empty() { return none }
+  kind = Kind.read(@typed(field))
+    else fail Mistake { field, message: "Type leave-on or rinse-off, or leave it blank." }
+  kind
 }
 
 // "qs" is the trade's word for as much as makes 100%. It's worked out once, as it's entered.

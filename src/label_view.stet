@@ -8,6 +8,7 @@ import ./markets { Verdict }
 import ./reader
 import ./reports { Report }
 import ./styles
+import ./titles
 import ./traces
 
 const columns = [
@@ -26,7 +27,9 @@ pub fn show(edit app: App, shown: Labels) {
       app.select_market(market)
       match report.sections[app.market].outcome {
         :label(label) => label_panels(edit app, report, label)
-        :refused(reason) => no_label(panel_title(report, app.market), "{reason}")
+        :refused(reason) => ui.with_size((width, _) => {
+          no_label(panel_title(report, app.market, width), "{reason}")
+        })
       }
 
       if ui.is_pressed(:char('v'), help: "view all") {
@@ -39,8 +42,8 @@ pub fn show(edit app: App, shown: Labels) {
 }
 
 // The market comes first, since a long title loses its end.
-fn panel_title(report: Report, market: Size) -> Text {
-  "{report.sections[market].market}: {report.recipe}"
+fn panel_title(report: Report, market: Size, width: Size) -> Text {
+  titles.with_kind("{report.sections[market].market}: {report.recipe}", report.kind, width)
 }
 
 fn no_label(title: Str, reason: Str) {
@@ -48,8 +51,8 @@ fn no_label(title: Str, reason: Str) {
 }
 
 fn label_panels(edit app: App, report: Report, label: Label) {
-  ui.with_size((_, rows) => {
-    ui.panel(panel_title(report, app.market), height: :at_most(max(rows / 3, 4)), () => {
+  ui.with_size((width, rows) => {
+    ui.panel(panel_title(report, app.market, width), height: :at_most(max(rows / 3, 4)), () => {
       ui.label(reports.summary(label), style: summary_style(label))
       ui.text(label.list_text())
     })

@@ -70,7 +70,7 @@ test "it says so if there's no terminal" with scenarios {
 test "what was accepted is still there after the form is killed" with scenarios {
   with_workbook(cream, () => {
     first = start_command("new/folder", has_terminal: true)
-    press(first, "a수분 크림\r", "Total 0%")
+    press(first, "a수분 크림\r\r", "Total 0%")
     first.signal(:kill)
     _ = first.wait_for_exit(5s)
     press(start_command("new/folder", has_terminal: true), "", "수분 크림")
@@ -83,7 +83,7 @@ test "a second form can't open the workbook while the first is working on it" wi
     press(first, "", "Cream")
     second = start_command("work", has_terminal: true)
     second.type_text("dy")
-    press(first, "aLotion\r", "Total 0%")
+    press(first, "aLotion\r\r", "Total 0%")
     expect second.wait_for_exit(5s) == 1
     expect run_command("work").stderr.contains("open in another window")
     expect read_file(workbook) is some(saved)

@@ -3,6 +3,7 @@ import unicode
 import ./books { Book, Recipe }
 import ./catalogs { Catalog }
 import ./formulas { Formula, Total }
+import ./kinds { Kind }
 import ./labels { Entry, Label, SharedName }
 import ./markets { Market }
 import ./names { Name }
@@ -16,6 +17,7 @@ pub data Section { market: Name, outcome: Outcome }
 // The sections are in the order of the book's markets.
 pub type Report {
   pub readonly recipe: Name,
+  pub readonly kind: Kind?,
   pub readonly formula: Formula,
   pub readonly sections: List<Section>,
 }
@@ -95,7 +97,7 @@ pub fn build(catalog: Catalog, recipe: Recipe) -> Report {
   }
 
   sections = catalog.book.markets.map(market => section_for(catalog, totals, market))
-  Report { recipe: recipe.name, formula, sections }
+  Report { recipe: recipe.name, kind: recipe.kind, formula, sections }
 }
 
 fn section_for(catalog: Catalog, totals: [Total], market: Market) -> Section {
@@ -158,7 +160,7 @@ pub fn Report.sheet(self) -> Text {
 }
 
 pub fn Report.blocks(self) -> List<Block> {
-  var blocks: List<Block> = [:text("Ingredient labels for {@recipe}\n")]
+  var blocks: List<Block> = [:text("Ingredient labels for {@recipe}{kinds.suffix(@kind)}\n")]
   for section in @sections {
     blocks.push(:text("\n== {section.market} ==\n"))
     match section.outcome {

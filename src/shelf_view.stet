@@ -4,17 +4,25 @@ import ./app { App }
 import ./changes { Shelf }
 import ./shelves { Note }
 import ./styles
+import ./titles
 
 pub fn show(edit app: App) {
   ui.row(height: :fill, () => {
     ui.panel(app.shelf.title, width: :percent(28), height: :fill, () => record_list(edit app))
-    ui.panel(record_title(app), width: :fill, height: :fill, () => row_table(edit app))
+    ui.with_size((width, _) => {
+      ui.panel(record_title(app, width), width: :fill, height: :fill, () => row_table(edit app))
+    })
   })
 }
 
 fn record_list(edit app: App) {
   selected = ui.list("records", app.record_count(), app.cursor().record, at => {
-    name = shelves.record_name(app.catalog.book, app.shelf, at)
+    name = if app.shelf is :recipes {
+      app.catalog.book.recipes[at].title()
+    } else {
+      shelves.record_name(app.catalog.book, app.shelf, at).written
+    }
+
     if shelves.is_unfinished(app.catalog.value, app.shelf, at) {
       ui.label("! {name}", style: styles.attention)
     } else {
@@ -38,9 +46,14 @@ fn record_list(edit app: App) {
   }
 }
 
-fn record_title(app: App) -> Text {
+fn record_title(app: App, width: Size) -> Text {
   if app.record_count() == 0 { return "" }
   if app.shelf is :blends { return app.catalog.book.blends[app.cursor().record].title() }
+  if app.shelf is :recipes {
+    recipe = app.catalog.book.recipes[app.cursor().record]
+    return titles.with_kind(recipe.name.written, recipe.kind, width)
+  }
+
   shelves.record_name(app.catalog.book, app.shelf, app.cursor().record).written
 }
 

@@ -102,7 +102,7 @@ test "an empty workbook says so" {
 
 test "a recipe is entered line by line, and saved at each step" {
   var desk = Desk(cream_book())
-  expect shows(desk.press("aLotion\raGuard\r0.8\r"), "Total 0.8%, which is 99.2 short of 100%")
+  expect shows(desk.press("aLotion\r\raGuard\r0.8\r"), "Total 0.8%, which is 99.2 short of 100%")
   expect store.load(".").book.recipes[1] == recipe_of("Lotion", "Guard 0.8")
   expect shows(desk.press("aAqua\rqs\r"), "Total 100%")
   expect store.load(".").book.recipes[1] == recipe_of("Lotion", "Guard 0.8; Aqua 99.2")
@@ -152,7 +152,7 @@ test "d deletes the selected record or row, and nothing else" {
 
 test "e and m change the selected record or row, and nothing else" {
   var desk = Desk(full_book()), expected = full_book()
-  _ = desk.press("1{down}e\x15Milk\r{right}{down}e\r\x152\r")
+  _ = desk.press("1{down}e\x15Milk\r\r{right}{down}e\r\x152\r")
   expected.recipes[1] = recipe_of("Milk", "Water 99; Guard 2")
   _ = desk.press("2{down}e\rHanbit\r{right}{down}e\r-6\r")
   expected.blends[1].supplier = fixtures.named("Hanbit")
@@ -176,9 +176,9 @@ test "a change that can't be saved isn't made, and can be tried again" {
   store.save(".", cream_book())
   Fs.free_bytes = 0
   expect shows(desk.press("dy"), "Not saved:")
-  expect shows(desk.press("aLotion\r"), "Not saved") and desk.app.catalog.book == cream_book()
+  expect shows(desk.press("aLotion\r\r"), "Not saved") and desk.app.catalog.book == cream_book()
   Fs.free_bytes = 1 << 20
-  _ = desk.press("\r")
+  _ = desk.press("\r\r")
   expect store.load(".").book.recipes.size == 2
 }
 
@@ -722,4 +722,27 @@ test "every market's standing is on the screen, whichever is selected" (seed: u6
     expect tabs.contains("‹") == (first > 0)
     expect tabs.contains("›") == (first + max(whole, 1) < titles.size)
   }
+}
+
+test "a recipe's kind is saved, and follows its name everywhere but in its file's" {
+  var desk = Desk(cream_book())
+  expect shows(desk.press("e\rrinse\r"), "Type leave-on or rinse-off, or leave it blank.")
+  expect desk.app.catalog.book == cream_book()
+  expect shows(desk.press("-OFF\r"), "╭ Cream (rinse-off)")
+  expect store.load(".").book.recipes[0].kind == :rinse_off
+  expect shows(desk.press("5x"), "EU: Cream (rinse-off)")
+  expect io.read_text("./labels/Cream.txt").starts_with("Ingredient labels for Cream (rinse-off)\n")
+  expect shows(desk.press("1{right}dy5"), "No label for Cream (rinse-off).")
+  _ = desk.press("u1e\r\x15\r")
+  expect store.load(".").book == cream_book()
+}
+
+test "a long name doesn't hide a recipe's kind" {
+  var book = book_with_markets(1, each("Cream ", "크림").repeat(30))
+  book.recipes[0].kind = :leave_on
+  book.markets[0].rules = market_of("Any", each("", "Water:: Glycerin")).rules
+  var desk = Desk(book)
+  desk.session.resize((each(40, 80, 81), 24))
+  expect shows(desk.press(""), "… (leave-on)")
+  expect shows(desk.press("5"), "… (leave-on)") and shows(desk.press(""), "Country 00: ")
 }
