@@ -4,7 +4,9 @@ import ./books { Book }
 import ./catalogs { Catalog }
 import ./changes { Change, Shelf }
 import ./forms { Field, Form, Purpose }
+import ./kinds { Kind }
 import ./labels { Entry }
+import ./markets
 import ./names { Name }
 import ./reader
 import ./reports { Report }
@@ -117,12 +119,11 @@ fn labels_for(catalog: Catalog, recipe: Size) -> Labels {
 }
 
 // Opens the row of the selected market's table that decided this entry, or a new row for it.
-pub fn App.edit_rule(edit self, entry: Entry) {
+pub fn App.edit_rule(edit self, entry: Entry, kind: Kind?) {
   chosen = @catalog.book.ingredients[entry.total.ingredient]
-  rules = @catalog.book.markets[@market].rules
-  row = rules.find_where(
-    rule => chosen.is_called(rule.name) and rule.limit == entry.verdict.limit()
-  )
+  market = @catalog.book.markets[@market]
+  deciding = markets.deciding_row(market.rules_for(chosen), kind, entry.verdict)
+  row = market.rules.find_where(rule => rule == deciding)
   var form = Form(@catalog.book, :row(:markets, @market, row))
   if row is none { form.inputs[0].value = chosen.name.written }
   @dialog = :form(form)

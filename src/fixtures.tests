@@ -3,6 +3,7 @@ import json
 import unicode
 import ./books { Blend, BlendLine, Book, Ingredient, Recipe, RecipeLine }
 import ./catalogs { Catalog }
+import ./kinds { Kind }
 import ./markets { Limit, Market, Rule }
 import ./names { Name }
 import ./percents { Dose, Share }
@@ -57,7 +58,8 @@ pub fn ingredient_of(all_names: Str) -> Ingredient {
   Ingredient { name: list[0], other_names: copy list[1..] }
 }
 
-// Takes rows such as "Glycerin: 10; Water: free: Aqua", whose last part is a name for the label.
+// Takes rows such as "Glycerin: 10; Water: free: Aqua; Urea: 5:: leave-on". A third part is a name
+// for the label, and a fourth is the kind that the row is for.
 pub fn market_of(name: Str, rows: Str) -> Market {
   var market = Market { name: named(name) }
   for row in rows.split(';').filter(row => not row.is_blank()) {
@@ -66,6 +68,7 @@ pub fn market_of(name: Str, rows: Str) -> Market {
       name: named(cells[0]),
       limit: Limit.read(cells[1]),
       label_name: Name.read(cells.get(2) else ""),
+      only_for: Kind.read(cells.get(3) else ""),
     })
   }
 

@@ -47,7 +47,10 @@ spec fn keeps_shares(before: Blend, after: Blend, follows: fn(Name, Name) -> Boo
 
 spec fn keeps_rules(before: Market, after: Market, follows: fn(Name, Name) -> Bool) -> Bool {
   pairs_up(before.rules, after.rules, (was, now) => {
-    was.limit == now.limit and was.label_name == now.label_name and follows(was.name, now.name)
+    was.limit == now.limit
+      and was.label_name == now.label_name
+      and was.only_for == now.only_for
+      and follows(was.name, now.name)
   })
 }
 

@@ -78,7 +78,7 @@ fn label_panels(edit app: App, report: Report, label: Label) {
     }
 
     if ui.is_pressed(:char('e'), help: "edit limit") or ui.is_pressed(:enter) {
-      app.edit_rule(entry)
+      app.edit_rule(entry, report.kind)
     }
   })
 }

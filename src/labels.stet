@@ -4,7 +4,8 @@ import ./amounts { Amount }
 import ./books { Book, Ingredient }
 import ./catalogs { Catalog }
 import ./formulas { Total }
-import ./markets { Limit, Market, Rule, Verdict }
+import ./kinds { Kind }
+import ./markets { Market, Rule, Verdict }
 import ./names { Name }
 
 // `name` is what's printed in this market.
@@ -31,7 +32,7 @@ pub SharedName is Shown {
   }
 }
 
-pub fn build(catalog: Catalog, totals: [Total], market: Market) -> Label {
+pub fn build(catalog: Catalog, totals: [Total], market: Market, kind: Kind?) -> Label {
   spec book = catalog.book
 
   // Nothing is dropped, added or repeated.
@@ -53,7 +54,7 @@ pub fn build(catalog: Catalog, totals: [Total], market: Market) -> Label {
 
   claim if succeeds {
     every entry in result.entries {
-      is_judged(entry, book.ingredients[entry.total.ingredient], market)
+      is_judged(entry, book.ingredients[entry.total.ingredient], market, kind)
     }
   }
 
@@ -67,7 +68,7 @@ pub fn build(catalog: Catalog, totals: [Total], market: Market) -> Label {
   claim if fails and are_distinct(totals) { has_shared_name(catalog, totals, market) }
 
   entries = ranked(totals)
-    .map(total => entry_for(catalog.book.ingredients[total.ingredient], total, market))
+    .map(total => entry_for(catalog.book.ingredients[total.ingredient], total, market, kind))
   printed = entries.map(entry => entry.name)
   if catalogs.repeated(printed) is some(name) { fail SharedName { name } }
   if catalog.synonyms_in(printed) is some((name, synonym)) { fail SharedName { name, synonym } }
@@ -104,41 +105,24 @@ pub spec fn printed_name(ingredient: Ingredient, market: Market) -> Name {
   if row is some(rule) and rule.label_name is some(name) { name } else { ingredient.name }
 }
 
-spec fn has_limit(market: Market, ingredient: Ingredient, limit: Limit) -> Bool {
-  any rule in market.rules { names_it(rule, ingredient) and rule.limit == limit }
+// The entry is judged by the market's rows under any of the ingredient's names.
+pub spec fn is_judged(entry: Entry, ingredient: Ingredient, market: Market, kind: Kind?) -> Bool {
+  markets.is_fair(
+    entry.verdict,
+    market.rules,
+    kind,
+    entry.total.high,
+    rule => names_it(rule, ingredient),
+  )
 }
 
-// The limit that's shown is the strictest that the market has for the ingredient.
-spec fn cites_strictest(verdict: Verdict, ingredient: Ingredient, market: Market) -> Bool {
-  (if verdict is :over(cited) | :within(cited) { has_limit(market, ingredient, :at_most(cited)) })
-    and every rule in market.rules {
-      if names_it(rule, ingredient) and rule.limit is some(:at_most(limit)) {
-        verdict is :over(cited) | :within(cited) and cited <= limit
-      }
-    }
-}
-
-// The entry is over exactly when the top of its range passes a limit that the market has under any
-// of its names, and is unchecked exactly when the market has none.
-pub spec fn is_judged(entry: Entry, ingredient: Ingredient, market: Market) -> Bool {
-  (entry.verdict is :over(_)) == (any rule in market.rules {
-    names_it(rule, ingredient)
-      and rule.limit is some(:at_most(limit))
-      and entry.total.high.is_above(limit)
-  })
-    and (entry.verdict is :unchecked) == (every rule in market.rules {
-      if names_it(rule, ingredient) { rule.limit is none }
-    })
-    and cites_strictest(entry.verdict, ingredient, market)
-}
-
-fn entry_for(ingredient: Ingredient, total: Total, market: Market) -> Entry {
-  claim result.total == total and is_judged(result, ingredient, market)
+fn entry_for(ingredient: Ingredient, total: Total, market: Market, kind: Kind?) -> Entry {
+  claim result.total == total and is_judged(result, ingredient, market, kind)
   claim result.name == printed_name(ingredient, market)
 
   rules = market.rules_for(ingredient)
   name = rules.filter_map(rule => rule.label_name).first() else ingredient.name
-  Entry { name, total, verdict: markets.judge(rules, total.high) }
+  Entry { name, total, verdict: markets.judge(rules, kind, total.high) }
 }
 
 pub spec fn has_higher_estimate(first: Total, second: Total) -> Bool {

@@ -2,7 +2,8 @@ import ./fixtures { blend_of, catalog_of, cream_book, ingredient_of, market_of, 
 
 fn label_of(book: Book, market: Size) -> Label {
   catalog = catalog_of(book)
-  build(catalog, formulas.unpack(catalog, book.recipes[0]).totals(), book.markets[market])
+  totals = formulas.unpack(catalog, book.recipes[0]).totals()
+  build(catalog, totals, book.markets[market], book.recipes[0].kind)
 }
 
 test "each market has its own names and verdicts" {

@@ -1,6 +1,7 @@
 // A market's table, and what it says of an ingredient's total.
 import ./amounts { Amount }
 import ./books { Ingredient }
+import ./kinds { Kind }
 import ./names { Name }
 import ./percents { Percent }
 
@@ -30,7 +31,12 @@ pub Limit is FromText {
 
 // A row may name a substance that isn't an ingredient yet. It applies once an ingredient has that
 // name.
-pub data Rule { name: Name, limit: Limit? = none, label_name: Name? = none }
+pub data Rule { name: Name, limit: Limit? = none, label_name: Name? = none, only_for: Kind? = none }
+
+// A recipe with no kind must pass as both, so every row applies to it.
+fn Rule.applies_to(self, kind: Kind?) -> Bool {
+  @only_for is none or kind is none or @only_for == kind
+}
 
 pub data Market { name: Name, rules: List<Rule> = [] }
 
@@ -41,7 +47,7 @@ pub fn Market.rules_for(self, ingredient: Ingredient) -> List<Rule> {
 
 pub type Verdict = over(Percent) | within(Percent) | free | unchecked
 
-pub fn Verdict.limit(self) -> Limit? {
+fn Verdict.limit(self) -> Limit? {
   match self {
     :over(percent) | :within(percent) => :at_most(percent)
     :free => :free
@@ -49,38 +55,117 @@ pub fn Verdict.limit(self) -> Limit? {
   }
 }
 
-// An ingredient is over exactly when a row's limit is passed, and is unchecked exactly when no row
-// says anything of its limit.
-pub spec fn is_fair(verdict: Verdict, rules: [Rule], top: Amount) -> Bool {
-  (verdict is :over(_))
-      == (any rule in rules { rule.limit is some(:at_most(limit)) and top.is_above(limit) })
-    and (verdict is :unchecked) == (every rule in rules { rule.limit is none })
+// Whether the row counts when a recipe of this kind is checked as `checked_as`.
+spec fn counts(rule: Rule, kind: Kind?, checked_as: Kind) -> Bool {
+  is_checked_as(kind, checked_as) and (rule.only_for is none or rule.only_for == checked_as)
 }
 
-// Judges the top of an ingredient's total by the strictest of its rows.
-pub fn judge(rules: [Rule], top: Amount) -> Verdict {
-  claim is_fair(result, rules, top)
+spec fn is_checked_as(kind: Kind?, checked_as: Kind) -> Bool { kind is none or kind == checked_as }
 
-  if lowest_limit(rules) is some(limit) {
-    return if top.excess_over(limit) is not none { :over(limit) } else { :within(limit) }
+spec fn applies(rule: Rule, kind: Kind?) -> Bool {
+  counts(rule, kind, :leave_on) or counts(rule, kind, :rinse_off)
+}
+
+// Of the rows that `is_its_row` picks, only those that apply are heard. A total is over exactly
+// when it passes one's limit. Otherwise it's unchecked exactly when, as some kind that the recipe
+// is checked as, none says anything of its limit.
+pub spec fn is_fair(
+  verdict: Verdict,
+  rules: [Rule],
+  kind: Kind?,
+  top: Amount,
+  is_its_row: fn(Rule) -> Bool,
+) -> Bool {
+  is_over = any rule in rules {
+    is_its_row(rule)
+      and applies(rule, kind)
+      and rule.limit is some(:at_most(limit))
+      and top.is_above(limit)
   }
 
-  if rules.any(rule => rule.limit is some(:free)) { :free } else { :unchecked }
+  is_unknown =
+    is_silent(rules, kind, :leave_on, is_its_row) or is_silent(rules, kind, :rinse_off, is_its_row)
+  (verdict is :over(_)) == is_over
+    and (verdict is :unchecked) == (is_unknown and not is_over)
+    and cites_strictest(verdict, rules, kind, is_its_row)
 }
 
-fn lowest_limit(rules: [Rule]) -> Percent? {
+spec fn is_silent(
+  rules: [Rule],
+  kind: Kind?,
+  checked_as: Kind,
+  is_its_row: fn(Rule) -> Bool,
+) -> Bool {
+  is_checked_as(kind, checked_as) and every rule in rules {
+    if is_its_row(rule) and counts(rule, kind, checked_as) { rule.limit is none }
+  }
+}
+
+// The limit that's shown is the strictest that applies.
+spec fn cites_strictest(
+  verdict: Verdict,
+  rules: [Rule],
+  kind: Kind?,
+  is_its_row: fn(Rule) -> Bool,
+) -> Bool {
+  (if verdict is :over(cited) | :within(cited) {
+    any rule in rules {
+      is_its_row(rule) and applies(rule, kind) and rule.limit == :at_most(cited)
+    }
+  })
+    and every rule in rules {
+      if is_its_row(rule) and applies(rule, kind) and rule.limit is some(:at_most(limit)) {
+        verdict is :unchecked or (verdict is :over(cited) | :within(cited) and cited <= limit)
+      }
+    }
+}
+
+// Judges the top of a total by the strictest of its rows that applies.
+pub fn judge(rules: [Rule], kind: Kind?, top: Amount) -> Verdict {
+  claim is_fair(result, rules, kind, top, _ => true)
+
+  lowest = lowest_limit(rules, kind)
+  if lowest is some(limit) and top.excess_over(limit) is not none { return :over(limit) }
+  if not unchecked_kinds(rules, kind).is_empty() { return :unchecked }
+  if lowest is some(limit) { :within(limit) } else { :free }
+}
+
+fn lowest_limit(rules: [Rule], kind: Kind?) -> Percent? {
   claim if result is some(found) {
-    any rule in rules { rule.limit == :at_most(found) }
+    any rule in rules { applies(rule, kind) and rule.limit == :at_most(found) }
   }
 
   claim every rule in rules {
-    if rule.limit is some(:at_most(limit)) { result is some(found) and found <= limit }
+    if applies(rule, kind) and rule.limit is some(:at_most(limit)) {
+      result is some(found) and found <= limit
+    }
   }
 
   var lowest: Percent? = none
   for rule in rules {
-    if rule.limit is some(:at_most(limit)) { lowest = min(lowest else limit, limit) }
+    if rule.applies_to(kind) and rule.limit is some(:at_most(limit)) {
+      lowest = min(lowest else limit, limit)
+    }
   }
 
   lowest
+}
+
+// The kinds that the recipe must pass as, and for which no row gives a limit or says `free`.
+pub fn unchecked_kinds(rules: [Rule], kind: Kind?) -> List<Kind> {
+  Kind.all.filter(each => {
+    (kind else each) == each
+      and not rules.any(rule => rule.applies_to(each) and rule.limit is not none)
+  })
+}
+
+// Returns the row that decided the verdict. If that's unchecked, it's one whose blank limit needs
+// filling in.
+pub fn deciding_row(rules: [Rule], kind: Kind?, verdict: Verdict) -> Rule? {
+  unchecked = unchecked_kinds(rules, kind)
+  rules.first_where(rule => {
+    rule.applies_to(kind)
+      and rule.limit == verdict.limit()
+      and (verdict is not :unchecked or unchecked.any(each => rule.applies_to(each)))
+  })
 }

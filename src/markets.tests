@@ -1,7 +1,7 @@
 import ./fixtures { market_of }
 
-fn verdict(rows: Str, top: Percent) -> Verdict {
-  judge(market_of("EU", rows).rules, Amount.of(top))
+fn verdict(rows: Str, top: Percent, kind: Kind? = none) -> Verdict {
+  judge(market_of("EU", rows).rules, kind, Amount.of(top))
 }
 
 test "a total may reach its limit, but not pass it" {
@@ -17,6 +17,40 @@ test "a missing row and a blank limit are both unchecked" {
 
 test "the strictest row counts, wherever it is" {
   expect verdict(each("A: 1; B: 3", "A: 3; B: 1", "A: free; B: 1", "A: 1; B:"), 2) == :over(1)
+}
+
+test "only the rows for the recipe's kind, or for no particular kind, count" {
+  rows = "A: 2:: leave-on; A: 3:: rinse-off"
+  expect verdict(rows, 2.5, :rinse_off) == :within(3) and verdict(rows, 2.5, :leave_on) == :over(2)
+  expect verdict("{rows}; A: 2.4", 2.5, :rinse_off) == :over(2.4)
+  expect verdict("A: banned:: leave-on", 1, :rinse_off) == :unchecked
+  expect verdict("A: banned:: leave-on; A: free", 1, :rinse_off) == :free
+}
+
+test "a recipe with no kind must pass as both" {
+  expect verdict("A: 3:: rinse-off; A: 2:: leave-on", 4) == :over(2)
+  expect verdict("A: 3:: rinse-off; A: 2:: leave-on", 2) == :within(2)
+  expect verdict("A: 3:: rinse-off", 4) == :over(3)
+  expect verdict(each("A: 3:: rinse-off", "A: free:: leave-on; A:"), 2) == :unchecked
+  expect verdict("A: 3:: rinse-off; A: free:: leave-on", 2) == :within(3)
+  expect verdict("A: free:: rinse-off; A: free:: leave-on", 2) == :free
+}
+
+fn decider(rows: Str, kind: Kind?) -> Size? {
+  rules = market_of("EU", rows).rules
+  rules.find(try deciding_row(rules, kind, verdict(rows, 1, kind)))
+}
+
+test "a row for the other kind never decides, even if it has the same limit" {
+  limit = each("2", "banned", "free", "")
+  expect decider("A: {limit}:: leave-on; A: {limit}:: rinse-off", :rinse_off) == 1
+  expect decider("A: {limit}:: leave-on", :rinse_off) is none
+}
+
+test "with no kind, the blank row to fill in is one for a kind that's unchecked" {
+  expect decider("A::: rinse-off; B: 3:: rinse-off; A::: leave-on", none) == 2
+  expect decider("A: 3:: rinse-off; A:", none) == 1
+  expect decider("A: 3:: rinse-off", none) is none
 }
 
 test "a limit that could mean two things is refused" {

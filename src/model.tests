@@ -6,6 +6,7 @@ import random { Rng }
 import unicode
 import ./books { BlendLine, Book, Ingredient, Recipe, RecipeLine }
 import ./fixtures { catalog_of, named }
+import ./kinds { Kind }
 import ./markets { Market }
 import ./names { Name }
 import ./percents { Percent, Share }
@@ -183,35 +184,46 @@ fn items_of(book: Book, recipe: Recipe) -> List<Item> {
 }
 
 // What one market's sheet says of an item. `finding` is empty unless it's over.
-data Row { name: Name, range: Text, check: Text, finding: Text = "" }
+data Row { name: Name, range: Text, check: Text, limit: Int? = none, finding: Text = "" }
 
-fn row_of(item: Item, market: Market) -> Row {
-  rules = market.rules.filter(rule => means(rule.name, item.ingredient))
-  var name = copy item.ingredient.name, limits = List<Int>()
-  for rule in reverse rules {
+fn row_of(item: Item, market: Market, kind: Kind?) -> Row {
+  if kind is some(known) { return row_as(item, market, known) }
+
+  // It must pass as both, so it gets the worse row, and of two alike the stricter.
+  var both: List<Row> = [row_as(item, market, :leave_on), row_as(item, market, :rinse_off)]
+  both.sort_by(
+    row => (row.finding.is_empty(), row.check != "UNCHECKED", row.limit else (hundred + 1))
+  )
+  both[0]
+}
+
+fn row_as(item: Item, market: Market, kind: Kind) -> Row {
+  var name = copy item.ingredient.name, limits = List<Int>(), is_free = false
+  for rule in reverse market.rules {
+    if not means(rule.name, item.ingredient) { continue }
     if rule.label_name is some(given) { name = given }
+    if rule.only_for is some(only) and only != kind { continue }
     if rule.limit is some(:at_most(percent)) { limits.push(percent.units) }
+    if rule.limit is some(:free) { is_free = true }
   }
 
   top = ticks_up(item.total.high)
   is_exact = item.total.low == item.total.high
   range = if is_exact { figure(top) } else { "{figure(ticks_down(item.total.low))}-{figure(top)}" }
-  limit = limits.min() else {
-    is_free = rules.any(rule => rule.limit is some(:free))
-    return Row { name, range, check: if is_free { "ok, free" } else { "UNCHECKED" } }
-  }
+  limit = limits.min()
+    else return Row { name, range, check: if is_free { "ok, free" } else { "UNCHECKED" } }
 
   if item.total.high.compare(tick().mul(nat(limit))) <= 0 {
-    return Row { name, range, check: "ok, max {figure(limit)}%" }
+    return Row { name, range, check: "ok, max {figure(limit)}%", limit }
   }
 
   reach = "{name} reaches {figure(top)}%"
   if limit == 0 {
-    return Row { name, range, check: "BANNED", finding: "{reach}, and is banned" }
+    return Row { name, range, check: "BANNED", limit, finding: "{reach}, and is banned" }
   }
 
   finding = "{reach}, which is {figure(top - limit)} over its limit of {figure(limit)}%"
-  Row { name, range, check: "OVER {figure(limit)}%", finding }
+  Row { name, range, check: "OVER {figure(limit)}%", limit, finding }
 }
 
 fn standing(rows: [Row]) -> Text {
@@ -227,7 +239,7 @@ fn standing(rows: [Row]) -> Text {
 }
 
 fn section_of(book: Book, items: [Item], market: Market) -> Text {
-  rows = items.map(item => row_of(item, market))
+  rows = items.map(item => row_of(item, market, book.recipes[0].kind))
   var cells: List<List<Text>> = [["#", "Ingredient", "Total %", "Check"]], findings = ""
   for at, row in rows {
     if rows[..at].any(earlier => is_same(earlier.name, row.name)) {
@@ -280,7 +292,13 @@ fn checked_sheet(book: Book) -> Text {
   items = items_of(book, book.recipes[0])
   sections = book.markets.map(market => "\n== {market.name} ==\n{section_of(book, items, market)}")
   sheet = report.sheet()
-  expect sheet == "Ingredient labels for Cream\n{sections.join("")}"
+  title = match book.recipes[0].kind {
+    none => "Cream"
+    some(:leave_on) => "Cream (leave-on)"
+    some(:rinse_off) => "Cream (rinse-off)"
+  }
+
+  expect sheet == "Ingredient labels for {title}\n{sections.join("")}"
 
   // The screen also traces the ingredients that aren't over.
   for item in items {

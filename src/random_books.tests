@@ -2,6 +2,7 @@
 import random { Rng }
 import ./books { Blend, BlendLine, Book, Recipe, RecipeLine }
 import ./fixtures { ingredient_of, named }
+import ./kinds { Kind }
 import ./markets { Limit, Market, Rule }
 import ./names { Name }
 import ./percents { Dose, Percent, Points, Share }
@@ -40,7 +41,7 @@ pub fn random_book(edit rng: Rng) -> Book {
   for name in ["Cream", "Lotion"] {
     lines = random_lines(edit rng, material_count, step)
       .map(line => RecipeLine { name: line.name, percent: Dose(line.share.low) })
-    book.recipes.push(Recipe { name: named(name), lines })
+    book.recipes.push(Recipe { name: named(name), kind: random_kind(edit rng), lines })
   }
 
   for name in ["EU", "Korea", "Japan"] {
@@ -98,5 +99,8 @@ fn random_rule(edit rng: Rng, step: Int) -> Rule {
     else => none
   }
 
-  Rule { name, limit, label_name }
+  Rule { name, limit, label_name, only_for: random_kind(edit rng) }
 }
+
+// It's none half of the time.
+fn random_kind(edit rng: Rng) -> Kind? { Kind.all.get(rng.below(4)) }

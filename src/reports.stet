@@ -24,14 +24,20 @@ pub type Report {
 
 // If the section has a label, that lists every ingredient of the formula, with its exact total, as
 // named and judged by this market's table.
-spec fn is_sound(section: Section, formula: Formula, book: Book, market: Market) -> Bool {
+spec fn is_sound(
+  section: Section,
+  formula: Formula,
+  book: Book,
+  market: Market,
+  kind: Kind?,
+) -> Bool {
   :label(label) = section.outcome else return true
   section.market == market.name
     and label.names_each_once(book)
     and (every entry in label.entries {
       formula.is_total(entry.total)
         and entry.total.ingredient < book.ingredients.size
-        and labels.is_judged(entry, book.ingredients[entry.total.ingredient], market)
+        and labels.is_judged(entry, book.ingredients[entry.total.ingredient], market, kind)
         and entry.name == labels.printed_name(book.ingredients[entry.total.ingredient], market)
     })
     and every at in 0..formula.nodes.size {
@@ -60,7 +66,13 @@ pub fn build(catalog: Catalog, recipe: Recipe) -> Report {
   claim if succeeds { result.sections.size == catalog.book.markets.size }
   claim if succeeds {
     every at in 0..result.sections.size {
-      is_sound(result.sections[at], result.formula, catalog.book, catalog.book.markets[at])
+      is_sound(
+        result.sections[at],
+        result.formula,
+        catalog.book,
+        catalog.book.markets[at],
+        recipe.kind,
+      )
     }
   }
 
@@ -96,12 +108,12 @@ pub fn build(catalog: Catalog, recipe: Recipe) -> Report {
     formulas.has_node_if_present(formula, catalog, recipe, ingredient)
   }
 
-  sections = catalog.book.markets.map(market => section_for(catalog, totals, market))
+  sections = catalog.book.markets.map(market => section_for(catalog, totals, market, recipe.kind))
   Report { recipe: recipe.name, kind: recipe.kind, formula, sections }
 }
 
-fn section_for(catalog: Catalog, totals: [Total], market: Market) -> Section {
-  outcome = Outcome.label(labels.build(catalog, totals, market)) catch e { :refused(e) }
+fn section_for(catalog: Catalog, totals: [Total], market: Market, kind: Kind?) -> Section {
+  outcome = Outcome.label(labels.build(catalog, totals, market, kind)) catch e { :refused(e) }
   Section { market: market.name, outcome }
 }
 

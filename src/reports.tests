@@ -1,5 +1,7 @@
+import random
 import ./books { Book }
 import ./fixtures { catalog_of, cream_book, market_of }
+import ./random_books { random_book }
 
 fn sheet_of(book: Book) -> Text { build(catalog_of(book), book.recipes[0]).sheet() }
 
@@ -67,4 +69,21 @@ test "a label name may be that of an ingredient that the recipe doesn't have" {
   var book = Book { ..cream_book(), markets: [market_of("EU", "Tea Extract:: Parfum")] }
   book.ingredients.push(fixtures.ingredient_of("Fragrance = Parfum"))
   expect sheet_of(book).contains("Water, Glycerin, Phenoxyethanol, Parfum")
+}
+
+test "a row for the other kind never changes a sheet" (seed: u64) {
+  var rng = random.new(seed), book = random_book(edit rng)
+  (kind, other) = each((Kind.leave_on, Kind.rinse_off), (Kind.rinse_off, Kind.leave_on))
+  book.recipes[0].kind = kind
+  before = sheet_of(book)
+  for rule in random_book(edit rng).markets.flat_map(market => market.rules) {
+    edit rules = book.markets[rng.below(book.markets.size)].rules
+    rules.insert(rng.below(rules.size + 1), markets.Rule {
+      ..rule,
+      label_name: none,
+      only_for: other,
+    })
+  }
+
+  expect sheet_of(book) == before
 }
