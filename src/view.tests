@@ -1,12 +1,12 @@
-// A Session runs the view with no terminal.
 import io
 import json
 import random
 import system { FakeDisk }
 import unicode
-import extra/tui { Style }
+import extra/tui
 import ./books { Book }
 import ./changes { Shelf }
+import ./desks { Desk, backspace, down, escape, home, left, right, shows }
 import ./fixtures {
   blend_of, catalog_of, cream_book, ingredient_of, market_of, recipe_of, sample_book,
 }
@@ -17,47 +17,6 @@ import ./store
 import ./styles
 
 with Fs, Disk, FileInfo, FileControl = FakeDisk.new()
-
-const backspace = "\x7f"
-const escape = "\x1b"
-const down = "\x1b[B"
-const home = "\x1b[H"
-const left = "\x1b[D"
-const right = "\x1b[C"
-
-type Desk { app: App, session: ui.Session }
-
-fn Desk.new(take book: Book) -> Desk {
-  Desk { app: App(".", catalog_of(book)), session: ui.Session.new((80, 24)) }
-}
-
-fn Desk.frame(edit self) -> tui.Frame {
-  @session.render((edit provider) => with ui.View = edit provider { show(edit @app) })
-}
-
-// Types the keys, and returns the screen.
-fn Desk.press(edit self, keys: Str) -> Text {
-  @session.send_keys(keys)
-  @frame().text()
-}
-
-fn Desk.style_of(edit self, text: Str) -> Style? {
-  @frame().runs().flat_map(row => row).first_where(run => run.text.contains(text))?.style
-}
-
-// Whether the screen has this text, whatever the spacing.
-fn shows(screen: Str, text: Str) -> Bool { screen.words().list().join(" ").contains(text) }
-
-// Saves the workbook, and starts the form on it.
-fn Desk.on_file(take book: Book) -> Desk {
-  store.save(".", book)
-  Desk(book)
-}
-
-// What the form says of the last change or undo, in its box or below the lists.
-fn Desk.message(self) -> Str {
-  if @app.dialog is some(:form(form)) { form.error } else { @app.notice.text }
-}
 
 test "each list shows the selected record's rows" {
   var desk = Desk(cream_book())
@@ -722,27 +681,4 @@ test "every market's standing is on the screen, whichever is selected" (seed: u6
     expect tabs.contains("‹") == (first > 0)
     expect tabs.contains("›") == (first + max(whole, 1) < titles.size)
   }
-}
-
-test "a recipe's kind is saved, and follows its name everywhere but in its file's" {
-  var desk = Desk(cream_book())
-  expect shows(desk.press("e\rrinse\r"), "Type leave-on or rinse-off, or leave it blank.")
-  expect desk.app.catalog.book == cream_book()
-  expect shows(desk.press("-OFF\r"), "╭ Cream (rinse-off)")
-  expect store.load(".").book.recipes[0].kind == :rinse_off
-  expect shows(desk.press("5x"), "EU: Cream (rinse-off)")
-  expect io.read_text("./labels/Cream.txt").starts_with("Ingredient labels for Cream (rinse-off)\n")
-  expect shows(desk.press("1{right}dy5"), "No label for Cream (rinse-off).")
-  _ = desk.press("u1e\r\x15\r")
-  expect store.load(".").book == cream_book()
-}
-
-test "a long name doesn't hide a recipe's kind" {
-  var book = book_with_markets(1, each("Cream ", "크림").repeat(30))
-  book.recipes[0].kind = :leave_on
-  book.markets[0].rules = market_of("Any", each("", "Water:: Glycerin")).rules
-  var desk = Desk(book)
-  desk.session.resize((each(40, 80, 81), 24))
-  expect shows(desk.press(""), "… (leave-on)")
-  expect shows(desk.press("5"), "… (leave-on)") and shows(desk.press(""), "Country 00: ")
 }
