@@ -1,5 +1,6 @@
 // A workbook in which no name has two meanings, with an index of what each one means.
 import ./books { Book, Ingredient }
+import ./kinds { Kind }
 import ./names { Name }
 
 // A position in the book's ingredients or blends.
@@ -29,7 +30,7 @@ pub type Clash =
   | recipe(Name)
   | market(Name)
   | limit_on_blend(blend: Name, market: Name)
-  | second_row(existing: Name, market: Name)
+  | second_row(existing: Name, only_for: Kind?, market: Name)
   | second_label_name(printed: Name, row: Name, market: Name)
 
 pub Clash is Shown {
@@ -38,7 +39,8 @@ pub Clash is Shown {
       :material(name) => "{name} is already the name of an ingredient or a blend."
       :recipe(name) => "There's already a recipe called {name}."
       :market(name) => "There's already a market called {name}."
-      :second_row(existing, market) => "{market} already has a row for {existing}. Edit that one."
+      :second_row(existing, only_for, market) =>
+        "{market} already has a row for {existing}{kinds.suffix(only_for)}. Edit that one."
       :second_label_name(printed, row, market) =>
         "{market} prints {printed}, from its earlier row for {row}. Edit that one under 4 Markets."
       :limit_on_blend(blend, market) =>

@@ -74,9 +74,9 @@ pub fn apply(catalog: Catalog, change: Change) -> Catalog {
       put(edit book.ingredients[ingredient].other_names, at, name)
     }
     :put_rule(market, at, rule) => {
-      refuse_second_row(catalog, book.markets[market], at, rule.name)
-      if at is some(row) {
-        refuse_second_label_name(catalog, book.markets[market], row, rule)
+      refuse_second_row(catalog, book.markets[market], at, rule)
+      if has_new_label_name(catalog, book.markets[market], at, rule) {
+        refuse_second_label_name(catalog, book.markets[market], at, rule)
       }
 
       put(edit book.markets[market].rules, at, rule)
@@ -146,17 +146,28 @@ fn rename_ingredient(edit book: Book, at: Size, name: Name) {
 }
 
 // The strictest row wins, so a second one that was meant to raise a limit would do nothing.
-fn refuse_second_row(catalog: Catalog, market: Market, at: Size?, name: Name) {
-  if at is some(row) and catalog.are_same(market.rules[row].name, name) { return }
-  if market.rules.first_where(rule => catalog.are_same(rule.name, name)) is some(rule) {
-    fail catalogs.Clash.second_row(rule.name, market.name)
+fn refuse_second_row(catalog: Catalog, market: Market, at: Size?, rule: Rule) {
+  if at is some(row) and have_same_scope(catalog, market.rules[row], rule) { return }
+  if market.rules.first_where(each => have_same_scope(catalog, each, rule)) is some(existing) {
+    fail catalogs.Clash.second_row(existing.name, existing.only_for, market.name)
   }
 }
 
+fn have_same_scope(catalog: Catalog, first: Rule, second: Rule) -> Bool {
+  first.only_for == second.only_for and catalog.are_same(first.name, second.name)
+}
+
+// Whether the rule has a label name that the row it replaces didn't give the same ingredient.
+fn has_new_label_name(catalog: Catalog, market: Market, at: Size?, rule: Rule) -> Bool {
+  if rule.label_name is none { return false }
+  row = at else return true
+  rule.label_name != market.rules[row].label_name
+    or not catalog.are_same(market.rules[row].name, rule.name)
+}
+
 // The first label name wins, so a new one in a later row would never be printed.
-fn refuse_second_label_name(catalog: Catalog, market: Market, at: Size, rule: Rule) {
-  if rule.label_name is none or rule.label_name == market.rules[at].label_name { return }
-  for earlier in market.rules[..at] {
+fn refuse_second_label_name(catalog: Catalog, market: Market, at: Size?, rule: Rule) {
+  for earlier in market.rules[..at else market.rules.size] {
     if earlier.label_name is some(printed) and catalog.are_same(earlier.name, rule.name) {
       fail catalogs.Clash.second_label_name(printed, earlier.name, market.name)
     }

@@ -37,8 +37,24 @@ test "a name that's taken is refused" {
 
 test "a market takes one row for an ingredient, under any of its names" {
   rule = Rule { name: named("Aqua"), limit: :at_most(5) }
-  expect after([:put_rule(0, each(none, some(1)), rule)]) fails :second_row(_, _)
+  expect after([:put_rule(0, each(none, some(1)), rule)]) fails :second_row(_, _, _)
   expect after([:put_rule(0, 0, rule)]).book.markets[0].rules[0] == rule
+}
+
+test "a market takes one row for each kind, whether it's added or edited" {
+  rules = market_of("EU", "Aqua: 5:: leave-on; Water: 6:: rinse-off").rules
+  added = rules.map(rule => Change.put_rule(0, none, rule))
+  expect after(added).book.markets[0].rules[3..] == rules
+  expect after(added + [:put_rule(0, each(none, some(0), some(3)), rules[1])]) fails :second_row(
+    _,
+    some(:rinse_off),
+    _,
+  )
+}
+
+test "a row for one kind can't bring a label name that would never be printed" {
+  rule = market_of("Korea", "Water: 5: 글리세린: leave-on").rules[0]
+  expect after([:put_rule(1, each(none, some(1)), rule)]) fails :second_label_name(_, _, _)
 }
 
 test "a row's new label name is accepted exactly when it would be printed" (seed: u64) {

@@ -26,6 +26,7 @@ pub table Field | title: Str   | hint: Str {
   share         | "Percent"    | "2.5, 1-5 or <0.1"
   limit         | "Max %"      | "0.5, banned, free, or blank if it isn't known"
   label_name    | "Label name" | "blank to use the ingredient's name"
+  only_for      | "Only for"   | "leave-on, rinse-off, or blank for both"
 }
 
 pub data Input { field: Field, value: Text }
@@ -43,7 +44,7 @@ fn fields_of(purpose: Purpose) -> List<Field> {
     :other_name(_) | :merge(_) => [:ingredient]
     :row(:recipes, _, _) => [:material, :dose]
     :row(:blends, _, _) => [:material, :share]
-    :row(:markets, _, _) => [:ingredient, :limit, :label_name]
+    :row(:markets, _, _) => [:ingredient, :limit, :label_name, :only_for]
   }
 }
 
@@ -107,6 +108,7 @@ pub fn Form.change(self, catalog: Catalog) -> Change {
         name,
         limit: @limit(),
         label_name: @optional_name_in(:label_name),
+        only_for: @kind_in(:only_for),
       })
     }
   }

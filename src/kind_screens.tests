@@ -1,8 +1,9 @@
 // Kinds of product, as they're entered and shown.
 import io
 import system { FakeDisk }
-import ./desks { Desk, right, shows }
-import ./fixtures { cream_book, market_of, named }
+import ./books { Book }
+import ./desks { Desk, down, escape, home, right, shows }
+import ./fixtures { cream_book, ingredient_of, market_of, named, recipe_of }
 import ./store
 
 with Fs, Disk, FileInfo, FileControl = FakeDisk.new()
@@ -29,4 +30,53 @@ test "a long name doesn't hide a recipe's kind" {
   desk.session.resize((each(40, 80, 81), 24))
   expect shows(desk.press(""), "… (leave-on)")
   expect shows(desk.press("5"), "… (leave-on)") and shows(desk.press(""), "EU: ")
+}
+
+fn cleanser_desk(rows: Str) -> Desk {
+  Desk(Book {
+    recipes: [recipe_of("Cleanser", "Water 97.5; Salicylic Acid 2.5")],
+    ingredients: [ingredient_of("Water"), ingredient_of("Salicylic Acid = BHA")],
+    markets: [market_of("EU", "Water: free; {rows}")],
+  })
+}
+
+// Gives the recipe this kind, and returns its Labels screen.
+fn labels_as(edit desk: Desk, kind: Str) -> Text { desk.press("1e\r\x15{kind}\r5") }
+
+test "a cleanser is held to the rows for its kind" {
+  var desk = cleanser_desk("")
+  screen = desk.press("4{right}aSalicylic Acid\r2\r\rleave-on\raSalicylic Acid\r3\r\rrinse-off\r")
+  expect shows(screen, "Salicylic Acid 2 leave-on │")
+    and shows(screen, "Salicylic Acid 3 rinse-off │")
+
+  expect shows(labels_as(edit desk, "rinse-off"), "Salicylic Acid 2.5 ok, max 3%")
+  expect shows(desk.press("{down}e"), "Max % 3") and shows(desk.press(""), "Only for rinse-off")
+  _ = desk.press(escape)
+  _ = desk.press("x")
+  expect io.read_text("./labels/Cleanser.txt")
+    .starts_with("Ingredient labels for Cleanser (rinse-off)\n")
+  for kind in ["leave-on", ""] { expect shows(labels_as(edit desk, kind), "2.5 OVER 2%") }
+
+  _ = desk.press("4{right}{home}{down}dy")
+  for kind in ["leave-on", ""] { expect shows(labels_as(edit desk, kind), "2.5 UNCHECKED") }
+
+  expect shows(desk.press("{down}e"), "New row for EU")
+  _ = desk.press("2.4\r\r\r")
+  for kind in ["leave-on", "rinse-off", ""] {
+    expect shows(labels_as(edit desk, kind), "2.5 OVER 2.4%")
+  }
+
+  _ = desk.press("4{right}aBHA\r4\r\rrinse\r")
+  expect desk.message() == "Type leave-on or rinse-off, or leave it blank."
+  _ = desk.press("-off\r")
+  expect desk.message() == "EU already has a row for Salicylic Acid (rinse-off). Edit that one."
+  expect store.load(".").book.markets
+    == [market_of("EU", "Water: free; Salicylic Acid: 3:: rinse-off; Salicylic Acid: 2.4")]
+}
+
+test "a blank limit is marked only while it leaves a kind unchecked" {
+  var one = cleanser_desk("BHA:: Acid; BHA: 3:: rinse-off")
+  var both = cleanser_desk("BHA:: Acid; BHA: 3:: rinse-off; BHA: 2:: leave-on")
+  expect shows(one.press("4"), "BHA Acid unchecked")
+  expect not shows(both.press("4"), "BHA Acid unchecked")
 }

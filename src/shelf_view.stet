@@ -1,6 +1,7 @@
 // The screen for one of the workbook's lists: its records, beside the selected one's rows.
 import extra/term_ui as ui
 import ./app { App }
+import ./books { Book }
 import ./changes { Shelf }
 import ./shelves { Note }
 import ./styles
@@ -57,8 +58,8 @@ fn record_title(app: App, width: Size) -> Text {
   shelves.record_name(app.catalog.book, app.shelf, app.cursor().record).written
 }
 
-// A row's values, and then its note.
-fn columns_of(shelf: Shelf) -> List<ui.TableColumn> {
+// A row's values, and then its note, which has no title.
+fn columns_of(book: Book, shelf: Shelf, record: Size) -> List<ui.TableColumn> {
   note = ui.TableColumn { title: "", width: :weighted(2) }
   match shelf {
     :recipes | :blends => [
@@ -67,12 +68,20 @@ fn columns_of(shelf: Shelf) -> List<ui.TableColumn> {
       note,
     ]
     :ingredients => [ui.TableColumn { title: "Other names" }]
-    :markets => [
-      ui.TableColumn { title: "Ingredient", width: :weighted(3) },
-      ui.TableColumn { title: "Max %", width: :fit },
-      ui.TableColumn { title: "Label name", width: :weighted(2) },
-      note,
-    ]
+    :markets => {
+      var columns: List<ui.TableColumn> = [
+        ui.TableColumn { title: "Ingredient", width: :weighted(3) },
+        ui.TableColumn { title: "Max %", width: :fit },
+        ui.TableColumn { title: "Label name", width: :weighted(2) },
+      ]
+
+      // An empty column would take room that the names and notes need.
+      if book.markets[record].rules.any(rule => rule.only_for is not none) {
+        columns.push(ui.TableColumn { title: "Only for", width: :fit })
+      }
+
+      columns + [note]
+    }
   }
 }
 
@@ -82,17 +91,15 @@ fn row_table(edit app: App) {
   }
 
   record = app.cursor().record
-  selected = ui.table_list(
-    "rows",
-    columns_of(app.shelf),
-    app.row_count(),
-    app.cursor().row,
-    (row, column) => {
-      values = shelves.row_values(app.catalog.book, app.shelf, record, row)
-      if values.get(column) is some(value) { return ui.label(value) }
+  columns = columns_of(app.catalog.book, app.shelf, record)
+  selected = ui.table_list("rows", columns, app.row_count(), app.cursor().row, (row, column) => {
+    if columns[column].title.is_empty() {
       note_label(shelves.row_note(app.catalog.value, app.shelf, record, row))
-    },
-  )
+    } else {
+      ui.label(shelves.row_values(app.catalog.book, app.shelf, record, row)[column])
+    }
+  })
+
   app.select_row(selected)
   note_label(shelves.record_note(app.catalog.value, app.shelf, record))
 

@@ -56,7 +56,12 @@ pub fn row_values(book: Book, shelf: Shelf, record: Size, at: Size) -> List<Text
     :ingredients => [name]
     :markets => {
       rule = book.markets[record].rules[at]
-      [name, rule.limit.map(limit => "{limit}") else "", rule.label_name?.written else ""]
+      [
+        name,
+        rule.limit.map(limit => "{limit}") else "",
+        rule.label_name?.written else "",
+        rule.only_for?.word else "",
+      ]
     }
   }
 }
@@ -90,9 +95,11 @@ fn material_note(catalog: Catalog, name: Name) -> Note {
 fn rule_note(catalog: Catalog, market: Market, at: Size) -> Note {
   rule = market.rules[at]
   some(:ingredient(found)) = catalog.find(rule.name) else return Note { text: "unknown name" }
-  rows = market.rules_for(catalog.book.ingredients[found]).size
+  rules = market.rules_for(catalog.book.ingredients[found])
+  rows = rules.count(each => each.only_for == rule.only_for)
   if rows > 1 { return warning("one of {rows} rows") }
-  if rule.limit is none { warning("unchecked") } else { material_note(catalog, rule.name) }
+  if not markets.unchecked_kinds(rules, rule.only_for).is_empty() { return warning("unchecked") }
+  material_note(catalog, rule.name)
 }
 
 // The line below a record's rows.
