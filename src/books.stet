@@ -13,6 +13,7 @@ pub data Book {
   blends: List<Blend> = [],
   ingredients: List<Ingredient> = [],
   markets: List<Market> = [],
+  groups: List<Group> = [],
 }
 
 pub Book is Json { is_saved = true }
@@ -24,6 +25,11 @@ pub data Blend { name: Name, supplier: Name? = none, lines: List<BlendLine> = []
 pub data BlendLine { name: Name, share: Share }
 
 pub data Ingredient { name: Name, other_names: List<Name> = [] }
+
+// Ingredients that a market may limit together. A member may name a substance that isn't an
+// ingredient yet.
+pub data Group { name: Name, members: List<Member> = [] }
+pub data Member { name: Name, counts_as: Dose = 100 }
 
 pub fn Recipe.total(self) -> Points { @lines.sum(line => Points(line.percent)) }
 

@@ -1,5 +1,5 @@
 // A workbook in which no name has two meanings, with an index of what each one means.
-import ./books { Book, Ingredient }
+import ./books { Book, Group, Ingredient }
 import ./kinds { Kind }
 import ./names { Name }
 
@@ -14,7 +14,7 @@ pub spec fn has_name(book: Book, material: Material, key: Str) -> Bool {
   }
 }
 
-pub type Catalog { pub readonly book: Book, materials: Map<Text, Material> }
+pub type Catalog { pub readonly book: Book, materials: Map<Text, Material>, group_keys: Set<Text> }
   // The index has the book's names, and no others.
   claim every key, material in @materials { has_name(@book, material, key) }
   claim every at in 0..@book.ingredients.size { is_indexed(@materials, @book.ingredients[at], at) }
@@ -29,6 +29,10 @@ pub type Clash =
   | material(Name)
   | recipe(Name)
   | market(Name)
+  | group(Name)
+  | group_as_material(Name)
+  | blend_as_member(blend: Name, group: Name)
+  | group_as_member(member: Name, group: Name)
   | limit_on_blend(blend: Name, market: Name)
   | second_row(existing: Name, only_for: Kind?, market: Name)
   | second_label_name(printed: Name, row: Name, market: Name)
@@ -39,6 +43,12 @@ pub Clash is Shown {
       :material(name) => "{name} is already the name of an ingredient or a blend."
       :recipe(name) => "There's already a recipe called {name}."
       :market(name) => "There's already a market called {name}."
+      :group(name) => "There's already a group called {name}."
+      :group_as_material(name) => "{name} can't be both a group and an ingredient or a blend."
+      :blend_as_member(blend, group) =>
+        "{blend} can't be both a blend and a member of {group}. Members are ingredients."
+      :group_as_member(member, group) =>
+        "{member} can't be both a group and a member of {group}. Members are ingredients."
       :second_row(existing, only_for, market) =>
         "{market} already has a row for {existing}{kinds.suffix(only_for)}. Edit that one."
       :second_label_name(printed, row, market) =>
@@ -84,8 +94,32 @@ pub fn Catalog.new(take book: Book) -> Catalog {
     }
   }
 
-  Catalog { book, materials }
+  group_keys = index_groups(book.groups, materials)
+  Catalog { book, materials, group_keys }
 }
+
+// Returns the keys of the groups' names. A member that names a blend or a group is refused, since
+// it would never be counted.
+fn index_groups(groups: [Group], materials: Map<Text, Material>) -> Set<Text> {
+  var keys = Set<Text>()
+  for group in groups {
+    if materials.has(group.name.key) { fail Clash.group_as_material(group.name) }
+    if not keys.add(group.name.key) { fail Clash.group(group.name) }
+  }
+
+  for group in groups {
+    for member in group.members {
+      if keys.has(member.name.key) { fail Clash.group_as_member(member.name, group.name) }
+      if materials.get(member.name.key) is some(:blend(_)) {
+        fail Clash.blend_as_member(member.name, group.name)
+      }
+    }
+  }
+
+  keys
+}
+
+pub fn Catalog.is_group(self, name: Name) -> Bool { @group_keys.has(name.key) }
 
 pub fn Catalog.find(self, name: Name) -> Material? {
   // It finds the material that has this name, and so no second material has it.

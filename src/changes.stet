@@ -1,7 +1,7 @@
 // Each way in which the form changes the workbook.
 part kept_rows
 
-import ./books { Blend, BlendLine, Book, Ingredient, Recipe, RecipeLine }
+import ./books { Blend, BlendLine, Book, Group, Ingredient, Recipe, RecipeLine }
 import ./catalogs { Catalog, Material, has_name }
 import ./kinds { Kind }
 import ./markets { Market, Rule }
@@ -31,7 +31,7 @@ pub type Change =
 
 // Returns the workbook after the change, or fails with why it's refused.
 pub fn apply(catalog: Catalog, change: Change) -> Catalog {
-  // No rename or merge takes a line or a limit from its material, or changes a figure.
+  // No rename or merge takes a line, a limit or a member from its material, or changes a figure.
   claim if succeeds and is_rename_or_merge(change) {
     keeps_rows(
       catalog.book,
@@ -97,7 +97,7 @@ spec fn is_respelled(was: Name, now: Name, former: Name, name: Name) -> Bool {
   now.key == if was.key == former.key { name.key } else { was.key }
 }
 
-// Keeps every line and row pointing at a material whose name is changing.
+// Keeps every line, row and member pointing at a material whose name is changing.
 fn respell(edit book: Book, former: Name, name: Name) {
   claim keeps_rows(old book, book, (was, now) => is_respelled(was, now, former, name))
   claim book.ingredients == old book.ingredients
@@ -107,6 +107,7 @@ fn respell(edit book: Book, former: Name, name: Name) {
   for edit recipe in book.recipes { respell_recipe(edit recipe, former, name) }
   for edit blend in book.blends { respell_blend(edit blend, former, name) }
   for edit market in book.markets { respell_market(edit market, former, name) }
+  for edit group in book.groups { respell_group(edit group, former, name) }
 }
 
 fn respell_recipe(edit recipe: Recipe, former: Name, name: Name) {
@@ -130,6 +131,14 @@ fn respell_market(edit market: Market, former: Name, name: Name) {
 
   for edit rule in market.rules {
     if rule.name.matches(former) { rule.name = name }
+  }
+}
+
+fn respell_group(edit group: Group, former: Name, name: Name) {
+  claim keeps_members(old group, group, (was, now) => is_respelled(was, now, former, name))
+
+  for edit member in group.members {
+    if member.name.matches(former) { member.name = name }
   }
 }
 

@@ -1,7 +1,7 @@
 // Short ways to write test data.
 import json
 import unicode
-import ./books { Blend, BlendLine, Book, Ingredient, Recipe, RecipeLine }
+import ./books { Blend, BlendLine, Book, Group, Ingredient, Member, Recipe, RecipeLine }
 import ./catalogs { Catalog }
 import ./kinds { Kind }
 import ./markets { Limit, Market, Rule }
@@ -50,6 +50,14 @@ pub fn blend_of(name: Str, lines: Str) -> Blend {
   }
 
   blend
+}
+
+pub fn group_of(name: Str, members: Str) -> Group {
+  lines = recipe_of(name, members).lines
+  Group {
+    name: named(name),
+    members: lines.map(line => Member { name: line.name, counts_as: line.percent }),
+  }
 }
 
 // Takes names such as "Water = Aqua".

@@ -1,5 +1,5 @@
 import ./books { Book }
-import ./fixtures { blend_of, catalog_of, cream_book, ingredient_of, recipe_of }
+import ./fixtures { blend_of, catalog_of, cream_book, group_of, ingredient_of, recipe_of }
 
 // Returns each total of the book's first recipe, or why there are none.
 fn unpacked(book: Book) -> Text {
@@ -28,6 +28,12 @@ test "a name that isn't known is never taken for a new ingredient" {
   var book = cream_book()
   book.ingredients[0] = ingredient_of("Water")
   expect unpacked(book) == "Aqua, in Tea Base, isn't a known ingredient or blend."
+}
+
+test "a group's name is refused, however deep it is" {
+  var book = Book { ..cream_book(), groups: [group_of("Glycols", "Glycerin 100")] }
+  book.blends[0] = blend_of("Guard", "glycols 100")
+  expect unpacked(book) == "glycols, in Guard, is a group. A line needs an ingredient or a blend."
 }
 
 test "a breakdown that leaves something out is refused" {

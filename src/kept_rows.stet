@@ -26,11 +26,13 @@ spec fn means_the_same(before: Book, after: Book, change: Change, was: Name, now
   }
 }
 
-// Every line and row is where it was, with the same figures, and its name `follows` from its last.
+// Every line, row and member is where it was, with the same figures, and its name `follows` from
+// its last.
 spec fn keeps_rows(before: Book, after: Book, follows: fn(Name, Name) -> Bool) -> Bool {
   pairs_up(before.recipes, after.recipes, (was, now) => keeps_doses(was, now, follows))
     and pairs_up(before.blends, after.blends, (was, now) => keeps_shares(was, now, follows))
     and pairs_up(before.markets, after.markets, (was, now) => keeps_rules(was, now, follows))
+    and pairs_up(before.groups, after.groups, (was, now) => keeps_members(was, now, follows))
 }
 
 spec fn keeps_doses(before: Recipe, after: Recipe, follows: fn(Name, Name) -> Bool) -> Bool {
@@ -51,6 +53,12 @@ spec fn keeps_rules(before: Market, after: Market, follows: fn(Name, Name) -> Bo
       and was.label_name == now.label_name
       and was.only_for == now.only_for
       and follows(was.name, now.name)
+  })
+}
+
+spec fn keeps_members(before: Group, after: Group, follows: fn(Name, Name) -> Bool) -> Bool {
+  pairs_up(before.members, after.members, (was, now) => {
+    was.counts_as == now.counts_as and follows(was.name, now.name)
   })
 }
 

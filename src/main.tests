@@ -52,6 +52,8 @@ test "a workbook that can't be read is left alone" with scenarios {
     `{"ingredients":[{"name":"Water"},{"name":"Aqua","other_names":["water"]}]}`,
     `{"markets":[{"name":"EU","rules":[{"name":"Water","limt":"1"}]}]}`,
     `{"markets":[{"name":"EU","rules":[{"name":"Water","limit":"0,5"}]}]}`,
+    `{"markets":[{"name":"EU","rules":[{"name":"Water","only_for":"rinse"}]}]}`,
+    `{"groups":[{"name":"Parabens","members":[{"name":"Nipagin","counts_as":0}]}]}`,
   )
   with_workbook(damaged, () => {
     ended = run_command("work")

@@ -5,7 +5,7 @@ import ./names
 pub type Points = Decimal(9)
 pub type Percent = Points where 0 <= it <= 100
 
-// How much of a recipe one line makes up.
+// How much of a recipe one line makes up, or how much of a member counts toward its group.
 pub type Dose = Points where 0 < it <= 100
 
 // Reads a number such as "2.5" or "2.5 %". A comma is refused, since "1,500" has two meanings.

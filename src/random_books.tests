@@ -1,6 +1,6 @@
 // Small random workbooks, in which names, routes and rows often meet.
 import random { Rng }
-import ./books { Blend, BlendLine, Book, Recipe, RecipeLine }
+import ./books { Blend, BlendLine, Book, Group, Member, Recipe, RecipeLine }
 import ./fixtures { ingredient_of, named }
 import ./kinds { Kind }
 import ./markets { Limit, Market, Rule }
@@ -9,6 +9,7 @@ import ./percents { Dose, Percent, Points, Share }
 
 const ingredient_count = 4
 pub const blend_count = 4
+const group_count = 3
 
 // 100%, in a percentage's smallest units.
 pub const hundred = 100_000_000_000
@@ -44,13 +45,23 @@ pub fn random_book(edit rng: Rng) -> Book {
     book.recipes.push(Recipe { name: named(name), kind: random_kind(edit rng), lines })
   }
 
+  for at in 0..rng.below(group_count + 1) {
+    members = List.filled_by(rng.below(5), _ => Member {
+      name: random_substance(edit rng),
+      counts_as: Dose(percent_of((1 + rng.below(hundred / step)) * step)),
+    })
+
+    book.groups.push(Group { name: named("Group {at}"), members })
+  }
+
   for name in ["EU", "Korea", "Japan"] {
-    rules = List.filled_by(rng.below(10), _ => random_rule(edit rng, step))
+    rules = List.filled_by(rng.below(24), _ => random_rule(edit rng, step))
     book.markets.push(Market { name: named(name), rules })
   }
 
   rng.shuffle(edit book.ingredients)
   rng.shuffle(edit book.blends)
+  rng.shuffle(edit book.groups)
   book
 }
 
@@ -82,9 +93,19 @@ fn random_name(edit rng: Rng, material: Int) -> Name {
   named(if rng.below(4) == 0 { "{word.lower_ascii()}{material}" } else { "{word} {material}" })
 }
 
-fn random_rule(edit rng: Rng, step: Int) -> Rule {
+// An ingredient, or now and then what isn't one yet.
+fn random_substance(edit rng: Rng) -> Name {
   ingredient = rng.below(ingredient_count)
-  name = if rng.below(10) == 0 { named("Mercury") } else { random_name(edit rng, ingredient) }
+  if rng.below(10) == 0 { named("Mercury") } else { random_name(edit rng, ingredient) }
+}
+
+fn random_rule(edit rng: Rng, step: Int) -> Rule {
+  name = if rng.below(3) == 0 {
+    named("group{rng.below(group_count)}")
+  } else {
+    random_substance(edit rng)
+  }
+
   limit: Limit? = match rng.below(8) {
     0 => none
     1 | 2 => :free

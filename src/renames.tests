@@ -11,7 +11,7 @@ import ./random_books { random_book }
 import ./markets
 
 // All that decides an ingredient's place and verdict: both ends of its total in each recipe, and
-// whether each row of each market applies to it.
+// whether each market's row and each group's member means it.
 data Standing { ends: List<Amount> = [], rows: List<Bool> }
 
 fn Standing.merged_with(self, other: Standing) -> Standing {
@@ -23,9 +23,15 @@ fn Standing.merged_with(self, other: Standing) -> Standing {
 
 fn rules_of(book: Book) -> List<markets.Rule> { book.markets.flat_map(market => market.rules) }
 
+// The names of the markets' rows, and then of the groups' members.
+fn row_names(book: Book) -> List<Name> {
+  rules_of(book).map(rule => rule.name)
+    + book.groups.flat_map(group => group.members.map(member => member.name))
+}
+
 fn standings_of(catalog: Catalog) -> List<Standing> {
   var standings = catalog.book.ingredients.map(ingredient => {
-    Standing { rows: rules_of(catalog.book).map(rule => ingredient.is_called(rule.name)) }
+    Standing { rows: row_names(catalog.book).map(name => ingredient.is_called(name)) }
   })
 
   for recipe in catalog.book.recipes {
@@ -43,7 +49,7 @@ fn names_in(book: Book) -> List<Name> {
   book.ingredients.flat_map(each => each.all_names()) + book.blends.map(blend => blend.name)
 }
 
-// A new name, one that only the markets' rows have, or one that's in use, perhaps in other case.
+// A new name, one that only rows and members have, or one that's in use, perhaps in other case.
 fn random_name(edit rng: Rng, book: Book) -> Name {
   in_use = rng.choice(names_in(book)) else panic("the workbook has materials")
   match rng.below(6) {
@@ -75,11 +81,14 @@ fn random_rename(edit rng: Rng, book: Book, name: Name) -> Rename {
 fn rename_one(edit catalog: Catalog, edit expected: List<Standing>, edit rng: Rng) {
   name = random_name(edit rng, catalog.book)
   rename = random_rename(edit rng, catalog.book, name)
-  rows = rules_of(catalog.book).map(rule => rule.name.matches(name))
+  rows = row_names(catalog.book).map(each => each.matches(name))
   if names_in(catalog.book).any(each => each.matches(name) and not rename.own_names.has(each)) {
     expect changes.apply(catalog, rename.change) fails :material(_)
-  } else if rename.ingredient is none and rows.has(true) {
+  } else if rename.ingredient is none
+      and rules_of(catalog.book).any(rule => rule.name.matches(name)) {
     expect changes.apply(catalog, rename.change) fails :limit_on_blend(_, _)
+  } else if rename.ingredient is none and rows.has(true) {
+    expect changes.apply(catalog, rename.change) fails :blend_as_member(_, _)
   } else {
     catalog = changes.apply(catalog, rename.change)
     expect names_in(catalog.book).has(name)

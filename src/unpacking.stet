@@ -5,6 +5,7 @@ part of formulas
 pub type Problem =
   | wrong_total(Points)
   | unknown_name(name: Name, holder: Name)
+  | group_name(name: Name, holder: Name)
   | incomplete_blend(Blend)
   | cycle(List<Name>)
 
@@ -14,6 +15,8 @@ pub Problem is Shown {
       :wrong_total(total) =>
         "The recipe totals {percents.show(total)}%, and must total exactly 100%."
       :unknown_name(name, holder) => "{name}, in {holder}, isn't a known ingredient or blend."
+      :group_name(name, holder) =>
+        "{name}, in {holder}, is a group. A line needs an ingredient or a blend."
       :incomplete_blend(blend) =>
         "The breakdown of {blend.name} totals {blend.total_text()}%, so it can't be 100%."
       :cycle(path) => "A blend contains itself: {path.map(name => name.written).join(" > ")}."
@@ -151,7 +154,11 @@ fn Unpacking.place(edit self, catalog: Catalog, name: Name, holder: Name) -> Siz
     every at in old @nodes.size..@nodes.size { at == result or is_used(@nodes, at) }
   }
 
-  material = catalog.find(name) else fail Problem.unknown_name(name, holder)
+  material = catalog.find(name) else {
+    if catalog.is_group(name) { fail Problem.group_name(name, holder) }
+    fail Problem.unknown_name(name, holder)
+  }
+
   if @placed.get(material) is some(known) { return known }
 
   node = match material {
