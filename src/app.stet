@@ -36,7 +36,7 @@ pub data App {
   earlier: List<Frozen<Catalog>> = [],
   leftovers: store.Leftovers = [],
   shelf: Shelf = :recipes,
-  cursors: [Cursor; 4] = [Cursor {}; 4],
+  cursors: [Cursor; 5] = [Cursor {}; 5],
   // While this is set, it's shown in place of the shelf.
   labels: Frozen<Labels>? = none,
   market: Size = 0,
@@ -179,10 +179,10 @@ pub fn App.submit(edit self) -> Field? {
   none
 }
 
-// The selected row's name, if it isn't an ingredient or a blend yet.
+// The selected row's name, if it isn't an ingredient, a blend or a group yet.
 pub fn App.unknown_name(self) -> Name? {
   name = shelves.row_name(@catalog.book, @shelf, @cursor().record, @cursor().row)
-  if @catalog.find(name) is none { name } else { none }
+  if @catalog.find(name) is none and not @catalog.is_group(name) { name } else { none }
 }
 
 pub fn App.identify_as_blend(edit self, name: Name) {

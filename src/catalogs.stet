@@ -36,6 +36,9 @@ pub type Clash =
   | limit_on_blend(blend: Name, market: Name)
   | second_row(existing: Name, only_for: Kind?, market: Name)
   | second_label_name(printed: Name, row: Name, market: Name)
+  | second_member(existing: Name, group: Name)
+  | label_name_on_group(Name)
+  | group_in_use(group: Name, markets: List<Name>)
 
 pub Clash is Shown {
   fn text(self) -> Text {
@@ -53,6 +56,10 @@ pub Clash is Shown {
         "{market} already has a row for {existing}{kinds.suffix(only_for)}. Edit that one."
       :second_label_name(printed, row, market) =>
         "{market} prints {printed}, from its earlier row for {row}. Edit that one under 4 Markets."
+      :second_member(existing, group) => "{group} already has the member {existing}. Edit that one."
+      :label_name_on_group(group) =>
+        "{group} is a group, which is never printed, so it takes no label name."
+      :group_in_use(group, markets) => "{group} can't be deleted while it has a row in {markets.map(name => name.written).join(", ")}."
       :limit_on_blend(blend, market) =>
         "{blend} can't be both a blend and a row for {market}. Limits are for ingredients."
     }

@@ -1,18 +1,19 @@
 // Each way in which the form changes the workbook.
 part kept_rows
 
-import ./books { Blend, BlendLine, Book, Group, Ingredient, Recipe, RecipeLine }
+import ./books { Blend, BlendLine, Book, Group, Ingredient, Member, Recipe, RecipeLine }
 import ./catalogs { Catalog, Material, has_name }
 import ./kinds { Kind }
 import ./markets { Market, Rule }
 import ./names { Name }
 
-// One of the book's lists. Each of its records has rows: lines, other names or rules.
+// One of the book's lists. Each of its records has rows: lines, other names, rules or members.
 pub table Shelf | title: Str    | noun: Str    | row_noun: Str {
   recipes       | "Recipes"     | "recipe"     | "line"
   blends        | "Blends"      | "blend"      | "line"
   ingredients   | "Ingredients" | "ingredient" | "other name"
   markets       | "Markets"     | "market"     | "row"
+  groups        | "Groups"      | "group"      | "member"
 }
 
 // A position of none adds to the end of the list.
@@ -21,10 +22,12 @@ pub type Change =
   | put_blend(at: Size?, name: Name, supplier: Name?)
   | put_ingredient(at: Size?, name: Name)
   | put_market(at: Size?, name: Name)
+  | put_group(at: Size?, name: Name)
   | put_recipe_line(recipe: Size, at: Size?, line: RecipeLine)
   | put_blend_line(blend: Size, at: Size?, line: BlendLine)
   | put_other_name(ingredient: Size, at: Size?, name: Name)
   | put_rule(market: Size, at: Size?, rule: Rule)
+  | put_member(group: Size, at: Size?, member: Member)
   | remove_record(shelf: Shelf, at: Size)
   | remove_row(shelf: Shelf, record: Size, at: Size)
   | merge(from: Size, into: Size)
@@ -47,6 +50,18 @@ pub fn apply(catalog: Catalog, change: Change) -> Catalog {
     })
   }
 
+  // A renamed group keeps its rows in every market, and no other row changes.
+  claim if succeeds and change is :put_group(some(at), name) {
+    result.book.groups[at].name == name
+      and pairs_up(catalog.book.markets, result.book.markets, (before, after) => {
+        keeps_rules(
+          before,
+          after,
+          (was, now) => is_respelled(was, now, catalog.book.groups[at].name, name),
+        )
+      })
+  }
+
   var book = copy catalog.book
   match change {
     :put_recipe(none, name, kind) => book.recipes.push(Recipe { name, kind })
@@ -64,6 +79,8 @@ pub fn apply(catalog: Catalog, change: Change) -> Catalog {
     :put_ingredient(some(at), name) => rename_ingredient(edit book, at, name)
     :put_market(none, name) => book.markets.push(Market { name })
     :put_market(some(at), name) => book.markets[at].name = name
+    :put_group(none, name) => book.groups.push(Group { name })
+    :put_group(some(at), name) => rename_group(edit book, at, name)
     :put_recipe_line(recipe, at, line) => put(edit book.recipes[recipe].lines, at, line)
     :put_blend_line(blend, at, line) => put(edit book.blends[blend].lines, at, line)
     :put_other_name(ingredient, at, name) => {
@@ -76,10 +93,15 @@ pub fn apply(catalog: Catalog, change: Change) -> Catalog {
     :put_rule(market, at, rule) => {
       refuse_second_row(catalog, book.markets[market], at, rule)
       if has_new_label_name(catalog, book.markets[market], at, rule) {
+        if catalog.is_group(rule.name) { fail catalogs.Clash.label_name_on_group(rule.name) }
         refuse_second_label_name(catalog, book.markets[market], at, rule)
       }
 
       put(edit book.markets[market].rules, at, rule)
+    }
+    :put_member(group, at, member) => {
+      refuse_second_member(catalog, book.groups[group], at, member.name)
+      put(edit book.groups[group].members, at, member)
     }
     :remove_record(shelf, at) => remove_record(edit book, shelf, at)
     :remove_row(shelf, record, at) => remove_row(edit book, shelf, record, at)
@@ -154,6 +176,20 @@ fn rename_ingredient(edit book: Book, at: Size, name: Name) {
   book.ingredients[at].name = name
 }
 
+// A recipe's or a blend's line never means a group, so it keeps its name.
+fn rename_group(edit book: Book, at: Size, name: Name) {
+  former = replace(edit book.groups[at].name, name)
+  for edit market in book.markets { respell_market(edit market, former, name) }
+}
+
+// The largest percentage wins, so a second member that was meant to lower it would do nothing.
+fn refuse_second_member(catalog: Catalog, group: Group, at: Size?, name: Name) {
+  if at is some(row) and catalog.are_same(group.members[row].name, name) { return }
+  if group.members.first_where(member => catalog.are_same(member.name, name)) is some(existing) {
+    fail catalogs.Clash.second_member(existing.name, group.name)
+  }
+}
+
 // The strictest row wins, so a second one that was meant to raise a limit would do nothing.
 fn refuse_second_row(catalog: Catalog, market: Market, at: Size?, rule: Rule) {
   if at is some(row) and have_same_scope(catalog, market.rules[row], rule) { return }
@@ -190,7 +226,19 @@ fn remove_record(edit book: Book, shelf: Shelf, at: Size) {
     :blends => _ = book.blends.remove(at)
     :ingredients => _ = book.ingredients.remove(at)
     :markets => _ = book.markets.remove(at)
+    :groups => remove_group(edit book, at)
   }
+}
+
+// A row that outlived its group would look like a limit, and never be checked.
+fn remove_group(edit book: Book, at: Size) {
+  name = book.groups[at].name
+  limiting = book.markets.filter(market => market.rules.any(rule => rule.name.matches(name)))
+  if not limiting.is_empty() {
+    fail catalogs.Clash.group_in_use(name, limiting.map(market => market.name))
+  }
+
+  _ = book.groups.remove(at)
 }
 
 fn remove_row(edit book: Book, shelf: Shelf, record: Size, at: Size) {
@@ -199,6 +247,7 @@ fn remove_row(edit book: Book, shelf: Shelf, record: Size, at: Size) {
     :blends => _ = book.blends[record].lines.remove(at)
     :ingredients => _ = book.ingredients[record].other_names.remove(at)
     :markets => _ = book.markets[record].rules.remove(at)
+    :groups => _ = book.groups[record].members.remove(at)
   }
 }
 

@@ -68,7 +68,7 @@ fn submit(edit app: App, form: Form) {
   if app.submit() is some(field) { return ui.focus(field.name) }
 
   // A new record's rows are what she'll enter next.
-  if form.purpose is :record(:recipes | :blends | :markets, none) { ui.focus("rows") }
+  if form.purpose is :record(:recipes | :blends | :markets | :groups, none) { ui.focus("rows") }
 }
 
 fn confirm_dialog(edit app: App, question: Str, change: Change) {

@@ -1,6 +1,6 @@
 // The fields that each entry asks for, and the change that they stand for once they're filled in.
 import unicode
-import ./books { BlendLine, Book, Recipe, RecipeLine }
+import ./books { BlendLine, Book, Member, Recipe, RecipeLine }
 import ./catalogs { Catalog }
 import ./changes { Change, Shelf }
 import ./kinds { Kind }
@@ -16,17 +16,19 @@ pub type Purpose =
   | other_name(Name)
   | merge(from: Size)
 
-pub table Field | title: Str   | hint: Str {
-  own_name      | "Name"       | ""
-  supplier      | "Supplier"   | "optional"
-  kind          | "Kind"       | "leave-on, rinse-off, or blank to check as both"
-  material      | "Name"       | "an ingredient or a blend"
-  ingredient    | "Ingredient" | "any of its names"
-  dose          | "Percent"    | "2.5, or qs for what's left of 100"
-  share         | "Percent"    | "2.5, 1-5 or <0.1"
-  limit         | "Max %"      | "0.5, banned, free, or blank if it isn't known"
-  label_name    | "Label name" | "blank to use the ingredient's name"
-  only_for      | "Only for"   | "leave-on, rinse-off, or blank for both"
+pub table Field | title: Str    | hint: Str {
+  own_name      | "Name"        | ""
+  supplier      | "Supplier"    | "optional"
+  kind          | "Kind"        | "leave-on, rinse-off, or blank to check as both"
+  material      | "Name"        | "an ingredient or a blend"
+  ingredient    | "Ingredient"  | "any of its names"
+  subject       | "Ingredient"  | "any of its names, or a group"
+  dose          | "Percent"     | "2.5, or qs for what's left of 100"
+  share         | "Percent"     | "2.5, 1-5 or <0.1"
+  counts_as     | "Counts as %" | "90.8, or blank for 100"
+  limit         | "Max %"       | "0.5, banned, free, or blank if it isn't known"
+  label_name    | "Label name"  | "blank to use the ingredient's name"
+  only_for      | "Only for"    | "leave-on, rinse-off, or blank for both"
 }
 
 pub data Input { field: Field, value: Text }
@@ -44,7 +46,8 @@ fn fields_of(purpose: Purpose) -> List<Field> {
     :other_name(_) | :merge(_) => [:ingredient]
     :row(:recipes, _, _) => [:material, :dose]
     :row(:blends, _, _) => [:material, :share]
-    :row(:markets, _, _) => [:ingredient, :limit, :label_name, :only_for]
+    :row(:markets, _, _) => [:subject, :limit, :label_name, :only_for]
+    :row(:groups, _, _) => [:ingredient, :counts_as]
   }
 }
 
@@ -95,6 +98,7 @@ pub fn Form.change(self, catalog: Catalog) -> Change {
     :record(:blends, at) => :put_blend(at, name, @optional_name_in(:supplier))
     :record(:ingredients, at) => :put_ingredient(at, name)
     :record(:markets, at) => :put_market(at, name)
+    :record(:groups, at) => :put_group(at, name)
     :row(:recipes, record, at) => {
       :put_recipe_line(record, at, RecipeLine {
         name,
@@ -111,6 +115,7 @@ pub fn Form.change(self, catalog: Catalog) -> Change {
         only_for: @kind_in(:only_for),
       })
     }
+    :row(:groups, record, at) => :put_member(record, at, Member { name, counts_as: @counts_as() })
   }
 }
 
@@ -124,7 +129,7 @@ fn known_ingredient(catalog: Catalog, name: Name) -> Size {
 pub fn Input.suggestions(self, book: Book) -> List<Name> {
   key = names.key_of(@value)
   var found = List<Name>()
-  if key.is_empty() or @field is not (:material | :ingredient) { return found }
+  if key.is_empty() or @field is not (:material | :ingredient | :subject) { return found }
 
   for ingredient in book.ingredients {
     if ingredient.name.key.contains(key) { found.push(ingredient.name) }
@@ -135,6 +140,10 @@ pub fn Input.suggestions(self, book: Book) -> List<Name> {
 
   for blend in book.blends {
     if @field is :material and blend.name.key.contains(key) { found.push(blend.name) }
+  }
+
+  for group in book.groups {
+    if @field is :subject and group.name.key.contains(key) { found.push(group.name) }
   }
 
   found.sort_by(name => (not name.key.starts_with(key), name.key.size))
@@ -181,6 +190,18 @@ fn Form.share(self) -> Share {
   Share.read(@typed(:share)) else fail Mistake {
     field: :share,
     message: "Type a percentage above 0 and up to 100, with up to 9 places, or a range such as 1-5 or <0.1.",
+  }
+}
+
+fn Form.counts_as(self) -> Dose {
+  if @typed(:counts_as).is_empty() { return 100 }
+  if percents.read_percent(@typed(:counts_as)) is some(percent) and percent > 0 {
+    return Dose(percent)
+  }
+
+  fail Mistake {
+    field: :counts_as,
+    message: "Type a percentage above 0 and up to 100, with up to 9 places, or leave it blank.",
   }
 }
 

@@ -1,4 +1,4 @@
-import ./fixtures { catalog_of, cream_book, named, recipe_of }
+import ./fixtures { catalog_of, cream_book, group_of, named, recipe_of }
 
 fn filled(take book: Book, take purpose: Purpose, values: [Str]) -> Change {
   var form = Form(book, purpose)
@@ -41,13 +41,13 @@ test "a limit may be left blank, but one that can't be read isn't taken as blank
 }
 
 test "no field takes anything but a digit for a digit of its figure" {
-  shelf = each(Shelf.recipes, Shelf.blends, Shelf.markets)
-  catalog = catalog_of(cream_book())
+  shelf = each(Shelf.recipes, Shelf.blends, Shelf.markets, Shelf.groups)
+  catalog = catalog_of(Book { ..cream_book(), groups: [group_of("Glycols", "Glycerin 100")] })
   var form = Form(catalog.book, :row(shelf, 0, 0))
   for char in fixtures.digit_lookalikes() {
     for figure in ["{char}", "1{char}", "{char}1", "0.5{char}%", "<1{char}", "1{char}-99"] {
       form.inputs[1].value = figure
-      expect form.change(catalog) fails Mistake { field: :dose | :share | :limit, .. }
+      expect form.change(catalog) fails Mistake { field: :dose | :share | :limit | :counts_as, .. }
     }
   }
 }
@@ -60,7 +60,10 @@ test "a name is needed" {
 }
 
 test "a form that's opened and accepted as it is changes nothing" {
-  (book, shelf) = (cream_book(), each(Shelf.all))
+  var book = Book { ..cream_book(), groups: [group_of("Glycols", "Glycerin 90.8; Glycol 100")] }
+  book.recipes[0].kind = :leave_on
+  book.markets[0].rules += fixtures.market_of("EU", "Glycols: 5: Diols: rinse-off").rules
+  shelf = each(Shelf.all)
   var purposes = List<Purpose>()
   for record in 0..shelves.record_count(book, shelf) {
     purposes.push(:record(shelf, record))

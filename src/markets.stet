@@ -40,9 +40,13 @@ fn Rule.applies_to(self, kind: Kind?) -> Bool {
 
 pub data Market { name: Name, rules: List<Rule> = [] }
 
-// There can be several, when names that each had a row turn out to mean one ingredient.
+// One kind can have several, when names that each had a row turn out to mean one ingredient.
 pub fn Market.rules_for(self, ingredient: Ingredient) -> List<Rule> {
   @rules.filter(rule => ingredient.is_called(rule.name))
+}
+
+pub fn Market.rules_for_group(self, group: Name) -> List<Rule> {
+  @rules.filter(rule => rule.name.matches(group))
 }
 
 pub type Verdict = over(Percent) | within(Percent) | free | unchecked

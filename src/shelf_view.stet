@@ -82,6 +82,11 @@ fn columns_of(book: Book, shelf: Shelf, record: Size) -> List<ui.TableColumn> {
 
       columns + [note]
     }
+    :groups => [
+      ui.TableColumn { title: "Ingredient", width: :weighted(3) },
+      ui.TableColumn { title: "Counts as %", width: :fit },
+      note,
+    ]
   }
 }
 

@@ -1,5 +1,5 @@
-// The workbook's four lists as text, in the one shape that the screen draws them all in.
-import ./books { Book }
+// The workbook's five lists as text, in the one shape that the screen draws them all in.
+import ./books { Book, Group }
 import ./catalogs { Catalog }
 import ./changes { Shelf }
 import ./markets { Market }
@@ -17,6 +17,7 @@ pub fn record_count(book: Book, shelf: Shelf) -> Size {
     :blends => book.blends.size
     :ingredients => book.ingredients.size
     :markets => book.markets.size
+    :groups => book.groups.size
   }
 }
 
@@ -26,6 +27,7 @@ pub fn record_name(book: Book, shelf: Shelf, at: Size) -> Name {
     :blends => book.blends[at].name
     :ingredients => book.ingredients[at].name
     :markets => book.markets[at].name
+    :groups => book.groups[at].name
   }
 }
 
@@ -35,6 +37,7 @@ pub fn row_count(book: Book, shelf: Shelf, record: Size) -> Size {
     :blends => book.blends[record].lines.size
     :ingredients => book.ingredients[record].other_names.size
     :markets => book.markets[record].rules.size
+    :groups => book.groups[record].members.size
   }
 }
 
@@ -44,6 +47,7 @@ pub fn row_name(book: Book, shelf: Shelf, record: Size, at: Size) -> Name {
     :blends => book.blends[record].lines[at].name
     :ingredients => book.ingredients[record].other_names[at]
     :markets => book.markets[record].rules[at].name
+    :groups => book.groups[record].members[at].name
   }
 }
 
@@ -63,6 +67,7 @@ pub fn row_values(book: Book, shelf: Shelf, record: Size, at: Size) -> List<Text
         rule.only_for?.word else "",
       ]
     }
+    :groups => [name, percents.show(book.groups[record].members[at].counts_as)]
   }
 }
 
@@ -72,12 +77,13 @@ pub fn row_note(catalog: Catalog, shelf: Shelf, record: Size, at: Size) -> Note 
     :recipes | :blends => material_note(catalog, name)
     :ingredients => Note {}
     :markets => rule_note(catalog, catalog.book.markets[record], at)
+    :groups => member_note(catalog, catalog.book.groups[record], at)
   }
 }
 
 fn material_note(catalog: Catalog, name: Name) -> Note {
   match catalog.find(name) {
-    none => warning("unknown name")
+    none => warning(if catalog.is_group(name) { "can't be a group" } else { "unknown name" })
     some(:blend(at)) => {
       if catalog.book.blends[at].is_complete() {
         Note { text: "blend" }
@@ -94,12 +100,24 @@ fn material_note(catalog: Catalog, name: Name) -> Note {
 
 fn rule_note(catalog: Catalog, market: Market, at: Size) -> Note {
   rule = market.rules[at]
-  some(:ingredient(found)) = catalog.find(rule.name) else return Note { text: "unknown name" }
-  rules = market.rules_for(catalog.book.ingredients[found])
+  is_group = catalog.is_group(rule.name)
+  rules = match catalog.find(rule.name) {
+    some(:ingredient(found)) => market.rules_for(catalog.book.ingredients[found])
+    none if is_group => market.rules_for_group(rule.name)
+    else => return Note { text: "unknown name" }
+  }
+
   rows = rules.count(each => each.only_for == rule.only_for)
   if rows > 1 { return warning("one of {rows} rows") }
   if not markets.unchecked_kinds(rules, rule.only_for).is_empty() { return warning("unchecked") }
-  material_note(catalog, rule.name)
+  if is_group { Note { text: "group" } } else { material_note(catalog, rule.name) }
+}
+
+fn member_note(catalog: Catalog, group: Group, at: Size) -> Note {
+  name = group.members[at].name
+  some(:ingredient(found)) = catalog.find(name) else return Note { text: "unknown name" }
+  members = group.members.count(member => catalog.book.ingredients[found].is_called(member.name))
+  if members > 1 { warning("one of {members} members") } else { material_note(catalog, name) }
 }
 
 // The line below a record's rows.
@@ -120,12 +138,13 @@ pub fn record_note(catalog: Catalog, shelf: Shelf, at: Size) -> Note {
     }
     :ingredients => Note { text: "All of these are counted and listed as one." }
     :markets => Note { text: "An ingredient with no limit here is unchecked." }
+    :groups => Note { text: "Give the group its limits under 4 Markets." }
   }
 }
 
 // Whether a recipe or a blend has a fault of its own that would block a label.
 pub fn is_unfinished(catalog: Catalog, shelf: Shelf, at: Size) -> Bool {
-  if shelf is :ingredients | :markets { return false }
+  if shelf is :ingredients | :markets | :groups { return false }
   for row in 0..row_count(catalog.book, shelf, at) {
     if row_note(catalog, shelf, at, row).needs_attention { return true }
   }

@@ -8,6 +8,9 @@ import ./shelf_view
 import ./shelves { Note }
 import ./styles
 
+// In the order of their keys. The one with no shelf is Labels.
+const screens: List<Shelf?> = [:recipes, :blends, :ingredients, :markets, none, :groups]
+
 // This runs again after every key, so it changes the state only inside a handler.
 pub fn show(edit app: App) {
   ui.intercept_keys(_ => {
@@ -16,13 +19,15 @@ pub fn show(edit app: App) {
   })
 
   ui.row(gap: 1, () => {
-    for at, shelf in Shelf.all {
-      if tab(at + 1, shelf.title, is_current: app.labels is none and app.shelf == shelf) {
-        app.open_shelf(shelf)
+    for at, screen in screens {
+      if screen is some(shelf) {
+        if tab(at + 1, shelf.title, is_current: app.labels is none and app.shelf == shelf) {
+          app.open_shelf(shelf)
+        }
+      } else if tab(at + 1, "Labels", is_current: app.labels is not none) {
+        app.open_labels()
       }
     }
-
-    if tab(Shelf.all.size + 1, "Labels", is_current: app.labels is not none) { app.open_labels() }
   })
 
   if copy app.labels is some(labels) {

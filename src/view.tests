@@ -8,7 +8,7 @@ import ./books { Book }
 import ./changes { Shelf }
 import ./desks { Desk, backspace, down, escape, home, left, right, shows }
 import ./fixtures {
-  blend_of, catalog_of, cream_book, ingredient_of, market_of, recipe_of, sample_book,
+  blend_of, catalog_of, cream_book, group_of, ingredient_of, market_of, recipe_of, sample_book,
 }
 import ./markets { Market }
 import ./random_books
@@ -89,6 +89,10 @@ fn full_book() -> Book {
   var book = cream_book()
   book.recipes.push(recipe_of("Lotion", "Water 99; Guard 1"))
   book.ingredients[1] = ingredient_of("Glycerin = Glycerol = E422")
+  book.groups = [
+    group_of("Metals", "Mercury 100"),
+    group_of("Glycols", "Glycol 100; Hexanediol 50"),
+  ]
   book
 }
 
@@ -101,9 +105,11 @@ test "d deletes the selected record or row, and nothing else" {
     :ingredients =>
       _ = (less_row.ingredients[1].other_names.remove(1), less_record.ingredients.remove(1))
     :markets => _ = (less_row.markets[1].rules.remove(1), less_record.markets.remove(1))
+    :groups => _ = (less_row.groups[1].members.remove(1), less_record.groups.remove(1))
   }
 
-  _ = desk.press("{Int(shelf) + 1}{down}{right}{down}dy")
+  key = if shelf is :groups { 6 } else { Int(shelf) + 1 }
+  _ = desk.press("{key}{down}{right}{down}dy")
   expect store.load(".").book == less_row
   _ = desk.press("{left}dy")
   expect store.load(".").book == less_record
@@ -122,6 +128,8 @@ test "e and m change the selected record or row, and nothing else" {
   _ = desk.press("4{down}e\x15한국\r{right}{down}e\r\x15banned\r\r\r")
   expected.markets[1].name = fixtures.named("한국")
   expected.markets[1].rules[1].limit = :at_most(0)
+  _ = desk.press("6{down}e\x15Diols\r{right}{down}e\r\x1560\r")
+  expected.groups[1] = group_of("Diols", "Glycol 100; Hexanediol 60")
   expect store.load(".").book == expected
 }
 
@@ -597,7 +605,7 @@ test "whatever is pressed, the file and the labels match the workbook" (choices:
 test "a screen of any size can be drawn" (columns: u8, rows: u8) {
   var desk = Desk(cream_book())
   desk.session.resize((Int(columns), Int(rows)))
-  for keys in ["{right}aw", escape, "4", "5", "v"] { _ = desk.press(keys) }
+  for keys in ["{right}aw", escape, "4", "6aA\r", "5", "v"] { _ = desk.press(keys) }
 }
 
 test "the last 50 changes can be undone" {
