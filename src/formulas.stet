@@ -1,12 +1,12 @@
 // A recipe with its blends unpacked, and how much of each ingredient it holds.
-part unpacking, routes
+part unpacking, targets, routes
 
 import ./amounts { Amount }
 import ./books { Blend, BlendLine, Book, Recipe, RecipeLine }
 import ./catalogs { Catalog, Material }
 import ./estimates
 import ./names { Name }
-import ./percents { Percent, Points, Share }
+import ./percents { Dose, Percent, Points, Share }
 
 // One line of a recipe or a blend, which refers to a node of the formula.
 pub data Part { node: Size, written_as: Name, share: Share, estimate: Percent }
@@ -79,48 +79,45 @@ spec fn is_content(amount: Amount, nodes: [Node], at: Int, target: Int, point: P
 
 // Returns how much of each node is the target node. Going from the inside out, a blend is added up
 // once, though there may be millions of routes to it.
-pub fn Formula.contents(self, target: Size, point: Point) -> List<Amount> {
+fn Formula.contents(self, target: Size, point: Point) -> List<Amount> {
   claim result.size == @nodes.size
   claim every at in 0..result.size { is_content(result[at], @nodes, at, target, point) }
-  claim every at in 0..result.size {
-    if point is :top { (result[at].units.value() != 0) == holds(@nodes, at, target) }
-  }
 
   var contents = List<Amount>()
   for at in 0..@nodes.size {
     // A node's parts come before it, so their contents are already known to be exact.
     invariant every done in 0..at { is_content(contents[done], @nodes, done, target, point) }
 
-    contents.push(if at == target { Amount.whole() } else { @mixed(at, target, point, contents) })
-  }
-
-  prove every at in 0..contents.size {
-    if point is :top {
-      (contents[at].units.value() != 0) == holds(@nodes, at, target)
-    }
-  } by {
-    content_is_positive(@nodes, at, target, 11 * at)
+    contents.push(
+      if at == target { Amount.whole() } else { mixed(@nodes[at].parts, point, contents) }
+    )
   }
 
   contents
 }
 
-// Adds up what a node's parts bring, given the contents of the nodes before it.
-fn Formula.mixed(self, at: Size, target: Size, point: Point, contents: [Amount]) -> Amount {
-  proved require at < @nodes.size and at != target and contents.size == at
-  proved require every done in 0..at { is_content(contents[done], @nodes, done, target, point) }
-  claim is_content(result, @nodes, at, target, point)
+spec fn mixed_in(part: Part, point: Point, contents: [Amount], places: Int) -> Int {
+  inner = contents.get(part.node) else return 0
+  part.percent(point).units * inner.scaled(places - 11)
+}
 
-  parts = @nodes[at].parts
+// The amount is what the parts bring, in any units that are fine enough for each of them.
+spec fn is_mix(amount: Amount, parts: [Part], point: Point, contents: [Amount]) -> Bool {
+  every places: Int {
+    if places >= 0 and (every inner in contents { inner.places + 11 <= places }) {
+      amount.places <= places
+        and amount.scaled(places) == parts.sum(part => mixed_in(part, point, contents, places))
+    }
+  }
+}
+
+// Adds up what a node's parts bring, given the contents of the nodes before it.
+fn mixed(parts: [Part], point: Point, contents: [Amount]) -> Amount {
+  claim is_mix(result, parts, point, contents)
+
   var sum = Amount.zero()
   for done, part in parts {
-    invariant sum.places <= 11 * at
-    invariant every places: Int {
-      if places >= 11 * at {
-        sum.scaled(places)
-          == parts[..done].sum(each => brought(@nodes, at, each, target, point, places))
-      }
-    }
+    invariant is_mix(sum, parts[..done], point, contents)
 
     inner = contents[part.node]
     if not inner.is_zero() { sum = sum.plus(inner.times(part.percent(point))) }

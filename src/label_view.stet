@@ -2,6 +2,7 @@
 import extra/term_ui as ui
 import extra/tui { Style }
 import ./app { App, Labels }
+import ./formulas { Target }
 import ./labels { Entry, Label }
 import ./market_tabs
 import ./markets { Verdict }
@@ -67,13 +68,14 @@ fn label_panels(edit app: App, report: Report, label: Label) {
     entry = label.entries[selected]
     ui.panel("Sources", height: :fixed(max(rows / 3 + 1, 4)), () => {
       ui.text(reports.finding(entry), style: verdict_style(entry.verdict))
-      for line in traces.describe(report.formula, entry.total.node).first_items(rows) {
+      for line in traces.describe(report.formula, [Target { node: entry.total.node }])
+          .first_items(rows) {
         ui.label(line)
       }
     })
 
     if ui.is_pressed(:char('s'), help: "sources") {
-      lines = traces.describe(report.formula, entry.total.node)
+      lines = traces.describe(report.formula, [Target { node: entry.total.node }])
       app.open_reader("Sources of {entry.name}", lines.map(line => reader.Line.text(line)))
     }
 

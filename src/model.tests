@@ -6,6 +6,7 @@ import random { Rng }
 import unicode
 import ./books { BlendLine, Book, Ingredient, Recipe, RecipeLine }
 import ./fixtures { catalog_of, named }
+import ./formulas { Target }
 import ./kinds { Kind }
 import ./markets { Market }
 import ./names { Name }
@@ -303,7 +304,8 @@ fn checked_sheet(book: Book) -> Text {
   // The screen also traces the ingredients that aren't over.
   for item in items {
     node = report.formula.nodes.find_where(each => each.title == item.ingredient.name.written)
-    expect node is some(target) and traces.describe(report.formula, target) == item.sources
+    expect node is some(target)
+      and traces.describe(report.formula, [Target { node: target }]) == item.sources
   }
 
   sheet

@@ -2,7 +2,7 @@
 import unicode
 import ./books { Book, Recipe }
 import ./catalogs { Catalog }
-import ./formulas { Formula, Total }
+import ./formulas { Formula, Target, Total }
 import ./kinds { Kind }
 import ./labels { Entry, Label, SharedName }
 import ./markets { Market }
@@ -194,7 +194,9 @@ fn Report.label_blocks(self, label: Label) -> List<Block> {
   for entry in label.entries {
     if entry.verdict is not :over(_) { continue }
     findings.add("\n{finding(entry)}:\n")
-    for line in traces.describe(@formula, entry.total.node) { findings.add("  {line}\n") }
+    for line in traces.describe(@formula, [Target { node: entry.total.node }]) {
+      findings.add("  {line}\n")
+    }
   }
 
   [:text("{summary(label)}\n\n{label.list_text()}\n\n"), :table(rows), :text(findings)]

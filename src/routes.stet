@@ -162,7 +162,7 @@ pub proof fn has_node_if_present(
 }
 
 // Whether any route leads from the node down to the target.
-pub spec fn holds(nodes: [Node], at: Int, target: Int) -> Bool {
+spec fn holds(nodes: [Node], at: Int, target: Int) -> Bool {
   claim if result { 0 <= target <= at }
   decreases max(at, 0)
 

@@ -9,10 +9,10 @@ spec fn is_listed(nodes: [Node], holder: Int, part: Part, sources: [Source]) -> 
   }
 }
 
-// Each of the node's lines that leads to the target is a source.
-spec fn is_broken_down(nodes: [Node], at: Int, target: Int, sources: [Source]) -> Bool {
+// Each of the node's lines that leads to a target is a source.
+spec fn is_broken_down(nodes: [Node], at: Int, targets: [Target], sources: [Source]) -> Bool {
   0 <= at < nodes.size and every part in nodes[at].parts {
-    if holds(nodes, part.node, target) { is_listed(nodes, at, part, sources) }
+    if holds_any(nodes, part.node, targets) { is_listed(nodes, at, part, sources) }
   }
 }
 
@@ -48,16 +48,16 @@ spec fn Source.is_exact(self, nodes: [Node], contents: [Amount]) -> Bool {
     and @amount.places == inner.places + 11 * (@depth + 1)
 }
 
-// The walk knows which nodes hold the target, has blamed no others, and has opened each blend that
+// The walk knows which nodes hold a target, has blamed no others, and has opened each blend that
 // it has blamed.
 spec fn Walk.is_sound(self, nodes: [Node]) -> Bool {
   @contents.size == nodes.size
     and (every at in 0..nodes.size {
-      (@contents[at].units.value() != 0) == holds(nodes, at, @target)
+      (@contents[at].units.value() != 0) == holds_any(nodes, at, @targets)
     })
     and every source in @sources {
       source.part.node < nodes.size
-        and holds(nodes, source.part.node, @target)
+        and holds_any(nodes, source.part.node, @targets)
         and (nodes[source.part.node].material is not some(:blend(_))
           or @opened.has(source.part.node))
     }
@@ -70,15 +70,15 @@ spec fn Walk.is_at(self, nodes: [Node], outer: [Part]) -> Bool {
     and every source in @sources { source.is_exact(nodes, @contents) }
 }
 
-// A node that holds the target is a line of a later one that does, and so was blamed and opened.
+// A node that holds a target is a line of a later one that does, and so was blamed and opened.
 proof fn misses_nothing(walk: Walk, formula: Formula, at: Size) {
   require walk.is_sound(formula.nodes), at < formula.nodes.size
-  require is_broken_down(formula.nodes, formula.nodes.size - 1, walk.target, walk.sources)
+  require is_broken_down(formula.nodes, formula.nodes.size - 1, walk.targets, walk.sources)
   require every blend in walk.opened {
-    is_broken_down(formula.nodes, blend, walk.target, walk.sources)
+    is_broken_down(formula.nodes, blend, walk.targets, walk.sources)
   }
 
-  claim is_broken_down(formula.nodes, at, walk.target, walk.sources)
+  claim is_broken_down(formula.nodes, at, walk.targets, walk.sources)
   decreases formula.nodes.size - at
 
   if formula.nodes.find_where(node => node.parts.any(part => part.node == at)) is some(holder) {

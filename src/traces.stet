@@ -1,10 +1,10 @@
-// Where in a recipe an ingredient comes from.
+// Where in a recipe an ingredient, or a group of them, comes from.
 part trace_terms
 
 import ./amounts { Amount }
-import ./formulas { Formula, Node, Part, holds }
+import ./formulas { Formula, Node, Part, Target, holds_any }
 
-// A line that brings the ingredient in. Those of depth 0 are the recipe's, and each is followed by
+// A line that brings a target in. Those of depth 0 are the recipe's, and each is followed by
 // the lines of its blend that are responsible.
 pub data Source {
   depth: Size,
@@ -18,28 +18,26 @@ pub data Source {
 }
 
 type Walk {
-  target: Size,
+  targets: List<Target>,
   contents: List<Amount>,
   opened: Set<Size> = Set(),
   sources: List<Source> = [],
 }
 
-pub fn sources_of(formula: Formula, target: Size) -> List<Source> {
-  // Every line that brings the ingredient in is blamed, at any depth, and nothing that doesn't.
+pub fn sources_of(formula: Formula, targets: [Target]) -> List<Source> {
+  // Every line that brings a target in is blamed, at any depth, and nothing that doesn't.
   // That two identical lines of one blend are both listed is only tested.
-  claim every at in 0..formula.nodes.size { is_broken_down(formula.nodes, at, target, result) }
-  claim every source in result { holds(formula.nodes, source.part.node, target) }
+  claim every at in 0..formula.nodes.size { is_broken_down(formula.nodes, at, targets, result) }
+  claim every source in result { holds_any(formula.nodes, source.part.node, targets) }
 
   // Each source is under the blend that has that line, with the amount that this route adds.
   claim is_nested(result)
-  claim every source in result {
-    source.is_exact(formula.nodes, formula.contents(target, :top))
-  }
+  claim every source in result { source.is_exact(formula.nodes, formula.tops(targets)) }
 
-  var walk = Walk { target, contents: formula.contents(target, :top) }
+  var walk = Walk { targets, contents: formula.tops(targets) }
   walk.visit(formula, formula.nodes.size - 1, Amount.whole(), 0, proof_only([]))
   prove every at in 0..formula.nodes.size {
-    is_broken_down(formula.nodes, at, target, walk.sources)
+    is_broken_down(formula.nodes, at, targets, walk.sources)
   } by {
     misses_nothing(walk, formula, at)
   }
@@ -60,29 +58,29 @@ fn Walk.visit(
   proved require weight.units.value() == tops_multiplied(outer) and weight.places == 11 * depth
   proved require @is_at(formula.nodes, outer)
   proved require @is_sound(formula.nodes)
-  claim @is_sound(formula.nodes) and @target == old @target and @contents == old @contents
+  claim @is_sound(formula.nodes) and @targets == old @targets and @contents == old @contents
   claim (old @sources).is_prefix_of(@sources) and @is_at(formula.nodes, outer)
-  claim is_broken_down(formula.nodes, node, @target, @sources)
+  claim is_broken_down(formula.nodes, node, @targets, @sources)
   claim every blend in @opened {
-    (old @opened).has(blend) or is_broken_down(formula.nodes, blend, @target, @sources)
+    (old @opened).has(blend) or is_broken_down(formula.nodes, blend, @targets, @sources)
   }
 
   var parts = formula.nodes[node].parts.filter(part => not @contents[part.node].is_zero())
   parts.sort_with((first, second) => @brought_by(first).compare(@brought_by(second)) > 0)
   prove every part in parts {
-    part.node < node and holds(formula.nodes, part.node, @target)
+    part.node < node and holds_any(formula.nodes, part.node, @targets)
   }
 
   prove every part in formula.nodes[node].parts {
-    if holds(formula.nodes, part.node, @target) { parts.has(part) }
+    if holds_any(formula.nodes, part.node, @targets) { parts.has(part) }
   }
 
   for at, part in parts {
-    invariant @is_sound(formula.nodes) and @target == old @target and @contents == old @contents
+    invariant @is_sound(formula.nodes) and @targets == old @targets and @contents == old @contents
     invariant (old @sources).is_prefix_of(@sources) and @is_at(formula.nodes, outer)
     invariant every done in parts[..at] { is_listed(formula.nodes, node, done, @sources) }
     invariant every blend in @opened {
-      (old @opened).has(blend) or is_broken_down(formula.nodes, blend, @target, @sources)
+      (old @opened).has(blend) or is_broken_down(formula.nodes, blend, @targets, @sources)
     }
 
     is_blend = formula.nodes[part.node].material is some(:blend(_))
@@ -110,8 +108,8 @@ fn Walk.visit(
 fn Walk.brought_by(self, part: Part) -> Amount { @contents[part.node].times(part.share.high) }
 
 // Returns a line of text for each source, indented by its depth.
-pub fn describe(formula: Formula, target: Size) -> List<Text> {
-  sources = sources_of(formula, target)
+pub fn describe(formula: Formula, targets: [Target]) -> List<Text> {
+  sources = sources_of(formula, targets)
   figures = sources.map(source => "{source.amount.show(:up)}%")
   width = figures.map(figure => figure.size).max() else 0
   List.filled_by(sources.size, at => {

@@ -1,0 +1,41 @@
+// How much of each node counts toward one ingredient, or toward a group of them.
+part of formulas
+
+// An ingredient's node, and how much of it counts.
+pub data Target { node: Size, counts_as: Dose = 100 }
+
+pub spec fn holds_any(nodes: [Node], at: Int, targets: [Target]) -> Bool {
+  any target in targets { holds(nodes, at, target.node) }
+}
+
+// The sum of the tops of the targets' contents, each at its percentage, in units of 10^-places.
+spec fn counted(nodes: [Node], at: Int, targets: [Target], places: Int) -> Int {
+  targets.sum(target => target.counts_as.units * content(nodes, at, target.node, :top, places - 11))
+}
+
+spec fn is_counted(amount: Amount, nodes: [Node], at: Int, targets: [Target]) -> Bool {
+  amount.places <= 11 * (at + 1) and every places: Int {
+    if places >= 11 * (at + 1) { amount.scaled(places) == counted(nodes, at, targets, places) }
+  }
+}
+
+// Returns the most of each node that counts toward the targets, in one pass however many they are.
+pub fn Formula.tops(self, targets: [Target]) -> List<Amount> {
+  claim result.size == @nodes.size
+  claim every at in 0..result.size { is_counted(result[at], @nodes, at, targets) }
+  claim every at in 0..result.size {
+    (result[at].units.value() != 0) == holds_any(@nodes, at, targets)
+  }
+
+  var tops = List<Amount>()
+  for at, node in @nodes {
+    var top = mixed(node.parts, :top, tops)
+    for target in targets {
+      if target.node == at { top = top.plus(Amount.of(target.counts_as)) }
+    }
+
+    tops.push(top)
+  }
+
+  tops
+}
