@@ -5,7 +5,7 @@ import ./catalogs { Catalog }
 import ./changes { Change, Shelf }
 import ./forms { Field, Form, Purpose }
 import ./kinds { Kind }
-import ./labels { Entry }
+import ./labels { Check }
 import ./markets
 import ./names { Name }
 import ./reader
@@ -40,7 +40,7 @@ pub data App {
   // While this is set, it's shown in place of the shelf.
   labels: Frozen<Labels>? = none,
   market: Size = 0,
-  // None selects the first ingredient that's over its limit.
+  // None selects the first ingredient or group that's over its limit.
   entry: Size? = none,
   dialog: Dialog? = none,
   query: Text = "",
@@ -118,14 +118,19 @@ fn labels_for(catalog: Catalog, recipe: Size) -> Labels {
   }
 }
 
-// Opens the row of the selected market's table that decided this entry, or a new row for it.
-pub fn App.edit_rule(edit self, entry: Entry, kind: Kind?) {
-  chosen = @catalog.book.ingredients[entry.total.ingredient]
+// Opens the row of the selected market's table that decided this check, or a new row for it.
+pub fn App.edit_rule(edit self, check: Check, kind: Kind?) {
   market = @catalog.book.markets[@market]
-  deciding = markets.deciding_row(market.rules_for(chosen), kind, entry.verdict)
+  (name, rules) = if check.ingredient is some(at) {
+    (@catalog.book.ingredients[at].name, market.rules_for(@catalog.book.ingredients[at]))
+  } else {
+    (check.name, market.rules_for_group(check.name))
+  }
+
+  deciding = markets.deciding_row(rules, kind, check.verdict)
   row = market.rules.find_where(rule => rule == deciding)
   var form = Form(@catalog.book, :row(:markets, @market, row))
-  if row is none { form.inputs[0].value = chosen.name.written }
+  if row is none { form.inputs[0].value = name.written }
   @dialog = :form(form)
 }
 

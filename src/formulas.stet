@@ -163,7 +163,14 @@ pub fn Formula.totals(self) -> List<Total> {
   totals
 }
 
-pub fn Total.range_text(self) -> Text {
+// An ingredient's total or a group's, as it's shown and traced.
+pub data Tally { targets: List<Target>, low: Amount, high: Amount }
+
+pub fn Total.tally(self) -> Tally {
+  Tally { targets: [Target { node: @node }], low: @low, high: @high }
+}
+
+pub fn Tally.range_text(self) -> Text {
   claim result.ends_with(@high.show(:up))
 
   if @low.compare(@high) == 0 { @high.show(:up) } else { "{@low.show(:down)}-{@high.show(:up)}" }

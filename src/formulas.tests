@@ -4,7 +4,9 @@ import ./fixtures { blend_of, catalog_of, cream_book, group_of, ingredient_of, r
 // Returns each total of the book's first recipe, or why there are none.
 fn unpacked(book: Book) -> Text {
   formula = unpack(catalog_of(book), book.recipes[0]) catch e { return "{e}" }
-  formula.totals().map(total => "{formula.nodes[total.node].title} {total.range_text()}").join("; ")
+  formula.totals()
+    .map(total => "{formula.nodes[total.node].title} {total.tally().range_text()}")
+    .join("; ")
 }
 
 test "an ingredient is added up across nested blends and other names" {

@@ -2,8 +2,7 @@
 import extra/term_ui as ui
 import extra/tui { Style }
 import ./app { App, Labels }
-import ./formulas { Target }
-import ./labels { Entry, Label }
+import ./labels { Check, Label }
 import ./market_tabs
 import ./markets { Verdict }
 import ./reader
@@ -58,39 +57,39 @@ fn label_panels(edit app: App, report: Report, label: Label) {
       ui.text(label.list_text())
     })
 
-    start = app.entry else label.entries.find_where(entry => entry.verdict is :over(_)) else 0
-    selected = ui.table_list("entries", columns, label.entries.size, start, (row, column) => {
-      cell(label.entries[row], row + 1, column)
+    checks = label.checks()
+    start = app.entry else checks.find_where(check => check.verdict is :over(_)) else 0
+    selected = ui.table_list("entries", columns, checks.size, start, (row, column) => {
+      cell(checks[row], row, column)
     })
 
     app.entry = selected
 
-    entry = label.entries[selected]
+    check = checks[selected]
     ui.panel("Sources", height: :fixed(max(rows / 3 + 1, 4)), () => {
-      ui.text(reports.finding(entry), style: verdict_style(entry.verdict))
-      for line in traces.describe(report.formula, [Target { node: entry.total.node }])
-          .first_items(rows) {
+      ui.text(reports.finding(check), style: verdict_style(check.verdict))
+      for line in traces.describe(report.formula, check.tally.targets).first_items(rows) {
         ui.label(line)
       }
     })
 
     if ui.is_pressed(:char('s'), help: "sources") {
-      lines = traces.describe(report.formula, [Target { node: entry.total.node }])
-      app.open_reader("Sources of {entry.name}", lines.map(line => reader.Line.text(line)))
+      lines = traces.describe(report.formula, check.tally.targets)
+      app.open_reader("Sources of {check.name}", lines.map(line => reader.Line.text(line)))
     }
 
     if ui.is_pressed(:char('e'), help: "edit limit") or ui.is_pressed(:enter) {
-      app.edit_rule(entry, report.kind)
+      app.edit_rule(check, report.kind)
     }
   })
 }
 
-fn cell(entry: Entry, place: Int, column: Size) {
+fn cell(check: Check, at: Size, column: Size) {
+  text = reports.row_of(check, at)[column]
   match column {
-    0 => ui.label("{place}", align: :right)
-    1 => ui.label(entry.name.written)
-    2 => ui.label(entry.total.range_text())
-    else => ui.label(reports.check_text(entry), style: verdict_style(entry.verdict))
+    0 => ui.label(text, align: :right)
+    1 | 2 => ui.label(text)
+    else => ui.label(text, style: verdict_style(check.verdict))
   }
 }
 

@@ -3,13 +3,16 @@ import big { Nat }
 import ./amounts { Amount }
 import ./books { Book, Ingredient }
 import ./catalogs { Catalog }
-import ./formulas { Total }
+import ./formulas { Tally, Total }
 import ./kinds { Kind }
 import ./markets { Market, Rule, Verdict }
 import ./names { Name }
 
 // `name` is what's printed in this market.
 pub data Entry { name: Name, total: Total, verdict: Verdict }
+
+// A line of the table that goes with a label. A group's has no ingredient.
+pub data Check { name: Name, ingredient: Size? = none, tally: Tally, verdict: Verdict }
 
 pub type Label { pub readonly entries: List<Entry> }
   // No name is printed twice.
@@ -177,6 +180,15 @@ fn ranked(totals: [Total]) -> List<Total> {
 // The list as it's printed on the package.
 pub fn Label.list_text(self) -> Text { @entries.map(entry => entry.name.written).join(", ") }
 
+pub fn Label.checks(self) -> List<Check> {
+  @entries.map(entry => Check {
+    name: entry.name,
+    ingredient: entry.total.ingredient,
+    tally: entry.total.tally(),
+    verdict: entry.verdict,
+  })
+}
+
 // No ingredient of the workbook is named twice, by any of its names.
 pub spec fn Label.names_each_once(self, book: Book) -> Bool {
   every later in 0..@entries.size {
@@ -198,6 +210,6 @@ pub fn Label.over_count(self) -> Int { @entries.count(entry => entry.verdict is 
 
 pub fn Label.unchecked_count(self) -> Int { @entries.count(entry => entry.verdict is :unchecked) }
 
-pub fn Entry.excess(self) -> Amount? {
-  if @verdict is :over(limit) { @total.high.excess_over(limit) } else { none }
+pub fn Check.excess(self) -> Amount? {
+  if @verdict is :over(limit) { @tally.high.excess_over(limit) } else { none }
 }

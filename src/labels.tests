@@ -10,7 +10,7 @@ test "each market has its own names and verdicts" {
   (eu, korea) = (label_of(cream_book(), 0), label_of(cream_book(), 1))
   expect eu.list_text() == "Aqua, Glycerin, Phenoxyethanol, Tea Extract"
   expect eu.entries.map(entry => entry.verdict) == [:free, :free, :over(1), :unchecked]
-  expect eu.entries[2].excess() is some(excess) and excess.show(:up) == "0.13"
+  expect eu.checks()[2].excess() is some(excess) and excess.show(:up) == "0.13"
   expect korea.list_text() == "정제수, 글리세린, Phenoxyethanol, Tea Extract"
   expect korea.entries.map(entry => entry.verdict) == [:free, :within(10), :within(2), :free]
 }
@@ -38,8 +38,9 @@ test "water that must be most of the jar comes first, however wide its range" {
   book.markets = [market_of("EU", "Water: 54.95")]
   label = label_of(book, 0)
   expect label.list_text() == "Water, Glycerin, Tea"
-  expect label.entries.map(entry => entry.total.range_text()) == ["27.5-55", "45", "0.055-0.55"]
-  expect label.entries[0].excess() is some(excess) and excess.show(:up) == "0.05"
+  expect label.entries.map(entry => entry.total.tally().range_text())
+    == ["27.5-55", "45", "0.055-0.55"]
+  expect label.checks()[0].excess() is some(excess) and excess.show(:up) == "0.05"
 }
 
 test "a range is estimated at every depth, and its total is left alone" {
@@ -51,7 +52,7 @@ test "a range is estimated at every depth, and its total is left alone" {
   label = label_of(book_of("Glycerin; Niacinamide; Peptide; Water", recipe, blends), 0)
   expect label.list_text() == "Water, Glycerin, Niacinamide, Peptide"
   expect label.entries[3].total.estimate.compare(Amount.of(1)) == 0
-  expect label.entries[3].total.range_text() == "0.4-4"
+  expect label.entries[3].total.tally().range_text() == "0.4-4"
 }
 
 test "estimates that tie keep the breakdown's order" {

@@ -2,10 +2,10 @@
 import unicode
 import ./books { Book, Recipe }
 import ./catalogs { Catalog }
-import ./formulas { Formula, Target, Total }
+import ./formulas { Formula, Total }
 import ./kinds { Kind }
-import ./labels { Entry, Label, SharedName }
-import ./markets { Market }
+import ./labels { Check, Label, SharedName }
+import ./markets { Market, Verdict }
 import ./names { Name }
 import ./percents
 import ./traces
@@ -130,11 +130,11 @@ pub fn summary(label: Label) -> Text {
   }
 }
 
-pub fn check_text(entry: Entry) -> Text {
-  claim result.starts_with("ok") == (entry.verdict is :within(_) | :free)
-  claim (result == "UNCHECKED") == (entry.verdict is :unchecked)
+pub fn check_text(verdict: Verdict) -> Text {
+  claim result.starts_with("ok") == (verdict is :within(_) | :free)
+  claim (result == "UNCHECKED") == (verdict is :unchecked)
 
-  match entry.verdict {
+  match verdict {
     :over(limit) => if limit == 0 { "BANNED" } else { "OVER {percents.show(limit)}%" }
     :within(limit) => "ok, max {percents.show(limit)}%"
     :free => "ok, free"
@@ -142,20 +142,26 @@ pub fn check_text(entry: Entry) -> Text {
   }
 }
 
-// Says how much of the ingredient there may be, and by how much that's too much.
-pub fn finding(entry: Entry) -> Text {
-  claim result.starts_with("{entry.name} reaches {entry.total.high.show(:up)}%")
+// Says how much there may be, and by how much that's too much.
+pub fn finding(check: Check) -> Text {
+  claim result.starts_with("{check.name} reaches {check.tally.high.show(:up)}%")
 
-  reach = "{entry.name} reaches {entry.total.high.show(:up)}%"
-  :over(limit) = entry.verdict else return reach
+  reach = "{check.name} reaches {check.tally.high.show(:up)}%"
+  :over(limit) = check.verdict else return reach
   if limit == 0 { return "{reach}, and is banned" }
 
-  excess = entry.excess() else panic("a total that's over its limit has an excess")
+  excess = check.excess() else panic("a total that's over its limit has an excess")
   "{reach}, which is {excess.show(:up)} over its limit of {percents.show(limit)}%"
 }
 
 // An ingredient's place, name, total and check, or the headings of those.
 pub type Row = [Text; 4]
+
+// The row for the check at this position. Only ingredients are numbered.
+pub fn row_of(check: Check, at: Size) -> Row {
+  place = if check.ingredient is none { "" } else { "{at + 1}" }
+  [place, check.name.written, check.tally.range_text(), check_text(check.verdict)]
+}
 
 // A piece of a sheet. A table is kept as cells, since the file and the screen each lay it out.
 pub type Block = text(Text) | table(List<Row>)
@@ -186,17 +192,12 @@ pub fn Report.blocks(self) -> List<Block> {
 
 fn Report.label_blocks(self, label: Label) -> List<Block> {
   var rows: List<Row> = [["#", "Ingredient", "Total %", "Check"]]
-  for at, entry in label.entries {
-    rows.push(["{at + 1}", entry.name.written, entry.total.range_text(), check_text(entry)])
-  }
-
   var findings = ""
-  for entry in label.entries {
-    if entry.verdict is not :over(_) { continue }
-    findings.add("\n{finding(entry)}:\n")
-    for line in traces.describe(@formula, [Target { node: entry.total.node }]) {
-      findings.add("  {line}\n")
-    }
+  for at, check in label.checks() {
+    rows.push(row_of(check, at))
+    if check.verdict is not :over(_) { continue }
+    findings.add("\n{finding(check)}:\n")
+    for line in traces.describe(@formula, check.tally.targets) { findings.add("  {line}\n") }
   }
 
   [:text("{summary(label)}\n\n{label.list_text()}\n\n"), :table(rows), :text(findings)]

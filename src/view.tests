@@ -498,7 +498,11 @@ test "under v, every name, total and check is whole and under its heading" (seed
   :label(label) = reports.build(catalog_of(book), book.recipes[0]).sections[0].outcome
     else panic("a table with no label names refuses no label")
   expected: List<List<Text>> = label.entries.map(entry => {
-    [entry.name.written.replace(" ", ""), entry.total.range_text(), reports.check_text(entry)]
+    [
+      entry.name.written.replace(" ", ""),
+      entry.total.tally().range_text(),
+      reports.check_text(entry.verdict),
+    ]
   })
 
   // The window changes size while the sheet is open.
