@@ -10,6 +10,7 @@ import ./view
 pub const backspace = "\x7f"
 pub const escape = "\x1b"
 pub const down = "\x1b[B"
+pub const end = "\x1b[F"
 pub const home = "\x1b[H"
 pub const left = "\x1b[D"
 pub const right = "\x1b[C"

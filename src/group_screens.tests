@@ -1,8 +1,11 @@
 // Groups, as they're entered and shown.
+import io
 import system { FakeDisk }
 import ./books { Book }
-import ./desks { Desk, down, left, right, shows }
-import ./fixtures { cream_book, group_of, market_of, sample_book }
+import ./desks { Desk, down, end, left, right, shows }
+import ./fixtures {
+  blend_of, cream_book, group_of, ingredient_of, market_of, recipe_of, sample_book,
+}
 import ./store
 
 with Fs, Disk, FileInfo, FileControl = FakeDisk.new()
@@ -70,4 +73,121 @@ test "a line with a group's name is marked, and the labels say why there are non
   screen = desk.press("{right}{down}e\x15Glycols\r\r")
   expect shows(screen, "! Cream") and shows(screen, "Glycols 9 can't be a group")
   expect shows(desk.press("5"), "No label for Cream. Glycols, in Cream, is a group.")
+}
+
+// As the form saved it before it had groups or kinds.
+const older_workbook: [u8] = embed "../test/before_groups.json"
+
+test "three parabens that each pass are over together, once they're a group" {
+  io.save("./workbook.json", older_workbook)
+  var desk = Desk(store.load(".").book)
+  expect shows(desk.press("5"), "✓ EU")
+  screen = desk.press("6aParabens\raMethylparaben\r\raEthylparaben\r\raPropylparaben\r\r5")
+  desk = Desk(store.load(".").book)
+  restarted = desk.press("5")
+  for text in [
+    "✗ EU",
+    "DO NOT USE: 1 over the limit │",
+    "│Water, Methylparaben, Ethylparaben, Propylparaben │",
+    "2 Methylparaben 0.4 ok, max 0.4% 3 Ethylparaben 0.4 ok, max 0.4%",
+    "4 Propylparaben 0.4 ok, max 0.4% Parabens 1.2 OVER 0.8%",
+    "Parabens reaches 1.2%, which is 0.4 over its limit of 0.8%",
+    "0.4% Propylparaben, added directly",
+  ] {
+    expect shows(screen, text) and shows(restarted, text)
+  }
+
+  expect shows(desk.press("v"), "│ Parabens 1.2 OVER 0.8%")
+}
+
+// Each of the ingredients is free in EU, which has these rows too.
+fn book_of(recipe: Str, ingredients: Str, rows: Str) -> Book {
+  known = ingredients.split(';').map(name => ingredient_of(name))
+  free = known.map(ingredient => "{ingredient.name}: free").join(";")
+  Book {
+    recipes: [recipe_of("Cream", recipe)],
+    ingredients: known,
+    markets: [market_of("EU", "{free}; {rows}")],
+  }
+}
+
+test "a group is added up and traced through blends, with each amount as it counts" {
+  ingredients = "Water; Methylparaben = Nipagin; Ethylparaben; Phenoxyethanol"
+  var desk = Desk(Book {
+    ..book_of("Water 88; Rose 10; Guard P 2", ingredients, "Parabens: 0.76455"),
+    blends: [
+      blend_of("Guard P", "Methylparaben 15-20; Ethylparaben 10-15; Phenoxyethanol 65-75"),
+      blend_of("Rose", "Water 97-98; Guard P 2; Nipagin <1"),
+    ],
+    groups: [group_of("Parabens", "Methylparaben 90.8; Ethylparaben 83.1")],
+  })
+
+  screen = desk.press("5{end}")
+  expect shows(screen, "✓ EU") and shows(screen, "Parabens 0.48246-0.76455 ok, max 0.76455%")
+  sources = desk.press("s")
+  expect shows(sources, "Sources of Parabens") and shows(sources, "0.0908% Nipagin at 0-1%")
+  _ = desk.press("qe\x150.7\r\r\rx")
+  expect io.read_text("./labels/Cream.txt").ends_with("""
+       Parabens        0.48246-0.76455  OVER 0.7%
+
+    Parabens reaches 0.76455%, which is 0.06455 over its limit of 0.7%:
+      0.6125%   Guard P at 2%
+      0.3632%     Methylparaben at 15-20%
+      0.2493%     Ethylparaben at 10-15%
+      0.15205%  Rose at 10%
+      0.0908%     Nipagin at 0-1%
+      0.06125%    Guard P at 2%, broken down above
+
+    """)
+}
+
+test "a group is held to the rows for the recipe's kind, and a member only to its own" {
+  rows = "Benzoates: 0.5:: leave-on; Benzoates: 2.5:: rinse-off"
+  recipe = "Water 99.4; Benzoic Acid 0.1; Sodium Benzoate 0.5"
+  var desk = Desk(book_of(recipe, "Sodium Benzoate; Benzoic Acid; Water", rows))
+  _ = desk.press("6aBenzoates\raBenzoic Acid\r\raSodium Benzoate\r84.7\r")
+  expect shows(desk.press("1e\rleave-on\r5"), "Benzoates 0.5235 OVER 0.5%")
+  expect shows(desk.press("1e\r\x15rinse-off\r5"), "Benzoates 0.5235 ok, max 2.5%")
+  screen = desk.press("4{right}dy5")
+  for text in ["? EU", "Sodium Benzoate 0.5 UNCHECKED", "Benzoates 0.5235 ok, max 2.5%"] {
+    expect shows(screen, text)
+  }
+}
+
+test "merged members count once at the larger percentage, and renames keep the total and limit" {
+  recipe = "Water 99.5; Methylparaben 0.3; Nipagin 0.2"
+  var desk = Desk(Book {
+    ..book_of(recipe, "Nipagin; Methylparaben; Water", "Parabens: 0.48"),
+    groups: [group_of("Parabens", "Methylparaben 90; Nipagin 100")],
+  })
+
+  expect shows(desk.press("5"), "Parabens 0.47 ok, max 0.48%")
+  expect shows(desk.press("3mMethylparaben\r5"), "Parabens 0.5 OVER 0.48%")
+  expect shows(desk.press("u"), "Parabens 0.47 ok, max 0.48%")
+  expect shows(desk.press("3e\x15MP\r6e\x15All Parabens\r5"), "All Parabens 0.47 ok, max 0.48%")
+  expect shows(desk.press("3dy6"), "MP 100 unknown name")
+}
+
+test "a group with no row is unchecked, and one with a row can't be deleted" {
+  var desk = Desk(Book {
+    ..book_of("Water 99.9; Isobutylparaben 0.1", "Water; Isobutylparaben; Boric Acid", ""),
+    groups: [
+      group_of("Branched Parabens", "Isobutylparaben 100; Isopropylparaben 100"),
+      group_of("Borates", "Boric Acid 100"),
+    ],
+  })
+
+  unchecked = desk.press("5{end}")
+  expect shows(unchecked, "NOT FULLY CHECKED: 1 unchecked") and not shows(unchecked, "Borates")
+  banned = desk.press("ebanned\r\r\r")
+  expect shows(banned, "Branched Parabens 0.1 BANNED") and shows(banned, "✗ EU")
+  expect shows(desk.press("6dy"), "Branched Parabens can't be deleted while it has a row in EU.")
+  _ = desk.press("{down}dy")
+  expect store.load(".").book.groups.map(group => group.name.written) == ["Branched Parabens"]
+}
+
+test "an undo can take away the group's line that's selected" {
+  var desk = glycols_desk("", "")
+  expect shows(desk.press("6{right}aGlycerin\r50\r5{end}"), "Glycols reaches 4.62%")
+  expect shows(desk.press("u"), "Tea Extract reaches 0.4%")
 }

@@ -4,6 +4,7 @@ import ./amounts { Amount }
 import ./books { Book, Ingredient }
 import ./catalogs { Catalog }
 import ./formulas { Tally, Total }
+import ./groups { GroupTotal }
 import ./kinds { Kind }
 import ./markets { Market, Rule, Verdict }
 import ./names { Name }
@@ -14,7 +15,7 @@ pub data Entry { name: Name, total: Total, verdict: Verdict }
 // A line of the table that goes with a label. A group's has no ingredient.
 pub data Check { name: Name, ingredient: Size? = none, tally: Tally, verdict: Verdict }
 
-pub type Label { pub readonly entries: List<Entry> }
+pub type Label { pub readonly entries: List<Entry>, pub readonly groups: List<Check> }
   // No name is printed twice.
   claim every later in 0..@entries.size {
     every earlier in 0..later { @entries[earlier].name.key != @entries[later].name.key }
@@ -35,7 +36,13 @@ pub SharedName is Shown {
   }
 }
 
-pub fn build(catalog: Catalog, totals: [Total], market: Market, kind: Kind?) -> Label {
+pub fn build(
+  catalog: Catalog,
+  totals: [Total],
+  group_totals: [GroupTotal],
+  market: Market,
+  kind: Kind?,
+) -> Label {
   spec book = catalog.book
 
   // Nothing is dropped, added or repeated.
@@ -75,7 +82,7 @@ pub fn build(catalog: Catalog, totals: [Total], market: Market, kind: Kind?) -> 
   printed = entries.map(entry => entry.name)
   if catalogs.repeated(printed) is some(name) { fail SharedName { name } }
   if catalog.synonyms_in(printed) is some((name, synonym)) { fail SharedName { name, synonym } }
-  Label { entries }
+  Label { entries, groups: group_totals.map(total => group_check(total, market, kind)) }
 }
 
 // No two of the totals are of one ingredient.
@@ -126,6 +133,11 @@ fn entry_for(ingredient: Ingredient, total: Total, market: Market, kind: Kind?) 
   rules = market.rules_for(ingredient)
   name = rules.filter_map(rule => rule.label_name).first() else ingredient.name
   Entry { name, total, verdict: markets.judge(rules, kind, total.high) }
+}
+
+fn group_check(total: GroupTotal, market: Market, kind: Kind?) -> Check {
+  verdict = markets.judge(market.rules_for_group(total.name), kind, total.tally.high)
+  Check { name: total.name, tally: total.tally, verdict }
 }
 
 pub spec fn has_higher_estimate(first: Total, second: Total) -> Bool {
@@ -180,13 +192,16 @@ fn ranked(totals: [Total]) -> List<Total> {
 // The list as it's printed on the package.
 pub fn Label.list_text(self) -> Text { @entries.map(entry => entry.name.written).join(", ") }
 
+// The ingredients' checks, and then the groups'.
 pub fn Label.checks(self) -> List<Check> {
-  @entries.map(entry => Check {
+  ingredients = @entries.map(entry => Check {
     name: entry.name,
     ingredient: entry.total.ingredient,
     tally: entry.total.tally(),
     verdict: entry.verdict,
   })
+
+  ingredients + @groups
 }
 
 // No ingredient of the workbook is named twice, by any of its names.
@@ -199,16 +214,24 @@ pub spec fn Label.names_each_once(self, book: Book) -> Bool {
 }
 
 pub spec fn Label.has_excess(self) -> Bool {
-  any entry in @entries { entry.verdict is :over(_) }
+  (any entry in @entries { entry.verdict is :over(_) })
+    or any group in @groups { group.verdict is :over(_) }
 }
 
 pub spec fn Label.is_passed(self) -> Bool {
-  every entry in @entries { entry.verdict is :within(_) | :free }
+  (every entry in @entries { entry.verdict is :within(_) | :free })
+    and every group in @groups { group.verdict is :within(_) | :free }
 }
 
-pub fn Label.over_count(self) -> Int { @entries.count(entry => entry.verdict is :over(_)) }
+pub fn Label.over_count(self) -> Int {
+  @entries.count(entry => entry.verdict is :over(_))
+    + @groups.count(group => group.verdict is :over(_))
+}
 
-pub fn Label.unchecked_count(self) -> Int { @entries.count(entry => entry.verdict is :unchecked) }
+pub fn Label.unchecked_count(self) -> Int {
+  @entries.count(entry => entry.verdict is :unchecked)
+    + @groups.count(group => group.verdict is :unchecked)
+}
 
 pub fn Check.excess(self) -> Amount? {
   if @verdict is :over(limit) { @tally.high.excess_over(limit) } else { none }

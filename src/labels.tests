@@ -3,7 +3,7 @@ import ./fixtures { blend_of, catalog_of, cream_book, ingredient_of, market_of, 
 fn label_of(book: Book, market: Size) -> Label {
   catalog = catalog_of(book)
   totals = formulas.unpack(catalog, book.recipes[0]).totals()
-  build(catalog, totals, book.markets[market], book.recipes[0].kind)
+  build(catalog, totals, [], book.markets[market], book.recipes[0].kind)
 }
 
 test "each market has its own names and verdicts" {

@@ -4,7 +4,7 @@
 import big { Nat }
 import random { Rng }
 import unicode
-import ./books { BlendLine, Book, Ingredient, Recipe, RecipeLine }
+import ./books { BlendLine, Book, Group, Ingredient, Recipe, RecipeLine }
 import ./fixtures { catalog_of, named }
 import ./formulas { Target }
 import ./kinds { Kind }
@@ -17,7 +17,7 @@ import ./traces
 
 // Amounts are counted in units so small that no route leaves a fraction of one. This is how many
 // make the smallest percentage that can be shown.
-fn tick() -> Nat { nat(hundred).pow(blend_count) }
+fn tick() -> Nat { nat(hundred).pow(blend_count + 1) }
 
 fn whole() -> Nat { tick().mul(nat(hundred)) }
 
@@ -66,8 +66,24 @@ fn breakdown(book: Book, name: Name) -> List<BlendLine> {
 
 data Span { low: Nat, high: Nat }
 
-// Returns the least and the most of the ingredient that these lines add, if they make up `weight`.
-fn brought(book: Book, lines: [BlendLine], ingredient: Ingredient, weight: Span) -> Span {
+// The ingredients that make up a total, each with the percentage that it counts at.
+type Counted = List<(Ingredient, Percent)>
+
+fn alone(ingredient: Ingredient) -> Counted { [(ingredient, percent_of(hundred))] }
+
+fn members_of(book: Book, group: Group) -> Counted {
+  var counted: Counted = []
+  for ingredient in book.ingredients {
+    members = group.members.filter(member => means(member.name, ingredient))
+    largest = members.map(member => member.counts_as.units).max() else continue
+    counted.push((ingredient, percent_of(largest)))
+  }
+
+  counted
+}
+
+// Returns the least and the most that these lines add to a total, if they make up `weight`.
+fn brought(book: Book, lines: [BlendLine], counted: Counted, weight: Span) -> Span {
   var sum = Span { low: nat(0), high: nat(0) }
   for line in lines {
     var added = Span {
@@ -75,8 +91,10 @@ fn brought(book: Book, lines: [BlendLine], ingredient: Ingredient, weight: Span)
       high: share_of(weight.high, line.share.high),
     }
 
-    if not means(line.name, ingredient) {
-      added = brought(book, breakdown(book, line.name), ingredient, added)
+    if counted.first_where(each => means(line.name, each.0)) is some((_, percent)) {
+      added = Span { low: share_of(added.low, percent), high: share_of(added.high, percent) }
+    } else {
+      added = brought(book, breakdown(book, line.name), counted, added)
     }
 
     sum = Span { low: sum.low.add(added.low), high: sum.high.add(added.high) }
@@ -85,8 +103,8 @@ fn brought(book: Book, lines: [BlendLine], ingredient: Ingredient, weight: Span)
   sum
 }
 
-fn total_of(book: Book, recipe: Recipe, ingredient: Ingredient) -> Span {
-  brought(book, lines_of(recipe), ingredient, Span { low: whole(), high: whole() })
+fn total_of(book: Book, recipe: Recipe, counted: Counted) -> Span {
+  brought(book, lines_of(recipe), counted, Span { low: whole(), high: whole() })
 }
 
 // Returns the ingredient at the end of each route, in the order of the lines.
@@ -98,11 +116,11 @@ fn reached(book: Book, lines: [BlendLine]) -> List<Ingredient> {
 }
 
 // A trace's rows so far, each a figure and its wording, and the blends that it has broken down.
-data Trace { ingredient: Ingredient, rows: List<(Text, Text)> = [], opened: Set<Text> = Set() }
+data Trace { counted: Counted, rows: List<(Text, Text)> = [], opened: Set<Text> = Set() }
 
 fn Trace.follow(edit self, book: Book, lines: [BlendLine], weight: Nat, indent: Str) {
   span = Span { low: weight, high: weight }
-  var sources = lines.map(line => (line, brought(book, [line], @ingredient, span).high))
+  var sources = lines.map(line => (line, brought(book, [line], @counted, span).high))
   sources.retain(source => not source.1.is_zero())
   sources.sort_with((first, second) => first.1.compare(second.1) > 0)
   for (line, amount) in sources {
@@ -123,8 +141,8 @@ fn Trace.follow(edit self, book: Book, lines: [BlendLine], weight: Nat, indent: 
   }
 }
 
-fn trace_of(book: Book, recipe: Recipe, ingredient: Ingredient) -> List<Text> {
-  var found = Trace { ingredient }
+fn trace_of(book: Book, recipe: Recipe, counted: Counted) -> List<Text> {
+  var found = Trace { counted }
   found.follow(book, lines_of(recipe), whole(), "")
   width = found.rows.map(row => row.0.size).max() else 0
   found.rows.map(((shown, wording)) => "{shown.pad_end(width)}  {wording}")
@@ -166,7 +184,13 @@ fn estimate_of(book: Book, lines: [BlendLine], ingredient: Ingredient, weight: N
   sum
 }
 
-data Item { ingredient: Ingredient, total: Span, estimate: Nat, sources: List<Text> }
+data Item {
+  ingredient: Ingredient,
+  total: Span,
+  estimate: Nat,
+  sources: List<Text>,
+  is_group: Bool = false,
+}
 
 // What's in the recipe, in the label's order.
 fn items_of(book: Book, recipe: Recipe) -> List<Item> {
@@ -175,13 +199,27 @@ fn items_of(book: Book, recipe: Recipe) -> List<Item> {
 
   var items = ingredients.map(ingredient => Item {
     ingredient,
-    total: total_of(book, recipe, ingredient),
+    total: total_of(book, recipe, alone(ingredient)),
     estimate: estimate_of(book, lines_of(recipe), ingredient, whole()),
-    sources: trace_of(book, recipe, ingredient),
+    sources: trace_of(book, recipe, alone(ingredient)),
   })
 
   items.sort_with((first, second) => first.estimate.compare(second.estimate) > 0)
   items
+}
+
+// The groups that have a member in the recipe. Each is judged like an ingredient with one name.
+fn group_items(book: Book, recipe: Recipe) -> List<Item> {
+  present = reached(book, lines_of(recipe))
+  book.groups
+    .filter(group => members_of(book, group).any(member => present.has(member.0)))
+    .map(group => Item {
+      ingredient: Ingredient { name: group.name },
+      total: total_of(book, recipe, members_of(book, group)),
+      estimate: nat(0),
+      sources: trace_of(book, recipe, members_of(book, group)),
+      is_group: true,
+    })
 }
 
 // What one market's sheet says of an item. `finding` is empty unless it's over.
@@ -202,7 +240,7 @@ fn row_as(item: Item, market: Market, kind: Kind) -> Row {
   var name = copy item.ingredient.name, limits = List<Int>(), is_free = false
   for rule in reverse market.rules {
     if not means(rule.name, item.ingredient) { continue }
-    if rule.label_name is some(given) { name = given }
+    if rule.label_name is some(given) and not item.is_group { name = given }
     if rule.only_for is some(only) and only != kind { continue }
     if rule.limit is some(:at_most(percent)) { limits.push(percent.units) }
     if rule.limit is some(:free) { is_free = true }
@@ -242,19 +280,21 @@ fn standing(rows: [Row]) -> Text {
 fn section_of(book: Book, items: [Item], market: Market) -> Text {
   rows = items.map(item => row_of(item, market, book.recipes[0].kind))
   var cells: List<List<Text>> = [["#", "Ingredient", "Total %", "Check"]], findings = ""
+  printed = rows[..items.count(item => not item.is_group)]
   for at, row in rows {
-    if rows[..at].any(earlier => is_same(earlier.name, row.name)) {
+    if at < printed.size and rows[..at].any(earlier => is_same(earlier.name, row.name)) {
       return "NO LABEL: Two ingredients would both be printed as {row.name}. "
         + "Merge them, or change a label name.\n"
     }
 
-    cells.push(["{at + 1}", row.name.written, row.range, row.check])
+    place = if at < printed.size { "{at + 1}" } else { "" }
+    cells.push([place, row.name.written, row.range, row.check])
     if row.finding.is_empty() { continue }
     findings.add("\n{row.finding}:\n")
     for line in items[at].sources { findings.add("  {line}\n") }
   }
 
-  for at, row in rows {
+  for at, row in printed {
     meant = book.ingredients.first_where(each => means(row.name, each)) else continue
     if rows[..at].first_where(each => means(each.name, meant)) is some(earlier) {
       return "NO LABEL: Two ingredients would both be printed as {earlier.name}, "
@@ -262,7 +302,7 @@ fn section_of(book: Book, items: [Item], market: Market) -> Text {
     }
   }
 
-  list = rows.map(row => row.name.written).join(", ")
+  list = printed.map(row => row.name.written).join(", ")
   checks = unicode.format_table(cells, [:right, :left, :left, :left])
   "{standing(rows)}\n\n{list}\n\n{checks}{findings}"
 }
@@ -270,8 +310,10 @@ fn section_of(book: Book, items: [Item], market: Market) -> Text {
 // Moves some limits to the figure just above or just below a total's top, where a random limit
 // would never be.
 fn tighten_limits(edit book: Book, edit rng: Rng) {
-  for ingredient in copy book.ingredients {
-    top = total_of(book, book.recipes[0], ingredient).high
+  subjects = book.ingredients.map(each => (copy each, alone(each)))
+    + book.groups.map(group => (Ingredient { name: group.name }, members_of(book, group)))
+  for (ingredient, counted) in subjects {
+    top = total_of(book, book.recipes[0], counted).high
     for edit rule in book.markets[0].rules {
       ticks = if rng.below(2) == 0 { ticks_down(top) } else { ticks_up(top) }
       if means(rule.name, ingredient) and ticks <= hundred {
@@ -291,7 +333,9 @@ fn sound_book(seed: u64) -> Book {
 fn checked_sheet(book: Book) -> Text {
   report = reports.build(catalog_of(book), book.recipes[0])
   items = items_of(book, book.recipes[0])
-  sections = book.markets.map(market => "\n== {market.name} ==\n{section_of(book, items, market)}")
+  groups = group_items(book, book.recipes[0])
+  sections =
+    book.markets.map(market => "\n== {market.name} ==\n{section_of(book, items + groups, market)}")
   sheet = report.sheet()
   title = match book.recipes[0].kind {
     none => "Cream"
@@ -331,6 +375,9 @@ test "a few random workbooks reach every kind of line that a sheet has" {
     "which is 0.000000001 over",
     "added directly",
     "broken down above",
+    "Cream (rinse-off)",
+    "\n   Group 0 ",
+    "Group 0 reaches",
   ] {
     expect sheets.contains(text)
   }

@@ -3,6 +3,7 @@ import unicode
 import ./books { Book, Recipe }
 import ./catalogs { Catalog }
 import ./formulas { Formula, Total }
+import ./groups { GroupTotal }
 import ./kinds { Kind }
 import ./labels { Check, Label, SharedName }
 import ./markets { Market, Verdict }
@@ -108,12 +109,24 @@ pub fn build(catalog: Catalog, recipe: Recipe) -> Report {
     formulas.has_node_if_present(formula, catalog, recipe, ingredient)
   }
 
-  sections = catalog.book.markets.map(market => section_for(catalog, totals, market, recipe.kind))
+  group_totals = groups.totals_of(catalog, totals)
+  sections = catalog.book.markets.map(
+    market => section_for(catalog, totals, group_totals, market, recipe.kind)
+  )
   Report { recipe: recipe.name, kind: recipe.kind, formula, sections }
 }
 
-fn section_for(catalog: Catalog, totals: [Total], market: Market, kind: Kind?) -> Section {
-  outcome = Outcome.label(labels.build(catalog, totals, market, kind)) catch e { :refused(e) }
+fn section_for(
+  catalog: Catalog,
+  totals: [Total],
+  group_totals: [GroupTotal],
+  market: Market,
+  kind: Kind?,
+) -> Section {
+  outcome = Outcome.label(labels.build(catalog, totals, group_totals, market, kind)) catch e {
+    :refused(e)
+  }
+
   Section { market: market.name, outcome }
 }
 

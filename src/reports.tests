@@ -87,3 +87,23 @@ test "a row for the other kind never changes a sheet" (seed: u64) {
 
   expect sheet_of(book) == before
 }
+
+// Each market's printed names and their totals, which are empty if it has no label.
+fn lists_of(book: Book) -> List<List<(Name, Total)>> {
+  build(catalog_of(book), book.recipes[0]).sections.map(section => match section.outcome {
+    :label(label) => label.entries.map(entry => (copy entry.name, copy entry.total))
+    :refused(_) => []
+  })
+}
+
+test "groups and kinds never change a printed list or an ingredient's total" (seed: u64) {
+  var rng = random.new(seed), book = random_book(edit rng)
+  before = lists_of(book)
+  book.groups.clear()
+  book.recipes[0].kind = none
+  for edit market in book.markets {
+    for edit rule in market.rules { rule.only_for = none }
+  }
+
+  expect lists_of(book) == before
+}

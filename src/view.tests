@@ -451,7 +451,7 @@ fn columns_of(line: Str, from: Int, to: Int) -> Text {
 }
 
 // Reads the first table under v as a person would, by what's below each heading. A line with no
-// number continues the name above it. Names lose their spaces, since a line may end anywhere.
+// total continues the name above it. Names lose their spaces, since a line may end anywhere.
 fn first_table(screen: Str) -> List<List<Text>> {
   lines = screen.lines().map(line => line.replace("│", " ").replace("┃", " "))
   top = lines.find_where(line => line.contains("#")) else return []
@@ -461,13 +461,14 @@ fn first_table(screen: Str) -> List<List<Text>> {
   var rows = List<List<Text>>()
   for line in lines[top + 1..] {
     if line.is_blank() or line.contains("↑↓") { break }
-    if not columns_of(line, 0, name).is_empty() or rows.is_empty() {
-      rows.push(["", columns_of(line, total, check), columns_of(line, check, line.size)])
-    } else if not columns_of(line, total, line.size).is_empty() {
+    place = columns_of(line, 0, name)
+    if not columns_of(line, total, line.size).is_empty() or rows.is_empty() {
+      rows.push([place, "", columns_of(line, total, check), columns_of(line, check, line.size)])
+    } else if not place.is_empty() {
       return []
     }
 
-    rows[rows.size - 1][0].add(columns_of(line, name, total).replace(" ", ""))
+    rows[rows.size - 1][1].add(columns_of(line, name, total).replace(" ", ""))
   }
 
   rows
@@ -477,8 +478,8 @@ test "under v, a long name continues in its own column" {
   long = "Hydroxyethyl Acrylate/Sodium Acryloyldimethyl Taurate Copolymer"
   var desk = Desk(sample_book())
   rows = first_table(desk.press("3/Squalane\re\x15{long}\r5v"))
-  expect rows.first() == ["Aqua", "73.84-75.1", "ok, free"]
-  expect rows[3] == [long.replace(" ", ""), "4", "ok, free"]
+  expect rows.first() == ["1", "Aqua", "73.84-75.1", "ok, free"]
+  expect rows[3] == ["4", long.replace(" ", ""), "4", "ok, free"]
 
   _ = desk.press("qx")
   expect io.read_text("./labels/Green Tea Cream.txt").contains("\n 4  {long}  4  ")
@@ -495,15 +496,17 @@ test "under v, every name, total and check is whole and under its heading" (seed
     ingredient.name = fixtures.named("N{at}{long}")
   }
 
+  // A group's line has no number, and its name may be long too.
+  book.groups.push(group_of("All {book.ingredients[0].name}", "M0 10; M1 20; M2 30; M3 40"))
+
   :label(label) = reports.build(catalog_of(book), book.recipes[0]).sections[0].outcome
     else panic("a table with no label names refuses no label")
-  expected: List<List<Text>> = label.entries.map(entry => {
-    [
-      entry.name.written.replace(" ", ""),
-      entry.total.tally().range_text(),
-      reports.check_text(entry.verdict),
-    ]
-  })
+  var expected = List<List<Text>>()
+  for at, check in label.checks() {
+    place = if at < label.entries.size { "{at + 1}" } else { "" }
+    name = check.name.written.replace(" ", "")
+    expected.push([place, name, check.tally.range_text(), reports.check_text(check.verdict)])
+  }
 
   // The window changes size while the sheet is open.
   var desk = Desk(book)
