@@ -5,6 +5,7 @@ from fractions import Fraction
 from functools import cache
 
 SAMPLE = pathlib.Path(__file__).resolve().parent.parent / "sample" / "workbook.json"
+SAMPLE_SHEET = pathlib.Path(__file__).resolve().parent / "sample_sheet.txt"
 
 
 def export(folder, keys, recipe):
@@ -43,13 +44,14 @@ def the_sample(folder):
     shutil.copy(SAMPLE, folder)
     sheet = export(folder, "", "Green Tea Cream")
     assert "Phenoxyethanol reaches 1.0194%, which is 0.0194 over its limit of 1%" in sheet, sheet
+    assert (folder / "labels" / "Green Tea Cream.txt").read_bytes() == SAMPLE_SHEET.read_bytes(), sheet
     right, end, home, clear = "\x1b[C", "\x1b[F", "\x1b[H", "\x15"
     sheet = export(folder, f"{right}{end}e\r{clear}0.8\r{home}e\r{clear}qs\r", "Green Tea Cream")
     assert "OVER" not in sheet and "All ingredients checked" in sheet, sheet
 
 
-def a_large_workbook(folder):
-    """10,000 ingredients, 2,000 blends nested 10 deep and 20 markets of 3,000 rows each."""
+def a_large_workbook(folder, group_sizes=()):
+    """10,000 ingredients, 2,000 blends nested 10 deep and 20 markets that each limit 3,000 of them."""
     rng, blends = random.Random(1), {}
     for number in range(2000):
         lines = [f"Other {rng.randrange(10000)}" for _ in range(5)]
@@ -59,6 +61,9 @@ def a_large_workbook(folder):
         blends[f"Blend {number}"] = lines
     used = [f"Blend {1999 - number}" for number in range(4)]
     limits = {f"Ingredient {number}": "0.001" for number in rng.sample(range(10000), 3000)}
+    groups = {f"Group {at}": [f"Ingredient {number}" for number in rng.sample(range(10000), size)]
+              for at, size in enumerate(group_sizes)}
+    limits.update(dict.fromkeys(groups, "0.5"))
     (folder / "workbook.json").write_text(json.dumps({
         "recipes": [{"name": f"Cream {number}", "lines": [{"name": name, "percent": 25} for name in used]}
                     for number in range(500)],
@@ -68,6 +73,8 @@ def a_large_workbook(folder):
                         for number in range(10000)],
         "markets": [{"name": f"Market {number}", "rules": [{"name": name, "limit": limit} for name, limit in limits.items()]}
                     for number in range(20)],
+        "groups": [{"name": name, "members": [{"name": member, "counts_as": 90.5} for member in members]}
+                   for name, members in groups.items()],
     }))
 
     @cache
@@ -85,14 +92,21 @@ def a_large_workbook(folder):
 
     expected = mixed(used, Fraction(25))
     over = sum(name in limits and top > Fraction(limits[name]) for name, top in expected.items())
+    over += sum(sum(expected.get(member, 0) for member in members) * Fraction("0.905") > Fraction(limits[name])
+                for name, members in groups.items())
     unchecked = sum(name not in limits for name in expected)
     sheet = export(folder, "3aOne more\r5vq", "Cream 0")
     assert sheet.count(f"DO NOT USE: {over} over the limit, {unchecked} unchecked\n") == 20
     assert sorted(sheet.splitlines()[5].split(", ")) == sorted(expected)
-    print(f"{len(expected)} ingredients on each label, {over} of them over")
+    print(f"{len(expected)} ingredients on each label, and {over} checks over")
 
 
-for case in from_nothing, the_sample, a_large_workbook:
+def with_many_groups(folder):
+    """The same, with 200 groups of 20 and one of every ingredient."""
+    a_large_workbook(folder, [20] * 200 + [10000])
+
+
+for case in from_nothing, the_sample, a_large_workbook, with_many_groups:
     with tempfile.TemporaryDirectory() as temporary:
         started = time.monotonic()
         case(pathlib.Path(temporary))
