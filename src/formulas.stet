@@ -1,5 +1,5 @@
 // A recipe with its blends unpacked, and how much of each ingredient it holds.
-part unpacking, targets, routes
+part unpacking, targets, mixes, routes
 
 import ./amounts { Amount }
 import ./books { Blend, BlendLine, Book, Recipe, RecipeLine }
@@ -88,27 +88,15 @@ fn Formula.contents(self, target: Size, point: Point) -> List<Amount> {
     // A node's parts come before it, so their contents are already known to be exact.
     invariant every done in 0..at { is_content(contents[done], @nodes, done, target, point) }
 
-    contents.push(
-      if at == target { Amount.whole() } else { mixed(@nodes[at].parts, point, contents) }
-    )
+    amount = if at == target { Amount.whole() } else { mixed(@nodes[at].parts, point, contents) }
+    prove if at != target { is_content(amount, @nodes, at, target, point) } by {
+      mix_is_content(self, amount, contents, target, point)
+    }
+
+    contents.push(amount)
   }
 
   contents
-}
-
-spec fn mixed_in(part: Part, point: Point, contents: [Amount], places: Int) -> Int {
-  inner = contents.get(part.node) else return 0
-  part.percent(point).units * inner.scaled(places - 11)
-}
-
-// The amount is what the parts bring, in any units that are fine enough for each of them.
-spec fn is_mix(amount: Amount, parts: [Part], point: Point, contents: [Amount]) -> Bool {
-  every places: Int {
-    if places >= 0 and (every inner in contents { inner.places + 11 <= places }) {
-      amount.places <= places
-        and amount.scaled(places) == parts.sum(part => mixed_in(part, point, contents, places))
-    }
-  }
 }
 
 // Adds up what a node's parts bring, given the contents of the nodes before it.

@@ -28,14 +28,48 @@ pub fn Formula.tops(self, targets: [Target]) -> List<Amount> {
   }
 
   var tops = List<Amount>()
-  for at, node in @nodes {
-    var top = mixed(node.parts, :top, tops)
-    for target in targets {
-      if target.node == at { top = top.plus(Amount.of(target.counts_as)) }
-    }
+  for at in 0..@nodes.size {
+    invariant tops.size == at
+      and every done in 0..at { is_counted(tops[done], @nodes, done, targets) }
 
-    tops.push(top)
+    (own, mix) = (own_share(at, targets), mixed(@nodes[at].parts, :top, tops))
+    proof mix_is_counted(self, mix, tops, targets)
+    tops.push(mix.plus(own))
+  }
+
+  prove every at in 0..tops.size {
+    (tops[at].units.value() != 0) == holds_any(@nodes, at, targets)
+  } by {
+    counted_is_positive(@nodes, at, targets)
   }
 
   tops
+}
+
+// How much the node counts as itself, apart from what it holds.
+spec fn counted_itself(at: Int, targets: [Target], places: Int) -> Int {
+  targets.sum(target => if target.node == at {
+    target.counts_as.units * pow10(places - 11)
+  } else {
+    0
+  })
+}
+
+fn own_share(at: Size, targets: [Target]) -> Amount {
+  claim result.places <= 11 and every places: Int {
+    if places >= 11 { result.scaled(places) == counted_itself(at, targets, places) }
+  }
+
+  var share = Amount.zero()
+  for done, target in targets {
+    invariant share.places <= 11 and every places: Int {
+      if places >= 11 {
+        share.scaled(places) == counted_itself(at, targets[..done], places)
+      }
+    }
+
+    if target.node == at { share = share.plus(Amount.of(target.counts_as)) }
+  }
+
+  share
 }
