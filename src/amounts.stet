@@ -82,6 +82,16 @@ pub spec fn Amount.is_above(self, limit: Percent) -> Bool {
   @units.value() * pow10(percent_places) > limit.units * pow10(@places)
 }
 
+pub proof fn is_above_at(amount: Amount, places: Int) {
+  require places >= max(amount.places, percent_places)
+  claim every limit: Percent {
+    amount.is_above(limit) == (amount.scaled(places) > limit.units * pow10(places - percent_places))
+  }
+
+  pow10_of_sum(amount.places, places - amount.places)
+  pow10_of_sum(percent_places, places - percent_places)
+}
+
 // Returns -1, 0 or 1, as this amount is less than, equal to or greater than the other.
 pub fn Amount.compare(self, other: Amount) -> Int {
   claim every fine: Int {

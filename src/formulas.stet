@@ -126,17 +126,21 @@ pub spec fn Formula.is_total(self, total: Total) -> Bool {
     and is_content(total.estimate, @nodes, @nodes.size - 1, total.node, :estimate)
 }
 
-pub fn Formula.totals(self) -> List<Total> {
-  claim every total in result { @is_total(total) }
-  claim every at in 0..@nodes.size {
-    if @nodes[at].material is some(:ingredient(_)) {
-      any total in result { total.node == at }
+// Each ingredient's node has its total, in the nodes' order.
+pub spec fn Formula.are_totals(self, totals: [Total]) -> Bool {
+  (every total in totals { @is_total(total) })
+    and (every at in 0..@nodes.size {
+      if @nodes[at].material is some(:ingredient(_)) {
+        any total in totals { total.node == at }
+      }
+    })
+    and every later in 0..totals.size {
+      every earlier in 0..later { totals[earlier].node < totals[later].node }
     }
-  }
+}
 
-  claim every later in 0..result.size {
-    every earlier in 0..later { result[earlier].node < result[later].node }
-  }
+pub fn Formula.totals(self) -> List<Total> {
+  claim @are_totals(result)
 
   recipe = @nodes.size - 1
   var totals = List<Total>()

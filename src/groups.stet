@@ -1,8 +1,11 @@
 // How much of each group a recipe holds.
+part group_terms
+
 import ./amounts { Amount }
-import ./books { Group }
+import ./books { Group, Member, Recipe }
 import ./catalogs { Catalog }
-import ./formulas { Tally, Target, Total }
+import ./formulas { End, Formula, Tally, Target, Total }
+import ./labels
 import ./names { Name }
 import ./percents { Dose }
 
@@ -10,16 +13,30 @@ pub data GroupTotal { name: Name, tally: Tally }
 
 // Returns the groups that have a member among the ingredients' totals, in the book's order.
 pub fn totals_of(catalog: Catalog, totals: [Total]) -> List<GroupTotal> {
-  catalog.book.groups
-    .map(group => GroupTotal { name: group.name, tally: tally_of(catalog, group, totals) })
-    .filter(total => not total.tally.targets.is_empty())
+  claim are_totals_of(result, catalog.book.groups, catalog, totals)
+
+  var found = List<GroupTotal>()
+  for at, group in catalog.book.groups {
+    invariant are_totals_of(found, catalog.book.groups[..at], catalog, totals)
+
+    tally = tally_of(catalog, group, totals)
+    if not tally.targets.is_empty() { found.push(GroupTotal { name: group.name, tally }) }
+  }
+
+  found
 }
 
 // This goes through the totals and not the members, so no ingredient is counted twice.
 fn tally_of(catalog: Catalog, group: Group, totals: [Total]) -> Tally {
+  claim adds_up(result, catalog, group, totals)
+  claim result.targets.is_empty() == not has_member_in(catalog, group, totals)
+
   percentages = percentages_of(catalog, group)
   var tally = Tally { targets: [], low: Amount.zero(), high: Amount.zero() }
-  for total in totals {
+  for at, total in totals {
+    invariant adds_up(tally, catalog, group, totals[..at])
+    invariant tally.targets.is_empty() == not has_member_in(catalog, group, totals[..at])
+
     counts_as = percentages.get(total.ingredient) else continue
     tally.targets.push(Target { node: total.node, counts_as })
     tally.low = tally.low.plus(total.low.times(counts_as))
@@ -31,8 +48,17 @@ fn tally_of(catalog: Catalog, group: Group, totals: [Total]) -> Tally {
 
 // Returns the largest percentage that the group has for each of its ingredients.
 fn percentages_of(catalog: Catalog, group: Group) -> Map<Size, Dose> {
+  claim every ingredient: Size {
+    (result.get(ingredient)?.units else 0) == counts_for(catalog, group.members, ingredient)
+  }
+
   var percentages = Map<Size, Dose>()
-  for member in group.members {
+  for row, member in group.members {
+    invariant every ingredient: Size {
+      (percentages.get(ingredient)?.units else 0)
+        == counts_for(catalog, group.members[..row], ingredient)
+    }
+
     some(:ingredient(at)) = catalog.find(member.name) else continue
     percentages[at] = max(percentages.get(at) else member.counts_as, member.counts_as)
   }

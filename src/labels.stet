@@ -74,6 +74,14 @@ pub fn build(
     }
   }
 
+  claim if succeeds {
+    result.groups.size == group_totals.size and every at, check in result.groups {
+      check.name == group_totals[at].name
+        and check.tally == group_totals[at].tally
+        and is_group_judged(check, market, kind)
+    }
+  }
+
   // It's refused only if two of the totals would be printed under names that mean the same.
   claim if fails and are_distinct(totals) { has_shared_name(catalog, totals, market) }
 
@@ -135,7 +143,20 @@ fn entry_for(ingredient: Ingredient, total: Total, market: Market, kind: Kind?) 
   Entry { name, total, verdict: markets.judge(rules, kind, total.high) }
 }
 
+pub spec fn is_group_judged(check: Check, market: Market, kind: Kind?) -> Bool {
+  markets.is_fair(
+    check.verdict,
+    market.rules,
+    kind,
+    check.tally.high,
+    rule => rule.name.key == check.name.key,
+  )
+}
+
 fn group_check(total: GroupTotal, market: Market, kind: Kind?) -> Check {
+  claim result.name == total.name and result.tally == total.tally
+  claim is_group_judged(result, market, kind)
+
   verdict = markets.judge(market.rules_for_group(total.name), kind, total.tally.high)
   Check { name: total.name, tally: total.tally, verdict }
 }

@@ -124,6 +124,28 @@ spec fn cites_strictest(
     }
 }
 
+// Two tables that differ only in rows for the other kind allow just the same verdict.
+pub proof fn other_kind_changes_nothing(
+  first: Verdict,
+  second: Verdict,
+  one: [Rule],
+  other: [Rule],
+  kind: Kind,
+  top: Amount,
+  is_its_row: fn(Rule) -> Bool,
+) {
+  require every rule in one {
+    other.has(rule) or (rule.only_for is some(only) and only != kind)
+  }
+
+  require every rule in other {
+    one.has(rule) or (rule.only_for is some(only) and only != kind)
+  }
+
+  require is_fair(first, one, kind, top, is_its_row), is_fair(second, other, kind, top, is_its_row)
+  claim first == second
+}
+
 // Judges the top of a total by the strictest of its rows that applies.
 pub fn judge(rules: [Rule], kind: Kind?, top: Amount) -> Verdict {
   claim is_fair(result, rules, kind, top, _ => true)

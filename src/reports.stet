@@ -1,6 +1,6 @@
 // A recipe's labels for all markets, and the sheet that's exported from them.
 import unicode
-import ./books { Book, Recipe }
+import ./books { Book, Group, Recipe }
 import ./catalogs { Catalog }
 import ./formulas { Formula, Total }
 import ./groups { GroupTotal }
@@ -10,6 +10,7 @@ import ./markets { Market, Verdict }
 import ./names { Name }
 import ./percents
 import ./traces
+import ./amounts
 
 pub type Outcome = label(Label) | refused(SharedName)
 
@@ -58,6 +59,67 @@ spec fn is_true_to(label: Label, catalog: Catalog, recipe: Recipe, places: Int) 
     }
 }
 
+// The label has a line for just the groups that have a member in the recipe, in their order, each
+// with its exact total, as judged by this market's table.
+spec fn has_its_groups(
+  label: Label,
+  totals: [Total],
+  catalog: Catalog,
+  recipe: Recipe,
+  market: Market,
+  places: Int,
+) -> Bool {
+  present = catalog.book.groups.filter(group => groups.has_member_in(catalog, group, totals))
+  label.groups.size == present.size and every at, check in label.groups {
+    check.name == present[at].name
+      and groups.is_exact(check.tally, catalog, recipe, present[at], places)
+      and labels.is_group_judged(check, market, recipe.kind)
+  }
+}
+
+// The top of the group's total is within each limit on it that isn't for the other kind. This is in
+// the workbook's own terms, and knows nothing of lines or verdicts.
+spec fn is_allowed(
+  group: Group,
+  catalog: Catalog,
+  recipe: Recipe,
+  market: Market,
+  places: Int,
+) -> Bool {
+  every rule in market.rules {
+    if rule.name.key == group.name.key
+        and rule.limit is some(:at_most(limit))
+        and not (rule.only_for is some(only) and recipe.kind is some(kind) and only != kind) {
+      groups.in_recipe(catalog, recipe, group, :top, places) <= limit.units * pow10(places - 11)
+    }
+  }
+}
+
+proof fn passed_is_allowed(
+  label: Label,
+  formula: Formula,
+  totals: [Total],
+  catalog: Catalog,
+  recipe: Recipe,
+  market: Market,
+) {
+  spec places = 11 * (formula.nodes.size + 1)
+
+  require formula.is_unpacking_of(catalog.book, recipe), formula.are_totals(totals)
+  require label.is_passed(), has_its_groups(label, totals, catalog, recipe, market, places)
+
+  claim every group in catalog.book.groups {
+    is_allowed(group, catalog, recipe, market, places)
+  } by {
+    present = catalog.book.groups.filter(each => groups.has_member_in(catalog, each, totals))
+    if present.find(group) is some(at) {
+      amounts.is_above_at(label.groups[at].tally.high, places)
+    } else {
+      groups.is_absent_without_member(formula, totals, catalog, recipe, group)
+    }
+  }
+}
+
 pub fn build(catalog: Catalog, recipe: Recipe) -> Report {
   claim if succeeds {
     recipe.lines.sum(line => line.percent.units) == 100_000_000_000
@@ -81,6 +143,38 @@ pub fn build(catalog: Catalog, recipe: Recipe) -> Report {
     every section in result.sections {
       if section.outcome is :label(label) {
         is_true_to(label, catalog, recipe, 11 * result.formula.nodes.size)
+      }
+    }
+  }
+
+  claim if succeeds {
+    every at, section in result.sections {
+      if section.outcome is :label(label) {
+        has_its_groups(
+          label,
+          result.formula.totals(),
+          catalog,
+          recipe,
+          catalog.book.markets[at],
+          11 * (result.formula.nodes.size + 1),
+        )
+      }
+    }
+  }
+
+  // No market passes the recipe while any of the workbook's groups is over a limit that applies.
+  claim if succeeds {
+    every at, section in result.sections {
+      if section.outcome is :label(label) and label.is_passed() {
+        every group in catalog.book.groups {
+          is_allowed(
+            group,
+            catalog,
+            recipe,
+            catalog.book.markets[at],
+            11 * (result.formula.nodes.size + 1),
+          )
+        }
       }
     }
   }
@@ -110,9 +204,28 @@ pub fn build(catalog: Catalog, recipe: Recipe) -> Report {
   }
 
   group_totals = groups.totals_of(catalog, totals)
+  spec present = catalog.book.groups.filter(group => groups.has_member_in(catalog, group, totals))
+  prove every at, total in group_totals {
+    groups.is_exact(total.tally, catalog, recipe, present[at], places + 11)
+  } by {
+    groups.tally_is_exact(total.tally, formula, totals, catalog, recipe, present[at])
+  }
+
   sections = catalog.book.markets.map(
     market => section_for(catalog, totals, group_totals, market, recipe.kind)
   )
+  prove every at, section in sections {
+    if section.outcome is :label(label) and label.is_passed() {
+      every group in catalog.book.groups {
+        is_allowed(group, catalog, recipe, catalog.book.markets[at], places + 11)
+      }
+    }
+  } by {
+    if section.outcome is :label(passed) {
+      passed_is_allowed(passed, formula, totals, catalog, recipe, catalog.book.markets[at])
+    }
+  }
+
   Report { recipe: recipe.name, kind: recipe.kind, formula, sections }
 }
 

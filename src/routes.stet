@@ -161,6 +161,31 @@ pub proof fn has_node_if_present(
   }
 }
 
+pub proof fn is_absent_without_node(
+  formula: Formula,
+  catalog: Catalog,
+  recipe: Recipe,
+  ingredient: Size,
+  end: End,
+) {
+  require formula.is_unpacking_of(catalog.book, recipe)
+  require every node in formula.nodes { node.material != :ingredient(ingredient) }
+  claim in_recipe(catalog, recipe, ingredient, end, 11 * formula.nodes.size) == 0
+
+  recipe_agrees(formula, catalog, recipe, -1, ingredient, end, 11 * formula.nodes.size)
+  no_target_has_no_content(formula.nodes, formula.nodes.size - 1, end, 11 * formula.nodes.size)
+}
+
+proof fn no_target_has_no_content(nodes: [Node], at: Size, end: End, places: Int) {
+  require at < nodes.size
+  claim content(nodes, at, -1, end, places) == 0
+  decreases at
+
+  prove every part in nodes[at].parts { brought(nodes, at, part, -1, end, places) == 0 } by {
+    if part.node < at { no_target_has_no_content(nodes, part.node, end, places - 11) }
+  }
+}
+
 // Whether any route leads from the node down to the target.
 spec fn holds(nodes: [Node], at: Int, target: Int) -> Bool {
   claim if result { 0 <= target <= at }
