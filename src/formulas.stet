@@ -100,7 +100,7 @@ fn Formula.contents(self, target: Size, point: Point) -> List<Amount> {
 }
 
 // Adds up what a node's parts bring, given the contents of the nodes before it.
-fn mixed(parts: [Part], point: Point, contents: [Amount]) -> Amount {
+inline fn mixed(parts: [Part], point: Point, contents: [Amount]) -> Amount {
   claim is_mix(result, parts, point, contents)
 
   var sum = Amount.zero()

@@ -32,9 +32,10 @@ pub fn Formula.tops(self, targets: [Target]) -> List<Amount> {
     invariant tops.size == at
       and every done in 0..at { is_counted(tops[done], @nodes, done, targets) }
 
-    (own, mix) = (own_share(at, targets), mixed(@nodes[at].parts, :top, tops))
+    mix = mixed(@nodes[at].parts, :top, tops)
     proof mix_is_counted(self, mix, tops, targets)
-    tops.push(mix.plus(own))
+    is_target = targets.any(target => target.node == at)
+    tops.push(if is_target { mix.plus(own_share(at, targets)) } else { mix })
   }
 
   prove every at in 0..tops.size {
