@@ -579,7 +579,8 @@ test "/ finds the next match by any name, and goes round" {
 
 // Text for whichever field has the focus. There are few, so that names often meet.
 const answers: List<Text> = [
-  "Water", "Aqua", "Guard", "Tea Base", "New", "qs", "1", "100", "0-100", "free",
+  "Water", "Aqua", "Guard", "Tea Base", "New", "qs", "1", "100", "0-100", "free", "Glycols",
+  "leave-on", "rinse-off", "",
 ]
 
 // Does something that the screen offers, or answers the field that's open.
@@ -595,8 +596,7 @@ fn Desk.explore(edit self, choice: u8) {
 }
 
 test "whatever is pressed, the file and the labels match the workbook" (choices: [u8; 60]) {
-  var desk = Desk(cream_book())
-  store.save(".", cream_book())
+  var desk = Desk.on_file(Book { ..cream_book(), groups: [group_of("Glycols", "Glycerin 50")] })
   _ = desk.press("")
   for choice in choices {
     desk.explore(choice)
