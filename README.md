@@ -1,5 +1,5 @@
 # Label form
-A full-screen terminal form for cosmetic formulas. You enter a recipe, each supplier's breakdown and your market tables. It unpacks the blends, adds up each ingredient, builds an ordered list for each market, and traces any excess to the blends responsible.
+A full-screen terminal form for cosmetic formulas. You enter a recipe, each supplier's breakdown and your market tables. It unpacks the blends, adds up each ingredient and each group of them, builds an ordered list for each market, and traces any excess to the blends responsible.
 
 ## Try it
 ```sh
@@ -15,6 +15,8 @@ tmp/main tmp/workbook
 
 The sample's limits are only examples, and aren't the law anywhere. To start from nothing, name a new folder. Each change is saved at once in its `workbook.json`.
 
+A workbook from before there were groups and kinds opens as it is. Once this version has saved it, an earlier one refuses it.
+
 If you edit that file while the form is open, the form refuses every change until you quit and start again. An edit at the very moment of a save can still be missed.
 
 ## Keys
@@ -22,36 +24,41 @@ The bottom line shows the keys that work where you are. The letter keys need the
 
 | Where | Keys |
 |---|---|
-| Outside a box | `1` Recipes, `2` Blends, `3` Ingredients, `4` Markets, `5` the selected recipe's Labels, `u` undo, `q` quit |
+| Outside a box | `1` Recipes, `2` Blends, `3` Ingredients, `4` Markets, `5` the selected recipe's Labels, `6` Groups, `u` undo, `q` quit |
 | Lists | arrows move, `a` add, `e` edit, `d` delete, `/` find, `i` identify an unknown name, `m` merge two ingredients |
 | A box | `Enter` goes on or accepts, `↓` takes a suggested name, `Esc` cancels |
-| Labels | `←` `→` market, `s` all of an ingredient's sources, `e` its limit and label name, `v` view the sheet, `x` export it |
+| Labels | `←` `→` market, `s` all of an ingredient's or a group's sources, `e` its limit and label name, `v` view the sheet, `x` export it |
 
 ## What to type
 - **A recipe's line:** `2.5`, or `qs` for what the other lines leave of 100%.
 - **A blend's line:** `2.5`, `1-5`, `1~5` or `<0.1`.
-- **A limit:** a percentage, `banned`, or `free` if you know that the market sets none. A blank is unchecked. A row limits one ingredient, so a limit on a group, such as all parabens together, isn't checked.
+- **A limit:** a percentage, `banned`, or `free` if you know that the market sets none. A blank is unchecked. A row limits one ingredient or one group.
+- **A recipe's "Kind", or a row's "Only for":** `leave-on`, `rinse-off` or a blank. A row with no kind applies to every recipe, and a recipe with no kind must pass as both.
+- **A group's member:** an ingredient, by any of its names, and how much of it counts, such as `90.8` for a paraben that's counted as its acid. A blank is 100. A member that's marked "unknown name" counts for nothing, so check its spelling.
 - **A new name:** the form asks whether it's another name for an ingredient, a new ingredient or a blend. It never guesses.
 
 ## Reading a label
 - Within the suppliers' ranges, the order is an estimate. It's that of one batch that the breakdowns allow, and a real batch may differ. Limits are checked against the top of each range, and never against the estimate.
-- A market's tab has `✗` if an ingredient is over or there's no label, `?` if one is unchecked, and `✓` if all passed. When the tabs don't all fit, a line below them counts every market's mark.
+- A group with a member in the recipe has an unnumbered line after the ingredients. It's checked like one, and is never in the printed list.
+- A market's tab has `✗` if an ingredient or a group is over or there's no label, `?` if one is unchecked, and `✓` if all passed. When the tabs don't all fit, a line below them counts every market's mark.
 
 ## What's proved
 Each proof is about the calls that finish, and none rules out a panic. They take two names to be the same if they have the same key, which is the name without its case, spaces and so on. Working out that key is only tested.
 
 | Proved | Where the proof stops, and tests take over |
 |---|---|
-| A recipe that doesn't total exactly 100% gets no label. Nor does one that reaches an unknown name, or a breakdown that can't come to 100%. Once a recipe is unpacked, a market goes without its label only if two ingredients would share a name there. | That a sound recipe is unpacked. |
-| A name finds the one ingredient or blend that has it. | That a workbook with no clash is accepted. |
+| A recipe that doesn't total exactly 100% gets no label. Nor does one that reaches a name that isn't an ingredient's or a blend's, or a breakdown that can't come to 100%. Once a recipe is unpacked, a market goes without its label only if two ingredients would share a name there. | That a sound recipe is unpacked. |
+| A name finds the one ingredient or blend that has it. | That a workbook with no clash is accepted. What a group may be called, and have as a member. |
 | A label lists just the ingredients that the recipe may hold, each once. Both ends of each total are the exact sum over every route through the workbook's blends. | Writing the list out as text. |
 | A label is in descending order for one batch that the breakdowns allow: each line is within its range, and each blend makes exactly 100%. So no ingredient comes after one that it exceeds in every batch. | Which batch that is: the sharing by widths, and who gets the last billionths. The order of a tie. |
 | An ingredient goes by its market's first label name for it, or else by its own name. | |
-| An ingredient is judged over exactly when the top of its range passes a limit that the market has under any of its names, and the limit cited is the strictest. It's judged unchecked exactly when no such row gives a limit or says `free`. | The size of the excess. |
-| A market's tab has `✓`, and its summary says that all were checked, exactly when every ingredient passed. A check says `ok` exactly when its ingredient passed. | Putting those on the screen and the sheet, and the count under crowded tabs. |
+| Just the groups with a member in the recipe have a line, in the groups' order. Both ends of each total are the exact sum of its members' totals, with each ingredient once, at its largest percentage. | Putting those lines after the ingredients, unnumbered. |
+| An ingredient or a group is judged over exactly when the top of its range passes a limit that applies, under any of its names. Otherwise it's unchecked exactly when no such row gives a limit or says `free`, for the recipe's kind, or for one of the two if it has none. The limit cited is the strictest that applies. So a row for the other kind never changes a check. | The size of the excess, and which row `e` opens. |
+| A market never passes a recipe while the top of any group's total is over a limit that applies. | |
+| A market's tab has `✓`, and its summary says that all were checked, exactly when every ingredient and group passed. A check says `ok` exactly when it passed. | Putting those on the screen and the sheet, and the count under crowded tabs. |
 | The top of a total is rounded up to be shown, to a number that's over a limit exactly when the total is. | Writing that number's digits, and which way other figures are rounded. |
-| A trace has every blend that brings the ingredient in, and no other. Each of its lines is under the blend that has it, with the exact amount that this route adds. | Which ingredient is traced, the lines' order and wording, and how often a repeated line or blend is listed. |
-| After a rename or a merge, every line and market row has the same figures. If it meant a material, it still means that one, or the one that it was merged into. If it meant none, it keeps its name. | That the totals then stay the same, or add up, and that a fair change is accepted. |
+| A trace has every blend that brings a traced ingredient in, and no other. Each of its lines is under the blend that has it, with the exact amount that this route adds, at each ingredient's percentage. | Which ingredients are traced and at what percentages, the lines' order and wording, and how often a repeated line or blend is listed. |
+| After an ingredient or a blend is renamed, or a merge, every line, member and market row has the same figures. If it meant a material, it still means that one, or the one that it was merged into. If it meant none, it keeps its name. A renamed group keeps its market rows. | That the totals then stay the same, or add up, and that a fair change is accepted. |
 | No workbook is saved unless the read at the start succeeded, or found no file. The function that changes the open workbook does so only if the save succeeded. | That a damaged file fails that read, that every change goes through that function, the lock, what's written where, and putting the file back after a failed save. |
 | Before each save, as part of the same change, the file was read and was missing, or held the open workbook or one on the list of what failed saves left. | Keeping that list, that a fair change is accepted, and the message. |
 
@@ -59,19 +66,20 @@ That no name is printed twice, and no two names of one ingredient, is checked ea
 
 ## What's only tested
 Tests cover the right-hand column above, and these:
-- Whole sheets and traces of random workbooks, sound and faulty, against a slow model that follows every route (`model.tests`).
+- Whole sheets and traces of random workbooks with groups and kinds, sound and faulty, against a slow model that follows every route (`model.tests`).
+- That taking away the groups and kinds leaves every printed list as it was, in the same order (`reports.tests`).
 - Runs of renames and merges on random workbooks, with every total and limit compared after each (`renames.tests`).
 - Reading what's typed, the other edits, undo, and the marks, colors and wording on the screen.
 - Runs of changes, undo, disk faults and outside edits to the file (`outside_edits.tests`).
 - Saving and loading, under simulated crashes and disk faults, and keeping a second window out.
-- Size: `test/run.py` starts the program on 10,000 ingredients, 2,000 blends nested 10 deep and 20 markets, makes a change, and views and exports the labels, in about two seconds.
+- Size: `test/run.py` starts the program on 10,000 ingredients, 2,000 blends nested 10 deep and 20 markets, makes a change, and views and exports the labels, in about two seconds. It does the same with 201 groups, one of which has every ingredient.
 
 ## The files in src/
 | Job | Modules |
 |---|---|
-| Values | `names`, `percents`, `amounts` |
+| Values | `names`, `percents`, `amounts`, `kinds` |
 | The workbook | `books`, `markets`, `catalogs` (what each name means), `changes`, `store` |
-| From recipe to label | `estimates`, `formulas` (totals), `unpacking`, `labels`, `traces`, `reports` |
-| Only for proofs | `routes` (a total, in the workbook's terms), `trace_terms`, `kept_rows` (renames and merges) |
+| From recipe to label | `estimates`, `formulas` (totals), `unpacking`, `groups` (their totals), `labels`, `targets` (what a trace counts), `traces`, `reports` |
+| Only for proofs | `routes` (a total, in the workbook's terms), `mixes`, `group_terms`, `trace_terms`, `kept_rows` (renames and merges) |
 | The form's state | `app`, `forms`, `shelves` |
-| The screen | `main`, `view`, `shelf_view`, `label_view`, `market_tabs`, `dialogs`, `reader`, `styles` |
+| The screen | `main`, `view`, `shelf_view`, `label_view`, `market_tabs`, `dialogs`, `reader`, `titles`, `styles` |

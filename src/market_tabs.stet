@@ -81,7 +81,7 @@ fn count_text(titles: [Text]) -> Text {
 }
 
 fn tab_title(section: Section) -> Text {
-  // A market is ticked exactly when it has a label on which every ingredient passed.
+  // A market is ticked exactly when it has a label on which every check passed.
   claim result.starts_with("✓") == (section.outcome is :label(label) and label.is_passed())
   claim result.starts_with("✗") == not (section.outcome is :label(label) and not label.has_excess())
 
