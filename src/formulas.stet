@@ -104,9 +104,7 @@ inline fn mixed(parts: [Part], point: Point, contents: [Amount]) -> Amount {
   claim is_mix(result, parts, point, contents)
 
   var sum = Amount.zero()
-  for done, part in parts {
-    invariant is_mix(sum, parts[..done], point, contents)
-
+  for part in parts {
     inner = contents[part.node]
     if not inner.is_zero() { sum = sum.plus(inner.times(part.percent(point))) }
   }

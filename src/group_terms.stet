@@ -149,18 +149,6 @@ proof fn end_is_exact(
     prove total.node < formula.nodes.size - 1
   }
 
-  sum_same(
-    totals,
-    total => weighted(catalog, group, total, end, places),
-    total => {
-      if total.ingredient < count {
-        added_by(catalog, recipe, group, total.ingredient, end, places)
-      } else {
-        0
-      }
-    },
-  )
-
   prove every ingredient in 0..count {
     if not any total in totals { total.ingredient == ingredient } {
       added_by(catalog, recipe, group, ingredient, end, places) == 0

@@ -16,9 +16,7 @@ pub fn totals_of(catalog: Catalog, totals: [Total]) -> List<GroupTotal> {
   claim are_totals_of(result, catalog.book.groups, catalog, totals)
 
   var found = List<GroupTotal>()
-  for at, group in catalog.book.groups {
-    invariant are_totals_of(found, catalog.book.groups[..at], catalog, totals)
-
+  for group in catalog.book.groups {
     tally = tally_of(catalog, group, totals)
     if not tally.targets.is_empty() { found.push(GroupTotal { name: group.name, tally }) }
   }
