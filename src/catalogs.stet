@@ -39,6 +39,7 @@ pub type Clash =
   | second_member(existing: Name, group: Name)
   | label_name_on_group(Name)
   | group_in_use(group: Name, markets: List<Name>)
+  | name_in_use(name: Name, groups: List<Name>, markets: List<Name>)
 
 pub Clash is Shown {
   fn text(self) -> Text {
@@ -59,12 +60,21 @@ pub Clash is Shown {
       :second_member(existing, group) => "{group} already has the member {existing}. Edit that one."
       :label_name_on_group(group) =>
         "{group} is a group, which is never printed, so it takes no label name."
-      :group_in_use(group, markets) => "{group} can't be deleted while it has a row in {markets.map(name => name.written).join(", ")}."
+      :group_in_use(group, markets) =>
+        "{group} can't be deleted while it has a row in {joined(markets)}."
+      :name_in_use(name, groups, markets) => {
+        var reasons = List<Text>()
+        if not groups.is_empty() { reasons.push("is a member of {joined(groups)}") }
+        if not markets.is_empty() { reasons.push("has a row in {joined(markets)}") }
+        "{name} can't be deleted while it {reasons.join(" and ")}."
+      }
       :limit_on_blend(blend, market) =>
         "{blend} can't be both a blend and a row for {market}. Limits are for ingredients."
     }
   }
 }
+
+fn joined(list: [Name]) -> Text { list.map(name => name.written).join(", ") }
 
 pub fn Catalog.new(take book: Book) -> Catalog {
   claim if succeeds { result.book == book }

@@ -233,19 +233,39 @@ fn remove_record(edit book: Book, shelf: Shelf, at: Size) {
 // A row that outlived its group would look like a limit, and never be checked.
 fn remove_group(edit book: Book, at: Size) {
   name = book.groups[at].name
-  limiting = book.markets.filter(market => market.rules.any(rule => rule.name.matches(name)))
-  if not limiting.is_empty() {
-    fail catalogs.Clash.group_in_use(name, limiting.map(market => market.name))
+  limiting = markets_naming(book, name)
+  if not limiting.is_empty() { fail catalogs.Clash.group_in_use(name, limiting) }
+  _ = book.groups.remove(at)
+}
+
+// A member or a row that outlived the name would quietly stop meaning the ingredient.
+fn remove_other_name(edit book: Book, ingredient: Size, at: Size) {
+  name = book.ingredients[ingredient].other_names[at]
+  (counting, limiting) = (groups_naming(book, name), markets_naming(book, name))
+  if not counting.is_empty() or not limiting.is_empty() {
+    fail catalogs.Clash.name_in_use(name, counting, limiting)
   }
 
-  _ = book.groups.remove(at)
+  _ = book.ingredients[ingredient].other_names.remove(at)
+}
+
+fn markets_naming(book: Book, name: Name) -> List<Name> {
+  book.markets
+    .filter(market => market.rules.any(rule => rule.name.matches(name)))
+    .map(market => market.name)
+}
+
+fn groups_naming(book: Book, name: Name) -> List<Name> {
+  book.groups
+    .filter(group => group.members.any(member => member.name.matches(name)))
+    .map(group => group.name)
 }
 
 fn remove_row(edit book: Book, shelf: Shelf, record: Size, at: Size) {
   match shelf {
     :recipes => _ = book.recipes[record].lines.remove(at)
     :blends => _ = book.blends[record].lines.remove(at)
-    :ingredients => _ = book.ingredients[record].other_names.remove(at)
+    :ingredients => remove_other_name(edit book, record, at)
     :markets => _ = book.markets[record].rules.remove(at)
     :groups => _ = book.groups[record].members.remove(at)
   }

@@ -87,7 +87,10 @@ test "merged ingredients are listed once, under the stricter of their limits" {
 
 test "removing a material or a name that's in use blocks the label" {
   expect sheet_of(after([:remove_record(:blends, 0)])).starts_with("Guard, in Tea Base, isn't")
-  expect sheet_of(after([:remove_row(:ingredients, 0, 0)])).starts_with("Aqua, in Tea Base, isn't")
+
+  // Korea's row for Aqua has to go first.
+  expect sheet_of(after([:remove_row(:markets, 1, 0), :remove_row(:ingredients, 0, 0)]))
+    .starts_with("Aqua, in Tea Base, isn't")
 }
 
 test "removing a row leaves its ingredient unchecked" {
