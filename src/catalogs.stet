@@ -38,6 +38,7 @@ pub type Clash =
   | second_label_name(printed: Name, row: Name, market: Name)
   | second_member(existing: Name, group: Name)
   | label_name_on_group(Name)
+  | threshold_on_group(Name)
   | group_in_use(group: Name, markets: List<Name>)
   | name_in_use(name: Name, groups: List<Name>, markets: List<Name>)
 
@@ -60,6 +61,8 @@ pub Clash is Shown {
       :second_member(existing, group) => "{group} already has the member {existing}. Edit that one."
       :label_name_on_group(group) =>
         "{group} is a group, which is never printed, so it takes no label name."
+      :threshold_on_group(group) =>
+        "{group} is a group, which is never printed, so it takes no threshold."
       :group_in_use(group, markets) =>
         "{group} can't be deleted while it has a row in {joined(markets)}."
       :name_in_use(name, groups, markets) => {

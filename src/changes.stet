@@ -97,6 +97,10 @@ pub fn apply(catalog: Catalog, change: Change) -> Catalog {
         refuse_second_label_name(catalog, book.markets[market], at, rule)
       }
 
+      if catalog.is_group(rule.name) and has_new_threshold(book.markets[market], at, rule) {
+        fail catalogs.Clash.threshold_on_group(rule.name)
+      }
+
       put(edit book.markets[market].rules, at, rule)
     }
     :put_member(group, at, member) => {
@@ -208,6 +212,13 @@ fn has_new_label_name(catalog: Catalog, market: Market, at: Size?, rule: Rule) -
   row = at else return true
   rule.label_name != market.rules[row].label_name
     or not catalog.are_same(market.rules[row].name, rule.name)
+}
+
+// Whether the rule has a threshold that the row it replaces didn't have under the same name.
+fn has_new_threshold(market: Market, at: Size?, rule: Rule) -> Bool {
+  if rule.list_above is none { return false }
+  row = at else return true
+  rule.list_above != market.rules[row].list_above or not market.rules[row].name.matches(rule.name)
 }
 
 // The first label name wins, so a new one in a later row would never be printed.

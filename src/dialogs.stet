@@ -42,7 +42,7 @@ fn inputs(edit form: Form) -> Bool {
   for at in 0..form.inputs.size {
     field = form.inputs[at].field
     ui.row(() => {
-      ui.label(field.title, width: :fixed(12))
+      ui.label(field.title, width: :fixed(13))
       if ui.text_input(field.name, edit form.inputs[at].value, placeholder: field.hint) {
         if form.inputs.get(at + 1) is some(next) {
           ui.focus(next.field.name)

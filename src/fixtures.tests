@@ -4,7 +4,7 @@ import unicode
 import ./books { Blend, BlendLine, Book, Group, Ingredient, Member, Recipe, RecipeLine }
 import ./catalogs { Catalog }
 import ./kinds { Kind }
-import ./markets { Limit, Market, Rule }
+import ./markets { Limit, Market, Rule, Threshold }
 import ./names { Name }
 import ./percents { Dose, Share }
 
@@ -67,7 +67,7 @@ pub fn ingredient_of(all_names: Str) -> Ingredient {
 }
 
 // Takes rows such as "Glycerin: 10; Water: free: Aqua; Urea: 5:: leave-on". A third part is a name
-// for the label, and a fourth is the kind that the row is for.
+// for the label, a fourth is the kind that the row is for, and a fifth is its threshold.
 pub fn market_of(name: Str, rows: Str) -> Market {
   var market = Market { name: named(name) }
   for row in rows.split(';').filter(row => not row.is_blank()) {
@@ -77,6 +77,7 @@ pub fn market_of(name: Str, rows: Str) -> Market {
       limit: Limit.read(cells[1]),
       label_name: Name.read(cells.get(2) else ""),
       only_for: Kind.read(cells.get(3) else ""),
+      list_above: percents.read_percent(cells.get(4) else "").map(percent => Threshold(percent)),
     })
   }
 

@@ -4,7 +4,7 @@ import ./books { BlendLine, Book, Member, Recipe, RecipeLine }
 import ./catalogs { Catalog }
 import ./changes { Change, Shelf }
 import ./kinds { Kind }
-import ./markets { Limit, Rule }
+import ./markets { Limit, Rule, Threshold }
 import ./names { Name }
 import ./percents { Dose, Points, Share }
 import ./shelves
@@ -16,19 +16,20 @@ pub type Purpose =
   | other_name(Name)
   | merge(from: Size)
 
-pub table Field | title: Str    | hint: Str {
-  own_name      | "Name"        | ""
-  supplier      | "Supplier"    | "optional"
-  kind          | "Kind"        | "leave-on, rinse-off, or blank to check as both"
-  material      | "Name"        | "an ingredient or a blend"
-  ingredient    | "Ingredient"  | "any of its names"
-  subject       | "Ingredient"  | "any of its names, or a group"
-  dose          | "Percent"     | "2.5, or qs for what's left of 100"
-  share         | "Percent"     | "2.5, 1-5 or <0.1"
-  counts_as     | "Counts as %" | "90.8, or blank for 100"
-  limit         | "Max %"       | "0.5, banned, free, or blank if it isn't known"
-  label_name    | "Label name"  | "blank to use the ingredient's name"
-  only_for      | "Only for"    | "leave-on, rinse-off, or blank for both"
+pub table Field | title: Str     | hint: Str {
+  own_name      | "Name"         | ""
+  supplier      | "Supplier"     | "optional"
+  kind          | "Kind"         | "leave-on, rinse-off, or blank to check as both"
+  material      | "Name"         | "an ingredient or a blend"
+  ingredient    | "Ingredient"   | "any of its names"
+  subject       | "Ingredient"   | "any of its names, or a group"
+  dose          | "Percent"      | "2.5, or qs for what's left of 100"
+  share         | "Percent"      | "2.5, 1-5 or <0.1"
+  counts_as     | "Counts as %"  | "90.8, or blank for 100"
+  limit         | "Max %"        | "0.5, banned, free, or blank if it isn't known"
+  label_name    | "Label name"   | "blank to use the ingredient's name"
+  only_for      | "Only for"     | "leave-on, rinse-off, or blank for both"
+  list_above    | "List above %" | "0.001, or blank for no threshold"
 }
 
 pub data Input { field: Field, value: Text }
@@ -46,7 +47,7 @@ fn fields_of(purpose: Purpose) -> List<Field> {
     :other_name(_) | :merge(_) => [:ingredient]
     :row(:recipes, _, _) => [:material, :dose]
     :row(:blends, _, _) => [:material, :share]
-    :row(:markets, _, _) => [:subject, :limit, :label_name, :only_for]
+    :row(:markets, _, _) => [:subject, :limit, :label_name, :only_for, :list_above]
     :row(:groups, _, _) => [:ingredient, :counts_as]
   }
 }
@@ -113,6 +114,7 @@ pub fn Form.change(self, catalog: Catalog) -> Change {
         limit: @limit(),
         label_name: @optional_name_in(:label_name),
         only_for: @kind_in(:only_for),
+        list_above: @threshold(),
       })
     }
     :row(:groups, record, at) => :put_member(record, at, Member { name, counts_as: @counts_as() })
@@ -213,4 +215,17 @@ fn Form.limit(self) -> Limit? {
   }
 
   limit
+}
+
+fn Form.threshold(self) -> Threshold? {
+  if @typed(:list_above).is_empty() { return none }
+  if percents.read_percent(@typed(:list_above)) is some(percent)
+      and Threshold.of(percent) is some(threshold) {
+    return threshold
+  }
+
+  fail Mistake {
+    field: :list_above,
+    message: "Type a percentage above 0 and up to 1, with up to 9 places, or leave it blank.",
+  }
 }

@@ -62,7 +62,7 @@ test "a name is needed" {
 test "a form that's opened and accepted as it is changes nothing" {
   var book = Book { ..cream_book(), groups: [group_of("Glycols", "Glycerin 90.8; Glycol 100")] }
   book.recipes[0].kind = :leave_on
-  book.markets[0].rules += fixtures.market_of("EU", "Glycols: 5: Diols: rinse-off").rules
+  book.markets[0].rules += fixtures.market_of("EU", "Glycols: 5: Diols: rinse-off: 0.01").rules
   shelf = each(Shelf.all)
   var purposes = List<Purpose>()
   for record in 0..shelves.record_count(book, shelf) {
@@ -72,5 +72,19 @@ test "a form that's opened and accepted as it is changes nothing" {
 
   for purpose in purposes {
     expect changes.apply(catalog_of(book), filled(book, purpose, [])).book == book
+  }
+}
+
+test "a threshold is above 0 and up to 1" {
+  for typed in ["0.000000001", "1"] {
+    expect filled(cream_book(), :row(:markets, 0, none), ["Oil", "", "", "", "{typed} %"])
+        is :put_rule(_, _, Rule { list_above: some(threshold), .. })
+      and percents.show(threshold) == typed
+  }
+
+  refused = each("1.000000001", "0.0000000001", "-0.1", "<0.1", "0.1²", "banned")
+  expect filled(cream_book(), :row(:markets, 0, none), ["Oil", "", "", "", refused]) fails Mistake {
+    field: :list_above,
+    ..,
   }
 }

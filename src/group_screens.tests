@@ -37,7 +37,7 @@ test "what a group can't be called, hold or be given is refused" {
   expect refusal_of("aButylene Glycol\r0\r").starts_with("Type a percentage above 0")
   expect refusal_of("aButylene Glycol\r101\r").starts_with("Type a percentage above 0")
   expect refusal_of("3aHumectants\r").contains("can't be both a group and an ingredient")
-  expect refusal_of("4{right}aHumectants\r5\rMoist\r\r").contains("it takes no label name")
+  expect refusal_of("4{right}aHumectants\r5\rMoist\r\r\r").contains("it takes no label name")
 }
 
 fn glycols_desk(members: Str, rows: Str) -> Desk {
@@ -57,15 +57,15 @@ test "a group marks unknown names and repeated members, which can still be edite
 
 test "a market's row suggests a group, and keeps it when it's renamed" {
   var desk = glycols_desk("", "")
-  expect shows(desk.press("4{right}aglyco{down}\r5\r\r\r"), "Glycols 5 group")
+  expect shows(desk.press("4{right}aglyco{down}\r5\r\r\r\r"), "Glycols 5 group")
   expect shows(desk.press("6e\x15Diols\r4"), "Diols 5 group")
-  expect shows(desk.press("{right}adiols\r6\r\r\r"), "EU already has a row for Diols.")
+  expect shows(desk.press("{right}adiols\r6\r\r\r\r"), "EU already has a row for Diols.")
 }
 
 test "a group's row may keep a label name that it had, but can't take one from another" {
   var desk = glycols_desk("", "Glycols: 5: Diols; Water: free: Aqua: leave-on")
-  expect shows(desk.press("4{right}e\r0\r\r\r"), "Glycols 50 Diols")
-  expect shows(desk.press("{down}e\x15Glycols\r\r\r\r"), "Glycols is a group")
+  expect shows(desk.press("4{right}e\r0\r\r\r\r"), "Glycols 50 Diols")
+  expect shows(desk.press("{down}e\x15Glycols\r\r\r\r\r"), "Glycols is a group")
 }
 
 test "a line with a group's name is marked, and the labels say why there are none" {
@@ -126,7 +126,7 @@ test "a group is added up and traced through blends, with each amount as it coun
   expect shows(screen, "✓ EU") and shows(screen, "Parabens 0.48246-0.76455 ok, max 0.76455%")
   sources = desk.press("s")
   expect shows(sources, "Sources of Parabens") and shows(sources, "0.0908% Nipagin at 0-1%")
-  _ = desk.press("qe\x150.7\r\r\rx")
+  _ = desk.press("qe\x150.7\r\r\r\rx")
   expect io.read_text("./labels/Cream.txt").ends_with("""
        Parabens        0.48246-0.76455  OVER 0.7%
 
@@ -179,7 +179,7 @@ test "a group with no row is unchecked, and one with a row can't be deleted" {
 
   unchecked = desk.press("5{end}")
   expect shows(unchecked, "NOT FULLY CHECKED: 1 unchecked") and not shows(unchecked, "Borates")
-  banned = desk.press("ebanned\r\r\r")
+  banned = desk.press("ebanned\r\r\r\r")
   expect shows(banned, "Branched Parabens 0.1 BANNED") and shows(banned, "✗ EU")
   expect shows(desk.press("6dy"), "Branched Parabens can't be deleted while it has a row in EU.")
   _ = desk.press("{down}dy")
@@ -206,7 +206,7 @@ test "an other name can't be deleted until no member and no row goes by it" {
   )
   expect store.load(".").book == book
 
-  (member, row) = ("6{right}e\x15Methylparaben\r\r", "4{right}e\x15Methylparaben\r\r\r\r")
+  (member, row) = ("6{right}e\x15Methylparaben\r\r", "4{right}e\x15Methylparaben\r\r\r\r\r")
   (first, second, reason) =
     each((member, row, "has a row in EU"), (row, member, "is a member of Parabens"))
   expect shows(desk.press("{first}3{right}dy"), "Nipagin can't be deleted while it {reason}.")

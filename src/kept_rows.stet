@@ -52,6 +52,7 @@ spec fn keeps_rules(before: Market, after: Market, follows: fn(Name, Name) -> Bo
     was.limit == now.limit
       and was.label_name == now.label_name
       and was.only_for == now.only_for
+      and was.list_above == now.list_above
       and follows(was.name, now.name)
   })
 }

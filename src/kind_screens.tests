@@ -45,7 +45,8 @@ fn labels_as(edit desk: Desk, kind: Str) -> Text { desk.press("1e\r\x15{kind}\r5
 
 test "a cleanser is held to the rows for its kind" {
   var desk = cleanser_desk("")
-  screen = desk.press("4{right}aSalicylic Acid\r2\r\rleave-on\raSalicylic Acid\r3\r\rrinse-off\r")
+  screen =
+    desk.press("4{right}aSalicylic Acid\r2\r\rleave-on\r\raSalicylic Acid\r3\r\rrinse-off\r\r")
   expect shows(screen, "Salicylic Acid 2 leave-on │")
     and shows(screen, "Salicylic Acid 3 rinse-off │")
 
@@ -61,14 +62,14 @@ test "a cleanser is held to the rows for its kind" {
   for kind in ["leave-on", ""] { expect shows(labels_as(edit desk, kind), "2.5 UNCHECKED") }
 
   expect shows(desk.press("{down}e"), "New row for EU")
-  _ = desk.press("2.4\r\r\r")
+  _ = desk.press("2.4\r\r\r\r")
   for kind in ["leave-on", "rinse-off", ""] {
     expect shows(labels_as(edit desk, kind), "2.5 OVER 2.4%")
   }
 
-  _ = desk.press("4{right}aBHA\r4\r\rrinse\r")
+  _ = desk.press("4{right}aBHA\r4\r\rrinse\r\r")
   expect desk.message() == "Type leave-on or rinse-off, or leave it blank."
-  _ = desk.press("-off\r")
+  _ = desk.press("-off\r\r")
   expect desk.message() == "EU already has a row for Salicylic Acid (rinse-off). Edit that one."
   expect store.load(".").book.markets
     == [market_of("EU", "Water: free; Salicylic Acid: 3:: rinse-off; Salicylic Acid: 2.4")]

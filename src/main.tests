@@ -53,6 +53,8 @@ test "a workbook that can't be read is left alone" with scenarios {
     `{"markets":[{"name":"EU","rules":[{"name":"Water","limt":"1"}]}]}`,
     `{"markets":[{"name":"EU","rules":[{"name":"Water","limit":"0,5"}]}]}`,
     `{"markets":[{"name":"EU","rules":[{"name":"Water","only_for":"rinse"}]}]}`,
+    `{"markets":[{"name":"EU","rules":[{"name":"Water","list_above":0}]}]}`,
+    `{"markets":[{"name":"EU","rules":[{"name":"Water","list_above":1.5}]}]}`,
     `{"groups":[{"name":"Parabens","members":[{"name":"Nipagin","counts_as":0}]}]}`,
   )
   with_workbook(damaged, () => {

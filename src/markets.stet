@@ -3,7 +3,7 @@ import ./amounts { Amount }
 import ./books { Ingredient }
 import ./kinds { Kind }
 import ./names { Name }
-import ./percents { Percent }
+import ./percents { Percent, Points }
 
 // A ban is a limit of 0. `free` records that the market sets no limit, which isn't the same as not
 // knowing of one.
@@ -29,9 +29,18 @@ pub Limit is FromText {
   }
 }
 
+// An ingredient needs to be on the label only if its total may be above this.
+pub type Threshold = Points where 0 < it <= 1
+
 // A row may name a substance that isn't an ingredient yet. It applies once an ingredient has that
 // name.
-pub data Rule { name: Name, limit: Limit? = none, label_name: Name? = none, only_for: Kind? = none }
+pub data Rule {
+  name: Name,
+  limit: Limit? = none,
+  label_name: Name? = none,
+  only_for: Kind? = none,
+  list_above: Threshold? = none,
+}
 
 // A recipe with no kind must pass as both, so every row applies to it.
 fn Rule.applies_to(self, kind: Kind?) -> Bool {

@@ -65,6 +65,7 @@ pub fn row_values(book: Book, shelf: Shelf, record: Size, at: Size) -> List<Text
         rule.limit.map(limit => "{limit}") else "",
         rule.label_name?.written else "",
         rule.only_for?.word else "",
+        rule.list_above.map(threshold => percents.show(threshold)) else "",
       ]
     }
     :groups => [name, percents.show(book.groups[record].members[at].counts_as)]

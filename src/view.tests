@@ -125,7 +125,7 @@ test "e and m change the selected record or row, and nothing else" {
   _ = desk.press("3{down}{right}{down}e\x15글리세린\r{left}mAqua\r")
   expected.ingredients[0] = ingredient_of("Water = Aqua = Glycerin = Glycerol = 글리세린")
   _ = expected.ingredients.remove(1)
-  _ = desk.press("4{down}e\x15한국\r{right}{down}e\r\x15banned\r\r\r")
+  _ = desk.press("4{down}e\x15한국\r{right}{down}e\r\x15banned\r\r\r\r")
   expected.markets[1].name = fixtures.named("한국")
   expected.markets[1].rules[1].limit = :at_most(0)
   _ = desk.press("6{down}e\x15Diols\r{right}{down}e\r\x1560\r")
@@ -326,7 +326,7 @@ test "only what passed has the color of a pass" {
   expect desk.style_of("DO NOT USE") == styles.danger and desk.style_of("OVER") == styles.danger
   expect desk.style_of("UNCHECKED") == styles.attention
   expect desk.style_of("Aqua reaches") == styles.passed
-  _ = desk.press("{down}{down}e\x152\r\r\r")
+  _ = desk.press("{down}{down}e\x152\r\r\r\r")
   expect desk.style_of("NOT FULLY CHECKED") == styles.attention
   _ = desk.press(right)
   expect desk.style_of("All ingredients checked") == styles.passed
@@ -349,21 +349,21 @@ test "a total that's over by less than can be shown never reads as equal to its 
 test "a blank limit is filled in from the label, in the selected market's own row" {
   markets = [market_of("EU", "Water:"), market_of("Korea", "Glycerin:; Aqua:: 물")]
   var desk = Desk(Book { ..cream_book(), markets })
-  _ = desk.press("5{right}e90\r\r\r")
+  _ = desk.press("5{right}e90\r\r\r\r")
   expect store.load(".").book.markets
     == [market_of("EU", "Water:"), market_of("Korea", "Glycerin:; Aqua: 90: 물")]
 }
 
 test "a limit is set from the label, which then follows it" {
   var desk = Desk(cream_book())
-  expect shows(desk.press("5e\x151.13\r\r\r"), "NOT FULLY CHECKED: 1 unchecked")
-  expect shows(desk.press("{down}efree\rGreen Tea\r\r"), "All ingredients checked")
+  expect shows(desk.press("5e\x151.13\r\r\r\r"), "NOT FULLY CHECKED: 1 unchecked")
+  expect shows(desk.press("{down}efree\rGreen Tea\r\r\r"), "All ingredients checked")
   expect shows(desk.press(""), "Phenoxyethanol, Green Tea")
 }
 
 test "a limit that's pasted with its footnote mark is refused" {
   var desk = Desk(cream_book())
-  screen = desk.press("5e\x151²\r\r\r")
+  screen = desk.press("5e\x151²\r\r\r\r")
   expect desk.app.catalog.book.markets[0].rules[2].limit == :at_most(1)
   expect shows(screen, "Type a percentage")
 }
@@ -427,7 +427,7 @@ test "of several rows for an ingredient, the label opens the one that decided" {
 test "a label name that an earlier row would override is refused, and that row is named" {
   book = Book { ..cream_book(), markets: [market_of("EU", "Water: free: Aqua; Aqua: 85")] }
   var desk = Desk(book)
-  screen = desk.press("5e\rEau\r\r")
+  screen = desk.press("5e\rEau\r\r\r")
   expect desk.app.catalog.book == book
   expect shows(screen, "EU prints Aqua, from its earlier row for Water.")
 }

@@ -34,7 +34,7 @@ def from_nothing(folder):
     sheet = export(folder / "new", (
         "a수분 크림\r\r" "aGuard\r1.2\rb" "aWater\rqs\rn"
         "2\r" "aPhenoxyethanol\r80~90\rn" "a정제수\r10-20\roWater\r"
-        "4aEU\r" "aPhenoxyethanol\r1\r\r\r"), "수분 크림")
+        "4aEU\r" "aPhenoxyethanol\r1\r\r\r\r"), "수분 크림")
     assert "1 over the limit, 1 unchecked\n\nWater, Phenoxyethanol\n" in sheet, sheet
     assert "1.08%  Guard at 1.2%" in sheet, sheet
 

@@ -1,0 +1,69 @@
+// Thresholds, as they're entered, and the labels that they leave ingredients off.
+import system { FakeDisk }
+import ./books { Book }
+import ./desks { Desk, down, end, escape, right, shows }
+import ./fixtures { blend_of, group_of, ingredient_of, market_of, recipe_of }
+import ./store
+
+with Fs, Disk, FileInfo, FileControl = FakeDisk.new()
+
+const allergens: List<Text> = ["Linalool", "Citral", "Geraniol"]
+
+// The cream has 0.0025% of Linalool, 0.001% of Citral and 0.00025% of Geraniol.
+fn rose_book() -> Book {
+  others = "Water: free; Parfum: free; Tocopherol: free"
+  eu = allergens.map(name => "{name}: free:: leave-on: 0.001; {name}: free:: rinse-off: 0.01")
+  us = allergens.map(name => "{name}: free")
+  cream = recipe_of("Cream", "Water 99.7492; Rose Scent 0.25; Tocopherol 0.0008")
+  Book {
+    recipes: [books.Recipe { ..cream, kind: :leave_on }],
+    blends: [blend_of("Rose Scent", "Parfum 98.5; Linalool 1; Citral 0.4; Geraniol 0.1")],
+    ingredients: "Water Parfum Linalool Citral Geraniol Tocopherol".words()
+      .map(name => ingredient_of(name)),
+    markets: [
+      market_of("EU", "{others}; {eu.join(";")}"),
+      market_of("US", "{others}; {us.join(";")}"),
+    ],
+  }
+}
+
+test "a threshold is entered from the label, in the row for the recipe's kind" {
+  var desk = Desk.on_file(rose_book()), expected = rose_book()
+  form = desk.press("5{down}{down}e\r\r\r")
+  expect shows(form, "Ingredient Linalool") and shows(form, "Only for leave-on")
+  expect shows(form, "List above % 0.001")
+  for typed in ["0", "1.5", "free", "0,001"] {
+    expect shows(desk.press("\x15{typed}\r"), "Type a percentage above 0 and up to 1,")
+    expect store.load(".").book == expected
+  }
+
+  _ = desk.press("\x150.0025\r")
+  expected.markets[0].rules[3].list_above = 0.0025
+  expect store.load(".").book == expected
+}
+
+const refused_for_borates = "Borates is a group, which is never printed, so it takes no threshold."
+
+test "a new row for a group takes no threshold" {
+  var desk = Desk(rose_book())
+  _ = desk.press("6aBorates\raBoric Acid\r\r4{right}aBorates\r5\r\r\r0.01\r")
+  expect desk.message() == refused_for_borates
+  expect store.load(".").book.markets == rose_book().markets
+}
+
+test "a group's row may keep or lose a threshold that it had, but can't get another" {
+  var desk = Desk(Book {
+    groups: [group_of("Borates", "Boric Acid 100")],
+    markets: [market_of("EU", "Borates: 5::: 0.1; Citral: free:: leave-on: 0.1")],
+  })
+
+  _ = desk.press("4{right}e\r0\r\r\r\r")
+  expect store.load(".").book.markets[0].rules[..1] == market_of("EU", "Borates: 50::: 0.1").rules
+  _ = desk.press("e\r\r\r\r5\r")
+  expect desk.message() == refused_for_borates
+  _ = desk.press("{escape}")
+  _ = desk.press("e\r\r\r\r\x15\r")
+  expect store.load(".").book.markets[0].rules[0].list_above is none
+  _ = desk.press("{end}e\x15Borates\r\r\r\r\r")
+  expect desk.message() == refused_for_borates
+}
