@@ -48,7 +48,8 @@
 - On the sheet and under `v`, a line after the table has all that's left off, with the names and order that it would have had, and each top: `Not listed: Citral 0.001%, Geraniol 0.00025%`. Labels has the count below its table, as `2 not listed`. Neither appears if nothing is left off.
 - Under Labels, `e` opens the row that decided the check. If that's unchecked, it opens a row with no limit that applies to a kind that's unchecked, or else a new one, with "Only for" blank.
 - A recipe's kind follows its name under Recipes, under Labels and on the sheet's first line, but isn't in the name of the sheet's file.
-- A market's table has an "Only for" column once any of its rows has a kind, and a "List above %" column once any has a threshold. A blank limit is marked there only while it leaves a kind unchecked.
+- A market's table has an "Only for" column once any of its rows has a kind or a threshold, and a "List above %" column once any has a threshold. A blank limit is marked there only while it leaves a kind unchecked.
+- Once any market has a threshold, the list of markets is no wider than their names need.
 - A group serves all markets. A member is an ingredient by any of its names, or a substance that isn't an ingredient yet, but never a blend or a group. So a blend or a group can't take a member's name. An ingredient may be in several groups.
 - "Counts as %" is above 0 and up to 100. A blank is saved and shown as 100.
 - A group refuses a second member for one ingredient. If it comes to have several, the ingredient counts once, at the largest percentage.

@@ -49,6 +49,8 @@ fn Rule.applies_to(self, kind: Kind?) -> Bool {
 
 pub data Market { name: Name, rules: List<Rule> = [] }
 
+pub fn Market.has_thresholds(self) -> Bool { @rules.any(rule => rule.list_above is not none) }
+
 // One kind can have several, when names that each had a row turn out to mean one ingredient.
 pub fn Market.rules_for(self, ingredient: Ingredient) -> List<Rule> {
   @rules.filter(rule => ingredient.is_called(rule.name))

@@ -1,5 +1,6 @@
 // The screen for one of the workbook's lists: its records, beside the selected one's rows.
 import extra/term_ui as ui
+import extra/tui
 import ./app { App }
 import ./books { Book }
 import ./changes { Shelf }
@@ -8,12 +9,34 @@ import ./styles
 import ./titles
 
 pub fn show(edit app: App) {
-  ui.row(height: :fill, () => {
-    ui.panel(app.shelf.title, width: :percent(28), height: :fill, () => record_list(edit app))
+  ui.with_size((columns, _) => ui.row(height: :fill, () => {
+    ui.panel(
+      app.shelf.title,
+      width: list_width(app, columns),
+      height: :fill,
+      () => record_list(edit app),
+    )
     ui.with_size((width, _) => {
       ui.panel(record_title(app, width), width: :fill, height: :fill, () => row_table(edit app))
     })
-  })
+  }))
+}
+
+const list_percent = 28
+
+// The list's border, the room for a mark and its scrollbar.
+const list_margins = 5
+
+// A table with thresholds needs whatever room the markets' names can spare.
+fn list_width(app: App, columns: Size) -> ui.Length {
+  markets = app.catalog.book.markets
+  if app.shelf is :markets and markets.any(market => market.has_thresholds()) {
+    var widest = tui.display_width(app.shelf.title)
+    for market in markets { widest = max(widest, tui.display_width(market.name.written)) }
+    if widest + list_margins < columns * list_percent / 100 { return :fixed(widest + list_margins) }
+  }
+
+  :percent(list_percent)
 }
 
 fn record_list(edit app: App) {
@@ -75,9 +98,14 @@ fn columns_of(book: Book, shelf: Shelf, record: Size) -> List<ui.TableColumn> {
         ui.TableColumn { title: "Label name", width: :weighted(2) },
       ]
 
-      // An empty column would take room that the names and notes need.
-      if book.markets[record].rules.any(rule => rule.only_for is not none) {
+      // Empty columns at the end would take room that the names and notes need.
+      has_thresholds = book.markets[record].has_thresholds()
+      if has_thresholds or book.markets[record].rules.any(rule => rule.only_for is not none) {
         columns.push(ui.TableColumn { title: "Only for", width: :fit })
+      }
+
+      if has_thresholds {
+        columns.push(ui.TableColumn { title: "List above %", width: :fit })
       }
 
       columns + [note]

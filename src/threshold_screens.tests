@@ -67,3 +67,27 @@ test "a group's row may keep or lose a threshold that it had, but can't get anot
   _ = desk.press("{end}e\x15Borates\r\r\r\r\r")
   expect desk.message() == refused_for_borates
 }
+
+test "at 80x24, a market's table has each row's whole name, kind and threshold" {
+  var book = rose_book()
+  book.markets[0].rules += market_of(
+    "EU",
+    each("", "Mercury: banned: Hydrargyrum;".repeat(30)),
+  ).rules
+  book.markets[1].name = fixtures.named(each("US", "United States of America"))
+  var desk = Desk(book)
+  screen = desk.press("4")
+  for text in ["List above %", "Geraniol free leave-on 0.001 ", "Geraniol free rinse-off 0.01 "] {
+    expect shows(screen, text)
+  }
+}
+
+test "a threshold is shown without a kind, and leaves room for names and warnings" {
+  var desk = Desk(Book {
+    ingredients: [ingredient_of("Benzyl Benzoate")],
+    markets: [market_of("EU", "Benzyl Benzoate:::: 0.000000001"), market_of("US", "")],
+  })
+
+  expect shows(desk.press("4"), "Benzyl Benzoate 0.000000001 unchecked")
+  expect not shows(desk.press(down), "List above %")
+}
