@@ -60,10 +60,13 @@ fn label_panels(edit app: App, report: Report, label: Label) {
     checks = label.checks()
     start = app.entry else checks.find_where(check => check.verdict is :over(_)) else 0
     selected = ui.table_list("entries", columns, checks.size, start, (row, column) => {
-      cell(checks[row], row, column)
+      cell(checks[row], column)
     })
 
     app.entry = selected
+
+    // Thresholds can leave every ingredient off.
+    if checks.is_empty() { return }
 
     check = checks[selected]
     ui.panel("Sources", height: :fixed(max(rows / 3 + 1, 4)), () => {
@@ -84,8 +87,8 @@ fn label_panels(edit app: App, report: Report, label: Label) {
   })
 }
 
-fn cell(check: Check, at: Size, column: Size) {
-  text = reports.row_of(check, at)[column]
+fn cell(check: Check, column: Size) {
+  text = reports.row_of(check)[column]
   match column {
     0 => ui.label(text, align: :right)
     1 | 2 => ui.label(text)

@@ -9,12 +9,20 @@ import ./kinds { Kind }
 import ./markets { Market, Rule, Verdict }
 import ./names { Name }
 
-// `name` is what's printed in this market.
-pub data Entry { name: Name, total: Total, verdict: Verdict }
+// `name` is what's printed in this market, unless a threshold leaves the ingredient off.
+pub data Entry { name: Name, total: Total, verdict: Verdict, is_listed: Bool }
 
-// A line of the table that goes with a label. A group's has no ingredient.
-pub data Check { name: Name, ingredient: Size? = none, tally: Tally, verdict: Verdict }
+// A line of the table that goes with a label. A group's has no ingredient, and only what's in the
+// printed list has a number.
+pub data Check {
+  name: Name,
+  number: Size? = none,
+  ingredient: Size? = none,
+  tally: Tally,
+  verdict: Verdict,
+}
 
+// The entries include those that are left off the list, since they're checked all the same.
 pub type Label { pub readonly entries: List<Entry>, pub readonly groups: List<Check> }
   // No name is printed twice.
   claim every later in 0..@entries.size {
@@ -140,7 +148,12 @@ fn entry_for(ingredient: Ingredient, total: Total, market: Market, kind: Kind?) 
 
   rules = market.rules_for(ingredient)
   name = rules.filter_map(rule => rule.label_name).first() else ingredient.name
-  Entry { name, total, verdict: markets.judge(rules, kind, total.high) }
+  Entry {
+    name,
+    total,
+    verdict: markets.judge(rules, kind, total.high),
+    is_listed: not markets.is_left_off(rules, kind, total.high),
+  }
 }
 
 pub spec fn is_group_judged(check: Check, market: Market, kind: Kind?) -> Bool {
@@ -210,19 +223,34 @@ fn ranked(totals: [Total]) -> List<Total> {
   list.map(item => item.total)
 }
 
+pub fn Label.listed(self) -> List<Entry> { @entries.filter(entry => entry.is_listed) }
+
 // The list as it's printed on the package.
-pub fn Label.list_text(self) -> Text { @entries.map(entry => entry.name.written).join(", ") }
+pub fn Label.list_text(self) -> Text { @listed().map(entry => entry.name.written).join(", ") }
 
-// The ingredients' checks, and then the groups'.
+// The listed ingredients' checks, and then the groups'. One that's left off has a line between them
+// if it didn't pass, so that a threshold never hides an excess or a missing limit.
 pub fn Label.checks(self) -> List<Check> {
-  ingredients = @entries.map(entry => Check {
-    name: entry.name,
-    ingredient: entry.total.ingredient,
-    tally: entry.total.tally(),
-    verdict: entry.verdict,
-  })
+  var numbered = List<Check>(), unnumbered = List<Check>()
+  for entry in @entries {
+    if entry.is_listed {
+      numbered.push(entry.check(numbered.size + 1))
+    } else if entry.verdict is :over(_) | :unchecked {
+      unnumbered.push(entry.check(none))
+    }
+  }
 
-  ingredients + @groups
+  numbered + unnumbered + @groups
+}
+
+fn Entry.check(self, number: Size?) -> Check {
+  Check {
+    name: @name,
+    number,
+    ingredient: @total.ingredient,
+    tally: @total.tally(),
+    verdict: @verdict,
+  }
 }
 
 // No ingredient of the workbook is named twice, by any of its names.

@@ -206,3 +206,21 @@ pub fn deciding_row(rules: [Rule], kind: Kind?, verdict: Verdict) -> Rule? {
       and (verdict is not :unchecked or unchecked.any(each => rule.applies_to(each)))
   })
 }
+
+// Whether the top of a total is at or below its threshold, as each kind that the recipe may be.
+pub fn is_left_off(rules: [Rule], kind: Kind?, top: Amount) -> Bool {
+  Kind.all.all(each => {
+    lowest_threshold(rules, kind else each) is some(lowest) and top.excess_over(lowest) is none
+  })
+}
+
+fn lowest_threshold(rules: [Rule], kind: Kind) -> Threshold? {
+  var lowest: Threshold? = none
+  for rule in rules {
+    if rule.applies_to(kind) and rule.list_above is some(threshold) {
+      lowest = min(lowest else threshold, threshold)
+    }
+  }
+
+  lowest
+}

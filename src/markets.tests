@@ -58,3 +58,15 @@ test "a limit that could mean two things is refused" {
 }
 
 test "a limit reads back as it's shown" (limit: Limit) { expect Limit.read("{limit}") == limit }
+
+fn leaves_off(rows: Str, top: Percent, kind: Kind?) -> Bool {
+  is_left_off(market_of("EU", rows).rules, kind, Amount.of(top))
+}
+
+test "the lowest threshold that applies wins, and blanks are passed over" {
+  rows = each("A:::: 0.5; A::: leave-on: 0.1; A::: rinse-off", "A:; A::: leave-on: 0.1; B:::: 0.5")
+  expect leaves_off(rows, 0.5, :rinse_off) and not leaves_off(rows, 0.500000001, :rinse_off)
+  kind = each(none, some(Kind.leave_on))
+  expect leaves_off(rows, 0.1, kind) and not leaves_off(rows, 0.100000001, kind)
+  expect not leaves_off(each("", "A: free", "A::: rinse-off: 1"), 0.000000001, kind)
+}

@@ -8,7 +8,7 @@ import ./books { BlendLine, Book, Group, Ingredient, Recipe, RecipeLine }
 import ./fixtures { catalog_of, named }
 import ./formulas { Target }
 import ./kinds { Kind }
-import ./markets { Market }
+import ./markets { Market, Threshold }
 import ./names { Name }
 import ./percents { Percent, Share }
 import ./random_books { blend_count, hundred, percent_of, random_book }
@@ -265,6 +265,19 @@ fn row_as(item: Item, market: Market, kind: Kind) -> Row {
   Row { name, range, check: "OVER {figure(limit)}%", limit, finding }
 }
 
+fn is_left_off(item: Item, market: Market, kind: Kind?) -> Bool {
+  if kind is none {
+    return is_left_off(item, market, :leave_on) and is_left_off(item, market, :rinse_off)
+  }
+
+  rules = market.rules.filter(rule => {
+    means(rule.name, item.ingredient) and (rule.only_for is none or rule.only_for == kind)
+  })
+
+  lowest = rules.filter_map(rule => rule.list_above?.units).min() else return false
+  not item.is_group and item.total.high.compare(tick().mul(nat(lowest))) <= 0
+}
+
 fn standing(rows: [Row]) -> Text {
   over = rows.count(row => not row.finding.is_empty())
   unchecked = rows.count(row => row.check == "UNCHECKED")
@@ -279,22 +292,15 @@ fn standing(rows: [Row]) -> Text {
 
 fn section_of(book: Book, items: [Item], market: Market) -> Text {
   rows = items.map(item => row_of(item, market, book.recipes[0].kind))
-  var cells: List<List<Text>> = [["#", "Ingredient", "Total %", "Check"]], findings = ""
-  printed = rows[..items.count(item => not item.is_group)]
-  for at, row in rows {
-    if at < printed.size and rows[..at].any(earlier => is_same(earlier.name, row.name)) {
+  ingredients = rows[..items.count(item => not item.is_group)]
+  for at, row in ingredients {
+    if rows[..at].any(earlier => is_same(earlier.name, row.name)) {
       return "NO LABEL: Two ingredients would both be printed as {row.name}. "
         + "Merge them, or change a label name.\n"
     }
-
-    place = if at < printed.size { "{at + 1}" } else { "" }
-    cells.push([place, row.name.written, row.range, row.check])
-    if row.finding.is_empty() { continue }
-    findings.add("\n{row.finding}:\n")
-    for line in items[at].sources { findings.add("  {line}\n") }
   }
 
-  for at, row in printed {
+  for at, row in ingredients {
     meant = book.ingredients.first_where(each => means(row.name, each)) else continue
     if rows[..at].first_where(each => means(each.name, meant)) is some(earlier) {
       return "NO LABEL: Two ingredients would both be printed as {earlier.name}, "
@@ -302,13 +308,34 @@ fn section_of(book: Book, items: [Item], market: Market) -> Text {
     }
   }
 
-  list = printed.map(row => row.name.written).join(", ")
+  var printed = List<Size>(), unnumbered = List<Size>()
+  for at, item in items {
+    if is_left_off(item, market, book.recipes[0].kind) {
+      if not rows[at].check.starts_with("ok") { unnumbered.push(at) }
+    } else if item.is_group {
+      unnumbered.push(at)
+    } else {
+      printed.push(at)
+    }
+  }
+
+  var cells: List<List<Text>> = [["#", "Ingredient", "Total %", "Check"]], findings = ""
+  for position, at in printed + unnumbered {
+    row = rows[at]
+    place = if position < printed.size { "{position + 1}" } else { "" }
+    cells.push([place, row.name.written, row.range, row.check])
+    if row.finding.is_empty() { continue }
+    findings.add("\n{row.finding}:\n")
+    for line in items[at].sources { findings.add("  {line}\n") }
+  }
+
+  list = printed.map(at => rows[at].name.written).join(", ")
   checks = unicode.format_table(cells, [:right, :left, :left, :left])
   "{standing(rows)}\n\n{list}\n\n{checks}{findings}"
 }
 
-// Moves some limits to the figure just above or just below a total's top, where a random limit
-// would never be.
+// Moves some limits and thresholds to the figure just above or just below a total's top, where a
+// random one would never be.
 fn tighten_limits(edit book: Book, edit rng: Rng) {
   subjects = book.ingredients.map(each => (copy each, alone(each)))
     + book.groups.map(group => (Ingredient { name: group.name }, members_of(book, group)))
@@ -318,6 +345,13 @@ fn tighten_limits(edit book: Book, edit rng: Rng) {
       ticks = if rng.below(2) == 0 { ticks_down(top) } else { ticks_up(top) }
       if means(rule.name, ingredient) and ticks <= hundred {
         rule.limit = :at_most(percent_of(ticks))
+      }
+    }
+
+    for edit rule in book.markets[1].rules {
+      ticks = if rng.below(4) == 0 { ticks_down(top) } else { ticks_up(top) }
+      if means(rule.name, ingredient) and 0 < ticks <= hundred / 100 {
+        rule.list_above = Threshold(percent_of(ticks))
       }
     }
   }

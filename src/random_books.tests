@@ -3,7 +3,7 @@ import random { Rng }
 import ./books { Blend, BlendLine, Book, Group, Member, Recipe, RecipeLine }
 import ./fixtures { ingredient_of, named }
 import ./kinds { Kind }
-import ./markets { Limit, Market, Rule }
+import ./markets { Limit, Market, Rule, Threshold }
 import ./names { Name }
 import ./percents { Dose, Percent, Points, Share }
 
@@ -40,8 +40,9 @@ pub fn random_book(edit rng: Rng) -> Book {
   }
 
   for name in ["Cream", "Lotion"] {
-    lines = random_lines(edit rng, material_count, step)
+    var lines = random_lines(edit rng, material_count, step)
       .map(line => RecipeLine { name: line.name, percent: Dose(line.share.low) })
+    if rng.below(3) == 0 { dilute(edit lines, random_name(edit rng, 0)) }
     book.recipes.push(Recipe { name: named(name), kind: random_kind(edit rng), lines })
   }
 
@@ -82,6 +83,16 @@ fn random_lines(edit rng: Rng, material_count: Int, step: Int) -> List<BlendLine
   lines
 }
 
+// Shrinks the lines to about 2% in all, where thresholds are, and fills the recipe up again.
+fn dilute(edit lines: List<RecipeLine>, filler: Name) {
+  for edit line in lines {
+    line.percent = Dose(percent_of(line.percent.units.ceil_div(50)))
+  }
+
+  rest = hundred - lines.sum(line => line.percent.units)
+  lines.push(RecipeLine { name: filler, percent: Dose(percent_of(rest)) })
+}
+
 fn range_around(edit rng: Rng, percent: Percent, step: Int) -> Share {
   below = rng.below(percent.units / step + 1) * step
   above = rng.below((hundred - percent.units) / step + 1) * step
@@ -120,7 +131,13 @@ fn random_rule(edit rng: Rng, step: Int) -> Rule {
     else => none
   }
 
-  Rule { name, limit, label_name, only_for: random_kind(edit rng) }
+  list_above: Threshold? = match rng.below(3) {
+    0 => none
+    1 => 1
+    else => Threshold(percent_of(1 + rng.below(hundred / 100)))
+  }
+
+  Rule { name, limit, label_name, only_for: random_kind(edit rng), list_above }
 }
 
 // It's none half of the time.

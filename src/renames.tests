@@ -120,8 +120,9 @@ test "a rename keeps every total and limit, and a merge joins just two ingredien
       rename_one(edit catalog, edit expected, edit rng)
     }
 
-    expect rules_of(catalog.book).map(rule => (rule.limit, rule.label_name, rule.only_for))
-      == rules_of(book).map(rule => (rule.limit, rule.label_name, rule.only_for))
+    expect rules_of(catalog.book)
+        .map(rule => (rule.limit, rule.label_name, rule.only_for, rule.list_above))
+      == rules_of(book).map(rule => (rule.limit, rule.label_name, rule.only_for, rule.list_above))
     expect catalog.book.ingredients.size == expected.size
     for at, standing in standings_of(catalog) {
       expect standing.rows == expected[at].rows

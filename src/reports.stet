@@ -24,7 +24,7 @@ pub type Report {
   pub readonly sections: List<Section>,
 }
 
-// If the section has a label, that lists every ingredient of the formula, with its exact total, as
+// If the section has a label, that has every ingredient of the formula, with its exact total, as
 // named and judged by this market's table.
 spec fn is_sound(
   section: Section,
@@ -283,9 +283,8 @@ pub fn finding(check: Check) -> Text {
 // An ingredient's place, name, total and check, or the headings of those.
 pub type Row = [Text; 4]
 
-// The row for the check at this position. Only ingredients are numbered.
-pub fn row_of(check: Check, at: Size) -> Row {
-  place = if check.ingredient is none { "" } else { "{at + 1}" }
+pub fn row_of(check: Check) -> Row {
+  place = if check.number is some(number) { "{number}" } else { "" }
   [place, check.name.written, check.tally.range_text(), check_text(check.verdict)]
 }
 
@@ -319,8 +318,8 @@ pub fn Report.blocks(self) -> List<Block> {
 fn Report.label_blocks(self, label: Label) -> List<Block> {
   var rows: List<Row> = [["#", "Ingredient", "Total %", "Check"]]
   var findings = ""
-  for at, check in label.checks() {
-    rows.push(row_of(check, at))
+  for check in label.checks() {
+    rows.push(row_of(check))
     if check.verdict is not :over(_) { continue }
     findings.add("\n{finding(check)}:\n")
     for line in traces.describe(@formula, check.tally.targets) { findings.add("  {line}\n") }

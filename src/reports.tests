@@ -88,22 +88,38 @@ test "a row for the other kind never changes a sheet" (seed: u64) {
   expect sheet_of(book) == before
 }
 
-// Each market's printed names and their totals, which are empty if it has no label.
-fn lists_of(book: Book) -> List<List<(Name, Total)>> {
+// Each market's printed list, and the names and totals of all that's on it or left off. They're
+// empty if it has no label.
+fn lists_of(book: Book) -> List<(Text, List<(Name, Total)>)> {
   build(catalog_of(book), book.recipes[0]).sections.map(section => match section.outcome {
-    :label(label) => label.entries.map(entry => (copy entry.name, copy entry.total))
-    :refused(_) => []
+    :label(label) =>
+      (label.list_text(), label.entries.map(entry => (copy entry.name, copy entry.total)))
+    :refused(_) => ("", [])
   })
 }
 
-test "groups and kinds never change a printed list or an ingredient's total" (seed: u64) {
+test "groups and kinds change no total, and no printed list but by a kind's thresholds" (
+  seed: u64,
+) {
   var rng = random.new(seed), book = random_book(edit rng)
   before = lists_of(book)
   book.groups.clear()
+  expect lists_of(book) == before
+
+  whole = lists_of(without_thresholds(book))
   book.recipes[0].kind = none
   for edit market in book.markets {
     for edit rule in market.rules { rule.only_for = none }
   }
 
-  expect lists_of(book) == before
+  expect lists_of(book).map(list => list.1) == before.map(list => list.1)
+  expect lists_of(without_thresholds(book)) == whole
+}
+
+fn without_thresholds(take book: Book) -> Book {
+  for edit market in book.markets {
+    for edit rule in market.rules { rule.list_above = none }
+  }
+
+  book
 }

@@ -1,7 +1,8 @@
 // Thresholds, as they're entered, and the labels that they leave ingredients off.
+import io
 import system { FakeDisk }
 import ./books { Book }
-import ./desks { Desk, down, end, escape, right, shows }
+import ./desks { Desk, down, end, escape, home, right, shows }
 import ./fixtures { blend_of, group_of, ingredient_of, market_of, recipe_of }
 import ./store
 
@@ -90,4 +91,85 @@ test "a threshold is shown without a kind, and leaves room for names and warning
 
   expect shows(desk.press("4"), "Benzyl Benzoate 0.000000001 unchecked")
   expect not shows(desk.press(down), "List above %")
+}
+
+// Exports the sheet, and returns this market's part of it.
+fn sheet_for(edit desk: Desk, market: Str) -> Text {
+  expect shows(desk.press("5x"), "Exported to labels/Cream.txt")
+  sheet = io.read_text("./labels/Cream.txt")
+  rest = sheet.cut_text("== {market} ==\n").1 else panic("the sheet has every market")
+  rest.cut_text("\n== ").0
+}
+
+// Returns EU's list, which the screen and the sheet must agree on.
+fn eu_list(edit desk: Desk) -> Text {
+  list = Text(sheet_for(edit desk, "EU").lines()[2])
+  expect shows(desk.press(""), "│{list} │")
+  list
+}
+
+test "a threshold applies when its row does, and a recipe with no kind needs one as both" {
+  var desk = Desk(rose_book())
+  expect eu_list(edit desk) == "Water, Parfum, Linalool, Tocopherol"
+  _ = desk.press("1e\r\x15rinse-off\r")
+  expect eu_list(edit desk) == "Water, Parfum, Tocopherol"
+  _ = desk.press("1e\r\x15\r")
+  expect eu_list(edit desk) == "Water, Parfum, Linalool, Tocopherol"
+  _ = desk.press("4{right}{end}e\r\r\r\r\x15\r")
+  expect eu_list(edit desk) == "Water, Parfum, Linalool, Tocopherol, Geraniol"
+}
+
+test "a billionth more under another name puts an ingredient on the list" {
+  var desk = Desk(rose_book())
+  _ = desk.press("{right}aLemonal\r0.000000001\roCitral\r{home}e\r\x15qs\r")
+  expect eu_list(edit desk) == "Water, Parfum, Linalool, Citral, Tocopherol"
+  expect shows(desk.press(""), "4 Citral 0.001000001 ok, free")
+}
+
+test "a threshold is compared with the top of a range" {
+  var desk = Desk(rose_book())
+  _ = desk.press("2{right}e\r\x1598-99\r{end}e\r\x15<0.5\r")
+  expect eu_list(edit desk) == "Water, Parfum, Linalool, Tocopherol, Geraniol"
+  expect shows(desk.press(""), "5 Geraniol 0-0.00125 ok, free")
+  _ = desk.press("2{right}e\r\x15<0.4\r")
+  expect eu_list(edit desk) == "Water, Parfum, Linalool, Tocopherol"
+}
+
+test "what's left off is still reported and traced if it's over or unchecked" {
+  var desk = Desk(rose_book())
+  _ = desk.press("4{right}/Citral\re\r\x15\r\r\r\r/\x15Geraniol\re\r\x15banned\r\r\r\r")
+  expect eu_list(edit desk) == "Water, Parfum, Linalool, Tocopherol"
+  (sheet, screen) = (sheet_for(edit desk, "EU"), desk.press("5"))
+  expect shows(screen, "✗ EU")
+  for text in [
+    "DO NOT USE: 1 over the limit, 1 unchecked",
+    "4 Tocopherol 0.0008 ok, free Citral 0.001 UNCHECKED Geraniol 0.00025 BANNED",
+    "Geraniol reaches 0.00025%, and is banned",
+    "0.00025% Rose Scent at 0.25%",
+  ] {
+    expect shows(screen, text) and shows(sheet, text)
+  }
+
+  expect shows(desk.press("e\x15free\r\r\r\r"), "NOT FULLY CHECKED: 1 unchecked")
+}
+
+test "what's left off counts toward its group, whose own threshold is ignored" {
+  var book = Book { ..rose_book(), groups: [group_of("Terpenes", "Citral 100; Geraniol 100")] }
+  book.markets[0].rules += market_of("EU", "Terpenes: 0.0012::: 1").rules
+  book.markets[1].rules += market_of("US", "Terpenes: free::: 1").rules
+  var desk = Desk(book)
+  expect shows(desk.press("5"), "4 Tocopherol 0.0008 ok, free Terpenes 0.00125 OVER 0.0012%")
+  expect shows(desk.press(right), "6 Geraniol 0.00025 ok, free Terpenes 0.00125 ok, free")
+}
+
+test "a label that has every ingredient left off can be shown and exported" {
+  hundred = List.filled_by(100, at => "I{at}")
+  var desk = Desk(Book {
+    recipes: [recipe_of("Cream", hundred.map(name => "{name} 1").join(";"))],
+    ingredients: hundred.map(name => ingredient_of(name)),
+    markets: [market_of("EU", hundred.map(name => "{name}: free::: 1").join(";"))],
+  })
+
+  expect shows(desk.press("5{down}se\r"), "All ingredients checked") and desk.app.dialog is none
+  expect sheet_for(edit desk, "EU").lines()[2] == ""
 }

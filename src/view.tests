@@ -503,7 +503,7 @@ test "under v, every name, total and check is whole and under its heading" (seed
     else panic("a table with no label names refuses no label")
   var expected = List<List<Text>>()
   for at, check in label.checks() {
-    place = if at < label.entries.size { "{at + 1}" } else { "" }
+    place = if at < label.listed().size { "{at + 1}" } else { "" }
     name = check.name.written.replace(" ", "")
     expected.push([place, name, check.tally.range_text(), reports.check_text(check.verdict)])
   }
@@ -580,7 +580,7 @@ test "/ finds the next match by any name, and goes round" {
 // Text for whichever field has the focus. There are few, so that names often meet.
 const answers: List<Text> = [
   "Water", "Aqua", "Guard", "Tea Base", "New", "qs", "1", "100", "0-100", "free", "Glycols",
-  "leave-on", "rinse-off", "",
+  "leave-on", "rinse-off", "0.5", "",
 ]
 
 // Does something that the screen offers, or answers the field that's open.
