@@ -65,6 +65,9 @@ fn label_panels(edit app: App, report: Report, label: Label) {
 
     app.entry = selected
 
+    left_off = label.left_off().size
+    if left_off > 0 { ui.label("{left_off} not listed") }
+
     // Thresholds can leave every ingredient off.
     if checks.is_empty() { return }
 

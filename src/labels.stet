@@ -225,6 +225,8 @@ fn ranked(totals: [Total]) -> List<Total> {
 
 pub fn Label.listed(self) -> List<Entry> { @entries.filter(entry => entry.is_listed) }
 
+pub fn Label.left_off(self) -> List<Entry> { @entries.filter(entry => not entry.is_listed) }
+
 // The list as it's printed on the package.
 pub fn Label.list_text(self) -> Text { @listed().map(entry => entry.name.written).join(", ") }
 

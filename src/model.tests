@@ -308,9 +308,10 @@ fn section_of(book: Book, items: [Item], market: Market) -> Text {
     }
   }
 
-  var printed = List<Size>(), unnumbered = List<Size>()
+  var printed = List<Size>(), unnumbered = List<Size>(), left_off = List<Text>()
   for at, item in items {
     if is_left_off(item, market, book.recipes[0].kind) {
+      left_off.push("{rows[at].name} {figure(ticks_up(item.total.high))}%")
       if not rows[at].check.starts_with("ok") { unnumbered.push(at) }
     } else if item.is_group {
       unnumbered.push(at)
@@ -331,7 +332,8 @@ fn section_of(book: Book, items: [Item], market: Market) -> Text {
 
   list = printed.map(at => rows[at].name.written).join(", ")
   checks = unicode.format_table(cells, [:right, :left, :left, :left])
-  "{standing(rows)}\n\n{list}\n\n{checks}{findings}"
+  record = if left_off.is_empty() { "" } else { "\nNot listed: {left_off.join(", ")}\n" }
+  "{standing(rows)}\n\n{list}\n\n{checks}{record}{findings}"
 }
 
 // Moves some limits and thresholds to the figure just above or just below a total's top, where a
@@ -412,6 +414,9 @@ test "a few random workbooks reach every kind of line that a sheet has" {
     "Cream (rinse-off)",
     "\n   Group 0 ",
     "Group 0 reaches",
+    "\nNot listed: ",
+    "%, Label ",
+    "\n   Label ",
   ] {
     expect sheets.contains(text)
   }

@@ -325,5 +325,14 @@ fn Report.label_blocks(self, label: Label) -> List<Block> {
     for line in traces.describe(@formula, check.tally.targets) { findings.add("  {line}\n") }
   }
 
-  [:text("{summary(label)}\n\n{label.list_text()}\n\n"), :table(rows), :text(findings)]
+  [
+    :text("{summary(label)}\n\n{label.list_text()}\n\n"),
+    :table(rows),
+    :text(not_listed(label) + findings),
+  ]
+}
+
+fn not_listed(label: Label) -> Text {
+  tops = label.left_off().map(entry => "{entry.name} {entry.total.high.show(:up)}%")
+  if tops.is_empty() { "" } else { "\nNot listed: {tops.join(", ")}\n" }
 }

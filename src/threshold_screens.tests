@@ -38,9 +38,12 @@ test "a threshold is entered from the label, in the row for the recipe's kind" {
     expect store.load(".").book == expected
   }
 
-  _ = desk.press("\x150.0025\r")
+  raised = desk.press("\x150.0025\r")
+  expect shows(raised, "3 not listed") and not shows(raised, "Linalool")
   expected.markets[0].rules[3].list_above = 0.0025
   expect store.load(".").book == expected
+  undone = desk.press("u")
+  expect shows(undone, "2 not listed") and shows(undone, "Water, Parfum, Linalool, Tocopherol")
 }
 
 const refused_for_borates = "Borates is a group, which is never printed, so it takes no threshold."
@@ -108,13 +111,42 @@ fn eu_list(edit desk: Desk) -> Text {
   list
 }
 
+test "EU records what it leaves off and US leaves nothing off, after a new start too" {
+  var desk = Desk.on_file(rose_book())
+  if each(false, true) { desk = Desk(store.load(".").book) }
+  expect sheet_for(edit desk, "EU") == """
+    All ingredients checked, and none is over its limit
+
+    Water, Parfum, Linalool, Tocopherol
+
+    #  Ingredient  Total %  Check
+    1  Water       99.7492  ok, free
+    2  Parfum      0.24625  ok, free
+    3  Linalool    0.0025   ok, free
+    4  Tocopherol  0.0008   ok, free
+
+    Not listed: Citral 0.001%, Geraniol 0.00025%
+
+    """
+  expect shows(desk.press(""), "4 Tocopherol 0.0008 ok, free 2 not listed")
+  expect shows(desk.press("v"), "Not listed: Citral 0.001%, Geraniol 0.00025%")
+
+  for us in [desk.press("q{right}"), sheet_for(edit desk, "US")] {
+    expect shows(us, "Water, Parfum, Linalool, Citral, Tocopherol, Geraniol")
+    expect not shows(us.lower_ascii(), "not listed")
+  }
+}
+
 test "a threshold applies when its row does, and a recipe with no kind needs one as both" {
   var desk = Desk(rose_book())
   expect eu_list(edit desk) == "Water, Parfum, Linalool, Tocopherol"
   _ = desk.press("1e\r\x15rinse-off\r")
   expect eu_list(edit desk) == "Water, Parfum, Tocopherol"
+  expect sheet_for(edit desk, "EU")
+    .ends_with("\nNot listed: Linalool 0.0025%, Citral 0.001%, Geraniol 0.00025%\n")
   _ = desk.press("1e\r\x15\r")
   expect eu_list(edit desk) == "Water, Parfum, Linalool, Tocopherol"
+  expect sheet_for(edit desk, "EU").ends_with("\nNot listed: Citral 0.001%, Geraniol 0.00025%\n")
   _ = desk.press("4{right}{end}e\r\r\r\r\x15\r")
   expect eu_list(edit desk) == "Water, Parfum, Linalool, Tocopherol, Geraniol"
 }
@@ -132,6 +164,7 @@ test "a threshold is compared with the top of a range" {
   expect eu_list(edit desk) == "Water, Parfum, Linalool, Tocopherol, Geraniol"
   expect shows(desk.press(""), "5 Geraniol 0-0.00125 ok, free")
   _ = desk.press("2{right}e\r\x15<0.4\r")
+  expect sheet_for(edit desk, "EU").ends_with("\nNot listed: Citral 0.001%, Geraniol 0.001%\n")
   expect eu_list(edit desk) == "Water, Parfum, Linalool, Tocopherol"
 }
 
@@ -162,14 +195,25 @@ test "what's left off counts toward its group, whose own threshold is ignored" {
   expect shows(desk.press(right), "6 Geraniol 0.00025 ok, free Terpenes 0.00125 ok, free")
 }
 
-test "a label that has every ingredient left off can be shown and exported" {
-  hundred = List.filled_by(100, at => "I{at}")
-  var desk = Desk(Book {
+// A hundred ingredients at 1% each, of which the first are left off.
+fn crowded_desk(left_off: Size) -> Desk {
+  hundred = List.filled_by(100, at => "Long Allergen {at}")
+  Desk(Book {
     recipes: [recipe_of("Cream", hundred.map(name => "{name} 1").join(";"))],
     ingredients: hundred.map(name => ingredient_of(name)),
-    markets: [market_of("EU", hundred.map(name => "{name}: free::: 1").join(";"))],
+    markets: [market_of("EU", hundred[..left_off].map(name => "{name}: free::: 1").join(";"))],
   })
+}
 
+test "a list that's too long for the screen doesn't hide the count" {
+  var desk = crowded_desk(1)
+  expect shows(desk.press("5"), " 1 not listed")
+}
+
+test "a label that has every ingredient left off can be shown and exported" {
+  var desk = crowded_desk(100)
   expect shows(desk.press("5{down}se\r"), "All ingredients checked") and desk.app.dialog is none
   expect sheet_for(edit desk, "EU").lines()[2] == ""
+  expect shows(desk.press(""), "100 not listed")
+  expect shows(desk.press("v{down.repeat(40)}"), " 99 1%")
 }
