@@ -1,6 +1,6 @@
 #!/usr/bin/env python3
 """Types into the built program on a pseudo-terminal, and checks the sheets that it exports."""
-import fcntl, json, os, pathlib, pty, random, select, shutil, struct, subprocess, tempfile, termios, time
+import fcntl, json, os, pathlib, pty, random, re, select, shutil, struct, subprocess, tempfile, termios, time
 from fractions import Fraction
 from functools import cache
 
@@ -50,7 +50,7 @@ def the_sample(folder):
     assert "OVER" not in sheet and "All ingredients checked" in sheet, sheet
 
 
-def a_large_workbook(folder, group_sizes=()):
+def a_large_workbook(folder, group_sizes=(), threshold=None):
     """10,000 ingredients, 2,000 blends nested 10 deep and 20 markets that each limit 3,000 of them."""
     rng, blends = random.Random(1), {}
     for number in range(2000):
@@ -64,6 +64,7 @@ def a_large_workbook(folder, group_sizes=()):
     groups = {f"Group {at}": [f"Ingredient {number}" for number in rng.sample(range(10000), size)]
               for at, size in enumerate(group_sizes)}
     limits.update(dict.fromkeys(groups, "0.5"))
+    listing = {"list_above": float(threshold)} if threshold else {}
     (folder / "workbook.json").write_text(json.dumps({
         "recipes": [{"name": f"Cream {number}", "lines": [{"name": name, "percent": 25} for name in used]}
                     for number in range(500)],
@@ -71,7 +72,8 @@ def a_large_workbook(folder, group_sizes=()):
                    for name, lines in blends.items()],
         "ingredients": [{"name": f"Ingredient {number}", "other_names": [f"Other {number}"]}
                         for number in range(10000)],
-        "markets": [{"name": f"Market {number}", "rules": [{"name": name, "limit": limit} for name, limit in limits.items()]}
+        "markets": [{"name": f"Market {number}",
+                     "rules": [{"name": name, "limit": limit, **listing} for name, limit in limits.items()]}
                     for number in range(20)],
         "groups": [{"name": name, "members": [{"name": member, "counts_as": 90.5} for member in members]}
                    for name, members in groups.items()],
@@ -97,8 +99,13 @@ def a_large_workbook(folder, group_sizes=()):
     unchecked = sum(name not in limits for name in expected)
     sheet = export(folder, "3aOne more\r5vq", "Cream 0")
     assert sheet.count(f"DO NOT USE: {over} over the limit, {unchecked} unchecked\n") == 20
-    assert sorted(sheet.splitlines()[5].split(", ")) == sorted(expected)
-    print(f"{len(expected)} ingredients on each label, and {over} checks over")
+    left_off = {name for name, top in expected.items() if threshold and name in limits and top <= Fraction(threshold)}
+    assert sorted(sheet.splitlines()[5].split(", ")) == sorted(expected.keys() - left_off)
+    records = re.findall(r"^Not listed: (.*)", sheet, re.MULTILINE)
+    assert len(records) == (20 if threshold else 0)
+    for record in records:
+        assert sorted(item.rpartition(" ")[0] for item in record.split(", ")) == sorted(left_off)
+    print(f"{len(expected)} ingredients for each label, {len(left_off)} left off and {over} checks over")
 
 
 def with_many_groups(folder):
@@ -106,7 +113,12 @@ def with_many_groups(folder):
     a_large_workbook(folder, [20] * 200 + [10000])
 
 
-for case in from_nothing, the_sample, a_large_workbook, with_many_groups:
+def with_thresholds(folder):
+    """The same, with a threshold on every row. It's above the limit, so some that are left off are over."""
+    a_large_workbook(folder, [20] * 200, threshold="0.002")
+
+
+for case in from_nothing, the_sample, a_large_workbook, with_many_groups, with_thresholds:
     with tempfile.TemporaryDirectory() as temporary:
         started = time.monotonic()
         case(pathlib.Path(temporary))
