@@ -28,6 +28,8 @@ pub type Label { pub readonly entries: List<Entry>, pub readonly groups: List<Ch
   claim every later in 0..@entries.size {
     every earlier in 0..later { @entries[earlier].name.key != @entries[later].name.key }
   }
+  // A group is never numbered.
+  claim every group in @groups { group.number is none }
   // No ingredient comes after one whose estimate is lower.
   claim every at in 1..@entries.size {
     not has_higher_estimate(@entries[at].total, @entries[at - 1].total)
@@ -83,6 +85,12 @@ pub fn build(
   }
 
   claim if succeeds {
+    every entry in result.entries {
+      is_listed_if_due(entry, book.ingredients[entry.total.ingredient], market, kind)
+    }
+  }
+
+  claim if succeeds {
     result.groups.size == group_totals.size and every at, check in result.groups {
       check.name == group_totals[at].name
         and check.tally == group_totals[at].tally
@@ -98,6 +106,10 @@ pub fn build(
   printed = entries.map(entry => entry.name)
   if catalogs.repeated(printed) is some(name) { fail SharedName { name } }
   if catalog.synonyms_in(printed) is some((name, synonym)) { fail SharedName { name, synonym } }
+  prove every later in 0..entries.size {
+    every earlier in 0..later { not book.are_synonyms(printed[earlier], printed[later]) }
+  }
+
   Label { entries, groups: group_totals.map(total => group_check(total, market, kind)) }
 }
 
@@ -142,9 +154,21 @@ pub spec fn is_judged(entry: Entry, ingredient: Ingredient, market: Market, kind
   )
 }
 
+// The entry is listed unless the rows under any of the ingredient's names exempt it.
+pub spec fn is_listed_if_due(
+  entry: Entry,
+  ingredient: Ingredient,
+  market: Market,
+  kind: Kind?,
+) -> Bool {
+  entry.is_listed
+    != markets.is_exempt(market.rules, kind, entry.total.high, rule => names_it(rule, ingredient))
+}
+
 fn entry_for(ingredient: Ingredient, total: Total, market: Market, kind: Kind?) -> Entry {
   claim result.total == total and is_judged(result, ingredient, market, kind)
   claim result.name == printed_name(ingredient, market)
+  claim is_listed_if_due(result, ingredient, market, kind)
 
   rules = market.rules_for(ingredient)
   name = rules.filter_map(rule => rule.label_name).first() else ingredient.name
@@ -167,7 +191,7 @@ pub spec fn is_group_judged(check: Check, market: Market, kind: Kind?) -> Bool {
 }
 
 fn group_check(total: GroupTotal, market: Market, kind: Kind?) -> Check {
-  claim result.name == total.name and result.tally == total.tally
+  claim result.name == total.name and result.tally == total.tally and result.number is none
   claim is_group_judged(result, market, kind)
 
   verdict = markets.judge(market.rules_for_group(total.name), kind, total.tally.high)
@@ -233,8 +257,26 @@ pub fn Label.list_text(self) -> Text { @listed().map(entry => entry.name.written
 // The listed ingredients' checks, and then the groups'. One that's left off has a line between them
 // if it didn't pass, so that a threshold never hides an excess or a missing limit.
 pub fn Label.checks(self) -> List<Check> {
+  // The numbered lines are the printed list, from 1 and without gaps.
+  claim result.size >= @listed().size and every at, check in result {
+    if at < @listed().size {
+      check.number == at + 1 and is_check_of(check, @listed()[at])
+    } else {
+      check.number is none
+    }
+  }
+
+  // Whatever didn't pass has a line, and so has every group.
+  claim every entry in @entries {
+    entry.verdict is :within(_) | :free or any check in result { is_check_of(check, entry) }
+  }
+
+  claim result.ends_with(@groups)
+
   var numbered = List<Check>(), unnumbered = List<Check>()
-  for entry in @entries {
+  for at, entry in @entries {
+    invariant are_numbered(numbered, @entries[..at].filter(each => each.is_listed))
+
     if entry.is_listed {
       numbered.push(entry.check(numbered.size + 1))
     } else if entry.verdict is :over(_) | :unchecked {
@@ -243,6 +285,15 @@ pub fn Label.checks(self) -> List<Check> {
   }
 
   numbered + unnumbered + @groups
+}
+
+spec fn are_numbered(checks: [Check], entries: [Entry]) -> Bool {
+  checks.size == entries.size
+    and every at, check in checks { check.number == at + 1 and is_check_of(check, entries[at]) }
+}
+
+spec fn is_check_of(check: Check, entry: Entry) -> Bool {
+  check.name == entry.name and check.verdict == entry.verdict and check.tally == entry.total.tally()
 }
 
 fn Entry.check(self, number: Size?) -> Check {

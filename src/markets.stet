@@ -207,14 +207,54 @@ pub fn deciding_row(rules: [Rule], kind: Kind?, verdict: Verdict) -> Rule? {
   })
 }
 
+// Of the rows that `is_its_row` picks, one gives a threshold for each kind that the recipe is
+// checked as, and the total is above none that applies.
+pub spec fn is_exempt(
+  rules: [Rule],
+  kind: Kind?,
+  top: Amount,
+  is_its_row: fn(Rule) -> Bool,
+) -> Bool {
+  not lacks_threshold(rules, kind, :leave_on, is_its_row)
+    and not lacks_threshold(rules, kind, :rinse_off, is_its_row)
+    and every rule in rules {
+      if is_its_row(rule) and applies(rule, kind) and rule.list_above is some(threshold) {
+        not top.is_above(threshold)
+      }
+    }
+}
+
+spec fn lacks_threshold(
+  rules: [Rule],
+  kind: Kind?,
+  checked_as: Kind,
+  is_its_row: fn(Rule) -> Bool,
+) -> Bool {
+  is_checked_as(kind, checked_as) and every rule in rules {
+    if is_its_row(rule) and counts(rule, kind, checked_as) { rule.list_above is none }
+  }
+}
+
 // Whether the top of a total is at or below its threshold, as each kind that the recipe may be.
 pub fn is_left_off(rules: [Rule], kind: Kind?, top: Amount) -> Bool {
+  claim result == is_exempt(rules, kind, top, _ => true)
+
   Kind.all.all(each => {
     lowest_threshold(rules, kind else each) is some(lowest) and top.excess_over(lowest) is none
   })
 }
 
 fn lowest_threshold(rules: [Rule], kind: Kind) -> Threshold? {
+  claim if result is some(found) {
+    any rule in rules { applies(rule, kind) and rule.list_above == found }
+  }
+
+  claim every rule in rules {
+    if applies(rule, kind) and rule.list_above is some(threshold) {
+      result is some(found) and found <= threshold
+    }
+  }
+
   var lowest: Threshold? = none
   for rule in rules {
     if rule.applies_to(kind) and rule.list_above is some(threshold) {

@@ -1,12 +1,12 @@
 // A recipe's labels for all markets, and the sheet that's exported from them.
 import unicode
-import ./books { Book, Group, Recipe }
+import ./books { Book, Group, Ingredient, Recipe }
 import ./catalogs { Catalog }
 import ./formulas { Formula, Total }
 import ./groups { GroupTotal }
 import ./kinds { Kind }
 import ./labels { Check, Label, SharedName }
-import ./markets { Market, Verdict }
+import ./markets { Market, Rule, Verdict }
 import ./names { Name }
 import ./percents
 import ./traces
@@ -25,7 +25,7 @@ pub type Report {
 }
 
 // If the section has a label, that has every ingredient of the formula, with its exact total, as
-// named and judged by this market's table.
+// named, judged and listed by this market's table.
 spec fn is_sound(
   section: Section,
   formula: Formula,
@@ -40,6 +40,7 @@ spec fn is_sound(
       formula.is_total(entry.total)
         and entry.total.ingredient < book.ingredients.size
         and labels.is_judged(entry, book.ingredients[entry.total.ingredient], market, kind)
+        and labels.is_listed_if_due(entry, book.ingredients[entry.total.ingredient], market, kind)
         and entry.name == labels.printed_name(book.ingredients[entry.total.ingredient], market)
     })
     and every at in 0..formula.nodes.size {
@@ -120,6 +121,80 @@ proof fn passed_is_allowed(
   }
 }
 
+// The printed list has each ingredient that the recipe may hold, unless a threshold applies to it
+// and the top of its total is above none that does. This is in the workbook's own terms, and knows
+// nothing of which threshold wins.
+spec fn prints_all_due(
+  label: Label,
+  catalog: Catalog,
+  recipe: Recipe,
+  market: Market,
+  places: Int,
+) -> Bool {
+  every at, ingredient in catalog.book.ingredients {
+    top = formulas.in_recipe(catalog, recipe, at, :top, places)
+    if top > 0 and not is_below_thresholds(ingredient, top, recipe.kind, market, places) {
+      any entry in label.listed() { entry.total.ingredient == at }
+    }
+  }
+}
+
+spec fn is_below_thresholds(
+  ingredient: Ingredient,
+  top: Int,
+  kind: Kind?,
+  market: Market,
+  places: Int,
+) -> Bool {
+  (any rule in market.rules {
+    covers(rule, ingredient, kind) and rule.list_above is not none
+  })
+    and every rule in market.rules {
+      if covers(rule, ingredient, kind) and rule.list_above is some(threshold) {
+        top <= threshold.units * pow10(places - 11)
+      }
+    }
+}
+
+spec fn covers(rule: Rule, ingredient: Ingredient, kind: Kind?) -> Bool {
+  ingredient.has_key(rule.name.key)
+    and not (rule.only_for is some(only) and kind is some(known) and only != known)
+}
+
+proof fn all_due_are_printed(
+  label: Label,
+  catalog: Catalog,
+  recipe: Recipe,
+  market: Market,
+  places: Int,
+) {
+  require places >= 11, is_true_to(label, catalog, recipe, places)
+  require every entry in label.entries {
+    entry.total.ingredient < catalog.book.ingredients.size
+      and labels.is_listed_if_due(
+        entry,
+        catalog.book.ingredients[entry.total.ingredient],
+        market,
+        recipe.kind,
+      )
+  }
+
+  claim prints_all_due(label, catalog, recipe, market, places)
+
+  prove every entry in label.entries {
+    entry.is_listed
+      or is_below_thresholds(
+        catalog.book.ingredients[entry.total.ingredient],
+        entry.total.high.scaled(places),
+        recipe.kind,
+        market,
+        places,
+      )
+  } by {
+    amounts.is_above_at(entry.total.high, places)
+  }
+}
+
 pub fn build(catalog: Catalog, recipe: Recipe) -> Report {
   claim if succeeds {
     recipe.lines.sum(line => line.percent.units) == 100_000_000_000
@@ -179,6 +254,21 @@ pub fn build(catalog: Catalog, recipe: Recipe) -> Report {
     }
   }
 
+  // An ingredient is always printed if no threshold applies, or if it may be above one that does.
+  claim if succeeds {
+    every at, section in result.sections {
+      if section.outcome is :label(label) {
+        prints_all_due(
+          label,
+          catalog,
+          recipe,
+          catalog.book.markets[at],
+          11 * result.formula.nodes.size,
+        )
+      }
+    }
+  }
+
   // A market goes without its label only if two ingredients would share a name there.
   claim if succeeds {
     every at, section in result.sections {
@@ -223,6 +313,17 @@ pub fn build(catalog: Catalog, recipe: Recipe) -> Report {
   } by {
     if section.outcome is :label(passed) {
       passed_is_allowed(passed, formula, totals, catalog, recipe, catalog.book.markets[at])
+    }
+  }
+
+  prove every at, section in sections {
+    if section.outcome is :label(label) {
+      prints_all_due(label, catalog, recipe, catalog.book.markets[at], places)
+    }
+  } by {
+    if section.outcome is :label(built) {
+      prove is_true_to(built, catalog, recipe, places)
+      all_due_are_printed(built, catalog, recipe, catalog.book.markets[at], places)
     }
   }
 
