@@ -15,7 +15,7 @@ tmp/main tmp/workbook
 
 The sample's limits are only examples, and aren't the law anywhere. To start from nothing, name a new folder. Each change is saved at once in its `workbook.json`.
 
-A workbook from before there were groups and kinds opens as it is. Once this version has saved it, an earlier one refuses it.
+A workbook from an earlier version opens as it is. Once this version has saved it, one from before groups and kinds refuses it, and once it has a threshold, every earlier one does.
 
 If you edit that file while the form is open, the form refuses every change until you quit and start again. An edit at the very moment of a save can still be missed.
 
@@ -34,11 +34,13 @@ The bottom line shows the keys that work where you are. The letter keys need the
 - **A blend's line:** `2.5`, `1-5`, `1~5` or `<0.1`.
 - **A limit:** a percentage, `banned`, or `free` if you know that the market sets none. A blank is unchecked. A row limits one ingredient or one group.
 - **A recipe's "Kind", or a row's "Only for":** `leave-on`, `rinse-off` or a blank. A row with no kind applies to every recipe, and a recipe with no kind must pass as both.
+- **A row's "List above %":** a threshold above 0 and up to 1, such as `0.001`, or a blank for none. The ingredient is left off that market's list unless the top of its total is above the lowest threshold that applies. A recipe with no kind leaves it off only if it would as both.
 - **A group's member:** an ingredient, by any of its names, and how much of it counts, such as `90.8` for a paraben that's counted as its acid. A blank is 100. A member that's marked "unknown name" counts for nothing, so check its spelling.
 - **A new name:** the form asks whether it's another name for an ingredient, a new ingredient or a blend. It never guesses.
 
 ## Reading a label
 - Within the suppliers' ranges, the order is an estimate. It's that of one batch that the breakdowns allow, and a real batch may differ. Limits are checked against the top of each range, and never against the estimate.
+- What a threshold leaves off is counted below the table, as in `2 not listed`, and is named on the sheet and under `v`. It's still checked, and has an unnumbered line if it's over or unchecked. To bring it back, edit its row under `4` Markets.
 - A group with a member in the recipe has an unnumbered line after the ingredients. It's checked like one, and is never in the printed list.
 - A market's tab has `✗` if an ingredient or a group is over or there's no label, `?` if one is unchecked, and `✓` if all passed. When the tabs don't all fit, a line below them counts every market's mark.
 
@@ -49,13 +51,15 @@ Each proof is about the calls that finish, and none rules out a panic. They take
 |---|---|
 | A recipe that doesn't total exactly 100% gets no label. Nor does one that reaches a name that isn't an ingredient's or a blend's, or a breakdown that can't come to 100%. Once a recipe is unpacked, a market goes without its label only if two ingredients would share a name there. | That a sound recipe is unpacked. |
 | A name finds the one ingredient or blend that has it. | That a workbook with no clash is accepted. What a group may be called, and have as a member. |
-| A label lists just the ingredients that the recipe may hold, each once. Both ends of each total are the exact sum over every route through the workbook's blends. | Writing the list out as text. |
+| A label has just the ingredients that the recipe may hold, each once, either listed or left off. Both ends of each total are the exact sum over every route through the workbook's blends. | Writing the list out as text. |
+| An ingredient is left off exactly when a threshold applies, for both kinds if the recipe has none, and the top of its total is above none that applies. So it's always listed if no threshold applies, or if its top, from all sources, is above one that does. | The "Not listed" line and the count. That a group's row takes no threshold. |
+| The numbered lines are just the listed ingredients, in order, from 1 and without gaps. An ingredient that's over or unchecked has a line even if it's left off. | Drawing the table, and that one that's left off and passed has no line. |
 | A label is in descending order for one batch that the breakdowns allow: each line is within its range, and each blend makes exactly 100%. So no ingredient comes after one that it exceeds in every batch. | Which batch that is: the sharing by widths, and who gets the last billionths. The order of a tie. |
 | An ingredient goes by its market's first label name for it, or else by its own name. | |
-| Just the groups with a member in the recipe have a line, in the groups' order. Both ends of each total are the exact sum of its members' totals, with each ingredient once, at its largest percentage. | Putting those lines after the ingredients, unnumbered. |
+| Just the groups with a member in the recipe have a line, in the groups' order. Both ends of each total are the exact sum of its members' totals, with each ingredient once, at its largest percentage. | Drawing those lines. |
 | An ingredient or a group is judged over exactly when the top of its range passes a limit that applies, under any of its names. Otherwise it's unchecked exactly when no such row gives a limit or says `free`, for the recipe's kind, or for one of the two if it has none. The limit cited is the strictest that applies. So a row for the other kind never changes a check. | The size of the excess, and which row `e` opens. |
 | A market never passes a recipe while the top of any group's total is over a limit that applies. | |
-| A market's tab has `✓`, and its summary says that all were checked, exactly when every ingredient and group passed. A check says `ok` exactly when it passed. | Putting those on the screen and the sheet, and the count under crowded tabs. |
+| A market's tab has `✓`, and its summary says that all were checked, exactly when every ingredient, listed or not, and every group passed. A check says `ok` exactly when it passed. | Putting those on the screen and the sheet, and the count under crowded tabs. |
 | The top of a total is rounded up to be shown, to a number that's over a limit exactly when the total is. | Writing that number's digits, and which way other figures are rounded. |
 | A trace has every blend that brings a traced ingredient in, and no other. Each of its lines is under the blend that has it, with the exact amount that this route adds, at each ingredient's percentage. | Which ingredients are traced and at what percentages, the lines' order and wording, and how often a repeated line or blend is listed. |
 | After an ingredient or a blend is renamed, or a merge, every line, member and market row has the same figures. If it meant a material, it still means that one, or the one that it was merged into. If it meant none, it keeps its name. A renamed group keeps its market rows. | That the totals then stay the same, or add up, and that a fair change is accepted. |
@@ -66,13 +70,14 @@ That no name is printed twice, and no two names of one ingredient, is checked ea
 
 ## What's only tested
 Tests cover the right-hand column above, and these:
-- Whole sheets and traces of random workbooks with groups and kinds, sound and faulty, against a slow model that follows every route (`model.tests`).
-- That taking away the groups and kinds leaves every printed list as it was, in the same order (`reports.tests`).
+- Whole sheets and traces of random workbooks with groups, kinds and thresholds, sound and faulty, against a slow model that follows every route (`model.tests`).
+- That taking away the groups leaves every printed list as it was, in the same order, and so does taking away the kinds where there are no thresholds (`reports.tests`).
+- That the sample, which has no thresholds, exports the sheet that it always did (`test/run.py`).
 - Runs of renames and merges on random workbooks, with every total and limit compared after each (`renames.tests`).
 - Reading what's typed, the other edits, undo, and the marks, colors and wording on the screen.
 - Runs of changes, undo, disk faults and outside edits to the file (`outside_edits.tests`).
 - Saving and loading, under simulated crashes and disk faults, and keeping a second window out.
-- Size: `test/run.py` starts the program on 10,000 ingredients, 2,000 blends nested 10 deep and 20 markets, makes a change, and views and exports the labels, in about two seconds. It does the same with 201 groups, one of which has every ingredient.
+- Size: `test/run.py` starts the program on 10,000 ingredients, 2,000 blends nested 10 deep and 20 markets, makes a change, and views and exports the labels, in a few seconds. It does the same with 201 groups, one of which has every ingredient, and with a threshold on every row.
 
 ## The files in src/
 | Job | Modules |
