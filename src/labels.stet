@@ -252,7 +252,19 @@ pub fn Label.listed(self) -> List<Entry> { @entries.filter(entry => entry.is_lis
 pub fn Label.left_off(self) -> List<Entry> { @entries.filter(entry => not entry.is_listed) }
 
 // The list as it's printed on the package.
-pub fn Label.list_text(self) -> Text { @listed().map(entry => entry.name.written).join(", ") }
+pub fn Label.list_text(self) -> Text { @listed_names().join(", ") }
+
+// This runs at every key, so it doesn't copy the entries' totals.
+fn Label.listed_names(self) -> List<Text> {
+  claim result == @listed().map(entry => entry.name.written)
+
+  var written = List<Text>()
+  for entry in @entries {
+    if entry.is_listed { written.push(entry.name.written) }
+  }
+
+  written
+}
 
 // The listed ingredients' checks, and then the groups'. One that's left off has a line between them
 // if it didn't pass, so that a threshold never hides an excess or a missing limit.
