@@ -45,26 +45,31 @@ The bottom line shows the keys that work where you are. The letter keys need the
 - A market's tab has `✗` if an ingredient or a group is over or there's no label, `?` if one is unchecked, and `✓` if all passed. When the tabs don't all fit, a line below them counts every market's mark.
 
 ## What's proved
-Each proof is about the calls that finish, and none rules out a panic. They take two names to be the same if they have the same key, which is the name without its case, spaces and so on. Working out that key is only tested.
+No proof rules out a crash or a hang. None notices a misspelling either: a market's row or a group's member that's marked "unknown name" counts for nothing, and a recipe can pass without it.
+
+The rules below rely on three things that are only tested:
+- That names match whatever their case, spaces and so on.
+- That Labels is showing the selected recipe, and is worked out again after each change.
+- That the proved lists, totals, checks and marks are the ones put on the screen and the sheet.
 
 | Proved | Where the proof stops, and tests take over |
 |---|---|
 | A recipe that doesn't total exactly 100% gets no label. Nor does one that reaches a name that isn't an ingredient's or a blend's, or a breakdown that can't come to 100%. Once a recipe is unpacked, a market goes without its label only if two ingredients would share a name there. | That a sound recipe is unpacked. |
 | A name finds the one ingredient or blend that has it. | That a workbook with no clash is accepted. What a group may be called, and have as a member. |
-| A label has just the ingredients that the recipe may hold, each once, either listed or left off. Both ends of each total are the exact sum over every route through the workbook's blends. | Writing the list out as text. |
-| An ingredient is left off exactly when a threshold applies, for both kinds if the recipe has none, and the top of its total is above none that applies. So it's always listed if no threshold applies, or if its top, from all sources, is above one that does. | The "Not listed" line and the count. That a group's row takes no threshold. |
-| The numbered lines are just the listed ingredients, in order, from 1 and without gaps. An ingredient that's over or unchecked has a line even if it's left off. | Drawing the table, and that one that's left off and passed has no line. |
+| A label has just the ingredients that the recipe may hold, each once, either listed or left off. Both ends of each total are the exact sum over every route through the workbook's blends. | |
+| An ingredient is listed if no threshold applies, or if the top of its total, from all sources, is above one that does. Otherwise it's left off. A recipe with no kind lists it if either kind would. | The "Not listed" line and the count. That a group's row takes no threshold. |
+| The numbered lines are just the listed ingredients, in order, from 1 and without gaps. An ingredient that's over or unchecked has a line even if it's left off. | That it has no line if it's left off and passed. |
 | A label is in descending order for one batch that the breakdowns allow: each line is within its range, and each blend makes exactly 100%. So no ingredient comes after one that it exceeds in every batch. | Which batch that is: the sharing by widths, and who gets the last billionths. The order of a tie. |
 | An ingredient goes by its market's first label name for it, or else by its own name. | |
-| Just the groups with a member in the recipe have a line, in the groups' order. Both ends of each total are the exact sum of its members' totals, with each ingredient once, at its largest percentage. | Drawing those lines. |
-| An ingredient or a group is judged over exactly when the top of its range passes a limit that applies, under any of its names. Otherwise it's unchecked exactly when no such row gives a limit or says `free`, for the recipe's kind, or for one of the two if it has none. The limit cited is the strictest that applies. So a row for the other kind never changes a check. | The size of the excess, and which row `e` opens. |
+| Just the groups with a member in the recipe have a line, in the groups' order. Both ends of each total are the exact sum of its members' totals, with each ingredient once, at its largest percentage. | |
+| An ingredient or a group is over if the top of its total is above a limit that applies, under any of its names. Otherwise it passes if a row that applies gives a limit or says `free`, and is unchecked if none does. A recipe with no kind needs such a row for both kinds. The limit cited is the strictest that applies, and a row for the other kind never changes a check. | The size of the excess, and which row `e` opens. |
 | A market never passes a recipe while the top of any group's total is over a limit that applies. | |
-| A market's tab has `✓`, and its summary says that all were checked, exactly when every ingredient, listed or not, and every group passed. A check says `ok` exactly when it passed. | Putting those on the screen and the sheet, and the count under crowded tabs. |
+| A market's tab has `✓`, and its summary says that all were checked, exactly when every ingredient, listed or not, and every group passed. A check says `ok` exactly when it passed. | The count under crowded tabs. |
 | The top of a total is rounded up to be shown, to a number that's over a limit exactly when the total is. | Writing that number's digits, and which way other figures are rounded. |
-| A trace has every blend that brings a traced ingredient in, and no other. Each of its lines is under the blend that has it, with the exact amount that this route adds, at each ingredient's percentage. | Which ingredients are traced and at what percentages, the lines' order and wording, and how often a repeated line or blend is listed. |
-| After an ingredient or a blend is renamed, or a merge, every line, member and market row has the same figures. If it meant a material, it still means that one, or the one that it was merged into. If it meant none, it keeps its name. A renamed group keeps its market rows. | That the totals then stay the same, or add up, and that a fair change is accepted. |
+| A trace has every blend that brings a traced ingredient in, and no other. Each of its lines is under the blend that has it, with exactly the most that this route can add. For a group, that's the amount that counts toward it. | Which ingredients are traced and at what percentages, the lines' order and wording, and how often a repeated line or blend is listed. |
+| After an ingredient or a blend is renamed, or a merge, every line, member and market row has the same figures. Each still means the same ingredient or blend, or the one that it was merged into. An unknown name is left alone. A renamed group keeps its market rows. | That the totals then stay the same, or add up, and that a fair change is accepted. |
 | No workbook is saved unless the read at the start succeeded, or found no file. The function that changes the open workbook does so only if the save succeeded. | That a damaged file fails that read, that every change goes through that function, the lock, what's written where, and putting the file back after a failed save. |
-| Before each save, as part of the same change, the file was read and was missing, or held the open workbook or one on the list of what failed saves left. | Keeping that list, that a fair change is accepted, and the message. |
+| Each change reads the file again before it saves. It saves only if the file is missing, holds the open workbook, or holds one that the form remembers from a failed save of its own. | What it remembers, that a fair change is accepted, and the message. |
 
 That no name is printed twice, and no two names of one ingredient, is checked each time a label is built, and the label is refused otherwise.
 
