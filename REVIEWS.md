@@ -21,3 +21,25 @@ None of these breaks a rule in NOTES.md, but each could hurt. The worst is first
 4. **Should names get more room in a market that has thresholds?** At 80 columns they get from 9 to 14 letters, even where "Label name" is empty. Citrus Aurantium Flower Oil, Peel Oil and Bergamia Peel Oil all read `Citrus Aura…`, so it's easy to pick the wrong row.
 
 The two open questions in NOTES.md were tried too. The program does as they say, and in both it takes the safer side.
+
+## 2027-01-08, at d4db6e1 (where the last review didn't look)
+**No bug found.**
+
+### What was tried
+All of it was on the built program, in a terminal.
+- Order and traces: 400 random workbooks, each typed in key by key, with nested blends, ranges, other names, `qs` and a group. Every list's order, with 627 ties among them, and every line of every trace agreed with a separate model in exact fractions.
+- Pasting line breaks, tabs and invisible characters into a percentage, pasting outside a box, clicking behind an open box, and resizing with one open. A list or a trace that doesn't fit under Labels ends in `…`, and is whole under `v` or `s`.
+- 30 stops by SIGKILL, SIGTERM or SIGHUP during a run of saves, and a limit on a file's size. The workbook was always whole.
+- 13 files edited by hand, with a repeated or misspelled field, too many places, another encoding and so on. Each was read rightly, or refused and left alone.
+- Workbooks passed to and from two earlier versions, which go as README.md says.
+- The folder removed while it's open, which stops changes, with a message. If it's replaced by a copy, a second window can open that, but is refused when it would save over the first one's change.
+- Exporting recipes called `.`, `..` and `~`. A name of 84 Hangul letters is too long for a file, and the export fails with a message.
+- The large workbook, in use: scrolling, suggestions, editing a limit and `v` each took under 3 seconds. 50 changes and 50 undos took 15 seconds, and 870 MB.
+
+### For the owner to decide
+None of these breaks a rule in NOTES.md, but each could hurt. The worst is first. The last review's four are still open.
+
+1. **Should a breakdown be marked if it reaches 100% only at the very top of its ranges?** One that's half entered can pass. Cream is Water 99 and Guard 1. EU has Water `free`, and bans Methylisothiazolinone. Guard is `Water 95-100, Methylisothiazolinone <0.1`, but only its first line has been typed. Guard has no `!`, and EU gets `✓`, with the list "Water". With the second line it gets `✗`.
+2. **Should `u` say what it undid, and should there be a redo?** In the sample, ban Niacinamide in US, which then has `✗`. Press `1`, forget the `a`, and start to type `Butyl`. The `u` takes the ban out of the file, and the `t` clears "The last change was undone". The recipe looks the same, and US is back to `?`.
+3. **Should a label name be refused if it's another ingredient's name?** It's caught only if both are in the recipe. Cream is Water 99 and Retinol 1, both `free` in EU. Retinal is an ingredient too, and EU bans it. Mistype Retinol's label name as Retinal, and EU gets `✓` for "Water, Retinal".
+4. **Should `↓` replace a name that's typed in full?** It goes to the next field if nothing is suggested, so it's easy to press by habit. If Methylparaben is known and Ethylparaben isn't, `Ethylparaben` and `↓` in a new line gives Methylparaben.
