@@ -1,9 +1,5 @@
 # Notes
 
-## Open questions
-1. Should an ingredient that's left off the list still have a line in the table when it's over a limit or unchecked? Today it has one, with no number, so that rules 5 and 6 hold and a banned trace can't hide.
-2. Should a market get its label when two ingredients share a name there, but one or both are left off? Today it's refused. They may be one substance, whose whole total is above the threshold.
-
 ## Rules that must always hold
 1. I never get a label for a recipe that doesn't total exactly 100%.
 2. An ingredient's total counts every source of it, however deep in a blend, and nothing is rounded away.
@@ -38,6 +34,8 @@
 - A market's row may name a group, or a substance that isn't an ingredient yet, but not a blend.
 - A market takes one row for each "Only for" of an ingredient or a group, and refuses a second. A merge, a rename or a new other name can still leave it several.
 - The first label name wins, whatever kind its row is for. A new label name that an earlier row would override is refused.
+- A label name may be the name of another ingredient, even a banned one, that the recipe doesn't have.
+- In a box, `↓` takes the first suggestion even if a name has been typed in full.
 - A recipe's "Kind" and a row's "Only for" are `leave-on`, `rinse-off` or blank, matched as names are. Anything else is refused.
 - A row applies if it's for the recipe's kind or for no particular kind. The strictest limit that applies wins. If none gives a limit or `free`, the check is unchecked.
 - A recipe with no kind is over if it's over as either kind, and otherwise unchecked if it's unchecked as either. The strictest limit is cited.
