@@ -112,6 +112,19 @@ pub fn cream_book() -> Book {
   }
 }
 
+// The cream has 1% of parabens, but only Ethylparaben is a member of their group so far.
+pub fn parabens_book() -> Book {
+  free = "Water: free; Methylparaben: free; Ethylparaben: free"
+  Book {
+    recipes: [recipe_of("Cream", "Water 99; Methylparaben 0.6; Ethylparaben 0.4")],
+    ingredients: ["Methylparaben = Nipagin", "Ethylparaben", "Water"].map(
+      name => ingredient_of(name)
+    ),
+    markets: [market_of("EU", "{free}; Parabens: 0.8"), market_of("US", free)],
+    groups: [group_of("Parabens", "Ethylparaben 100")],
+  }
+}
+
 const sample: [u8] = embed "../sample/workbook.json"
 
 pub fn sample_book() -> Book {
