@@ -14,6 +14,7 @@ pub const end = "\x1b[F"
 pub const home = "\x1b[H"
 pub const left = "\x1b[D"
 pub const right = "\x1b[C"
+pub const shift_tab = "\x1b[Z"
 
 pub data Desk { app: App, session: ui.Session }
 

@@ -1,8 +1,10 @@
 // Members and markets' rows whose names are unknown, as they're asked about and counted.
+import random
 import system { FakeDisk }
 import ./books { Book, Recipe }
-import ./desks { Desk, down, escape, left, right, shows }
-import ./fixtures { ingredient_of, market_of, parabens_book, recipe_of }
+import ./desks { Desk, down, escape, left, right, shift_tab, shows }
+import ./fixtures { ingredient_of, market_of, named, parabens_book, recipe_of }
+import ./random_books { random_book }
 import ./store
 
 with Fs, Disk, FileInfo, FileControl = FakeDisk.new()
@@ -44,4 +46,55 @@ test "a misspelled row is asked about, and counted under Labels until it's ident
   expect shows(desk.press("5"), "2 unknown names: see 4 Markets")
   known = desk.press("4{right}/Linalol\rioLinalool\r5")
   expect shows(known, "│Water, Linalool │") and shows(known, "1 unknown name: see 4 Markets")
+}
+
+// The keys that open each box in which a line, a row or a member is given its name.
+const line_boxes: List<Text> = ["1{right}a", "1{right}e", "2{right}a", "2{right}e"]
+const other_boxes: List<Text> = ["4{right}a", "4{right}e", "6{right}a", "6{right}e"]
+
+test "wherever a name is given, it's asked about exactly when it's unknown" {
+  // Labels opens a market's row whichever list it was reached from, with the focus below the name.
+  from_labels = ["1", "2", "3", "4{down}", "6"].map(keys => "{keys}5e{shift_tab}")
+  box = each(line_boxes + other_boxes + from_labels)
+  (name, is_unknown) = each(("Glycerol", true), ("glycerin", false))
+
+  var book = Book { ..parabens_book(), blends: [fixtures.blend_of("Base", "Water 100")] }
+  book.ingredients.push(ingredient_of("Glycerin"))
+  var desk = Desk(book)
+  var screen = desk.press("{box}\x15{name}\r\x151")
+  for _ in 0..5 {
+    if desk.app.dialog is some(:form(_)) { screen = desk.press("\r") }
+  }
+
+  expect store.load(".").book != book and shows(screen, "What is {name}?") == is_unknown
+  if not is_unknown { return }
+
+  expect shows(screen, "b a blend") == line_boxes.has(box)
+  _ = desk.press("oGlycerin\r")
+  expect store.load(".").book.ingredients.last() == ingredient_of("Glycerin = Glycerol")
+}
+
+test "Labels counts every row and member that a market's checks pass over" (seed: u64) {
+  var rng = random.new(seed), book = random_book(edit rng)
+  for edit group in book.groups {
+    if rng.below(3) == 0 { group.members.push(books.Member { name: named("Mystery") }) }
+  }
+
+  known = book.ingredients.flat_map(ingredient => ingredient.all_names().map(name => name.key))
+    + book.groups.map(group => group.name.key)
+  var desk = Desk(book)
+  for at, market in book.markets {
+    rows = market.rules.map(rule => rule.name.key)
+    var count = rows.count(key => not known.has(key))
+    screen = desk.press(if at == 0 { "5" } else { right })
+    line = screen.lines().first_where(each => each.contains("unknown name")) else ""
+    expect line.contains("4 Markets") == (count > 0)
+    for group in book.groups {
+      members = group.members.count(member => not known.has(member.name.key))
+      if rows.has(group.name.key) { count += members }
+      expect line.contains(group.name.written) == (rows.has(group.name.key) and members > 0)
+    }
+
+    expect if count == 0 { line == "" } else { line.starts_with("{count} unknown name") }
+  }
 }
