@@ -32,6 +32,8 @@
 - Renaming a material renames it in every line, member and market row. Those that already had the new name then mean it too, and it doesn't ask first. Deleting one leaves its lines and members as unknown names.
 - Deleting an ingredient's other name is refused while a group's member or a market's row goes by it, and the message names those groups and markets. A recipe's or a blend's line is no obstacle.
 - A market's row may name a group, or a substance that isn't an ingredient yet, but not a blend.
+- The form asks what a member's or a row's unknown name is each time its box is saved, and doesn't offer a blend.
+- Labels counts the selected market's unknown rows, whatever their kind, and the unknown members of each group that it has a row for: `3 unknown names: see 4 Markets and 6 Groups (Parabens)`. A name that's on two rows counts twice. The count is there even if that market gets no label, and changes no mark, list or sheet.
 - A market takes one row for each "Only for" of an ingredient or a group, and refuses a second. A merge, a rename or a new other name can still leave it several.
 - The first label name wins, whatever kind its row is for. A new label name that an earlier row would override is refused.
 - A label name may be the name of another ingredient, even a banned one, that the recipe doesn't have.

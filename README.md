@@ -35,12 +35,13 @@ The bottom line shows the keys that work where you are. The letter keys need the
 - **A limit:** a percentage, `banned`, or `free` if you know that the market sets none. A blank is unchecked. A row limits one ingredient or one group.
 - **A recipe's "Kind", or a row's "Only for":** `leave-on`, `rinse-off` or a blank. A row with no kind applies to every recipe, and a recipe with no kind must pass as both.
 - **A row's "List above %":** a threshold above 0 and up to 1, such as `0.001`, or a blank for none. The ingredient is left off that market's list unless the top of its total is above the lowest threshold that applies. A recipe with no kind leaves it off only if it would as both.
-- **A group's member:** an ingredient, by any of its names, and how much of it counts, such as `90.8` for a paraben that's counted as its acid. A blank is 100. A member that's marked "unknown name" counts for nothing, so check its spelling.
-- **A new name:** the form asks whether it's another name for an ingredient, a new ingredient or a blend. It never guesses.
+- **A group's member:** an ingredient, by any of its names, and how much of it counts, such as `90.8` for a paraben that's counted as its acid. A blank is 100.
+- **A new name:** the form asks whether it's another name for an ingredient, a new ingredient or, in a recipe's or a blend's line, a blend. It never guesses, and `Esc` leaves the name unknown.
 
 ## Reading a label
 - Within the suppliers' ranges, the order is an estimate. It's that of one batch that the breakdowns allow, and a real batch may differ. Limits are checked against the top of each range, and never against the estimate.
 - What a threshold leaves off is counted below the table, as in `2 not listed`, and is named on the sheet and under `v`. It's still checked, and has an unnumbered line if it's over or unchecked. To bring it back, edit its row under `4` Markets.
+- A market's row or a group's member with an unknown name counts for nothing. If the selected market has such a row, or a row for a group with such a member, the foot of the screen says how many and where, as in `1 unknown name: see 6 Groups (Parabens)`. The mark doesn't change, so check their spelling before you trust a `✓`.
 - A group with a member in the recipe has an unnumbered line after the ingredients. It's checked like one, and is never in the printed list.
 - A market's tab has `✗` if an ingredient or a group is over or there's no label, `?` if one is unchecked, and `✓` if all passed. When the tabs don't all fit, a line below them counts every market's mark.
 
@@ -79,6 +80,7 @@ Tests cover the right-hand column above, and these:
 - That taking away the groups leaves every printed list as it was, in the same order, and so does taking away the kinds where there are no thresholds (`reports.tests`).
 - That the sample, which has no thresholds, exports the sheet that it always did (`test/run.py`).
 - Runs of renames and merges on random workbooks, with every total and limit compared after each (`renames.tests`).
+- Asking about an unknown name, and the count of them under Labels (`unknown_screens.tests`).
 - Reading what's typed, the other edits, undo, and the marks, colors and wording on the screen.
 - Runs of changes, undo, disk faults and outside edits to the file (`outside_edits.tests`).
 - Saving and loading, under simulated crashes and disk faults, and keeping a second window out.
@@ -91,5 +93,5 @@ Tests cover the right-hand column above, and these:
 | The workbook | `books`, `markets`, `catalogs` (what each name means), `changes`, `store` |
 | From recipe to label | `estimates`, `formulas` (totals), `unpacking`, `groups` (their totals), `labels`, `targets` (what a trace counts), `traces`, `reports` |
 | Only for proofs | `routes` (a total, in the workbook's terms), `mixes`, `group_terms`, `trace_terms`, `kept_rows` (renames and merges) |
-| The form's state | `app`, `forms`, `shelves` |
+| The form's state | `app`, `forms`, `shelves`, `unknowns` (their count under Labels) |
 | The screen | `main`, `view`, `shelf_view`, `label_view`, `market_tabs`, `dialogs`, `reader`, `titles`, `styles` |

@@ -22,7 +22,7 @@ const undo_depth = 50
 pub type Dialog =
   | form(Form)
   | confirm(question: Text, change: Change)
-  | identify(Name)
+  | identify(name: Name, used_in: Shelf)
   | find(in_rows: Bool)
   | reader(title: Text, lines: Frozen<List<reader.Line>>)
 
@@ -177,8 +177,10 @@ pub fn App.submit(edit self) -> Field? {
     else => {}
   }
 
-  if form.purpose is :row(:recipes | :blends, _, _) and @unknown_name() is some(name) {
-    @dialog = :identify(name)
+  // A row that's edited from Labels needn't be the selected one, or on the current shelf.
+  if form.purpose is :row(shelf, record, at) {
+    name = shelves.row_name(@catalog.book, shelf, record, at else @cursors[Int(shelf)].row)
+    if @catalog.is_unknown(name) { @dialog = :identify(name, shelf) }
   }
 
   none
@@ -187,7 +189,7 @@ pub fn App.submit(edit self) -> Field? {
 // The selected row's name, if it isn't an ingredient, a blend or a group yet.
 pub fn App.unknown_name(self) -> Name? {
   name = shelves.row_name(@catalog.book, @shelf, @cursor().record, @cursor().row)
-  if @catalog.find(name) is none and not @catalog.is_group(name) { name } else { none }
+  if @catalog.is_unknown(name) { name } else { none }
 }
 
 pub fn App.identify_as_blend(edit self, name: Name) {

@@ -141,6 +141,8 @@ fn index_groups(groups: [Group], materials: Map<Text, Material>) -> Set<Text> {
 
 pub fn Catalog.is_group(self, name: Name) -> Bool { @group_keys.has(name.key) }
 
+pub fn Catalog.is_unknown(self, name: Name) -> Bool { @find(name) is none and not @is_group(name) }
+
 pub fn Catalog.find(self, name: Name) -> Material? {
   // It finds the material that has this name, and so no second material has it.
   claim every material: Material { (result == material) == has_name(@book, material, name.key) }

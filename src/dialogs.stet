@@ -2,7 +2,7 @@
 import extra/term_ui as ui
 import ./app { App }
 import ./books { Book }
-import ./changes { Change }
+import ./changes { Change, Shelf }
 import ./forms { Field, Form, Input }
 import ./names { Name }
 import ./reader
@@ -15,7 +15,7 @@ pub fn show(edit app: App) {
     none => {}
     some(:form(form)) => form_dialog(edit app, form)
     some(:confirm(question, change)) => confirm_dialog(edit app, question, change)
-    some(:identify(name)) => identify_dialog(edit app, name)
+    some(:identify(name, used_in)) => identify_dialog(edit app, name, used_in)
     some(:find(in_rows)) => find_dialog(edit app, in_rows)
     some(:reader(title, lines)) => reader_dialog(edit app, title, lines.value)
   }
@@ -80,7 +80,7 @@ fn confirm_dialog(edit app: App, question: Str, change: Change) {
   })
 }
 
-fn identify_dialog(edit app: App, name: Name) {
+fn identify_dialog(edit app: App, name: Name, used_in: Shelf) {
   ui.dialog("identify", "A new name", width: width, () => {
     ui.text("What is {name}?\n")
     if choice('o', "another name for an ingredient that's already here") {
@@ -88,7 +88,7 @@ fn identify_dialog(edit app: App, name: Name) {
     }
 
     if choice('n', "a new ingredient") { app.accept(:put_ingredient(none, name)) }
-    if choice('b', "a blend") { app.identify_as_blend(name) }
+    if used_in is :recipes | :blends and choice('b', "a blend") { app.identify_as_blend(name) }
     ui.label("")
     ui.label("Esc decide later", style: styles.muted)
     if ui.is_pressed(:escape) { app.dialog = none }

@@ -10,6 +10,7 @@ import ./reports { Report }
 import ./styles
 import ./titles
 import ./traces
+import ./unknowns
 
 const columns = [
   ui.TableColumn { title: "#", width: :fit, align: :right },
@@ -30,6 +31,11 @@ pub fn show(edit app: App, shown: Labels) {
         :refused(reason) => ui.with_size((width, _) => {
           no_label(panel_title(report, app.market, width), "{reason}")
         })
+      }
+
+      market_table = app.catalog.book.markets[app.market]
+      if unknowns.warning(app.catalog.value, market_table) is some(warning) {
+        ui.label(warning, style: styles.attention)
       }
 
       if ui.is_pressed(:char('v'), help: "view all") {

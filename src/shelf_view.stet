@@ -152,7 +152,7 @@ fn row_table(edit app: App) {
   }
 
   if app.unknown_name() is some(name) and ui.is_pressed(:char('i'), help: "identify") {
-    app.dialog = :identify(name)
+    app.dialog = :identify(name, app.shelf)
   }
 }
 

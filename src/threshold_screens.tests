@@ -50,7 +50,7 @@ const refused_for_borates = "Borates is a group, which is never printed, so it t
 
 test "a new row for a group takes no threshold" {
   var desk = Desk(rose_book())
-  _ = desk.press("6aBorates\raBoric Acid\r\r4{right}aBorates\r5\r\r\r0.01\r")
+  _ = desk.press("6aBorates\raBoric Acid\r\rn4{right}aBorates\r5\r\r\r0.01\r")
   expect desk.message() == refused_for_borates
   expect store.load(".").book.markets == rose_book().markets
 }
