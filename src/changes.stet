@@ -62,6 +62,11 @@ pub fn apply(catalog: Catalog, change: Change) -> Catalog {
       })
   }
 
+  // No deletion, of whatever kind, takes its ingredient from a row or a member that remains.
+  claim if succeeds and change is :remove_record(_, _) | :remove_row(_, _, _) {
+    all_rows_and_members(result.book, name => keeps_its_ingredient(catalog.book, result.book, name))
+  }
+
   var book = copy catalog.book
   match change {
     :put_recipe(none, name, kind) => book.recipes.push(Recipe { name, kind })

@@ -1,4 +1,5 @@
-// What a rename or a merge has to keep, in the terms of the claim on `apply`. None of this runs.
+// What a rename, a merge or a deletion has to keep, in the terms of the claims on `apply`. None of
+// this runs.
 part of changes
 
 spec fn is_rename_or_merge(change: Change) -> Bool {
@@ -65,4 +66,22 @@ spec fn keeps_members(before: Group, after: Group, follows: fn(Name, Name) -> Bo
 
 spec fn pairs_up<T: Exact>(before: [T], after: [T], agree: fn(T, T) -> Bool) -> Bool {
   before.size == after.size and every at in 0..before.size { agree(before[at], after[at]) }
+}
+
+spec fn all_rows_and_members(book: Book, holds: fn(Name) -> Bool) -> Bool {
+  (every market in book.markets {
+    every rule in market.rules { holds(rule.name) }
+  })
+    and every group in book.groups {
+      every member in group.members { holds(member.name) }
+    }
+}
+
+// If the name was an ingredient's, that ingredient is still there, and still has the name.
+spec fn keeps_its_ingredient(before: Book, after: Book, name: Name) -> Bool {
+  every was in before.ingredients {
+    if was.has_key(name.key) {
+      any now in after.ingredients { now.name == was.name and now.has_key(name.key) }
+    }
+  }
 }
