@@ -15,6 +15,7 @@
 12. Groups and kinds never change an ingredient's total. Groups never change a printed list, and a kind does so only by which thresholds apply.
 13. An ingredient is always printed if no threshold applies, or if the top of its total, from all sources, is above one that does.
 14. A workbook with no thresholds gives the same sheets as before there were any.
+15. Deleting an ingredient or one of its names never leaves a member or a row unknown.
 
 ## Other rules
 - A percentage has up to nine places. More is refused and not rounded, and so is a comma or a footnote's mark, as in `1²`.
@@ -29,8 +30,8 @@
 - A recipe or a blend may have one material on several lines, and they add up.
 - A recipe gets no labels while it reaches an unknown name, a group's name, a blend that contains itself, or a breakdown that can't come to 100%. Faults in blends that it doesn't use are no obstacle.
 - A trace breaks a blend down the first time it appears. Later routes to it show only their amount.
-- Renaming a material renames it in every line, member and market row. Those that already had the new name then mean it too, and it doesn't ask first. Deleting one leaves its lines and members as unknown names.
-- Deleting an ingredient's other name is refused while a group's member or a market's row goes by it, and the message names those groups and markets. A recipe's or a blend's line is no obstacle.
+- Renaming a material renames it in every line, member and market row. Those that already had the new name then mean it too, and it doesn't ask first. Deleting one leaves its lines as unknown names.
+- Deleting an ingredient is refused while a group's member or a market's row goes by any of its names, and deleting an other name while one goes by that. The message names those groups and markets. A recipe's or a blend's line is no obstacle.
 - A market's row may name a group, or a substance that isn't an ingredient yet, but not a blend.
 - The form asks what a member's or a row's unknown name is each time its box is saved, and doesn't offer a blend.
 - Labels counts the selected market's unknown rows, whatever their kind, and the unknown members of each group that it has a row for: `3 unknown names: see 4 Markets and 6 Groups (Parabens)`. A name that's on two rows counts twice. The count is there even if that market gets no label, and changes no mark, list or sheet.

@@ -240,7 +240,7 @@ fn remove_record(edit book: Book, shelf: Shelf, at: Size) {
   match shelf {
     :recipes => _ = book.recipes.remove(at)
     :blends => _ = book.blends.remove(at)
-    :ingredients => _ = book.ingredients.remove(at)
+    :ingredients => remove_ingredient(edit book, at)
     :markets => _ = book.markets.remove(at)
     :groups => remove_group(edit book, at)
   }
@@ -249,31 +249,39 @@ fn remove_record(edit book: Book, shelf: Shelf, at: Size) {
 // A row that outlived its group would look like a limit, and never be checked.
 fn remove_group(edit book: Book, at: Size) {
   name = book.groups[at].name
-  limiting = markets_naming(book, name)
+  limiting = markets_naming(book, [name])
   if not limiting.is_empty() { fail catalogs.Clash.group_in_use(name, limiting) }
   _ = book.groups.remove(at)
 }
 
-// A member or a row that outlived the name would quietly stop meaning the ingredient.
-fn remove_other_name(edit book: Book, ingredient: Size, at: Size) {
-  name = book.ingredients[ingredient].other_names[at]
-  (counting, limiting) = (groups_naming(book, name), markets_naming(book, name))
-  if not counting.is_empty() or not limiting.is_empty() {
-    fail catalogs.Clash.name_in_use(name, counting, limiting)
-  }
+fn remove_ingredient(edit book: Book, at: Size) {
+  refuse_if_in_use(book, book.ingredients[at].all_names())
+  _ = book.ingredients.remove(at)
+}
 
+fn remove_other_name(edit book: Book, ingredient: Size, at: Size) {
+  refuse_if_in_use(book, [book.ingredients[ingredient].other_names[at]])
   _ = book.ingredients[ingredient].other_names.remove(at)
 }
 
-fn markets_naming(book: Book, name: Name) -> List<Name> {
+// A member or a row that outlived its name would quietly stop meaning the ingredient. The refusal
+// gives the first of the names.
+fn refuse_if_in_use(book: Book, going: [Name]) {
+  (counting, limiting) = (groups_naming(book, going), markets_naming(book, going))
+  if not counting.is_empty() or not limiting.is_empty() {
+    fail catalogs.Clash.name_in_use(going[0], counting, limiting)
+  }
+}
+
+fn markets_naming(book: Book, list: [Name]) -> List<Name> {
   book.markets
-    .filter(market => market.rules.any(rule => rule.name.matches(name)))
+    .filter(market => market.rules.any(rule => list.any(name => rule.name.matches(name))))
     .map(market => market.name)
 }
 
-fn groups_naming(book: Book, name: Name) -> List<Name> {
+fn groups_naming(book: Book, list: [Name]) -> List<Name> {
   book.groups
-    .filter(group => group.members.any(member => member.name.matches(name)))
+    .filter(group => group.members.any(member => list.any(name => member.name.matches(name))))
     .map(group => group.name)
 }
 

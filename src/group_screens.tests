@@ -165,7 +165,7 @@ test "merged members count once at the larger percentage, and renames keep the t
   expect shows(desk.press("3mMethylparaben\r5"), "Parabens 0.5 OVER 0.48%")
   expect shows(desk.press("u"), "Parabens 0.47 ok, max 0.48%")
   expect shows(desk.press("3e\x15MP\r6e\x15All Parabens\r5"), "All Parabens 0.47 ok, max 0.48%")
-  expect shows(desk.press("3dy6"), "MP 100 unknown name")
+  expect shows(desk.press("3dy"), "MP can't be deleted while it is a member of All Parabens")
 }
 
 test "a group with no row is unchecked, and one with a row can't be deleted" {

@@ -97,7 +97,10 @@ fn full_book() -> Book {
 }
 
 test "d deletes the selected record or row, and nothing else" {
-  var desk = Desk(full_book()), less_row = full_book(), less_record = full_book()
+  // The second ingredient has to be one that no row goes by.
+  var book = full_book()
+  book.ingredients.insert(1, ingredient_of("Urea = Carbamide = E927b"))
+  var desk = Desk(book), less_row = copy book, less_record = copy book
   shelf = each(Shelf.all)
   match shelf {
     :recipes => _ = (less_row.recipes[1].lines.remove(1), less_record.recipes.remove(1))
