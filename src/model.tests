@@ -460,16 +460,27 @@ test "no ingredient comes after one that it exceeds in every batch" (seed: u64) 
   }
 }
 
-// Whether the lines can come to 100%, and lead only to known names and to breakdowns that can too.
-// A route through more blends than there are has gone in a circle.
+// Whether the lines can come to 100%, and not just at the very top of their ranges, and lead only
+// to known names and to breakdowns that can too. A route through more blends than there are has
+// gone in a circle.
 fn can_unpack(book: Book, lines: [BlendLine], depth: Int) -> Bool {
+  bottoms = lines.sum(line => line.share.low.units)
+  tops = lines.sum(line => line.share.high.units)
   depth <= book.blends.size
-    and lines.sum(line => line.share.low.units) <= hundred
-    and lines.sum(line => line.share.high.units) >= hundred
+    and bottoms <= hundred <= tops
+    and not (tops == hundred and bottoms < hundred)
     and lines.all(line => {
       book.ingredients.any(ingredient => means(line.name, ingredient))
         or can_unpack(book, breakdown(book, line.name), depth + 1)
     })
+}
+
+fn check_labels_or_refusal(book: Book) {
+  if can_unpack(book, lines_of(book.recipes[0]), 0) {
+    _ = checked_sheet(book)
+  } else {
+    expect reports.build(catalog_of(book), book.recipes[0]) fails _
+  }
 }
 
 type Slip = unknown_name | other_blend | lost_line | extra_line | lost_dose | extra_dose
@@ -494,9 +505,23 @@ test "a recipe gets its labels exactly when no fault is on its routes" (
 ) {
   var book = sound_book(seed)
   make_slip(edit book, each(Slip.all), blend % blend_count, other % blend_count)
-  if can_unpack(book, lines_of(book.recipes[0]), 0) {
-    _ = checked_sheet(book)
-  } else {
-    expect reports.build(catalog_of(book), book.recipes[0]) fails _
-  }
+  check_labels_or_refusal(book)
+}
+
+test "labels are given or refused rightly where a breakdown's ends are a billionth from 100%" (
+  seed: u64,
+  blend: u8,
+) {
+  var book = sound_book(seed)
+  (bottoms, tops) = each((-1, -1), (-1, 0), (-1, 1), (0, 0), (0, 1), (1, 1))
+  half = hundred / 2
+  book.blends[blend % blend_count].lines = [
+    BlendLine { name: named("M 0"), share: Share { low: 50, high: 50 } },
+    BlendLine {
+      name: named("M 1"),
+      share: Share { low: percent_of(half + bottoms), high: percent_of(half + tops) },
+    },
+  ]
+
+  check_labels_or_refusal(book)
 }

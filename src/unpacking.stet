@@ -38,17 +38,19 @@ spec fn is_line(part: Part, name: Name, low: Percent, high: Percent) -> Bool {
     and low <= part.estimate <= high
 }
 
-spec fn can_be_whole(blend: Blend) -> Bool {
-  blend.lines.sum(line => line.share.low.units) <= 100_000_000_000
-    and blend.lines.sum(line => line.share.high.units) >= 100_000_000_000
+// The breakdown can come to 100%. Unless its bottoms do, it can without every line at its top.
+spec fn looks_whole(blend: Blend) -> Bool {
+  bottoms = blend.lines.sum(line => line.share.low.units)
+  tops = blend.lines.sum(line => line.share.high.units)
+  bottoms <= 100_000_000_000 <= tops and (bottoms == 100_000_000_000 or tops > 100_000_000_000)
 }
 
-// A blend's node has a part for each line of its breakdown, which can come to 100%, and their
-// estimates are a batch of it.
+// A blend's node has a part for each line of its breakdown, which looks whole, and their estimates
+// are a batch of it.
 spec fn has_its_lines(node: Node, book: Book) -> Bool {
   some(:blend(at)) = node.material else return node.material is not none and node.parts.is_empty()
   at < book.blends.size
-    and can_be_whole(book.blends[at])
+    and looks_whole(book.blends[at])
     and node.parts.size == book.blends[at].lines.size
     and estimates.is_batch(node.parts.map(part => part.estimate), book.blends[at])
     and every row, line in book.blends[at].lines {
@@ -176,7 +178,7 @@ fn Unpacking.place(edit self, catalog: Catalog, name: Name, holder: Name) -> Siz
 
 fn Unpacking.unpack_blend(edit self, catalog: Catalog, blend: Blend) -> List<Part> {
   proved require are_unpacked(@nodes, catalog.book)
-  claim if succeeds { can_be_whole(blend) and not @open.has(blend.name) }
+  claim if succeeds { looks_whole(blend) and not @open.has(blend.name) }
   claim if succeeds { are_unpacked(@nodes, catalog.book) }
   claim if succeeds { (old @nodes).is_prefix_of(@nodes) and @open == old @open }
   claim if succeeds {
