@@ -14,7 +14,7 @@
 11. A row for the other kind never changes a check.
 12. Groups and kinds never change an ingredient's total. Groups never change a printed list, and a kind does so only by which thresholds apply.
 13. An ingredient is always printed if no threshold applies, or if the top of its total, from all sources, is above one that does.
-14. A workbook with no thresholds gives the same sheets as before there were any.
+14. A workbook with no thresholds gives the same sheets as before there were any, except that a breakdown that may lack a line gives no labels. That rule changes no sheet of a recipe that still gets labels.
 15. Deleting an ingredient or one of its names never leaves a member or a row unknown.
 
 ## Other rules
@@ -28,7 +28,8 @@
 - Ingredients whose estimates tie keep the order in which the recipe reaches them. Those under 1% are ordered like the rest.
 - Names match whatever their case, spaces, kind of dash or full-width forms. `TiO₂` is `TiO2`, but a mark such as `²` or `①` is never a digit. No name can mean two ingredients, blends or groups.
 - A recipe or a blend may have one material on several lines, and they add up.
-- A recipe gets no labels while it reaches an unknown name, a group's name, a blend that contains itself, or a breakdown that can't come to 100%. Faults in blends that it doesn't use are no obstacle.
+- A recipe gets no labels while it reaches an unknown name, a group's name, a blend that contains itself, or a breakdown that can't come to 100% or may lack a line. Faults in blends that it doesn't use are no obstacle.
+- A breakdown may lack a line if its tops total exactly 100% and its bottoms less, in an old workbook too. It's saved and marked `!`. Blends and Labels name it, and say that a line may be missing, or else to type exact figures.
 - A trace breaks a blend down the first time it appears. Later routes to it show only their amount.
 - Renaming a material renames it in every line, member and market row. Those that already had the new name then mean it too, and it doesn't ask first. Deleting one leaves its lines as unknown names.
 - Deleting an ingredient is refused while a group's member or a market's row goes by any of its names, and deleting an other name while one goes by that. The message names those groups and markets. A recipe's or a blend's line is no obstacle.

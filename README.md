@@ -15,7 +15,7 @@ tmp/main tmp/workbook
 
 The sample's limits are only examples, and aren't the law anywhere. To start from nothing, name a new folder. Each change is saved at once in its `workbook.json`.
 
-A workbook from an earlier version opens as it is. Once this version has saved it, one from before groups and kinds refuses it, and once it has a threshold, every earlier one does.
+A workbook from an earlier version opens as it is, but a breakdown in it that may lack a line gives no labels until it's mended. Once this version has saved it, one from before groups and kinds refuses it, and once it has a threshold, every earlier one does.
 
 If you edit that file while the form is open, the form refuses every change until you quit and start again. An edit at the very moment of a save can still be missed.
 
@@ -31,7 +31,7 @@ The bottom line shows the keys that work where you are. The letter keys need the
 
 ## What to type
 - **A recipe's line:** `2.5`, or `qs` for what the other lines leave of 100%.
-- **A blend's line:** `2.5`, `1-5`, `1~5` or `<0.1`.
+- **A blend's line:** `2.5`, `1-5`, `1~5` or `<0.1`. A breakdown is marked `!`, and gives no labels, if it can't come to 100%, or does so only at the very top of its ranges, like `Water 95-100` alone. Add the missing line, or else type exact figures. **The form can't notice every missing line:** `Water 90-100, Glycerin 1-5` looks whole without its preservative, so check each breakdown against the supplier's sheet.
 - **A limit:** a percentage, `banned`, or `free` if you know that the market sets none. A blank is unchecked. A row limits one ingredient or one group.
 - **A recipe's "Kind", or a row's "Only for":** `leave-on`, `rinse-off` or a blank. A row with no kind applies to every recipe, and a recipe with no kind must pass as both.
 - **A row's "List above %":** a threshold above 0 and up to 1, such as `0.001`, or a blank for none. The ingredient is left off that market's list unless the top of its total is above the lowest threshold that applies. A recipe with no kind leaves it off only if it would as both.
@@ -55,7 +55,7 @@ The rules below rely on three things that are only tested:
 
 | Proved | Where the proof stops, and tests take over |
 |---|---|
-| A recipe that doesn't total exactly 100% gets no label. Nor does one that reaches a name that isn't an ingredient's or a blend's, or a breakdown that can't come to 100%. Once a recipe is unpacked, a market goes without its label only if two ingredients would share a name there. | That a sound recipe is unpacked. |
+| A recipe that doesn't total exactly 100% gets no label. Nor does one that reaches a name that isn't an ingredient's or a blend's, a breakdown that can't come to 100%, or one whose tops total exactly 100% and whose bottoms total less. Once a recipe is unpacked, a market goes without its label only if two ingredients would share a name there. | That a sound recipe is unpacked. |
 | A name finds the one ingredient or blend that has it. | That a workbook with no clash is accepted. What a group may be called, and have as a member. |
 | A label has just the ingredients that the recipe may hold, each once, either listed or left off. Both ends of each total are the exact sum over every route through the workbook's blends. | |
 | An ingredient is listed if no threshold applies, or if the top of its total, from all sources, is above one that does. Otherwise it's left off. A recipe with no kind lists it if either kind would. | The "Not listed" line and the count. That a group's row takes no threshold. |

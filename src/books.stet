@@ -40,7 +40,12 @@ pub fn Blend.lowest_total(self) -> Points { @lines.sum(line => Points(line.share
 pub fn Blend.highest_total(self) -> Points { @lines.sum(line => Points(line.share.high)) }
 
 // A breakdown that can't come to 100% has a mistake in it, or leaves an ingredient out.
-pub fn Blend.is_complete(self) -> Bool { @lowest_total() <= 100 <= @highest_total() }
+pub fn Blend.can_be_whole(self) -> Bool { @lowest_total() <= 100 <= @highest_total() }
+
+// Any batch that's below the top of one of its ranges holds something that the lines don't name.
+pub fn Blend.may_lack_a_line(self) -> Bool { @highest_total() == 100 and @lowest_total() < 100 }
+
+pub fn Blend.is_complete(self) -> Bool { @can_be_whole() and not @may_lack_a_line() }
 
 pub fn Blend.total_text(self) -> Text {
   (low, high) = (percents.show(@lowest_total()), percents.show(@highest_total()))

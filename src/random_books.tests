@@ -34,9 +34,13 @@ pub fn random_book(edit rng: Rng) -> Book {
   }
 
   for edit blend in book.blends {
-    for edit line in blend.lines {
+    var ranged = copy blend.lines
+    for edit line in ranged {
       if rng.below(4) > 0 { line.share = range_around(edit rng, line.share.low, step) }
     }
+
+    // Ranges that reach 100% only at their tops would get no labels.
+    if ranged.sum(line => line.share.high.units) > hundred { blend.lines = ranged }
   }
 
   for name in ["Cream", "Lotion"] {

@@ -134,7 +134,8 @@ fn row_table(edit app: App) {
   })
 
   app.select_row(selected)
-  note_label(shelves.record_note(app.catalog.value, app.shelf, record))
+  note = shelves.record_note(app.catalog.value, app.shelf, record)
+  if note.needs_attention { ui.text(note.text, style: styles.attention) } else { note_label(note) }
 
   if ui.is_pressed(:char('a'), help: "add {app.shelf.row_noun}") {
     app.open_form(:row(app.shelf, record, none))

@@ -2,6 +2,7 @@
 import ./books { Book, Group }
 import ./catalogs { Catalog }
 import ./changes { Shelf }
+import ./formulas { Problem }
 import ./markets { Market }
 import ./names { Name }
 import ./percents
@@ -135,6 +136,7 @@ pub fn record_note(catalog: Catalog, shelf: Shelf, at: Size) -> Note {
     :blends => {
       blend = catalog.book.blends[at]
       if blend.is_complete() { return Note { text: "Total {blend.total_text()}%" } }
+      if blend.may_lack_a_line() { return warning("{Problem.incomplete_blend(blend)}") }
       warning("Total {blend.total_text()}%, which can't be 100%")
     }
     :ingredients => Note { text: "All of these are counted and listed as one." }

@@ -17,6 +17,9 @@ pub Problem is Shown {
       :unknown_name(name, holder) => "{name}, in {holder}, isn't a known ingredient or blend."
       :group_name(name, holder) =>
         "{name}, in {holder}, is a group. A line needs an ingredient or a blend."
+      :incomplete_blend(blend) if blend.may_lack_a_line() =>
+        "The breakdown of {blend.name} totals {blend.total_text()}%, so a line may be missing. "
+          + "If not, type exact figures."
       :incomplete_blend(blend) =>
         "The breakdown of {blend.name} totals {blend.total_text()}%, so it can't be 100%."
       :cycle(path) => "A blend contains itself: {path.map(name => name.written).join(" > ")}."
