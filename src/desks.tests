@@ -49,3 +49,21 @@ pub fn Desk.on_file(take book: Book) -> Desk {
 pub fn Desk.message(self) -> Str {
   if @app.dialog is some(:form(form)) { form.error } else { @app.notice.text }
 }
+
+// Text for whichever field has the focus. There are few, so that names often meet.
+const answers: List<Text> = [
+  "Water", "Aqua", "Guard", "Tea Base", "New", "qs", "1", "100", "0-100", "free", "Glycols",
+  "leave-on", "rinse-off", "0.5", "",
+]
+
+// Does something that the screen offers, or answers the field that's open.
+pub fn Desk.explore(edit self, choice: u8) {
+  if @app.dialog is some(:form(_)) and choice < 230 {
+    _ = @press("\x15{answers[choice % answers.size]}\r")
+    return
+  }
+
+  events = @session.active_events().filter(event => event is not :key(:char('q'), _))
+  @session.send_event(events[choice % events.size])
+  _ = @press("")
+}

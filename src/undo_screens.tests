@@ -2,7 +2,7 @@
 import system { FakeDisk }
 import ./books { Book }
 import ./desks { Desk, down, right, shows }
-import ./fixtures { ingredient_of, market_of, recipe_of }
+import ./fixtures { cream_book, group_of, ingredient_of, market_of, recipe_of }
 
 with Fs, Disk, FileInfo, FileControl = FakeDisk.new()
 
@@ -24,4 +24,70 @@ test "an undo by a stray u is still on the screen after the next keys" {
   var desk = banned_desk()
   screen = desk.press("1Butyl5")
   expect shows(screen, "✓ EU") and shows(screen, "{ban} was undone.")
+}
+
+fn full_book() -> Book {
+  var book = Book { ..cream_book(), groups: [group_of("Glycols", "Glycerin 50; Glycol 100")] }
+  book.ingredients.insert(0, ingredient_of("Urea = Carbamide = E927b"))
+  book
+}
+
+// The keys for every kind of change, and what it's called.
+const every_change: List<(Text, Text)> = [
+  ("1aMilk\r\r", "Adding the recipe Milk"),
+  ("1e\rleave-on\r", "The change to the recipe Cream"),
+  ("1e\x15Milk\r\r", "Changing the recipe Cream to Milk"),
+  ("1dy", "Deleting the recipe Cream"),
+  ("1{right}aUrea\r1\r", "Adding the line Urea in the recipe Cream"),
+  ("1{right}{down}e\r0\r", "The change to the line Glycerin in the recipe Cream"),
+  ("1{right}{down}dy", "Deleting the line Glycerin in the recipe Cream"),
+  ("1{right}aOil\r1\rn", "Adding the ingredient Oil"),
+  ("1{right}aOil\r1\rb", "Adding the blend Oil"),
+  ("1{right}aEau\r1\roAqua\r", "Adding the other name Eau for the ingredient Water"),
+  ("2aBase\r\r", "Adding the blend Base"),
+  ("2{down}e\rHanbit\r", "The change to the blend Tea Base"),
+  ("2{down}dy", "Deleting the blend Tea Base"),
+  ("2{down}{right}aUrea\r1\r", "Adding the line Urea in the blend Tea Base"),
+  ("2{down}{right}e\x15Urea\r\r", "Changing the line Aqua to Urea in the blend Tea Base"),
+  ("2{down}{right}dy", "Deleting the line Aqua in the blend Tea Base"),
+  ("3aOil\r", "Adding the ingredient Oil"),
+  ("3{down}e\x15Aqua\r", "Changing the ingredient Water to Aqua"),
+  ("3dy", "Deleting the ingredient Urea"),
+  ("3mAqua\r", "Merging the ingredient Urea into Water"),
+  ("3{right}a요소\r", "Adding the other name 요소 for the ingredient Urea"),
+  ("3{right}{down}e\x15E927\r", "Changing the other name E927b to E927 for the ingredient Urea"),
+  ("3{right}{down}dy", "Deleting the other name E927b for the ingredient Urea"),
+  ("4aUS\r", "Adding the market US"),
+  ("4{down}e\x15한국\r", "Changing the market Korea to 한국"),
+  ("4{down}dy", "Deleting the market Korea"),
+  ("4{down}{right}aUrea\r5\r\r\r\r", "Adding the row Urea in the market Korea"),
+  ("4{down}{right}dy", "Deleting the row Aqua in the market Korea"),
+  ("5e0\r\r\r\r", "The change to the row Phenoxyethanol in the market EU"),
+  ("6aMetals\r", "Adding the group Metals"),
+  ("6e\x15Diols\r", "Changing the group Glycols to Diols"),
+  ("6dy", "Deleting the group Glycols"),
+  ("6{right}aUrea\r\r", "Adding the member Urea in the group Glycols"),
+  ("6{right}e\r.5\r", "The change to the member Glycerin in the group Glycols"),
+  ("6{right}{down}dy", "Deleting the member Glycol in the group Glycols"),
+]
+
+test "an undo of any kind of change says what it undid, on every screen" {
+  (keys, change) = each(every_change)
+  var desk = Desk(full_book())
+  _ = desk.press("{keys}u")
+  expect desk.app.catalog.book == full_book()
+  for screen in 1..=6 { expect shows(desk.press("{screen}"), "{change} was undone.") }
+}
+
+test "whatever is pressed, an undo is shown until the next change" (choices: [u8; 60]) {
+  var desk = Desk(full_book()), is_undone = false
+  _ = desk.press("3aOil\r4{right}dy6dy")
+  for choice in choices {
+    undoable = desk.app.earlier.size
+    desk.explore(choice)
+    if desk.app.earlier.size != undoable { is_undone = desk.app.earlier.size < undoable }
+    if desk.app.dialog is none and desk.message().is_empty() {
+      expect shows(desk.press(""), "was undone.") == is_undone
+    }
+  }
 }

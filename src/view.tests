@@ -580,24 +580,6 @@ test "/ finds the next match by any name, and goes round" {
   expect shows(desk.press("/x\r"), "Nothing here matches aquax.")
 }
 
-// Text for whichever field has the focus. There are few, so that names often meet.
-const answers: List<Text> = [
-  "Water", "Aqua", "Guard", "Tea Base", "New", "qs", "1", "100", "0-100", "free", "Glycols",
-  "leave-on", "rinse-off", "0.5", "",
-]
-
-// Does something that the screen offers, or answers the field that's open.
-fn Desk.explore(edit self, choice: u8) {
-  if @app.dialog is some(:form(_)) and choice < 230 {
-    _ = @press("\x15{answers[choice % answers.size]}\r")
-    return
-  }
-
-  events = @session.active_events().filter(event => event is not :key(:char('q'), _))
-  @session.send_event(events[choice % events.size])
-  _ = @press("")
-}
-
 test "whatever is pressed, the file and the labels match the workbook" (choices: [u8; 60]) {
   var desk = Desk.on_file(Book { ..cream_book(), groups: [group_of("Glycols", "Glycerin 50")] })
   _ = desk.press("")
