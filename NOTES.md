@@ -65,6 +65,7 @@
 - When the markets' tabs don't all fit, as many whole ones are shown as do, always with the selected one, and `‹` or `›` on each side that has more. A line below then counts all markets, as in `1 ✗  0 ?  19 ✓`. A name is cut only if it can't fit alone, and a mark or the count never is.
 - Under `v`, a long name continues within its own column, and its total and check stay under their headings, on its first line. On a screen too narrow for even one letter of a name, a row wraps as plain text. The exported sheet never wraps.
 - The last 50 changes can be undone, until the form is closed.
+- An undo names what it undid: `The change to the row Niacinamide in the market EU was undone.` That stays on every screen until the next change or undo. One that's refused doesn't end it, and a box or another message only covers it.
 - A change that can't be saved isn't made, and is taken out of the file if it got that far. If that fails too, the form says that it may be there.
 - An exported sheet replaces the recipe's last one, and is a record: it stays as it is until the next export. A character that a file's name can't hold is written as `%` and its code.
 - A workbook can be open in only one window.

@@ -3,6 +3,7 @@ import io
 import ./books { Book }
 import ./catalogs { Catalog }
 import ./changes { Change, Shelf }
+import ./descriptions
 import ./forms { Field, Form, Purpose }
 import ./kinds { Kind }
 import ./labels { Check }
@@ -19,6 +20,9 @@ pub data Cursor { record: Size = 0, row: Size = 0 }
 // How many changes can be undone. Each keeps a copy of the workbook in memory.
 const undo_depth = 50
 
+// A change, and the workbook on the far side of it.
+pub data Step { description: Text, catalog: Frozen<Catalog> }
+
 pub type Dialog =
   | form(Form)
   | confirm(question: Text, change: Change)
@@ -33,7 +37,7 @@ pub data App {
   folder: Path,
   // The state is copied at each key, so whatever is large is frozen.
   catalog: Frozen<Catalog>,
-  earlier: List<Frozen<Catalog>> = [],
+  earlier: List<Step> = [],
   leftovers: store.Leftovers = [],
   shelf: Shelf = :recipes,
   cursors: [Cursor; 5] = [Cursor {}; 5],
@@ -46,6 +50,9 @@ pub data App {
   query: Text = "",
   // Shown until the next key.
   notice: Note = Note {},
+  // What the last undo did. It stays until the workbook next changes, since the key may have been a
+  // stray one.
+  lasting_notice: Note = Note {},
 }
 
 type Refusal { message: Text }
@@ -226,21 +233,22 @@ fn App.commit(edit self, change: Change) {
     fail Refusal { message: "{clash}" }
   }
 
-  before = copy @catalog
+  before = Step { description: descriptions.of(@catalog.book, change), catalog: @catalog }
   @replace_catalog(Frozen.of(catalog))
   @earlier.push(before)
   if @earlier.size > undo_depth { _ = @earlier.remove(0) }
+  @lasting_notice = Note {}
 }
 
 pub fn App.undo(edit self) {
   before = copy @earlier.last() else panic("there's nothing to undo")
-  @replace_catalog(before) catch refusal {
+  @replace_catalog(before.catalog) catch refusal {
     @notice = shelves.warning(refusal.message)
     return
   }
 
   _ = @earlier.pop()
-  @notice = Note { text: "The last change was undone." }
+  @lasting_notice = shelves.warning("{before.description} was undone.")
 }
 
 // The save comes first, so that the screen never shows work that would be lost.

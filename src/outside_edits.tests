@@ -45,7 +45,7 @@ fn Office.act(edit self, is_undo: Bool, faults: List<Int>) {
   Fs.failing_changes = faults
   var wanted = copy shown
   if is_undo and @app.earlier.last() is some(earlier) {
-    wanted = earlier.book
+    wanted = earlier.catalog.book
     @app.undo()
   } else {
     name = "Oil {@versions.size}"

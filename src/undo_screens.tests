@@ -28,6 +28,7 @@ test "an undo by a stray u is still on the screen after the next keys" {
 
 fn full_book() -> Book {
   var book = Book { ..cream_book(), groups: [group_of("Glycols", "Glycerin 50; Glycol 100")] }
+  book.recipes.push(recipe_of("Draft", "Oil 100"))
   book.ingredients.insert(0, ingredient_of("Urea = Carbamide = E927b"))
   book
 }
@@ -41,9 +42,9 @@ const every_change: List<(Text, Text)> = [
   ("1{right}aUrea\r1\r", "Adding the line Urea in the recipe Cream"),
   ("1{right}{down}e\r0\r", "The change to the line Glycerin in the recipe Cream"),
   ("1{right}{down}dy", "Deleting the line Glycerin in the recipe Cream"),
-  ("1{right}aOil\r1\rn", "Adding the ingredient Oil"),
-  ("1{right}aOil\r1\rb", "Adding the blend Oil"),
-  ("1{right}aEau\r1\roAqua\r", "Adding the other name Eau for the ingredient Water"),
+  ("1{down}{right}in", "Adding the ingredient Oil"),
+  ("1{down}{right}ib", "Adding the blend Oil"),
+  ("1{down}{right}ioAqua\r", "Adding the other name Oil for the ingredient Water"),
   ("2aBase\r\r", "Adding the blend Base"),
   ("2{down}e\rHanbit\r", "The change to the blend Tea Base"),
   ("2{down}dy", "Deleting the blend Tea Base"),

@@ -36,10 +36,11 @@ pub fn show(edit app: App) {
     ui.component(app.shelf.name, () => shelf_view.show(edit app))
   }
 
-  if not app.notice.text.is_empty() {
+  notice = if app.notice.text.is_empty() { app.lasting_notice } else { app.notice }
+  if not notice.text.is_empty() {
     ui.text(
-      app.notice.text,
-      style: if app.notice.needs_attention { styles.attention } else { styles.plain },
+      notice.text,
+      style: if notice.needs_attention { styles.attention } else { styles.plain },
     )
   }
 
