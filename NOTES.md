@@ -16,6 +16,7 @@
 13. An ingredient is always printed if no threshold applies, or if the top of its total, from all sources, is above one that does.
 14. A workbook with no thresholds gives the same sheets as before there were any, except that a breakdown that may lack a line gives no labels. That rule changes no sheet of a recipe that still gets labels.
 15. Deleting an ingredient or one of its names never leaves a member or a row unknown.
+16. Undoing and then redoing gives back exactly the workbook that I had.
 
 ## Other rules
 - A percentage has up to nine places. More is refused and not rounded, and so is a comma or a footnote's mark, as in `1²`.
@@ -65,8 +66,9 @@
 - When the markets' tabs don't all fit, as many whole ones are shown as do, always with the selected one, and `‹` or `›` on each side that has more. A line below then counts all markets, as in `1 ✗  0 ?  19 ✓`. A name is cut only if it can't fit alone, and a mark or the count never is.
 - Under `v`, a long name continues within its own column, and its total and check stay under their headings, on its first line. On a screen too narrow for even one letter of a name, a row wraps as plain text. The exported sheet never wraps.
 - The last 50 changes can be undone, until the form is closed.
-- An undo names what it undid: `The change to the row Niacinamide in the market EU was undone.` That stays on every screen until the next change or undo. One that's refused doesn't end it, and a box or another message only covers it.
+- An undo names what it undid: `The change to the row Niacinamide in the market EU was undone.` That stays on every screen until the next change, undo or redo. One that's refused doesn't end it, and a box or another message only covers it.
+- `Ctrl-R` redoes the last undo, as many times as there were undos, and says so in the same lasting way. A new change leaves nothing to redo, even if it's a box that's saved just as it was. A redo is saved, refused and undone like any other change.
 - A change that can't be saved isn't made, and is taken out of the file if it got that far. If that fails too, the form says that it may be there.
 - An exported sheet replaces the recipe's last one, and is a record: it stays as it is until the next export. A character that a file's name can't hold is written as `%` and its code.
 - A workbook can be open in only one window.
-- Each change and undo is refused while the file can't be read, is damaged, or holds a different workbook from the one that the form last read or saved. Viewing and exporting still work, from the workbook that's shown. Another layout, a missing file and what the form's own failed save left are no obstacle.
+- Each change, undo and redo is refused while the file can't be read, is damaged, or holds a different workbook from the one that the form last read or saved. Viewing and exporting still work, from the workbook that's shown. Another layout, a missing file and what the form's own failed save left are no obstacle.

@@ -20,11 +20,11 @@ A workbook from an earlier version opens as it is, but a breakdown in it that ma
 If you edit that file while the form is open, the form refuses every change until you quit and start again. An edit at the very moment of a save can still be missed.
 
 ## Keys
-The bottom line shows the keys that work where you are. The letter keys need the Latin keyboard, so switch back after typing a name in Hangul.
+The bottom line shows the keys that work where you are. The letter keys need the Latin keyboard, so switch back after typing a name in Hangul. An undo or a redo says what it did, and that stays above the keys until the workbook next changes.
 
 | Where | Keys |
 |---|---|
-| Outside a box | `1` Recipes, `2` Blends, `3` Ingredients, `4` Markets, `5` the selected recipe's Labels, `6` Groups, `u` undo, `q` quit |
+| Outside a box | `1` Recipes, `2` Blends, `3` Ingredients, `4` Markets, `5` the selected recipe's Labels, `6` Groups, `u` undo, `Ctrl-R` redo, `q` quit |
 | Lists | arrows move, `a` add, `e` edit, `d` delete, `/` find, `i` identify an unknown name, `m` merge two ingredients |
 | A box | `Enter` goes on or accepts, `↓` takes a suggested name, `Esc` cancels |
 | Labels | `←` `→` market, `s` all of an ingredient's or a group's sources, `e` its limit and label name, `v` view the sheet, `x` export it |
@@ -83,7 +83,7 @@ Tests cover the right-hand column above, and these:
 - Runs of renames and merges on random workbooks, with every total and limit compared after each (`renames.tests`).
 - Asking about an unknown name, and the count of them under Labels (`unknown_screens.tests`).
 - Reading what's typed, the other edits, undo, and the marks, colors and wording on the screen.
-- Runs of changes, undo, disk faults and outside edits to the file (`outside_edits.tests`).
+- Runs of changes, undo, redo, disk faults and outside edits to the file (`outside_edits.tests`).
 - Saving and loading, under simulated crashes and disk faults, and keeping a second window out.
 - Size: `test/run.py` starts the program on 10,000 ingredients, 2,000 blends nested 10 deep and 20 markets, makes a change, and views and exports the labels, in a few seconds. It does the same with 201 groups, one of which has every ingredient, and with a threshold on every row.
 

@@ -37,7 +37,9 @@ pub data App {
   folder: Path,
   // The state is copied at each key, so whatever is large is frozen.
   catalog: Frozen<Catalog>,
+  // What can be undone, and what can be redone. The next of each is its last.
   earlier: List<Step> = [],
+  later: List<Step> = [],
   leftovers: store.Leftovers = [],
   shelf: Shelf = :recipes,
   cursors: [Cursor; 5] = [Cursor {}; 5],
@@ -50,8 +52,8 @@ pub data App {
   query: Text = "",
   // Shown until the next key.
   notice: Note = Note {},
-  // What the last undo did. It stays until the workbook next changes, since the key may have been a
-  // stray one.
+  // What the last undo or redo did. It stays until the workbook next changes, since the key may
+  // have been a stray one.
   lasting_notice: Note = Note {},
 }
 
@@ -237,18 +239,35 @@ fn App.commit(edit self, change: Change) {
   @replace_catalog(Frozen.of(catalog))
   @earlier.push(before)
   if @earlier.size > undo_depth { _ = @earlier.remove(0) }
+  @later.clear()
   @lasting_notice = Note {}
 }
 
 pub fn App.undo(edit self) {
-  before = copy @earlier.last() else panic("there's nothing to undo")
-  @replace_catalog(before.catalog) catch refusal {
+  step = copy @earlier.last() else panic("there's nothing to undo")
+  back = @cross(step) else return
+  _ = @earlier.pop()
+  @later.push(back)
+  @lasting_notice = shelves.warning("{step.description} was undone.")
+}
+
+pub fn App.redo(edit self) {
+  step = copy @later.last() else panic("there's nothing to redo")
+  back = @cross(step) else return
+  _ = @later.pop()
+  @earlier.push(back)
+  @lasting_notice = Note { text: "{step.description} was redone." }
+}
+
+// Goes to the step's workbook, and returns the step that leads back. A refusal is shown instead.
+fn App.cross(edit self, step: Step) -> Step? {
+  back = Step { description: step.description, catalog: @catalog }
+  @replace_catalog(step.catalog) catch refusal {
     @notice = shelves.warning(refusal.message)
-    return
+    return none
   }
 
-  _ = @earlier.pop()
-  @lasting_notice = shelves.warning("{before.description} was undone.")
+  back
 }
 
 // The save comes first, so that the screen never shows work that would be lost.

@@ -1,4 +1,4 @@
-// What a change is called when it's undone.
+// What a change is called when it's undone or redone.
 import ./books { Book }
 import ./changes { Change, Shelf }
 import ./names { Name }

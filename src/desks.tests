@@ -8,6 +8,7 @@ import ./store
 import ./view
 
 pub const backspace = "\x7f"
+pub const ctrl_r = "\x12"
 pub const escape = "\x1b"
 pub const down = "\x1b[B"
 pub const end = "\x1b[F"

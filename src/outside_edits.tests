@@ -23,7 +23,10 @@ fn saved_book() -> Book? {
 
 // `versions` has each workbook that the form has shown or tried to save, since an edit that makes
 // one of those is the likeliest to pass for its own. `left` is what its last save left in the file.
-type Office { app: App, versions: List<Book>, left: Book? }
+// `history` has the workbooks that undo and redo should reach, and `now` is the one that's shown.
+type Office { app: App, versions: List<Book>, left: Book?, history: List<Book>, now: Size = 0 }
+
+type Action = change | undo | redo
 
 fn Office.edit_file(edit self, edit rng: Rng) {
   latest = @versions[@versions.size - 1]
@@ -37,24 +40,30 @@ fn Office.edit_file(edit self, edit rng: Rng) {
   }
 }
 
-// Makes a change or an undo, and checks what came of it.
-fn Office.act(edit self, is_undo: Bool, faults: List<Int>) {
+// Makes a change, an undo or a redo, and checks what came of it.
+fn Office.act(edit self, action: Action, faults: List<Int>) {
   (before, found, shown) = (contents(), saved_book(), copy @app.catalog.book)
   is_edited = before is not none and (found is none or (found != shown and found != @left))
 
   Fs.failing_changes = faults
-  var wanted = copy shown
-  if is_undo and @app.earlier.last() is some(earlier) {
-    wanted = earlier.catalog.book
+  var history = copy @history, next = @now + 1
+  if action is :undo and @now > 0 {
+    next = @now - 1
     @app.undo()
+  } else if action is :redo and next < history.size {
+    @app.redo()
   } else {
     name = "Oil {@versions.size}"
-    wanted.ingredients.push(ingredient_of(name))
+    history.truncate(next)
+    history.push(Book { ..shown, ingredients: shown.ingredients + [ingredient_of(name)] })
     @app.accept(:put_ingredient(none, named(name)))
   }
 
   Fs.failing_changes = []
+  wanted = copy history[next]
   @versions.push(wanted)
+  if @app.catalog.book != shown { (@history, @now) = (history, next) }
+  expect @app.catalog.book == @history[@now] and @app.later.size == @history.size - 1 - @now
   if is_edited {
     expect contents() == before and @app.catalog.book == shown
     expect @app.notice.text
@@ -72,10 +81,10 @@ fn Office.act(edit self, is_undo: Bool, faults: List<Int>) {
 test "a change is refused exactly when it would save over an edit" (seed: u64) {
   store.save(".", cream_book())
   var rng = random.new(seed), app = App(".", catalog_of(cream_book()))
-  var office = Office { app, versions: [cream_book()], left: none }
+  var office = Office { app, versions: [cream_book()], left: none, history: [cream_book()] }
   for _ in 0..30 {
     if rng.below(3) == 0 { office.edit_file(edit rng) }
     faults = List.filled_by(rng.below(3), _ => rng.below(6))
-    office.act(is_undo: rng.below(3) == 0, faults)
+    office.act(Action.all[rng.below(3)], faults)
   }
 }

@@ -1,8 +1,10 @@
-// Undo, and what the screen says of it.
+// Undo and redo, and what the screen says of them.
+import io
 import system { FakeDisk }
 import ./books { Book }
-import ./desks { Desk, down, right, shows }
+import ./desks { Desk, ctrl_r, down, escape, right, shows }
 import ./fixtures { cream_book, group_of, ingredient_of, market_of, recipe_of }
+import ./store
 
 with Fs, Disk, FileInfo, FileControl = FakeDisk.new()
 
@@ -24,6 +26,53 @@ test "an undo by a stray u is still on the screen after the next keys" {
   var desk = banned_desk()
   screen = desk.press("1Butyl5")
   expect shows(screen, "✓ EU") and shows(screen, "{ban} was undone.")
+}
+
+const workbook: Path = "./workbook.json"
+
+test "Ctrl-R brings a ban back once, but not after a new change or over an outside edit" {
+  var desk = banned_desk()
+  banned = io.read_text(workbook)
+  for keys in ["1Butyl5{ctrl_r}", ctrl_r] {
+    screen = desk.press(keys)
+    expect shows(screen, "✗ EU") and shows(screen, "{ban} was redone.")
+    expect io.read_text(workbook) == banned and banned.contains("banned")
+  }
+
+  expect not shows(desk.press("u4aUS\r"), "undone")
+  with_us = io.read_text(workbook)
+  expect not shows(desk.press(ctrl_r), "redo") and io.read_text(workbook) == with_us
+
+  _ = desk.press("u")
+  edited = io.read_text(workbook).replace("98", "97")
+  io.save(workbook, edited)
+  expect shows(desk.press(ctrl_r), "Not saved: workbook.json was changed outside the form.")
+  expect io.read_text(workbook) == edited and desk.app.catalog.book.markets.size == 1
+}
+
+test "a box, a message or a refused change leaves the notice, and the redo" {
+  var desk = banned_desk()
+  _ = desk.press("u")
+  Fs.free_bytes = 0
+  _ = desk.press(each("v", "1a", "x", "3/zinc\r", "3dy", "1dy", ctrl_r))
+  Fs.free_bytes = 1 << 20
+  expect shows(desk.press(escape), "{ban} was undone.")
+  expect shows(desk.press("5{ctrl_r}"), "✗ EU")
+}
+
+test "Ctrl-R does nothing in a box" {
+  var desk = banned_desk()
+  _ = desk.press("u{each("v", "1a", "1d", "1/")}{ctrl_r}")
+  expect desk.app.dialog is not none and not io.read_text(workbook).contains("banned")
+}
+
+test "all 50 undos can be redone, and undone again" {
+  var desk = Desk(Book {})
+  for number in 0..52 { _ = desk.press("3aI{number}\r") }
+  for (key, count) in [("u", 2), (ctrl_r, 52), ("u", 2)] {
+    _ = desk.press(key.repeat(52))
+    expect store.load(".").book.ingredients.size == count
+  }
 }
 
 fn full_book() -> Book {
@@ -72,12 +121,18 @@ const every_change: List<(Text, Text)> = [
   ("6{right}{down}dy", "Deleting the member Glycol in the group Glycols"),
 ]
 
-test "an undo of any kind of change says what it undid, on every screen" {
+test "any kind of change is undone and redone, and every screen says which" {
   (keys, change) = each(every_change)
   var desk = Desk(full_book())
-  _ = desk.press("{keys}u")
+  _ = desk.press(keys)
+  changed = io.read_text(workbook)
+  _ = desk.press("u")
   expect desk.app.catalog.book == full_book()
   for screen in 1..=6 { expect shows(desk.press("{screen}"), "{change} was undone.") }
+
+  _ = desk.press(ctrl_r)
+  expect io.read_text(workbook) == changed
+  for screen in 1..=6 { expect shows(desk.press("{screen}"), "{change} was redone.") }
 }
 
 test "whatever is pressed, an undo is shown until the next change" (choices: [u8; 60]) {

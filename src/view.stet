@@ -45,6 +45,10 @@ pub fn show(edit app: App) {
   }
 
   if not app.earlier.is_empty() and ui.is_pressed(:char('u'), help: "undo") { app.undo() }
+  if not app.later.is_empty() and ui.is_pressed(:char('r'), mods: :ctrl, help: "redo") {
+    app.redo()
+  }
+
   if ui.is_pressed(:char('q'), help: "quit") { ui.quit() }
   if app.dialog is none { ui.key_help() } else { ui.label("") }
   dialogs.show(edit app)
