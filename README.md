@@ -70,6 +70,7 @@ The rules below rely on three things that are only tested:
 | A trace has every blend that brings a traced ingredient in, and no other. Each of its lines is under the blend that has it, with exactly the most that this route can add. For a group, that's the amount that counts toward it. | Which ingredients are traced and at what percentages, the lines' order and wording, and how often a repeated line or blend is listed. |
 | After an ingredient or a blend is renamed, or a merge, every line, member and market row has the same figures. Each still means the same ingredient or blend, or the one that it was merged into. An unknown name is left alone. A renamed group keeps its market rows. | That the totals then stay the same, or add up, and that a fair change is accepted. |
 | After anything is deleted, each remaining member and market row that meant an ingredient still means it. | That a fair deletion is accepted, and which groups and markets a refusal names. |
+| An undo steps back by one workbook and a redo forward by one, unless it's refused, and neither alters or loses any of them. So undoing and then redoing gives back exactly the same workbook. | That a change is added to those workbooks and leaves nothing to redo, and what the notice says. |
 | No workbook is saved unless the read at the start succeeded, or found no file. The function that changes the open workbook does so only if the save succeeded. | That a damaged file fails that read, that every change goes through that function, the lock, what's written where, and putting the file back after a failed save. |
 | Each change reads the file again before it saves. It saves only if the file is missing, holds the open workbook, or holds one that the form remembers from a failed save of its own. | What it remembers, that a fair change is accepted, and the message. |
 

@@ -243,7 +243,18 @@ fn App.commit(edit self, change: Change) {
   @lasting_notice = Note {}
 }
 
+// Every workbook that undo and redo can reach, the oldest first. The open one is at `earlier.size`.
+// They only move that position, so one after the other gives back the same workbook.
+spec fn App.history(self) -> [Book] {
+  @earlier.map(step => step.catalog.book)
+    + [@catalog.book]
+    + @later.map(step => step.catalog.book).reversed()
+}
+
 pub fn App.undo(edit self) {
+  claim @history() == (old self).history()
+  claim @earlier.size == old @earlier.size - if App.replace_catalog returned _ { 1 } else { 0 }
+
   step = copy @earlier.last() else panic("there's nothing to undo")
   back = @cross(step) else return
   _ = @earlier.pop()
@@ -252,6 +263,9 @@ pub fn App.undo(edit self) {
 }
 
 pub fn App.redo(edit self) {
+  claim @history() == (old self).history()
+  claim @earlier.size == old @earlier.size + if App.replace_catalog returned _ { 1 } else { 0 }
+
   step = copy @later.last() else panic("there's nothing to redo")
   back = @cross(step) else return
   _ = @later.pop()
