@@ -52,6 +52,8 @@
 - Under Labels, `e` opens the row that decided the check. If that's unchecked, it opens a row with no limit that applies to a kind that's unchecked, or else a new one, with "Only for" blank.
 - A recipe's kind follows its name under Recipes, under Labels and on the sheet's first line, but isn't in the name of the sheet's file.
 - A market's table has an "Only for" column once any of its rows has a kind or a threshold, and a "List above %" column once any has a threshold. A blank limit is marked there only while it leaves a kind unchecked.
+- Markets has the selected row's name below its table, on up to three lines.
+- If one of a market's names would be cut and none of its rows has a label name, the "Label name" column gives its room to the names.
 - Once any market has a threshold, the list of markets is no wider than their names need.
 - A group serves all markets. A member is an ingredient by any of its names, or a substance that isn't an ingredient yet, but never a blend or a group. So a blend or a group can't take a member's name. An ingredient may be in several groups.
 - "Counts as %" is above 0 and up to 100. A blank is saved and shown as 100.

@@ -96,4 +96,4 @@ Tests cover the right-hand column above, and these:
 | From recipe to label | `estimates`, `formulas` (totals), `unpacking`, `groups` (their totals), `labels`, `targets` (what a trace counts), `traces`, `reports` |
 | Only for proofs | `routes` (a total, in the workbook's terms), `mixes`, `group_terms`, `trace_terms`, `kept_rows` (renames and merges) |
 | The form's state | `app`, `forms`, `shelves`, `descriptions` (of what's undone), `unknowns` (their count under Labels) |
-| The screen | `main`, `view`, `shelf_view`, `label_view`, `market_tabs`, `dialogs`, `reader`, `titles`, `styles` |
+| The screen | `main`, `view`, `shelf_view`, `label_view`, `market_tabs`, `market_columns`, `dialogs`, `reader`, `titles`, `styles` |

@@ -4,6 +4,7 @@ import extra/tui
 import ./app { App }
 import ./books { Book }
 import ./changes { Shelf }
+import ./market_columns
 import ./shelves { Note }
 import ./styles
 import ./titles
@@ -17,10 +18,24 @@ pub fn show(edit app: App) {
       () => record_list(edit app),
     )
     ui.with_size((width, _) => {
-      ui.panel(record_title(app, width), width: :fill, height: :fill, () => row_table(edit app))
+      ui.panel(
+        record_title(app, width),
+        width: :fill,
+        height: :fill,
+        () => row_table(edit app, width),
+      )
     })
   }))
+
+  // A market's table has so many columns that its names may be cut until they read alike.
+  if app.shelf is :markets and app.row_count() > 0 {
+    name = shelves.row_name(app.catalog.book, :markets, app.cursor().record, app.cursor().row)
+    ui.column(height: :at_most(name_lines), () => ui.text("Row: {name}"))
+  }
 }
+
+// Enough for 60 letters of Hangul in 80 columns, wherever its words end.
+const name_lines = 3
 
 const list_percent = 28
 
@@ -82,7 +97,7 @@ fn record_title(app: App, width: Size) -> Text {
 }
 
 // A row's values, and then its note, which has no title.
-fn columns_of(book: Book, shelf: Shelf, record: Size) -> List<ui.TableColumn> {
+fn columns_of(book: Book, shelf: Shelf, record: Size, width: Size) -> List<ui.TableColumn> {
   note = ui.TableColumn { title: "", width: :weighted(2) }
   match shelf {
     :recipes | :blends => [
@@ -91,25 +106,7 @@ fn columns_of(book: Book, shelf: Shelf, record: Size) -> List<ui.TableColumn> {
       note,
     ]
     :ingredients => [ui.TableColumn { title: "Other names" }]
-    :markets => {
-      var columns: List<ui.TableColumn> = [
-        ui.TableColumn { title: "Ingredient", width: :weighted(3) },
-        ui.TableColumn { title: "Max %", width: :fit },
-        ui.TableColumn { title: "Label name", width: :weighted(2) },
-      ]
-
-      // Empty columns at the end would take room that the names and notes need.
-      has_thresholds = book.markets[record].has_thresholds()
-      if has_thresholds or book.markets[record].rules.any(rule => rule.only_for is not none) {
-        columns.push(ui.TableColumn { title: "Only for", width: :fit })
-      }
-
-      if has_thresholds {
-        columns.push(ui.TableColumn { title: "List above %", width: :fit })
-      }
-
-      columns + [note]
-    }
+    :markets => market_columns.of(book.markets[record], width)
     :groups => [
       ui.TableColumn { title: "Ingredient", width: :weighted(3) },
       ui.TableColumn { title: "Counts as %", width: :fit },
@@ -118,13 +115,13 @@ fn columns_of(book: Book, shelf: Shelf, record: Size) -> List<ui.TableColumn> {
   }
 }
 
-fn row_table(edit app: App) {
+fn row_table(edit app: App, width: Size) {
   if app.record_count() == 0 {
     return ui.text("There are no {app.shelf.name} yet. Press a to add one.")
   }
 
   record = app.cursor().record
-  columns = columns_of(app.catalog.book, app.shelf, record)
+  columns = columns_of(app.catalog.book, app.shelf, record, width)
   selected = ui.table_list("rows", columns, app.row_count(), app.cursor().row, (row, column) => {
     if columns[column].title.is_empty() {
       note_label(shelves.row_note(app.catalog.value, app.shelf, record, row))
