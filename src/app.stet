@@ -13,6 +13,7 @@ import ./reader
 import ./reports { Report }
 import ./shelves { Note }
 import ./store
+import ./unknowns
 
 // Each is a position in its list, or 0 if that's empty.
 pub data Cursor { record: Size = 0, row: Size = 0 }
@@ -30,8 +31,9 @@ pub type Dialog =
   | find(in_rows: Bool)
   | reader(title: Text, lines: Frozen<List<reader.Line>>)
 
-// The labels of the recipe that's selected, or why there are none.
-pub type Labels = ready(Report) | blocked(Text)
+// The labels of the recipe that's selected, with each market's warning of unknown names, or why
+// there are none.
+pub type Labels = ready(report: Report, warnings: List<Text?>) | blocked(Text)
 
 pub data App {
   folder: Path,
@@ -123,7 +125,7 @@ fn labels_for(catalog: Catalog, recipe: Size) -> Labels {
   if report.sections.is_empty() {
     :blocked("Add a market under 4 Markets.")
   } else {
-    :ready(report)
+    :ready(report, catalog.book.markets.map(market => unknowns.warning(catalog, market)))
   }
 }
 

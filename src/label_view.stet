@@ -10,7 +10,6 @@ import ./reports { Report }
 import ./styles
 import ./titles
 import ./traces
-import ./unknowns
 
 const columns = [
   ui.TableColumn { title: "#", width: :fit, align: :right },
@@ -22,7 +21,7 @@ const columns = [
 pub fn show(edit app: App, shown: Labels) {
   match shown {
     :blocked(reason) => no_label("Labels", reason)
-    :ready(report) => {
+    :ready(report, warnings) => {
       var market = app.market
       market_tabs.show(report.sections, edit market)
       app.select_market(market)
@@ -33,10 +32,7 @@ pub fn show(edit app: App, shown: Labels) {
         })
       }
 
-      market_table = app.catalog.book.markets[app.market]
-      if unknowns.warning(app.catalog.value, market_table) is some(warning) {
-        ui.label(warning, style: styles.attention)
-      }
+      if warnings[app.market] is some(warning) { ui.label(warning, style: styles.attention) }
 
       if ui.is_pressed(:char('v'), help: "view all") {
         app.open_reader("All markets", reader.lines_of(report.blocks()))
