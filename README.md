@@ -86,7 +86,7 @@ Tests cover the right-hand column above, and these:
 - Reading what's typed, the other edits, undo, and the marks, colors and wording on the screen.
 - Runs of changes, undo, redo, disk faults and outside edits to the file (`outside_edits.tests`).
 - Saving and loading, under simulated crashes and disk faults, and keeping a second window out.
-- Size: `test/run.py` starts the program on 10,000 ingredients, 2,000 blends nested 10 deep and 20 markets, makes a change, and views and exports the labels, in a few seconds. It does the same with 201 groups, one of which has every ingredient, and with a threshold on every row.
+- Size: `test/run.py` starts the program on 10,000 ingredients, 2,000 blends nested 10 deep and 20 markets, makes, undoes and redoes changes, and views and exports the labels, in a few seconds. It does the same with 201 groups, one of which has every ingredient, and with a threshold on every row.
 
 ## The files in src/
 | Job | Modules |

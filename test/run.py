@@ -97,7 +97,9 @@ def a_large_workbook(folder, group_sizes=(), threshold=None):
     over += sum(sum(expected.get(member, 0) for member in members) * Fraction("0.905") > Fraction(limits[name])
                 for name, members in groups.items())
     unchecked = sum(name not in limits for name in expected)
-    sheet = export(folder, "3aOne more\r5vq", "Cream 0")
+    undo, redo = "u", "\x12"
+    sheet = export(folder, f"3aOne more\raTwo more\r{undo}{undo}{redo}5vq", "Cream 0")
+    assert json.loads((folder / "workbook.json").read_text())["ingredients"][-1]["name"] == "One more"
     assert sheet.count(f"DO NOT USE: {over} over the limit, {unchecked} unchecked\n") == 20
     left_off = {name for name, top in expected.items() if threshold and name in limits and top <= Fraction(threshold)}
     assert sorted(sheet.splitlines()[5].split(", ")) == sorted(expected.keys() - left_off)
