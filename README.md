@@ -15,7 +15,7 @@ tmp/main tmp/workbook
 
 The sample's limits are only examples, and aren't the law anywhere. To start from nothing, name a new folder. Each change is saved at once in its `workbook.json`.
 
-A workbook from an earlier version opens as it is, but a breakdown in it that may lack a line gives no labels until it's mended. Once this version has saved it, one from before groups and kinds refuses it, and once it has a threshold, every earlier one does.
+A workbook from an earlier version opens as it is, but a breakdown in it that reaches 100% only at the very top of its ranges gives no labels until it's mended. Once this version has saved it, one from before groups and kinds refuses it, and once it has a threshold, every earlier one does.
 
 If you edit that file while the form is open, the form refuses every change until you quit and start again. An edit at the very moment of a save can still be missed.
 
@@ -70,7 +70,7 @@ The rules below rely on three things that are only tested:
 | A trace has every blend that brings a traced ingredient in, and no other. Each of its lines is under the blend that has it, with exactly the most that this route can add. For a group, that's the amount that counts toward it. | Which ingredients are traced and at what percentages, the lines' order and wording, and how often a repeated line or blend is listed. |
 | After an ingredient or a blend is renamed, or a merge, every line, member and market row has the same figures. Each still means the same ingredient or blend, or the one that it was merged into. An unknown name is left alone. A renamed group keeps its market rows. | That the totals then stay the same, or add up, and that a fair change is accepted. |
 | After anything is deleted, each remaining member and market row that meant an ingredient still means it. | That a fair deletion is accepted, and which groups and markets a refusal names. |
-| An undo steps back by one workbook and a redo forward by one, unless it's refused, and neither alters or loses any of them. So undoing and then redoing gives back exactly the same workbook. | That a change is added to those workbooks and leaves nothing to redo, and what the notice says. |
+| An undo steps back by one workbook and a redo forward by one, unless it's refused, and neither alters or loses any of them. So undoing and then redoing gives back exactly the same workbook. | That a fair one isn't refused, that a change is added to those workbooks and leaves nothing to redo, and what the notice says. |
 | No workbook is saved unless the read at the start succeeded, or found no file. The function that changes the open workbook does so only if the save succeeded. | That a damaged file fails that read, that every change goes through that function, the lock, what's written where, and putting the file back after a failed save. |
 | Each change reads the file again before it saves. It saves only if the file is missing, holds the open workbook, or holds one that the form remembers from a failed save of its own. | What it remembers, that a fair change is accepted, and the message. |
 
@@ -83,7 +83,7 @@ Tests cover the right-hand column above, and these:
 - That the sample, which has no thresholds, exports the sheet that it always did (`test/run.py`).
 - Runs of renames and merges on random workbooks, with every total and limit compared after each (`renames.tests`).
 - Asking about an unknown name, and the count of them under Labels (`unknown_screens.tests`).
-- Reading what's typed, the other edits, undo, and the marks, colors and wording on the screen.
+- Reading what's typed, the other edits, and the marks, colors and wording on the screen.
 - Runs of changes, undo, redo, disk faults and outside edits to the file (`outside_edits.tests`).
 - Saving and loading, under simulated crashes and disk faults, and keeping a second window out.
 - Size: `test/run.py` starts the program on 10,000 ingredients, 2,000 blends nested 10 deep and 20 markets, makes, undoes and redoes changes, and views and exports the labels, in a few seconds. It does the same with 201 groups, one of which has every ingredient, and with a threshold on every row.

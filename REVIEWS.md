@@ -1,4 +1,5 @@
 # Reviews
+The owner has since settled every question in the reviews at 11cdb17 and d4db6e1. NOTES.md has today's rules.
 
 ## 2027-01-08, at 11cdb17 (thresholds)
 **No bug found.**
