@@ -30,8 +30,10 @@ The bottom line shows the keys that work where you are. The letter keys need the
 | Labels | `←` `→` market, `s` all of an ingredient's or a group's sources, `e` its limit and label name, `v` view the sheet, `x` export it |
 
 ## What to type
+A box refuses a figure or a kind that isn't written in one of these ways.
+
 - **A recipe's line:** `2.5`, or `qs` for what the other lines leave of 100%.
-- **A blend's line:** `2.5`, `1-5`, `1~5` or `<0.1`. A breakdown is marked `!`, and gives no labels, if it can't come to 100%, or does so only at the very top of its ranges, like `Water 95-100` alone. Add the missing line, or else type exact figures. **The form can't notice every missing line:** `Water 90-100, Glycerin 1-5` looks whole without its preservative, so check each breakdown against the supplier's sheet.
+- **A blend's line:** `2.5`, `1-5`, `1~5` or `<0.1`, which is the range from 0 to 0.1. A breakdown is marked `!`, and gives no labels, if it can't come to 100%, or does so only at the very top of its ranges, like `Water 95-100` alone. Add the missing line, or else type exact figures. **The form can't notice every missing line:** `Water 90-100, Glycerin 1-5` looks whole without its preservative, so check each breakdown against the supplier's sheet.
 - **A limit:** a percentage, `banned`, or `free` if you know that the market sets none. A blank is unchecked. A row limits one ingredient or one group.
 - **A recipe's "Kind", or a row's "Only for":** `leave-on`, `rinse-off` or a blank. A row with no kind applies to every recipe, and a recipe with no kind must pass as both.
 - **A row's "List above %":** a threshold above 0 and up to 1, such as `0.001`, or a blank for none. The ingredient is left off that market's list unless the top of its total is above the lowest threshold that applies. A recipe with no kind leaves it off only if it would as both.
@@ -43,7 +45,7 @@ The bottom line shows the keys that work where you are. The letter keys need the
 - What a threshold leaves off is counted below the table, as in `2 not listed`, and is named on the sheet and under `v`. It's still checked, and has an unnumbered line if it's over or unchecked. To bring it back, edit its row under `4` Markets.
 - A market's row or a group's member with an unknown name counts for nothing. If the selected market has such a row, or a row for a group with such a member, the foot of the screen says how many and where, as in `1 unknown name: see 6 Groups (Parabens)`. The mark doesn't change, so check their spelling before you trust a `✓`.
 - A group with a member in the recipe has an unnumbered line after the ingredients. It's checked like one, and is never in the printed list.
-- A market's tab has `✗` if an ingredient or a group is over or there's no label, `?` if one is unchecked, and `✓` if all passed. When the tabs don't all fit, a line below them counts every market's mark.
+- A market's tab has `✗` if an ingredient or a group is over or there's no label, `?` if one is unchecked, and `✓` if all passed. When the tabs don't all fit, a line below them counts every market's mark, as in `1 ✗  0 ?  19 ✓`.
 
 ## What's proved
 No proof rules out a crash or a hang. None notices a misspelling either: a market's row or a group's member that's marked "unknown name" counts for nothing, and a recipe can pass without it.
