@@ -112,6 +112,26 @@ pub fn cream_book() -> Book {
   }
 }
 
+// Each list has a second record, which has a second row.
+pub fn two_of_each_book() -> Book {
+  var book = cream_book()
+  book.recipes.push(recipe_of("Lotion", "Water 99; Guard 1"))
+  book.ingredients[1] = ingredient_of("Glycerin = Glycerol = E422")
+  book.groups = [
+    group_of("Metals", "Mercury 100"),
+    group_of("Glycols", "Glycol 100; Hexanediol 50"),
+  ]
+  book
+}
+
+// The cream, under this name, with markets whose tables are empty.
+pub fn book_with_markets(count: Size, recipe: Str) -> Book {
+  var book = cream_book()
+  book.recipes[0].name = named(recipe)
+  book.markets = List.filled_by(count, at => market_of("Country {at.zero_pad(2)}", ""))
+  book
+}
+
 // The cream has 1% of parabens, but only Ethylparaben is a member of their group so far.
 pub fn parabens_book() -> Book {
   free = "Water: free; Methylparaben: free; Ethylparaben: free"

@@ -10,14 +10,6 @@ import ./store
 
 with Fs, Disk, FileInfo, FileControl = FakeDisk.new()
 
-test "all six screens' titles can be read at 80x24" {
-  var desk = Desk(sample_book())
-  expect shows(
-    desk.press(each("", "5", "6")),
-    "1 Recipes 2 Blends 3 Ingredients 4 Markets 5 Labels 6 Groups",
-  )
-}
-
 // Returns what the sample, with the group Humectants, says to keys that must change nothing.
 fn refusal_of(keys: Str) -> Text {
   var desk = Desk.on_file(sample_book())
@@ -190,42 +182,4 @@ test "an undo can take away the group's line that's selected" {
   var desk = glycols_desk("", "")
   expect shows(desk.press("6{right}aGlycerin\r50\r5{end}"), "Glycols reaches 4.62%")
   expect shows(desk.press("u"), "Tea Extract reaches 0.4%")
-}
-
-test "an other name can't be deleted until no member and no row goes by it" {
-  book = Book {
-    ingredients: [ingredient_of("Methylparaben = Nipagin")],
-    groups: [group_of("Parabens", "Nipagin 100")],
-    markets: [market_of("EU", "Nipagin: 0.4")],
-  }
-
-  var desk = Desk.on_file(book)
-  expect shows(
-    desk.press("3{right}dy"),
-    "Nipagin can't be deleted while it is a member of Parabens and has a row in EU.",
-  )
-  expect store.load(".").book == book
-
-  (member, row) = ("6{right}e\x15Methylparaben\r\r", "4{right}e\x15Methylparaben\r\r\r\r\r")
-  (first, second, reason) =
-    each((member, row, "has a row in EU"), (row, member, "is a member of Parabens"))
-  expect shows(desk.press("{first}3{right}dy"), "Nipagin can't be deleted while it {reason}.")
-  _ = desk.press("{second}3{right}dy")
-  expect store.load(".").book.ingredients == [ingredient_of("Methylparaben")]
-}
-
-test "the refusal names all the groups and markets that go by the name, and no others" {
-  var desk = Desk(Book {
-    ingredients: [ingredient_of("Methylparaben = Nipagin = MP")],
-    groups: [group_of("A", "NIPAGIN 1"), group_of("B", "MP 1"), group_of("C", "MP 1; Nipagin 1")],
-    markets: [
-      market_of("EU", "MP: 1; nipa gin:"),
-      market_of("US", "MP: 1"),
-      market_of("Korea", "Nipagin: 1:: rinse-off"),
-    ],
-  })
-
-  _ = desk.press("3{right}dy")
-  expect desk.message()
-    == "Nipagin can't be deleted while it is a member of A, C and has a row in EU, Korea."
 }

@@ -1,14 +1,21 @@
-// Telling a market's rows apart when their names are long.
+// A market's table: its notes, and telling its rows apart when their names are long.
 import random { Rng }
 import system { FakeDisk }
 import extra/term_ui as ui
 import extra/tui
 import ./books { Book }
-import ./desks { Desk, down, home, right }
-import ./fixtures { ingredient_of, market_of, named }
+import ./desks { Desk, down, home, right, shows }
+import ./fixtures { cream_book, ingredient_of, market_of, named }
 import ./markets { Market }
 
 with Fs, Disk, FileInfo, FileControl = FakeDisk.new()
+
+test "a market's table marks a blank limit, and rows for the same ingredient" {
+  markets = [market_of("EU", "Water: 1; Aqua: 2; Glycerin:")]
+  var desk = Desk(Book { ..cream_book(), markets })
+  expect shows(desk.press("4"), "Aqua 2 one of 2 rows")
+  expect shows(desk.press(""), "Glycerin unchecked")
+}
 
 // The lines of the screen that have the table's headings, and its first row.
 const headings = 2

@@ -1,16 +1,84 @@
-// Runs of changes in the form, on a disk that may fail, with edits to the file between them.
+// Edits that are made to the file while the form is open, also on a disk that may fail.
 import io
 import json
 import random { Rng }
 import system { FakeDisk }
 import ./app { App }
 import ./books { Book }
-import ./fixtures { catalog_of, cream_book, ingredient_of, named }
+import ./desks { Desk, escape, left, right, shows }
+import ./fixtures { catalog_of, cream_book, ingredient_of, market_of, named, sample_book }
 import ./store
 
 with Fs, Disk, FileInfo, FileControl = FakeDisk.new()
 
 const workbook: Path = "./workbook.json"
+
+const changed_outside =
+  "Not saved: workbook.json was changed outside the form. Quit and start again."
+
+test "a ban that's added in an editor isn't wiped by the next change" {
+  var desk = Desk.on_file(sample_book()), edited = sample_book()
+  edited.markets[2].rules += market_of("US", "Niacinamide: banned").rules
+  io.save(workbook, json.encode(edited))
+  screen = desk.press("3aUrea\r")
+  expect io.read_text(workbook) == json.encode(edited)
+  expect desk.message() == changed_outside and shows(screen, "was changed outside the form.")
+  expect desk.app.catalog.book == sample_book()
+
+  desk = Desk(store.load(".").book)
+  expect shows(desk.press("5{right}{right}"), "Niacinamide 2 BANNED")
+  _ = desk.press("3aUrea\r")
+  edited.ingredients.push(ingredient_of("Urea"))
+  expect store.load(".").book == edited
+}
+
+test "a damaged file stops changes and undo, until the workbook is put back in any layout" {
+  var desk = Desk.on_file(sample_book())
+  _ = desk.press("3aUrea\r")
+  (kept, damaged) = (io.read_text(workbook), `{"recipes": [`)
+  io.save(workbook, damaged)
+  screen = desk.press("u")
+  expect io.read_text(workbook) == damaged and shows(screen, changed_outside)
+  _ = desk.press("aTalc\r")
+  expect io.read_text(workbook) == damaged and desk.message() == changed_outside
+
+  _ = desk.press(escape)
+  io.save(workbook, kept.lines().map(line => line.trim()).join("\n"))
+  _ = desk.press("u")
+  expect store.load(".").book == sample_book()
+}
+
+test "a file that can't be read isn't saved over" {
+  var desk = Desk.on_file(cream_book())
+  _ = desk.press("3aOil\r")
+  (before, book) = (io.read_text(workbook), copy desk.app.catalog.book)
+  Fs.failing_calls = [0]
+  _ = desk.press(each("aWax\r", "dy", "u"))
+  expect desk.message().starts_with("Not saved: ") and desk.message() != changed_outside
+  expect io.read_text(workbook) == before and desk.app.catalog.book == book
+}
+
+test "the labels can be viewed and exported after an outside edit" {
+  var desk = Desk.on_file(cream_book())
+  io.save(workbook, "\{}")
+  expect shows(desk.press("dy"), changed_outside)
+  expect shows(desk.press("5v"), "== EU ==")
+  expect shows(desk.press("qx"), "Exported to labels/Cream.txt")
+  expect io.read_text(workbook) == "\{}"
+}
+
+test "a copy of what a failed save left can be put back after an edit" {
+  var desk = Desk.on_file(cream_book())
+  Fs.syncs_before_failure = 1
+  expect shows(desk.press("dy"), "may be in the file")
+  Fs.syncs_before_failure = none
+  kept = io.read_text(workbook)
+  io.save(workbook, each("\{}", "damaged"))
+  expect shows(desk.press("4dy"), changed_outside)
+  io.save(workbook, kept)
+  _ = desk.press("dy")
+  expect store.load(".").book == Book { ..cream_book(), markets: copy cream_book().markets[1..] }
+}
 
 fn contents() -> Text? {
   io.read_text(workbook) catch io.Error { reason: :missing, .. } { none }
@@ -66,8 +134,7 @@ fn Office.act(edit self, action: Action, faults: List<Int>) {
   expect @app.catalog.book == @history[@now] and @app.later.size == @history.size - 1 - @now
   if is_edited {
     expect contents() == before and @app.catalog.book == shown
-    expect @app.notice.text
-      == "Not saved: workbook.json was changed outside the form. Quit and start again."
+    expect @app.notice.text == changed_outside
     return
   }
 

@@ -8,6 +8,23 @@ import ./store
 
 with Fs, Disk, FileInfo, FileControl = FakeDisk.new()
 
+test "u undoes changes one by one, in the file too" {
+  var desk = Desk(cream_book())
+  _ = desk.press("3mGlycerin\r1dyu")
+  expect desk.app.catalog.book.recipes.size == 1 and desk.app.catalog.book.ingredients.size == 3
+  _ = desk.press("uu")
+  expect desk.app.catalog.book == cream_book() and store.load(".").book == cream_book()
+}
+
+test "an undo that can't be saved can be tried again" {
+  var desk = Desk(cream_book())
+  _ = desk.press("dy")
+  Fs.free_bytes = 0
+  expect shows(desk.press("u"), "Not saved")
+  Fs.free_bytes = 1 << 20
+  expect shows(desk.press("u"), "Total 100%")
+}
+
 // Niacinamide has just been banned.
 fn banned_desk() -> Desk {
   var desk = Desk(Book {
@@ -71,11 +88,13 @@ test "all 50 undos can be redone, and undone again" {
   for number in 0..52 { _ = desk.press("3aI{number}\r") }
   for (key, count) in [("u", 2), (ctrl_r, 52), ("u", 2)] {
     _ = desk.press(key.repeat(52))
+    expect desk.app.catalog.book.ingredients.size == count
     expect store.load(".").book.ingredients.size == count
   }
 }
 
-fn full_book() -> Book {
+// Each of `every_change` is accepted in this one.
+fn book_to_change() -> Book {
   var book = Book { ..cream_book(), groups: [group_of("Glycols", "Glycerin 50; Glycol 100")] }
   book.recipes.push(recipe_of("Draft", "Oil 100"))
   book.ingredients.insert(0, ingredient_of("Urea = Carbamide = E927b"))
@@ -123,11 +142,11 @@ const every_change: List<(Text, Text)> = [
 
 test "any kind of change is undone and redone, and every screen says which" {
   (keys, change) = each(every_change)
-  var desk = Desk(full_book())
+  var desk = Desk(book_to_change())
   _ = desk.press(keys)
   changed = io.read_text(workbook)
   _ = desk.press("u")
-  expect desk.app.catalog.book == full_book()
+  expect desk.app.catalog.book == book_to_change()
   for screen in 1..=6 { expect shows(desk.press("{screen}"), "{change} was undone.") }
 
   _ = desk.press(ctrl_r)
@@ -136,7 +155,7 @@ test "any kind of change is undone and redone, and every screen says which" {
 }
 
 test "whatever is pressed, an undo is shown until the next change" (choices: [u8; 60]) {
-  var desk = Desk(full_book()), is_undone = false
+  var desk = Desk(book_to_change()), is_undone = false
   _ = desk.press("3aOil\r4{right}dy6dy")
   for choice in choices {
     undoable = desk.app.earlier.size

@@ -1,13 +1,30 @@
-// Members and markets' rows whose names are unknown, as they're asked about and counted.
+// Lines, members and markets' rows whose names are unknown, as they're asked about and counted.
 import random
 import system { FakeDisk }
 import ./books { Book, Recipe }
 import ./desks { Desk, down, escape, left, right, shift_tab, shows }
-import ./fixtures { ingredient_of, market_of, named, parabens_book, recipe_of }
+import ./fixtures { cream_book, ingredient_of, market_of, named, parabens_book, recipe_of }
 import ./random_books { random_book }
 import ./store
 
 with Fs, Disk, FileInfo, FileControl = FakeDisk.new()
+
+test "a new name is asked about as soon as it's entered" {
+  var desk = Desk(cream_book())
+  expect shows(desk.press("{right}aEau\r1\r"), "What is Eau?")
+  expect shows(desk.press("oGuard\r"), "No ingredient is called Guard.")
+  expect shows(desk.press("\x15aqua\r"), "Eau 1 = Water")
+  expect shows(desk.press("aOil Base\r2\rb"), "Oil Base 2 blend, incomplete")
+  _ = desk.press("aSqualane\r3\rn")
+  expect desk.app.catalog.book.ingredients.last() == ingredient_of("Squalane")
+  expect shows(desk.press("2"), "Total 0%")
+}
+
+test "a name that was left for later is identified with i" {
+  var desk = Desk(cream_book())
+  expect shows(desk.press("{right}aEau\r1\r{escape}"), "Eau 1 unknown name")
+  expect shows(desk.press("ioWater\r"), "Eau 1 = Water")
+}
 
 test "a misspelled member is asked about, and counted under Labels until it's identified" {
   var desk = Desk(parabens_book())
