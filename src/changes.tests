@@ -1,16 +1,11 @@
 import random
-import ./fixtures { catalog_of, cream_book, ingredient_of, market_of, named, recipe_of }
+import ./fixtures { catalog_of, cream_book, ingredient_of, market_of, named, recipe_of, sheet_of }
 import ./random_books { random_book }
-import ./reports
 
-fn after(changes: [Change]) -> Catalog {
+fn after(changes: [Change]) -> Book {
   var catalog = catalog_of(cream_book())
   for change in changes { catalog = apply(catalog, change) }
-  catalog
-}
-
-fn sheet_of(catalog: Catalog) -> Text {
-  reports.build(catalog, catalog.book.recipes[0]).sheet() catch e { "{e}" }
+  catalog.book
 }
 
 test "a renamed material keeps its lines and its limits" {
@@ -24,7 +19,7 @@ test "a renamed material keeps its lines and its limits" {
 }
 
 test "an other name can become the main one" {
-  book = after([:put_ingredient(0, named("Aqua"))]).book
+  book = after([:put_ingredient(0, named("Aqua"))])
   expect book.ingredients[0] == ingredient_of("Aqua = Water")
   expect book.recipes == cream_book().recipes
 }
@@ -38,13 +33,13 @@ test "a name that's taken is refused" {
 test "a market takes one row for an ingredient, under any of its names" {
   rule = Rule { name: named("Aqua"), limit: :at_most(5) }
   expect after([:put_rule(0, each(none, some(1)), rule)]) fails :second_row(_, _, _)
-  expect after([:put_rule(0, 0, rule)]).book.markets[0].rules[0] == rule
+  expect after([:put_rule(0, 0, rule)]).markets[0].rules[0] == rule
 }
 
 test "a market takes one row for each kind, whether it's added or edited" {
   rules = market_of("EU", "Aqua: 5:: leave-on; Water: 6:: rinse-off").rules
   added = rules.map(rule => Change.put_rule(0, none, rule))
-  expect after(added).book.markets[0].rules[3..] == rules
+  expect after(added).markets[0].rules[3..] == rules
   expect after(added + [:put_rule(0, each(none, some(0), some(3)), rules[1])]) fails :second_row(
     _,
     some(:rinse_off),
@@ -65,9 +60,10 @@ test "a row's new label name is accepted exactly when it would be printed" (seed
     edited.markets[0].rules[at].label_name = named("Fresh")
     edited.recipes = [recipe_of("Cream", "{rule.name} 100")]
     change = Change.put_rule(0, at, edited.markets[0].rules[at])
-    if sheet_of(catalog_of(edited)).contains("Fresh") {
+    is_ingredient = catalog.find(rule.name) is not none
+    if is_ingredient and sheet_of(edited).contains("Fresh") {
       expect apply(catalog, change).book.markets == edited.markets
-    } else if catalog.find(rule.name) is not none {
+    } else if is_ingredient {
       expect apply(catalog, change) fails _
     }
 
@@ -80,17 +76,18 @@ test "merged ingredients are listed once, under the stricter of their limits" {
   var book = cream_book()
   book.markets = [market_of("EU", "Glycerin: 20; Tea Extract: 9.5")]
   (from, into) = each((1, 3), (3, 1))
-  sheet = sheet_of(apply(catalog_of(book), :merge(from, into)))
+  sheet = sheet_of(apply(catalog_of(book), :merge(from, into)).book)
   expect sheet.contains("\nWater, {book.ingredients[into].name}, Phenoxyethanol\n")
   expect sheet.contains("9.51-9.64  OVER 9.5%")
 }
 
 test "removing a material or a name that's in use blocks the label" {
-  expect sheet_of(after([:remove_record(:blends, 0)])).starts_with("Guard, in Tea Base, isn't")
+  no_guard = after([:remove_record(:blends, 0)])
+  expect sheet_of(no_guard) fails :unknown_name(named("Guard"), named("Tea Base"))
 
   // Korea's row for Aqua has to go first.
-  expect sheet_of(after([:remove_row(:markets, 1, 0), :remove_row(:ingredients, 0, 0)]))
-    .starts_with("Aqua, in Tea Base, isn't")
+  no_aqua = after([:remove_row(:markets, 1, 0), :remove_row(:ingredients, 0, 0)])
+  expect sheet_of(no_aqua) fails :unknown_name(named("Aqua"), named("Tea Base"))
 }
 
 test "removing a row leaves its ingredient unchecked" {

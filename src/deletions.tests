@@ -4,7 +4,7 @@ import random
 import system { FakeDisk }
 import ./books { Book }
 import ./changes { Change, Shelf }
-import ./desks { Desk, down, end, left, right, shows }
+import ./desks { Desk, down, end, left, right, shows, workbook_file }
 import ./fixtures {
   catalog_of, cream_book, group_of, ingredient_of, market_of, parabens_book, two_of_each_book,
 }
@@ -51,12 +51,12 @@ test "the last record can be deleted" {
 test "an ingredient can't be deleted until no member and no row goes by any of its names" {
   var desk = Desk(parabens_book())
   expect shows(desk.press("6{right}aNipagin\r\r5"), "✗ EU")
-  saved = io.read_text("./workbook.json")
+  saved = io.read_text(workbook_file)
   expect shows(
     desk.press("3dy"),
     "Methylparaben can't be deleted while it is a member of Parabens and has a row in EU, US.",
   )
-  expect io.read_text("./workbook.json") == saved
+  expect io.read_text(workbook_file) == saved
 
   _ = desk.press("4{right}{down}dy{left}{down}{right}{down}dy3dy")
   expect desk.message() == "Methylparaben can't be deleted while it is a member of Parabens."

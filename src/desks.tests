@@ -17,6 +17,9 @@ pub const left = "\x1b[D"
 pub const right = "\x1b[C"
 pub const shift_tab = "\x1b[Z"
 
+// Where a desk saves.
+pub const workbook_file: Path = "./workbook.json"
+
 pub data Desk { app: App, session: ui.Session }
 
 pub fn Desk.new(take book: Book) -> Desk {

@@ -7,6 +7,7 @@ import ./kinds { Kind }
 import ./markets { Limit, Market, Rule, Threshold }
 import ./names { Name }
 import ./percents { Dose, Share }
+import ./reports
 
 pub fn named(text: Str) -> Name { Name.read(text) else panic("that isn't a name") }
 
@@ -84,9 +85,22 @@ pub fn market_of(name: Str, rows: Str) -> Market {
   market
 }
 
+// A workbook with one recipe, Cream, and one market, EU, whose table is empty.
+pub fn book_of(recipe: Str, ingredients: Str, blends: List<Blend> = []) -> Book {
+  Book {
+    recipes: [recipe_of("Cream", recipe)],
+    blends,
+    ingredients: ingredients.split(';').map(name => ingredient_of(name)),
+    markets: [market_of("EU", "")],
+  }
+}
+
 pub fn catalog_of(take book: Book) -> Catalog {
   Catalog(book) catch _ { panic("a name has two meanings") }
 }
+
+// The sheet of the workbook's first recipe.
+pub fn sheet_of(book: Book) -> Text { reports.build(catalog_of(book), book.recipes[0]).sheet() }
 
 // The preservative comes by three routes, one of them under another name.
 pub fn cream_book() -> Book {

@@ -2,10 +2,8 @@
 import io
 import system { FakeDisk }
 import ./books { Book }
-import ./desks { Desk, down, end, left, right, shows }
-import ./fixtures {
-  blend_of, cream_book, group_of, ingredient_of, market_of, recipe_of, sample_book,
-}
+import ./desks { Desk, down, end, left, right, shows, workbook_file }
+import ./fixtures { blend_of, book_of, cream_book, group_of, market_of, sample_book }
 import ./store
 
 with Fs, Disk, FileInfo, FileControl = FakeDisk.new()
@@ -71,7 +69,7 @@ test "a line with a group's name is marked, and the labels say why there are non
 const older_workbook: [u8] = embed "../test/before_groups.json"
 
 test "three parabens that each pass are over together, once they're a group" {
-  io.save("./workbook.json", older_workbook)
+  io.save(workbook_file, older_workbook)
   var desk = Desk(store.load(".").book)
   expect shows(desk.press("5"), "✓ EU")
   screen = desk.press("6aParabens\raMethylparaben\r\raEthylparaben\r\raPropylparaben\r\r5")
@@ -93,20 +91,16 @@ test "three parabens that each pass are over together, once they're a group" {
 }
 
 // Each of the ingredients is free in EU, which has these rows too.
-fn book_of(recipe: Str, ingredients: Str, rows: Str) -> Book {
-  known = ingredients.split(';').map(name => ingredient_of(name))
-  free = known.map(ingredient => "{ingredient.name}: free").join(";")
-  Book {
-    recipes: [recipe_of("Cream", recipe)],
-    ingredients: known,
-    markets: [market_of("EU", "{free}; {rows}")],
-  }
+fn all_free_book(recipe: Str, ingredients: Str, rows: Str) -> Book {
+  book = book_of(recipe, ingredients)
+  free = book.ingredients.map(ingredient => "{ingredient.name}: free").join(";")
+  Book { ..book, markets: [market_of("EU", "{free}; {rows}")] }
 }
 
 test "a group is added up and traced through blends, with each amount as it counts" {
   ingredients = "Water; Methylparaben = Nipagin; Ethylparaben; Phenoxyethanol"
   var desk = Desk(Book {
-    ..book_of("Water 88; Rose 10; Guard P 2", ingredients, "Parabens: 0.76455"),
+    ..all_free_book("Water 88; Rose 10; Guard P 2", ingredients, "Parabens: 0.76455"),
     blends: [
       blend_of("Guard P", "Methylparaben 15-20; Ethylparaben 10-15; Phenoxyethanol 65-75"),
       blend_of("Rose", "Water 97-98; Guard P 2; Nipagin <1"),
@@ -136,7 +130,7 @@ test "a group is added up and traced through blends, with each amount as it coun
 test "a group is held to the rows for the recipe's kind, and a member only to its own" {
   rows = "Benzoates: 0.5:: leave-on; Benzoates: 2.5:: rinse-off"
   recipe = "Water 99.4; Benzoic Acid 0.1; Sodium Benzoate 0.5"
-  var desk = Desk(book_of(recipe, "Sodium Benzoate; Benzoic Acid; Water", rows))
+  var desk = Desk(all_free_book(recipe, "Sodium Benzoate; Benzoic Acid; Water", rows))
   _ = desk.press("6aBenzoates\raBenzoic Acid\r\raSodium Benzoate\r84.7\r")
   expect shows(desk.press("1e\rleave-on\r5"), "Benzoates 0.5235 OVER 0.5%")
   expect shows(desk.press("1e\r\x15rinse-off\r5"), "Benzoates 0.5235 ok, max 2.5%")
@@ -149,7 +143,7 @@ test "a group is held to the rows for the recipe's kind, and a member only to it
 test "merged members count once at the larger percentage, and renames keep the total and limit" {
   recipe = "Water 99.5; Methylparaben 0.3; Nipagin 0.2"
   var desk = Desk(Book {
-    ..book_of(recipe, "Nipagin; Methylparaben; Water", "Parabens: 0.48"),
+    ..all_free_book(recipe, "Nipagin; Methylparaben; Water", "Parabens: 0.48"),
     groups: [group_of("Parabens", "Methylparaben 90; Nipagin 100")],
   })
 
@@ -162,7 +156,7 @@ test "merged members count once at the larger percentage, and renames keep the t
 
 test "a group with no row is unchecked, and one with a row can't be deleted" {
   var desk = Desk(Book {
-    ..book_of("Water 99.9; Isobutylparaben 0.1", "Water; Isobutylparaben; Boric Acid", ""),
+    ..all_free_book("Water 99.9; Isobutylparaben 0.1", "Water; Isobutylparaben; Boric Acid", ""),
     groups: [
       group_of("Branched Parabens", "Isobutylparaben 100; Isopropylparaben 100"),
       group_of("Borates", "Boric Acid 100"),

@@ -1,4 +1,4 @@
-import ./fixtures { blend_of, catalog_of, cream_book, ingredient_of, market_of, named, recipe_of }
+import ./fixtures { blend_of, book_of, catalog_of, cream_book, market_of, named, recipe_of }
 
 fn label_of(book: Book, market: Size) -> Label {
   catalog = catalog_of(book)
@@ -22,19 +22,9 @@ test "the estimate sets the order, and not the middle or the top of a range" {
   expect label_of(book, 0).list_text() == "Glycerin, Phenoxyethanol, Aqua, Tea Extract"
 }
 
-// A workbook with one recipe, and one market whose table is empty.
-fn book_of(ingredients: Str, recipe: Str, blends: List<books.Blend>) -> Book {
-  Book {
-    recipes: [recipe_of("Cream", recipe)],
-    blends,
-    ingredients: ingredients.split(';').map(name => ingredient_of(name)),
-    markets: [market_of("EU", "")],
-  }
-}
-
 test "water that must be most of the jar comes first, however wide its range" {
   blends = [blend_of("Tonic", "Water 50-100; Tea 0.1-1")]
-  var book = book_of("Glycerin; Water; Tea", "Glycerin 45; Tonic 55", blends)
+  var book = book_of("Glycerin 45; Tonic 55", "Glycerin; Water; Tea", blends)
   book.markets = [market_of("EU", "Water: 54.95")]
   label = label_of(book, 0)
   expect label.list_text() == "Water, Glycerin, Tea"
@@ -49,7 +39,7 @@ test "a range is estimated at every depth, and its total is left alone" {
     blend_of("Base", "Actives 40-80; Water 50"),
   ]
   recipe = "Base 20; Niacinamide 1.2; Water 78.8"
-  label = label_of(book_of("Glycerin; Niacinamide; Peptide; Water", recipe, blends), 0)
+  label = label_of(book_of(recipe, "Glycerin; Niacinamide; Peptide; Water", blends), 0)
   expect label.list_text() == "Water, Glycerin, Niacinamide, Peptide"
   expect label.entries[3].total.estimate.compare(Amount.of(1)) == 0
   expect label.entries[3].total.tally().range_text() == "0.4-4"
@@ -57,19 +47,19 @@ test "a range is estimated at every depth, and its total is left alone" {
 
 test "estimates that tie keep the breakdown's order" {
   blends = [blend_of("Silk", "Squalane 20-40; Dimethicone 10-70; Water 50")]
-  label = label_of(book_of("Dimethicone; Squalane; Water", "Silk 100", blends), 0)
+  label = label_of(book_of("Silk 100", "Dimethicone; Squalane; Water", blends), 0)
   expect label.list_text() == "Water, Squalane, Dimethicone"
 }
 
 test "a blend's last billionth decides the order" {
   blends = [blend_of("Trio", "A 30-40; B 30-40; C 30-40")]
-  label = label_of(book_of("A; B; C; Glycerin", "Glycerin 25; Trio 75", blends), 0)
+  label = label_of(book_of("Glycerin 25; Trio 75", "A; B; C; Glycerin", blends), 0)
   expect label.list_text() == "A, Glycerin, B, C"
 }
 
 test "an ingredient that's estimated at nothing is still on the label" {
   blends = [blend_of("Pure", "Tea <0.1; Water 100")]
-  expect label_of(book_of("Tea; Water", "Pure 100", blends), 0).list_text() == "Water, Tea"
+  expect label_of(book_of("Pure 100", "Tea; Water", blends), 0).list_text() == "Water, Tea"
 }
 
 test "a market's names can't put one name on the label twice" {

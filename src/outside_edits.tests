@@ -5,13 +5,11 @@ import random { Rng }
 import system { FakeDisk }
 import ./app { App }
 import ./books { Book }
-import ./desks { Desk, escape, left, right, shows }
+import ./desks { Desk, escape, left, right, shows, workbook_file }
 import ./fixtures { catalog_of, cream_book, ingredient_of, market_of, named, sample_book }
 import ./store
 
 with Fs, Disk, FileInfo, FileControl = FakeDisk.new()
-
-const workbook: Path = "./workbook.json"
 
 const changed_outside =
   "Not saved: workbook.json was changed outside the form. Quit and start again."
@@ -19,9 +17,9 @@ const changed_outside =
 test "a ban that's added in an editor isn't wiped by the next change" {
   var desk = Desk.on_file(sample_book()), edited = sample_book()
   edited.markets[2].rules += market_of("US", "Niacinamide: banned").rules
-  io.save(workbook, json.encode(edited))
+  io.save(workbook_file, json.encode(edited))
   screen = desk.press("3aUrea\r")
-  expect io.read_text(workbook) == json.encode(edited)
+  expect io.read_text(workbook_file) == json.encode(edited)
   expect desk.message() == changed_outside and shows(screen, "was changed outside the form.")
   expect desk.app.catalog.book == sample_book()
 
@@ -35,15 +33,15 @@ test "a ban that's added in an editor isn't wiped by the next change" {
 test "a damaged file stops changes and undo, until the workbook is put back in any layout" {
   var desk = Desk.on_file(sample_book())
   _ = desk.press("3aUrea\r")
-  (kept, damaged) = (io.read_text(workbook), `{"recipes": [`)
-  io.save(workbook, damaged)
+  (kept, damaged) = (io.read_text(workbook_file), `{"recipes": [`)
+  io.save(workbook_file, damaged)
   screen = desk.press("u")
-  expect io.read_text(workbook) == damaged and shows(screen, changed_outside)
+  expect io.read_text(workbook_file) == damaged and shows(screen, changed_outside)
   _ = desk.press("aTalc\r")
-  expect io.read_text(workbook) == damaged and desk.message() == changed_outside
+  expect io.read_text(workbook_file) == damaged and desk.message() == changed_outside
 
   _ = desk.press(escape)
-  io.save(workbook, kept.lines().map(line => line.trim()).join("\n"))
+  io.save(workbook_file, kept.lines().map(line => line.trim()).join("\n"))
   _ = desk.press("u")
   expect store.load(".").book == sample_book()
 }
@@ -51,20 +49,20 @@ test "a damaged file stops changes and undo, until the workbook is put back in a
 test "a file that can't be read isn't saved over" {
   var desk = Desk.on_file(cream_book())
   _ = desk.press("3aOil\r")
-  (before, book) = (io.read_text(workbook), copy desk.app.catalog.book)
+  (before, book) = (io.read_text(workbook_file), copy desk.app.catalog.book)
   Fs.failing_calls = [0]
   _ = desk.press(each("aWax\r", "dy", "u"))
   expect desk.message().starts_with("Not saved: ") and desk.message() != changed_outside
-  expect io.read_text(workbook) == before and desk.app.catalog.book == book
+  expect io.read_text(workbook_file) == before and desk.app.catalog.book == book
 }
 
 test "the labels can be viewed and exported after an outside edit" {
   var desk = Desk.on_file(cream_book())
-  io.save(workbook, "\{}")
+  io.save(workbook_file, "\{}")
   expect shows(desk.press("dy"), changed_outside)
   expect shows(desk.press("5v"), "== EU ==")
   expect shows(desk.press("qx"), "Exported to labels/Cream.txt")
-  expect io.read_text(workbook) == "\{}"
+  expect io.read_text(workbook_file) == "\{}"
 }
 
 test "a copy of what a failed save left can be put back after an edit" {
@@ -72,16 +70,16 @@ test "a copy of what a failed save left can be put back after an edit" {
   Fs.syncs_before_failure = 1
   expect shows(desk.press("dy"), "may be in the file")
   Fs.syncs_before_failure = none
-  kept = io.read_text(workbook)
-  io.save(workbook, each("\{}", "damaged"))
+  kept = io.read_text(workbook_file)
+  io.save(workbook_file, each("\{}", "damaged"))
   expect shows(desk.press("4dy"), changed_outside)
-  io.save(workbook, kept)
+  io.save(workbook_file, kept)
   _ = desk.press("dy")
   expect store.load(".").book == Book { ..cream_book(), markets: copy cream_book().markets[1..] }
 }
 
 fn contents() -> Text? {
-  io.read_text(workbook) catch io.Error { reason: :missing, .. } { none }
+  io.read_text(workbook_file) catch io.Error { reason: :missing, .. } { none }
 }
 
 // It's none if the file is missing or damaged.
@@ -99,12 +97,12 @@ type Action = change | undo | redo
 fn Office.edit_file(edit self, edit rng: Rng) {
   latest = @versions[@versions.size - 1]
   match rng.below(7) {
-    0 => io.remove(workbook)
-    1 => io.save(workbook, ["", "\{}", `{"recipes": [`, `{"colors": []}`][rng.below(4)])
-    2 => io.save(workbook, json.encode(Book { ..latest, markets: [] }))
-    3 => io.save(workbook, json.encode(latest))
-    4 => io.save(workbook, json.encode(@versions[rng.below(@versions.size)]))
-    else => io.save(workbook, json.encode(@app.catalog.book))
+    0 => io.remove(workbook_file)
+    1 => io.save(workbook_file, ["", "\{}", `{"recipes": [`, `{"colors": []}`][rng.below(4)])
+    2 => io.save(workbook_file, json.encode(Book { ..latest, markets: [] }))
+    3 => io.save(workbook_file, json.encode(latest))
+    4 => io.save(workbook_file, json.encode(@versions[rng.below(@versions.size)]))
+    else => io.save(workbook_file, json.encode(@app.catalog.book))
   }
 }
 

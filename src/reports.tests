@@ -1,9 +1,7 @@
 import random
 import ./books { Book }
-import ./fixtures { catalog_of, cream_book, market_of }
+import ./fixtures { catalog_of, cream_book, market_of, sheet_of }
 import ./random_books { random_book }
-
-fn sheet_of(book: Book) -> Text { build(catalog_of(book), book.recipes[0]).sheet() }
 
 test "the sheet has each market's list, its checks and the sources of any excess" {
   expect sheet_of(cream_book()) == """

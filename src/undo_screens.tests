@@ -2,7 +2,7 @@
 import io
 import system { FakeDisk }
 import ./books { Book }
-import ./desks { Desk, ctrl_r, down, escape, right, shows }
+import ./desks { Desk, ctrl_r, down, escape, right, shows, workbook_file }
 import ./fixtures { cream_book, group_of, ingredient_of, market_of, recipe_of }
 import ./store
 
@@ -45,26 +45,24 @@ test "an undo by a stray u is still on the screen after the next keys" {
   expect shows(screen, "✓ EU") and shows(screen, "{ban} was undone.")
 }
 
-const workbook: Path = "./workbook.json"
-
 test "Ctrl-R brings a ban back once, but not after a new change or over an outside edit" {
   var desk = banned_desk()
-  banned = io.read_text(workbook)
+  banned = io.read_text(workbook_file)
   for keys in ["1Butyl5{ctrl_r}", ctrl_r] {
     screen = desk.press(keys)
     expect shows(screen, "✗ EU") and shows(screen, "{ban} was redone.")
-    expect io.read_text(workbook) == banned and banned.contains("banned")
+    expect io.read_text(workbook_file) == banned and banned.contains("banned")
   }
 
   expect not shows(desk.press("u4aUS\r"), "undone")
-  with_us = io.read_text(workbook)
-  expect not shows(desk.press(ctrl_r), "redo") and io.read_text(workbook) == with_us
+  with_us = io.read_text(workbook_file)
+  expect not shows(desk.press(ctrl_r), "redo") and io.read_text(workbook_file) == with_us
 
   _ = desk.press("u")
-  edited = io.read_text(workbook).replace("98", "97")
-  io.save(workbook, edited)
+  edited = io.read_text(workbook_file).replace("98", "97")
+  io.save(workbook_file, edited)
   expect shows(desk.press(ctrl_r), "Not saved: workbook.json was changed outside the form.")
-  expect io.read_text(workbook) == edited and desk.app.catalog.book.markets.size == 1
+  expect io.read_text(workbook_file) == edited and desk.app.catalog.book.markets.size == 1
 }
 
 test "a box, a message or a refused change leaves the notice, and the redo" {
@@ -80,7 +78,7 @@ test "a box, a message or a refused change leaves the notice, and the redo" {
 test "Ctrl-R does nothing in a box" {
   var desk = banned_desk()
   _ = desk.press("u{each("v", "1a", "1d", "1/")}{ctrl_r}")
-  expect desk.app.dialog is not none and not io.read_text(workbook).contains("banned")
+  expect desk.app.dialog is not none and not io.read_text(workbook_file).contains("banned")
 }
 
 test "all 50 undos can be redone, and undone again" {
@@ -144,13 +142,13 @@ test "any kind of change is undone and redone, and every screen says which" {
   (keys, change) = each(every_change)
   var desk = Desk(book_to_change())
   _ = desk.press(keys)
-  changed = io.read_text(workbook)
+  changed = io.read_text(workbook_file)
   _ = desk.press("u")
   expect desk.app.catalog.book == book_to_change()
   for screen in 1..=6 { expect shows(desk.press("{screen}"), "{change} was undone.") }
 
   _ = desk.press(ctrl_r)
-  expect io.read_text(workbook) == changed
+  expect io.read_text(workbook_file) == changed
   for screen in 1..=6 { expect shows(desk.press("{screen}"), "{change} was redone.") }
 }
 
