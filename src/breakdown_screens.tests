@@ -1,8 +1,9 @@
 // Breakdowns that reach 100% only at the very top of their ranges, and so may lack a line.
 import system { FakeDisk }
 import ./books { Book }
-import ./desks { Desk, down, home, right, shows }
+import ./desks { Desk, shows }
 import ./fixtures { blend_of, ingredient_of, market_of, recipe_of }
+import ./keyboard { down, home, line_box, right }
 import ./store
 
 with Fs, Disk, FileInfo, FileControl = FakeDisk.new()
@@ -25,14 +26,17 @@ fn warns_of_guard(screen: Str, total: Str) -> Bool {
 
 test "a half-entered breakdown is saved and marked, and gives no labels until it's finished" {
   var desk = Desk(guard_book(""))
-  half = desk.press("2{right}aWater\r95-100\r")
+  half = desk.press("2{right}a" + line_box(name: "Water", percent: "95-100"))
   expect store.load(".").book == guard_book("Water 95-100")
   expect shows(half, "! Guard") and warns_of_guard(half, "95-100")
   labels = desk.press("5")
   expect shows(labels, "No label for Cream.") and warns_of_guard(labels, "95-100")
   expect shows(desk.press("1"), "! Cream") and shows(desk.press("{down}5"), "✓ EU")
 
-  expect not shows(desk.press("2{right}aMethylisothiazolinone\r<0.1\r"), "!")
+  expect not shows(
+    desk.press("2{right}a" + line_box(name: "Methylisothiazolinone", percent: "<0.1")),
+    "!",
+  )
   finished = desk.press("1{home}5")
   expect shows(finished, "✗ EU") and shows(finished, "Methylisothiazolinone 0-0.001 BANNED")
 }

@@ -4,10 +4,11 @@ import random
 import system { FakeDisk }
 import ./books { Book }
 import ./changes { Change, Shelf }
-import ./desks { Desk, down, end, left, right, shows, workbook_file }
+import ./desks { Desk, shows, workbook_file }
 import ./fixtures {
   catalog_of, cream_book, group_of, ingredient_of, market_of, parabens_book, two_of_each_book,
 }
+import ./keyboard { clear, down, end, left, member_box, right, row_box }
 import ./names { Name }
 import ./random_books { random_book }
 import ./store
@@ -50,7 +51,7 @@ test "the last record can be deleted" {
 
 test "an ingredient can't be deleted until no member and no row goes by any of its names" {
   var desk = Desk(parabens_book())
-  expect shows(desk.press("6{right}aNipagin\r\r5"), "✗ EU")
+  expect shows(desk.press("6{right}a" + member_box(name: "Nipagin") + "5"), "✗ EU")
   saved = io.read_text(workbook_file)
   expect shows(
     desk.press("3dy"),
@@ -77,7 +78,10 @@ test "an other name can't be deleted until no member and no row goes by it" {
   )
   expect store.load(".").book == book
 
-  (member, row) = ("6{right}e\x15Methylparaben\r\r", "4{right}e\x15Methylparaben\r\r\r\r\r")
+  (member, row) = (
+    "6{right}e" + member_box(name: "{clear}Methylparaben"),
+    "4{right}e" + row_box(name: "{clear}Methylparaben"),
+  )
   (first, second, reason) =
     each((member, row, "has a row in EU"), (row, member, "is a member of Parabens"))
   expect shows(desk.press("{first}3{right}dy"), "Nipagin can't be deleted while it {reason}.")

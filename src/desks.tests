@@ -4,18 +4,9 @@ import extra/tui { Style }
 import ./app { App }
 import ./books { Book }
 import ./fixtures { catalog_of }
+import ./keyboard { clear, enter }
 import ./store
 import ./view
-
-pub const backspace = "\x7f"
-pub const ctrl_r = "\x12"
-pub const escape = "\x1b"
-pub const down = "\x1b[B"
-pub const end = "\x1b[F"
-pub const home = "\x1b[H"
-pub const left = "\x1b[D"
-pub const right = "\x1b[C"
-pub const shift_tab = "\x1b[Z"
 
 // Where a desk saves.
 pub const workbook_file: Path = "./workbook.json"
@@ -63,7 +54,7 @@ const answers: List<Text> = [
 // Does something that the screen offers, or answers the field that's open.
 pub fn Desk.explore(edit self, choice: u8) {
   if @app.dialog is some(:form(_)) and choice < 230 {
-    _ = @press("\x15{answers[choice % answers.size]}\r")
+    _ = @press(clear + answers[choice % answers.size] + enter)
     return
   }
 

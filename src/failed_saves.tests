@@ -1,7 +1,8 @@
 // Changes that the disk fails to save, and what they leave in the file.
 import system { FakeDisk }
-import ./desks { Desk, down, right, shows }
+import ./desks { Desk, shows }
 import ./fixtures { cream_book }
+import ./keyboard { down, enter, recipe_box, right }
 import ./store
 
 with Fs, Disk, FileInfo, FileControl = FakeDisk.new()
@@ -11,9 +12,10 @@ test "a change that can't be saved isn't made, and can be tried again" {
   store.save(".", cream_book())
   Fs.free_bytes = 0
   expect shows(desk.press("dy"), "Not saved:")
-  expect shows(desk.press("aLotion\r\r"), "Not saved") and desk.app.catalog.book == cream_book()
+  expect shows(desk.press("a" + recipe_box(name: "Lotion")), "Not saved")
+    and desk.app.catalog.book == cream_book()
   Fs.free_bytes = 1 << 20
-  _ = desk.press("\r\r")
+  _ = desk.press(recipe_box())
   expect store.load(".").book.recipes.size == 2
 }
 
@@ -27,7 +29,7 @@ test "a deletion that's shown as not saved isn't there at the next start" {
 
 test "wherever the disk fails, the next start has what's shown, or the form says that it may not" {
   var desk = Desk(cream_book())
-  _ = desk.press("3aOil\r")
+  _ = desk.press("3aOil{enter}")
   (first, second) = (each(0..8), each(0..8))
   faults = each(0..3)
   match faults {
@@ -36,7 +38,7 @@ test "wherever the disk fails, the next start has what's shown, or the form says
     else => Fs.syncs_before_failure = first
   }
 
-  screen = desk.press(each("aWax\r", "dy", "u"))
+  screen = desk.press(each("aWax{enter}", "dy", "u"))
   Disk.restart(second)
   expect store.load(".").book == desk.app.catalog.book
     or (faults > 0 and shows(screen, "may be in the file"))
@@ -48,6 +50,6 @@ test "what a failed save left in the file is no obstacle to the next" {
   expect shows(desk.press("dy"), "may be in the file") and store.load(".").book.recipes.is_empty()
   expect shows(desk.press("4dy"), "may be in the file")
   Fs.syncs_before_failure = none
-  _ = desk.press("3aOil\r")
+  _ = desk.press("3aOil{enter}")
   expect desk.app.dialog is none and store.load(".").book == desk.app.catalog.book
 }

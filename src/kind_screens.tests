@@ -2,22 +2,26 @@
 import io
 import system { FakeDisk }
 import ./books { Book }
-import ./desks { Desk, down, escape, home, right, shows }
+import ./desks { Desk, shows }
 import ./fixtures { cream_book, ingredient_of, market_of, named, recipe_of }
+import ./keyboard { clear, down, enter, escape, home, limit_box, recipe_box, right, row_box }
 import ./store
 
 with Fs, Disk, FileInfo, FileControl = FakeDisk.new()
 
 test "a recipe's kind is saved, and follows its name everywhere but in its file's" {
   var desk = Desk(cream_book())
-  expect shows(desk.press("e\rrinse\r"), "Type leave-on or rinse-off, or leave it blank.")
+  expect shows(
+    desk.press("e" + recipe_box(kind: "rinse")),
+    "Type leave-on or rinse-off, or leave it blank.",
+  )
   expect desk.app.catalog.book == cream_book()
-  expect shows(desk.press("-OFF\r"), "╭ Cream (rinse-off)")
+  expect shows(desk.press("-OFF{enter}"), "╭ Cream (rinse-off)")
   expect store.load(".").book.recipes[0].kind == :rinse_off
   expect shows(desk.press("5x"), "EU: Cream (rinse-off)")
   expect io.read_text("./labels/Cream.txt").starts_with("Ingredient labels for Cream (rinse-off)\n")
   expect shows(desk.press("1{right}dy5"), "No label for Cream (rinse-off).")
-  _ = desk.press("u1e\r\x15\r")
+  _ = desk.press("u1e" + recipe_box(kind: clear))
   expect store.load(".").book == cream_book()
 }
 
@@ -41,12 +45,18 @@ fn cleanser_desk(rows: Str) -> Desk {
 }
 
 // Gives the recipe this kind, and returns its Labels screen.
-fn labels_as(edit desk: Desk, kind: Str) -> Text { desk.press("1e\r\x15{kind}\r5") }
+fn labels_as(edit desk: Desk, kind: Str) -> Text {
+  desk.press("1e" + recipe_box(kind: "{clear}{kind}") + "5")
+}
 
 test "a cleanser is held to the rows for its kind" {
   var desk = cleanser_desk("")
-  screen =
-    desk.press("4{right}aSalicylic Acid\r2\r\rleave-on\r\raSalicylic Acid\r3\r\rrinse-off\r\r")
+  screen = desk.press(
+    "4{right}a"
+      + row_box(name: "Salicylic Acid", limit: "2", only_for: "leave-on")
+      + "a"
+      + row_box(name: "Salicylic Acid", limit: "3", only_for: "rinse-off")
+  )
   expect shows(screen, "Salicylic Acid 2 leave-on │")
     and shows(screen, "Salicylic Acid 3 rinse-off │")
 
@@ -62,14 +72,16 @@ test "a cleanser is held to the rows for its kind" {
   for kind in ["leave-on", ""] { expect shows(labels_as(edit desk, kind), "2.5 UNCHECKED") }
 
   expect shows(desk.press("{down}e"), "New row for EU")
-  _ = desk.press("2.4\r\r\r\r")
+  _ = desk.press(limit_box(limit: "2.4"))
   for kind in ["leave-on", "rinse-off", ""] {
     expect shows(labels_as(edit desk, kind), "2.5 OVER 2.4%")
   }
 
-  _ = desk.press("4{right}aBHA\r4\r\rrinse\r\r")
+  _ = desk.press("4{right}a" + row_box(name: "BHA", limit: "4", only_for: "rinse"))
   expect desk.message() == "Type leave-on or rinse-off, or leave it blank."
-  _ = desk.press("-off\r\r")
+
+  // The focus is back in "Only for", which is the last field but one.
+  _ = desk.press("-off{enter}{enter}")
   expect desk.message() == "EU already has a row for Salicylic Acid (rinse-off). Edit that one."
   expect store.load(".").book.markets
     == [market_of("EU", "Water: free; Salicylic Acid: 3:: rinse-off; Salicylic Acid: 2.4")]

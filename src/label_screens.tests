@@ -1,8 +1,9 @@
 // The Labels screen: a market's list, its checks and their sources, and setting a limit from it.
 import system { FakeDisk }
 import ./books { Book }
-import ./desks { Desk, down, home, right, shows }
+import ./desks { Desk, shows }
 import ./fixtures { blend_of, book_with_markets, cream_book, market_of, recipe_of }
+import ./keyboard { clear, down, home, limit_box, right }
 import ./store
 import ./styles
 
@@ -31,7 +32,7 @@ test "only what passed has the color of a pass" {
   expect desk.style_of("DO NOT USE") == styles.danger and desk.style_of("OVER") == styles.danger
   expect desk.style_of("UNCHECKED") == styles.attention
   expect desk.style_of("Aqua reaches") == styles.passed
-  _ = desk.press("{down}{down}e\x152\r\r\r\r")
+  _ = desk.press("{down}{down}e" + limit_box(limit: "{clear}2"))
   expect desk.style_of("NOT FULLY CHECKED") == styles.attention
   _ = desk.press(right)
   expect desk.style_of("All ingredients checked") == styles.passed
@@ -98,15 +99,18 @@ test "the selected market is named, with or without a label, whatever else wants
 test "a blank limit is filled in from the label, in the selected market's own row" {
   markets = [market_of("EU", "Water:"), market_of("Korea", "Glycerin:; Aqua:: 물")]
   var desk = Desk(Book { ..cream_book(), markets })
-  _ = desk.press("5{right}e90\r\r\r\r")
+  _ = desk.press("5{right}e" + limit_box(limit: "90"))
   expect store.load(".").book.markets
     == [market_of("EU", "Water:"), market_of("Korea", "Glycerin:; Aqua: 90: 물")]
 }
 
 test "a limit is set from the label, which then follows it" {
   var desk = Desk(cream_book())
-  expect shows(desk.press("5e\x151.13\r\r\r\r"), "NOT FULLY CHECKED: 1 unchecked")
-  expect shows(desk.press("{down}efree\rGreen Tea\r\r\r"), "All ingredients checked")
+  expect shows(desk.press("5e" + limit_box(limit: "{clear}1.13")), "NOT FULLY CHECKED: 1 unchecked")
+  expect shows(
+    desk.press("{down}e" + limit_box(limit: "free", label_name: "Green Tea")),
+    "All ingredients checked",
+  )
   expect shows(desk.press(""), "Phenoxyethanol, Green Tea")
 }
 
@@ -118,7 +122,7 @@ test "of several rows for an ingredient, the label opens the one that decided" {
 test "a label name that an earlier row would override is refused, and that row is named" {
   book = Book { ..cream_book(), markets: [market_of("EU", "Water: free: Aqua; Aqua: 85")] }
   var desk = Desk(book)
-  screen = desk.press("5e\rEau\r\r\r")
+  screen = desk.press("5e" + limit_box(label_name: "Eau"))
   expect desk.app.catalog.book == book
   expect shows(screen, "EU prints Aqua, from its earlier row for Water.")
 }

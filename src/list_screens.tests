@@ -2,8 +2,9 @@
 import system { FakeDisk }
 import ./app
 import ./books { Book }
-import ./desks { Desk, down, left, right, shows }
+import ./desks { Desk, shows }
 import ./fixtures { blend_of, cream_book, recipe_of }
+import ./keyboard { clear, down, enter, left, right }
 
 with Fs, Disk, FileInfo, FileControl = FakeDisk.new()
 
@@ -43,11 +44,11 @@ test "an empty workbook says so" {
 
 test "/ finds the next match by any name, and goes round" {
   var desk = Desk(cream_book())
-  _ = desk.press("3/페녹시\r")
+  _ = desk.press("3/페녹시{enter}")
   expect desk.app.cursor().record == 2
-  _ = desk.press("4{right}/\r")
+  _ = desk.press("4{right}/{enter}")
   expect desk.app.cursor().row == 2
-  _ = desk.press("/\x15aqua\r")
+  _ = desk.press("/{clear}aqua{enter}")
   expect desk.app.cursor().row == 0
-  expect shows(desk.press("/x\r"), "Nothing here matches aquax.")
+  expect shows(desk.press("/x{enter}"), "Nothing here matches aquax.")
 }

@@ -4,8 +4,9 @@ import system { FakeDisk }
 import extra/term_ui as ui
 import extra/tui
 import ./books { Book }
-import ./desks { Desk, down, home, right, shows }
+import ./desks { Desk, shows }
 import ./fixtures { cream_book, ingredient_of, market_of, named }
+import ./keyboard { down, home, right, row_box }
 import ./markets { Market }
 
 with Fs, Disk, FileInfo, FileControl = FakeDisk.new()
@@ -35,7 +36,7 @@ test "three citrus oils read differently, and the selected one is named in full"
     .map(line => Text(line.cut_text("││").1 else ""))
   expect Set.of(rows).size == 3
 
-  for keys in ["", "{home}e\r\rNeroli Oil\r\r\r"] {
+  for keys in ["", "{home}e" + row_box(label_name: "Neroli Oil")] {
     _ = desk.press(keys)
     for at, oil in oils { expect desk.press(home + down.repeat(at)).contains(oil) }
   }

@@ -3,8 +3,9 @@ import random
 import system { FakeDisk }
 import unicode
 import ./books { Book }
-import ./desks { Desk, left, right, shows }
+import ./desks { Desk, shows }
 import ./fixtures { book_with_markets, cream_book, market_of, sample_book }
+import ./keyboard { left, right }
 import ./markets { Market }
 
 with Fs, Disk, FileInfo, FileControl = FakeDisk.new()

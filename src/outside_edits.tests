@@ -5,8 +5,9 @@ import random { Rng }
 import system { FakeDisk }
 import ./app { App }
 import ./books { Book }
-import ./desks { Desk, escape, left, right, shows, workbook_file }
+import ./desks { Desk, shows, workbook_file }
 import ./fixtures { catalog_of, cream_book, ingredient_of, market_of, named, sample_book }
+import ./keyboard { enter, escape, left, right }
 import ./store
 
 with Fs, Disk, FileInfo, FileControl = FakeDisk.new()
@@ -18,26 +19,26 @@ test "a ban that's added in an editor isn't wiped by the next change" {
   var desk = Desk.on_file(sample_book()), edited = sample_book()
   edited.markets[2].rules += market_of("US", "Niacinamide: banned").rules
   io.save(workbook_file, json.encode(edited))
-  screen = desk.press("3aUrea\r")
+  screen = desk.press("3aUrea{enter}")
   expect io.read_text(workbook_file) == json.encode(edited)
   expect desk.message() == changed_outside and shows(screen, "was changed outside the form.")
   expect desk.app.catalog.book == sample_book()
 
   desk = Desk(store.load(".").book)
   expect shows(desk.press("5{right}{right}"), "Niacinamide 2 BANNED")
-  _ = desk.press("3aUrea\r")
+  _ = desk.press("3aUrea{enter}")
   edited.ingredients.push(ingredient_of("Urea"))
   expect store.load(".").book == edited
 }
 
 test "a damaged file stops changes and undo, until the workbook is put back in any layout" {
   var desk = Desk.on_file(sample_book())
-  _ = desk.press("3aUrea\r")
+  _ = desk.press("3aUrea{enter}")
   (kept, damaged) = (io.read_text(workbook_file), `{"recipes": [`)
   io.save(workbook_file, damaged)
   screen = desk.press("u")
   expect io.read_text(workbook_file) == damaged and shows(screen, changed_outside)
-  _ = desk.press("aTalc\r")
+  _ = desk.press("aTalc{enter}")
   expect io.read_text(workbook_file) == damaged and desk.message() == changed_outside
 
   _ = desk.press(escape)
@@ -48,10 +49,10 @@ test "a damaged file stops changes and undo, until the workbook is put back in a
 
 test "a file that can't be read isn't saved over" {
   var desk = Desk.on_file(cream_book())
-  _ = desk.press("3aOil\r")
+  _ = desk.press("3aOil{enter}")
   (before, book) = (io.read_text(workbook_file), copy desk.app.catalog.book)
   Fs.failing_calls = [0]
-  _ = desk.press(each("aWax\r", "dy", "u"))
+  _ = desk.press(each("aWax{enter}", "dy", "u"))
   expect desk.message().starts_with("Not saved: ") and desk.message() != changed_outside
   expect io.read_text(workbook_file) == before and desk.app.catalog.book == book
 }

@@ -6,6 +6,7 @@ import unicode
 import extra/tui
 import ./desks { Desk, shows }
 import ./fixtures { catalog_of, cream_book, group_of, sample_book }
+import ./keyboard { clear, end, enter }
 import ./random_books
 import ./reports
 
@@ -14,7 +15,7 @@ with Fs, Disk, FileInfo, FileControl = FakeDisk.new()
 test "the whole sheet and all of an ingredient's sources can be read" {
   var desk = Desk(cream_book())
   expect shows(desk.press("5v"), "== EU ==")
-  expect shows(desk.press("\x1b[F"), "정제수, 글리세린")
+  expect shows(desk.press(end), "정제수, 글리세린")
   expect shows(desk.press("qs"), "Sources of Phenoxyethanol")
 }
 
@@ -56,7 +57,7 @@ fn first_table(screen: Str) -> List<List<Text>> {
 test "under v, a long name continues in its own column" {
   long = "Hydroxyethyl Acrylate/Sodium Acryloyldimethyl Taurate Copolymer"
   var desk = Desk(sample_book())
-  rows = first_table(desk.press("3/Squalane\re\x15{long}\r5v"))
+  rows = first_table(desk.press("3/Squalane{enter}e{clear}{long}{enter}5v"))
   expect rows.first() == ["1", "Aqua", "73.84-75.1", "ok, free"]
   expect rows[3] == ["4", long.replace(" ", ""), "4", "ok, free"]
 

@@ -2,8 +2,12 @@
 import io
 import system { FakeDisk }
 import ./books { Book }
-import ./desks { Desk, down, end, escape, home, right, shows }
+import ./desks { Desk, shows }
 import ./fixtures { blend_of, group_of, ingredient_of, market_of, recipe_of }
+import ./keyboard {
+  clear, down, end, enter, escape, home, limit_box, line_box, member_box, recipe_box, right,
+  row_box,
+}
 import ./store
 
 with Fs, Disk, FileInfo, FileControl = FakeDisk.new()
@@ -30,15 +34,16 @@ fn rose_book() -> Book {
 
 test "a threshold is entered from the label, in the row for the recipe's kind" {
   var desk = Desk.on_file(rose_book()), expected = rose_book()
-  form = desk.press("5{down}{down}e\r\r\r")
+  form = desk.press("5{down}{down}e{enter.repeat(3)}")
+  expect desk.session.focused_name() == "list_above"
   expect shows(form, "Ingredient Linalool") and shows(form, "Only for leave-on")
   expect shows(form, "List above % 0.001")
   for typed in ["0", "1.5", "free", "0,001"] {
-    expect shows(desk.press("\x15{typed}\r"), "Type a percentage above 0 and up to 1,")
+    expect shows(desk.press("{clear}{typed}{enter}"), "Type a percentage above 0 and up to 1,")
     expect store.load(".").book == expected
   }
 
-  raised = desk.press("\x150.0025\r")
+  raised = desk.press("{clear}0.0025{enter}")
   expect shows(raised, "3 not listed") and not shows(raised, "Linalool")
   expected.markets[0].rules[3].list_above = 0.0025
   expect store.load(".").book == expected
@@ -50,7 +55,12 @@ const refused_for_borates = "Borates is a group, which is never printed, so it t
 
 test "a new row for a group takes no threshold" {
   var desk = Desk(rose_book())
-  _ = desk.press("6aBorates\raBoric Acid\r\rn4{right}aBorates\r5\r\r\r0.01\r")
+  _ = desk.press(
+    "6aBorates{enter}a"
+      + member_box(name: "Boric Acid")
+      + "n4{right}a"
+      + row_box(name: "Borates", limit: "5", list_above: "0.01")
+  )
   expect desk.message() == refused_for_borates
   expect store.load(".").book.markets == rose_book().markets
 }
@@ -61,14 +71,14 @@ test "a group's row may keep or lose a threshold that it had, but can't get anot
     markets: [market_of("EU", "Borates: 5::: 0.1; Citral: free:: leave-on: 0.1")],
   })
 
-  _ = desk.press("4{right}e\r0\r\r\r\r")
+  _ = desk.press("4{right}e" + row_box(limit: "0"))
   expect store.load(".").book.markets[0].rules[..1] == market_of("EU", "Borates: 50::: 0.1").rules
-  _ = desk.press("e\r\r\r\r5\r")
+  _ = desk.press("e" + row_box(list_above: "5"))
   expect desk.message() == refused_for_borates
-  _ = desk.press("{escape}")
-  _ = desk.press("e\r\r\r\r\x15\r")
+  _ = desk.press(escape)
+  _ = desk.press("e" + row_box(list_above: clear))
   expect store.load(".").book.markets[0].rules[0].list_above is none
-  _ = desk.press("{end}e\x15Borates\r\r\r\r\r")
+  _ = desk.press("{end}e" + row_box(name: "{clear}Borates"))
   expect desk.message() == refused_for_borates
 }
 
@@ -140,37 +150,49 @@ test "EU records what it leaves off and US leaves nothing off, after a new start
 test "a threshold applies when its row does, and a recipe with no kind needs one as both" {
   var desk = Desk(rose_book())
   expect eu_list(edit desk) == "Water, Parfum, Linalool, Tocopherol"
-  _ = desk.press("1e\r\x15rinse-off\r")
+  _ = desk.press("1e" + recipe_box(kind: "{clear}rinse-off"))
   expect eu_list(edit desk) == "Water, Parfum, Tocopherol"
   expect sheet_for(edit desk, "EU")
     .ends_with("\nNot listed: Linalool 0.0025%, Citral 0.001%, Geraniol 0.00025%\n")
-  _ = desk.press("1e\r\x15\r")
+  _ = desk.press("1e" + recipe_box(kind: clear))
   expect eu_list(edit desk) == "Water, Parfum, Linalool, Tocopherol"
   expect sheet_for(edit desk, "EU").ends_with("\nNot listed: Citral 0.001%, Geraniol 0.00025%\n")
-  _ = desk.press("4{right}{end}e\r\r\r\r\x15\r")
+  _ = desk.press("4{right}{end}e" + row_box(list_above: clear))
   expect eu_list(edit desk) == "Water, Parfum, Linalool, Tocopherol, Geraniol"
 }
 
 test "a billionth more under another name puts an ingredient on the list" {
   var desk = Desk(rose_book())
-  _ = desk.press("{right}aLemonal\r0.000000001\roCitral\r{home}e\r\x15qs\r")
+  _ = desk.press(
+    "{right}a"
+      + line_box(name: "Lemonal", percent: "0.000000001")
+      + "oCitral{enter}{home}e"
+      + line_box(percent: "{clear}qs")
+  )
   expect eu_list(edit desk) == "Water, Parfum, Linalool, Citral, Tocopherol"
   expect shows(desk.press(""), "4 Citral 0.001000001 ok, free")
 }
 
 test "a threshold is compared with the top of a range" {
   var desk = Desk(rose_book())
-  _ = desk.press("2{right}e\r\x1598-99\r{end}e\r\x15<0.5\r")
+  _ = desk.press(
+    "2{right}e" + line_box(percent: "{clear}98-99") + "{end}e" + line_box(percent: "{clear}<0.5")
+  )
   expect eu_list(edit desk) == "Water, Parfum, Linalool, Tocopherol, Geraniol"
   expect shows(desk.press(""), "5 Geraniol 0-0.00125 ok, free")
-  _ = desk.press("2{right}e\r\x15<0.4\r")
+  _ = desk.press("2{right}e" + line_box(percent: "{clear}<0.4"))
   expect sheet_for(edit desk, "EU").ends_with("\nNot listed: Citral 0.001%, Geraniol 0.001%\n")
   expect eu_list(edit desk) == "Water, Parfum, Linalool, Tocopherol"
 }
 
 test "what's left off is still reported and traced if it's over or unchecked" {
   var desk = Desk(rose_book())
-  _ = desk.press("4{right}/Citral\re\r\x15\r\r\r\r/\x15Geraniol\re\r\x15banned\r\r\r\r")
+  _ = desk.press(
+    "4{right}/Citral{enter}e"
+      + row_box(limit: clear)
+      + "/{clear}Geraniol{enter}e"
+      + row_box(limit: "{clear}banned")
+  )
   expect eu_list(edit desk) == "Water, Parfum, Linalool, Tocopherol"
   (sheet, screen) = (sheet_for(edit desk, "EU"), desk.press("5"))
   expect shows(screen, "✗ EU")
@@ -183,7 +205,7 @@ test "what's left off is still reported and traced if it's over or unchecked" {
     expect shows(screen, text) and shows(sheet, text)
   }
 
-  expect shows(desk.press("e\x15free\r\r\r\r"), "NOT FULLY CHECKED: 1 unchecked")
+  expect shows(desk.press("e" + limit_box(limit: "{clear}free")), "NOT FULLY CHECKED: 1 unchecked")
 }
 
 test "what's left off counts toward its group, whose own threshold is ignored" {
@@ -212,7 +234,8 @@ test "a list that's too long for the screen doesn't hide the count" {
 
 test "a label that has every ingredient left off can be shown and exported" {
   var desk = crowded_desk(100)
-  expect shows(desk.press("5{down}se\r"), "All ingredients checked") and desk.app.dialog is none
+  expect shows(desk.press("5{down}se{enter}"), "All ingredients checked")
+    and desk.app.dialog is none
   expect sheet_for(edit desk, "EU").lines()[2] == ""
   expect shows(desk.press(""), "100 not listed")
   expect shows(desk.press("v{down.repeat(40)}"), " 99 1%")

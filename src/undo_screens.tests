@@ -2,15 +2,19 @@
 import io
 import system { FakeDisk }
 import ./books { Book }
-import ./desks { Desk, ctrl_r, down, escape, right, shows, workbook_file }
+import ./desks { Desk, shows, workbook_file }
 import ./fixtures { cream_book, group_of, ingredient_of, market_of, recipe_of }
+import ./keyboard {
+  blend_box, clear, ctrl_r, down, enter, escape, limit_box, line_box, member_box, recipe_box, right,
+  row_box,
+}
 import ./store
 
 with Fs, Disk, FileInfo, FileControl = FakeDisk.new()
 
 test "u undoes changes one by one, in the file too" {
   var desk = Desk(cream_book())
-  _ = desk.press("3mGlycerin\r1dyu")
+  _ = desk.press("3mGlycerin{enter}1dyu")
   expect desk.app.catalog.book.recipes.size == 1 and desk.app.catalog.book.ingredients.size == 3
   _ = desk.press("uu")
   expect desk.app.catalog.book == cream_book() and store.load(".").book == cream_book()
@@ -33,7 +37,7 @@ fn banned_desk() -> Desk {
     markets: [market_of("EU", "Water: free; Niacinamide: free")],
   })
 
-  expect shows(desk.press("4{right}{down}e\r\x15banned\r\r\r\r5"), "✗ EU")
+  expect shows(desk.press("4{right}{down}e" + row_box(limit: "{clear}banned") + "5"), "✗ EU")
   desk
 }
 
@@ -54,7 +58,7 @@ test "Ctrl-R brings a ban back once, but not after a new change or over an outsi
     expect io.read_text(workbook_file) == banned and banned.contains("banned")
   }
 
-  expect not shows(desk.press("u4aUS\r"), "undone")
+  expect not shows(desk.press("u4aUS{enter}"), "undone")
   with_us = io.read_text(workbook_file)
   expect not shows(desk.press(ctrl_r), "redo") and io.read_text(workbook_file) == with_us
 
@@ -69,7 +73,7 @@ test "a box, a message or a refused change leaves the notice, and the redo" {
   var desk = banned_desk()
   _ = desk.press("u")
   Fs.free_bytes = 0
-  _ = desk.press(each("v", "1a", "x", "3/zinc\r", "3dy", "1dy", ctrl_r))
+  _ = desk.press(each("v", "1a", "x", "3/zinc{enter}", "3dy", "1dy", ctrl_r))
   Fs.free_bytes = 1 << 20
   expect shows(desk.press(escape), "{ban} was undone.")
   expect shows(desk.press("5{ctrl_r}"), "✗ EU")
@@ -83,7 +87,7 @@ test "Ctrl-R does nothing in a box" {
 
 test "all 50 undos can be redone, and undone again" {
   var desk = Desk(Book {})
-  for number in 0..52 { _ = desk.press("3aI{number}\r") }
+  for number in 0..52 { _ = desk.press("3aI{number}{enter}") }
   for (key, count) in [("u", 2), (ctrl_r, 52), ("u", 2)] {
     _ = desk.press(key.repeat(52))
     expect desk.app.catalog.book.ingredients.size == count
@@ -101,40 +105,58 @@ fn book_to_change() -> Book {
 
 // The keys for every kind of change, and what it's called.
 const every_change: List<(Text, Text)> = [
-  ("1aMilk\r\r", "Adding the recipe Milk"),
-  ("1e\rleave-on\r", "The change to the recipe Cream"),
-  ("1e\x15Milk\r\r", "Changing the recipe Cream to Milk"),
+  ("1a" + recipe_box(name: "Milk"), "Adding the recipe Milk"),
+  ("1e" + recipe_box(kind: "leave-on"), "The change to the recipe Cream"),
+  ("1e" + recipe_box(name: "{clear}Milk"), "Changing the recipe Cream to Milk"),
   ("1dy", "Deleting the recipe Cream"),
-  ("1{right}aUrea\r1\r", "Adding the line Urea in the recipe Cream"),
-  ("1{right}{down}e\r0\r", "The change to the line Glycerin in the recipe Cream"),
+  ("1{right}a" + line_box(name: "Urea", percent: "1"), "Adding the line Urea in the recipe Cream"),
+  (
+    "1{right}{down}e" + line_box(percent: "0"),
+    "The change to the line Glycerin in the recipe Cream",
+  ),
   ("1{right}{down}dy", "Deleting the line Glycerin in the recipe Cream"),
   ("1{down}{right}in", "Adding the ingredient Oil"),
   ("1{down}{right}ib", "Adding the blend Oil"),
-  ("1{down}{right}ioAqua\r", "Adding the other name Oil for the ingredient Water"),
-  ("2aBase\r\r", "Adding the blend Base"),
-  ("2{down}e\rHanbit\r", "The change to the blend Tea Base"),
+  ("1{down}{right}ioAqua{enter}", "Adding the other name Oil for the ingredient Water"),
+  ("2a" + blend_box(name: "Base"), "Adding the blend Base"),
+  ("2{down}e" + blend_box(supplier: "Hanbit"), "The change to the blend Tea Base"),
   ("2{down}dy", "Deleting the blend Tea Base"),
-  ("2{down}{right}aUrea\r1\r", "Adding the line Urea in the blend Tea Base"),
-  ("2{down}{right}e\x15Urea\r\r", "Changing the line Aqua to Urea in the blend Tea Base"),
+  (
+    "2{down}{right}a" + line_box(name: "Urea", percent: "1"),
+    "Adding the line Urea in the blend Tea Base",
+  ),
+  (
+    "2{down}{right}e" + line_box(name: "{clear}Urea"),
+    "Changing the line Aqua to Urea in the blend Tea Base",
+  ),
   ("2{down}{right}dy", "Deleting the line Aqua in the blend Tea Base"),
-  ("3aOil\r", "Adding the ingredient Oil"),
-  ("3{down}e\x15Aqua\r", "Changing the ingredient Water to Aqua"),
+  ("3aOil{enter}", "Adding the ingredient Oil"),
+  ("3{down}e{clear}Aqua{enter}", "Changing the ingredient Water to Aqua"),
   ("3dy", "Deleting the ingredient Urea"),
-  ("3mAqua\r", "Merging the ingredient Urea into Water"),
-  ("3{right}a요소\r", "Adding the other name 요소 for the ingredient Urea"),
-  ("3{right}{down}e\x15E927\r", "Changing the other name E927b to E927 for the ingredient Urea"),
+  ("3mAqua{enter}", "Merging the ingredient Urea into Water"),
+  ("3{right}a요소{enter}", "Adding the other name 요소 for the ingredient Urea"),
+  (
+    "3{right}{down}e{clear}E927{enter}",
+    "Changing the other name E927b to E927 for the ingredient Urea",
+  ),
   ("3{right}{down}dy", "Deleting the other name E927b for the ingredient Urea"),
-  ("4aUS\r", "Adding the market US"),
-  ("4{down}e\x15한국\r", "Changing the market Korea to 한국"),
+  ("4aUS{enter}", "Adding the market US"),
+  ("4{down}e{clear}한국{enter}", "Changing the market Korea to 한국"),
   ("4{down}dy", "Deleting the market Korea"),
-  ("4{down}{right}aUrea\r5\r\r\r\r", "Adding the row Urea in the market Korea"),
+  (
+    "4{down}{right}a" + row_box(name: "Urea", limit: "5"),
+    "Adding the row Urea in the market Korea",
+  ),
   ("4{down}{right}dy", "Deleting the row Aqua in the market Korea"),
-  ("5e0\r\r\r\r", "The change to the row Phenoxyethanol in the market EU"),
-  ("6aMetals\r", "Adding the group Metals"),
-  ("6e\x15Diols\r", "Changing the group Glycols to Diols"),
+  ("5e" + limit_box(limit: "0"), "The change to the row Phenoxyethanol in the market EU"),
+  ("6aMetals{enter}", "Adding the group Metals"),
+  ("6e{clear}Diols{enter}", "Changing the group Glycols to Diols"),
   ("6dy", "Deleting the group Glycols"),
-  ("6{right}aUrea\r\r", "Adding the member Urea in the group Glycols"),
-  ("6{right}e\r.5\r", "The change to the member Glycerin in the group Glycols"),
+  ("6{right}a" + member_box(name: "Urea"), "Adding the member Urea in the group Glycols"),
+  (
+    "6{right}e" + member_box(counts_as: ".5"),
+    "The change to the member Glycerin in the group Glycols",
+  ),
   ("6{right}{down}dy", "Deleting the member Glycol in the group Glycols"),
 ]
 
@@ -154,7 +176,7 @@ test "any kind of change is undone and redone, and every screen says which" {
 
 test "whatever is pressed, an undo is shown until the next change" (choices: [u8; 60]) {
   var desk = Desk(book_to_change()), is_undone = false
-  _ = desk.press("3aOil\r4{right}dy6dy")
+  _ = desk.press("3aOil{enter}4{right}dy6dy")
   for choice in choices {
     undoable = desk.app.earlier.size
     desk.explore(choice)

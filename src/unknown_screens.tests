@@ -2,8 +2,11 @@
 import random
 import system { FakeDisk }
 import ./books { Book, Recipe }
-import ./desks { Desk, down, escape, left, right, shift_tab, shows }
+import ./desks { Desk, shows }
 import ./fixtures { cream_book, ingredient_of, market_of, named, parabens_book, recipe_of }
+import ./keyboard {
+  clear, down, enter, escape, left, line_box, member_box, right, row_box, shift_tab,
+}
 import ./random_books { random_book }
 import ./store
 
@@ -11,24 +14,30 @@ with Fs, Disk, FileInfo, FileControl = FakeDisk.new()
 
 test "a new name is asked about as soon as it's entered" {
   var desk = Desk(cream_book())
-  expect shows(desk.press("{right}aEau\r1\r"), "What is Eau?")
-  expect shows(desk.press("oGuard\r"), "No ingredient is called Guard.")
-  expect shows(desk.press("\x15aqua\r"), "Eau 1 = Water")
-  expect shows(desk.press("aOil Base\r2\rb"), "Oil Base 2 blend, incomplete")
-  _ = desk.press("aSqualane\r3\rn")
+  expect shows(desk.press("{right}a" + line_box(name: "Eau", percent: "1")), "What is Eau?")
+  expect shows(desk.press("oGuard{enter}"), "No ingredient is called Guard.")
+  expect shows(desk.press("{clear}aqua{enter}"), "Eau 1 = Water")
+  expect shows(
+    desk.press("a" + line_box(name: "Oil Base", percent: "2") + "b"),
+    "Oil Base 2 blend, incomplete",
+  )
+  _ = desk.press("a" + line_box(name: "Squalane", percent: "3") + "n")
   expect desk.app.catalog.book.ingredients.last() == ingredient_of("Squalane")
   expect shows(desk.press("2"), "Total 0%")
 }
 
 test "a name that was left for later is identified with i" {
   var desk = Desk(cream_book())
-  expect shows(desk.press("{right}aEau\r1\r{escape}"), "Eau 1 unknown name")
-  expect shows(desk.press("ioWater\r"), "Eau 1 = Water")
+  expect shows(
+    desk.press("{right}a" + line_box(name: "Eau", percent: "1") + escape),
+    "Eau 1 unknown name",
+  )
+  expect shows(desk.press("ioWater{enter}"), "Eau 1 = Water")
 }
 
 test "a misspelled member is asked about, and counted under Labels until it's identified" {
   var desk = Desk(parabens_book())
-  asked = desk.press("6{right}aMetylparaben\r\r")
+  asked = desk.press("6{right}a" + member_box(name: "Metylparaben"))
   expect shows(asked, "What is Metylparaben?") and not shows(asked, "a blend")
   _ = desk.press(escape)
   if each(false, true) { desk = Desk(store.load(".").book) }
@@ -41,7 +50,7 @@ test "a misspelled member is asked about, and counted under Labels until it's id
 
   again = desk.press("{left}6{right}{down}i")
   expect shows(again, "What is Metylparaben?") and not shows(again, "a blend")
-  known = desk.press("oMethylparaben\r5")
+  known = desk.press("oMethylparaben{enter}5")
   expect shows(known, "✗ EU") and shows(known, "Parabens 1 OVER 0.8%")
   expect not shows(known, "unknown name")
 }
@@ -53,15 +62,21 @@ test "a misspelled row is asked about, and counted under Labels until it's ident
     markets: [market_of("EU", "Water: free; Linalool: free::: 0.01")],
   })
 
-  expect shows(desk.press("4{right}aLinalol\rfree\r\rleave-on\r0.001\r"), "What is Linalol?")
+  expect shows(
+    desk.press(
+      "4{right}a"
+        + row_box(name: "Linalol", limit: "free", only_for: "leave-on", list_above: "0.001")
+    ),
+    "What is Linalol?",
+  )
   _ = desk.press(escape)
   for text in ["│Water │", "1 not listed", "1 unknown name: see 4 Markets"] {
     expect shows(desk.press("5"), text)
   }
 
-  _ = desk.press("4{right}aHydroquinone\rbanned\r\r\r\r{escape}")
+  _ = desk.press("4{right}a" + row_box(name: "Hydroquinone", limit: "banned") + escape)
   expect shows(desk.press("5"), "2 unknown names: see 4 Markets")
-  known = desk.press("4{right}/Linalol\rioLinalool\r5")
+  known = desk.press("4{right}/Linalol{enter}ioLinalool{enter}5")
   expect shows(known, "│Water, Linalool │") and shows(known, "1 unknown name: see 4 Markets")
 }
 
@@ -78,16 +93,16 @@ test "wherever a name is given, it's asked about exactly when it's unknown" {
   var book = Book { ..parabens_book(), blends: [fixtures.blend_of("Base", "Water 100")] }
   book.ingredients.push(ingredient_of("Glycerin"))
   var desk = Desk(book)
-  var screen = desk.press("{box}\x15{name}\r\x151")
+  var screen = desk.press("{box}{clear}{name}{enter}{clear}1")
   for _ in 0..5 {
-    if desk.app.dialog is some(:form(_)) { screen = desk.press("\r") }
+    if desk.app.dialog is some(:form(_)) { screen = desk.press(enter) }
   }
 
   expect store.load(".").book != book and shows(screen, "What is {name}?") == is_unknown
   if not is_unknown { return }
 
   expect shows(screen, "b a blend") == line_boxes.has(box)
-  _ = desk.press("oGlycerin\r")
+  _ = desk.press("oGlycerin{enter}")
   expect store.load(".").book.ingredients.last() == ingredient_of("Glycerin = Glycerol")
 }
 

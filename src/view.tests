@@ -1,8 +1,9 @@
 // What holds on every screen. Each screen and each feature has a file of its own.
 import system { FakeDisk }
 import ./books { Book }
-import ./desks { Desk, escape, right, shows }
+import ./desks { Desk, shows }
 import ./fixtures { cream_book, group_of, sample_book }
+import ./keyboard { enter, escape, right }
 import ./reports
 import ./store
 
@@ -33,5 +34,5 @@ test "whatever is pressed, the file and the labels match the workbook" (choices:
 test "a screen of any size can be drawn" (columns: u8, rows: u8) {
   var desk = Desk(cream_book())
   desk.session.resize((Int(columns), Int(rows)))
-  for keys in ["{right}aw", escape, "4", "6aA\r", "5", "v"] { _ = desk.press(keys) }
+  for keys in ["{right}aw", escape, "4", "6aA{enter}", "5", "v"] { _ = desk.press(keys) }
 }
