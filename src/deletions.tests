@@ -6,9 +6,10 @@ import ./books { Book }
 import ./changes { Change, Shelf }
 import ./desks { Desk, shows, workbook_file }
 import ./fixtures {
-  catalog_of, cream_book, group_of, ingredient_of, market_of, parabens_book, two_of_each_book,
+  catalog_of, cream_book, eu_parabens_book, group_of, ingredient_of, market_of, parabens_book,
+  two_of_each_book,
 }
-import ./keyboard { clear, down, end, left, member_box, right, row_box }
+import ./keyboard { clear, down, end, escape, left, member_box, right, row_box }
 import ./names { Name }
 import ./random_books { random_book }
 import ./store
@@ -20,6 +21,21 @@ test "a row is deleted only after y" {
   expect shows(desk.press("{right}{down}d"), "Delete the line Glycerin?")
   expect shows(desk.press("n"), "Total 100%")
   expect shows(desk.press("dy"), "Total 91%")
+}
+
+test "d says how many rows would go with a record, and n or Esc changes nothing" {
+  (screen, question) = each(
+    ("1", "Delete the recipe Cream, and its 3 lines?"),
+    ("3", "Delete the ingredient Methylparaben, and its 1 other name?"),
+    ("4", "Delete the market EU, and its 4 rows?"),
+    ("6", "Delete the group Parabens, and its 1 member?"),
+  )
+  var desk = Desk.on_file(eu_parabens_book())
+  expect shows(desk.press("{screen}d"), question)
+  after = desk.press(each("n", escape))
+  expect desk.app.dialog is none and not shows(after, "undo")
+  expect desk.app.catalog.book == eu_parabens_book() and store.load(".").book == eu_parabens_book()
+  expect desk.press("u") == after
 }
 
 test "d deletes the selected record or row, and nothing else" {

@@ -159,6 +159,12 @@ pub fn parabens_book() -> Book {
   }
 }
 
+pub fn eu_parabens_book() -> Book {
+  var book = parabens_book()
+  book.markets.truncate(1)
+  book
+}
+
 const sample: [u8] = embed "../sample/workbook.json"
 
 pub fn sample_book() -> Book {

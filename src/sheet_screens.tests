@@ -5,8 +5,8 @@ import system { FakeDisk }
 import unicode
 import extra/tui
 import ./desks { Desk, shows }
-import ./fixtures { catalog_of, cream_book, group_of, sample_book }
-import ./keyboard { clear, end, enter }
+import ./fixtures { catalog_of, cream_book, eu_parabens_book, group_of, sample_book }
+import ./keyboard { clear, end, enter, recipe_box, right }
 import ./random_books
 import ./reports
 
@@ -121,6 +121,20 @@ test "x exports the sheet, whatever the recipe is called" {
   var desk = Desk(book)
   expect shows(desk.press("5x"), "Exported to labels/{file}")
   expect io.read_text("./labels/{file}") == reports.build(catalog_of(book), book.recipes[0]).sheet()
+}
+
+test "an exported sheet stays as it is when its recipe is renamed, or loses its labels" {
+  var desk = Desk(eu_parabens_book())
+  _ = desk.press("5x")
+  cream = io.read_text("./labels/Cream.txt")
+  _ = desk.press("1e" + recipe_box(name: "{clear}Milk") + "5x")
+  milk = io.read_text("./labels/Milk.txt")
+  expect milk == cream.replace("Cream", "Milk") and io.read_text("./labels/Cream.txt") == cream
+
+  blocked = desk.press("1{right}dy5")
+  expect shows(blocked, "No label for Milk. The recipe totals 1%, and must total exactly 100%.")
+  expect desk.press("x") == blocked
+  expect io.read_text("./labels/Cream.txt") == cream and io.read_text("./labels/Milk.txt") == milk
 }
 
 test "an export that fails says so" {

@@ -3,7 +3,7 @@ import io
 import system { FakeDisk }
 import ./books { Book }
 import ./desks { Desk, shows, workbook_file }
-import ./fixtures { cream_book, group_of, ingredient_of, market_of, recipe_of }
+import ./fixtures { cream_book, eu_parabens_book, group_of, ingredient_of, market_of, recipe_of }
 import ./keyboard {
   blend_box, clear, ctrl_r, down, enter, escape, limit_box, line_box, member_box, recipe_box, right,
   row_box,
@@ -47,6 +47,29 @@ test "an undo by a stray u is still on the screen after the next keys" {
   var desk = banned_desk()
   screen = desk.press("1Butyl5")
   expect shows(screen, "✓ EU") and shows(screen, "{ban} was undone.")
+}
+
+test "two stray undos are redone one by one, and redo is offered until both are back" {
+  var desk = Desk(eu_parabens_book())
+  _ = desk.press("3aUrea{enter}aTalc{enter}")
+  expect shows(desk.press("Sulfur"), "Adding the ingredient Urea was undone.")
+  expect store.load(".").book == eu_parabens_book()
+
+  expect shows(desk.press(ctrl_r), "ctrl+r redo")
+  expect store.load(".").book.ingredients[3..] == [ingredient_of("Urea")]
+
+  screen = desk.press(ctrl_r)
+  expect shows(screen, "Adding the ingredient Talc was redone.") and not shows(screen, "ctrl+r")
+  expect store.load(".").book.ingredients[3..] == [ingredient_of("Urea"), ingredient_of("Talc")]
+}
+
+test "a box that's saved just as it was is a change, which leaves nothing to redo" {
+  var desk = Desk(eu_parabens_book())
+  _ = desk.press("3aUrea{enter}u")
+  expect not shows(desk.press("1e" + recipe_box()), "undone")
+  _ = desk.press(ctrl_r)
+  expect store.load(".").book == eu_parabens_book()
+  expect shows(desk.press("u"), "The change to the recipe Cream was undone.")
 }
 
 test "Ctrl-R brings a ban back once, but not after a new change or over an outside edit" {

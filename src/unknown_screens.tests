@@ -3,9 +3,11 @@ import random
 import system { FakeDisk }
 import ./books { Book, Recipe }
 import ./desks { Desk, shows }
-import ./fixtures { cream_book, ingredient_of, market_of, named, parabens_book, recipe_of }
+import ./fixtures {
+  cream_book, eu_parabens_book, ingredient_of, market_of, named, parabens_book, recipe_of,
+}
 import ./keyboard {
-  clear, down, enter, escape, left, line_box, member_box, right, row_box, shift_tab,
+  clear, down, enter, escape, left, limit_box, line_box, member_box, right, row_box, shift_tab,
 }
 import ./random_books { random_book }
 import ./store
@@ -78,6 +80,36 @@ test "a misspelled row is asked about, and counted under Labels until it's ident
   expect shows(desk.press("5"), "2 unknown names: see 4 Markets")
   known = desk.press("4{right}/Linalol{enter}ioLinalool{enter}5")
   expect shows(known, "│Water, Linalool │") and shows(known, "1 unknown name: see 4 Markets")
+}
+
+test "a name that's on two rows counts twice, even where there's no label" {
+  var desk = Desk(eu_parabens_book())
+  for kind in ["leave-on", "rinse-off"] {
+    _ = desk.press("4{right}a" + row_box(name: "Linalol", limit: "free", only_for: kind) + escape)
+  }
+
+  _ = desk.press("6{right}a" + member_box(name: "Metylparaben") + escape)
+  count = "3 unknown names: see 4 Markets and 6 Groups (Parabens)"
+  passed = desk.press("5")
+  expect shows(passed, "✓ EU") and shows(passed, count)
+
+  refused = desk.press("e" + limit_box(label_name: "Ethylparaben"))
+  expect shows(refused, "✗ EU") and shows(refused, "would both be printed as Ethylparaben")
+  expect shows(refused, count)
+}
+
+test "a new name that's said to be a blend needs its breakdown, and takes no limit" {
+  var desk = Desk(eu_parabens_book())
+  full = desk.press("{right}a" + line_box(name: "Oil Base", percent: "qs"))
+  expect shows(full, "The other lines already make 100% or more.")
+
+  added = desk.press("{clear}0.5{enter}b")
+  expect shows(added, "Total 100.5%, which is 0.5 over 100%")
+  expect shows(added, "Enter the breakdown of Oil Base under 2 Blends.")
+
+  _ = desk.press("4{right}a" + row_box(name: "Oil Base", limit: "free"))
+  expect desk.message()
+    == "Oil Base can't be both a blend and a row for EU. Limits are for ingredients."
 }
 
 // The keys that open each box in which a line, a row or a member is given its name.
