@@ -92,7 +92,7 @@ pub proof fn tally_is_exact(
   recipe: Recipe,
   group: Group,
 ) {
-  spec places = 11 * (formula.nodes.size + 1)
+  spec places = formula.group_places()
 
   require formula.is_unpacking_of(catalog.book, recipe), formula.are_totals(totals)
   require adds_up(tally, catalog, group, totals)
@@ -111,7 +111,7 @@ pub proof fn is_absent_without_member(
   recipe: Recipe,
   group: Group,
 ) {
-  spec places = 11 * (formula.nodes.size + 1)
+  spec places = formula.group_places()
 
   require formula.is_unpacking_of(catalog.book, recipe), formula.are_totals(totals)
   require not has_member_in(catalog, group, totals)
@@ -130,7 +130,7 @@ proof fn end_is_exact(
   group: Group,
   end: End,
 ) {
-  spec places = 11 * (formula.nodes.size + 1)
+  spec places = formula.group_places()
 
   require formula.is_unpacking_of(catalog.book, recipe), formula.are_totals(totals)
 

@@ -104,7 +104,7 @@ proof fn passed_is_allowed(
   recipe: Recipe,
   market: Market,
 ) {
-  spec places = 11 * (formula.nodes.size + 1)
+  spec places = formula.group_places()
 
   require formula.is_unpacking_of(catalog.book, recipe), formula.are_totals(totals)
   require label.is_passed(), has_its_groups(label, totals, catalog, recipe, market, places)
@@ -217,7 +217,7 @@ pub fn build(catalog: Catalog, recipe: Recipe) -> Report {
   claim if succeeds {
     every section in result.sections {
       if section.outcome is :label(label) {
-        is_true_to(label, catalog, recipe, 11 * result.formula.nodes.size)
+        is_true_to(label, catalog, recipe, result.formula.ingredient_places())
       }
     }
   }
@@ -231,7 +231,7 @@ pub fn build(catalog: Catalog, recipe: Recipe) -> Report {
           catalog,
           recipe,
           catalog.book.markets[at],
-          11 * (result.formula.nodes.size + 1),
+          result.formula.group_places(),
         )
       }
     }
@@ -247,7 +247,7 @@ pub fn build(catalog: Catalog, recipe: Recipe) -> Report {
             catalog,
             recipe,
             catalog.book.markets[at],
-            11 * (result.formula.nodes.size + 1),
+            result.formula.group_places(),
           )
         }
       }
@@ -263,7 +263,7 @@ pub fn build(catalog: Catalog, recipe: Recipe) -> Report {
           catalog,
           recipe,
           catalog.book.markets[at],
-          11 * result.formula.nodes.size,
+          result.formula.ingredient_places(),
         )
       }
     }
@@ -280,7 +280,7 @@ pub fn build(catalog: Catalog, recipe: Recipe) -> Report {
 
   formula = formulas.unpack(catalog, recipe)
   totals = formula.totals()
-  spec places = 11 * formula.nodes.size
+  spec places = formula.ingredient_places()
   prove labels.are_distinct(totals)
   prove every total in totals { total.is_exact(catalog, recipe, places) } by {
     formulas.total_is_exact(formula, catalog, recipe, total)
@@ -296,7 +296,7 @@ pub fn build(catalog: Catalog, recipe: Recipe) -> Report {
   group_totals = groups.totals_of(catalog, totals)
   spec present = catalog.book.groups.filter(group => groups.has_member_in(catalog, group, totals))
   prove every at, total in group_totals {
-    groups.is_exact(total.tally, catalog, recipe, present[at], places + 11)
+    groups.is_exact(total.tally, catalog, recipe, present[at], formula.group_places())
   } by {
     groups.tally_is_exact(total.tally, formula, totals, catalog, recipe, present[at])
   }
@@ -307,7 +307,7 @@ pub fn build(catalog: Catalog, recipe: Recipe) -> Report {
   prove every at, section in sections {
     if section.outcome is :label(label) and label.is_passed() {
       every group in catalog.book.groups {
-        is_allowed(group, catalog, recipe, catalog.book.markets[at], places + 11)
+        is_allowed(group, catalog, recipe, catalog.book.markets[at], formula.group_places())
       }
     }
   } by {

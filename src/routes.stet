@@ -54,6 +54,14 @@ pub spec fn in_recipe(
   recipe.lines.sum(line => in_dose(catalog, line, ingredient, end, places))
 }
 
+// Enough places to hold any ingredient's total exactly. Each percentage on a route adds 11, and no
+// route has more steps than the formula has nodes.
+pub spec fn Formula.ingredient_places(self) -> Int { 11 * @nodes.size }
+
+// A group's total needs one step more, since each member's total is multiplied by the percentage
+// that it counts as.
+pub spec fn Formula.group_places(self) -> Int { @ingredient_places() + 11 }
+
 // Both ends of the total are exact, in units of 10^-coarsest and in all finer ones.
 pub spec fn Total.is_exact(self, catalog: Catalog, recipe: Recipe, coarsest: Int) -> Bool {
   max(@low.places, @high.places) <= coarsest and every places: Int {
@@ -66,10 +74,10 @@ pub spec fn Total.is_exact(self, catalog: Catalog, recipe: Recipe, coarsest: Int
 
 pub proof fn total_is_exact(formula: Formula, catalog: Catalog, recipe: Recipe, total: Total) {
   require formula.is_unpacking_of(catalog.book, recipe), formula.is_total(total)
-  claim total.is_exact(catalog, recipe, 11 * formula.nodes.size)
+  claim total.is_exact(catalog, recipe, formula.ingredient_places())
 
   prove every places: Int {
-    if places >= 11 * formula.nodes.size {
+    if places >= formula.ingredient_places() {
       total.low.scaled(places) == in_recipe(catalog, recipe, total.ingredient, :bottom, places)
         and total.high.scaled(places) == in_recipe(catalog, recipe, total.ingredient, :top, places)
     }
@@ -97,7 +105,7 @@ proof fn recipe_agrees(
 ) {
   require formula.is_unpacking_of(catalog.book, recipe),
     is_node_of(formula.nodes, target, ingredient)
-  require places >= 11 * formula.nodes.size
+  require places >= formula.ingredient_places()
   claim content(formula.nodes, formula.nodes.size - 1, target, end, places)
     == in_recipe(catalog, recipe, ingredient, end, places)
 
@@ -148,9 +156,9 @@ pub proof fn has_node_if_present(
 ) {
   require formula.is_unpacking_of(catalog.book, recipe)
   claim (any node in formula.nodes { node.material == :ingredient(ingredient) })
-    == (in_recipe(catalog, recipe, ingredient, :top, 11 * formula.nodes.size) > 0)
+    == (in_recipe(catalog, recipe, ingredient, :top, formula.ingredient_places()) > 0)
 
-  places = 11 * formula.nodes.size
+  places = formula.ingredient_places()
   if formula.nodes.find_where(node => node.material == :ingredient(ingredient)) is some(target) {
     recipe_agrees(formula, catalog, recipe, target, ingredient, :top, places)
     recipe_holds(formula, target, target)
@@ -170,10 +178,10 @@ pub proof fn is_absent_without_node(
 ) {
   require formula.is_unpacking_of(catalog.book, recipe)
   require every node in formula.nodes { node.material != :ingredient(ingredient) }
-  claim in_recipe(catalog, recipe, ingredient, end, 11 * formula.nodes.size) == 0
+  claim in_recipe(catalog, recipe, ingredient, end, formula.ingredient_places()) == 0
 
-  recipe_agrees(formula, catalog, recipe, -1, ingredient, end, 11 * formula.nodes.size)
-  no_target_has_no_content(formula.nodes, formula.nodes.size - 1, end, 11 * formula.nodes.size)
+  recipe_agrees(formula, catalog, recipe, -1, ingredient, end, formula.ingredient_places())
+  no_target_has_no_content(formula.nodes, formula.nodes.size - 1, end, formula.ingredient_places())
 }
 
 proof fn no_target_has_no_content(nodes: [Node], at: Size, end: End, places: Int) {
