@@ -72,7 +72,7 @@ pub spec fn adds_up(tally: Tally, catalog: Catalog, group: Group, totals: [Total
   }
 }
 
-spec fn are_totals_of(
+pub spec fn are_totals_of(
   found: [GroupTotal],
   groups: [Group],
   catalog: Catalog,

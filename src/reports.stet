@@ -1,5 +1,8 @@
 // A recipe's labels for all markets, and the sheet that's exported from them.
+part report_terms
+
 import unicode
+import ./amounts
 import ./books { Book, Group, Ingredient, Recipe }
 import ./catalogs { Catalog }
 import ./formulas { Formula, Total }
@@ -10,7 +13,6 @@ import ./markets { Market, Rule, Verdict }
 import ./names { Name }
 import ./percents
 import ./traces
-import ./amounts
 
 pub type Outcome = label(Label) | refused(SharedName)
 
@@ -24,177 +26,8 @@ pub type Report {
   pub readonly sections: List<Section>,
 }
 
-// If the section has a label, that has every ingredient of the formula, with its exact total, as
-// named, judged and listed by this market's table.
-spec fn is_sound(
-  section: Section,
-  formula: Formula,
-  book: Book,
-  market: Market,
-  kind: Kind?,
-) -> Bool {
-  :label(label) = section.outcome else return true
-  section.market == market.name
-    and label.names_each_once(book)
-    and (every entry in label.entries {
-      formula.is_total(entry.total)
-        and entry.total.ingredient < book.ingredients.size
-        and labels.is_judged(entry, book.ingredients[entry.total.ingredient], market, kind)
-        and labels.is_listed_if_due(entry, book.ingredients[entry.total.ingredient], market, kind)
-        and entry.name == labels.printed_name(book.ingredients[entry.total.ingredient], market)
-    })
-    and every at in 0..formula.nodes.size {
-      formula.nodes[at].material is not some(:ingredient(_))
-        or any entry in label.entries { entry.total.node == at }
-    }
-}
-
-// The label has just the ingredients that the recipe may hold, each once and with its exact total.
-// This is in the workbook's own terms, with amounts in units of 10^-places.
-spec fn is_true_to(label: Label, catalog: Catalog, recipe: Recipe, places: Int) -> Bool {
-  labels.are_distinct(label.entries.map(entry => entry.total))
-    and (every entry in label.entries { entry.total.is_exact(catalog, recipe, places) })
-    and every ingredient in 0..catalog.book.ingredients.size {
-      (any entry in label.entries { entry.total.ingredient == ingredient })
-        == (formulas.in_recipe(catalog, recipe, ingredient, :top, places) > 0)
-    }
-}
-
-// The label has a line for just the groups that have a member in the recipe, in their order, each
-// with its exact total, as judged by this market's table.
-spec fn has_its_groups(
-  label: Label,
-  totals: [Total],
-  catalog: Catalog,
-  recipe: Recipe,
-  market: Market,
-  places: Int,
-) -> Bool {
-  present = catalog.book.groups.filter(group => groups.has_member_in(catalog, group, totals))
-  label.groups.size == present.size and every at, check in label.groups {
-    check.name == present[at].name
-      and groups.is_exact(check.tally, catalog, recipe, present[at], places)
-      and labels.is_group_judged(check, market, recipe.kind)
-  }
-}
-
-// The top of the group's total is within each limit on it that isn't for the other kind. This is in
-// the workbook's own terms, and knows nothing of lines or verdicts.
-spec fn is_allowed(
-  group: Group,
-  catalog: Catalog,
-  recipe: Recipe,
-  market: Market,
-  places: Int,
-) -> Bool {
-  every rule in market.rules {
-    if rule.name.key == group.name.key
-        and rule.limit is some(:at_most(limit))
-        and not (rule.only_for is some(only) and recipe.kind is some(kind) and only != kind) {
-      groups.in_recipe(catalog, recipe, group, :top, places) <= limit.units * pow10(places - 11)
-    }
-  }
-}
-
-proof fn passed_is_allowed(
-  label: Label,
-  formula: Formula,
-  totals: [Total],
-  catalog: Catalog,
-  recipe: Recipe,
-  market: Market,
-) {
-  spec places = formula.group_places()
-
-  require formula.is_unpacking_of(catalog.book, recipe), formula.are_totals(totals)
-  require label.is_passed(), has_its_groups(label, totals, catalog, recipe, market, places)
-
-  claim every group in catalog.book.groups {
-    is_allowed(group, catalog, recipe, market, places)
-  } by {
-    present = catalog.book.groups.filter(each => groups.has_member_in(catalog, each, totals))
-    if present.find(group) is some(at) {
-      amounts.is_above_at(label.groups[at].tally.high, places)
-    } else {
-      groups.is_absent_without_member(formula, totals, catalog, recipe, group)
-    }
-  }
-}
-
-// The printed list has each ingredient that the recipe may hold, unless a threshold applies to it
-// and the top of its total is above none that does. This is in the workbook's own terms, and knows
-// nothing of which threshold wins.
-spec fn prints_all_due(
-  label: Label,
-  catalog: Catalog,
-  recipe: Recipe,
-  market: Market,
-  places: Int,
-) -> Bool {
-  every at, ingredient in catalog.book.ingredients {
-    top = formulas.in_recipe(catalog, recipe, at, :top, places)
-    if top > 0 and not is_below_thresholds(ingredient, top, recipe.kind, market, places) {
-      any entry in label.listed() { entry.total.ingredient == at }
-    }
-  }
-}
-
-spec fn is_below_thresholds(
-  ingredient: Ingredient,
-  top: Int,
-  kind: Kind?,
-  market: Market,
-  places: Int,
-) -> Bool {
-  (any rule in market.rules {
-    covers(rule, ingredient, kind) and rule.list_above is not none
-  })
-    and every rule in market.rules {
-      if covers(rule, ingredient, kind) and rule.list_above is some(threshold) {
-        top <= threshold.units * pow10(places - 11)
-      }
-    }
-}
-
-spec fn covers(rule: Rule, ingredient: Ingredient, kind: Kind?) -> Bool {
-  ingredient.has_key(rule.name.key)
-    and not (rule.only_for is some(only) and kind is some(known) and only != known)
-}
-
-proof fn all_due_are_printed(
-  label: Label,
-  catalog: Catalog,
-  recipe: Recipe,
-  market: Market,
-  places: Int,
-) {
-  require places >= 11, is_true_to(label, catalog, recipe, places)
-  require every entry in label.entries {
-    entry.total.ingredient < catalog.book.ingredients.size
-      and labels.is_listed_if_due(
-        entry,
-        catalog.book.ingredients[entry.total.ingredient],
-        market,
-        recipe.kind,
-      )
-  }
-
-  claim prints_all_due(label, catalog, recipe, market, places)
-
-  prove every entry in label.entries {
-    entry.is_listed
-      or is_below_thresholds(
-        catalog.book.ingredients[entry.total.ingredient],
-        entry.total.high.scaled(places),
-        recipe.kind,
-        market,
-        places,
-      )
-  } by {
-    amounts.is_above_at(entry.total.high, places)
-  }
-}
-
+// Unpacks the recipe, adds it up and judges it in each market, or fails with why it can't be
+// unpacked.
 pub fn build(catalog: Catalog, recipe: Recipe) -> Report {
   claim if succeeds {
     recipe.lines.sum(line => line.percent.units) == 100_000_000_000
@@ -202,132 +35,31 @@ pub fn build(catalog: Catalog, recipe: Recipe) -> Report {
 
   claim if succeeds { result.formula.is_unpacking_of(catalog.book, recipe) }
   claim if succeeds { result.sections.size == catalog.book.markets.size }
-  claim if succeeds {
-    every at in 0..result.sections.size {
-      is_sound(
-        result.sections[at],
-        result.formula,
-        catalog.book,
-        catalog.book.markets[at],
-        recipe.kind,
-      )
-    }
-  }
-
-  claim if succeeds {
-    every section in result.sections {
-      if section.outcome is :label(label) {
-        is_true_to(label, catalog, recipe, result.formula.ingredient_places())
-      }
-    }
-  }
-
-  claim if succeeds {
-    every at, section in result.sections {
-      if section.outcome is :label(label) {
-        has_its_groups(
-          label,
-          result.formula.totals(),
-          catalog,
-          recipe,
-          catalog.book.markets[at],
-          result.formula.group_places(),
-        )
-      }
-    }
-  }
+  claim if succeeds { result.follows_each_table(catalog.book, recipe.kind) }
+  claim if succeeds { result.has_exact_ingredients(catalog, recipe) }
+  claim if succeeds { result.has_exact_groups(catalog, recipe) }
 
   // No market passes the recipe while any of the workbook's groups is over a limit that applies.
-  claim if succeeds {
-    every at, section in result.sections {
-      if section.outcome is :label(label) and label.is_passed() {
-        every group in catalog.book.groups {
-          is_allowed(
-            group,
-            catalog,
-            recipe,
-            catalog.book.markets[at],
-            result.formula.group_places(),
-          )
-        }
-      }
-    }
-  }
+  claim if succeeds { result.passes_only_allowed_groups(catalog, recipe) }
 
   // An ingredient is always printed if no threshold applies, or if it may be above one that does.
-  claim if succeeds {
-    every at, section in result.sections {
-      if section.outcome is :label(label) {
-        prints_all_due(
-          label,
-          catalog,
-          recipe,
-          catalog.book.markets[at],
-          result.formula.ingredient_places(),
-        )
-      }
-    }
-  }
+  claim if succeeds { result.omits_nothing_due(catalog, recipe) }
 
   // A market goes without its label only if two ingredients would share a name there.
-  claim if succeeds {
-    every at, section in result.sections {
-      if section.outcome is :refused(_) {
-        labels.has_shared_name(catalog, result.formula.totals(), catalog.book.markets[at])
-      }
-    }
-  }
+  claim if succeeds { result.refuses_only_shared_names(catalog) }
 
   formula = formulas.unpack(catalog, recipe)
   totals = formula.totals()
-  spec places = formula.ingredient_places()
-  prove labels.are_distinct(totals)
-  prove every total in totals { total.is_exact(catalog, recipe, places) } by {
-    formulas.total_is_exact(formula, catalog, recipe, total)
-  }
-
-  prove every ingredient in 0..catalog.book.ingredients.size {
-    (any total in totals { total.ingredient == ingredient })
-      == (formulas.in_recipe(catalog, recipe, ingredient, :top, places) > 0)
-  } by {
-    formulas.has_node_if_present(formula, catalog, recipe, ingredient)
-  }
-
   group_totals = groups.totals_of(catalog, totals)
-  spec present = catalog.book.groups.filter(group => groups.has_member_in(catalog, group, totals))
-  prove every at, total in group_totals {
-    groups.is_exact(total.tally, catalog, recipe, present[at], formula.group_places())
-  } by {
-    groups.tally_is_exact(total.tally, formula, totals, catalog, recipe, present[at])
-  }
-
   sections = catalog.book.markets.map(
     market => section_for(catalog, totals, group_totals, market, recipe.kind)
   )
-  prove every at, section in sections {
-    if section.outcome is :label(label) and label.is_passed() {
-      every group in catalog.book.groups {
-        is_allowed(group, catalog, recipe, catalog.book.markets[at], formula.group_places())
-      }
-    }
-  } by {
-    if section.outcome is :label(passed) {
-      passed_is_allowed(passed, formula, totals, catalog, recipe, catalog.book.markets[at])
-    }
-  }
+  report = Report { recipe: recipe.name, kind: recipe.kind, formula, sections }
 
-  prove every at, section in sections {
-    if section.outcome is :label(label) {
-      prints_all_due(label, catalog, recipe, catalog.book.markets[at], places)
-    }
-  } by {
-    if section.outcome is :label(built) {
-      prove is_true_to(built, catalog, recipe, places)
-      all_due_are_printed(built, catalog, recipe, catalog.book.markets[at], places)
-    }
-  }
-
-  Report { recipe: recipe.name, kind: recipe.kind, formula, sections }
+  proof totals_are_exact(report.formula, totals, catalog, recipe)
+  proof group_totals_are_exact(group_totals, report.formula, totals, catalog, recipe)
+  proof hides_nothing(report, catalog, recipe)
+  report
 }
 
 fn section_for(
