@@ -4,7 +4,8 @@ import ./books { Book }
 import ./catalogs { Catalog }
 import ./changes { Change, Shelf }
 import ./descriptions
-import ./forms { Field, Form, Purpose }
+import ./fields { Field }
+import ./forms { Form, Purpose }
 import ./kinds { Kind }
 import ./labels { Check }
 import ./markets

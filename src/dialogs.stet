@@ -3,7 +3,8 @@ import extra/term_ui as ui
 import ./app { App }
 import ./books { Book }
 import ./changes { Change, Shelf }
-import ./forms { Field, Form, Input }
+import ./fields { Field }
+import ./forms { Form, Input }
 import ./names { Name }
 import ./reader
 import ./styles

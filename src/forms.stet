@@ -3,6 +3,7 @@ import unicode
 import ./books { BlendLine, Book, Member, Recipe, RecipeLine }
 import ./catalogs { Catalog }
 import ./changes { Change, Shelf }
+import ./fields { Field }
 import ./kinds { Kind }
 import ./markets { Limit, Rule, Threshold }
 import ./names { Name }
@@ -16,22 +17,6 @@ pub type Purpose =
   | other_name(Name)
   | merge(from: Size)
 
-pub table Field | title: Str     | hint: Str {
-  own_name      | "Name"         | ""
-  supplier      | "Supplier"     | "optional"
-  kind          | "Kind"         | "leave-on, rinse-off, or blank to check as both"
-  material      | "Name"         | "an ingredient or a blend"
-  ingredient    | "Ingredient"   | "any of its names"
-  subject       | "Ingredient"   | "any of its names, or a group"
-  dose          | "Percent"      | "2.5, or qs for what's left of 100"
-  share         | "Percent"      | "2.5, 1-5 or <0.1"
-  counts_as     | "Counts as %"  | "90.8, or blank for 100"
-  limit         | "Max %"        | "0.5, banned, free, or blank if it isn't known"
-  label_name    | "Label name"   | "blank to use the ingredient's name"
-  only_for      | "Only for"     | "leave-on, rinse-off, or blank for both"
-  list_above    | "List above %" | "0.001, or blank for no threshold"
-}
-
 pub data Input { field: Field, value: Text }
 
 pub data Form { purpose: Purpose, title: Text, inputs: List<Input>, error: Text = "" }
@@ -43,12 +28,9 @@ fn fields_of(purpose: Purpose) -> List<Field> {
   match purpose {
     :record(:recipes, _) => [:own_name, :kind]
     :record(:blends, _) => [:own_name, :supplier]
-    :record(_, _) | :row(:ingredients, _, _) => [:own_name]
+    :record(_, _) => [:own_name]
+    :row(shelf, _, _) => fields.of_row(shelf)
     :other_name(_) | :merge(_) => [:ingredient]
-    :row(:recipes, _, _) => [:material, :dose]
-    :row(:blends, _, _) => [:material, :share]
-    :row(:markets, _, _) => [:subject, :limit, :label_name, :only_for, :list_above]
-    :row(:groups, _, _) => [:ingredient, :counts_as]
   }
 }
 
@@ -68,8 +50,10 @@ fn opening(book: Book, purpose: Purpose) -> (Text, List<Text>) {
       ("Rename the {shelf.noun}", [shelves.record_name(book, shelf, at).written])
     :row(shelf, record, none) =>
       ("New {shelf.row_noun} for {shelves.record_name(book, shelf, record)}", [])
-    :row(shelf, record, some(at)) =>
-      ("Edit the {shelf.row_noun}", shelves.row_values(book, shelf, record, at))
+    :row(shelf, record, some(at)) => {
+      values = fields_of(purpose).map(field => shelves.row_value(book, shelf, record, at, field))
+      ("Edit the {shelf.row_noun}", values)
+    }
   }
 }
 

@@ -1,54 +1,87 @@
 // The columns of a market's table, and how they share its width.
 import extra/term_ui as ui
 import extra/tui
+import ./columns { Column, name_shares, note_shares }
+import ./fields { Field }
 import ./markets { Market }
 
-// Shares of the room that the limits, kinds and thresholds leave.
-const name_shares = 3
+// The label names' share of the room that the limits, kinds and thresholds leave.
 const label_shares = 2
-const note_shares = 2
 
 // The panel's border and the scrollbar.
-const margins = 3
+const table_margins = 3
 
-// A row's values, and then its note, which has no title.
-pub fn of(market: Market, panel_width: Size) -> List<ui.TableColumn> {
-  var widest_limit = 0, widest_kind = 0
-  for rule in market.rules {
-    if rule.limit is some(limit) { widest_limit = max(widest_limit, "{limit}".size) }
-    if rule.only_for is some(kind) { widest_kind = max(widest_kind, kind.word.size) }
+pub fn table_columns(market: Market, panel_width: Size) -> List<Column> {
+  var shown = List<Column>()
+  for field in fields.of_row(:markets) {
+    width = usual_width(market, field) else continue
+    shown.push(Column { content: :value(field), title: field.title, width })
   }
 
-  var columns: List<ui.TableColumn> = [
-    ui.TableColumn { title: "Ingredient", width: :weighted(name_shares) },
-    fitted("Max %", widest_limit),
-    ui.TableColumn { title: "Label name", width: :weighted(label_shares) },
-  ]
+  shown.push(columns.note)
 
-  // Empty columns at the end would take room that the names and notes need. No threshold is as wide
-  // as its column's title.
-  if market.has_thresholds() or widest_kind > 0 { columns.push(fitted("Only for", widest_kind)) }
-  if market.has_thresholds() { columns.push(fitted("List above %", 0)) }
-  columns.push(ui.TableColumn { title: "", width: :weighted(note_shares) })
-
-  room = room_for_names(columns, panel_width)
+  room = room_for_names(shown, panel_width)
   if market.rules.all(rule => rule.label_name is none)
       and market.rules.any(rule => tui.display_width(rule.name.written) > room) {
-    columns[0].width = :weighted(name_shares + label_shares)
-    columns[2].width = :fixed(0)
+    give_label_room_to_names(edit shown)
   }
 
-  columns
+  shown
+}
+
+// It's none for an empty column at the end, which would take room that the names and notes need.
+fn usual_width(market: Market, field: Field) -> ui.Length? {
+  match field {
+    :subject => :weighted(name_shares)
+    :limit => fitted(field, widest_limit(market))
+    :label_name => :weighted(label_shares)
+    :only_for => {
+      widest = widest_kind(market)
+      if widest > 0 or market.has_thresholds() { fitted(field, widest) } else { none }
+    }
+    // No threshold is as wide as its column's title.
+    :list_above => if market.has_thresholds() { fitted(field, 0) } else { none }
+    else => panic("a market's row has no such field")
+  }
 }
 
 // With `:fit`, a column would stay as wide as the last market needed it.
-fn fitted(title: Str, widest_cell: Size) -> ui.TableColumn {
-  ui.TableColumn { title, width: :at_most(max(title.size, widest_cell)) }
+fn fitted(field: Field, widest_cell: Size) -> ui.Length {
+  :at_most(max(field.title.size, widest_cell))
+}
+
+fn widest_limit(market: Market) -> Size {
+  var widest: Size = 0
+  for rule in market.rules {
+    if rule.limit is some(limit) { widest = max(widest, "{limit}".size) }
+  }
+
+  widest
+}
+
+fn widest_kind(market: Market) -> Size {
+  var widest: Size = 0
+  for rule in market.rules {
+    if rule.only_for is some(kind) { widest = max(widest, kind.word.size) }
+  }
+
+  widest
 }
 
 // What the names get once the widest cells have been scrolled to.
-fn room_for_names(columns: [ui.TableColumn], panel_width: Size) -> Int {
-  gaps = columns.size - 1
-  taken = columns.sum(column => if column.width is :at_most(width) { width } else { 0 })
-  (panel_width - margins - gaps - taken) * name_shares / (name_shares + label_shares + note_shares)
+fn room_for_names(shown: [Column], panel_width: Size) -> Int {
+  gaps = shown.size - 1
+  taken = shown.sum(column => if column.width is :at_most(width) { width } else { 0 })
+  left = panel_width - table_margins - gaps - taken
+  left * name_shares / (name_shares + label_shares + note_shares)
+}
+
+// The label names' column stays, with no width. The table remembers each column's widest cell by
+// its position, so dropping one would hand those widths to the wrong columns. It would also close a
+// gap, and so move the others.
+fn give_label_room_to_names(edit shown: List<Column>) {
+  for edit column in shown {
+    if column.content is :value(:subject) { column.width = :weighted(name_shares + label_shares) }
+    if column.content is :value(:label_name) { column.width = :fixed(0) }
+  }
 }

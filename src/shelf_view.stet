@@ -4,16 +4,17 @@ import extra/tui
 import ./app { App }
 import ./books { Book }
 import ./changes { Shelf }
+import ./columns { Column }
 import ./market_columns
 import ./shelves { Note }
 import ./styles
 import ./titles
 
 pub fn show(edit app: App) {
-  ui.with_size((columns, _) => ui.row(height: :fill, () => {
+  ui.with_size((screen_width, _) => ui.row(height: :fill, () => {
     ui.panel(
       app.shelf.title,
-      width: list_width(app, columns),
+      width: list_width(app, screen_width),
       height: :fill,
       () => record_list(edit app),
     )
@@ -43,12 +44,14 @@ const list_percent = 28
 const list_margins = 5
 
 // A table with thresholds needs whatever room the markets' names can spare.
-fn list_width(app: App, columns: Size) -> ui.Length {
+fn list_width(app: App, screen_width: Size) -> ui.Length {
   markets = app.catalog.book.markets
   if app.shelf is :markets and markets.any(market => market.has_thresholds()) {
     var widest = tui.display_width(app.shelf.title)
     for market in markets { widest = max(widest, tui.display_width(market.name.written)) }
-    if widest + list_margins < columns * list_percent / 100 { return :fixed(widest + list_margins) }
+    if widest + list_margins < screen_width * list_percent / 100 {
+      return :fixed(widest + list_margins)
+    }
   }
 
   :percent(list_percent)
@@ -96,23 +99,12 @@ fn record_title(app: App, width: Size) -> Text {
   shelves.record_name(app.catalog.book, app.shelf, app.cursor().record).written
 }
 
-// A row's values, and then its note, which has no title.
-fn columns_of(book: Book, shelf: Shelf, record: Size, width: Size) -> List<ui.TableColumn> {
-  note = ui.TableColumn { title: "", width: :weighted(2) }
-  match shelf {
-    :recipes | :blends => [
-      ui.TableColumn { title: "Ingredient or blend", width: :weighted(3) },
-      ui.TableColumn { title: "%", width: :fit },
-      note,
-    ]
-    :ingredients => [ui.TableColumn { title: "Other names" }]
-    :markets => market_columns.of(book.markets[record], width)
-    :groups => [
-      ui.TableColumn { title: "Ingredient", width: :weighted(3) },
-      ui.TableColumn { title: "Counts as %", width: :fit },
-      note,
-    ]
+fn columns_of(book: Book, shelf: Shelf, record: Size, width: Size) -> List<Column> {
+  if shelf is :markets {
+    return market_columns.table_columns(book.markets[record], width)
   }
+
+  columns.of(shelf)
 }
 
 fn row_table(edit app: App, width: Size) {
@@ -121,12 +113,12 @@ fn row_table(edit app: App, width: Size) {
   }
 
   record = app.cursor().record
-  columns = columns_of(app.catalog.book, app.shelf, record, width)
-  selected = ui.table_list("rows", columns, app.row_count(), app.cursor().row, (row, column) => {
-    if columns[column].title.is_empty() {
-      note_label(shelves.row_note(app.catalog.value, app.shelf, record, row))
-    } else {
-      ui.label(shelves.row_values(app.catalog.book, app.shelf, record, row)[column])
+  shown = columns_of(app.catalog.book, app.shelf, record, width)
+  headings = shown.map(column => ui.TableColumn { title: column.title, width: column.width })
+  selected = ui.table_list("rows", headings, app.row_count(), app.cursor().row, (row, column) => {
+    match shown[column].content {
+      :value(field) => ui.label(shelves.row_value(app.catalog.book, app.shelf, record, row, field))
+      :note => note_label(shelves.row_note(app.catalog.value, app.shelf, record, row))
     }
   })
 

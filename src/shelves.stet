@@ -2,6 +2,7 @@
 import ./books { Book, Group }
 import ./catalogs { Catalog }
 import ./changes { Shelf }
+import ./fields { Field }
 import ./formulas { Problem }
 import ./markets { Market }
 import ./names { Name }
@@ -52,24 +53,19 @@ pub fn row_name(book: Book, shelf: Shelf, record: Size, at: Size) -> Name {
   }
 }
 
-// A row's values, as they'd be typed.
-pub fn row_values(book: Book, shelf: Shelf, record: Size, at: Size) -> List<Text> {
-  name = row_name(book, shelf, record, at).written
-  match shelf {
-    :recipes => [name, percents.show(book.recipes[record].lines[at].percent)]
-    :blends => [name, "{book.blends[record].lines[at].share}"]
-    :ingredients => [name]
-    :markets => {
-      rule = book.markets[record].rules[at]
-      [
-        name,
-        rule.limit.map(limit => "{limit}") else "",
-        rule.label_name?.written else "",
-        rule.only_for?.word else "",
-        rule.list_above.map(threshold => percents.show(threshold)) else "",
-      ]
-    }
-    :groups => [name, percents.show(book.groups[record].members[at].counts_as)]
+// One of a row's values, as it would be typed.
+pub fn row_value(book: Book, shelf: Shelf, record: Size, at: Size, field: Field) -> Text {
+  match field {
+    :own_name | :material | :ingredient | :subject => row_name(book, shelf, record, at).written
+    :dose => percents.show(book.recipes[record].lines[at].percent)
+    :share => "{book.blends[record].lines[at].share}"
+    :counts_as => percents.show(book.groups[record].members[at].counts_as)
+    :limit => book.markets[record].rules[at].limit.map(limit => "{limit}") else ""
+    :label_name => book.markets[record].rules[at].label_name?.written else ""
+    :only_for => book.markets[record].rules[at].only_for?.word else ""
+    :list_above =>
+      book.markets[record].rules[at].list_above.map(threshold => percents.show(threshold)) else ""
+    :supplier | :kind => panic("only a record has that field")
   }
 }
 
