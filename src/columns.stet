@@ -5,7 +5,7 @@ import ./fields { Field }
 
 pub type Content = value(Field) | note
 
-pub data Column { content: Content, title: Str, width: ui.Length }
+pub data Column { content: Content, title: Text, width: ui.Length }
 
 // Shares of the room that the figures leave.
 pub const name_shares = 3

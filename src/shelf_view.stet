@@ -1,60 +1,41 @@
 // The screen for one of the workbook's lists: its records, beside the selected one's rows.
 import extra/term_ui as ui
-import extra/tui
 import ./app { App }
 import ./books { Book }
-import ./changes { Shelf }
 import ./columns { Column }
-import ./market_columns
 import ./shelves { Note }
 import ./styles
 import ./titles
 
-pub fn show(edit app: App) {
-  ui.with_size((screen_width, _) => ui.row(height: :fill, () => {
-    ui.panel(
-      app.shelf.title,
-      width: list_width(app, screen_width),
-      height: :fill,
-      () => record_list(edit app),
-    )
-    ui.with_size((width, _) => {
-      ui.panel(
-        record_title(app, width),
-        width: :fill,
-        height: :fill,
-        () => row_table(edit app, width),
-      )
-    })
-  }))
+// How much of the screen's width the records take.
+pub const list_percent = 28
 
-  // A market's table has so many columns that its names may be cut until they read alike.
-  if app.shelf is :markets and app.row_count() > 0 {
-    name = shelves.row_name(app.catalog.book, :markets, app.cursor().record, app.cursor().row)
-    ui.column(height: :at_most(name_lines), () => ui.text("Row: {name}"))
-  }
+pub fn show(edit app: App) {
+  shelf = app.shelf
+  panels(edit app, (_, _) => :percent(list_percent), (_, _, _) => columns.of(shelf))
 }
 
-// Enough for 60 letters of Hangul in 80 columns, wherever its words end.
-const name_lines = 3
-
-const list_percent = 28
-
-// The list's border, the room for a mark and its scrollbar.
-const list_margins = 5
-
-// A table with thresholds needs whatever room the markets' names can spare.
-fn list_width(app: App, screen_width: Size) -> ui.Length {
-  markets = app.catalog.book.markets
-  if app.shelf is :markets and markets.any(market => market.has_thresholds()) {
-    var widest = tui.display_width(app.shelf.title)
-    for market in markets { widest = max(widest, tui.display_width(market.name.written)) }
-    if widest + list_margins < screen_width * list_percent / 100 {
-      return :fixed(widest + list_margins)
-    }
-  }
-
-  :percent(list_percent)
+// `list_width` is given the screen's width. `table_columns` is given the selected record, and the
+// width of the table's panel.
+pub fn panels(
+  edit app: App,
+  list_width: fn(Book, Size) -> ui.Length,
+  table_columns: fn(Book, Size, Size) -> List<Column>,
+) {
+  ui.with_size((screen_width, _) => ui.row(height: :fill, () => {
+    records_width = list_width(app.catalog.book, screen_width)
+    ui.panel(app.shelf.title, width: records_width, height: :fill, () => record_list(edit app))
+    ui.with_size((width, _) => {
+      ui.panel(record_title(app, width), width: :fill, height: :fill, () => {
+        if app.record_count() == 0 {
+          ui.text("There are no {app.shelf.name} yet. Press a to add one.")
+        } else {
+          shown = table_columns(app.catalog.book, app.cursor().record, width)
+          row_table(edit app, shown)
+        }
+      })
+    })
+  }))
 }
 
 fn record_list(edit app: App) {
@@ -99,21 +80,8 @@ fn record_title(app: App, width: Size) -> Text {
   shelves.record_name(app.catalog.book, app.shelf, app.cursor().record).written
 }
 
-fn columns_of(book: Book, shelf: Shelf, record: Size, width: Size) -> List<Column> {
-  if shelf is :markets {
-    return market_columns.table_columns(book.markets[record], width)
-  }
-
-  columns.of(shelf)
-}
-
-fn row_table(edit app: App, width: Size) {
-  if app.record_count() == 0 {
-    return ui.text("There are no {app.shelf.name} yet. Press a to add one.")
-  }
-
+fn row_table(edit app: App, shown: [Column]) {
   record = app.cursor().record
-  shown = columns_of(app.catalog.book, app.shelf, record, width)
   headings = shown.map(column => ui.TableColumn { title: column.title, width: column.width })
   selected = ui.table_list("rows", headings, app.row_count(), app.cursor().row, (row, column) => {
     match shown[column].content {

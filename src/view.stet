@@ -4,6 +4,7 @@ import ./app { App }
 import ./changes { Shelf }
 import ./dialogs
 import ./label_view
+import ./market_view
 import ./shelf_view
 import ./shelves { Note }
 import ./styles
@@ -32,6 +33,8 @@ pub fn show(edit app: App) {
 
   if copy app.labels is some(labels) {
     ui.component("labels", () => label_view.show(edit app, labels.value))
+  } else if app.shelf is :markets {
+    ui.component(app.shelf.name, () => market_view.show(edit app))
   } else {
     ui.component(app.shelf.name, () => shelf_view.show(edit app))
   }

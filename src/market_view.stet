@@ -1,9 +1,19 @@
-// The columns of a market's table, and how they share its width.
+// The Markets screen. Its table has so many columns that it has to find room for the names.
 import extra/term_ui as ui
 import extra/tui
+import ./app { App }
+import ./changes { Shelf }
 import ./columns { Column, name_shares, note_shares }
 import ./fields { Field }
 import ./markets { Market }
+import ./shelf_view { list_percent }
+import ./shelves
+
+// Enough for 60 letters of Hangul in 80 columns, wherever its words end.
+const name_lines = 3
+
+// The list's border, the room for a mark and its scrollbar.
+const list_margins = 5
 
 // The label names' share of the room that the limits, kinds and thresholds leave.
 const label_shares = 2
@@ -11,7 +21,33 @@ const label_shares = 2
 // The panel's border and the scrollbar.
 const table_margins = 3
 
-pub fn table_columns(market: Market, panel_width: Size) -> List<Column> {
+pub fn show(edit app: App) {
+  shelf_view.panels(
+    edit app,
+    (book, screen_width) => list_width(book.markets, screen_width),
+    (book, market, panel_width) => table_columns(book.markets[market], panel_width),
+  )
+
+  // The names in the table may still be cut until they read alike.
+  if app.row_count() > 0 {
+    name = shelves.row_name(app.catalog.book, :markets, app.cursor().record, app.cursor().row)
+    ui.column(height: :at_most(name_lines), () => ui.text("Row: {name}"))
+  }
+}
+
+// A table with thresholds needs whatever room the markets' names can spare.
+fn list_width(markets: [Market], screen_width: Size) -> ui.Length {
+  if markets.any(market => market.has_thresholds()) {
+    var widest = tui.display_width(Shelf.markets.title)
+    for market in markets { widest = max(widest, tui.display_width(market.name.written)) }
+    needed = widest + list_margins
+    if needed < screen_width * list_percent / 100 { return :fixed(needed) }
+  }
+
+  :percent(list_percent)
+}
+
+fn table_columns(market: Market, panel_width: Size) -> List<Column> {
   var shown = List<Column>()
   for field in fields.of_row(:markets) {
     width = usual_width(market, field) else continue
