@@ -10,9 +10,10 @@ import ./kinds { Kind }
 import ./labels { Check }
 import ./markets
 import ./names { Name }
+import ./notes { Note }
 import ./reader
 import ./reports { Report }
-import ./shelves { Note }
+import ./shelves
 import ./store
 import ./unknowns
 
@@ -98,7 +99,7 @@ pub fn App.find_next(edit self, in_rows: Bool) {
     }
   }
 
-  @notice = shelves.warning("Nothing here matches {@query}.")
+  @notice = notes.warning("Nothing here matches {@query}.")
 }
 
 pub fn App.open_shelf(edit self, shelf: Shelf) { (@shelf, @labels) = (shelf, none) }
@@ -152,7 +153,7 @@ pub fn App.open_reader(edit self, title: Str, take lines: List<reader.Line>) {
 
 pub fn App.export(edit self, report: Report) {
   name = store.export(@folder, report.recipe, report.sheet()) catch e {
-    @notice = shelves.warning("Not exported: {e}")
+    @notice = notes.warning("Not exported: {e}")
     return
   }
 
@@ -230,7 +231,7 @@ pub fn App.ask_to_remove_row(edit self) {
 // Closes the dialog, and makes a change that was chosen in it.
 pub fn App.accept(edit self, change: Change) {
   @dialog = none
-  @commit(change) catch refusal { @notice = shelves.warning(refusal.message) }
+  @commit(change) catch refusal { @notice = notes.warning(refusal.message) }
 }
 
 fn App.commit(edit self, change: Change) {
@@ -262,7 +263,7 @@ pub fn App.undo(edit self) {
   back = @cross(step) else return
   _ = @earlier.pop()
   @later.push(back)
-  @lasting_notice = shelves.warning("{step.description} was undone.")
+  @lasting_notice = notes.warning("{step.description} was undone.")
 }
 
 pub fn App.redo(edit self) {
@@ -280,7 +281,7 @@ pub fn App.redo(edit self) {
 fn App.cross(edit self, step: Step) -> Step? {
   back = Step { description: step.description, catalog: @catalog }
   @replace_catalog(step.catalog) catch refusal {
-    @notice = shelves.warning(refusal.message)
+    @notice = notes.warning(refusal.message)
     return none
   }
 

@@ -3,7 +3,8 @@ import extra/term_ui as ui
 import ./app { App }
 import ./books { Book }
 import ./columns { Column }
-import ./shelves { Note }
+import ./notes { Note }
+import ./shelves
 import ./styles
 import ./titles
 

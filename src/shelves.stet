@@ -6,12 +6,8 @@ import ./fields { Field }
 import ./formulas { Problem }
 import ./markets { Market }
 import ./names { Name }
+import ./notes { Note, warning }
 import ./percents
-
-// A remark on a record or a row.
-pub data Note { text: Text = "", needs_attention: Bool = false }
-
-pub fn warning(text: Str) -> Note { Note { text, needs_attention: true } }
 
 pub fn record_count(book: Book, shelf: Shelf) -> Size {
   match shelf {

@@ -5,8 +5,8 @@ import ./changes { Shelf }
 import ./dialogs
 import ./label_view
 import ./market_view
+import ./notes { Note }
 import ./shelf_view
-import ./shelves { Note }
 import ./styles
 
 // In the order of their keys. The one with no shelf is Labels.
