@@ -15,7 +15,6 @@ import ./reader
 import ./reports { Report }
 import ./shelves
 import ./store
-import ./unknowns
 
 // Each is a position in its list, or 0 if that's empty.
 pub data Cursor { record: Size = 0, row: Size = 0 }
@@ -33,9 +32,8 @@ pub type Dialog =
   | find(in_rows: Bool)
   | reader(title: Text, lines: Frozen<List<reader.Line>>)
 
-// The labels of the recipe that's selected, with each market's warning of unknown names, or why
-// there are none.
-pub type Labels = ready(report: Report, warnings: List<Text?>) | blocked(Text)
+// The labels of the recipe that's selected, or why there are none.
+pub type Labels = ready(Report) | blocked(Text)
 
 pub data App {
   folder: Path,
@@ -127,7 +125,7 @@ fn labels_for(catalog: Catalog, recipe: Size) -> Labels {
   if report.sections.is_empty() {
     :blocked("Add a market under 4 Markets.")
   } else {
-    :ready(report, catalog.book.markets.map(market => unknowns.warning(catalog, market)))
+    :ready(report)
   }
 }
 

@@ -21,18 +21,21 @@ const columns = [
 pub fn show(edit app: App, shown: Labels) {
   match shown {
     :blocked(reason) => no_label("Labels", reason)
-    :ready(report, warnings) => {
+    :ready(report) => {
       var market = app.market
       market_tabs.show(report.sections, edit market)
       app.select_market(market)
-      match report.sections[app.market].outcome {
+      section = report.sections[app.market]
+      match section.outcome {
         :label(label) => label_panels(edit app, report, label)
         :refused(reason) => ui.with_size((width, _) => {
           no_label(panel_title(report, app.market, width), "{reason}")
         })
       }
 
-      if warnings[app.market] is some(warning) { ui.label(warning, style: styles.attention) }
+      if section.unknown_names_warning is some(warning) {
+        ui.label(warning, style: styles.attention)
+      }
 
       if ui.is_pressed(:char('v'), help: "view all") {
         app.open_reader("All markets", reader.lines_of(report.blocks()))

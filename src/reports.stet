@@ -13,10 +13,16 @@ import ./markets { Market, Rule, Verdict }
 import ./names { Name }
 import ./percents
 import ./traces
+import ./unknowns
 
 pub type Outcome = label(Label) | refused(SharedName)
 
-pub data Section { market: Name, outcome: Outcome }
+pub data Section {
+  market: Name,
+  outcome: Outcome,
+  // Labels shows this whatever the outcome. It isn't on the sheet.
+  unknown_names_warning: Text?,
+}
 
 // The sections are in the order of the book's markets.
 pub type Report {
@@ -73,7 +79,7 @@ fn section_for(
     :refused(e)
   }
 
-  Section { market: market.name, outcome }
+  Section { market: market.name, outcome, unknown_names_warning: unknowns.warning(catalog, market) }
 }
 
 // A label's standing. One that's over a limit or unchecked never reads as passed.
