@@ -1,5 +1,4 @@
 // The state of the form, and what the specialist can do to it.
-import io
 import ./books { Book }
 import ./catalogs { Catalog }
 import ./changes { Change, Shelf }
@@ -15,6 +14,7 @@ import ./reader
 import ./reports { Report }
 import ./shelves
 import ./store
+import ./workbooks { Workbook }
 
 // Each is a position in its list, or 0 if that's empty.
 pub data Cursor { record: Size = 0, row: Size = 0 }
@@ -35,14 +35,12 @@ pub type Dialog =
 // The labels of the recipe that's selected, or why there are none.
 pub type Labels = ready(Report) | blocked(Text)
 
+// The state is copied at each key, so whatever is large in it is frozen.
 pub data App {
-  folder: Path,
-  // The state is copied at each key, so whatever is large is frozen.
-  catalog: Frozen<Catalog>,
+  workbook: Workbook,
   // What can be undone, and what can be redone. The next of each is its last.
   earlier: List<Step> = [],
   later: List<Step> = [],
-  leftovers: store.Leftovers = [],
   shelf: Shelf = :recipes,
   cursors: [Cursor; 5] = [Cursor {}; 5],
   // While this is set, it's shown in place of the shelf.
@@ -59,18 +57,20 @@ pub data App {
   lasting_notice: Note = Note {},
 }
 
-type Refusal { message: Text }
-
 pub fn App.new(take folder: Path, take catalog: Catalog) -> App {
-  App { folder, catalog: Frozen.of(catalog) }
+  App { workbook: Workbook(folder, catalog) }
 }
+
+pub fn App.catalog(self) -> read Catalog { @workbook.catalog.value }
+
+pub fn App.book(self) -> read Book { @workbook.catalog.book }
 
 pub fn App.cursor(self) -> Cursor { @cursors[Int(@shelf)] }
 
-pub fn App.record_count(self) -> Size { shelves.record_count(@catalog.book, @shelf) }
+pub fn App.record_count(self) -> Size { shelves.record_count(@book(), @shelf) }
 
 pub fn App.row_count(self) -> Size {
-  if @record_count() == 0 { 0 } else { shelves.row_count(@catalog.book, @shelf, @cursor().record) }
+  if @record_count() == 0 { 0 } else { shelves.row_count(@book(), @shelf, @cursor().record) }
 }
 
 pub fn App.select_record(edit self, record: Size) {
@@ -87,12 +87,12 @@ pub fn App.find_next(edit self, in_rows: Bool) {
   for step in 1..=count {
     at = (start + step) % count
     name = if in_rows {
-      shelves.row_name(@catalog.book, @shelf, record, at)
+      shelves.row_name(@book(), @shelf, record, at)
     } else {
-      shelves.record_name(@catalog.book, @shelf, at)
+      shelves.record_name(@book(), @shelf, at)
     }
 
-    if @catalog.all_names(name).any(each => each.key.contains(key)) {
+    if @catalog().all_names(name).any(each => each.key.contains(key)) {
       return if in_rows { @select_row(at) } else { @select_record(at) }
     }
   }
@@ -112,8 +112,8 @@ pub fn App.select_market(edit self, market: Size) {
 }
 
 fn App.build_labels(edit self) {
-  @labels = Frozen.of(labels_for(@catalog.value, @cursors[Int(Shelf.recipes)].record))
-  if @market >= @catalog.book.markets.size { @market = 0 }
+  @labels = Frozen.of(labels_for(@catalog(), @cursors[Int(Shelf.recipes)].record))
+  if @market >= @book().markets.size { @market = 0 }
 }
 
 fn labels_for(catalog: Catalog, recipe: Size) -> Labels {
@@ -131,16 +131,16 @@ fn labels_for(catalog: Catalog, recipe: Size) -> Labels {
 
 // Opens the row of the selected market's table that decided this check, or a new row for it.
 pub fn App.edit_rule(edit self, check: Check, kind: Kind?) {
-  market = @catalog.book.markets[@market]
+  market = @book().markets[@market]
   (name, rules) = if check.ingredient is some(at) {
-    (@catalog.book.ingredients[at].name, market.rules_for(@catalog.book.ingredients[at]))
+    (@book().ingredients[at].name, market.rules_for(@book().ingredients[at]))
   } else {
     (check.name, market.rules_for_group(check.name))
   }
 
   deciding = markets.deciding_row(rules, kind, check.verdict)
   row = market.rules.find_where(rule => rule == deciding)
-  var form = Form(@catalog.book, :row(:markets, @market, row))
+  var form = Form(@book(), :row(:markets, @market, row))
   if row is none { form.inputs[0].value = name.written }
   @dialog = :form(form)
 }
@@ -150,7 +150,7 @@ pub fn App.open_reader(edit self, title: Str, take lines: List<reader.Line>) {
 }
 
 pub fn App.export(edit self, report: Report) {
-  name = store.export(@folder, report.recipe, report.sheet()) catch e {
+  name = store.export(@workbook.folder, report.recipe, report.sheet()) catch e {
     @notice = notes.warning("Not exported: {e}")
     return
   }
@@ -158,21 +158,19 @@ pub fn App.export(edit self, report: Report) {
   @notice = Note { text: "Exported to labels/{name}, beside the workbook." }
 }
 
-pub fn App.open_form(edit self, take purpose: Purpose) {
-  @dialog = :form(Form(@catalog.book, purpose))
-}
+pub fn App.open_form(edit self, take purpose: Purpose) { @dialog = :form(Form(@book(), purpose)) }
 
 // Makes the open form's change. If that's refused, the form stays open with what was typed, and
 // this returns the field to correct.
 pub fn App.submit(edit self) -> Field? {
   some(:form(form)) = copy @dialog else panic("no form is open")
-  change = form.change(@catalog.value) catch mistake {
+  change = form.change(@catalog()) catch mistake {
     @dialog = :form(Form { ..form, error: mistake.message })
     return mistake.field
   }
 
   @commit(change) catch refusal {
-    @dialog = :form(Form { ..form, error: refusal.message })
+    @dialog = :form(Form { ..form, error: "{refusal}" })
     return form.inputs[0].field
   }
 
@@ -180,18 +178,15 @@ pub fn App.submit(edit self) -> Field? {
   match form.purpose {
     :record(_, none) => @select_record(@record_count() - 1)
     :row(shelf, record, none) => {
-      @cursors[Int(shelf)] = Cursor {
-        record,
-        row: shelves.row_count(@catalog.book, shelf, record) - 1,
-      }
+      @cursors[Int(shelf)] = Cursor { record, row: shelves.row_count(@book(), shelf, record) - 1 }
     }
     else => {}
   }
 
   // A row that's edited from Labels needn't be the selected one, or on the current shelf.
   if form.purpose is :row(shelf, record, at) {
-    name = shelves.row_name(@catalog.book, shelf, record, at else @cursors[Int(shelf)].row)
-    if @catalog.is_unknown(name) { @dialog = :identify(name, shelf) }
+    name = shelves.row_name(@book(), shelf, record, at else @cursors[Int(shelf)].row)
+    if @catalog().is_unknown(name) { @dialog = :identify(name, shelf) }
   }
 
   none
@@ -199,20 +194,20 @@ pub fn App.submit(edit self) -> Field? {
 
 // The selected row's name, if it isn't an ingredient, a blend or a group yet.
 pub fn App.unknown_name(self) -> Name? {
-  name = shelves.row_name(@catalog.book, @shelf, @cursor().record, @cursor().row)
-  if @catalog.is_unknown(name) { name } else { none }
+  name = shelves.row_name(@book(), @shelf, @cursor().record, @cursor().row)
+  if @catalog().is_unknown(name) { name } else { none }
 }
 
 pub fn App.identify_as_blend(edit self, name: Name) {
   @accept(:put_blend(none, name, none))
-  if @catalog.find(name) is some(:blend(at)) {
+  if @catalog().find(name) is some(:blend(at)) {
     @notice = Note { text: "Enter the breakdown of {name} under 2 Blends." }
     if @shelf is not :blends { @cursors[Int(Shelf.blends)] = Cursor { record: at } }
   }
 }
 
 pub fn App.ask_to_remove_record(edit self) {
-  name = shelves.record_name(@catalog.book, @shelf, @cursor().record)
+  name = shelves.record_name(@book(), @shelf, @cursor().record)
   rows = @row_count().with_noun(@shelf.row_noun, "{@shelf.row_noun}s")
   @dialog = :confirm(
     "Delete the {@shelf.noun} {name}, and its {rows}?",
@@ -222,23 +217,21 @@ pub fn App.ask_to_remove_record(edit self) {
 
 pub fn App.ask_to_remove_row(edit self) {
   Cursor { record, row } = @cursor()
-  name = shelves.row_name(@catalog.book, @shelf, record, row)
+  name = shelves.row_name(@book(), @shelf, record, row)
   @dialog = :confirm("Delete the {@shelf.row_noun} {name}?", :remove_row(@shelf, record, row))
 }
 
 // Closes the dialog, and makes a change that was chosen in it.
 pub fn App.accept(edit self, change: Change) {
   @dialog = none
-  @commit(change) catch refusal { @notice = notes.warning(refusal.message) }
+  @commit(change) catch refusal { @notice = notes.warning("{refusal}") }
 }
 
 fn App.commit(edit self, change: Change) {
-  catalog = changes.apply(@catalog.value, change) catch clash {
-    fail Refusal { message: "{clash}" }
-  }
-
-  before = Step { description: descriptions.of(@catalog.book, change), catalog: @catalog }
-  @replace_catalog(Frozen.of(catalog))
+  catalog = changes.apply(@catalog(), change)
+  before = Step { description: descriptions.of(@book(), change), catalog: @workbook.catalog }
+  @workbook.replace(Frozen.of(catalog))
+  @refresh()
   @earlier.push(before)
   if @earlier.size > undo_depth { _ = @earlier.remove(0) }
   @later.clear()
@@ -249,13 +242,13 @@ fn App.commit(edit self, change: Change) {
 // They only move that position, so one after the other gives back the same workbook.
 spec fn App.history(self) -> [Book] {
   @earlier.map(step => step.catalog.book)
-    + [@catalog.book]
+    + [@book()]
     + @later.map(step => step.catalog.book).reversed()
 }
 
 pub fn App.undo(edit self) {
   claim @history() == (old self).history()
-  claim @earlier.size == old @earlier.size - if App.replace_catalog returned _ { 1 } else { 0 }
+  claim @earlier.size == old @earlier.size - if Workbook.replace returned _ { 1 } else { 0 }
 
   step = copy @earlier.last() else panic("there's nothing to undo")
   back = @cross(step) else return
@@ -266,7 +259,7 @@ pub fn App.undo(edit self) {
 
 pub fn App.redo(edit self) {
   claim @history() == (old self).history()
-  claim @earlier.size == old @earlier.size + if App.replace_catalog returned _ { 1 } else { 0 }
+  claim @earlier.size == old @earlier.size + if Workbook.replace returned _ { 1 } else { 0 }
 
   step = copy @later.last() else panic("there's nothing to redo")
   back = @cross(step) else return
@@ -277,46 +270,20 @@ pub fn App.redo(edit self) {
 
 // Goes to the step's workbook, and returns the step that leads back. A refusal is shown instead.
 fn App.cross(edit self, step: Step) -> Step? {
-  back = Step { description: step.description, catalog: @catalog }
-  @replace_catalog(step.catalog) catch refusal {
-    @notice = notes.warning(refusal.message)
+  back = Step { description: step.description, catalog: @workbook.catalog }
+  @workbook.replace(step.catalog) catch refusal {
+    @notice = notes.warning("{refusal}")
     return none
   }
 
+  @refresh()
   back
 }
 
-// The save comes first, so that the screen never shows work that would be lost.
-fn App.replace_catalog(edit self, take catalog: Frozen<Catalog>) {
-  claim before store.check_unedited(_, shown, _) { shown == old @catalog.book }
-  claim if fails { @catalog.book == old @catalog.book }
-  claim if succeeds {
-    @catalog.book == old catalog.book
-      and any store.save(folder, saved) returned _ { folder == @folder and saved == @catalog.book }
-  }
-
-  _ = store.check_unedited(@folder, @catalog.book, edit @leftovers) catch e {
-    reason = match e {
-      store.OutsideEdit(_) => "workbook.json was changed outside the form. Quit and start again."
-      io.Error(error) => "{error}"
-    }
-
-    fail Refusal { message: "Not saved: {reason}" }
-  }
-
-  store.save(@folder, catalog.book) catch e {
-    @leftovers.push(Frozen.of(catalog.book))
-    store.put_back(@folder, @catalog.book, edit @leftovers) catch _ {
-      fail Refusal { message: "Not saved, but it may be in the file until a save succeeds: {e}" }
-    }
-
-    fail Refusal { message: "Not saved: {e}" }
-  }
-
-  @catalog = catalog
-  @leftovers.clear()
+// Brings the cursors and any labels up to date with the workbook.
+fn App.refresh(edit self) {
   for shelf in Shelf.all {
-    @cursors[Int(shelf)] = @cursors[Int(shelf)].within(@catalog.book, shelf)
+    @cursors[Int(shelf)] = @cursors[Int(shelf)].within(@book(), shelf)
   }
 
   if @labels is not none { @build_labels() }

@@ -27,17 +27,17 @@ test "a mistake keeps the form open, at the field to correct" {
     desk.press("2{right}a" + line_box(name: "Water", percent: "5-1")),
     "Type a percentage",
   )
-  expect desk.app.catalog.book == cream_book()
+  expect desk.app.book() == cream_book()
   expect shows(desk.press("{backspace}9{enter}"), "Water 5-9")
   expect shows(desk.press("3aaqua{enter}"), "aqua is already the name")
   _ = desk.press(escape)
-  expect desk.app.dialog is none and desk.app.catalog.book.ingredients == cream_book().ingredients
+  expect desk.app.dialog is none and desk.app.book().ingredients == cream_book().ingredients
 }
 
 test "a limit that's pasted with its footnote mark is refused" {
   var desk = Desk(cream_book())
   screen = desk.press("5e" + limit_box(limit: "{clear}1²"))
-  expect desk.app.catalog.book.markets[0].rules[2].limit == :at_most(1)
+  expect desk.app.book().markets[0].rules[2].limit == :at_most(1)
   expect shows(screen, "Type a percentage")
 }
 
@@ -73,5 +73,5 @@ test "two ingredients are merged, but not one with itself" {
   var desk = Desk(cream_book())
   expect shows(desk.press("3mAqua{enter}"), "That's this same ingredient.")
   _ = desk.press("{clear}Glycerin{enter}")
-  expect desk.app.catalog.book.ingredients[0] == ingredient_of("Glycerin = Water = Aqua")
+  expect desk.app.book().ingredients[0] == ingredient_of("Glycerin = Water = Aqua")
 }

@@ -34,7 +34,7 @@ test "d says how many rows would go with a record, and n or Esc changes nothing"
   expect shows(desk.press("{screen}d"), question)
   after = desk.press(each("n", escape))
   expect desk.app.dialog is none and not shows(after, "undo")
-  expect desk.app.catalog.book == eu_parabens_book() and store.load(".").book == eu_parabens_book()
+  expect desk.app.book() == eu_parabens_book() and store.load(".").book == eu_parabens_book()
   expect desk.press("u") == after
 }
 

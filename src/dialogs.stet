@@ -27,7 +27,7 @@ fn form_dialog(edit app: App, take form: Form) {
     // From a label, the ingredient is already chosen.
     if app.labels is not none { ui.autofocus(Field.limit.name) }
     is_submitted = inputs(edit form)
-    suggestions(edit form.inputs[0], app.catalog.book)
+    suggestions(edit form.inputs[0], app.book())
     if not form.error.is_empty() { ui.text(form.error, style: styles.attention) }
     ui.label("Enter next field, then save   Esc cancel", style: styles.muted)
 

@@ -13,7 +13,7 @@ test "a change that can't be saved isn't made, and can be tried again" {
   Fs.free_bytes = 0
   expect shows(desk.press("dy"), "Not saved:")
   expect shows(desk.press("a" + recipe_box(name: "Lotion")), "Not saved")
-    and desk.app.catalog.book == cream_book()
+    and desk.app.book() == cream_book()
   Fs.free_bytes = 1 << 20
   _ = desk.press(recipe_box())
   expect store.load(".").book.recipes.size == 2
@@ -40,7 +40,7 @@ test "wherever the disk fails, the next start has what's shown, or the form says
 
   screen = desk.press(each("aWax{enter}", "dy", "u"))
   Disk.restart(second)
-  expect store.load(".").book == desk.app.catalog.book
+  expect store.load(".").book == desk.app.book()
     or (faults > 0 and shows(screen, "may be in the file"))
 }
 
@@ -51,5 +51,5 @@ test "what a failed save left in the file is no obstacle to the next" {
   expect shows(desk.press("4dy"), "may be in the file")
   Fs.syncs_before_failure = none
   _ = desk.press("3aOil{enter}")
-  expect desk.app.dialog is none and store.load(".").book == desk.app.catalog.book
+  expect desk.app.dialog is none and store.load(".").book == desk.app.book()
 }

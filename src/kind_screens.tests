@@ -15,7 +15,7 @@ test "a recipe's kind is saved, and follows its name everywhere but in its file'
     desk.press("e" + recipe_box(kind: "rinse")),
     "Type leave-on or rinse-off, or leave it blank.",
   )
-  expect desk.app.catalog.book == cream_book()
+  expect desk.app.book() == cream_book()
   expect shows(desk.press("-OFF{enter}"), "╭ Cream (rinse-off)")
   expect store.load(".").book.recipes[0].kind == :rinse_off
   expect shows(desk.press("5x"), "EU: Cream (rinse-off)")

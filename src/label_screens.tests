@@ -123,6 +123,6 @@ test "a label name that an earlier row would override is refused, and that row i
   book = Book { ..cream_book(), markets: [market_of("EU", "Water: free: Aqua; Aqua: 85")] }
   var desk = Desk(book)
   screen = desk.press("5e" + limit_box(label_name: "Eau"))
-  expect desk.app.catalog.book == book
+  expect desk.app.book() == book
   expect shows(screen, "EU prints Aqua, from its earlier row for Water.")
 }

@@ -9,12 +9,13 @@ import extra/term_ui as ui
 import ./app { App }
 import ./store
 import ./view
+import ./workbooks { Workbook }
 
 // Nothing is saved unless the folder was locked, and its workbook was read.
 claim before store.save(_, _) { store.lock returned _ and store.load returned _ }
 
 // Nor unless the file was checked for outside edits, as part of this very change.
-claim before store.save(folder, _) inside App.replace_catalog {
+claim before store.save(folder, _) inside Workbook.replace {
   last store.check_unedited(checked, _, _) returned _ and checked == folder
 }
 

@@ -30,7 +30,7 @@ pub fn show(edit app: App) {
 
   // The names in the table may still be cut until they read alike.
   if app.row_count() > 0 {
-    name = shelves.row_name(app.catalog.book, :markets, app.cursor().record, app.cursor().row)
+    name = shelves.row_name(app.book(), :markets, app.cursor().record, app.cursor().row)
     ui.column(height: :at_most(name_lines), () => ui.text("Row: {name}"))
   }
 }

@@ -22,7 +22,7 @@ test "a ban that's added in an editor isn't wiped by the next change" {
   screen = desk.press("3aUrea{enter}")
   expect io.read_text(workbook_file) == json.encode(edited)
   expect desk.message() == changed_outside and shows(screen, "was changed outside the form.")
-  expect desk.app.catalog.book == sample_book()
+  expect desk.app.book() == sample_book()
 
   desk = Desk(store.load(".").book)
   expect shows(desk.press("5{right}{right}"), "Niacinamide 2 BANNED")
@@ -50,11 +50,11 @@ test "a damaged file stops changes and undo, until the workbook is put back in a
 test "a file that can't be read isn't saved over" {
   var desk = Desk.on_file(cream_book())
   _ = desk.press("3aOil{enter}")
-  (before, book) = (io.read_text(workbook_file), copy desk.app.catalog.book)
+  (before, book) = (io.read_text(workbook_file), copy desk.app.book())
   Fs.failing_calls = [0]
   _ = desk.press(each("aWax{enter}", "dy", "u"))
   expect desk.message().starts_with("Not saved: ") and desk.message() != changed_outside
-  expect io.read_text(workbook_file) == before and desk.app.catalog.book == book
+  expect io.read_text(workbook_file) == before and desk.app.book() == book
 }
 
 test "the labels can be viewed and exported after an outside edit" {
@@ -103,13 +103,13 @@ fn Office.edit_file(edit self, edit rng: Rng) {
     2 => io.save(workbook_file, json.encode(Book { ..latest, markets: [] }))
     3 => io.save(workbook_file, json.encode(latest))
     4 => io.save(workbook_file, json.encode(@versions[rng.below(@versions.size)]))
-    else => io.save(workbook_file, json.encode(@app.catalog.book))
+    else => io.save(workbook_file, json.encode(@app.book()))
   }
 }
 
 // Makes a change, an undo or a redo, and checks what came of it.
 fn Office.act(edit self, action: Action, faults: List<Int>) {
-  (before, found, shown) = (contents(), saved_book(), copy @app.catalog.book)
+  (before, found, shown) = (contents(), saved_book(), copy @app.book())
   is_edited = before is not none and (found is none or (found != shown and found != @left))
 
   Fs.failing_changes = faults
@@ -129,17 +129,15 @@ fn Office.act(edit self, action: Action, faults: List<Int>) {
   Fs.failing_changes = []
   wanted = copy history[next]
   @versions.push(wanted)
-  if @app.catalog.book != shown { (@history, @now) = (history, next) }
-  expect @app.catalog.book == @history[@now] and @app.later.size == @history.size - 1 - @now
+  if @app.book() != shown { (@history, @now) = (history, next) }
+  expect @app.book() == @history[@now] and @app.later.size == @history.size - 1 - @now
   if is_edited {
-    expect contents() == before and @app.catalog.book == shown
+    expect contents() == before and @app.book() == shown
     expect @app.notice.text == changed_outside
     return
   }
 
-  if faults.is_empty() {
-    expect @app.catalog.book == wanted and saved_book() == wanted
-  }
+  if faults.is_empty() { expect @app.book() == wanted and saved_book() == wanted }
 
   @left = saved_book()
 }

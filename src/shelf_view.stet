@@ -24,14 +24,14 @@ pub fn panels(
   table_columns: fn(Book, Size, Size) -> List<Column>,
 ) {
   ui.with_size((screen_width, _) => ui.row(height: :fill, () => {
-    records_width = list_width(app.catalog.book, screen_width)
+    records_width = list_width(app.book(), screen_width)
     ui.panel(app.shelf.title, width: records_width, height: :fill, () => record_list(edit app))
     ui.with_size((width, _) => {
       ui.panel(record_title(app, width), width: :fill, height: :fill, () => {
         if app.record_count() == 0 {
           ui.text("There are no {app.shelf.name} yet. Press a to add one.")
         } else {
-          shown = table_columns(app.catalog.book, app.cursor().record, width)
+          shown = table_columns(app.book(), app.cursor().record, width)
           row_table(edit app, shown)
         }
       })
@@ -42,12 +42,12 @@ pub fn panels(
 fn record_list(edit app: App) {
   selected = ui.list("records", app.record_count(), app.cursor().record, at => {
     name = if app.shelf is :recipes {
-      app.catalog.book.recipes[at].title()
+      app.book().recipes[at].title()
     } else {
-      shelves.record_name(app.catalog.book, app.shelf, at).written
+      shelves.record_name(app.book(), app.shelf, at).written
     }
 
-    if shelves.is_unfinished(app.catalog.value, app.shelf, at) {
+    if shelves.is_unfinished(app.catalog(), app.shelf, at) {
       ui.label("! {name}", style: styles.attention)
     } else {
       ui.label("  {name}")
@@ -72,13 +72,13 @@ fn record_list(edit app: App) {
 
 fn record_title(app: App, width: Size) -> Text {
   if app.record_count() == 0 { return "" }
-  if app.shelf is :blends { return app.catalog.book.blends[app.cursor().record].title() }
+  if app.shelf is :blends { return app.book().blends[app.cursor().record].title() }
   if app.shelf is :recipes {
-    recipe = app.catalog.book.recipes[app.cursor().record]
+    recipe = app.book().recipes[app.cursor().record]
     return titles.with_kind(recipe.name.written, recipe.kind, width)
   }
 
-  shelves.record_name(app.catalog.book, app.shelf, app.cursor().record).written
+  shelves.record_name(app.book(), app.shelf, app.cursor().record).written
 }
 
 fn row_table(edit app: App, shown: [Column]) {
@@ -86,13 +86,13 @@ fn row_table(edit app: App, shown: [Column]) {
   headings = shown.map(column => ui.TableColumn { title: column.title, width: column.width })
   selected = ui.table_list("rows", headings, app.row_count(), app.cursor().row, (row, column) => {
     match shown[column].content {
-      :value(field) => ui.label(shelves.row_value(app.catalog.book, app.shelf, record, row, field))
-      :note => note_label(shelves.row_note(app.catalog.value, app.shelf, record, row))
+      :value(field) => ui.label(shelves.row_value(app.book(), app.shelf, record, row, field))
+      :note => note_label(shelves.row_note(app.catalog(), app.shelf, record, row))
     }
   })
 
   app.select_row(selected)
-  note = shelves.record_note(app.catalog.value, app.shelf, record)
+  note = shelves.record_note(app.catalog(), app.shelf, record)
   if note.needs_attention { ui.text(note.text, style: styles.attention) } else { note_label(note) }
 
   if ui.is_pressed(:char('a'), help: "add {app.shelf.row_noun}") {

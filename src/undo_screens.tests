@@ -15,9 +15,9 @@ with Fs, Disk, FileInfo, FileControl = FakeDisk.new()
 test "u undoes changes one by one, in the file too" {
   var desk = Desk(cream_book())
   _ = desk.press("3mGlycerin{enter}1dyu")
-  expect desk.app.catalog.book.recipes.size == 1 and desk.app.catalog.book.ingredients.size == 3
+  expect desk.app.book().recipes.size == 1 and desk.app.book().ingredients.size == 3
   _ = desk.press("uu")
-  expect desk.app.catalog.book == cream_book() and store.load(".").book == cream_book()
+  expect desk.app.book() == cream_book() and store.load(".").book == cream_book()
 }
 
 test "an undo that can't be saved can be tried again" {
@@ -89,7 +89,7 @@ test "Ctrl-R brings a ban back once, but not after a new change or over an outsi
   edited = io.read_text(workbook_file).replace("98", "97")
   io.save(workbook_file, edited)
   expect shows(desk.press(ctrl_r), "Not saved: workbook.json was changed outside the form.")
-  expect io.read_text(workbook_file) == edited and desk.app.catalog.book.markets.size == 1
+  expect io.read_text(workbook_file) == edited and desk.app.book().markets.size == 1
 }
 
 test "a box, a message or a refused change leaves the notice, and the redo" {
@@ -113,7 +113,7 @@ test "all 50 undos can be redone, and undone again" {
   for number in 0..52 { _ = desk.press("3aI{number}{enter}") }
   for (key, count) in [("u", 2), (ctrl_r, 52), ("u", 2)] {
     _ = desk.press(key.repeat(52))
-    expect desk.app.catalog.book.ingredients.size == count
+    expect desk.app.book().ingredients.size == count
     expect store.load(".").book.ingredients.size == count
   }
 }
@@ -189,7 +189,7 @@ test "any kind of change is undone and redone, and every screen says which" {
   _ = desk.press(keys)
   changed = io.read_text(workbook_file)
   _ = desk.press("u")
-  expect desk.app.catalog.book == book_to_change()
+  expect desk.app.book() == book_to_change()
   for screen in 1..=6 { expect shows(desk.press("{screen}"), "{change} was undone.") }
 
   _ = desk.press(ctrl_r)

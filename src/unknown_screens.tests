@@ -24,7 +24,7 @@ test "a new name is asked about as soon as it's entered" {
     "Oil Base 2 blend, incomplete",
   )
   _ = desk.press("a" + line_box(name: "Squalane", percent: "3") + "n")
-  expect desk.app.catalog.book.ingredients.last() == ingredient_of("Squalane")
+  expect desk.app.book().ingredients.last() == ingredient_of("Squalane")
   expect shows(desk.press("2"), "Total 0%")
 }
 

@@ -23,7 +23,7 @@ test "whatever is pressed, the file and the labels match the workbook" (choices:
   for choice in choices {
     desk.explore(choice)
     saved = store.load(".")
-    expect saved.book == desk.app.catalog.book
+    expect saved.book == desk.app.book()
     if desk.app.labels is some(labels) and labels.value is :ready(report) {
       recipe = saved.book.recipes[desk.app.cursors[0].record]
       expect recipe.total() == 100 and report.sheet() == reports.build(saved, recipe).sheet()
