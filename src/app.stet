@@ -2,9 +2,9 @@
 import ./books { Book }
 import ./catalogs { Catalog }
 import ./changes { Change, Shelf }
-import ./descriptions
 import ./fields { Field }
 import ./forms { Form, Purpose }
+import ./histories { History }
 import ./kinds { Kind }
 import ./labels { Check }
 import ./markets
@@ -19,12 +19,6 @@ import ./workbooks { Workbook }
 // Each is a position in its list, or 0 if that's empty.
 pub data Cursor { record: Size = 0, row: Size = 0 }
 
-// How many changes can be undone. Each keeps a copy of the workbook in memory.
-const undo_depth = 50
-
-// A change, and the workbook on the far side of it.
-pub data Step { description: Text, catalog: Frozen<Catalog> }
-
 pub type Dialog =
   | form(Form)
   | confirm(question: Text, change: Change)
@@ -38,9 +32,7 @@ pub type Labels = ready(Report) | blocked(Text)
 // The state is copied at each key, so whatever is large in it is frozen.
 pub data App {
   workbook: Workbook,
-  // What can be undone, and what can be redone. The next of each is its last.
-  earlier: List<Step> = [],
-  later: List<Step> = [],
+  history: History = History {},
   shelf: Shelf = :recipes,
   cursors: [Cursor; 5] = [Cursor {}; 5],
   // While this is set, it's shown in place of the shelf.
@@ -97,7 +89,7 @@ pub fn App.find_next(edit self, in_rows: Bool) {
     }
   }
 
-  @notice = notes.warning("Nothing here matches {@query}.")
+  @warn("Nothing here matches {@query}.")
 }
 
 pub fn App.open_shelf(edit self, shelf: Shelf) { (@shelf, @labels) = (shelf, none) }
@@ -151,7 +143,7 @@ pub fn App.open_reader(edit self, title: Str, take lines: List<reader.Line>) {
 
 pub fn App.export(edit self, report: Report) {
   name = store.export(@workbook.folder, report.recipe, report.sheet()) catch e {
-    @notice = notes.warning("Not exported: {e}")
+    @warn("Not exported: {e}")
     return
   }
 
@@ -224,61 +216,40 @@ pub fn App.ask_to_remove_row(edit self) {
 // Closes the dialog, and makes a change that was chosen in it.
 pub fn App.accept(edit self, change: Change) {
   @dialog = none
-  @commit(change) catch refusal { @notice = notes.warning("{refusal}") }
+  @commit(change) catch refusal { @warn("{refusal}") }
 }
 
 fn App.commit(edit self, change: Change) {
-  catalog = changes.apply(@catalog(), change)
-  before = Step { description: descriptions.of(@book(), change), catalog: @workbook.catalog }
-  @workbook.replace(Frozen.of(catalog))
-  @refresh()
-  @earlier.push(before)
-  if @earlier.size > undo_depth { _ = @earlier.remove(0) }
-  @later.clear()
+  @history.commit(edit @workbook, change)
   @lasting_notice = Note {}
+  @refresh()
 }
 
-// Every workbook that undo and redo can reach, the oldest first. The open one is at `earlier.size`.
-// They only move that position, so one after the other gives back the same workbook.
-spec fn App.history(self) -> [Book] {
-  @earlier.map(step => step.catalog.book)
-    + [@book()]
-    + @later.map(step => step.catalog.book).reversed()
-}
+// Undo and redo only move the open workbook's position among its versions, so one after the other
+// gives back the same workbook.
+spec fn App.versions(self) -> [Book] { @history.versions(@workbook.catalog.book) }
+
+spec fn App.position(self) -> Int { @history.earlier.size }
 
 pub fn App.undo(edit self) {
-  claim @history() == (old self).history()
-  claim @earlier.size == old @earlier.size - if Workbook.replace returned _ { 1 } else { 0 }
+  claim @versions() == (old self).versions()
+  claim @position() == (old self).position() - if Workbook.replace returned _ { 1 } else { 0 }
 
-  step = copy @earlier.last() else panic("there's nothing to undo")
-  back = @cross(step) else return
-  _ = @earlier.pop()
-  @later.push(back)
-  @lasting_notice = notes.warning("{step.description} was undone.")
+  description = @history.undo(edit @workbook) catch refusal { return @warn("{refusal}") }
+  @lasting_notice = notes.warning("{description} was undone.")
+  @refresh()
 }
 
 pub fn App.redo(edit self) {
-  claim @history() == (old self).history()
-  claim @earlier.size == old @earlier.size + if Workbook.replace returned _ { 1 } else { 0 }
+  claim @versions() == (old self).versions()
+  claim @position() == (old self).position() + if Workbook.replace returned _ { 1 } else { 0 }
 
-  step = copy @later.last() else panic("there's nothing to redo")
-  back = @cross(step) else return
-  _ = @later.pop()
-  @earlier.push(back)
-  @lasting_notice = Note { text: "{step.description} was redone." }
-}
-
-// Goes to the step's workbook, and returns the step that leads back. A refusal is shown instead.
-fn App.cross(edit self, step: Step) -> Step? {
-  back = Step { description: step.description, catalog: @workbook.catalog }
-  @workbook.replace(step.catalog) catch refusal {
-    @notice = notes.warning("{refusal}")
-    return none
-  }
-
+  description = @history.redo(edit @workbook) catch refusal { return @warn("{refusal}") }
+  @lasting_notice = Note { text: "{description} was redone." }
   @refresh()
-  back
 }
+
+fn App.warn(edit self, text: Str) { @notice = notes.warning(text) }
 
 // Brings the cursors and any labels up to date with the workbook.
 fn App.refresh(edit self) {

@@ -130,7 +130,7 @@ fn Office.act(edit self, action: Action, faults: List<Int>) {
   wanted = copy history[next]
   @versions.push(wanted)
   if @app.book() != shown { (@history, @now) = (history, next) }
-  expect @app.book() == @history[@now] and @app.later.size == @history.size - 1 - @now
+  expect @app.book() == @history[@now] and @app.history.later.size == @history.size - 1 - @now
   if is_edited {
     expect contents() == before and @app.book() == shown
     expect @app.notice.text == changed_outside

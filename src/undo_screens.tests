@@ -201,9 +201,12 @@ test "whatever is pressed, an undo is shown until the next change" (choices: [u8
   var desk = Desk(book_to_change()), is_undone = false
   _ = desk.press("3aOil{enter}4{right}dy6dy")
   for choice in choices {
-    undoable = desk.app.earlier.size
+    undoable = desk.app.history.earlier.size
     desk.explore(choice)
-    if desk.app.earlier.size != undoable { is_undone = desk.app.earlier.size < undoable }
+    if desk.app.history.earlier.size != undoable {
+      is_undone = desk.app.history.earlier.size < undoable
+    }
+
     if desk.app.dialog is none and desk.message().is_empty() {
       expect shows(desk.press(""), "was undone.") == is_undone
     }

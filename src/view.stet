@@ -47,8 +47,8 @@ pub fn show(edit app: App) {
     )
   }
 
-  if not app.earlier.is_empty() and ui.is_pressed(:char('u'), help: "undo") { app.undo() }
-  if not app.later.is_empty() and ui.is_pressed(:char('r'), mods: :ctrl, help: "redo") {
+  if not app.history.earlier.is_empty() and ui.is_pressed(:char('u'), help: "undo") { app.undo() }
+  if not app.history.later.is_empty() and ui.is_pressed(:char('r'), mods: :ctrl, help: "redo") {
     app.redo()
   }
 
