@@ -2,6 +2,7 @@
 import ./books { Book }
 import ./catalogs { Catalog }
 import ./changes { Change, Shelf }
+import ./cursors { Cursor, Cursors }
 import ./fields { Field }
 import ./forms { Form, Purpose }
 import ./histories { History }
@@ -15,9 +16,6 @@ import ./reports { Report }
 import ./shelves
 import ./store
 import ./workbooks { Workbook }
-
-// Each is a position in its list, or 0 if that's empty.
-pub data Cursor { record: Size = 0, row: Size = 0 }
 
 pub type Dialog =
   | form(Form)
@@ -34,12 +32,9 @@ pub data App {
   workbook: Workbook,
   history: History = History {},
   shelf: Shelf = :recipes,
-  cursors: [Cursor; 5] = [Cursor {}; 5],
+  cursors: Cursors = Cursors {},
   // While this is set, it's shown in place of the shelf.
   labels: Frozen<Labels>? = none,
-  market: Size = 0,
-  // None selects the first ingredient or group that's over its limit.
-  entry: Size? = none,
   dialog: Dialog? = none,
   query: Text = "",
   // Shown until the next key.
@@ -57,7 +52,7 @@ pub fn App.catalog(self) -> read Catalog { @workbook.catalog.value }
 
 pub fn App.book(self) -> read Book { @workbook.catalog.book }
 
-pub fn App.cursor(self) -> Cursor { @cursors[Int(@shelf)] }
+pub fn App.cursor(self) -> Cursor { @cursors.on(@shelf) }
 
 pub fn App.record_count(self) -> Size { shelves.record_count(@book(), @shelf) }
 
@@ -65,47 +60,22 @@ pub fn App.row_count(self) -> Size {
   if @record_count() == 0 { 0 } else { shelves.row_count(@book(), @shelf, @cursor().record) }
 }
 
-pub fn App.select_record(edit self, record: Size) {
-  if record != @cursor().record { @cursors[Int(@shelf)] = Cursor { record } }
-}
-
-pub fn App.select_row(edit self, row: Size) { @cursors[Int(@shelf)].row = row }
-
-// Selects the next record or row that has the query in one of its names.
 pub fn App.find_next(edit self, in_rows: Bool) {
   @dialog = none
-  (key, record) = (names.key_of(@query), @cursor().record)
-  (count, start) = if in_rows { (@row_count(), @cursor().row) } else { (@record_count(), record) }
-  for step in 1..=count {
-    at = (start + step) % count
-    name = if in_rows {
-      shelves.row_name(@book(), @shelf, record, at)
-    } else {
-      shelves.record_name(@book(), @shelf, at)
-    }
-
-    if @catalog().all_names(name).any(each => each.key.contains(key)) {
-      return if in_rows { @select_row(at) } else { @select_record(at) }
-    }
-  }
-
-  @warn("Nothing here matches {@query}.")
+  is_found = @cursors.select_match(@workbook.catalog.value, @shelf, in_rows, @query)
+  if not is_found { @warn("Nothing here matches {@query}.") }
 }
 
 pub fn App.open_shelf(edit self, shelf: Shelf) { (@shelf, @labels) = (shelf, none) }
 
 pub fn App.open_labels(edit self) {
-  @entry = none
+  @cursors.check = none
   @build_labels()
 }
 
-pub fn App.select_market(edit self, market: Size) {
-  if market != @market { (@market, @entry) = (market, none) }
-}
-
 fn App.build_labels(edit self) {
-  @labels = Frozen.of(labels_for(@catalog(), @cursors[Int(Shelf.recipes)].record))
-  if @market >= @book().markets.size { @market = 0 }
+  @labels = Frozen.of(labels_for(@catalog(), @cursors.on(:recipes).record))
+  if @cursors.market >= @book().markets.size { @cursors.market = 0 }
 }
 
 fn labels_for(catalog: Catalog, recipe: Size) -> Labels {
@@ -123,7 +93,7 @@ fn labels_for(catalog: Catalog, recipe: Size) -> Labels {
 
 // Opens the row of the selected market's table that decided this check, or a new row for it.
 pub fn App.edit_rule(edit self, check: Check, kind: Kind?) {
-  market = @book().markets[@market]
+  market = @book().markets[@cursors.market]
   (name, rules) = if check.ingredient is some(at) {
     (@book().ingredients[at].name, market.rules_for(@book().ingredients[at]))
   } else {
@@ -132,7 +102,7 @@ pub fn App.edit_rule(edit self, check: Check, kind: Kind?) {
 
   deciding = markets.deciding_row(rules, kind, check.verdict)
   row = market.rules.find_where(rule => rule == deciding)
-  var form = Form(@book(), :row(:markets, @market, row))
+  var form = Form(@book(), :row(:markets, @cursors.market, row))
   if row is none { form.inputs[0].value = name.written }
   @dialog = :form(form)
 }
@@ -168,16 +138,16 @@ pub fn App.submit(edit self) -> Field? {
 
   @dialog = none
   match form.purpose {
-    :record(_, none) => @select_record(@record_count() - 1)
+    :record(_, none) => @cursors.select_record(@shelf, @record_count() - 1)
     :row(shelf, record, none) => {
-      @cursors[Int(shelf)] = Cursor { record, row: shelves.row_count(@book(), shelf, record) - 1 }
+      @cursors.put(shelf, Cursor { record, row: shelves.row_count(@book(), shelf, record) - 1 })
     }
     else => {}
   }
 
   // A row that's edited from Labels needn't be the selected one, or on the current shelf.
   if form.purpose is :row(shelf, record, at) {
-    name = shelves.row_name(@book(), shelf, record, at else @cursors[Int(shelf)].row)
+    name = shelves.row_name(@book(), shelf, record, at else @cursors.on(shelf).row)
     if @catalog().is_unknown(name) { @dialog = :identify(name, shelf) }
   }
 
@@ -194,7 +164,7 @@ pub fn App.identify_as_blend(edit self, name: Name) {
   @accept(:put_blend(none, name, none))
   if @catalog().find(name) is some(:blend(at)) {
     @notice = Note { text: "Enter the breakdown of {name} under 2 Blends." }
-    if @shelf is not :blends { @cursors[Int(Shelf.blends)] = Cursor { record: at } }
+    if @shelf is not :blends { @cursors.put(:blends, Cursor { record: at }) }
   }
 }
 
@@ -253,16 +223,6 @@ fn App.warn(edit self, text: Str) { @notice = notes.warning(text) }
 
 // Brings the cursors and any labels up to date with the workbook.
 fn App.refresh(edit self) {
-  for shelf in Shelf.all {
-    @cursors[Int(shelf)] = @cursors[Int(shelf)].within(@book(), shelf)
-  }
-
+  @cursors.keep_within(@workbook.catalog.book)
   if @labels is not none { @build_labels() }
-}
-
-// Moves a cursor back if its list has become too short for it.
-fn Cursor.within(self, book: Book, shelf: Shelf) -> Cursor {
-  records = shelves.record_count(book, shelf)
-  if @record >= records { return Cursor { record: max(records - 1, 0) } }
-  Cursor { record: @record, row: min(@row, max(shelves.row_count(book, shelf, @record) - 1, 0)) }
 }

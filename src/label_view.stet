@@ -22,15 +22,14 @@ pub fn show(edit app: App, shown: Labels) {
   match shown {
     :blocked(reason) => no_label("Labels", reason)
     :ready(report) => {
-      var market = app.market
+      var market = app.cursors.market
       market_tabs.show(report.sections, edit market)
-      app.select_market(market)
-      section = report.sections[app.market]
+      app.cursors.select_market(market)
+      section = report.sections[market]
       match section.outcome {
         :label(label) => label_panels(edit app, report, label)
-        :refused(reason) => ui.with_size((width, _) => {
-          no_label(panel_title(report, app.market, width), "{reason}")
-        })
+        :refused(reason) =>
+          ui.with_size((width, _) => { no_label(panel_title(report, market, width), "{reason}") })
       }
 
       if section.unknown_names_warning is some(warning) {
@@ -57,18 +56,22 @@ fn no_label(title: Str, reason: Str) {
 
 fn label_panels(edit app: App, report: Report, label: Label) {
   ui.with_size((width, rows) => {
-    ui.panel(panel_title(report, app.market, width), height: :at_most(max(rows / 3, 4)), () => {
-      ui.label(reports.summary(label), style: summary_style(label))
-      ui.text(label.list_text())
-    })
+    ui.panel(
+      panel_title(report, app.cursors.market, width),
+      height: :at_most(max(rows / 3, 4)),
+      () => {
+        ui.label(reports.summary(label), style: summary_style(label))
+        ui.text(label.list_text())
+      },
+    )
 
     checks = label.checks()
-    start = app.entry else checks.find_where(check => check.verdict is :over(_)) else 0
-    selected = ui.table_list("entries", columns, checks.size, start, (row, column) => {
+    start = app.cursors.check else checks.find_where(check => check.verdict is :over(_)) else 0
+    selected = ui.table_list("checks", columns, checks.size, start, (row, column) => {
       cell(checks[row], column)
     })
 
-    app.entry = selected
+    app.cursors.check = selected
 
     left_off = label.left_off().size
     if left_off > 0 { ui.label("{left_off} not listed") }

@@ -1,7 +1,7 @@
 // The five lists: what they show, and moving about and finding a name in them.
 import system { FakeDisk }
-import ./app
 import ./books { Book }
+import ./cursors { Cursor }
 import ./desks { Desk, shows }
 import ./fixtures { blend_of, cream_book, recipe_of }
 import ./keyboard { clear, down, enter, left, right }
@@ -19,9 +19,9 @@ test "each list shows the selected record's rows" {
 test "the arrows move between the records and the rows" {
   var desk = Desk(cream_book())
   _ = desk.press("2{right}{down}")
-  expect desk.app.cursor() == app.Cursor { record: 0, row: 1 }
+  expect desk.app.cursor() == Cursor { record: 0, row: 1 }
   _ = desk.press("{left}{down}")
-  expect desk.app.cursor() == app.Cursor { record: 1, row: 0 }
+  expect desk.app.cursor() == Cursor { record: 1, row: 0 }
 }
 
 test "what's unfinished is marked" {

@@ -87,7 +87,7 @@ test "every market's standing is on the screen, whichever is selected" (seed: u6
   _ = desk.press("5")
   for selected, title in titles {
     screen = desk.press(if selected == 0 { "" } else { right })
-    expect desk.app.market == selected
+    expect desk.app.cursors.market == selected
 
     tabs = screen.lines()[1]
     expect titles.all(each => tabs.contains(each)) or screen.contains(count.join("  "))

@@ -54,7 +54,7 @@ fn record_list(edit app: App) {
     }
   })
 
-  app.select_record(selected)
+  app.cursors.select_record(app.shelf, selected)
 
   if ui.is_pressed(:char('a'), help: "add {app.shelf.noun}") {
     app.open_form(:record(app.shelf, none))
@@ -91,7 +91,7 @@ fn row_table(edit app: App, shown: [Column]) {
     }
   })
 
-  app.select_row(selected)
+  app.cursors.select_row(app.shelf, selected)
   note = shelves.record_note(app.catalog(), app.shelf, record)
   if note.needs_attention { ui.text(note.text, style: styles.attention) } else { note_label(note) }
 

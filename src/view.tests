@@ -25,7 +25,7 @@ test "whatever is pressed, the file and the labels match the workbook" (choices:
     saved = store.load(".")
     expect saved.book == desk.app.book()
     if desk.app.labels is some(labels) and labels.value is :ready(report) {
-      recipe = saved.book.recipes[desk.app.cursors[0].record]
+      recipe = saved.book.recipes[desk.app.cursors.on(:recipes).record]
       expect recipe.total() == 100 and report.sheet() == reports.build(saved, recipe).sheet()
     }
   }
