@@ -21,20 +21,20 @@ pub type Dialog =
   | form(Form)
   | confirm(question: Text, change: Change)
   | identify(name: Name, used_in: Shelf)
-  | find(in_rows: Bool)
+  | find(shelf: Shelf, in_rows: Bool)
   | reader(title: Text, lines: Frozen<List<reader.Line>>)
 
 // The labels of the recipe that's selected, or why there are none.
 pub type Labels = ready(Report) | blocked(Text)
 
+pub type Screen = shelf(Shelf) | labels(Frozen<Labels>)
+
 // The state is copied at each key, so whatever is large in it is frozen.
 pub data App {
   workbook: Workbook,
   history: History = History {},
-  shelf: Shelf = :recipes,
+  screen: Screen = :shelf(:recipes),
   cursors: Cursors = Cursors {},
-  // While this is set, it's shown in place of the shelf.
-  labels: Frozen<Labels>? = none,
   dialog: Dialog? = none,
   query: Text = "",
   // Shown until the next key.
@@ -52,21 +52,26 @@ pub fn App.catalog(self) -> read Catalog { @workbook.catalog.value }
 
 pub fn App.book(self) -> read Book { @workbook.catalog.book }
 
-pub fn App.cursor(self) -> Cursor { @cursors.on(@shelf) }
+pub fn App.record_count(self, shelf: Shelf) -> Size { shelves.record_count(@book(), shelf) }
 
-pub fn App.record_count(self) -> Size { shelves.record_count(@book(), @shelf) }
-
-pub fn App.row_count(self) -> Size {
-  if @record_count() == 0 { 0 } else { shelves.row_count(@book(), @shelf, @cursor().record) }
+pub fn App.row_count(self, shelf: Shelf) -> Size {
+  if @record_count(shelf) == 0 {
+    0
+  } else {
+    shelves.row_count(@book(), shelf, @cursors.on(shelf).record)
+  }
 }
 
-pub fn App.find_next(edit self, in_rows: Bool) {
+pub fn App.selected_row_name(self, shelf: Shelf) -> Name {
+  Cursor { record, row } = @cursors.on(shelf)
+  shelves.row_name(@book(), shelf, record, row)
+}
+
+pub fn App.find_next(edit self, shelf: Shelf, in_rows: Bool) {
   @dialog = none
-  is_found = @cursors.select_match(@workbook.catalog.value, @shelf, in_rows, @query)
+  is_found = @cursors.select_match(@workbook.catalog.value, shelf, in_rows, @query)
   if not is_found { @warn("Nothing here matches {@query}.") }
 }
-
-pub fn App.open_shelf(edit self, shelf: Shelf) { (@shelf, @labels) = (shelf, none) }
 
 pub fn App.open_labels(edit self) {
   @cursors.check = none
@@ -74,7 +79,7 @@ pub fn App.open_labels(edit self) {
 }
 
 fn App.build_labels(edit self) {
-  @labels = Frozen.of(labels_for(@catalog(), @cursors.on(:recipes).record))
+  @screen = :labels(Frozen.of(labels_for(@catalog(), @cursors.on(:recipes).record)))
   if @cursors.market >= @book().markets.size { @cursors.market = 0 }
 }
 
@@ -138,7 +143,7 @@ pub fn App.submit(edit self) -> Field? {
 
   @dialog = none
   match form.purpose {
-    :record(_, none) => @cursors.select_record(@shelf, @record_count() - 1)
+    :record(shelf, none) => @cursors.select_record(shelf, @record_count(shelf) - 1)
     :row(shelf, record, none) => {
       @cursors.put(shelf, Cursor { record, row: shelves.row_count(@book(), shelf, record) - 1 })
     }
@@ -154,33 +159,27 @@ pub fn App.submit(edit self) -> Field? {
   none
 }
 
-// The selected row's name, if it isn't an ingredient, a blend or a group yet.
-pub fn App.unknown_name(self) -> Name? {
-  name = shelves.row_name(@book(), @shelf, @cursor().record, @cursor().row)
-  if @catalog().is_unknown(name) { name } else { none }
-}
-
-pub fn App.identify_as_blend(edit self, name: Name) {
+pub fn App.identify_as_blend(edit self, name: Name, used_in: Shelf) {
   @accept(:put_blend(none, name, none))
   if @catalog().find(name) is some(:blend(at)) {
     @notice = Note { text: "Enter the breakdown of {name} under 2 Blends." }
-    if @shelf is not :blends { @cursors.put(:blends, Cursor { record: at }) }
+    if used_in is not :blends { @cursors.put(:blends, Cursor { record: at }) }
   }
 }
 
-pub fn App.ask_to_remove_record(edit self) {
-  name = shelves.record_name(@book(), @shelf, @cursor().record)
-  rows = @row_count().with_noun(@shelf.row_noun, "{@shelf.row_noun}s")
+pub fn App.ask_to_remove_record(edit self, shelf: Shelf) {
+  name = shelves.record_name(@book(), shelf, @cursors.on(shelf).record)
+  rows = @row_count(shelf).with_noun(shelf.row_noun, "{shelf.row_noun}s")
   @dialog = :confirm(
-    "Delete the {@shelf.noun} {name}, and its {rows}?",
-    :remove_record(@shelf, @cursor().record),
+    "Delete the {shelf.noun} {name}, and its {rows}?",
+    :remove_record(shelf, @cursors.on(shelf).record),
   )
 }
 
-pub fn App.ask_to_remove_row(edit self) {
-  Cursor { record, row } = @cursor()
-  name = shelves.row_name(@book(), @shelf, record, row)
-  @dialog = :confirm("Delete the {@shelf.row_noun} {name}?", :remove_row(@shelf, record, row))
+pub fn App.ask_to_remove_row(edit self, shelf: Shelf) {
+  Cursor { record, row } = @cursors.on(shelf)
+  name = shelves.row_name(@book(), shelf, record, row)
+  @dialog = :confirm("Delete the {shelf.row_noun} {name}?", :remove_row(shelf, record, row))
 }
 
 // Closes the dialog, and makes a change that was chosen in it.
@@ -224,5 +223,5 @@ fn App.warn(edit self, text: Str) { @notice = notes.warning(text) }
 // Brings the cursors and any labels up to date with the workbook.
 fn App.refresh(edit self) {
   @cursors.keep_within(@workbook.catalog.book)
-  if @labels is not none { @build_labels() }
+  if @screen is :labels(_) { @build_labels() }
 }

@@ -17,7 +17,7 @@ pub fn show(edit app: App) {
     some(:form(form)) => form_dialog(edit app, form)
     some(:confirm(question, change)) => confirm_dialog(edit app, question, change)
     some(:identify(name, used_in)) => identify_dialog(edit app, name, used_in)
-    some(:find(in_rows)) => find_dialog(edit app, in_rows)
+    some(:find(shelf, in_rows)) => find_dialog(edit app, shelf, in_rows)
     some(:reader(title, lines)) => reader_dialog(edit app, title, lines.value)
   }
 }
@@ -25,7 +25,7 @@ pub fn show(edit app: App) {
 fn form_dialog(edit app: App, take form: Form) {
   ui.dialog("form", copy form.title, width: width, () => {
     // From a label, the ingredient is already chosen.
-    if app.labels is not none { ui.autofocus(Field.limit.name) }
+    if app.screen is :labels(_) { ui.autofocus(Field.limit.name) }
     is_submitted = inputs(edit form)
     suggestions(edit form.inputs[0], app.book())
     if not form.error.is_empty() { ui.text(form.error, style: styles.attention) }
@@ -89,7 +89,10 @@ fn identify_dialog(edit app: App, name: Name, used_in: Shelf) {
     }
 
     if choice('n', "a new ingredient") { app.accept(:put_ingredient(none, name)) }
-    if used_in is :recipes | :blends and choice('b', "a blend") { app.identify_as_blend(name) }
+    if used_in is :recipes | :blends and choice('b', "a blend") {
+      app.identify_as_blend(name, used_in)
+    }
+
     ui.label("")
     ui.label("Esc decide later", style: styles.muted)
     if ui.is_pressed(:escape) { app.dialog = none }
@@ -110,10 +113,10 @@ fn reader_dialog(edit app: App, title: Str, lines: [reader.Line]) {
   })
 }
 
-fn find_dialog(edit app: App, in_rows: Bool) {
+fn find_dialog(edit app: App, shelf: Shelf, in_rows: Bool) {
   ui.dialog("find", "Find", width: width, () => {
     if ui.text_input("query", edit app.query, placeholder: "part of a name") {
-      app.find_next(in_rows)
+      app.find_next(shelf, in_rows)
     }
 
     ui.label("Enter next match   Ctrl-U clear   Esc cancel", style: styles.muted)

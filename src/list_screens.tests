@@ -19,9 +19,9 @@ test "each list shows the selected record's rows" {
 test "the arrows move between the records and the rows" {
   var desk = Desk(cream_book())
   _ = desk.press("2{right}{down}")
-  expect desk.app.cursor() == Cursor { record: 0, row: 1 }
+  expect desk.app.cursors.on(:blends) == Cursor { record: 0, row: 1 }
   _ = desk.press("{left}{down}")
-  expect desk.app.cursor() == Cursor { record: 1, row: 0 }
+  expect desk.app.cursors.on(:blends) == Cursor { record: 1, row: 0 }
 }
 
 test "what's unfinished is marked" {
@@ -45,10 +45,10 @@ test "an empty workbook says so" {
 test "/ finds the next match by any name, and goes round" {
   var desk = Desk(cream_book())
   _ = desk.press("3/페녹시{enter}")
-  expect desk.app.cursor().record == 2
+  expect desk.app.cursors.on(:ingredients).record == 2
   _ = desk.press("4{right}/{enter}")
-  expect desk.app.cursor().row == 2
+  expect desk.app.cursors.on(:markets).row == 2
   _ = desk.press("/{clear}aqua{enter}")
-  expect desk.app.cursor().row == 0
+  expect desk.app.cursors.on(:markets).row == 0
   expect shows(desk.press("/x{enter}"), "Nothing here matches aquax.")
 }

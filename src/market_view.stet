@@ -7,7 +7,6 @@ import ./columns { Column, name_shares, note_shares }
 import ./fields { Field }
 import ./markets { Market }
 import ./shelf_view { list_percent }
-import ./shelves
 
 // Enough for 60 letters of Hangul in 80 columns, wherever its words end.
 const name_lines = 3
@@ -24,13 +23,14 @@ const table_margins = 3
 pub fn show(edit app: App) {
   shelf_view.panels(
     edit app,
+    :markets,
     (book, screen_width) => list_width(book.markets, screen_width),
     (book, market, panel_width) => table_columns(book.markets[market], panel_width),
   )
 
   // The names in the table may still be cut until they read alike.
-  if app.row_count() > 0 {
-    name = shelves.row_name(app.book(), :markets, app.cursor().record, app.cursor().row)
+  if app.row_count(:markets) > 0 {
+    name = app.selected_row_name(:markets)
     ui.column(height: :at_most(name_lines), () => ui.text("Row: {name}"))
   }
 }

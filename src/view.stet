@@ -22,21 +22,18 @@ pub fn show(edit app: App) {
   ui.row(gap: 1, () => {
     for at, screen in screens {
       if screen is some(shelf) {
-        if tab(at + 1, shelf.title, is_current: app.labels is none and app.shelf == shelf) {
-          app.open_shelf(shelf)
-        }
-      } else if tab(at + 1, "Labels", is_current: app.labels is not none) {
+        is_current = app.screen is :shelf(open) and open == shelf
+        if tab(at + 1, shelf.title, is_current) { app.screen = :shelf(shelf) }
+      } else if tab(at + 1, "Labels", is_current: app.screen is :labels(_)) {
         app.open_labels()
       }
     }
   })
 
-  if copy app.labels is some(labels) {
-    ui.component("labels", () => label_view.show(edit app, labels.value))
-  } else if app.shelf is :markets {
-    ui.component(app.shelf.name, () => market_view.show(edit app))
-  } else {
-    ui.component(app.shelf.name, () => shelf_view.show(edit app))
+  match copy app.screen {
+    :labels(labels) => ui.component("labels", () => label_view.show(edit app, labels.value))
+    :shelf(:markets) => ui.component("markets", () => market_view.show(edit app))
+    :shelf(shelf) => ui.component(shelf.name, () => shelf_view.show(edit app, shelf))
   }
 
   notice = if app.notice.text.is_empty() { app.lasting_notice } else { app.notice }

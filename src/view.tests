@@ -24,7 +24,7 @@ test "whatever is pressed, the file and the labels match the workbook" (choices:
     desk.explore(choice)
     saved = store.load(".")
     expect saved.book == desk.app.book()
-    if desk.app.labels is some(labels) and labels.value is :ready(report) {
+    if desk.app.screen is :labels(labels) and labels.value is :ready(report) {
       recipe = saved.book.recipes[desk.app.cursors.on(:recipes).record]
       expect recipe.total() == 100 and report.sheet() == reports.build(saved, recipe).sheet()
     }
