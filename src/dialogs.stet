@@ -66,7 +66,10 @@ fn suggestions(edit input: Input, book: Book) {
 }
 
 fn submit(edit app: App, form: Form) {
-  if app.submit() is some(field) { return ui.focus(field.name) }
+  if app.save_form(form) is some(field) { return ui.focus(field.name) }
+
+  app.select_added(form.purpose)
+  app.ask_if_unknown(form.purpose)
 
   // A new record's rows are what she'll enter next.
   if form.purpose is :record(:recipes | :blends | :markets | :groups, none) { ui.focus("rows") }
