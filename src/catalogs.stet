@@ -1,6 +1,5 @@
 // A workbook in which no name has two meanings, with an index of what each one means.
 import ./books { Book, Group, Ingredient }
-import ./kinds { Kind }
 import ./names { Name }
 
 // A position in the book's ingredients or blends.
@@ -25,6 +24,7 @@ spec fn is_indexed(materials: Map<Text, Material>, ingredient: Ingredient, at: S
     and every other in ingredient.other_names { materials.get(other.key) == :ingredient(at) }
 }
 
+// A name that would have two meanings.
 pub type Clash =
   | material(Name)
   | recipe(Name)
@@ -34,13 +34,6 @@ pub type Clash =
   | blend_as_member(blend: Name, group: Name)
   | group_as_member(member: Name, group: Name)
   | limit_on_blend(blend: Name, market: Name)
-  | second_row(existing: Name, only_for: Kind?, market: Name)
-  | second_label_name(printed: Name, row: Name, market: Name)
-  | second_member(existing: Name, group: Name)
-  | label_name_on_group(Name)
-  | threshold_on_group(Name)
-  | group_in_use(group: Name, markets: List<Name>)
-  | name_in_use(name: Name, groups: List<Name>, markets: List<Name>)
 
 pub Clash is Shown {
   fn text(self) -> Text {
@@ -54,30 +47,11 @@ pub Clash is Shown {
         "{blend} can't be both a blend and a member of {group}. Members are ingredients."
       :group_as_member(member, group) =>
         "{member} can't be both a group and a member of {group}. Members are ingredients."
-      :second_row(existing, only_for, market) =>
-        "{market} already has a row for {existing}{kinds.suffix(only_for)}. Edit that one."
-      :second_label_name(printed, row, market) =>
-        "{market} prints {printed}, from its earlier row for {row}. Edit that one under 4 Markets."
-      :second_member(existing, group) => "{group} already has the member {existing}. Edit that one."
-      :label_name_on_group(group) =>
-        "{group} is a group, which is never printed, so it takes no label name."
-      :threshold_on_group(group) =>
-        "{group} is a group, which is never printed, so it takes no threshold."
-      :group_in_use(group, markets) =>
-        "{group} can't be deleted while it has a row in {joined(markets)}."
-      :name_in_use(name, groups, markets) => {
-        var reasons = List<Text>()
-        if not groups.is_empty() { reasons.push("is a member of {joined(groups)}") }
-        if not markets.is_empty() { reasons.push("has a row in {joined(markets)}") }
-        "{name} can't be deleted while it {reasons.join(" and ")}."
-      }
       :limit_on_blend(blend, market) =>
         "{blend} can't be both a blend and a row for {market}. Limits are for ingredients."
     }
   }
 }
-
-fn joined(list: [Name]) -> Text { list.map(name => name.written).join(", ") }
 
 pub fn Catalog.new(take book: Book) -> Catalog {
   claim if succeeds { result.book == book }

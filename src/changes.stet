@@ -6,6 +6,7 @@ import ./catalogs { Catalog, Material, has_name }
 import ./kinds { Kind }
 import ./markets { Market, Rule }
 import ./names { Name }
+import ./refusals
 
 // One of the book's lists. Each of its records has rows: lines, other names, rules or members.
 pub table Shelf | title: Str    | noun: Str    | row_noun: Str {
@@ -32,7 +33,7 @@ pub type Change =
   | remove_row(shelf: Shelf, record: Size, at: Size)
   | merge(from: Size, into: Size)
 
-// Returns the workbook after the change, or fails with why it's refused.
+// Returns the workbook after the change, or fails with a Refusal or a Clash.
 pub fn apply(catalog: Catalog, change: Change) -> Catalog {
   // No rename or merge takes a line, a limit or a member from its material, or changes a figure.
   claim if succeeds and is_rename_or_merge(change) {
@@ -96,20 +97,11 @@ pub fn apply(catalog: Catalog, change: Change) -> Catalog {
       put(edit book.ingredients[ingredient].other_names, at, name)
     }
     :put_rule(market, at, rule) => {
-      refuse_second_row(catalog, book.markets[market], at, rule)
-      if has_new_label_name(catalog, book.markets[market], at, rule) {
-        if catalog.is_group(rule.name) { fail catalogs.Clash.label_name_on_group(rule.name) }
-        refuse_second_label_name(catalog, book.markets[market], at, rule)
-      }
-
-      if catalog.is_group(rule.name) and has_new_threshold(book.markets[market], at, rule) {
-        fail catalogs.Clash.threshold_on_group(rule.name)
-      }
-
+      refusals.check_row(catalog, book.markets[market], at, rule)
       put(edit book.markets[market].rules, at, rule)
     }
     :put_member(group, at, member) => {
-      refuse_second_member(catalog, book.groups[group], at, member.name)
+      refusals.check_member(catalog, book.groups[group], at, member.name)
       put(edit book.groups[group].members, at, member)
     }
     :remove_record(shelf, at) => remove_record(edit book, shelf, at)
@@ -191,50 +183,6 @@ fn rename_group(edit book: Book, at: Size, name: Name) {
   for edit market in book.markets { respell_market(edit market, former, name) }
 }
 
-// The largest percentage wins, so a second member that was meant to lower it would do nothing.
-fn refuse_second_member(catalog: Catalog, group: Group, at: Size?, name: Name) {
-  if at is some(row) and catalog.are_same(group.members[row].name, name) { return }
-  if group.members.first_where(member => catalog.are_same(member.name, name)) is some(existing) {
-    fail catalogs.Clash.second_member(existing.name, group.name)
-  }
-}
-
-// The strictest row wins, so a second one that was meant to raise a limit would do nothing.
-fn refuse_second_row(catalog: Catalog, market: Market, at: Size?, rule: Rule) {
-  if at is some(row) and have_same_scope(catalog, market.rules[row], rule) { return }
-  if market.rules.first_where(each => have_same_scope(catalog, each, rule)) is some(existing) {
-    fail catalogs.Clash.second_row(existing.name, existing.only_for, market.name)
-  }
-}
-
-fn have_same_scope(catalog: Catalog, first: Rule, second: Rule) -> Bool {
-  first.only_for == second.only_for and catalog.are_same(first.name, second.name)
-}
-
-// Whether the rule has a label name that the row it replaces didn't give the same ingredient.
-fn has_new_label_name(catalog: Catalog, market: Market, at: Size?, rule: Rule) -> Bool {
-  if rule.label_name is none { return false }
-  row = at else return true
-  rule.label_name != market.rules[row].label_name
-    or not catalog.are_same(market.rules[row].name, rule.name)
-}
-
-// Whether the rule has a threshold that the row it replaces didn't have under the same name.
-fn has_new_threshold(market: Market, at: Size?, rule: Rule) -> Bool {
-  if rule.list_above is none { return false }
-  row = at else return true
-  rule.list_above != market.rules[row].list_above or not market.rules[row].name.matches(rule.name)
-}
-
-// The first label name wins, so a new one in a later row would never be printed.
-fn refuse_second_label_name(catalog: Catalog, market: Market, at: Size?, rule: Rule) {
-  for earlier in market.rules[..at else market.rules.size] {
-    if earlier.label_name is some(printed) and catalog.are_same(earlier.name, rule.name) {
-      fail catalogs.Clash.second_label_name(printed, earlier.name, market.name)
-    }
-  }
-}
-
 // Lines that used a removed material stay, and block their labels until they're identified again.
 fn remove_record(edit book: Book, shelf: Shelf, at: Size) {
   match shelf {
@@ -246,43 +194,19 @@ fn remove_record(edit book: Book, shelf: Shelf, at: Size) {
   }
 }
 
-// A row that outlived its group would look like a limit, and never be checked.
 fn remove_group(edit book: Book, at: Size) {
-  name = book.groups[at].name
-  limiting = markets_naming(book, [name])
-  if not limiting.is_empty() { fail catalogs.Clash.group_in_use(name, limiting) }
+  refusals.check_unused(book, [book.groups[at].name])
   _ = book.groups.remove(at)
 }
 
 fn remove_ingredient(edit book: Book, at: Size) {
-  refuse_if_in_use(book, book.ingredients[at].all_names())
+  refusals.check_unused(book, book.ingredients[at].all_names())
   _ = book.ingredients.remove(at)
 }
 
 fn remove_other_name(edit book: Book, ingredient: Size, at: Size) {
-  refuse_if_in_use(book, [book.ingredients[ingredient].other_names[at]])
+  refusals.check_unused(book, [book.ingredients[ingredient].other_names[at]])
   _ = book.ingredients[ingredient].other_names.remove(at)
-}
-
-// A member or a row that outlived its name would quietly stop meaning the ingredient. The refusal
-// gives the first of the names.
-fn refuse_if_in_use(book: Book, going: [Name]) {
-  (counting, limiting) = (groups_naming(book, going), markets_naming(book, going))
-  if not counting.is_empty() or not limiting.is_empty() {
-    fail catalogs.Clash.name_in_use(going[0], counting, limiting)
-  }
-}
-
-fn markets_naming(book: Book, list: [Name]) -> List<Name> {
-  book.markets
-    .filter(market => market.rules.any(rule => list.any(name => rule.name.matches(name))))
-    .map(market => market.name)
-}
-
-fn groups_naming(book: Book, list: [Name]) -> List<Name> {
-  book.groups
-    .filter(group => group.members.any(member => list.any(name => member.name.matches(name))))
-    .map(group => group.name)
 }
 
 fn remove_row(edit book: Book, shelf: Shelf, record: Size, at: Size) {
