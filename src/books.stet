@@ -39,13 +39,18 @@ pub fn Blend.lowest_total(self) -> Points { @lines.sum(line => Points(line.share
 
 pub fn Blend.highest_total(self) -> Points { @lines.sum(line => Points(line.share.high)) }
 
-// A breakdown that can't come to 100% has a mistake in it, or leaves an ingredient out.
-pub fn Blend.can_be_whole(self) -> Bool { @lowest_total() <= 100 <= @highest_total() }
+pub type Completeness =
+  | complete
+  // It reaches 100% only at its tops, so any other batch holds something that the lines don't name.
+  | may_lack_a_line
+  // It can't come to 100%, so it has a mistake in it, or leaves an ingredient out.
+  | impossible
 
-// Any batch that's below the top of one of its ranges holds something that the lines don't name.
-pub fn Blend.may_lack_a_line(self) -> Bool { @highest_total() == 100 and @lowest_total() < 100 }
-
-pub fn Blend.is_complete(self) -> Bool { @can_be_whole() and not @may_lack_a_line() }
+pub fn Blend.completeness(self) -> Completeness {
+  (lowest, highest) = (@lowest_total(), @highest_total())
+  if not lowest <= 100 <= highest { return :impossible }
+  if highest == 100 and lowest < 100 { :may_lack_a_line } else { :complete }
+}
 
 pub fn Blend.total_text(self) -> Text {
   (low, high) = (percents.show(@lowest_total()), percents.show(@highest_total()))

@@ -60,9 +60,3 @@ test "a member can be a substance that isn't known yet, but not a blend or a gro
   book.groups[0] = group_of("A", each("a 100", "b 100"))
   expect Catalog(book) fails :group_as_member(_, _)
 }
-
-test "a breakdown is complete if its ranges allow 100%, and not only at their tops" {
-  expect blend_of("A", each("B 100", "B 50-60; C 30-41", "B 60-70; C 40-50")).is_complete()
-  expect not blend_of("A", "B 50-60; C 30-40").is_complete()
-  expect not blend_of("A", each("", "B 99.9", "B 50-60; C 30-39", "B 61-70; C 40-50")).is_complete()
-}

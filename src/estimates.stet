@@ -17,7 +17,7 @@ pub spec fn is_batch(figures: [Percent], blend: Blend) -> Bool {
 // the ranges' widths. The billionths that are lost by rounding down go to the first lines that were
 // rounded.
 pub fn of(blend: Blend) -> List<Percent> {
-  require blend.can_be_whole()
+  require blend.completeness() is not :impossible
   claim is_batch(result, blend)
 
   left = whole - blend.lowest_total().units

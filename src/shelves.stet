@@ -79,7 +79,7 @@ fn material_note(catalog: Catalog, name: Name) -> Note {
   match catalog.find(name) {
     none => warning(if catalog.is_group(name) { "can't be a group" } else { "unknown name" })
     some(:blend(at)) => {
-      if catalog.book.blends[at].is_complete() {
+      if catalog.book.blends[at].completeness() is :complete {
         Note { text: "blend" }
       } else {
         warning("blend, incomplete")
@@ -127,9 +127,11 @@ pub fn record_note(catalog: Catalog, shelf: Shelf, at: Size) -> Note {
     }
     :blends => {
       blend = catalog.book.blends[at]
-      if blend.is_complete() { return Note { text: "Total {blend.total_text()}%" } }
-      if blend.may_lack_a_line() { return warning("{Problem.incomplete_blend(blend)}") }
-      warning("Total {blend.total_text()}%, which can't be 100%")
+      match blend.completeness() {
+        :complete => Note { text: "Total {blend.total_text()}%" }
+        :may_lack_a_line => warning("{Problem.may_lack_a_line(blend)}")
+        :impossible => warning("Total {blend.total_text()}%, which can't be 100%")
+      }
     }
     :ingredients => Note { text: "All of these are counted and listed as one." }
     :markets => Note { text: "An ingredient with no limit here is unchecked." }

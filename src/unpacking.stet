@@ -6,7 +6,8 @@ pub type Problem =
   | wrong_total(Points)
   | unknown_name(name: Name, holder: Name)
   | group_name(name: Name, holder: Name)
-  | incomplete_blend(Blend)
+  | may_lack_a_line(Blend)
+  | impossible_breakdown(Blend)
   | cycle(List<Name>)
 
 pub Problem is Shown {
@@ -17,10 +18,10 @@ pub Problem is Shown {
       :unknown_name(name, holder) => "{name}, in {holder}, isn't a known ingredient or blend."
       :group_name(name, holder) =>
         "{name}, in {holder}, is a group. A line needs an ingredient or a blend."
-      :incomplete_blend(blend) if blend.may_lack_a_line() =>
+      :may_lack_a_line(blend) =>
         "The breakdown of {blend.name} totals {blend.total_text()}%, so a line may be missing. "
           + "If not, type exact figures."
-      :incomplete_blend(blend) =>
+      :impossible_breakdown(blend) =>
         "The breakdown of {blend.name} totals {blend.total_text()}%, so it can't be 100%."
       :cycle(path) => "A blend contains itself: {path.map(name => name.written).join(" > ")}."
     }
@@ -206,7 +207,11 @@ fn Unpacking.unpack_blend(edit self, catalog: Catalog, blend: Blend) -> List<Par
   }
 
   if @open.find(blend.name) is some(start) { fail Problem.cycle(@open[start..] + [blend.name]) }
-  if not blend.is_complete() { fail Problem.incomplete_blend(blend) }
+  match blend.completeness() {
+    :complete => {}
+    :may_lack_a_line => fail Problem.may_lack_a_line(blend)
+    :impossible => fail Problem.impossible_breakdown(blend)
+  }
 
   figures = estimates.of(blend)
   @open.push(blend.name)
