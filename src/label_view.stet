@@ -110,8 +110,11 @@ fn cell(check: Check, column: Size) {
 fn summary_style(label: Label) -> Style {
   claim (result == styles.passed) == label.is_passed()
 
-  if label.over_count() > 0 { return styles.danger }
-  if label.unchecked_count() > 0 { styles.attention } else { styles.passed }
+  match label.standing() {
+    :failed => styles.danger
+    :unchecked => styles.attention
+    :passed => styles.passed
+  }
 }
 
 fn verdict_style(verdict: Verdict) -> Style {

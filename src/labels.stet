@@ -337,6 +337,20 @@ pub spec fn Label.is_passed(self) -> Bool {
     and every group in @groups { group.verdict is :within(_) | :free }
 }
 
+// A label stands as the worst of its checks does.
+pub table Standing | mark: Str {
+  failed           | "✗"
+  unchecked        | "?"
+  passed           | "✓"
+}
+
+pub fn Label.standing(self) -> Standing {
+  claim (result is :passed) == @is_passed()
+  claim (result is :failed) == @has_excess()
+
+  if @over_count() > 0 { :failed } else if @unchecked_count() > 0 { :unchecked } else { :passed }
+}
+
 pub fn Label.over_count(self) -> Int {
   @entries.count(entry => entry.verdict is :over(_))
     + @groups.count(group => group.verdict is :over(_))

@@ -1,6 +1,7 @@
 // The row of markets above a label, each with the mark of its standing.
 import extra/term_ui as ui
 import extra/tui
+import ./labels { Standing }
 import ./reports { Section }
 import ./styles
 
@@ -17,7 +18,7 @@ pub fn show(sections: [Section], edit selected: Size) {
 
   titles = sections.map(tab_title)
   ui.with_size(height: :fit, (columns, _) => {
-    if not tab_row(titles, edit selected, columns) { ui.text(count_text(titles)) }
+    if not tab_row(titles, edit selected, columns) { ui.text(count_text(sections)) }
   })
 }
 
@@ -76,8 +77,11 @@ fn longest_span(widths: [Int], selected: Size, room: Int) -> Span {
   longest
 }
 
-fn count_text(titles: [Text]) -> Text {
-  ["✗", "?", "✓"].map(mark => "{titles.count(title => title.starts_with(mark))} {mark}").join("  ")
+fn count_text(sections: [Section]) -> Text {
+  standings = sections.map(section => section.standing())
+  Standing.all
+    .map(standing => "{standings.count(each => each == standing)} {standing.mark}")
+    .join("  ")
 }
 
 fn tab_title(section: Section) -> Text {
@@ -85,11 +89,5 @@ fn tab_title(section: Section) -> Text {
   claim result.starts_with("✓") == (section.outcome is :label(label) and label.is_passed())
   claim result.starts_with("✗") == not (section.outcome is :label(label) and not label.has_excess())
 
-  mark = match section.outcome {
-    :refused(_) => "✗"
-    :label(label) if label.over_count() > 0 => "✗"
-    :label(label) => if label.unchecked_count() > 0 { "?" } else { "✓" }
-  }
-
-  "{mark} {section.market}"
+  "{section.standing().mark} {section.market}"
 }

@@ -12,10 +12,10 @@ import ./markets
 
 // All that decides an ingredient's place and verdict: both ends of its total in each recipe, and
 // whether each market's row and each group's member means it.
-data Standing { ends: List<Amount> = [], rows: List<Bool> }
+data Profile { ends: List<Amount> = [], rows: List<Bool> }
 
-fn Standing.merged_with(self, other: Standing) -> Standing {
-  Standing {
+fn Profile.merged_with(self, other: Profile) -> Profile {
+  Profile {
     ends: List.filled_by(@ends.size, at => @ends[at].plus(other.ends[at])),
     rows: List.filled_by(@rows.size, at => @rows[at] or other.rows[at]),
   }
@@ -29,20 +29,20 @@ fn row_names(book: Book) -> List<Name> {
     + book.groups.flat_map(group => group.members.map(member => member.name))
 }
 
-fn standings_of(catalog: Catalog) -> List<Standing> {
-  var standings = catalog.book.ingredients.map(ingredient => {
-    Standing { rows: row_names(catalog.book).map(name => ingredient.is_called(name)) }
+fn profiles_of(catalog: Catalog) -> List<Profile> {
+  var profiles = catalog.book.ingredients.map(ingredient => {
+    Profile { rows: row_names(catalog.book).map(name => ingredient.is_called(name)) }
   })
 
   for recipe in catalog.book.recipes {
     totals = formulas.unpack(catalog, recipe).totals()
-    for at in 0..standings.size {
+    for at in 0..profiles.size {
       total = totals.first_where(each => each.ingredient == at)
-      standings[at].ends.append([total?.low else Amount.zero(), total?.high else Amount.zero()])
+      profiles[at].ends.append([total?.low else Amount.zero(), total?.high else Amount.zero()])
     }
   }
 
-  standings
+  profiles
 }
 
 fn names_in(book: Book) -> List<Name> {
@@ -78,7 +78,7 @@ fn random_rename(edit rng: Rng, book: Book, name: Name) -> Rename {
   }
 }
 
-fn rename_one(edit catalog: Catalog, edit expected: List<Standing>, edit rng: Rng) {
+fn rename_one(edit catalog: Catalog, edit expected: List<Profile>, edit rng: Rng) {
   name = random_name(edit rng, catalog.book)
   rename = random_rename(edit rng, catalog.book, name)
   rows = row_names(catalog.book).map(each => each.matches(name))
@@ -101,7 +101,7 @@ fn rename_one(edit catalog: Catalog, edit expected: List<Standing>, edit rng: Rn
   }
 }
 
-fn merge_two(edit catalog: Catalog, edit expected: List<Standing>, edit rng: Rng) {
+fn merge_two(edit catalog: Catalog, edit expected: List<Profile>, edit rng: Rng) {
   from = rng.below(expected.size)
   into = (from + 1 + rng.below(expected.size - 1)) % expected.size
   catalog = changes.apply(catalog, :merge(from, into))
@@ -112,7 +112,7 @@ fn merge_two(edit catalog: Catalog, edit expected: List<Standing>, edit rng: Rng
 test "a rename keeps every total and limit, and a merge joins just two ingredients'" (seed: u64) {
   var rng = random.new(seed)
   book = random_book(edit rng)
-  var catalog = catalog_of(book), expected = standings_of(catalog)
+  var catalog = catalog_of(book), expected = profiles_of(catalog)
   for _ in 0..12 {
     if expected.size > 1 and rng.below(5) == 0 {
       merge_two(edit catalog, edit expected, edit rng)
@@ -124,9 +124,9 @@ test "a rename keeps every total and limit, and a merge joins just two ingredien
         .map(rule => (rule.limit, rule.label_name, rule.only_for, rule.list_above))
       == rules_of(book).map(rule => (rule.limit, rule.label_name, rule.only_for, rule.list_above))
     expect catalog.book.ingredients.size == expected.size
-    for at, standing in standings_of(catalog) {
-      expect standing.rows == expected[at].rows
-      for end, amount in standing.ends { expect amount.compare(expected[at].ends[end]) == 0 }
+    for at, profile in profiles_of(catalog) {
+      expect profile.rows == expected[at].rows
+      for end, amount in profile.ends { expect amount.compare(expected[at].ends[end]) == 0 }
     }
   }
 }

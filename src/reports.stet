@@ -8,7 +8,7 @@ import ./catalogs { Catalog }
 import ./formulas { Formula, Total }
 import ./groups { GroupTotal }
 import ./kinds { Kind }
-import ./labels { Check, Label, SharedName }
+import ./labels { Check, Label, SharedName, Standing }
 import ./markets { Market, Rule, Verdict }
 import ./names { Name }
 import ./percents
@@ -82,16 +82,24 @@ fn section_for(
   Section { market: market.name, outcome, unknown_names_warning: unknowns.warning(catalog, market) }
 }
 
-// A label's standing. One that's over a limit or unchecked never reads as passed.
+// A market that gets no label has failed.
+pub fn Section.standing(self) -> Standing {
+  if @outcome is :label(label) { label.standing() } else { :failed }
+}
+
+// A label's standing, in words. One that's over a limit or unchecked never reads as passed.
 pub fn summary(label: Label) -> Text {
   claim result.starts_with("All ingredients checked") == label.is_passed()
   claim result.starts_with("DO NOT USE") == label.has_excess()
 
-  match (label.over_count(), label.unchecked_count()) {
-    (0, 0) => "All ingredients checked, and none is over its limit"
-    (0, unchecked) => "NOT FULLY CHECKED: {unchecked} unchecked"
-    (over, 0) => "DO NOT USE: {over} over the limit"
-    (over, unchecked) => "DO NOT USE: {over} over the limit, {unchecked} unchecked"
+  match label.standing() {
+    :passed => "All ingredients checked, and none is over its limit"
+    :unchecked => "NOT FULLY CHECKED: {label.unchecked_count()} unchecked"
+    :failed => {
+      unchecked = label.unchecked_count()
+      rest = if unchecked > 0 { ", {unchecked} unchecked" } else { "" }
+      "DO NOT USE: {label.over_count()} over the limit{rest}"
+    }
   }
 }
 
