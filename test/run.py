@@ -4,8 +4,12 @@ import fcntl, json, os, pathlib, pty, random, re, select, shutil, struct, subpro
 from fractions import Fraction
 from functools import cache
 
+README = pathlib.Path(__file__).resolve().parent.parent / "README.md"
 SAMPLE = pathlib.Path(__file__).resolve().parent.parent / "sample" / "workbook.json"
 SAMPLE_SHEET = pathlib.Path(__file__).resolve().parent / "sample_sheet.txt"
+
+RIGHT, END, HOME, CLEAR = "\x1b[C", "\x1b[F", "\x1b[H", "\x15"
+SAVE_LIMIT = "\r" * 4  # Enter in a row's "Max %", and in each field after it
 
 
 def export(folder, keys, recipe):
@@ -34,9 +38,18 @@ def from_nothing(folder):
     sheet = export(folder / "new", (
         "a수분 크림\r\r" "aGuard\r1.2\rb" "aWater\rqs\rn"
         "2\r" "aPhenoxyethanol\r80~90\rn" "a정제수\r10-20\roWater\r"
-        "4aEU\r" "aPhenoxyethanol\r1\r\r\r\r"), "수분 크림")
+        "4aEU\r" f"aPhenoxyethanol\r1{SAVE_LIMIT}"), "수분 크림")
     assert "1 over the limit, 1 unchecked\n\nWater, Phenoxyethanol\n" in sheet, sheet
     assert "1.08%  Guard at 1.2%" in sheet, sheet
+
+
+def a_first_label(folder):
+    """Follows the README's steps, and expects the sheet that it shows."""
+    sheet = export(folder / "first", (
+        "aCream\r\r" "aGuard\r1\rb" "aWater\rqs\rn"
+        f"2{RIGHT}aPhenoxyethanol\r80-90\rn" "aAqua\r10-20\roWater\r"
+        f"4aEU\raPhenoxyethanol\r1{SAVE_LIMIT}" f"5efree{SAVE_LIMIT}"), "Cream")
+    assert f"```text\n{sheet}```" in README.read_text(encoding="utf-8"), sheet
 
 
 def the_sample(folder):
@@ -45,8 +58,7 @@ def the_sample(folder):
     sheet = export(folder, "", "Green Tea Cream")
     assert "Phenoxyethanol reaches 1.0194%, which is 0.0194 over its limit of 1%" in sheet, sheet
     assert (folder / "labels" / "Green Tea Cream.txt").read_bytes() == SAMPLE_SHEET.read_bytes(), sheet
-    right, end, home, clear = "\x1b[C", "\x1b[F", "\x1b[H", "\x15"
-    sheet = export(folder, f"{right}{end}e\r{clear}0.8\r{home}e\r{clear}qs\r", "Green Tea Cream")
+    sheet = export(folder, f"{RIGHT}{END}e\r{CLEAR}0.8\r{HOME}e\r{CLEAR}qs\r", "Green Tea Cream")
     assert "OVER" not in sheet and "All ingredients checked" in sheet, sheet
 
 
@@ -120,7 +132,7 @@ def with_thresholds(folder):
     a_large_workbook(folder, [20] * 200, threshold="0.002")
 
 
-for case in from_nothing, the_sample, a_large_workbook, with_many_groups, with_thresholds:
+for case in from_nothing, a_first_label, the_sample, a_large_workbook, with_many_groups, with_thresholds:
     with tempfile.TemporaryDirectory() as temporary:
         started = time.monotonic()
         case(pathlib.Path(temporary))
