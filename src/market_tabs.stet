@@ -11,14 +11,17 @@ const tab_gap = 1
 const sign_width = 2
 const hint_width = 3
 
+data Tab { standing: Standing, title: Text }
+
 pub fn show(sections: [Section], edit selected: Size) {
   // The widget has only the tabs that are shown, so its own keys would stop at the last of those.
   if ui.is_pressed(:left) and selected > 0 { selected -= 1 }
   if ui.is_pressed(:right) and selected + 1 < sections.size { selected += 1 }
 
-  titles = sections.map(tab_title)
+  tabs = sections.map(tab_for)
+  titles = tabs.map(tab => tab.title)
   ui.with_size(height: :fit, (columns, _) => {
-    if not tab_row(titles, edit selected, columns) { ui.text(count_text(sections)) }
+    if not tab_row(titles, edit selected, columns) { ui.text(count_text(tabs)) }
   })
 }
 
@@ -77,17 +80,18 @@ fn longest_span(widths: [Int], selected: Size, room: Int) -> Span {
   longest
 }
 
-fn count_text(sections: [Section]) -> Text {
-  standings = sections.map(section => section.standing())
+fn count_text(tabs: [Tab]) -> Text {
   Standing.all
-    .map(standing => "{standings.count(each => each == standing)} {standing.mark}")
+    .map(standing => "{tabs.count(tab => tab.standing == standing)} {standing.mark}")
     .join("  ")
 }
 
-fn tab_title(section: Section) -> Text {
+fn tab_for(section: Section) -> Tab {
   // A market is ticked exactly when it has a label on which every check passed.
-  claim result.starts_with("✓") == (section.outcome is :label(label) and label.is_passed())
-  claim result.starts_with("✗") == not (section.outcome is :label(label) and not label.has_excess())
+  claim result.title.starts_with("✓") == (section.outcome is :label(label) and label.is_passed())
+  claim result.title.starts_with("✗")
+    == not (section.outcome is :label(label) and not label.has_excess())
 
-  "{section.standing().mark} {section.market}"
+  standing = section.standing()
+  Tab { standing, title: "{standing.mark} {section.market}" }
 }
