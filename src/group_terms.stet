@@ -178,6 +178,8 @@ proof fn sum_by_ingredient(totals: [Total], count: Size, term: fn(Int) -> Int) {
 
   if count == 0 { return }
   sum_by_ingredient(totals, count - 1, term)
+
+  // The last ingredient adds its term just once, since no two totals are of one ingredient.
   one_more_ingredient(totals, count - 1, term)
 }
 
