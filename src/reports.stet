@@ -79,7 +79,8 @@ fn section_for(
     :refused(e)
   }
 
-  Section { market: market.name, outcome, unknown_names_warning: unknowns.warning(catalog, market) }
+  unknown_names_warning = unknowns.warning(catalog, market)
+  Section { market: market.name, outcome, unknown_names_warning }
 }
 
 // A market that gets no label has failed.
